@@ -1,0 +1,40 @@
+# Notes
+
+## Open questions
+The brief doesn't settle these. Each says what the app does for now.
+
+- **When does a duct "take up new space"?** When it's wider or taller than drawn, or has any added bend or length. The app works that out from the dimensions, so nobody can skip the coordinator by leaving a box unticked.
+- **Can an approved change be withdrawn or altered?** Yes, until it's marked as built, and its pressure goes back to the run. The app can't tell if it was built and never marked, so it asks first.
+- **Does a waiting request hold pressure?** No. Pressure is taken at the final approval, so the first to get that has it. Approvers are warned when the waiting requests won't all fit.
+- **Are the estimate's factors right for this site?** They're the builder's own, in share/estimate.stet. A ventilation designer should check them before real use.
+
+## Rules that always hold
+1. The approved changes on a run never use more than its allowance, even when two final approvals arrive together, or the allowance is lowered.
+2. Only an approved or built change uses allowance. One that's waiting, refused or withdrawn uses none.
+3. The designer signs first. The coordinator signs after that if the duct takes up new space, and nothing is approved without the signatures that it needs.
+4. Nobody approves their own request, and nobody gives both signatures, even if their role has changed.
+5. People sign only in their own name, and only for the role that they have.
+6. Altering a dimension clears the signatures already given.
+7. A request's pressure is the project's estimate for its dimensions. Nobody types it in.
+8. Only the person who asked can alter a request. Only they or an admin can withdraw it or mark it as built, and only an approver whose turn it is can refuse it.
+9. A built or withdrawn change is final, and no request is ever deleted.
+10. Everything that happens to a request goes in its history, which is never rewritten.
+11. Only a designer changes a run. Once it has a request, its drawn size and airflow are fixed, and it can't be removed.
+
+### Who may see and do what
+People join by invitation, and a visitor sees nothing. Everyone who is signed in sees every run and request, since they all draw on the same fans. Only an admin sees email addresses.
+
+| | Fitter | Ventilation designer | Site coordinator | Admin |
+|-|-|-|-|-|
+| Ask for a change, and alter, withdraw or finish their own | yes | yes | yes | yes |
+| Approve or refuse someone else's | | first | second | |
+| Withdraw someone else's, or mark it as built | | | | yes |
+| Add or remove a run | | yes | | yes |
+| Edit a run or its allowance | | yes | | |
+| Load the sample runs, invite people and give roles | | | | yes |
+
+## Other rules
+- A request that's over what's left can be sent, since the designer may find more allowance. Nobody can sign it until it fits.
+- A refusal needs a reason. Altering a refused request sends it to the designer again.
+- People sign for the obstacle and the place too, so altering those also clears the signatures. Sending a request back unaltered changes nothing.
+- No change gives pressure back, even one that makes the duct larger.
