@@ -1,0 +1,17 @@
+// A run of duct from a fan to the rooms that it serves.
+import ../share/duct { Duct, Pascals }
+
+pub type Tag = Text
+  where not it.is_blank() and it.char_count() <= 16, "Enter a tag of up to 16 characters."
+
+pub type Label = Text
+  where not it.is_blank() and it.char_count() <= 60, "Enter up to 60 characters."
+
+pub type Allowance = Pascals where 0 <= it <= 1_000, "Enter an allowance from 0 to 1,000 Pa."
+
+// What the designer says about a run. `allowance` is the fan's spare pressure.
+pub data Design { tag: Tag, serves: Label, fan: Label, duct: Duct, allowance: Allowance }
+
+// `used` is the pressure that the run's approved changes take. A Run that's over its allowance
+// can't exist, so it can't be saved either.
+pub data Run { design: Design, used: Pascals = 0 } where used <= design.allowance
