@@ -1,6 +1,8 @@
 // What the screens share.
 import avatar { Avatar }
 import icons { Icon }
+import router
+import widgets/toasts
 import ../../src/account
 import ./sign_in { SignInAgain }
 
@@ -27,17 +29,32 @@ pub view Lobby(children: view()) in Layout {
 
 // Goes around the screens that need an account.
 pub view Shell(children: view()) in Layout {
-  live name = await Server.account.my_name()
+  live me = await Server.account.me()
 
   task live { await Server.follow_changes() }
 
   <div class="shell">
     <header>
       <a class="brand" href="/"><Icon name={icons.fan}/>"Duct Sign-Off"</a>
-      <a class="account end" href="/account" aria-label="Your account"><Avatar name={@name}/></a>
+      <nav>
+        <a href="/" aria-current={current("")}><Icon name={icons.wind}/>"Runs"</a>
+        if @me.role is :admin {
+          <a href="/people" aria-current={current("people")}><Icon name={icons.users}/>"People"</a>
+        }
+      </nav>
+      <a class="account" href="/account" aria-label="Your account">
+        <span class="wide-only">{@me.name}<small>{@me.role.title}</small></span>
+        <Avatar name={@me.name}/>
+      </a>
     </header>
     <main class="flow">children()</main>
   </div>
+  <toasts.ToastList/>
+}
+
+// Marks the link to the part of the app that's open.
+fn current(first_segment: Str) -> Literal? {
+  if (router.segments().first() else "") == first_segment { "page" } else { none }
 }
 
 // An input and its label. If what's typed is refused, Stet puts the reason after the label, inside
