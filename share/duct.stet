@@ -11,7 +11,40 @@ pub type Airflow = Int where 10 <= it <= 20_000, "Enter an airflow from 10 to 20
 
 pub data Section { width: Side, height: Side }
 
+pub fn Section.area(self) -> Int { @width * @height }
 pub fn Section.label(self) -> Text { "{@width} × {@height}" }
 
 // A run's duct, as the drawing has it.
 pub data Duct { section: Section, airflow: Airflow }
+
+pub const min_length = 100
+pub const max_length = 30_000
+pub const max_bends = 8
+
+pub type Length = Int where min_length <= it <= max_length, "Enter a length from 100 to 30,000 mm."
+pub type AddedLength = Int where 0 <= it <= max_length, "Enter a length of up to 30,000 mm."
+pub type Bends = Int where 0 <= it <= max_bends, "Enter up to 8 bends."
+
+// What a fitter wants to build instead. The duct has `section` for `length` of its drawn route, and
+// the bends and the added length are made in that size too.
+pub data Change {
+  section: Section,
+  length: Length = 1_000,
+  bends_45: Bends = 0,
+  bends_90: Bends = 0,
+  added_length: AddedLength = 0,
+}
+
+pub fn Change.reroutes(self) -> Bool { @bends_45 > 0 or @bends_90 > 0 or @added_length > 0 }
+
+pub fn Change.departs_from(self, drawn: Section) -> Bool { @section != drawn or @reroutes() }
+
+// This decides whether the site coordinator has to sign.
+pub fn Change.takes_new_space(self, drawn: Section) -> Bool {
+  // Only a straight duct that fits inside the drawn one takes none.
+  spec is_straight = @bends_45 + @bends_90 + @added_length == 0
+  spec fits_inside = @section.width <= drawn.width and @section.height <= drawn.height
+  claim result != (is_straight and fits_inside)
+
+  @section.width > drawn.width or @section.height > drawn.height or @reroutes()
+}
