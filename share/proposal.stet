@@ -1,0 +1,20 @@
+// What a fitter asks for, and why. A signature covers all of it.
+import ./duct { Change }
+
+pub table Obstacle | title: Str {
+  beam             | "Steel beam"
+  pipe             | "Pipework"
+  cable_tray       | "Cable tray"
+  duct             | "Another duct"
+  equipment        | "Equipment"
+  other            | "Other obstacle"
+}
+
+// This may be blank, since typing is hard in gloves.
+pub type Place = Text where it.char_count() <= 120, "Keep it to 120 characters."
+
+pub data Proposal { change: Change, obstacle: Obstacle = :beam, place: Place = "" }
+
+pub fn Proposal.reason(self) -> Text {
+  if @place.is_blank() { @obstacle.title } else { "{@obstacle.title}, {@place.trim()}" }
+}
