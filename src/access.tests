@@ -41,7 +41,7 @@ fn set_up_users(name: Str) -> Customer {
   (leaver, leaver_id) = invited("left-{name}", :designer)
   Customer {
     people: [user],
-    staff: [copy admin],
+    staff: [copy admin, invited("designer-{name}", :designer).0],
     staff_only: ["/_calls/people/*"],
     refused: [(signed_out, "/_calls/account/me")],
     leavers: [(leaver, admin.new_call(Server.people.set_disabled(leaver_id, true)))],

@@ -12,6 +12,21 @@ pub type Allowance = Pascals where 0 <= it <= 1_000, "Enter an allowance from 0 
 // What the designer says about a run. `allowance` is the fan's spare pressure.
 pub data Design { tag: Tag, serves: Label, fan: Label, duct: Duct, allowance: Allowance }
 
+// A change of allowance. These are kept, so that a run can't quietly be given more.
+pub data Revision { designer_id: Text, at: Moment, from: Pascals, to: Pascals }
+
 // `used` is the pressure that the run's approved changes take. A Run that's over its allowance
 // can't exist, so it can't be saved either.
-pub data Run { design: Design, used: Pascals = 0 } where used <= design.allowance
+pub data Run { design: Design, used: Pascals = 0, revisions: List<Revision> = [] }
+  where used <= design.allowance
+
+pub fn Run.left(self) -> Pascals { @design.allowance - @used }
+
+pub fn Run.revised(self, design: Design, designer_id: Str, at: Moment) -> Run {
+  var revisions = copy @revisions
+  if design.allowance != @design.allowance {
+    revisions.push(Revision { designer_id, at, from: @design.allowance, to: design.allowance })
+  }
+
+  Run { design, used: @used, revisions }
+}

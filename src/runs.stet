@@ -1,7 +1,11 @@
-// The site's runs.
-import server/backend { User }
+// The site's runs, which the designer keeps.
+import calls { Edit, Seen }
+import unicode
+import server/backend { Tx, User }
 import ../share/duct { Pascals }
-import ./run { Design }
+import ./access
+import ./run { Design, Revision, Run }
+import ./samples { sample_runs }
 import ./state { State }
 
 pub data ListedRun { key id: Text, design: Design, left: Pascals }
@@ -9,8 +13,57 @@ pub data ListedRun { key id: Text, design: Design, left: Pascals }
 export query list(_: User, db: State) -> List<ListedRun> {
   runs = db.runs.all().map(row => {
     saved = row.value()
-    ListedRun { id: row.key(), design: saved.design, left: saved.design.allowance - saved.used }
+    ListedRun { id: row.key(), design: saved.design, left: saved.left() }
   })
 
   runs.sorted_by(listed => listed.design.tag)
+}
+
+export mutation add(user: User, edit db: State, edit tx: Tx, design: Design) -> Text {
+  access.permit(user, :add)
+  id = tx.new_id()
+  check_tag_is_free(db, id, design.tag)
+  db.runs.insert(id, Run { design })
+  id
+}
+
+export mutation load_samples(user: User, edit db: State, edit tx: Tx) {
+  access.permit(user, :load_samples)
+  if db.runs.size() > 0 { fail calls.invalid("This site already has runs.") }
+  for design in sample_runs { db.runs.insert(tx.new_id(), Run { design }) }
+}
+
+export mutation revise(
+  user: User,
+  edit db: State,
+  edit tx: Tx,
+  id: Text,
+  typed: Edit<Design>,
+) -> Design {
+  access.permit(user, :revise)
+  saved = access.find_run(db, user, id)
+  design = typed.over(saved.design)
+  check_tag_is_free(db, id, design.tag)
+  if design.allowance < saved.used {
+    fail calls.invalid("Approved changes already use {saved.used} Pa.", field: "allowance")
+  }
+
+  db.runs.put(id, saved.revised(design, user.id, tx.now))
+  design
+}
+
+export mutation remove(user: User, edit db: State, id: Text, seen: Seen<Design>) {
+  access.permit(user, :remove)
+  seen.check_unchanged(access.find_run(db, user, id).design)
+  db.runs.remove(id)
+}
+
+// A fitter picks a run by its tag, so no two may look alike.
+fn check_tag_is_free(db: State, id: Str, tag: Str) {
+  for row in db.runs.all() {
+    other = row.value().design
+    if row.key() != id and unicode.name_key(other.tag) == unicode.name_key(tag) {
+      fail calls.invalid("{other.tag} is already the tag for {other.serves}.", field: "tag")
+    }
+  }
 }

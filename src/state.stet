@@ -4,6 +4,7 @@ import server/members
 import server/saved_state
 import server/store
 import ../share/roles { Role }
+import ./rules
 import ./run { Run }
 
 // A form shows the message that follows each `where`.
@@ -48,5 +49,11 @@ pub State is saved_state.Stored {
       "only an admin can set someone else's name",
       only_own_name or tx.role >= Role.admin.rank,
     )
+
+    kept_runs = tx.keeps_rule(
+      "only a designer changes a run, though an admin may add or remove one",
+      rules.only_designers_keep_runs(before, after, tx),
+    )
+    proved require kept_runs
   }
 }
