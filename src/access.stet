@@ -3,6 +3,7 @@
 import calls
 import server/backend { User }
 import ../share/roles { Role }
+import ./request { Request }
 import ./run { Run }
 import ./state { State }
 
@@ -30,4 +31,8 @@ pub fn permit(user: User, action: RunAction) {
 
 pub fn find_run(db: State, _: User, id: Str) -> Run {
   db.runs.get(id) else fail calls.not_found("There's no such run. It may have been removed.")
+}
+
+pub fn find_request(db: State, _: User, number: Int) -> Request {
+  db.requests.get(number) else fail calls.not_found("There's no such request.")
 }

@@ -1,49 +1,72 @@
+import calls { Seen }
 import server/access_test { Customer }
 import server/scenarios { anonymous }
 import server/two_worlds
 import ./account { joined, signed_in }
+import ./crew { office }
 import ./main { play }
 import ./people { invited }
+import ./request { flatter, main_duct }
+import ./requesting
+import ./runs
 
-// This fails if a user can see or change what's another's, or use what's only for staff. It finds
-// each export by itself, so keep it when you replace the example. If the app is meant to share
-// something, list that here.
-test "each route keeps users apart" with scenarios {
+// Everyone on the site shares its data, so this is about roles, visitors and people who have left.
+// It finds each export by itself, including any that's added later.
+test "each route refuses the people that it isn't for" with scenarios {
   set_time_limit(5m)
+
+  // Nobody may join by themselves, and the samples only load on a site that has no runs.
+  // account.tests and runs.tests try those.
   access_test.run(play, set_up_users, [
-    :shared("/_calls/account/join"),
-    :shared("/_calls/reset/*"),
-    :shared("/_calls/runs/list"),
+    :shared("/*"),
+    :untested("/_calls/account/join"),
+    :untested("/_calls/runs/load_samples"),
   ])
 }
 
-// The test above lets a `:shared` route send anything. This one plays a scene twice, changing only
-// a secret, and fails if any route then sends an outsider something different. Copy it for each
-// thing that your app hides, such as a private title or a bid.
-test "only an admin can tell what a member's email address is" with scenarios {
+// This plays a scene twice, changing only a secret, and fails if any route then sends an outsider
+// something different.
+test "only an admin can tell what someone's email address is" with scenarios {
   set_time_limit(5m)
   two_worlds.run(play, worlds => {
     (admin, (bo, _)) = (signed_in("admin"), invited("bo"))
     _ = worlds.secretly_either(
       owner: admin,
       outsiders: [bo, anonymous()],
-      () => admin.post_call(Server.people.invite("Ann", "ann@example.com", :fitter)),
-      () => admin.post_call(Server.people.invite("Ann", "amy@example.com", :fitter)),
+      () => admin.post_call(Server.people.invite("Ann", "ann@example.com", :designer)),
+      () => admin.post_call(Server.people.invite("Ann", "amy@example.com", :designer)),
     )
+
+    run_id = admin.send(Server.runs.add(office))
+    _ = bo.send(Server.requesting.send(run_id, Seen.of(main_duct), flatter))
+    for outsider in [bo, anonymous()] { _ = outsider.post_call(Server.runs.load_samples()) }
   })
 }
 
-// This is called for each of two users, on one server. If the test can't make an export work, it
-// prints a line to add here, and a release waits for that.
+// What a role may use comes after `except`, so that a route that's added later is refused too.
+const not_for_fitters = "/_calls/people/* /_calls/runs/* except /_calls/runs/list"
+const not_for_visitors = """
+  /_calls/* except /_calls/account/sign_in /_calls/reset/* /_calls/session /_calls/sign_out
+  """
+
+// This is called twice, on one server.
 fn set_up_users(name: Str) -> Customer {
-  (user, signed_out, admin) = (joined(name), joined("old-{name}"), signed_in("admin"))
-  expect signed_out.post("/_calls/sign_out", "").status() == 204
+  (admin, fitter, signed_out) = (signed_in("admin"), joined(name), joined("old-{name}"))
+  (designer, _) = invited("designer-{name}", :designer)
   (leaver, leaver_id) = invited("left-{name}", :designer)
+  expect signed_out.post("/_calls/sign_out", "").status() == 204
+  admin.send(Server.people.set_disabled(leaver_id, true))
+
+  run_id = designer.send(Server.runs.add(run.Design { ..office, tag: name }))
+  _ = fitter.send(Server.requesting.send(run_id, Seen.of(main_duct), flatter))
   Customer {
-    people: [user],
-    staff: [copy admin, invited("designer-{name}", :designer).0],
+    people: [copy designer, copy fitter],
+    staff: [admin],
     staff_only: ["/_calls/people/*"],
-    refused: [(signed_out, "/_calls/account/me")],
-    leavers: [(leaver, admin.new_call(Server.people.set_disabled(leaver_id, true)))],
+    refused: [
+      (fitter, not_for_fitters),
+      (signed_out, not_for_visitors),
+      (leaver, not_for_visitors),
+    ],
   }
 }

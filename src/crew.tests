@@ -1,7 +1,12 @@
 // The people and the run that most scenes start with.
+import calls { Edit, ExportCall, Seen }
 import server/scenarios { TestClient }
+import ../share/duct { Pascals }
+import ../share/proposal { Proposal }
 import ./people { invited }
 import ./request { main_duct }
+import ./requesting
+import ./requests { Summary }
 import ./run { Design }
 import ./runs
 
@@ -21,4 +26,20 @@ pub fn Crew.new() -> Crew {
   cole = invited("Cole", :coordinator).0
   run_id = dana.send(Server.runs.add(office))
   Crew { finn, dana, cole, run_id }
+}
+
+pub fn Crew.asking(self, proposal: Proposal) -> ExportCall<Int> {
+  Server.requesting.send(@run_id, Seen.of(main_duct), proposal)
+}
+
+// Has Finn send a request, and returns its number.
+pub fn Crew.ask(self, proposal: Proposal) -> Int { @finn.send(@asking(proposal)) }
+
+pub fn Crew.look_at(self, number: Int) -> Summary { @finn.send(Server.requests.one(number)) }
+
+pub fn Crew.left(self) -> Pascals { @finn.send(Server.runs.list())[0].left }
+
+pub fn Crew.revise(self, design: Design) -> Design {
+  saved = @dana.send(Server.runs.list())[0].design
+  @dana.send(Server.runs.revise(@run_id, Edit.of(saved, design)))
 }

@@ -4,6 +4,8 @@ import server/http
 import ./account
 import ./account_mail
 import ./people
+import ./requesting
+import ./requests
 import ./reset
 import ./runs
 import ./state { database }
@@ -19,6 +21,8 @@ pub fn config() -> http.Config {
 pub fn add(edit router: backend.Router) {
   account.add_routes(edit router)
   people.add_routes(edit router)
+  requesting.add_routes(edit router)
+  requests.add_routes(edit router)
   reset.add_routes(edit router)
   runs.add_routes(edit router)
   backend.add_sign_out(edit router, database)

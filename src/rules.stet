@@ -1,5 +1,6 @@
 // The tests behind `State.rules`. Each compares the State before a change with the State after it.
 import server/saved_state { Tx }
+import ../share/estimate
 import ../share/roles { Role }
 import ./state { State }
 
@@ -12,4 +13,45 @@ pub fn only_designers_keep_runs(before: State, after: State, tx: Tx) -> Bool {
       or tx.role == Role.designer.rank
       or (tx.role == Role.admin.rank and is_added_or_removed)
   })
+}
+
+pub fn drawings_stay(before: State, after: State) -> Bool {
+  after.runs.all_changes(before.runs, (id, old_run, new_run) => {
+    old_run is none or old_run?.design.duct == new_run?.design.duct or not after.has_requests(id)
+  })
+}
+
+// ## Requests
+
+pub fn costs_are_estimates(before: State, after: State) -> Bool {
+  after.requests.all_new_values(
+    before.requests,
+    request => (request.run_id, request.drawn, request.proposal.change, request.cost),
+    ((run_id, drawn, change, cost)) => {
+      after.runs.get(run_id)?.design.duct == drawn and cost == estimate.cost(drawn, change)
+    },
+  )
+}
+
+pub fn only_requesters_propose(before: State, after: State, tx: Tx) -> Bool {
+  after.requests.all_changes(before.requests, (_, old_request, new_request) => {
+    now = new_request else return false
+    was = old_request else return now.requester_id == tx.user_id
+    now.requester_id == was.requester_id
+      and now.run_id == was.run_id
+      and (now.proposal == was.proposal or now.requester_id == tx.user_id)
+  })
+}
+
+pub fn changes_are_recorded(before: State, after: State, tx: Tx) -> Bool {
+  has_entries = after.requests.all_changes(before.requests, (number, _, _) => {
+    after.history.count_under(number) > before.history.count_under(number)
+  })
+
+  has_entries
+    and after.history.all_new_values(
+      before.history,
+      entry => entry.actor_id,
+      id => id == tx.user_id,
+    )
 }

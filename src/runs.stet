@@ -44,6 +44,10 @@ export mutation revise(
   saved = access.find_run(db, user, id)
   design = typed.over(saved.design)
   check_tag_is_free(db, id, design.tag)
+  if design.duct != saved.design.duct and db.has_requests(id) {
+    fail calls.invalid("This run has requests, so its size and airflow are fixed.")
+  }
+
   if design.allowance < saved.used {
     fail calls.invalid("Approved changes already use {saved.used} Pa.", field: "allowance")
   }
@@ -55,6 +59,10 @@ export mutation revise(
 export mutation remove(user: User, edit db: State, id: Text, seen: Seen<Design>) {
   access.permit(user, :remove)
   seen.check_unchanged(access.find_run(db, user, id).design)
+  if db.has_requests(id) {
+    fail calls.invalid("This run has requests, so it stays on record.")
+  }
+
   db.runs.remove(id)
 }
 

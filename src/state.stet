@@ -4,6 +4,8 @@ import server/members
 import server/saved_state
 import server/store
 import ../share/roles { Role }
+import ./history { Entry, Event }
+import ./request { Request }
 import ./rules
 import ./run { Run }
 
@@ -11,14 +13,38 @@ import ./run { Run }
 pub type UserName = Text
   where not it.is_blank() and it.char_count() <= 100, "Enter a name of up to 100 characters."
 
+pub data RequestIndexes { run: store.Index<Text> }
+
+pub RequestIndexes is store.Indexes<Int, Request> {
+  fn add_keys(edit self, _number: Int, request: Request) { @run.add(request.run_id) }
+}
+
 // Everyone who is signed in may see all of these rows.
 pub type State {
   // By user id. Show these to others, and not email addresses.
   pub names: store.Table<Text, UserName> = store.Table(),
   pub runs: store.Table<Text, Run> = store.Table(),  // by id
+
+  // By number, counting from 1.
+  pub requests: store.Table<Int, Request, store.InMemory, RequestIndexes> = store.Table(),
+
+  // By the request's number, and then in the order that things happened.
+  pub history: store.Table<(Int, Text), Entry> = store.Table(),
 }
 
 pub State is store.Tables
+
+pub fn State.has_requests(self, run_id: Str) -> Bool {
+  @requests.count_by(it => it.run, run_id) > 0
+}
+
+pub fn State.run_of(self, request: Request) -> Run {
+  @runs.get(request.run_id) else panic("a run that has requests is never removed")
+}
+
+pub fn State.record(edit self, edit tx: saved_state.Tx, number: Int, take event: Event) {
+  @history.insert((number, tx.new_id()), Entry { actor_id: tx.user_id, at: tx.now, event })
+}
 
 pub const database = saved_state.Database<State>.new()
 
@@ -42,7 +68,7 @@ pub State is saved_state.Stored {
   // nothing is saved. To add a rule, copy one of these, and test it in state.tests.
   fn rules(before: State, after: State, edit tx: saved_state.Tx) {
     // A new table won't compile until it's listed here. Give it a rule, or write `name: _`.
-    State { names, runs: _ } = after
+    State { names, runs: _, requests: _, history } = after
 
     only_own_name = names.all_changes(before.names, (member_id, _, _) => member_id == tx.user_id)
     tx.guard_rule(
@@ -55,5 +81,30 @@ pub State is saved_state.Stored {
       rules.only_designers_keep_runs(before, after, tx),
     )
     proved require kept_runs
+
+    kept_drawings = tx.keeps_rule(
+      "a run that has requests stays as it was drawn",
+      rules.drawings_stay(before, after),
+    )
+    proved require kept_drawings
+
+    kept_estimates = tx.keeps_rule(
+      "a request's pressure is the estimate for its dimensions",
+      rules.costs_are_estimates(before, after),
+    )
+    proved require kept_estimates
+
+    kept_requesters = tx.keeps_rule(
+      "only its requester says what a request asks for, and it's never deleted",
+      rules.only_requesters_propose(before, after, tx),
+    )
+    proved require kept_requesters
+
+    kept_history = tx.keeps_rule(
+      "everything goes in the history, which is never rewritten",
+      rules.changes_are_recorded(before, after, tx)
+        and history.all_old_rows(before.history, _ => false),
+    )
+    proved require kept_history
   }
 }

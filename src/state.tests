@@ -1,20 +1,44 @@
 // These tests break each rule in `State.rules` on purpose. The mutations never do, so nothing else
 // would notice if a rule were weakened or removed.
+import ../share/duct { Duct }
 import ./crew { office }
+import ./request { bends, flatter, main_duct }
 
-fn sample_state() -> State {
+// Finn's two bends use 9 Pa, and need both signatures.
+fn waiting() -> Request { Request("run", "finn", main_duct, bends(2)) }
+
+fn sample_state(request: Request) -> State {
   var sample = State {}
   sample.runs.insert("run", Run { design: office })
+  sample.requests.insert(1, request)
+  sample.history.insert((1, "0"), entry_by("finn"))
   sample
 }
 
+fn entry_by(actor_id: Str) -> Entry {
+  Entry { actor_id, at: Moment.epoch(), event: :sent(flatter, 0) }
+}
+
 // Returns the name of the rule that this edit of the sample breaks, or "" if it's allowed.
-fn broken_by(user_id: Str, role: Role, make_edit: fn(edit State)) -> Text {
-  before = sample_state()
+fn broken_by(
+  user_id: Str,
+  role: Role,
+  from: Request = waiting(),
+  make_edit: fn(edit State),
+) -> Text {
+  before = sample_state(from)
   var after = copy before, tx = saved_state.fake_tx(user_id, Moment.epoch(), role.rank)
   make_edit(edit after)
   saved_state.run_rules(before, after, edit tx)
   if tx.broken_rule is some(rule) { "{rule.text()}" } else { "" }
+}
+
+// The same, for an edit that replaces the request and does its bookkeeping properly.
+fn broken_by_step(user_id: Str, role: Role, from: Request, to: Request) -> Text {
+  broken_by(user_id, role, from, db => {
+    db.requests.put(1, to)
+    db.history.insert((1, "1"), entry_by(user_id))
+  })
 }
 
 test "only an admin can set someone else's name" {
@@ -30,4 +54,35 @@ test "only a designer changes a run, though an admin may add or remove one" {
   expect broken_by("ada", :admin, db => db.runs.put("run", raised)).contains("only a designer")
   expect broken_by("finn", :fitter, db => db.runs.put("another", raised))
     .contains("only a designer")
+}
+
+test "a run that has requests stays as it was drawn" {
+  expect broken_by("dana", :designer, db => db.runs.remove("run")).contains("as it was drawn")
+  expect broken_by("dana", :designer, db => {
+    _ = db.runs.update("run", saved => { saved.design.duct.airflow = 2_000 })
+  }).contains("as it was drawn")
+}
+
+test "a request's pressure is the estimate for its dimensions" {
+  less_air = Request("run", "finn", Duct { ..main_duct, airflow: 10 }, bends(2))
+  cheaper = each(Request { ..waiting(), cost: 1 }, less_air)
+  expect broken_by_step("finn", :fitter, waiting(), cheaper).contains("is the estimate")
+}
+
+test "only its requester says what a request asks for, and it's never deleted" {
+  (altered, taken_over) = (waiting().altered(flatter), Request { ..waiting(), requester_id: "bo" })
+  expect broken_by_step("finn", :fitter, waiting(), altered) == ""
+  expect broken_by_step("bo", :admin, waiting(), each(altered, taken_over))
+    .contains("only its requester")
+  expect broken_by("bo", :admin, db => db.requests.insert(2, waiting()))
+    .contains("only its requester")
+  expect broken_by("finn", :fitter, db => db.requests.remove(1)).contains("never deleted")
+}
+
+test "everything goes in the history, which is never rewritten" {
+  altered = waiting().altered(flatter)
+  expect broken_by("finn", :fitter, db => db.requests.put(1, altered)).contains("history")
+  expect broken_by("finn", :fitter, db => db.history.remove((1, "0"))).contains("history")
+  expect broken_by("bo", :admin, db => db.history.insert((1, "1"), entry_by("finn")))
+    .contains("history")
 }
