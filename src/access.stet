@@ -1,11 +1,14 @@
 // Who may do what. Queries and mutations ask these functions, and don't test the user themselves.
 // Everyone who is signed in may read every run and request.
-import calls
+import calls { Seen }
 import server/backend { User }
 import ../share/roles { Role }
-import ./request { Request }
+import ../share/stage { Stage }
+import ./request { Request, Version }
 import ./run { Run }
 import ./state { State }
+
+// ## Runs
 
 pub type RunAction = add | revise | remove | load_samples
 
@@ -31,6 +34,69 @@ pub fn permit(user: User, action: RunAction) {
 
 pub fn find_run(db: State, _: User, id: Str) -> Run {
   db.runs.get(id) else fail calls.not_found("There's no such run. It may have been removed.")
+}
+
+// ## Requests
+
+// To decide is to approve or refuse.
+pub type Action = decide
+
+// Returns why this person may not do `action` to the request, or none if they may. The page is told
+// the answers, so it offers only what the server would allow.
+pub fn refusal(user_id: Str, role: Role, saved: Request, action: Action) -> Str? {
+  // This says just who may decide, so the right approver is never turned away either.
+  spec is_designers_turn = role is :designer and saved.designer is none
+  spec is_coordinators_turn = role is :coordinator
+    and saved.takes_new_space()
+    and saved.coordinator is none
+    and saved.designer is some(first)
+    and first.signer_id != user_id
+  claim if action is :decide {
+    (result is none)
+      == (saved.outcome is :open
+        and saved.requester_id != user_id
+        and (is_designers_turn or is_coordinators_turn))
+  }
+
+  if stage_refusal(action, saved.stage()) is some(reason) { return reason }
+  match action {
+    :decide => decision_refusal(
+      saved.stage(),
+      role,
+      saved.requester_id == user_id,
+      saved.designer?.signer_id == user_id,
+    )
+  }
+}
+
+// In each table, the first row that matches wins.
+table stage_refusal(action: Action, stage: Stage) -> Str? {
+  _       | :built     => "That change has been built, so its record is closed."
+  _       | :withdrawn => "That request has been withdrawn."
+  :decide | :approved  => "That change is already approved."
+  :decide | :refused   => "That request has already been refused."
+  _       | _          => none
+}
+
+table decision_refusal(stage: Stage, role: Role, is_own: Bool, has_signed: Bool) -> Str? {
+  _                 | _            | true | _    => "You can't sign off your own request."
+  _                 | _            | _    | true => "You signed first, so someone else signs next."
+  :with_designer    | :designer    | _    | _    => none
+  :with_designer    | _            | _    | _    => "This goes to a ventilation designer first."
+  :with_coordinator | :coordinator | _    | _    => none
+  _                 | _            | _    | _    => "This is waiting for a site coordinator."
+}
+
+// Returns the request if `user` may do `action` to it, and it's still as they saw it.
+pub fn request_to(action: Action, db: State, user: User, seen: Seen<Version>) -> Request {
+  number = seen.value.number
+  saved = find_request(db, user, number)
+  if refusal(user.id, roles.with_rank(user.role), saved, action) is some(reason) {
+    fail calls.forbidden(reason)
+  }
+
+  seen.check_unchanged(Version { number, revision: saved.revision, stage: saved.stage() })
+  saved
 }
 
 pub fn find_request(db: State, _: User, number: Int) -> Request {

@@ -4,11 +4,12 @@ import server/scenarios { TestClient }
 import ../share/duct { Pascals }
 import ../share/proposal { Proposal }
 import ./people { invited }
-import ./request { main_duct }
+import ./request { Version, main_duct }
 import ./requesting
 import ./requests { Summary }
 import ./run { Design }
 import ./runs
+import ./signing
 
 pub const office: Design = Design {
   tag: "SA-01",
@@ -42,4 +43,16 @@ pub fn Crew.left(self) -> Pascals { @finn.send(Server.runs.list())[0].left }
 pub fn Crew.revise(self, design: Design) -> Design {
   saved = @dana.send(Server.runs.list())[0].design
   @dana.send(Server.runs.revise(@run_id, Edit.of(saved, design)))
+}
+
+// The request as it is now, as a page that's up to date would have it.
+pub fn Crew.seen(self, number: Int) -> Seen<Version> {
+  shown = @look_at(number)
+  Seen.of(Version { number, revision: shown.revision, stage: shown.stage })
+}
+
+pub fn Crew.approving(self, number: Int) -> ExportCall<()> { Server.signing.approve(@seen(number)) }
+
+pub fn Crew.refusing(self, number: Int) -> ExportCall<()> {
+  Server.signing.refuse(@seen(number), "It blocks the walkway.")
 }

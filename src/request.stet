@@ -29,6 +29,10 @@ pub data Request {
     coordinator?.signer_id != requester_id,
     coordinator is none or (designer is not none and designer?.signer_id != coordinator?.signer_id)
 
+// Which request someone was looking at, and how it stood. Each decision comes with one, so nobody
+// signs for dimensions that they haven't seen.
+pub data Version { number: Int, revision: Int, stage: Stage }
+
 pub fn Request.new(run_id: Str, requester_id: Str, drawn: Duct, proposal: Proposal) -> Request {
   Request { run_id, requester_id, drawn, proposal, cost: estimate.cost(drawn, proposal.change) }
 }

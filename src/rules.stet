@@ -2,6 +2,7 @@
 import server/saved_state { Tx }
 import ../share/estimate
 import ../share/roles { Role }
+import ./request { Signature }
 import ./state { State }
 
 // ## Runs
@@ -19,6 +20,17 @@ pub fn drawings_stay(before: State, after: State) -> Bool {
   after.runs.all_changes(before.runs, (id, old_run, new_run) => {
     old_run is none or old_run?.design.duct == new_run?.design.duct or not after.has_requests(id)
   })
+}
+
+pub fn totals_add_up(before: State, after: State) -> Bool {
+  after.requests.totals_match(
+    before.requests,
+    key: request => request.run_id,
+    amount: request => request.pressure_used().units,
+    totals: after.runs,
+    totals_before: before.runs,
+    total: run => run.used.units,
+  )
 }
 
 // ## Requests
@@ -41,6 +53,18 @@ pub fn only_requesters_propose(before: State, after: State, tx: Tx) -> Bool {
       and now.run_id == was.run_id
       and (now.proposal == was.proposal or now.requester_id == tx.user_id)
   })
+}
+
+// A Request's type rules out its requester's signature, and two from one person.
+pub fn signatures_are_genuine(before: State, after: State, tx: Tx) -> Bool {
+  after.requests.all_changes(before.requests, (_, was, now) => {
+    may_sign(was?.designer, now?.designer, :designer, tx)
+      and may_sign(was?.coordinator, now?.coordinator, :coordinator, tx)
+  })
+}
+
+fn may_sign(was: Signature?, now: Signature?, role: Role, tx: Tx) -> Bool {
+  now is none or now == was or (now?.signer_id == tx.user_id and tx.role == role.rank)
 }
 
 pub fn changes_are_recorded(before: State, after: State, tx: Tx) -> Bool {

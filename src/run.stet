@@ -1,4 +1,5 @@
 // A run of duct from a fan to the rooms that it serves.
+import calls
 import ../share/duct { Duct, Pascals }
 
 pub type Tag = Text
@@ -21,6 +22,15 @@ pub data Run { design: Design, used: Pascals = 0, revisions: List<Revision> = []
   where used <= design.allowance
 
 pub fn Run.left(self) -> Pascals { @design.allowance - @used }
+
+pub fn Run.check_has_room(self, cost: Pascals) {
+  // The allowance would be safe if everything were refused, so this says just when a change fits.
+  claim succeeds == (@used + cost <= @design.allowance)
+
+  if cost > @left() {
+    fail calls.invalid("This change needs {cost} Pa, but {@design.tag} has only {@left()} Pa left.")
+  }
+}
 
 pub fn Run.revised(self, design: Design, designer_id: Str, at: Moment) -> Run {
   var revisions = copy @revisions

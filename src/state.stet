@@ -46,6 +46,22 @@ pub fn State.record(edit self, edit tx: saved_state.Tx, number: Int, take event:
   @history.insert((number, tx.new_id()), Entry { actor_id: tx.user_id, at: tx.now, event })
 }
 
+// Every change to a request goes through here, which keeps its run's total and its history in step.
+pub fn State.replace_request(
+  edit self,
+  edit tx: saved_state.Tx,
+  number: Int,
+  take request: Request,
+  take event: Event,
+) {
+  previous = @requests.get(number) else panic("only a saved request is replaced")
+  its_run = @run_of(request)
+  used = its_run.used - previous.pressure_used() + request.pressure_used()
+  @runs.put(request.run_id, Run { ..its_run, used })
+  @requests.put(number, request)
+  @record(edit tx, number, event)
+}
+
 pub const database = saved_state.Database<State>.new()
 
 // Users sign in with an email address that they've shown is theirs. Their session is in a cookie.
@@ -100,11 +116,26 @@ pub State is saved_state.Stored {
     )
     proved require kept_requesters
 
+    kept_signers = tx.keeps_rule(
+      "people sign in turn, in their own name and role",
+      rules.signatures_are_genuine(before, after, tx),
+    )
+    proved require kept_signers
+
     kept_history = tx.keeps_rule(
       "everything goes in the history, which is never rewritten",
       rules.changes_are_recorded(before, after, tx)
         and history.all_old_rows(before.history, _ => false),
     )
     proved require kept_history
+  }
+
+  // A Run's type keeps its total within its allowance, and this keeps that total true.
+  fn invariants(before: State, after: State, edit checks: saved_state.Checks) {
+    kept_totals = checks.keeps_rule(
+      "a run's total is the sum of its approved changes",
+      rules.totals_add_up(before, after),
+    )
+    proved require kept_totals
   }
 }

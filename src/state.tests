@@ -2,14 +2,14 @@
 // would notice if a rule were weakened or removed.
 import ../share/duct { Duct }
 import ./crew { office }
-import ./request { bends, flatter, main_duct }
+import ./request { bends, by, flatter, main_duct }
 
 // Finn's two bends use 9 Pa, and need both signatures.
 fn waiting() -> Request { Request("run", "finn", main_duct, bends(2)) }
 
 fn sample_state(request: Request) -> State {
   var sample = State {}
-  sample.runs.insert("run", Run { design: office })
+  sample.runs.insert("run", Run { design: office, used: request.pressure_used() })
   sample.requests.insert(1, request)
   sample.history.insert((1, "0"), entry_by("finn"))
   sample
@@ -37,6 +37,7 @@ fn broken_by(
 fn broken_by_step(user_id: Str, role: Role, from: Request, to: Request) -> Text {
   broken_by(user_id, role, from, db => {
     db.requests.put(1, to)
+    db.runs.put("run", Run { design: office, used: to.pressure_used() })
     db.history.insert((1, "1"), entry_by(user_id))
   })
 }
@@ -85,4 +86,21 @@ test "everything goes in the history, which is never rewritten" {
   expect broken_by("finn", :fitter, db => db.history.remove((1, "0"))).contains("history")
   expect broken_by("bo", :admin, db => db.history.insert((1, "1"), entry_by("finn")))
     .contains("history")
+}
+
+test "people sign in turn, in their own name and role" {
+  half_signed = waiting().signed(by("dana"))
+  signed = half_signed.signed(by("cole"))
+  expect broken_by_step("dana", :designer, waiting(), half_signed) == ""
+  expect broken_by_step("cole", :coordinator, half_signed, signed) == ""
+  expect broken_by_step("dev", :designer, waiting(), half_signed).contains("sign in turn")
+  expect broken_by_step("dana", :admin, waiting(), half_signed).contains("sign in turn")
+  expect broken_by_step("cole", :designer, half_signed, signed).contains("sign in turn")
+  expect broken_by_step("cole", :coordinator, waiting(), signed).contains("sign in turn")
+}
+
+test "a run's total is the sum of its approved changes" {
+  approved = waiting().signed(by("dana")).signed(by("cole"))
+  expect broken_by("dana", :designer, approved, db => db.runs.put("run", Run { design: office }))
+    .contains("total is the sum")
 }

@@ -1,0 +1,28 @@
+// What the designer and the coordinator do with a request.
+import calls { Seen }
+import server/backend { Tx, User }
+import ../share/roles
+import ./access
+import ./request { Refusal, Remark, Request, Signature, Version }
+import ./state { State }
+
+// Mutations take effect one at a time. So if two final approvals arrive together, the second is
+// measured against what the first has left.
+export mutation approve(user: User, edit db: State, edit tx: Tx, seen: Seen<Version>) {
+  saved = access.request_to(:decide, db, user, seen)
+  db.run_of(saved).check_has_room(saved.cost)
+  signed = saved.signed(Signature { signer_id: user.id, at: tx.now })
+  db.replace_request(edit tx, seen.value.number, signed, :signed(roles.with_rank(user.role)))
+}
+
+export mutation refuse(
+  user: User,
+  edit db: State,
+  edit tx: Tx,
+  seen: Seen<Version>,
+  reason: Remark,
+) {
+  saved = access.request_to(:decide, db, user, seen)
+  refused = Request { ..saved, outcome: :refused(Refusal { refuser_id: user.id, reason }) }
+  db.replace_request(edit tx, seen.value.number, refused, :refused(reason))
+}
