@@ -36,5 +36,5 @@ People join by invitation, and a visitor sees nothing. Everyone who is signed in
 ## Other rules
 - A request that's over what's left can be sent, since the designer may find more allowance. Nobody can sign it until it fits.
 - A refusal needs a reason. Altering a refused request sends it to the designer again.
-- People sign for the obstacle and the place too, so altering those also clears the signatures. Sending a request back unaltered changes nothing.
+- People sign for the obstacle and the place too, so altering those also clears the signatures. A request can't be sent again unaltered.
 - No change gives pressure back, even one that makes the duct larger.

@@ -39,7 +39,7 @@ pub fn find_run(db: State, _: User, id: Str) -> Run {
 // ## Requests
 
 // To decide is to approve or refuse.
-pub type Action = decide
+pub type Action = decide | alter | withdraw | mark_built
 
 // Returns why this person may not do `action` to the request, or none if they may. The page is told
 // the answers, so it offers only what the server would allow.
@@ -59,23 +59,28 @@ pub fn refusal(user_id: Str, role: Role, saved: Request, action: Action) -> Str?
   }
 
   if stage_refusal(action, saved.stage()) is some(reason) { return reason }
-  match action {
-    :decide => decision_refusal(
-      saved.stage(),
-      role,
-      saved.requester_id == user_id,
-      saved.designer?.signer_id == user_id,
-    )
-  }
+  is_own = saved.requester_id == user_id
+  if action is not :decide { return owner_refusal(action, role, is_own) }
+  decision_refusal(saved.stage(), role, is_own, has_signed: saved.designer?.signer_id == user_id)
 }
 
 // In each table, the first row that matches wins.
 table stage_refusal(action: Action, stage: Stage) -> Str? {
-  _       | :built     => "That change has been built, so its record is closed."
-  _       | :withdrawn => "That request has been withdrawn."
-  :decide | :approved  => "That change is already approved."
-  :decide | :refused   => "That request has already been refused."
-  _       | _          => none
+  _           | :built     => "That change has been built, so its record is closed."
+  _           | :withdrawn => "That request has been withdrawn."
+  :decide     | :approved  => "That change is already approved."
+  :decide     | :refused   => "That request has already been refused."
+  :mark_built | :approved  => none
+  :mark_built | _          => "That change isn't approved, so it mustn't be built."
+  _           | _          => none
+}
+
+// An admin can close the requests of someone who has left the site.
+table owner_refusal(action: Action, role: Role, is_own: Bool) -> Str? {
+  _      | _      | true => none
+  :alter | _      | _    => "Only the person who asked for a change can alter it."
+  _      | :admin | _    => none
+  _      | _      | _    => "That isn't your request."
 }
 
 table decision_refusal(stage: Stage, role: Role, is_own: Bool, has_signed: Bool) -> Str? {

@@ -6,7 +6,7 @@ import ./account { joined, signed_in }
 import ./crew { office }
 import ./main { play }
 import ./people { invited }
-import ./request { flatter, main_duct }
+import ./request { Version, bends, flatter, main_duct }
 import ./requesting
 import ./runs
 
@@ -38,8 +38,14 @@ test "only an admin can tell what someone's email address is" with scenarios {
     )
 
     run_id = admin.send(Server.runs.add(office))
-    _ = bo.send(Server.requesting.send(run_id, Seen.of(main_duct), flatter))
-    for outsider in [bo, anonymous()] { _ = outsider.post_call(Server.runs.load_samples()) }
+    number = bo.send(Server.requesting.send(run_id, Seen.of(main_duct), flatter))
+    seen = Seen.of(Version { number, revision: 1, stage: :with_designer })
+
+    // The test can't find arguments for these by itself.
+    for outsider in [bo, anonymous()] {
+      _ = outsider.post_call(Server.runs.load_samples())
+      _ = outsider.post_call(Server.requesting.alter(seen, bends(2)))
+    }
   })
 }
 

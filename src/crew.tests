@@ -56,3 +56,11 @@ pub fn Crew.approving(self, number: Int) -> ExportCall<()> { Server.signing.appr
 pub fn Crew.refusing(self, number: Int) -> ExportCall<()> {
   Server.signing.refuse(@seen(number), "It blocks the walkway.")
 }
+
+// Has Finn ask for a change, and everyone sign it. Returns its number.
+pub fn Crew.get_approved(self, proposal: Proposal) -> Int {
+  number = @ask(proposal)
+  @dana.send(@approving(number))
+  if @look_at(number).stage is :with_coordinator { @cole.send(@approving(number)) }
+  number
+}

@@ -4,6 +4,12 @@ import ../share/proposal { Proposal }
 import ../share/roles { Role }
 import ./request { Remark }
 
-pub type Event = sent(proposal: Proposal, cost: Pascals) | signed(Role) | refused(Remark)
+pub type Event =
+  | sent(proposal: Proposal, cost: Pascals)
+  | altered(proposal: Proposal, cost: Pascals, was_signed: Bool)
+  | signed(Role)
+  | refused(Remark)
+  | withdrawn
+  | built
 
 pub data Entry { actor_id: Text, at: Moment, event: Event }

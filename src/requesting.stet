@@ -1,11 +1,11 @@
 // What the person who wants a change does with their request.
-import calls
+import calls { Seen }
 import server/backend { Tx, User }
 import ../share/duct { Duct }
 import ../share/estimate
 import ../share/proposal { Proposal }
 import ./access
-import ./request { Request }
+import ./request { Request, Version }
 import ./state { State }
 
 // Returns the request's number. `seen` is the duct that the page's estimate began from.
@@ -14,7 +14,7 @@ export mutation send(
   edit db: State,
   edit tx: Tx,
   run_id: Text,
-  seen: calls.Seen<Duct>,
+  seen: Seen<Duct>,
   proposal: Proposal,
 ) -> Int {
   drawn = access.find_run(db, user, run_id).design.duct
@@ -24,6 +24,39 @@ export mutation send(
   db.requests.insert(number, Request(run_id, user.id, drawn, proposal))
   db.record(edit tx, number, :sent(proposal, estimate.cost(drawn, proposal.change)))
   number
+}
+
+// This sends the request back to the designer. If it was approved, its pressure goes back to the
+// run.
+export mutation alter(
+  user: User,
+  edit db: State,
+  edit tx: Tx,
+  seen: Seen<Version>,
+  proposal: Proposal,
+) {
+  saved = access.request_to(:alter, db, user, seen)
+  if proposal == saved.proposal { fail calls.invalid("You haven't altered anything yet.") }
+  check_is_a_change(saved.drawn, proposal)
+  altered = saved.altered(proposal)
+  was_signed = saved.designer is not none
+  db.replace_request(
+    edit tx,
+    seen.value.number,
+    altered,
+    :altered(proposal, altered.cost, was_signed),
+  )
+}
+
+export mutation withdraw(user: User, edit db: State, edit tx: Tx, seen: Seen<Version>) {
+  withdrawn = Request { ..access.request_to(:withdraw, db, user, seen), outcome: :withdrawn }
+  db.replace_request(edit tx, seen.value.number, withdrawn, :withdrawn)
+}
+
+// Once a change is in the ductwork, nothing can give its pressure back.
+export mutation mark_built(user: User, edit db: State, edit tx: Tx, seen: Seen<Version>) {
+  built = Request { ..access.request_to(:mark_built, db, user, seen), outcome: :built }
+  db.replace_request(edit tx, seen.value.number, built, :built)
 }
 
 fn check_is_a_change(drawn: Duct, proposal: Proposal) {

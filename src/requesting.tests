@@ -1,5 +1,7 @@
 import calls { Edit, Seen }
+import tasks
 import server/scenarios { anonymous, kill, start }
+import ./account { signed_in }
 import ./crew { Crew, office }
 import ./main { play }
 import ./request { bends, flatter, main_duct }
@@ -55,5 +57,89 @@ test "a request is saved once, even if it's sent again after the server is kille
     start([])
     expect same_call.send(site.asking(flatter)) == 1
     expect site.ask(bends(2)) == 2
+  })
+}
+
+test "altering an approved change clears its signatures, and gives its pressure back"
+    with scenarios {
+  play(() => {
+    site = Crew()
+    number = site.get_approved(bends(2))
+    expect site.finn.send(Server.requesting.alter(site.seen(number), bends(2))) fails e
+      and e.message.contains("haven't altered")
+    expect site.left() == 31
+    site.finn.send(Server.requesting.alter(site.seen(number), bends(4)))
+    expect site.look_at(number).stage is :with_designer and site.left() == 40
+  })
+}
+
+test "nobody signs for dimensions that they haven't seen, even if they're altered back"
+    with scenarios {
+  play(() => {
+    site = Crew()
+    late_approval = site.approving(site.ask(flatter))
+    for proposal in [bends(2), flatter] {
+      site.finn.send(Server.requesting.alter(site.seen(1), proposal))
+      expect site.dana.send(late_approval) fails e and e.code == "changed_elsewhere"
+    }
+  })
+}
+
+test "if an alteration and an approval arrive together, only one is saved" with scenarios {
+  play(() => {
+    site = Crew()
+    number = site.ask(flatter)
+    people = [copy site.finn, copy site.dana]
+    sent = [Server.requesting.alter(site.seen(number), bends(8)), site.approving(number)]
+    simulate(only: [], () => {
+      replies = tasks.map_index(2, i => people[i].post_call(sent[i]))
+      expect replies.count(reply => reply.status() == 200) == 1
+    })
+
+    now = site.look_at(number)
+    expect (now.stage is :approved) == (now.proposal == flatter)
+    expect site.left() == (if now.stage is :approved { 25.2 } else { 40 })
+  })
+}
+
+test "a withdrawn change gives its pressure back, and is over" with scenarios {
+  play(() => {
+    site = Crew()
+    (approved, waiting) = (site.get_approved(flatter), site.ask(flatter))
+    late_approval = site.approving(waiting)
+    site.finn.send(Server.requesting.withdraw(site.seen(approved)))
+    signed_in("admin").send(Server.requesting.withdraw(site.seen(waiting)))
+    expect site.dana.send(late_approval) fails e and e.message.contains("withdrawn")
+    expect site.finn.send(Server.requesting.alter(site.seen(approved), bends(2))) fails e
+      and e.message.contains("withdrawn")
+    expect site.left() == 40
+  })
+}
+
+test "only an approved change is built, and it then keeps its pressure" with scenarios {
+  play(() => {
+    site = Crew()
+    expect site.finn.send(Server.requesting.mark_built(site.seen(site.ask(flatter)))) fails e
+      and e.message.contains("isn't approved")
+    number = site.get_approved(bends(2))
+    site.finn.send(Server.requesting.mark_built(site.seen(number)))
+    seen = site.seen(number)
+    for call in [Server.requesting.withdraw(seen), Server.requesting.alter(seen, flatter)] {
+      expect site.finn.send(call) fails e and e.message.contains("has been built")
+    }
+
+    expect site.left() == 31
+  })
+}
+
+test "nobody else alters a request, and only an admin closes it" with scenarios {
+  play(() => {
+    site = Crew()
+    seen = site.seen(site.get_approved(flatter))
+    altering = Server.requesting.alter(seen, bends(2))
+    expect signed_in("admin").send(altering) fails e and e.kind is :forbidden
+    for call in [altering, Server.requesting.withdraw(seen), Server.requesting.mark_built(seen)] {
+      expect site.dana.send(call) fails e and e.kind is :forbidden
+    }
   })
 }

@@ -2,7 +2,7 @@
 import server/saved_state { Tx }
 import ../share/estimate
 import ../share/roles { Role }
-import ./request { Signature }
+import ./request { Request, Signature }
 import ./state { State }
 
 // ## Runs
@@ -64,7 +64,42 @@ pub fn signatures_are_genuine(before: State, after: State, tx: Tx) -> Bool {
 }
 
 fn may_sign(was: Signature?, now: Signature?, role: Role, tx: Tx) -> Bool {
-  now is none or now == was or (now?.signer_id == tx.user_id and tx.role == role.rank)
+  now is none
+    or now == was
+    or (was is none and now?.signer_id == tx.user_id and tx.role == role.rank)
+}
+
+pub fn altering_clears_signatures(before: State, after: State) -> Bool {
+  after.requests.all_changes(before.requests, (_, old_request, new_request) => {
+    (some(was), some(now)) = (old_request, new_request) else return true
+    if now.proposal != was.proposal or now.drawn != was.drawn or now.cost != was.cost {
+      now.designer is none and now.coordinator is none
+    } else {
+      (was.designer is none or now.designer == was.designer)
+        and (was.coordinator is none or now.coordinator == was.coordinator)
+    }
+  })
+}
+
+pub fn outcomes_are_in_order(before: State, after: State, tx: Tx) -> Bool {
+  after.requests.all_changes(before.requests, (_, old_request, new_request) => {
+    now = new_request else return true
+    was = old_request else return now.outcome is :open
+    now == was or (was.outcome is :open | :refused(_) and may_reach_outcome(was, now, tx))
+  })
+}
+
+fn may_reach_outcome(was: Request, now: Request, tx: Tx) -> Bool {
+  is_requester = was.requester_id == tx.user_id
+  may_close = is_requester or tx.role == Role.admin.rank
+  match now.outcome {
+    :open => was.outcome is :open or now.proposal != was.proposal
+    :withdrawn => may_close
+    :built => may_close and was.stage() is :approved and now == Request { ..was, outcome: :built }
+    :refused(refusal) => refusal.refuser_id == tx.user_id
+      and was.stage().approver?.rank == tx.role
+      and not is_requester
+  }
 }
 
 pub fn changes_are_recorded(before: State, after: State, tx: Tx) -> Bool {

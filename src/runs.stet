@@ -58,8 +58,9 @@ export mutation revise(
 
 export mutation remove(user: User, edit db: State, id: Text, seen: Seen<Design>) {
   access.permit(user, :remove)
-  seen.check_unchanged(access.find_run(db, user, id).design)
-  if db.has_requests(id) {
+  saved = access.find_run(db, user, id)
+  seen.check_unchanged(saved.design)
+  if db.has_requests(id) or saved.used != 0 {
     fail calls.invalid("This run has requests, so it stays on record.")
   }
 

@@ -39,7 +39,11 @@ pub fn State.has_requests(self, run_id: Str) -> Bool {
 }
 
 pub fn State.run_of(self, request: Request) -> Run {
-  @runs.get(request.run_id) else panic("a run that has requests is never removed")
+  if @runs.get(request.run_id) is some(found) and found.design.duct == request.drawn {
+    return found
+  }
+
+  panic("a run that has requests stays as it was drawn")
 }
 
 pub fn State.record(edit self, edit tx: saved_state.Tx, number: Int, take event: Event) {
@@ -121,6 +125,18 @@ pub State is saved_state.Stored {
       rules.signatures_are_genuine(before, after, tx),
     )
     proved require kept_signers
+
+    kept_cleared = tx.keeps_rule(
+      "altering a request clears its signatures, and nothing else does",
+      rules.altering_clears_signatures(before, after),
+    )
+    proved require kept_cleared
+
+    kept_outcomes = tx.keeps_rule(
+      "only the right person ends a request, and a built or withdrawn one is final",
+      rules.outcomes_are_in_order(before, after, tx),
+    )
+    proved require kept_outcomes
 
     kept_history = tx.keeps_rule(
       "everything goes in the history, which is never rewritten",

@@ -2,7 +2,7 @@
 // would notice if a rule were weakened or removed.
 import ../share/duct { Duct }
 import ./crew { office }
-import ./request { bends, by, flatter, main_duct }
+import ./request { Outcome, Refusal, bends, by, flatter, main_duct }
 
 // Finn's two bends use 9 Pa, and need both signatures.
 fn waiting() -> Request { Request("run", "finn", main_duct, bends(2)) }
@@ -104,3 +104,31 @@ test "a run's total is the sum of its approved changes" {
   expect broken_by("dana", :designer, approved, db => db.runs.put("run", Run { design: office }))
     .contains("total is the sum")
 }
+
+test "altering a request clears its signatures, and nothing else does" {
+  half_signed = waiting().signed(by("dana"))
+  still_signed = Request { ..half_signed.altered(flatter), designer: half_signed.designer }
+  expect broken_by_step("finn", :fitter, half_signed, half_signed.altered(flatter)) == ""
+  expect broken_by_step("finn", :fitter, half_signed, still_signed)
+    .contains("clears its signatures")
+  expect broken_by_step("bo", :admin, half_signed, waiting()).contains("nothing else does")
+}
+
+test "only the right person ends a request, and a built or withdrawn one is final" {
+  approved = waiting().signed(by("dana")).signed(by("cole"))
+  (built, withdrawn) = (ended(approved, :built), ended(approved, :withdrawn))
+  refused = ended(waiting(), :refused(Refusal { refuser_id: "dana", reason: "No." }))
+  expect broken_by_step("finn", :fitter, approved, built) == ""
+  expect broken_by_step("ada", :admin, approved, withdrawn) == ""
+  expect broken_by_step("dana", :designer, waiting(), refused) == ""
+
+  rule = "only the right person ends a request"
+  expect broken_by_step("bo", :fitter, approved, withdrawn).contains(rule)
+  expect broken_by_step("finn", :fitter, waiting(), ended(waiting(), :built)).contains(rule)
+  expect broken_by_step("finn", :fitter, built, withdrawn).contains(rule)
+  expect broken_by_step("finn", :fitter, withdrawn, approved).contains(rule)
+  expect broken_by_step("finn", :fitter, refused, waiting()).contains(rule)
+  expect broken_by_step("dana", :coordinator, waiting(), refused).contains(rule)
+}
+
+fn ended(request: Request, outcome: Outcome) -> Request { Request { ..request, outcome } }
