@@ -50,7 +50,10 @@ test "only an admin can tell what someone's email address is" with scenarios {
 }
 
 // What a role may use comes after `except`, so that a route that's added later is refused too.
-const not_for_fitters = "/_calls/people/* /_calls/runs/* except /_calls/runs/list"
+const not_for_fitters = """
+  /_calls/people/* /_calls/runs/* except /_calls/runs/list /_calls/runs/one /_calls/runs/my_actions
+  """
+
 const not_for_visitors = """
   /_calls/* except /_calls/account/sign_in /_calls/reset/* /_calls/session /_calls/sign_out
   """

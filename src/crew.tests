@@ -38,7 +38,7 @@ pub fn Crew.ask(self, proposal: Proposal) -> Int { @finn.send(@asking(proposal))
 
 pub fn Crew.look_at(self, number: Int) -> Summary { @finn.send(Server.requests.one(number)) }
 
-pub fn Crew.left(self) -> Pascals { @finn.send(Server.runs.list())[0].left }
+pub fn Crew.left(self) -> Pascals { @finn.send(Server.runs.list())[0].budget.left() }
 
 pub fn Crew.revise(self, design: Design) -> Design {
   saved = @dana.send(Server.runs.list())[0].design

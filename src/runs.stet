@@ -2,21 +2,48 @@
 import calls { Edit, Seen }
 import unicode
 import server/backend { Tx, User }
+import ../share/budget { Budget }
 import ../share/duct { Pascals }
 import ./access
+import ./account
+import ./budgets
 import ./run { Design, Revision, Run }
 import ./samples { sample_runs }
 import ./state { State }
 
-pub data ListedRun { key id: Text, design: Design, left: Pascals }
+pub data ListedRun { key id: Text, design: Design, budget: Budget }
+pub data ShownRevision { designer: Text, at: Moment, from: Pascals, to: Pascals }
+
+pub data ShownRun {
+  design: Design,
+  budget: Budget,
+  has_requests: Bool,
+  revisions: List<ShownRevision>,
+}
+
+// Taking the store has this run again after each save, and not every two seconds.
+export query my_actions(user: User, _db: State) -> List<access.RunAction> {
+  access.run_actions(user)
+}
 
 export query list(_: User, db: State) -> List<ListedRun> {
   runs = db.runs.all().map(row => {
-    saved = row.value()
-    ListedRun { id: row.key(), design: saved.design, left: saved.left() }
+    ListedRun { id: row.key(), design: row.value().design, budget: budgets.of_run(db, row.key()) }
   })
 
   runs.sorted_by(listed => listed.design.tag)
+}
+
+export query one(user: User, db: State, id: Text) -> ShownRun {
+  saved = access.find_run(db, user, id)
+  ShownRun {
+    design: saved.design,
+    budget: budgets.of_run(db, id),
+    has_requests: db.has_requests(id),
+    revisions: saved.revisions.map((Revision { designer_id, at, from, to }) => {
+      ShownRevision { designer: account.name_of(db, designer_id), at, from, to }
+    }),
+  }
 }
 
 export mutation add(user: User, edit db: State, edit tx: Tx, design: Design) -> Text {

@@ -1,8 +1,9 @@
-import test_tabs { open_tab }
+import test_tabs { css, open_tab }
 import server/scenarios
 import ./account { join_by_form, signed_in }
 import ./crew { Crew, office }
 import ./main { play }
+import ./request { bends, flatter }
 
 test "a new site has no runs, and a sign-out clears every tab" with scenarios, test_tabs {
   play(() => {
@@ -48,5 +49,51 @@ test "no two runs have tags that look alike" with scenarios {
   play(() => {
     expect Crew().dana.send(Server.runs.add(Design { ..office, tag: " sa-01" })) fails e
       and e.message == "SA-01 is already the tag for Open office."
+  })
+}
+
+// ## Through the page
+
+test "a run shows what its approved changes have taken, and what's waiting"
+    with scenarios, test_tabs {
+  play(() => {
+    site = Crew()
+    (_, _, _) = (site.get_approved(flatter), site.get_approved(bends(2)), site.ask(bends(1)))
+    site.dana.send(site.refusing(site.ask(bends(3))))
+    tab = site.finn.open_tab("/")
+    expect tab.texts(css(".spare")) == ["16.2 Pa left of 40.0"] and tab.count(css(".taken")) == 2
+    expect not tab.is_visible("Add a run")
+    tab.click("SA-01, Open office")
+    expect tab.texts(css(".figures dd")) == ["40.0 Pa", "23.8 Pa", "16.2 Pa"]
+    expect tab.has_text(css(".waiting"), "another 4.5 Pa") and not tab.is_visible("Edit run")
+  })
+}
+
+test "a designer adds a run, raises its allowance on the record, and removes it"
+    with scenarios, test_tabs {
+  play(() => {
+    tab = Crew().dana.open_tab("/")
+    tab.click("Add a run")
+    for (label, text) in [
+      ("Tag", "EA-07"), ("Fan", "EF-1"), ("What it serves", "Kitchen"), ("Width (mm)", "50"),
+      ("Height (mm)", "400"), ("Airflow (L/s)", "1500"), ("Spare fan pressure (Pa)", "12.5"),
+    ] {
+      tab.type(label, text)
+    }
+
+    tab.click("Add run")
+    expect tab.is_visible("Enter a size from 100 to 3,000 mm.")
+    tab.type("Width (mm)", "500")
+    tab.click("Add run")
+    expect tab.is_visible("500 × 400 mm from EF-1, carrying 1,500 L/s at 7.5 m/s")
+
+    tab.click("Edit run")
+    tab.type("Spare fan pressure (Pa)", "20")
+    tab.click("Save")
+    expect tab.texts(css(".revision"))
+      == ["Dana changed the allowance from 12.5 to 20.0 Pa on Mar 1, 2027."]
+    tab.click("Remove run")
+    tab.click("Remove it")
+    expect tab.texts(css(".tile h2")) == ["SA-01"]
   })
 }

@@ -6,6 +6,8 @@ import ./layout { Lobby }
 import ./account_screen
 import ./people_screen
 import ./reset_screens
+import ./run_forms
+import ./run_screen
 import ./runs_screen
 import ./sign_in { SignInForm }
 

@@ -2,6 +2,7 @@
 import avatar { Avatar }
 import icons { Icon }
 import router
+import widgets/dialog
 import widgets/toasts
 import ../../src/account
 import ./sign_in { SignInAgain }
@@ -11,7 +12,7 @@ pub view Layout(children: view()) {
   <title>"Duct Sign-Off"</title>
 
   // The page stays light on any device, since a dark screen is a mirror in the sun.
-  <div class="light">
+  <div class="page light">
     if Server.session_ended { <SignInAgain/> }
 
     // An invisible screen keeps its typing and its scroll position.
@@ -49,6 +50,7 @@ pub view Shell(children: view()) in Layout {
     </header>
     <main class="flow">children()</main>
   </div>
+  <dialog.ConfirmDialog/>
   <toasts.ToastList/>
 }
 

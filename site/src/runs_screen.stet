@@ -1,14 +1,38 @@
 // Every run, and how much pressure it has left.
+import icons { Icon }
 import ../../src/runs
 import ./layout { Shell }
+import ./run_tile { RunTile }
 
 view RunsScreen() at "/" in Shell {
   live all_runs = await Server.runs.list()
+  live actions = await Server.runs.my_actions()
 
   <title>"Runs"</title>
-  <h1>"Runs"</h1>
-  if @all_runs.is_empty() { <p class="empty">"There are no runs yet."</p> }
-  <ul class="list">
-    for run in @all_runs { <li>"{run.design.tag}: {run.left} Pa left"</li> }
-  </ul>
+  <header>
+    <hgroup>
+      <h1>"Runs"</h1>
+      <p>"Each dark block is the spare fan pressure that one approved change has taken."</p>
+    </hgroup>
+    if @actions.has(:add) {
+      <a class="button" href="/runs/new"><Icon name={icons.plus}/>"Add a run"</a>
+    }
+  </header>
+  if @all_runs.is_empty() { <NoRuns may_load_samples={@actions.has(:load_samples)}/> }
+  <div class="tiles">
+    for run in @all_runs { <RunTile run={run} href="/runs/{run.id}"/> }
+  </div>
+}
+
+pub view NoRuns(may_load_samples: Bool) {
+  <div class="empty">
+    <p>"There are no runs yet."</p>
+    if may_load_samples {
+      <button class="primary" on.click={await Server.runs.load_samples()}>
+        "Load the sample runs"
+      </button>
+    } else {
+      <p>"A ventilation designer adds them from the drawings."</p>
+    }
+  </div>
 }

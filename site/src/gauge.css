@@ -1,0 +1,17 @@
+.bar {
+  display: flex;
+  height: var(--bar-height, 1.25rem);
+  overflow: hidden;
+  border: 2px solid var(--ink);
+  border-radius: 0.35rem;
+  background: white;
+  print-color-adjust: exact;
+}
+.bar > span { min-width: 4px; border-inline-end: 2px solid white }
+.bar > span:last-child { border-inline-end: 0 }
+.bar > .over { border-inline-start: 3px solid var(--ink) }
+
+/* Stripes tell the blocks apart when glare has washed their colors out. */
+.taken { background: var(--steel) }
+.this { background: repeating-linear-gradient(135deg, var(--blue) 0 7px, #7fb0f5 7px 11px) }
+.over { background: repeating-linear-gradient(45deg, var(--stop) 0 4px, white 4px 7px) }

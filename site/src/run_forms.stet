@@ -1,0 +1,83 @@
+// The designer's forms, for adding a run and editing one.
+import editing { Draft }
+import router
+import ../../src/run { Design }
+import ../../src/runs
+import ./layout { Field, Shell }
+
+view NewRun() at "/runs/new" in Shell {
+  var draft = Draft<Design>.blank()
+
+  <title>"Add a run"</title>
+  <h1>"Add a run"</h1>
+  <form
+    class="card short-form"
+    edits={edit @draft}
+    key={1}
+    on.submit={
+      id = await Server.runs.add(form)
+      router.push("/runs/{id}")
+    }
+  >
+    <DesignFields design={edit @draft} is_duct_fixed={false}/>
+    <footer>
+      <button type="button" on.click={router.push("/")}>"Cancel"</button>
+      <button class="primary">"Add run"</button>
+    </footer>
+  </form>
+}
+
+view EditRun(id: Text) at "/runs/{id}/edit" in Shell {
+  live shown = await Server.runs.one(id)
+  var draft = Draft.of(@shown.design)
+
+  <title>"Edit {@shown.design.tag}"</title>
+  <h1>"Edit {@shown.design.tag}"</h1>
+  <form
+    class="card short-form"
+    edits={edit @draft}
+    key={id}
+    on.submit={
+      await Server.runs.revise(id, form)
+      router.push("/runs/{id}")
+    }
+  >
+    <DesignFields design={edit @draft} is_duct_fixed={@shown.has_requests}/>
+    <p class="muted">
+      "Approved changes use {@shown.budget.used()} Pa. A new allowance is recorded in your name."
+    </p>
+    <footer>
+      <button type="button" on.click={router.push("/runs/{id}")}>"Cancel"</button>
+      <button class="primary">"Save"</button>
+    </footer>
+  </form>
+}
+
+view DesignFields(edit design: Draft<Design>, is_duct_fixed: Bool) {
+  <div class="field-row">
+    <Field label="Tag" placeholder="SA-04" value={edit @design.tag} required/>
+    <Field label="Fan" placeholder="AHU-1" value={edit @design.fan} required/>
+  </div>
+  <Field label="What it serves" value={edit @design.serves} required/>
+  <fieldset class="field-row" disabled={is_duct_fixed}>
+    <Field label="Width (mm)" inputmode="numeric" value={edit @design.duct.section.width} required/>
+    <Field
+      label="Height (mm)"
+      inputmode="numeric"
+      value={edit @design.duct.section.height}
+      required
+    />
+    <Field label="Airflow (L/s)" inputmode="numeric" value={edit @design.duct.airflow} required/>
+  </fieldset>
+  if is_duct_fixed {
+    <p class="muted">
+      "The size and airflow are fixed, since requests have been estimated from them."
+    </p>
+  }
+  <Field
+    label="Spare fan pressure (Pa)"
+    inputmode="decimal"
+    value={edit @design.allowance}
+    required
+  />
+}

@@ -1,0 +1,69 @@
+// One run, and where its allowance has gone.
+import calls
+import icons { Icon }
+import locale
+import router
+import widgets/dialog
+import ../../share/estimate
+import ../../src/run { Design }
+import ../../src/runs
+import ./gauge { Bar }
+import ./layout { Shell }
+
+view RunScreen(id: Text) at "/runs/{id}" in Shell {
+  live shown = await Server.runs.one(id)
+  live actions = await Server.runs.my_actions()
+  live design = @shown.design
+
+  <title>{@design.tag}</title>
+  <header>
+    <hgroup>
+      <h1>"{@design.tag} · {@design.serves}"</h1>
+      <p>
+        "{@design.duct.section.label()} mm from {@design.fan}, carrying "
+        "{@design.duct.airflow.with_commas()} L/s at {estimate.air_speed(@design.duct).to_fixed(1)} m/s"
+      </p>
+    </hgroup>
+    if @actions.has(:revise) {
+      <a class="button" href="/runs/{id}/edit"><Icon name={icons.pencil}/>"Edit run"</a>
+    }
+    if @actions.has(:remove) and not @shown.has_requests {
+      <RemoveButton id={id} design={@design}/>
+    }
+  </header>
+
+  <div class="card stack">
+    <Bar budget={@shown.budget}/>
+    <dl class="figures">
+      <div><dt>"Allowance"</dt><dd>"{@design.allowance} Pa"</dd></div>
+      <div><dt>"Approved"</dt><dd>"{@shown.budget.used()} Pa"</dd></div>
+      <div><dt>"Left"</dt><dd>"{@shown.budget.left()} Pa"</dd></div>
+    </dl>
+    if @shown.budget.waiting > 0 {
+      <p class="waiting">
+        "Requests that are waiting would take another {@shown.budget.waiting} Pa."
+      </p>
+    }
+    for i, revision in @shown.revisions key i {
+      <p class="muted revision">
+        "{revision.designer} changed the allowance from {revision.from} to {revision.to} Pa "
+        "on {locale.moment_date(revision.at)}."
+      </p>
+    }
+  </div>
+}
+
+view RemoveButton(id: Text, design: Design) {
+  live decision = calls.deciding_on(design)
+
+  <button
+    on.click={
+      if await dialog.confirm("Remove {design.tag}?", accept: "Remove it", is_destructive: true) {
+        await Server.runs.remove(id, @decision.seen)
+        router.push("/")
+      }
+    }
+  >
+    "Remove run"
+  </button>
+}

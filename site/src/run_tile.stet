@@ -1,0 +1,17 @@
+import ../../src/runs { ListedRun }
+import ./gauge { Bar }
+
+// A run as one large link, which is easy to hit in gloves.
+pub view RunTile(run: ListedRun, ...a) {
+  live design = run.design
+
+  <a class="tile" aria-label="{@design.tag}, {@design.serves}" ...>
+    <div class="tile-top">
+      <h2>{@design.tag}</h2>
+      <span class="muted">"{@design.duct.section.label()} · {@design.fan}"</span>
+    </div>
+    <p>{@design.serves}</p>
+    <Bar budget={run.budget}/>
+    <p class="spare"><strong>"{run.budget.left()} Pa left"</strong> " of {@design.allowance}"</p>
+  </a>
+}
