@@ -56,6 +56,13 @@ h2 { font-size: 1.2rem; font-weight: 700 }
 .figures dt { display: flex; align-items: center; gap: 0.35rem; color: var(--muted-foreground); font-size: 0.95rem }
 .figures dd { font-size: clamp(1.25rem, 5.5vw, 1.7rem); font-weight: 750; font-variant-numeric: tabular-nums; line-height: 1.2 }
 
+/* These go with a request's stage. Its words always say the same thing. */
+.tone-go { background: var(--go); color: white }
+.tone-wait { background: var(--wait); color: var(--ink) }
+.tone-stop { background: var(--stop); color: white }
+.tone-closed { background: #d9e0e9; color: var(--ink) }
+.verdict, .badge { print-color-adjust: exact }
+
 /* Signing in */
 .sign-in { width: 100%; max-width: 24rem; margin-inline: auto }
 .signed-out { visibility: hidden }

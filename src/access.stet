@@ -2,6 +2,7 @@
 // Everyone who is signed in may read every run and request.
 import calls { Seen }
 import server/backend { User }
+import server/members { Member }
 import ../share/roles { Role }
 import ../share/stage { Stage }
 import ./request { Request, Version }
@@ -90,6 +91,15 @@ table decision_refusal(stage: Stage, role: Role, is_own: Bool, has_signed: Bool)
   :with_designer    | _            | _    | _    => "This goes to a ventilation designer first."
   :with_coordinator | :coordinator | _    | _    => none
   _                 | _            | _    | _    => "This is waiting for a site coordinator."
+}
+
+pub fn request_actions(user: User, saved: Request) -> List<Action> {
+  Action.all.filter(action => refusal(user.id, roles.with_rank(user.role), saved, action) is none)
+}
+
+pub fn can_sign(member: Member, saved: Request) -> Bool {
+  can_sign_in = not member.disabled and not member.invited
+  can_sign_in and refusal(member.id, roles.with_rank(member.role), saved, :decide) is none
 }
 
 // Returns the request if `user` may do `action` to it, and it's still as they saw it.

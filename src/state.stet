@@ -46,6 +46,11 @@ pub fn State.run_of(self, request: Request) -> Run {
   panic("a run that has requests stays as it was drawn")
 }
 
+pub fn State.updated_at(self, number: Int) -> Moment {
+  latest = @history.all().under(number).reversed().limit(1).values()
+  latest.first()?.at else panic("sending a request starts its history")
+}
+
 pub fn State.record(edit self, edit tx: saved_state.Tx, number: Int, take event: Event) {
   @history.insert((number, tx.new_id()), Entry { actor_id: tx.user_id, at: tx.now, event })
 }

@@ -1,3 +1,7 @@
+.gauge { display: grid; gap: 0.5rem; --bar-height: 2.1rem }
+.key { flex: none; width: 0.8rem; height: 0.8rem; border: 1px solid var(--ink); border-radius: 2px; print-color-adjust: exact }
+.too-much, .too-much dt { color: var(--stop) }
+
 .bar {
   display: flex;
   height: var(--bar-height, 1.25rem);

@@ -1,0 +1,42 @@
+// One request, as everyone on the site sees it.
+import ../../src/requests { Summary }
+import ./gauge { Gauge }
+import ./layout { Shell }
+import ./signatures { Signatures }
+import ./verdict { Verdict }
+
+view RequestScreen(number: Int) at "/requests/{number}" in Shell {
+  live request = await Server.requests.one(number)
+
+  <title>"Request {number}"</title>
+  <hgroup>
+    <h1>"Request {number} on " <a href="/runs/{@request.run_id}">{@request.tag}</a></h1>
+    <p>"{@request.serves} · asked by {@request.requester}"</p>
+  </hgroup>
+  <Verdict request={@request} role="status"/>
+  <div class="two-columns">
+    <div class="stack">
+      <Pressure request={@request}/>
+    </div>
+    <div class="stack">
+      <section class="card stack">
+        <h2>"Signatures"</h2>
+        <Signatures request={@request}/>
+      </section>
+    </div>
+  </div>
+}
+
+view Pressure(request: Summary) {
+  live is_dropped = request.stage is :refused | :withdrawn
+
+  <section class="card stack">
+    <Gauge budget={request.others} cost={if @is_dropped { 0 } else { request.cost }}/>
+    if @is_dropped {
+      <p>"It would have used {request.cost} Pa, but a {request.stage.name} change uses none."</p>
+    }
+    if request.stage.is_waiting() {
+      <gauge.Competition budget={request.others} cost={request.cost}/>
+    }
+  </section>
+}
