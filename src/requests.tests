@@ -1,6 +1,8 @@
 // What a request's screen shows.
 import test_tabs { BrowserTab, css }
 import server/scenarios { becomes_true }
+import ../share/duct { Change, Section }
+import ../share/proposal { Proposal }
 import ./account { signed_in }
 import ./crew { Crew }
 import ./main { play }
@@ -72,4 +74,28 @@ test "a refused request says who refused it and why, and shows no pressure used"
     expect says(tab, ["Don't build", "Dana refused it: It blocks the walkway."])
     expect tab.texts(css(".figures dd")) == ["0.0 Pa", "0.0 Pa", "40.0 Pa"]
   })
+}
+
+test "a request's dimensions, drawings and estimate are those that were asked for" {
+  play(() => {
+    site = Crew()
+    section = Section { width: 800, height: 250 }
+    change = Change { section, length: 2_000, bends_45: 4, bends_90: 1, added_length: 1_500 }
+    tab = site.dana.open_tab("/requests/{site.ask(Proposal { change, place: "grid C4" })}")
+    expect tab.is_visible("Steel beam, grid C4")
+    expect tab.texts(css(".dimensions dd")).join("; ")
+      == "800 wide × 250 high; 600 wide × 400 high; 2000 mm; 5.0 → 6.0 m/s; 4; 1; 1500 mm"
+
+    // The velocity pressure is 21.6 Pa, and the friction goes from 0.625 Pa a meter to 1.134.
+    expect tab.texts(css(".breakdown dd")) == ["6.5 Pa", "1.1 Pa", "19.5 Pa", "1.8 Pa"]
+    expect tab.texts(css(".figures dd"))[1] == "28.9 Pa"
+    expect tab.is_visible("Estimated by this project's own rule")
+
+    expect size_of(tab, "rect.wanted") == "800 250" and size_of(tab, "rect.drawn") == "600 400"
+    expect size_of(tab, "rect.same-space") == "600 250" and tab.count(css(".leg")) == 6
+  })
+}
+
+fn size_of(tab: BrowserTab, shape: Str) -> Text {
+  ["width", "height"].map(name => tab.attribute(css(shape), name) else "").join(" ")
 }

@@ -1,5 +1,7 @@
 // One request, as everyone on the site sees it.
 import ../../src/requests { Summary }
+import ./change_details { Breakdown, Dimensions }
+import ./drawings { Drawings }
 import ./gauge { Gauge }
 import ./layout { Shell }
 import ./signatures { Signatures }
@@ -16,6 +18,11 @@ view RequestScreen(number: Int) at "/requests/{number}" in Shell {
   <Verdict request={@request} role="status"/>
   <div class="two-columns">
     <div class="stack">
+      <section class="card stack">
+        <h2>{@request.proposal.reason()}</h2>
+        <Drawings drawn={@request.drawn.section} change={@request.proposal.change}/>
+        <Dimensions drawn={@request.drawn} change={@request.proposal.change}/>
+      </section>
       <Pressure request={@request}/>
     </div>
     <div class="stack">
@@ -38,5 +45,6 @@ view Pressure(request: Summary) {
     if request.stage.is_waiting() {
       <gauge.Competition budget={request.others} cost={request.cost}/>
     }
+    <Breakdown drawn={request.drawn} change={request.proposal.change}/>
   </section>
 }
