@@ -23,7 +23,7 @@ h2 { font-size: 1.2rem; font-weight: 700 }
 .card { border: 1px solid var(--edge); background: white }
 
 /* The frame */
-.shell > header { background: white }
+.shell > header { position: static; background: white }
 .shell > header nav a { min-height: 3rem; font-weight: 600 }
 .account { display: flex; align-items: center; gap: 0.6rem; min-height: 3rem; margin-inline-start: auto; color: inherit; text-align: end; text-decoration: none; line-height: 1.2 }
 .account small { display: block }
@@ -61,6 +61,7 @@ h2 { font-size: 1.2rem; font-weight: 700 }
 .tone-wait { background: var(--wait); color: var(--ink) }
 .tone-stop { background: var(--stop); color: white }
 .tone-closed { background: #d9e0e9; color: var(--ink) }
+.notice { padding: 0.75rem 1rem; border-radius: var(--radius); font-weight: 600 }
 .verdict, .badge { print-color-adjust: exact }
 
 /* Signing in */

@@ -110,7 +110,7 @@ pub fn request_to(action: Action, db: State, user: User, seen: Seen<Version>) ->
     fail calls.forbidden(reason)
   }
 
-  seen.check_unchanged(Version { number, revision: saved.revision, stage: saved.stage() })
+  seen.check_unchanged(saved.version(number))
   saved
 }
 

@@ -46,10 +46,7 @@ pub fn Crew.revise(self, design: Design) -> Design {
 }
 
 // The request as it is now, as a page that's up to date would have it.
-pub fn Crew.seen(self, number: Int) -> Seen<Version> {
-  shown = @look_at(number)
-  Seen.of(Version { number, revision: shown.revision, stage: shown.stage })
-}
+pub fn Crew.seen(self, number: Int) -> Seen<Version> { Seen.of(@look_at(number).version) }
 
 pub fn Crew.approving(self, number: Int) -> ExportCall<()> { Server.signing.approve(@seen(number)) }
 

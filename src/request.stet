@@ -55,6 +55,10 @@ pub fn Request.stage(self) -> Stage {
   }
 }
 
+pub fn Request.version(self, number: Int) -> Version {
+  Version { number, revision: @revision, stage: @stage() }
+}
+
 // How much of its run's allowance this takes now.
 pub fn Request.pressure_used(self) -> Pascals {
   claim if @outcome is :refused(_) | :withdrawn or @stage().is_waiting() { result == 0 }

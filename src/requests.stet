@@ -8,7 +8,7 @@ import ../share/stage { Stage }
 import ./access { Action }
 import ./account { name_of }
 import ./budgets
-import ./request { Request, Signature }
+import ./request { Request, Signature, Version }
 import ./state { database, State }
 
 pub data Signed { name: Text, at: Moment }
@@ -16,7 +16,7 @@ pub data Refused { name: Text, reason: Text }
 
 pub data Summary {
   key number: Int,
-  revision: Int,
+  version: Version,
   stage: Stage,
   run_id: Text,
   tag: Text,
@@ -47,7 +47,7 @@ fn summarize(db: State, everyone: [Member], user: User, number: Int) -> Summary 
   holders = everyone.filter(member => access.can_sign(member, saved))
   Summary {
     number,
-    revision: saved.revision,
+    version: saved.version(number),
     stage: saved.stage(),
     run_id: saved.run_id,
     tag: design.tag,

@@ -4,6 +4,7 @@ import calls { CallError }
 import site
 import ./layout { Lobby }
 import ./account_screen
+import ./asking_screens
 import ./people_screen
 import ./request_screen
 import ./reset_screens

@@ -17,7 +17,7 @@ pub view Drawings(drawn: Section, change: Change) {
 
 // The units are millimeters from the middle of the duct. The part that's outside the drawn duct
 // shows in yellow, since that's the new space.
-view CrossSection(drawn: Section, wanted: Section) {
+pub view CrossSection(drawn: Section, wanted: Section) {
   live across = max(drawn.width, wanted.width) * 6 / 10
   live down = max(drawn.height, wanted.height) * 6 / 10
   live overlap = Section {
@@ -47,7 +47,7 @@ view Outline(section: Section, ...rect) {
   />
 }
 
-view Route(change: Change) {
+pub view Route(change: Change) {
   live corners = route_sketch.corners(change.bends_45, change.bends_90)
   live width = @corners.map(corner => corner.x).max() else 0
   live top = @corners.map(corner => corner.y).min() else 0

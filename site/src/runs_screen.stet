@@ -18,16 +18,18 @@ view RunsScreen() at "/" in Shell {
       <a class="button" href="/runs/new"><Icon name={icons.plus}/>"Add a run"</a>
     }
   </header>
-  if @all_runs.is_empty() { <NoRuns may_load_samples={@actions.has(:load_samples)}/> }
+  if @all_runs.is_empty() { <NoRuns/> }
   <div class="tiles">
     for run in @all_runs { <RunTile run={run} href="/runs/{run.id}"/> }
   </div>
 }
 
-pub view NoRuns(may_load_samples: Bool) {
+pub view NoRuns() {
+  live actions = Server.runs.my_actions()
+
   <div class="empty">
     <p>"There are no runs yet."</p>
-    if may_load_samples {
+    if @actions?.has(:load_samples) == true {
       <button class="primary" on.click={await Server.runs.load_samples()}>
         "Load the sample runs"
       </button>

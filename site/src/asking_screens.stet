@@ -1,0 +1,71 @@
+// Picking a run, asking for a change to it, and altering that request later.
+import calls
+import router
+import ../../share/duct { Change }
+import ../../share/proposal { Proposal }
+import ../../src/requesting
+import ../../src/requests
+import ../../src/runs
+import ./change_form { ChangeForm }
+import ./layout { Shell }
+import ./run_tile { RunTile }
+import ./runs_screen { NoRuns }
+
+view PickRun() at "/ask" in Shell {
+  live all_runs = await Server.runs.list()
+
+  <title>"Which run?"</title>
+  <h1>"Which run are you on?"</h1>
+  if @all_runs.is_empty() { <NoRuns/> }
+  <div class="tiles">
+    for run in @all_runs { <RunTile run={run} href="/ask/{run.id}"/> }
+  </div>
+}
+
+view Ask(run_id: Text) at "/ask/{run_id}" in Shell {
+  live run = await Server.runs.one(run_id)
+  live drawn = @run.design.duct
+  live decision = calls.deciding_on(@drawn)
+
+  <title>"Change {@run.design.tag}"</title>
+  <hgroup><h1>"Change {@run.design.tag}"</h1><p>{@run.design.serves}</p></hgroup>
+  <ChangeForm
+    drawn={@drawn}
+    budget={@run.budget}
+    start={Proposal { change: Change { section: @drawn.section } }}
+    on.send={
+      number = await Server.requesting.send(run_id, @decision.seen, value)
+      router.replace("/requests/{number}")
+    }
+    on.cancel={router.push("/ask")}
+  />
+}
+
+view Alter(number: Int) at "/requests/{number}/alter" in Shell {
+  live request = await Server.requests.one(number)
+  live decision = calls.deciding_on(@request.version)
+
+  <title>"Alter request {number}"</title>
+  <hgroup><h1>"Alter request {number}"</h1><p>"{@request.tag} · {@request.serves}"</p></hgroup>
+  if @request.my_actions.has(:alter) {
+    <ChangeForm
+      drawn={@request.drawn}
+      budget={@request.others}
+      start={@request.proposal}
+      on.send={
+        await Server.requesting.alter(@decision.seen, value)
+        router.return_to("/requests/{number}")
+      }
+      on.cancel={router.return_to("/requests/{number}")}
+    >
+      if @request.designer is not none {
+        <p class="notice tone-wait">
+          "Sending this clears the signatures already given. Don't build until it's signed again."
+        </p>
+      }
+    </ChangeForm>
+  } else {
+    <p>"Only the person who asked can alter a request, and only until it's built or withdrawn."</p>
+    <a href="/requests/{number}">"Back to the request"</a>
+  }
+}

@@ -1,0 +1,81 @@
+// The form in which a fitter describes a change, and watches what it would use.
+import calls
+import drafts
+import editing { Draft }
+import ../../share/budget { Budget }
+import ../../share/duct { Change, Duct, Section }
+import ../../share/estimate
+import ../../share/proposal { Proposal }
+import ./change_details { Breakdown }
+import ./change_fields { ObstacleFields, RouteFields, SizeFields }
+import ./gauge { Competition, Gauge }
+
+// `children` is drawn just above the button that sends it.
+pub view ChangeForm(
+  drawn: Duct,
+  budget: Budget,
+  start: Proposal,
+  children: view(),
+  on.send: Proposal,
+  on.cancel,
+) {
+  var draft = Draft.of(start)
+
+  // The gauge holds still while a number is half typed.
+  live valid = calls.keep_previous(@draft.change.value())
+  live change = @valid.value else start.change
+  live cost = estimate.cost(drawn, @change)
+
+  <form
+    class="change-form"
+    edits={edit @draft}
+    key={1}
+    on.submit={
+      await on.send(form)
+      form.reset()
+    }
+  >
+    <div class="stack">
+      // A phone may drop the tab while its owner is busy with the tape measure.
+      <drafts.Autosave name="change"/>
+      <SizeFields drawn={drawn.section} change={@change} draft={edit @draft.change}/>
+      <RouteFields change={@change} draft={edit @draft.change}/>
+      <ObstacleFields draft={edit @draft}/>
+    </div>
+    <div class="outcome">
+      <div class="card pinned"><Gauge budget={budget} cost={@cost}/></div>
+      <div class="card stack">
+        <Breakdown drawn={drawn} change={@change}/>
+        <Competition budget={budget} cost={@cost}/>
+        <p class="route">{who_signs(drawn.section, @change)}</p>
+        if budget.shortfall(@cost) > 0 {
+          <p class="notice tone-stop">
+            "That's more than this run has left. You can send it, but nobody can sign it unless the designer raises the allowance."
+          </p>
+        }
+        children()
+        <button class="primary large" disabled={@cost == 0}>"Send to the designer"</button>
+        <button
+          type="button"
+          class="large"
+          on.click={
+            form.reset()
+            on.cancel()
+          }
+        >
+          "Cancel"
+        </button>
+      </div>
+    </div>
+  </form>
+}
+
+fn who_signs(drawn: Section, change: Change) -> Literal {
+  if not change.departs_from(drawn) {
+    "Change a size or add a bend to begin."
+  } else if change.takes_new_space(drawn) {
+    "This takes up new space, so the designer signs and then the site coordinator."
+  } else {
+    "This stays inside the drawn duct, so only the designer signs."
+  }
+}

@@ -1,0 +1,114 @@
+// The fitter's form, through the page.
+import test_tabs { BrowserTab, css }
+import server/scenarios { wait }
+import ./crew { Crew }
+import ./main { play }
+import ./request { bends, flatter }
+import ./requests { says }
+
+with scenarios, test_tabs
+
+fn press(tab: BrowserTab, button: Str, times: Int) {
+  for _ in 0..times { tab.click(button) }
+}
+
+test "a fitter asks for a flatter section without typing, and sees it beside earlier changes" {
+  play(() => {
+    site = Crew()
+    _ = site.get_approved(bends(2))
+    tab = site.finn.open_tab("/ask")
+    tab.click("SA-01, Open office")
+    expect tab.is_disabled("Send to the designer")
+    press(tab, "Height: less", 3)
+    press(tab, "Length at new size: more", 2)
+    expect tab.texts(css(".figures dd")) == ["9.0 Pa", "14.8 Pa", "16.2 Pa"]
+    expect tab.has_text(css(".route"), "only the designer signs")
+    tab.click("Send to the designer")
+    expect says(tab, ["Don't build yet", "It's with Dana, as ventilation designer."])
+    expect site.look_at(2).proposal == flatter
+  })
+}
+
+test "each control sets its own dimension" {
+  play(() => {
+    site = Crew()
+    tab = site.finn.open_tab("/ask/{site.run_id}")
+    press(tab, "Height: less", 3)
+    tab.click("Widen to 1000 to use less pressure")
+    expect tab.has_text(css(".route"), "then the site coordinator")
+    tab.click("Width: less")
+    press(tab, "45° bends: more", 2)
+    tab.click("90° bends: more")
+    press(tab, "Added length: more", 3)
+    tab.click("Cable tray")
+    tab.type("Where is it? (optional)", "by the stairs")
+    tab.click("Send to the designer")
+    expect tab.is_visible("Cable tray, by the stairs")
+    expect tab.texts(css(".dimensions dd")).join("; ")
+      == "950 wide × 250 high; 600 wide × 400 high; 1000 mm; 5.0 → 5.1 m/s; 2; 1; 1500 mm"
+  })
+}
+
+test "the form warns of a change that's over, and stops at a size that can't be made" {
+  play(() => {
+    site = Crew()
+    _ = site.get_approved(flatter)
+    tab = site.finn.open_tab("/ask/{site.run_id}")
+    press(tab, "90° bends: more", 8)
+    expect tab.is_disabled("90° bends: more") and tab.is_visible("Over by")
+    expect tab.texts(css(".figures dd")) == ["14.8 Pa", "36.0 Pa", "10.8 Pa"]
+    expect tab.has_text(css(".notice"), "more than this run has left")
+    tab.type("Height", "25")
+    tab.click("Send to the designer")
+    expect tab.is_visible("Enter a size from 100 to 3,000 mm.")
+  })
+}
+
+test "a half-made request survives a reload, and is sent once whatever the network does" {
+  play(() => {
+    site = Crew()
+    tab = site.finn.open_tab("/ask/{site.run_id}")
+    press(tab, "90° bends: more", 2)
+    wait(2s)
+    tab.reload()
+    expect tab.value("90° bends") == "2"
+    tab.set_network(each(:lost_request(1), :lost_reply(1), :repeat(5s)))
+    tab.click("Send to the designer")
+    wait(45s)
+    expect tab.address() == "/requests/1" and site.ask(flatter) == 2
+    tab.visit("/ask/{site.run_id}")
+    expect tab.value("90° bends") == "0"
+  })
+}
+
+test "with no signal, the fitter is told that it wasn't sent, and keeps his sizes" {
+  play(() => {
+    site = Crew()
+    tab = site.finn.open_tab("/ask/{site.run_id}")
+    tab.set_network(:offline)
+    press(tab, "90° bends: more", 2)
+    tab.click("Send to the designer")
+    wait(1m)
+    expect tab.has_text(css("body"), "can't be reached") and tab.value("90° bends") == "2"
+    tab.set_network(:ok)
+    tab.click("Send to the designer")
+    expect tab.address() == "/requests/1"
+  })
+}
+
+test "a fitter is stopped once if his request is approved while he's altering it" {
+  play(() => {
+    site = Crew()
+    tab = site.finn.open_tab("/requests/{site.ask(flatter)}/alter")
+    tab.click("Height: more")
+    site.dana.send(site.approving(1))
+    wait(5s)
+    expect tab.has_text(css(".notice"), "clears the signatures")
+    expect tab.texts(css(".figures dd"))[0] == "0.0 Pa"  // It isn't counted against itself.
+    tab.click("Send to the designer")
+    expect tab.has_text(css("body"), "has changed since") and site.look_at(1).stage is :approved
+    tab.click("Send to the designer")
+    expect tab.is_visible("Don't build yet")
+    expect site.look_at(1).proposal.change.section.height == 300
+  })
+}
