@@ -4,6 +4,7 @@ import ./change_details { Breakdown, Dimensions }
 import ./drawings { Drawings }
 import ./gauge { Gauge }
 import ./layout { Shell }
+import ./request_buttons { RequestButtons }
 import ./signatures { Signatures }
 import ./verdict { Verdict }
 
@@ -29,6 +30,7 @@ view RequestScreen(number: Int) at "/requests/{number}" in Shell {
       <section class="card stack">
         <h2>"Signatures"</h2>
         <Signatures request={@request}/>
+        <RequestButtons shown={@request}/>
       </section>
     </div>
   </div>

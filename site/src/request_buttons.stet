@@ -1,0 +1,101 @@
+// What this person can do with a request. Each button sends the version that they were looking at.
+// If it has changed since, they're told, and can press again.
+import calls
+import icons { Icon }
+import widgets/dialog
+import ../../src/request { Remark }
+import ../../src/requesting
+import ../../src/requests { Summary }
+import ../../src/signing
+
+pub view RequestButtons(shown: Summary) {
+  live decision = calls.deciding_on(shown.version)
+  live fits = shown.others.shortfall(shown.cost) == 0
+  var is_refusing = false
+
+  action withdraw() {
+    skip if running
+
+    detail = if shown.stage is :approved {
+      "Only do this if it hasn't been built. Its pressure goes back to the run."
+    } else {
+      "It can't be sent again afterward."
+    }
+
+    if await dialog.confirm(
+      "Withdraw this request?",
+      detail,
+      accept: "Withdraw it",
+      decline: "Keep it",
+      is_destructive: true,
+    ) {
+      await Server.requesting.withdraw(@decision.seen)
+    }
+  }
+
+  action mark_built() {
+    skip if running
+
+    detail = "It can't be altered or withdrawn afterward."
+    if await dialog.confirm(
+      "Is it built as approved?",
+      detail,
+      accept: "Yes, it's built",
+      decline: "Not yet",
+    ) {
+      await Server.requesting.mark_built(@decision.seen)
+    }
+  }
+
+  <div class="buttons">
+    if shown.my_actions.has(:decide) {
+      <button
+        class="primary large"
+        disabled={not @fits}
+        on.click={await Server.signing.approve(@decision.seen)}
+      >
+        <Icon name={icons.signature}/>"Approve"
+      </button>
+      <button class="large" on.click={@is_refusing = true}>"Refuse"</button>
+    }
+    if shown.my_actions.has(:mark_built) {
+      <button class="primary large" on.click={mark_built()}>
+        <Icon name={icons.hammer}/>"Mark as built"
+      </button>
+    }
+    if shown.my_actions.has(:alter) {
+      <a class="button large" href="/requests/{shown.number}/alter">"Alter"</a>
+    }
+    if shown.my_actions.has(:withdraw) {
+      <button class="large" on.click={withdraw()}>"Withdraw"</button>
+    }
+  </div>
+  if @is_refusing {
+    <RefusalDialog
+      requester={shown.requester}
+      on.refuse={
+        await Server.signing.refuse(@decision.seen, value)
+        @is_refusing = false
+      }
+      on.close={@is_refusing = false}
+    />
+  }
+}
+
+view RefusalDialog(requester: Str, on.refuse: Remark, on.close) {
+  fn send(reason: Remark) { await on.refuse(reason) }
+
+  <dialog.AlertDialog aria-label="Refuse this request" on.close={on.close()}>
+    <form on.submit={await send(form)}>
+      <h2>"Refuse this request"</h2>
+      <label>
+        "Tell {requester} why, or what would work"
+        <textarea name="reason" required autofocus></textarea>
+      </label>
+      <footer>
+        <button type="button" class="large" on.click={on.close()}>"Cancel"</button>
+        <button class="danger large">"Refuse it"</button>
+      </footer>
+    </form>
+  </dialog.AlertDialog>
+}

@@ -1,0 +1,96 @@
+// The buttons on a request's screen.
+import test_tabs { BrowserTab, css }
+import server/scenarios { becomes_true, wait }
+import ./account { signed_in }
+import ./crew { Crew }
+import ./main { play }
+import ./request { bends, flatter }
+import ./requesting
+import ./requests { says }
+
+with scenarios, test_tabs
+
+fn buttons(tab: BrowserTab) -> List<Text> { tab.texts(css(".buttons > *")) }
+
+test "a change is approved twice and built, and each person gets just their own buttons" {
+  play(() => {
+    site = Crew()
+    address = "/requests/{site.ask(bends(2))}"
+    (roof, office, cabin) =
+      (site.finn.open_tab(address), site.dana.open_tab(address), site.cole.open_tab(address))
+    expect buttons(roof) == ["Alter", "Withdraw"] and buttons(office) == ["Approve", "Refuse"]
+    expect buttons(cabin).is_empty()
+      and buttons(signed_in("admin").open_tab(address)) == ["Withdraw"]
+
+    office.click("Approve")
+    expect says(cabin, ["Don't build yet", "It's with you, as site coordinator."])
+    wait(1s)
+    cabin.click("Approve")
+    expect says(roof, ["OK to build", "Signed by Dana and Cole."])
+    wait(1s)
+    roof.click("Mark as built")
+    roof.click("Yes, it's built")
+    expect says(roof, ["Built", "Signed by Dana and Cole."]) and buttons(roof).is_empty()
+  })
+}
+
+test "a refusal needs a reason, and the fitter can alter the request and send it again" {
+  play(() => {
+    site = Crew()
+    office = site.dana.open_tab("/requests/{site.ask(flatter)}")
+    office.click("Refuse")
+    office.type("Tell Finn why, or what would work", " ")
+    office.click("Refuse it")
+    expect office.is_visible("Write something, in up to 500 characters.")
+    office.type("Tell Finn why, or what would work", "Too noisy. Try 300.")
+    office.click("Refuse it")
+
+    roof = site.finn.open_tab("/requests/1")
+    expect says(roof, ["Don't build", "Dana refused it: Too noisy. Try 300."])
+    roof.click("Alter")
+    roof.click("Height: more")
+    roof.click("Send to the designer")
+    expect says(office, ["Don't build yet", "It's with you, as ventilation designer."])
+  })
+}
+
+test "withdrawing an approved change asks first, and gives its pressure back" {
+  play(() => {
+    site = Crew()
+    tab = site.finn.open_tab("/requests/{site.get_approved(flatter)}")
+    tab.click("Withdraw")
+    tab.click("Keep it")
+    expect tab.texts(css(".figures dd")) == ["0.0 Pa", "14.8 Pa", "25.2 Pa"]
+    tab.click("Withdraw")
+    tab.click("Withdraw it")
+    expect says(tab, ["Don't build", "This request was withdrawn."])
+    expect tab.texts(css(".figures dd")) == ["0.0 Pa", "0.0 Pa", "40.0 Pa"]
+  })
+}
+
+test "Approve is stopped once if the dimensions have changed on the designer's open screen" {
+  play(() => {
+    site = Crew()
+    tab = site.dana.open_tab("/requests/{site.ask(bends(1))}")
+    site.finn.send(Server.requesting.alter(site.seen(1), flatter))
+    wait(5s)
+    tab.click("Approve")
+    expect tab.has_text(css("body"), "has changed since") and site.left() == 40
+    tab.click("Approve")
+    expect tab.is_visible("OK to build")
+  })
+}
+
+test "an approver who is overtaken for the last of the pressure is told so" {
+  play(() => {
+    site = Crew()
+    site.dana.send(site.approving(site.ask(bends(6))))
+    (cabin, office) =
+      (site.cole.open_tab("/requests/1"), site.dana.open_tab("/requests/{site.ask(flatter)}"))
+    cabin.set_network(:late_request(1s))
+    cabin.click("Approve")
+    office.click("Approve")
+    refusal = "This change needs 27.0 Pa, but SA-01 has only 25.2 Pa left."
+    expect becomes_true(5s, () => cabin.is_visible(refusal) and cabin.is_disabled("Approve"))
+  })
+}
