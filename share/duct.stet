@@ -48,3 +48,13 @@ pub fn Change.takes_new_space(self, drawn: Section) -> Bool {
 
   @section.width > drawn.width or @section.height > drawn.height or @reroutes()
 }
+
+// The change in one line, such as "600 × 250 for 2000 mm, 2 bends of 90°".
+pub fn Change.summary(self, drawn: Section) -> Text {
+  var parts = List<Text>()
+  if @section != drawn { parts.push("{@section.label()} for {@length} mm") }
+  if @bends_45 > 0 { parts.push("{@bends_45.with_noun("bend", "bends")} of 45°") }
+  if @bends_90 > 0 { parts.push("{@bends_90.with_noun("bend", "bends")} of 90°") }
+  if @added_length > 0 { parts.push("{@added_length} mm longer") }
+  parts.join(", ")
+}

@@ -97,6 +97,8 @@ pub fn request_actions(user: User, saved: Request) -> List<Action> {
   Action.all.filter(action => refusal(user.id, roles.with_rank(user.role), saved, action) is none)
 }
 
+pub fn is_approver(user: User) -> Bool { roles.with_rank(user.role) is :designer | :coordinator }
+
 pub fn can_sign(member: Member, saved: Request) -> Bool {
   can_sign_in = not member.disabled and not member.invited
   can_sign_in and refusal(member.id, roles.with_rank(member.role), saved, :decide) is none

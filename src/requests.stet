@@ -34,11 +34,45 @@ pub data Summary {
   updated_at: Moment,
 }
 
+// The requests that matter to one person. Those to sign have the oldest first, and their own have
+// the newest first.
+pub data Board {
+  has_runs: Bool,
+  is_approver: Bool,
+  to_sign: List<Summary> = [],
+  mine: List<Summary> = [],
+  others: List<Summary> = [],
+}
+
 // Naming who has a request takes the accounts, which a query that takes `db` can't read. So an open
-// page runs this every two seconds, and not after each save.
+// page runs these every two seconds, and not after each save.
 export query one(call: backend.Request, user: User, number: Int) -> Summary {
   everyone = database.members().list().items
   database.read(call, db => summarize(db, everyone, user, number))
+}
+
+export query board(call: backend.Request, user: User) -> Board {
+  everyone = database.members().list().items
+  database.read(call, db => board_for(db, everyone, user))
+}
+
+fn board_for(db: State, everyone: [Member], user: User) -> Board {
+  var found = Board { has_runs: db.runs.size() > 0, is_approver: access.is_approver(user) }
+  for row in db.requests.all_with_key(it => it.unfinished_by, user.id).reversed() {
+    found.mine.push(summarize(db, everyone, user, row.key()))
+  }
+
+  for row in db.requests.all_by(it => it.waiting) {
+    if row.value().requester_id == user.id { continue }
+    summary = summarize(db, everyone, user, row.key())
+    if summary.my_actions.has(:decide) {
+      found.to_sign.push(summary)
+    } else {
+      found.others.push(summary)
+    }
+  }
+
+  found
 }
 
 fn summarize(db: State, everyone: [Member], user: User, number: Int) -> Summary {

@@ -7,7 +7,7 @@ import ./request { bends, flatter }
 
 test "a new site has no runs, and a sign-out clears every tab" with scenarios, test_tabs {
   play(() => {
-    tab = open_tab("/")
+    tab = open_tab("/runs")
     join_by_form(tab, "ann")
     expect tab.is_visible("There are no runs yet.")
     open_tab("/account").click("Sign out")
@@ -60,7 +60,7 @@ test "a run shows what its approved changes have taken, and what's waiting"
     site = Crew()
     (_, _, _) = (site.get_approved(flatter), site.get_approved(bends(2)), site.ask(bends(1)))
     site.dana.send(site.refusing(site.ask(bends(3))))
-    tab = site.finn.open_tab("/")
+    tab = site.finn.open_tab("/runs")
     expect tab.texts(css(".spare")) == ["16.2 Pa left of 40.0"] and tab.count(css(".taken")) == 2
     expect not tab.is_visible("Add a run")
     tab.click("SA-01, Open office")
@@ -72,7 +72,7 @@ test "a run shows what its approved changes have taken, and what's waiting"
 test "a designer adds a run, raises its allowance on the record, and removes it"
     with scenarios, test_tabs {
   play(() => {
-    tab = Crew().dana.open_tab("/")
+    tab = Crew().dana.open_tab("/runs")
     tab.click("Add a run")
     for (label, text) in [
       ("Tag", "EA-07"), ("Fan", "EF-1"), ("What it serves", "Kitchen"), ("Width (mm)", "50"),

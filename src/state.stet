@@ -13,10 +13,18 @@ import ./run { Run }
 pub type UserName = Text
   where not it.is_blank() and it.char_count() <= 100, "Enter a name of up to 100 characters."
 
-pub data RequestIndexes { run: store.Index<Text> }
+pub data RequestIndexes {
+  run: store.Index<Text>,
+  unfinished_by: store.Index<Text>,  // by requester
+  waiting: store.Index<Int>,         // by number
+}
 
 pub RequestIndexes is store.Indexes<Int, Request> {
-  fn add_keys(edit self, _number: Int, request: Request) { @run.add(request.run_id) }
+  fn add_keys(edit self, number: Int, request: Request) {
+    @run.add(request.run_id)
+    if not request.stage().is_final() { @unfinished_by.add(request.requester_id) }
+    if request.stage().is_waiting() { @waiting.add(number) }
+  }
 }
 
 // Everyone who is signed in may see all of these rows.

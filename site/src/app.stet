@@ -5,6 +5,7 @@ import site
 import ./layout { Lobby }
 import ./account_screen
 import ./asking_screens
+import ./home_screen
 import ./people_screen
 import ./request_screen
 import ./reset_screens

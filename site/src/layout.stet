@@ -39,7 +39,8 @@ pub view Shell(children: view()) in Layout {
     <header>
       <a class="brand" href="/"><Icon name={icons.fan}/>"Duct Sign-Off"</a>
       <nav>
-        <a href="/" aria-current={current("")}><Icon name={icons.wind}/>"Runs"</a>
+        <a href="/" aria-current={current("")}><Icon name={icons.inbox}/>"Requests"</a>
+        <a href="/runs" aria-current={current("runs")}><Icon name={icons.wind}/>"Runs"</a>
         if @me.role is :admin {
           <a href="/people" aria-current={current("people")}><Icon name={icons.users}/>"People"</a>
         }

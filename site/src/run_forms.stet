@@ -21,7 +21,7 @@ view NewRun() at "/runs/new" in Shell {
   >
     <DesignFields design={edit @draft} is_duct_fixed={false}/>
     <footer>
-      <button type="button" on.click={router.push("/")}>"Cancel"</button>
+      <button type="button" on.click={router.push("/runs")}>"Cancel"</button>
       <button class="primary">"Add run"</button>
     </footer>
   </form>

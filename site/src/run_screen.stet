@@ -60,7 +60,7 @@ view RemoveButton(id: Text, design: Design) {
     on.click={
       if await dialog.confirm("Remove {design.tag}?", accept: "Remove it", is_destructive: true) {
         await Server.runs.remove(id, @decision.seen)
-        router.push("/")
+        router.push("/runs")
       }
     }
   >

@@ -4,7 +4,7 @@ import ../../src/runs
 import ./layout { Shell }
 import ./run_tile { RunTile }
 
-view RunsScreen() at "/" in Shell {
+view RunsScreen() at "/runs" in Shell {
   live all_runs = await Server.runs.list()
   live actions = await Server.runs.my_actions()
 

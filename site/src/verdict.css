@@ -2,3 +2,4 @@
 .verdict :global(svg) { flex: none; width: 2.6em; height: 2.6em }
 strong { font-size: 1.7em; font-weight: 800; line-height: 1.15 }
 p { font-weight: 550; line-height: 1.35 }
+.on-tile { margin: -1rem -1rem 0; padding: 0.8rem 1rem; border-radius: 0; font-size: 0.95rem }

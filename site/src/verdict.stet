@@ -5,8 +5,8 @@ import locale
 import ../../share/stage { Stage }
 import ../../src/requests { Summary }
 
-pub view Verdict(request: Summary, ...div) {
-  <div class="verdict {tone(request.stage)}" ...>
+pub view Verdict(request: Summary, is_on_tile: Bool = false, ...div) {
+  <div class="verdict {tone(request.stage)}" class.on-tile={is_on_tile} ...>
     match request.stage {
       :approved => <Icon name={icons.circle_check}/>
       :built => <Icon name={icons.hammer}/>
