@@ -17,25 +17,34 @@
   --glove: 4rem; /* The height of a control that's pressed on the roof. */
 }
 .page { min-height: 100dvh; background: var(--sky); --muted-foreground: #3d4b5e }
-h1, h2, p, dd { overflow-wrap: anywhere }
+h1, h2, h3, p, dt, dd { margin: 0; overflow-wrap: anywhere }
 h1 { font-size: 1.75rem; font-weight: 750 }
 h2 { font-size: 1.2rem; font-weight: 700 }
 .card { border: 1px solid var(--edge); background: white }
 
 /* The frame */
 .shell > header { position: static; background: white }
-.shell > header nav a { min-height: 3rem; font-weight: 600 }
+.shell > header nav a { font-weight: 600 }
+@media (width < 40rem) { .shell > header nav a { min-height: var(--glove); font-size: 0.9rem } }
 .account { display: flex; align-items: center; gap: 0.6rem; min-height: 3rem; margin-inline-start: auto; color: inherit; text-align: end; text-decoration: none; line-height: 1.2 }
 .account small { display: block }
 
 /* Controls */
-:is(main, dialog) :is(button, .button, input, select) { min-height: 3rem; font-size: inherit }
+:is(main, dialog) :is(button, .button, input:where(:not([type=radio], [type=checkbox])), select) {
+  min-height: 3rem;
+  font-size: inherit;
+}
+:where(main, dialog) :where(button, .button):where(:not(.primary, .danger, .ghost, .plain, [role], table *)) {
+  border: 1px solid var(--steel);
+  background: white;
+}
 :is(main, dialog) :is(button, .button).large, .confirm-buttons button {
   min-height: var(--glove);
   padding-inline: 1.4rem;
   font-size: 1.2rem;
   font-weight: 700;
 }
+.empty { padding: 2rem 1rem; border: 2px dashed var(--edge); border-radius: 0.8rem }
 .short-form { max-width: 38rem }
 .field-row { display: grid; grid-template-columns: repeat(auto-fit, minmax(8rem, 1fr)); gap: 1rem }
 
@@ -65,7 +74,10 @@ h2 { font-size: 1.2rem; font-weight: 700 }
 .verdict, .badge { print-color-adjust: exact }
 
 /* Signing in */
-.sign-in { width: 100%; max-width: 24rem; margin-inline: auto }
+.lobby { padding: clamp(1.5rem, 10vh, 6rem) 1rem }
+.sign-in { width: 100%; max-width: 26rem; margin-inline: auto }
+.sign-in > svg { width: 3.5rem; height: 3.5rem; padding: 0.6rem; border-radius: 0.9rem; background: var(--blue); color: white }
+.sign-in .primary { width: 100% }
 .signed-out { visibility: hidden }
 .sign-in-again { width: 26rem; border: 0; background: none; box-shadow: none }
 .sign-in-again[open] { display: grid; gap: 1rem }

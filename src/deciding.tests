@@ -23,7 +23,7 @@ test "a change is approved twice and built, and each person gets just their own 
       and buttons(signed_in("admin").open_tab(address)) == ["Withdraw"]
 
     office.click("Approve")
-    expect says(cabin, ["Don't build yet", "It's with you, as site coordinator."])
+    expect says(cabin, ["Your turn", "Finn is waiting for you, as site coordinator."])
     wait(1s)
     cabin.click("Approve")
     expect says(roof, ["OK to build", "Signed by Dana and Cole."])
@@ -50,7 +50,7 @@ test "a refusal needs a reason, and the fitter can alter the request and send it
     roof.click("Alter")
     roof.click("Height: more")
     roof.click("Send to the designer")
-    expect says(office, ["Don't build yet", "It's with you, as ventilation designer."])
+    expect says(office, ["Your turn", "Finn is waiting for you, as ventilation designer."])
   })
 }
 

@@ -6,11 +6,11 @@ pub view Drawings(drawn: Section, change: Change) {
   <div class="drawings">
     <figure>
       <CrossSection drawn={drawn} wanted={change.section}/>
-      <figcaption>"Section, to scale"</figcaption>
+      <figcaption>"Dashed is as drawn. Yellow is new space."</figcaption>
     </figure>
     <figure>
       <Route change={change}/>
-      <figcaption>"Bends, as a sketch"</figcaption>
+      <figcaption>"The bends are only a sketch."</figcaption>
     </figure>
   </div>
 }

@@ -4,4 +4,4 @@
 /* The tiles in a row line their parts up with each other. */
 .tile { grid-row: span 5; grid-template-rows: subgrid }
 
-@media (width < 40rem) { .ask { width: 100% } }
+.stack + .stack { margin-top: 1.25rem }

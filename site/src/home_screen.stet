@@ -17,7 +17,7 @@ view Home() at "/" in Shell {
   <header>
     <h1>"Requests"</h1>
     if @board.has_runs {
-      <a class="button large ask" class.primary={not @board.is_approver} href="/ask">
+      <a class="button large" class.primary={not @board.is_approver} href="/ask">
         <Icon name={icons.plus}/>"Ask for a change"
       </a>
     }

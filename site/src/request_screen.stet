@@ -24,9 +24,9 @@ view RequestScreen(number: Int) at "/requests/{number}" in Shell {
         <Drawings drawn={@request.drawn.section} change={@request.proposal.change}/>
         <Dimensions drawn={@request.drawn} change={@request.proposal.change}/>
       </section>
-      <Pressure request={@request}/>
     </div>
     <div class="stack">
+      <Pressure request={@request}/>
       <section class="card stack">
         <h2>"Signatures"</h2>
         <Signatures request={@request}/>

@@ -14,7 +14,9 @@ pub view Verdict(request: Summary, is_on_tile: Bool = false, ...div) {
       :refused | :withdrawn => <Icon name={icons.ban}/>
     }
     <div>
-      <strong>{headline(request.stage)}</strong>
+      <strong>
+        if request.my_actions.has(:decide) { "Your turn" } else { {headline(request.stage)} }
+      </strong>
       <p>{whereabouts(request)}</p>
       over = request.others.shortfall(request.cost)
       if request.stage.is_waiting() and over > 0 {
@@ -46,7 +48,10 @@ fn whereabouts(request: Summary) -> Text {
     return "Signed by {locale.list(names)}."
   }
 
-  if request.my_actions.has(:decide) { return "It's with you, as {role.noun}." }
+  if request.my_actions.has(:decide) {
+    return "{request.requester} is waiting for you, as {role.noun}."
+  }
+
   if request.holders.is_empty() {
     return "There's no {role.noun} who can sign it. Ask an admin."
   }
