@@ -7,6 +7,7 @@ import ./account_screen
 import ./asking_screens
 import ./home_screen
 import ./people_screen
+import ./register_screen
 import ./request_screen
 import ./reset_screens
 import ./run_forms

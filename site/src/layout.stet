@@ -41,6 +41,9 @@ pub view Shell(children: view()) in Layout {
       <nav>
         <a href="/" aria-current={current("")}><Icon name={icons.inbox}/>"Requests"</a>
         <a href="/runs" aria-current={current("runs")}><Icon name={icons.wind}/>"Runs"</a>
+        <a href="/register" aria-current={current("register")}>
+          <Icon name={icons.clipboard_list}/>"Register"
+        </a>
         if @me.role is :admin {
           <a href="/people" aria-current={current("people")}><Icon name={icons.users}/>"People"</a>
         }

@@ -5,14 +5,17 @@ import locale
 import router
 import widgets/dialog
 import ../../share/estimate
+import ../../src/register
 import ../../src/run { Design }
 import ../../src/runs
 import ./gauge { Bar }
 import ./layout { Shell }
+import ./register_screen { RequestTable }
 
 view RunScreen(id: Text) at "/runs/{id}" in Shell {
   live shown = await Server.runs.one(id)
   live actions = await Server.runs.my_actions()
+  live lines = await Server.register.on_run(id)
   live design = @shown.design
 
   <title>{@design.tag}</title>
@@ -30,6 +33,7 @@ view RunScreen(id: Text) at "/runs/{id}" in Shell {
     if @actions.has(:remove) and not @shown.has_requests {
       <RemoveButton id={id} design={@design}/>
     }
+    <a class="button primary" href="/ask/{id}"><Icon name={icons.plus}/>"Ask for a change"</a>
   </header>
 
   <div class="card stack">
@@ -51,6 +55,7 @@ view RunScreen(id: Text) at "/runs/{id}" in Shell {
       </p>
     }
   </div>
+  <RequestTable lines={@lines} is_one_run={true}/>
 }
 
 view RemoveButton(id: Text, design: Design) {
