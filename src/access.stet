@@ -67,7 +67,7 @@ pub fn refusal(user_id: Str, role: Role, saved: Request, action: Action) -> Str?
 
 // In each table, the first row that matches wins.
 table stage_refusal(action: Action, stage: Stage) -> Str? {
-  _           | :built     => "That change has been built, so its record is closed."
+  _           | :built     => "That change has been built, so it stays as it is."
   _           | :withdrawn => "That request has been withdrawn."
   :decide     | :approved  => "That change is already approved."
   :decide     | :refused   => "That request has already been refused."

@@ -11,5 +11,6 @@ pub type Event =
   | refused(Remark)
   | withdrawn
   | built
+  | remarked(Remark)
 
 pub data Entry { actor_id: Text, at: Moment, event: Event }

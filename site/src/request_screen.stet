@@ -1,15 +1,18 @@
 // One request, as everyone on the site sees it.
 import ../../src/requests { Summary }
+import ../../src/timeline
 import ./change_details { Breakdown, Dimensions }
 import ./drawings { Drawings }
 import ./gauge { Gauge }
 import ./layout { Shell }
 import ./request_buttons { RequestButtons }
+import ./request_history { History }
 import ./signatures { Signatures }
 import ./verdict { Verdict }
 
 view RequestScreen(number: Int) at "/requests/{number}" in Shell {
   live request = await Server.requests.one(number)
+  live history = await Server.timeline.list(number)
 
   <title>"Request {number}"</title>
   <hgroup>
@@ -18,14 +21,12 @@ view RequestScreen(number: Int) at "/requests/{number}" in Shell {
   </hgroup>
   <Verdict request={@request} role="status"/>
   <div class="two-columns">
-    <div class="stack">
-      <section class="card stack">
-        <h2>{@request.proposal.reason()}</h2>
-        <Drawings drawn={@request.drawn.section} change={@request.proposal.change}/>
-        <Dimensions drawn={@request.drawn} change={@request.proposal.change}/>
-      </section>
-    </div>
-    <div class="stack">
+    <section class="card stack">
+      <h2>{@request.proposal.reason()}</h2>
+      <Drawings drawn={@request.drawn.section} change={@request.proposal.change}/>
+      <Dimensions drawn={@request.drawn} change={@request.proposal.change}/>
+    </section>
+    <div class="stack sign-off">
       <Pressure request={@request}/>
       <section class="card stack">
         <h2>"Signatures"</h2>
@@ -33,6 +34,7 @@ view RequestScreen(number: Int) at "/requests/{number}" in Shell {
         <RequestButtons shown={@request}/>
       </section>
     </div>
+    <History number={number} items={@history}/>
   </div>
 }
 

@@ -1,0 +1,44 @@
+// A request's history as the page shows it, and the remarks that anyone on the site can add.
+import server/backend { Tx, User }
+import ../share/duct { Pascals }
+import ../share/proposal { Proposal }
+import ./access
+import ./account
+import ./history { Event }
+import ./request { Remark, Request }
+import ./state { State }
+
+pub data Item { key id: Text, name: Text, at: Moment, did: Text, detail: Text }
+
+export query list(user: User, db: State, number: Int) -> List<Item> {
+  saved = access.find_request(db, user, number)
+  db.history.all().under(number).map(row => {
+    entry = row.value()
+    (did, detail) = describe(entry.event, saved)
+    Item { id: row.key().1, name: account.name_of(db, entry.actor_id), at: entry.at, did, detail }
+  })
+}
+
+// A remark isn't part of what's signed, so it leaves the signatures alone.
+export mutation remark(user: User, edit db: State, edit tx: Tx, number: Int, text: Remark) {
+  _ = access.find_request(db, user, number)
+  db.record(edit tx, number, :remarked(text))
+}
+
+fn describe(event: Event, saved: Request) -> (Text, Text) {
+  match event {
+    :sent(proposal, cost) => ("asked", terms(saved, proposal, cost))
+    :altered(proposal, cost, false) => ("altered it", terms(saved, proposal, cost))
+    :altered(proposal, cost, true) =>
+      ("altered it, which cleared the signatures", terms(saved, proposal, cost))
+    :signed(role) => ("approved it as {role.noun}", "")
+    :refused(reason) => ("refused it", reason)
+    :withdrawn => ("withdrew it", "")
+    :built => ("marked it as built", "")
+    :remarked(text) => ("wrote", text)
+  }
+}
+
+fn terms(saved: Request, proposal: Proposal, cost: Pascals) -> Text {
+  "{proposal.reason()}: {proposal.change.summary(saved.drawn.section)} ({cost} Pa)"
+}
