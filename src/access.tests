@@ -6,6 +6,7 @@ import ./account { joined, signed_in }
 import ./crew { office }
 import ./main { play }
 import ./people { invited }
+import ./photos { adding_photo, tiny_png }
 import ./request { Version, bends, flatter, main_duct }
 import ./requesting
 import ./runs
@@ -45,6 +46,7 @@ test "only an admin can tell what someone's email address is" with scenarios {
     for outsider in [bo, anonymous()] {
       _ = outsider.post_call(Server.runs.load_samples())
       _ = outsider.post_call(Server.requesting.alter(seen, bends(2)))
+      _ = outsider.post_call(adding_photo(number, tiny_png()))
     }
   })
 }
@@ -67,7 +69,8 @@ fn set_up_users(name: Str) -> Customer {
   admin.send(Server.people.set_disabled(leaver_id, true))
 
   run_id = designer.send(Server.runs.add(run.Design { ..office, tag: name }))
-  _ = fitter.send(Server.requesting.send(run_id, Seen.of(main_duct), flatter))
+  number = fitter.send(Server.requesting.send(run_id, Seen.of(main_duct), flatter))
+  fitter.send(adding_photo(number, tiny_png()))
   Customer {
     people: [copy designer, copy fitter],
     staff: [admin],

@@ -1,4 +1,5 @@
 // What has happened to a request.
+import server/backend_uploads { SavedFile }
 import ../share/duct { Pascals }
 import ../share/proposal { Proposal }
 import ../share/roles { Role }
@@ -12,5 +13,6 @@ pub type Event =
   | withdrawn
   | built
   | remarked(Remark)
+  | photographed(SavedFile)
 
 pub data Entry { actor_id: Text, at: Moment, event: Event }

@@ -1,9 +1,11 @@
 // The server's routes.
 import server/backend
 import server/http
+import server/verbs { Verbs }
 import ./account
 import ./account_mail
 import ./people
+import ./photos
 import ./register
 import ./requesting
 import ./requests
@@ -24,6 +26,7 @@ pub fn config() -> http.Config {
 pub fn add(edit router: backend.Router) {
   account.add_routes(edit router)
   people.add_routes(edit router)
+  photos.add_routes(edit router)
   register.add_routes(edit router)
   requesting.add_routes(edit router)
   requests.add_routes(edit router)
@@ -31,6 +34,7 @@ pub fn add(edit router: backend.Router) {
   runs.add_routes(edit router)
   signing.add_routes(edit router)
   timeline.add_routes(edit router)
+  router.stream("GET /photos/:number/:id", photos.send)
   backend.add_sign_out(edit router, database)
   router.background(() => account_mail.send_codes(database))
   router.background(() => account_mail.send_links(database))

@@ -8,14 +8,21 @@ import ./history { Event }
 import ./request { Remark, Request }
 import ./state { State }
 
-pub data Item { key id: Text, name: Text, at: Moment, did: Text, detail: Text }
+pub data Item { key id: Text, name: Text, at: Moment, did: Text, detail: Text, has_photo: Bool }
 
 export query list(user: User, db: State, number: Int) -> List<Item> {
   saved = access.find_request(db, user, number)
   db.history.all().under(number).map(row => {
     entry = row.value()
     (did, detail) = describe(entry.event, saved)
-    Item { id: row.key().1, name: account.name_of(db, entry.actor_id), at: entry.at, did, detail }
+    Item {
+      id: row.key().1,
+      name: account.name_of(db, entry.actor_id),
+      at: entry.at,
+      did,
+      detail,
+      has_photo: entry.event is :photographed(_),
+    }
   })
 }
 
@@ -36,6 +43,7 @@ fn describe(event: Event, saved: Request) -> (Text, Text) {
     :withdrawn => ("withdrew it", "")
     :built => ("marked it as built", "")
     :remarked(text) => ("wrote", text)
+    :photographed(_) => ("added a photo", "")
   }
 }
 

@@ -2,6 +2,7 @@
 import avatar { Avatar }
 import locale
 import ../../src/timeline { Item }
+import ./request_photos { AddPhoto, Photo }
 
 pub view History(number: Int, items: [Item]) {
   <section class="card stack">
@@ -13,11 +14,15 @@ pub view History(number: Int, items: [Item]) {
           <div>
             <p class="did"><strong>{item.name}</strong> " {item.did}"</p>
             if not item.detail.is_empty() { <p class="detail">{item.detail}</p> }
+            if item.has_photo {
+              <Photo number={number} id={item.id} description="Photo by {item.name}"/>
+            }
             <small class="muted">{locale.date_time(item.at)}</small>
           </div>
         </li>
       }
     </ol>
+    <AddPhoto number={number}/>
     <form
       class="remark"
       key={number}

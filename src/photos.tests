@@ -1,0 +1,44 @@
+import codec
+import test_tabs { css }
+import server/scenarios { anonymous, becomes_true, kill, start }
+import ./crew { Crew }
+import ./main { play }
+import ./request { flatter }
+
+// A PNG of one pixel.
+pub fn tiny_png() -> List<u8> {
+  encoded = "iVBORw0KGgoAAAANSUhEUgAAAAEAAAABCAYAAAAfFcSJAAAADUlEQVR42mNkYPhfDwAChwGA60e6kgAAAABJRU5ErkJggg=="
+  codec.from_base64(encoded) else panic("that's base 64")
+}
+
+pub fn adding_photo(number: Int, bytes: List<u8>) -> calls.ExportCall<()> {
+  Server.photos.add(number, calls.Upload {
+    client_file_name: "beam.png",
+    client_content_type: "image/png",
+    bytes,
+  })
+}
+
+test "the fitter's photo lasts through a restart, and only people who are signed in get it"
+    with scenarios, test_tabs {
+  play(() => {
+    site = Crew()
+    tab = site.finn.open_tab("/requests/{site.ask(flatter)}")
+    tab.add_file("beam.png", "image/png", tiny_png())
+    tab.type(css("input[type=file]"), "beam.png")
+    expect becomes_true(5s, () => tab.is_visible("Finn added a photo"))
+    address = tab.attribute(css(".thumbnail img"), "src") else panic("it has one")
+    kill()
+    start([])
+    expect site.dana.get(address).status() == 200 and anonymous().get(address).status() == 401
+  })
+}
+
+test "a photo has to be a picture, on a request that exists" with scenarios {
+  play(() => {
+    site = Crew()
+    expect site.finn.send(adding_photo(1, tiny_png())) fails e and e.kind is :not_found
+    expect site.finn.send(adding_photo(site.ask(flatter), [1, 2, 3])) fails e
+      and e.message.contains("picture")
+  })
+}
