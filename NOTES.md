@@ -39,3 +39,4 @@ People join by invitation, and a visitor sees nothing. Everyone who is signed in
 - People sign for the obstacle and the place too, so altering those also clears the signatures. A request can't be sent again unaltered.
 - No change gives pressure back, even one that makes the duct larger.
 - Anyone can add a remark or a photo to any request, at any stage. These leave its signatures alone, and can't be removed. A photo may be 15 MB, and each person has room for 2 GB.
+- Everyone who can sign a request is mailed when it reaches them. Its requester is mailed when someone else approves, refuses or withdraws it.

@@ -2,7 +2,6 @@
 import calls { Seen }
 import server/backend { Tx, User }
 import ../share/duct { Duct }
-import ../share/estimate
 import ../share/proposal { Proposal }
 import ./access
 import ./request { Request, Version }
@@ -21,8 +20,9 @@ export mutation send(
   seen.check_unchanged(drawn, message: "The designer has just redrawn this run. Check your sizes.")
   check_is_a_change(drawn, proposal)
   number = db.requests.size() + 1
-  db.requests.insert(number, Request(run_id, user.id, drawn, proposal))
-  db.record(edit tx, number, :sent(proposal, estimate.cost(drawn, proposal.change)))
+  if db.requests.has(number) { panic("requests are numbered in order") }
+  sent = Request(run_id, user.id, drawn, proposal)
+  db.save_request(edit tx, number, sent, :sent(proposal, sent.cost))
   number
 }
 
@@ -40,23 +40,18 @@ export mutation alter(
   check_is_a_change(saved.drawn, proposal)
   altered = saved.altered(proposal)
   was_signed = saved.designer is not none
-  db.replace_request(
-    edit tx,
-    seen.value.number,
-    altered,
-    :altered(proposal, altered.cost, was_signed),
-  )
+  db.save_request(edit tx, seen.value.number, altered, :altered(proposal, altered.cost, was_signed))
 }
 
 export mutation withdraw(user: User, edit db: State, edit tx: Tx, seen: Seen<Version>) {
   withdrawn = Request { ..access.request_to(:withdraw, db, user, seen), outcome: :withdrawn }
-  db.replace_request(edit tx, seen.value.number, withdrawn, :withdrawn)
+  db.save_request(edit tx, seen.value.number, withdrawn, :withdrawn)
 }
 
 // Once a change is in the ductwork, nothing can give its pressure back.
 export mutation mark_built(user: User, edit db: State, edit tx: Tx, seen: Seen<Version>) {
   built = Request { ..access.request_to(:mark_built, db, user, seen), outcome: :built }
-  db.replace_request(edit tx, seen.value.number, built, :built)
+  db.save_request(edit tx, seen.value.number, built, :built)
 }
 
 fn check_is_a_change(drawn: Duct, proposal: Proposal) {

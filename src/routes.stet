@@ -7,6 +7,7 @@ import ./account_mail
 import ./people
 import ./photos
 import ./register
+import ./request_mail
 import ./requesting
 import ./requests
 import ./reset
@@ -38,6 +39,7 @@ pub fn add(edit router: backend.Router) {
   backend.add_sign_out(edit router, database)
   router.background(() => account_mail.send_codes(database))
   router.background(() => account_mail.send_links(database))
+  request_mail.add_sender(edit router)
 }
 
 // Says who sent each request.

@@ -12,7 +12,7 @@ export mutation approve(user: User, edit db: State, edit tx: Tx, seen: Seen<Vers
   saved = access.request_to(:decide, db, user, seen)
   db.run_of(saved).check_has_room(saved.cost)
   signed = saved.signed(Signature { signer_id: user.id, at: tx.now })
-  db.replace_request(edit tx, seen.value.number, signed, :signed(roles.with_rank(user.role)))
+  db.save_request(edit tx, seen.value.number, signed, :signed(roles.with_rank(user.role)))
 }
 
 export mutation refuse(
@@ -24,5 +24,5 @@ export mutation refuse(
 ) {
   saved = access.request_to(:decide, db, user, seen)
   refused = Request { ..saved, outcome: :refused(Refusal { refuser_id: user.id, reason }) }
-  db.replace_request(edit tx, seen.value.number, refused, :refused(reason))
+  db.save_request(edit tx, seen.value.number, refused, :refused(reason))
 }

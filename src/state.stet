@@ -7,6 +7,7 @@ import server/store
 import ../share/roles { Role }
 import ./history { Entry, Event }
 import ./request { Request }
+import ./request_mail
 import ./rules
 import ./run { Run }
 
@@ -64,18 +65,20 @@ pub fn State.record(edit self, edit tx: saved_state.Tx, number: Int, take event:
   @history.insert((number, tx.new_id()), Entry { actor_id: tx.user_id, at: tx.now, event })
 }
 
-// Every change to a request goes through here, which keeps its run's total and its history in step.
-pub fn State.replace_request(
+// Every change to a request goes through here, which keeps its run's total and its history in step,
+// and tells whoever needs to know.
+pub fn State.save_request(
   edit self,
   edit tx: saved_state.Tx,
   number: Int,
   take request: Request,
   take event: Event,
 ) {
-  previous = @requests.get(number) else panic("only a saved request is replaced")
+  used_before = @requests.get(number)?.pressure_used() else 0
   its_run = @run_of(request)
-  used = its_run.used - previous.pressure_used() + request.pressure_used()
+  used = its_run.used - used_before + request.pressure_used()
   @runs.put(request.run_id, Run { ..its_run, used })
+  request_mail.queue(edit tx, number, request)
   @requests.put(number, request)
   @record(edit tx, number, event)
 }

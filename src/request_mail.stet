@@ -1,0 +1,84 @@
+// Mails an approver when a request reaches them, and its requester when it has been decided, so
+// that nobody waits on a roof for someone who isn't looking at the page.
+import error
+import json { Json }
+import smtp
+import server/backend
+import server/jobs
+import server/mail
+import server/members { Member }
+import server/saved_state { Tx }
+import ./access
+import ./account
+import ./mail_settings
+import ./request { Request }
+import ./state { database, State }
+
+data Notice { member_id: Text, number: Int }
+
+Notice is Json { is_saved = true }
+
+data Notices {}
+
+Notices is jobs.Queue {
+  name = "request_notices"
+  Value = Notice
+}
+
+// The mail is queued in the change that causes it, so a crash can't lose it.
+pub fn queue(edit tx: Tx, number: Int, changed: Request) {
+  everyone = tx.members.list().items
+  for member in everyone {
+    if member.id != tx.user_id and news_for(member, changed) is not none {
+      Notices {}.add(edit tx, member.id, Notice { member_id: member.id, number })
+    }
+  }
+}
+
+pub fn add_sender(edit router: backend.Router) {
+  router.background(() => Notices {}.run_calls(database, :one_peer, job => send(job.value)))
+}
+
+fn news_for(member: Member, saved: Request) -> Text? {
+  if access.can_sign(member, saved) { return "is waiting for you" }
+  is_decided = saved.stage() is :approved | :refused | :withdrawn
+  if is_decided and member.id == saved.requester_id and not member.disabled {
+    return "was {saved.stage().name}"
+  }
+
+  none
+}
+
+// This reads the request again, so a mail that was held up doesn't bring news that's out of date.
+fn send(notice: Notice) {
+  db = database.state()
+  member = database.members().get(notice.member_id) else return
+  saved = db.requests.get(notice.number) else panic("a request is never deleted")
+  news = news_for(member, saved) else return
+  address =
+    smtp.Address.parse_international(member.name) else fail jobs.give_up(error.other("bad address"))
+
+  mailer = mail_settings.mailer()
+  message = smtp.Mail {
+    sender: smtp.Mailbox { name: "Duct Sign-Off", address: mailer.sender },
+    to: [smtp.Mailbox { name: "", address }],
+    subject: "Duct request {notice.number} {news}",
+    text: describe(db, notice.number, saved),
+  }
+
+  with mail.Transport = mailer.relay { jobs.require_sent(mail.try_send("", message)) }
+}
+
+fn describe(db: State, number: Int, saved: Request) -> Text {
+  link: Href = "{mail_settings.site_url()}/requests/{number}"
+  design = db.run_of(saved).design
+  """
+    {account.name_of(db, saved.requester_id)} asked to change {design.tag} ({design.serves}).
+    {saved.proposal.reason()}: {saved.proposal.change.summary(saved.drawn.section)}.
+    It uses {saved.cost} Pa, by the project's own rule.
+
+    See how it stands now before anything is built:
+    {link}
+
+    """
+}
