@@ -19,6 +19,7 @@ pub view ChangeForm(
   on.send: Proposal,
   on.cancel,
 ) {
+  // allow(unchecked-edit): An alteration is sent with a Seen of the request, which catches any change.
   var draft = Draft.of(start)
 
   // The gauge holds still while a number is half typed.
