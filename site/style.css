@@ -19,11 +19,12 @@
 .page { min-height: 100dvh; background: var(--sky); --muted-foreground: #3d4b5e }
 h1, h2, h3, p, dt, dd { margin: 0; overflow-wrap: anywhere }
 h1 { font-size: 1.75rem; font-weight: 750 }
+main > h1 { margin-bottom: 1rem }
 h2 { font-size: 1.2rem; font-weight: 700 }
 .card { border: 1px solid var(--edge); background: white }
 
-/* The frame */
-.shell > header { position: static; background: white }
+/* The frame. Its header scrolls away, to leave the top of a phone for the gauge. */
+.shell > header { position: relative; background: white }
 .shell > header nav a { font-weight: 600 }
 @media (width < 40rem) { .shell > header nav a { min-height: var(--glove); font-size: 0.9rem } }
 .account { display: flex; align-items: center; gap: 0.6rem; min-height: 3rem; margin-inline-start: auto; color: inherit; text-align: end; text-decoration: none; line-height: 1.2 }
@@ -62,7 +63,7 @@ h2 { font-size: 1.2rem; font-weight: 700 }
 .tile-top > :first-child { font-size: 1.4rem; font-weight: 750 }
 
 .figures { display: flex; justify-content: space-between; gap: 0.5rem }
-.figures dt { display: flex; align-items: center; gap: 0.35rem; color: var(--muted-foreground); font-size: 0.95rem }
+.figures dt { display: flex; align-items: center; gap: 0.35rem; color: var(--muted-foreground); font-size: min(0.95rem, 3.9vw) }
 .figures dd { font-size: clamp(1.25rem, 5.5vw, 1.7rem); font-weight: 750; font-variant-numeric: tabular-nums; line-height: 1.2 }
 
 /* These go with a request's stage. Its words always say the same thing. */

@@ -76,7 +76,8 @@ pub fn State.save_request(
 ) {
   // Each caller has to have shown that there's room, so an approval never gets as far as a panic.
   proved require if @runs.row(request.run_id) is some(found) {
-    found.used - (@requests.row(number)?.pressure_used() else 0) + request.pressure_used() <= found.design.allowance
+    found.used - (@requests.row(number)?.pressure_used() else 0) + request.pressure_used()
+      <= found.design.allowance
   }
 
   used_before = @requests.get(number)?.pressure_used() else 0

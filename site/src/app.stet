@@ -23,7 +23,8 @@ const config = site.Config {}
 view ErrorPage(error: CallError) at else in Lobby {
   // If a session has just ended, the layout is already offering a sign-in.
   if error.kind is :signed_out and not Server.session_ended {
-    <SignInForm/>
+    // The Shell has been refused too, so this is drawn straight into the Layout.
+    <main class="lobby"><SignInForm/></main>
   } else {
     <h1>{error.message}</h1>
     <a href="/">"Go to the first screen"</a>

@@ -16,7 +16,7 @@ view RegisterScreen() at "/register" in Shell {
 pub view RequestTable(lines: List<Line>, is_one_run: Bool) {
   live stages = Stage.all.map(it => FilterOption { value: it.name, label: it.title })
   live columns = [
-    column("number", "No."),
+    column("number", "Request"),
     column("tag", "Run", filter: not is_one_run, hidden: is_one_run),
     column("change", "Change", sortable: false, cell_class: "wrap", also_shows: ["reason"]),
     column("requester", "Asked by"),

@@ -20,7 +20,7 @@ pub view AddPhoto(number: Int) {
   >
     <Icon name={icons.camera}/>"Add a photo"
   </uploads.FileButton>
-  <uploads.UploadList group="{number}"/>
+  <uploads.UploadList class="queue" group="{number}"/>
 }
 
 pub view Photo(number: Int, id: Text, description: Text) {
