@@ -35,6 +35,9 @@ test "each person's first screen has what they should sign, and their own open r
     expect finn.texts(css(".cost")) == ["18.0 Pa", "13.5 Pa", "9.0 Pa", "4.5 Pa", "14.8 Pa"]
     expect finn.texts(css(".what"))[2..].join("; ")
       == "2 bends of 90°; 1 bend of 90°; 600 × 250 for 2000 mm"
+    expect finn.count(css(".bar .this")) == 4  // The refused one takes nothing.
+    expect finn.texts(css(".tone-go strong")) == ["OK to build"]
+    expect finn.texts(css(".tone-stop strong")) == ["Don't build"]
     expect numbers_in(dana, "to-sign") == "2 3" and numbers_in(dana, "others") == "4"
     expect numbers_in(cole, "to-sign") == "4" and cole.title() == "(1) Requests"
 

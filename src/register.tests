@@ -21,6 +21,7 @@ test "the register has every request, and a run's screen has only its own"
     _ = site.finn.send(Server.requesting.send(other_run, Seen.of(main_duct), bends(1)))
     wait(1s)
     expect tab.texts(css("td .badge")) == ["With the designer", "Withdrawn", "Approved"]
+    expect tab.texts(css(".cost")) == ["4.5 Pa", "9.0 Pa", "14.8 Pa"]
     expect tab.texts(css(".used")) == ["0.0 Pa", "0.0 Pa", "14.8 Pa"]
     tab.type("Search", "beam")
     wait(1s)

@@ -61,8 +61,7 @@ pub fn Request.version(self, number: Int) -> Version {
 
 // How much of its run's allowance this takes now.
 pub fn Request.pressure_used(self) -> Pascals {
-  claim if @outcome is :refused(_) | :withdrawn or @stage().is_waiting() { result == 0 }
-  claim if @stage() is :approved | :built { result == @cost }
+  claim if @stage() is :approved or @outcome is :built { result == @cost } else { result == 0 }
 
   if @stage().uses_allowance { @cost } else { 0 }
 }

@@ -99,3 +99,26 @@ test "a request's dimensions, drawings and estimate are those that were asked fo
 fn size_of(tab: BrowserTab, shape: Str) -> Text {
   ["width", "height"].map(name => tab.attribute(css(shape), name) else "").join(" ")
 }
+
+test "each signature is on its own line, and the coordinator's says when it isn't needed" {
+  play(() => {
+    site = Crew()
+    tab = site.finn.open_tab("/requests/{site.get_approved(bends(2))}")
+    expect first_words_of_signatures(tab) == ["Dana", "Cole"]
+    tab.visit("/requests/{site.get_approved(flatter)}")
+    expect first_words_of_signatures(tab) == ["Dana", "Not needed"]
+  })
+}
+
+fn first_words_of_signatures(tab: BrowserTab) -> List<Text> {
+  tab.texts(css(".signatures p")).map(line => Text(line.cut(',').0))
+}
+
+test "there's no warning while all the waiting requests would fit" {
+  play(() => {
+    site = Crew()
+    (_, mine) = (site.ask(flatter), site.ask(bends(2)))
+    expect site.dana.open_tab("/requests/{mine}").texts(css(".waiting"))
+      == ["Other requests on this run are waiting for 14.8 Pa."]
+  })
+}

@@ -43,7 +43,7 @@ pub view RequestTable(lines: List<Line>, is_one_run: Bool) {
           </a>
           "change" => <div><p>{line.change}</p><p class="muted">{line.reason}</p></div>
           "stage" => <span class="badge {verdict.tone(line.stage)}">{line.stage.title}</span>
-          "cost" => "{line.cost} Pa"
+          "cost" => <span class="cost">"{line.cost} Pa"</span>
           "used" => <b class="used">"{line.used} Pa"</b>
           else => "{@table.cell_text(line, field)}"
         }
