@@ -40,3 +40,5 @@ People join by invitation, and a visitor sees nothing. Everyone who is signed in
 - No change gives pressure back, even one that makes the duct larger.
 - Anyone can add a remark or a photo to any request, at any stage. These leave its signatures alone, and can't be removed. A photo may be 15 MB, and each person has room for 2 GB.
 - Everyone who can sign a request is mailed when it reaches them. Its requester is mailed when someone else approves, refuses or withdraws it.
+- Each change of a run's allowance is shown on that run, with who made it and when. No two runs share a tag, whatever its case.
+- Ducts are rectangular, from 100 to 3,000 mm a side. One request has at most 8 bends of each kind, 30 m at its new size and 30 m of added length.
