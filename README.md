@@ -7,9 +7,9 @@ The pressure is estimated by **this project's own rule** (share/estimate.stet), 
 ## Trying it
 It's written in Stet, and needs Node 22.15 or later.
 
-    ADMIN_EMAIL=you@example.com ADMIN_PASSWORD=choose-one stet run --watch
+    ADMIN_EMAIL=you@example.com ADMIN_PASSWORD=choose-one stet run
 
-Open http://127.0.0.1:8081, sign in, and press **Load the sample runs**. Under **People**, invite a fitter, a designer and a coordinator. Their invitations are printed in the terminal, so open each link in a browser profile of its own.
+Open http://127.0.0.1:8080, sign in, and press **Load the sample runs**. Under **People**, invite a fitter, a designer and a coordinator. Their invitations are printed in the terminal, so open each link in a browser profile of its own.
 
     stet prove --thorough              # proves the rules
     stet test --thorough --scripts     # runs the tests, a few of them in Chromium
