@@ -23,11 +23,7 @@ pub data Request {
   designer: Signature? = none,
   coordinator: Signature? = none,
   outcome: Outcome = :open,
-}
-  where cost >= 0,
-    designer?.signer_id != requester_id,
-    coordinator?.signer_id != requester_id,
-    coordinator is none or (designer is not none and designer?.signer_id != coordinator?.signer_id)
+} where cost >= 0
 
 // Which request someone was looking at, and how it stood. Each decision comes with one, so nobody
 // signs for dimensions that they haven't seen.

@@ -33,6 +33,10 @@ pub fn totals_add_up(before: State, after: State) -> Bool {
   )
 }
 
+pub fn totals_are_within_allowances(before: State, after: State) -> Bool {
+  after.runs.all_new_values(before.runs, run => run.used <= run.design.allowance, fits => fits)
+}
+
 // ## Requests
 
 pub fn costs_are_estimates(before: State, after: State) -> Bool {
@@ -55,7 +59,6 @@ pub fn only_requesters_propose(before: State, after: State, tx: Tx) -> Bool {
   })
 }
 
-// A Request's type rules out its requester's signature, and two from one person.
 pub fn signatures_are_genuine(before: State, after: State, tx: Tx) -> Bool {
   after.requests.all_changes(before.requests, (_, was, now) => {
     may_sign(was?.designer, now?.designer, :designer, tx)
@@ -67,6 +70,16 @@ fn may_sign(was: Signature?, now: Signature?, role: Role, tx: Tx) -> Bool {
   now is none
     or now == was
     or (was is none and now?.signer_id == tx.user_id and tx.role == role.rank)
+}
+
+pub fn signers_are_independent(before: State, after: State) -> Bool {
+  after.requests.all_new_values(before.requests, has_independent_signers, holds => holds)
+}
+
+fn has_independent_signers(saved: Request) -> Bool {
+  first = saved.designer?.signer_id else return saved.coordinator is none
+  second = saved.coordinator?.signer_id
+  first != saved.requester_id and second != saved.requester_id and second != first
 }
 
 pub fn altering_clears_signatures(before: State, after: State) -> Bool {

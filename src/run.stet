@@ -16,10 +16,9 @@ pub data Design { tag: Tag, serves: Label, fan: Label, duct: Duct, allowance: Al
 // A change of allowance. These are kept, so that a run can't quietly be given more.
 pub data Revision { designer_id: Text, at: Moment, from: Pascals, to: Pascals }
 
-// `used` is the pressure that the run's approved changes take. A Run that's over its allowance
-// can't exist, so it can't be saved either.
+// `used` is the pressure that the run's approved changes take. `State.invariants` keeps it true,
+// and within the allowance.
 pub data Run { design: Design, used: Pascals = 0, revisions: List<Revision> = [] }
-  where used <= design.allowance
 
 pub fn Run.left(self) -> Pascals { @design.allowance - @used }
 

@@ -74,12 +74,6 @@ pub fn State.save_request(
   take request: Request,
   take event: Event,
 ) {
-  // Each caller has to have shown that there's room, so an approval never gets as far as a panic.
-  proved require if @runs.row(request.run_id) is some(found) {
-    found.used - (@requests.row(number)?.pressure_used() else 0) + request.pressure_used()
-      <= found.design.allowance
-  }
-
   used_before = @requests.get(number)?.pressure_used() else 0
   its_run = @run_of(request)
   used = its_run.used - used_before + request.pressure_used()
@@ -170,12 +164,26 @@ pub State is saved_state.Stored {
     proved require kept_history
   }
 
-  // A Run's type keeps its total within its allowance, and this keeps that total true.
+  // These are tested on every row when a new release starts, and no change can then make one false.
+  // Don't turn one into a `where` on its type. A proof takes a `where` for granted, so a mutation
+  // that broke it would pass the prover, and panic when it was used.
   fn invariants(before: State, after: State, edit checks: saved_state.Checks) {
     kept_totals = checks.keeps_rule(
       "a run's total is the sum of its approved changes",
       rules.totals_add_up(before, after),
     )
     proved require kept_totals
+
+    kept_allowances = checks.keeps_rule(
+      "a run's total is within its allowance",
+      rules.totals_are_within_allowances(before, after),
+    )
+    proved require kept_allowances
+
+    kept_independent = checks.keeps_rule(
+      "nobody signs their own request or signs twice, and the designer signs first",
+      rules.signers_are_independent(before, after),
+    )
+    proved require kept_independent
   }
 }

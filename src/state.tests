@@ -1,11 +1,15 @@
 // These tests break each rule in `State.rules` on purpose. The mutations never do, so nothing else
 // would notice if a rule were weakened or removed.
-import ../share/duct { Duct }
+import ../share/duct { Change, Duct, Section }
+import ../share/proposal { Proposal }
 import ./crew { office }
 import ./request { Outcome, Refusal, bends, by, flatter, main_duct }
+import ./run { Allowance, Design }
 
 // Finn's two bends use 9 Pa, and need both signatures.
 fn waiting() -> Request { Request("run", "finn", main_duct, bends(2)) }
+
+fn fully_signed() -> Request { waiting().signed(by("dana")).signed(by("cole")) }
 
 fn sample_state(request: Request) -> State {
   var sample = State {}
@@ -49,7 +53,7 @@ test "only an admin can set someone else's name" {
 }
 
 test "only a designer changes a run, though an admin may add or remove one" {
-  raised = Run { design: run.Design { ..office, allowance: 90 } }
+  raised = Run { design: Design { ..office, allowance: 90 } }
   expect broken_by("dana", :designer, db => db.runs.put("run", raised)) == ""
   expect broken_by("ada", :admin, db => db.runs.put("another", raised)) == ""
   expect broken_by("ada", :admin, db => db.runs.put("run", raised)).contains("only a designer")
@@ -100,9 +104,37 @@ test "people sign in turn, in their own name and role" {
 }
 
 test "a run's total is the sum of its approved changes" {
-  approved = waiting().signed(by("dana")).signed(by("cole"))
+  approved = fully_signed()
   expect broken_by("dana", :designer, approved, db => db.runs.put("run", Run { design: office }))
     .contains("total is the sum")
+}
+
+test "a run's total is within its allowance, whether the total rises or the allowance falls" {
+  (allowance, rule) =
+    each((Allowance(9), ""), (Allowance(8.9), "a run's total is within its allowance"))
+  expect broken_by("dana", :designer, fully_signed(), db => {
+    _ = db.runs.update("run", saved => {
+      saved = saved.revised(Design { ..office, allowance }, "dana", Moment.epoch())
+    })
+  }) == rule
+
+  too_flat = Proposal { change: Change { section: Section { width: 600, height: 100 } } }
+  too_much = Request("run", "finn", main_duct, too_flat)
+  expect broken_by_step("dana", :designer, too_much, too_much.signed(by("dana")))
+    .contains("within its allowance")
+}
+
+test "nobody signs their own request or signs twice, whatever their role is now" {
+  expect broken_by_step("finn", :designer, waiting(), waiting().signed(by("finn")))
+    .contains("nobody signs their own")
+  (half_signed, signer) = (waiting().signed(by("dana")), each("finn", "dana"))
+  expect broken_by_step(signer, :coordinator, half_signed, half_signed.signed(by(signer)))
+    .contains("nobody signs their own request or signs twice")
+}
+
+test "the designer signs first" {
+  early = Request { ..waiting(), coordinator: by("cole") }
+  expect broken_by_step("cole", :coordinator, waiting(), early).contains("the designer signs first")
 }
 
 test "altering a request clears its signatures, and nothing else does" {
@@ -115,7 +147,7 @@ test "altering a request clears its signatures, and nothing else does" {
 }
 
 test "only the right person ends a request, and a built or withdrawn one is final" {
-  approved = waiting().signed(by("dana")).signed(by("cole"))
+  approved = fully_signed()
   (built, withdrawn) = (ended(approved, :built), ended(approved, :withdrawn))
   refused = ended(waiting(), :refused(Refusal { refuser_id: "dana", reason: "No." }))
   expect broken_by_step("finn", :fitter, approved, built) == ""
