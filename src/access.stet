@@ -59,6 +59,18 @@ pub fn refusal(user_id: Str, role: Role, saved: Request, action: Action) -> Str?
         and (is_designers_turn or is_coordinators_turn))
   }
 
+  // The same goes for the requester, and for an admin.
+  spec is_unfinished = saved.outcome is :open | :refused(_)
+  spec may_close = saved.requester_id == user_id or role is :admin
+  claim if action is :alter {
+    (result is none) == (is_unfinished and saved.requester_id == user_id)
+  }
+
+  claim if action is :withdraw { (result is none) == (is_unfinished and may_close) }
+  claim if action is :mark_built {
+    (result is none) == (saved.stage() is :approved and may_close)
+  }
+
   if stage_refusal(action, saved.stage()) is some(reason) { return reason }
   is_own = saved.requester_id == user_id
   if action is not :decide { return owner_refusal(action, role, is_own) }

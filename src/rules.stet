@@ -103,16 +103,20 @@ pub fn outcomes_are_in_order(before: State, after: State, tx: Tx) -> Bool {
 }
 
 fn may_reach_outcome(was: Request, now: Request, tx: Tx) -> Bool {
-  is_requester = was.requester_id == tx.user_id
-  may_close = is_requester or tx.role == Role.admin.rank
+  may_close = was.requester_id == tx.user_id or tx.role == Role.admin.rank
   match now.outcome {
     :open => was.outcome is :open or now.proposal != was.proposal
     :withdrawn => may_close
     :built => may_close and was.stage() is :approved and now == Request { ..was, outcome: :built }
-    :refused(refusal) => refusal.refuser_id == tx.user_id
-      and was.stage().approver?.rank == tx.role
-      and not is_requester
+    :refused(refusal) => refusal.refuser_id == tx.user_id and is_callers_turn(was, tx)
   }
+}
+
+fn is_callers_turn(saved: Request, tx: Tx) -> Bool {
+  if saved.outcome is not :open or saved.requester_id == tx.user_id { return false }
+  first = saved.designer else return tx.role == Role.designer.rank
+  needs_second = saved.coordinator is none and saved.takes_new_space()
+  needs_second and tx.role == Role.coordinator.rank and first.signer_id != tx.user_id
 }
 
 pub fn changes_are_recorded(before: State, after: State, tx: Tx) -> Bool {

@@ -163,4 +163,23 @@ test "only the right person ends a request, and a built or withdrawn one is fina
   expect broken_by_step("dana", :coordinator, waiting(), refused).contains(rule)
 }
 
+test "only the approver whose turn it is refuses, whatever they did in an earlier role" {
+  half_signed = waiting().signed(by("dana"))
+  expect broken_by_refusal("dana", :designer, waiting()) == ""
+  expect broken_by_refusal("cole", :coordinator, half_signed) == ""
+
+  rule = "only the right person ends a request"
+  expect broken_by_refusal(each("dana", "finn"), :coordinator, half_signed).contains(rule)
+  expect broken_by_refusal("finn", :designer, waiting()).contains(rule)
+  expect broken_by_refusal("dev", :designer, half_signed).contains(rule)
+  expect broken_by_refusal("cara", :coordinator, fully_signed()).contains(rule)
+  needs_no_more = waiting().altered(flatter).signed(by("dana"))
+  expect broken_by_refusal("cole", :coordinator, needs_no_more).contains(rule)
+}
+
+fn broken_by_refusal(user_id: Str, role: Role, from: Request) -> Text {
+  refused = ended(from, :refused(Refusal { refuser_id: user_id, reason: "No." }))
+  broken_by_step(user_id, role, from, refused)
+}
+
 fn ended(request: Request, outcome: Outcome) -> Request { Request { ..request, outcome } }
