@@ -3,6 +3,7 @@ import server/saved_state { Tx }
 import ../share/estimate
 import ../share/roles { Role }
 import ./request { Request, Signature }
+import ./run { Revision }
 import ./state { State }
 
 // ## Runs
@@ -19,6 +20,16 @@ pub fn only_designers_keep_runs(before: State, after: State, tx: Tx) -> Bool {
 pub fn drawings_stay(before: State, after: State) -> Bool {
   after.runs.all_changes(before.runs, (id, old_run, new_run) => {
     old_run is none or old_run?.design.duct == new_run?.design.duct or not after.has_requests(id)
+  })
+}
+
+pub fn allowances_are_recorded(before: State, after: State, tx: Tx) -> Bool {
+  after.runs.all_changes(before.runs, (_, old_run, new_run) => {
+    now = new_run else return true
+    was = old_run else return now.revisions.is_empty()
+    (from, to) = (was.design.allowance, now.design.allowance)
+    if from == to { return now.revisions == was.revisions }
+    now.revisions == was.revisions + [Revision { designer_id: tx.user_id, at: tx.now, from, to }]
   })
 }
 

@@ -126,6 +126,12 @@ pub State is saved_state.Stored {
     )
     proved require kept_drawings
 
+    kept_revisions = tx.keeps_rule(
+      "each change of allowance goes on its run's record, which is never rewritten",
+      rules.allowances_are_recorded(before, after, tx),
+    )
+    proved require kept_revisions
+
     kept_estimates = tx.keeps_rule(
       "a request's pressure is the estimate for its dimensions",
       rules.costs_are_estimates(before, after),

@@ -30,7 +30,10 @@ fn broken_by(
   from: Request = waiting(),
   make_edit: fn(edit State),
 ) -> Text {
-  before = sample_state(from)
+  broken_in(sample_state(from), user_id, role, make_edit)
+}
+
+fn broken_in(before: State, user_id: Str, role: Role, make_edit: fn(edit State)) -> Text {
   var after = copy before, tx = saved_state.fake_tx(user_id, Moment.epoch(), role.rank)
   make_edit(edit after)
   saved_state.run_rules(before, after, edit tx)
@@ -53,12 +56,49 @@ test "only an admin can set someone else's name" {
 }
 
 test "only a designer changes a run, though an admin may add or remove one" {
-  raised = Run { design: Design { ..office, allowance: 90 } }
+  (new, raised) = (Run { design: office }, given(Run { design: office }, 90))
   expect broken_by("dana", :designer, db => db.runs.put("run", raised)) == ""
-  expect broken_by("ada", :admin, db => db.runs.put("another", raised)) == ""
+  expect broken_by("ada", :admin, db => db.runs.put("another", new)) == ""
   expect broken_by("ada", :admin, db => db.runs.put("run", raised)).contains("only a designer")
-  expect broken_by("finn", :fitter, db => db.runs.put("another", raised))
-    .contains("only a designer")
+  expect broken_by("finn", :fitter, db => db.runs.put("another", new)).contains("only a designer")
+}
+
+fn given(
+  saved: Run,
+  allowance: Allowance,
+  designer_id: Str = "dana",
+  at: Moment = Moment.epoch(),
+) -> Run {
+  saved.revised(Design { ..office, allowance }, designer_id, at)
+}
+
+test "each change of allowance goes on its run's record, which is never rewritten" {
+  raised = given(Run { design: office }, 50)
+  expect broken_by_revising(raised, given(raised, 90)) == ""
+  expect broken_by_revising(raised, Run {
+    ..raised,
+    design: Design { ..raised.design, fan: "AHU-2" },
+  }) == ""
+
+  expect broken_by("dana", :designer, db => db.runs.put("another", raised)).contains("run's record")
+
+  forged = each(
+    Run { ..raised, design: Design { ..office, allowance: 90 } },  // with no entry
+    Run { ..raised, revisions: [] },
+    given(Run { ..raised, revisions: [] }, 90),  // with only the new entry
+    given(Run { ..raised, design: Design { ..office, allowance: 89 } }, 90),
+    Run { ..given(raised, 51), design: Design { ..office, allowance: 90 } },
+    given(raised, 90, designer_id: "dev"),
+    given(raised, 90, at: Moment.epoch() + 1h),
+  )
+
+  expect broken_by_revising(raised, forged).contains("run's record")
+}
+
+fn broken_by_revising(from: Run, to: Run) -> Text {
+  var before = State {}
+  before.runs.insert("run", from)
+  broken_in(before, "dana", :designer, db => db.runs.put("run", to))
 }
 
 test "a run that has requests stays as it was drawn" {
@@ -113,9 +153,7 @@ test "a run's total is within its allowance, whether the total rises or the allo
   (allowance, rule) =
     each((Allowance(9), ""), (Allowance(8.9), "a run's total is within its allowance"))
   expect broken_by("dana", :designer, fully_signed(), db => {
-    _ = db.runs.update("run", saved => {
-      saved = saved.revised(Design { ..office, allowance }, "dana", Moment.epoch())
-    })
+    _ = db.runs.update("run", saved => { saved = given(saved, allowance) })
   }) == rule
 
   too_flat = Proposal { change: Change { section: Section { width: 600, height: 100 } } }
