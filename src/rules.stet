@@ -2,7 +2,8 @@
 import server/saved_state { Tx }
 import ../share/estimate
 import ../share/roles { Role }
-import ./request { Request, Signature }
+import ./history { Entry }
+import ./request { Refusal, Request, Signature }
 import ./run { Revision }
 import ./state { State }
 
@@ -130,15 +131,46 @@ fn is_callers_turn(saved: Request, tx: Tx) -> Bool {
   needs_second and tx.role == Role.coordinator.rank and first.signer_id != tx.user_id
 }
 
-pub fn changes_are_recorded(before: State, after: State, tx: Tx) -> Bool {
-  has_entries = after.requests.all_changes(before.requests, (number, _, _) => {
-    after.history.count_under(number) > before.history.count_under(number)
-  })
+// ## History
 
-  has_entries
-    and after.history.all_new_values(
-      before.history,
-      entry => entry.actor_id,
-      id => id == tx.user_id,
-    )
+pub fn changes_are_recorded(before: State, after: State) -> Bool {
+  after.requests.all_changes(before.requests, (number, _, _) => {
+    after.history.count_under(number) == before.history.count_under(number) + 1
+  })
+}
+
+pub fn entries_are_true(before: State, after: State, tx: Tx) -> Bool {
+  after.history.all_changes(before.history, (key, _, new_entry) => {
+    entry = new_entry else return true
+    now = after.requests.get(key.0) else return false
+    entry.actor_id == tx.user_id
+      and entry.at == tx.now
+      and tells(entry, before.requests.get(key.0), now)
+  })
+}
+
+// Whether the entry says all that happened to the request, and nothing that didn't.
+fn tells(entry: Entry, old_request: Request?, now: Request) -> Bool {
+  is_fresh = now.designer is none and now.coordinator is none and now.outcome is :open
+  was = old_request else return is_fresh and entry.event == :sent(now.proposal, now.cost)
+  signature = Signature { signer_id: entry.actor_id, at: entry.at }
+  is_changed = now != was
+  match entry.event {
+    :sent(_, _) => false
+    :altered(proposal, cost, was_signed) => is_fresh
+      and proposal != was.proposal
+      and proposal == now.proposal
+      and cost == now.cost
+      and was_signed == (was.designer is not none)
+    :signed(:designer) => is_changed and now == Request { ..was, designer: signature }
+    :signed(:coordinator) => is_changed and now == Request { ..was, coordinator: signature }
+    :signed(_) => false
+    :refused(reason) => {
+      refusal = Refusal { refuser_id: entry.actor_id, reason }
+      is_changed and now == Request { ..was, outcome: :refused(refusal) }
+    }
+    :withdrawn => is_changed and now == Request { ..was, outcome: :withdrawn }
+    :built => is_changed and now == Request { ..was, outcome: :built }
+    :remarked(_) | :photographed(_) => not is_changed
+  }
 }

@@ -164,10 +164,16 @@ pub State is saved_state.Stored {
 
     kept_history = tx.keeps_rule(
       "everything goes in the history, which is never rewritten",
-      rules.changes_are_recorded(before, after, tx)
+      rules.changes_are_recorded(before, after)
         and history.all_old_rows(before.history, _ => false),
     )
     proved require kept_history
+
+    kept_entries = tx.keeps_rule(
+      "an entry in the history says who did what, and when",
+      rules.entries_are_true(before, after, tx),
+    )
+    proved require kept_entries
   }
 
   // These are tested on every row when a new release starts, and no change can then make one false.

@@ -15,13 +15,11 @@ fn sample_state(request: Request) -> State {
   var sample = State {}
   sample.runs.insert("run", Run { design: office, used: request.pressure_used() })
   sample.requests.insert(1, request)
-  sample.history.insert((1, "0"), entry_by("finn"))
+  sample.history.insert((1, "0"), entry_by("finn", :sent(request.proposal, request.cost)))
   sample
 }
 
-fn entry_by(actor_id: Str) -> Entry {
-  Entry { actor_id, at: Moment.epoch(), event: :sent(flatter, 0) }
-}
+fn entry_by(actor_id: Str, event: Event) -> Entry { Entry { actor_id, at: Moment.epoch(), event } }
 
 // Returns the name of the rule that this edit of the sample breaks, or "" if it's allowed.
 fn broken_by(
@@ -42,11 +40,26 @@ fn broken_in(before: State, user_id: Str, role: Role, make_edit: fn(edit State))
 
 // The same, for an edit that replaces the request and does its bookkeeping properly.
 fn broken_by_step(user_id: Str, role: Role, from: Request, to: Request) -> Text {
+  broken_by_telling(user_id, role, from, to, event_for(from, to))
+}
+
+fn broken_by_telling(user_id: Str, role: Role, from: Request, to: Request, event: Event) -> Text {
   broken_by(user_id, role, from, db => {
     db.requests.put(1, to)
     db.runs.put("run", Run { design: office, used: to.pressure_used() })
-    db.history.insert((1, "1"), entry_by(user_id))
+    db.history.insert((1, "1"), entry_by(user_id, event))
   })
+}
+
+fn event_for(from: Request, to: Request) -> Event {
+  match to.outcome {
+    :refused(refusal) => :refused(refusal.reason)
+    :withdrawn => :withdrawn
+    :built => :built
+    :open if to.proposal != from.proposal =>
+      :altered(to.proposal, to.cost, from.designer is not none)
+    :open => :signed(if to.coordinator is none { :designer } else { :coordinator })
+  }
 }
 
 test "only an admin can set someone else's name" {
@@ -128,8 +141,55 @@ test "everything goes in the history, which is never rewritten" {
   altered = waiting().altered(flatter)
   expect broken_by("finn", :fitter, db => db.requests.put(1, altered)).contains("history")
   expect broken_by("finn", :fitter, db => db.history.remove((1, "0"))).contains("history")
-  expect broken_by("bo", :admin, db => db.history.insert((1, "1"), entry_by("finn")))
-    .contains("history")
+  remark = entry_by("finn", :remarked("Mind the hatch."))
+  expect broken_by("finn", :fitter, db => db.history.put((1, "0"), remark))
+    .contains("never rewritten")
+  expect broken_by("bo", :admin, db => db.history.insert((1, "1"), remark)).contains("history")
+}
+
+test "each step is saved with the entry that tells it, and with no other" {
+  half_signed = waiting().signed(by("dana"))
+  refused = ended(waiting(), :refused(Refusal { refuser_id: "dana", reason: "No." }))
+  steps: List<(Str, Role, Request, Request, Event)> = [
+    ("finn", :fitter, waiting(), waiting().altered(flatter), :altered(flatter, 14.8, false)),
+    ("finn", :fitter, half_signed, half_signed.altered(flatter), :altered(flatter, 14.8, true)),
+    ("dana", :designer, waiting(), half_signed, :signed(:designer)),
+    ("cole", :coordinator, half_signed, fully_signed(), :signed(:coordinator)),
+    ("dana", :designer, waiting(), refused, :refused("No.")),
+    ("finn", :fitter, fully_signed(), ended(fully_signed(), :withdrawn), :withdrawn),
+    ("finn", :fitter, fully_signed(), ended(fully_signed(), :built), :built),
+    ("dana", :designer, half_signed, half_signed, :remarked("Mind the hatch.")),
+  ]
+
+  near_misses: List<Event> = [
+    :sent(flatter, 14.8), :altered(bends(1), 14.8, false), :altered(flatter, 9, false),
+    :signed(:admin), :refused("Yes."),
+  ]
+
+  for (user_id, role, from, to, truth) in steps {
+    for event in steps.map(step => step.4) + near_misses {
+      expect broken_by_telling(user_id, role, from, to, event)
+        == if event == truth { "" } else { true_entries }
+    }
+  }
+}
+
+const true_entries = "an entry in the history says who did what, and when"
+
+test "a new request's entry has what was asked for" {
+  event: Event =
+    each(Event.sent(bends(2), 9), :sent(bends(2), 1), :sent(flatter, 9), :remarked("Hello."))
+  expect broken_by("finn", :fitter, db => {
+    db.requests.insert(2, waiting())
+    db.history.insert((2, "0"), entry_by("finn", event))
+  }) == if event == :sent(bends(2), 9) { "" } else { true_entries }
+}
+
+test "an entry has the time that it was made, and a request to belong to" {
+  remark = entry_by("finn", :remarked("Mind the hatch."))
+  misdated = Entry { ..remark, at: remark.at + 1h }
+  expect broken_by("finn", :fitter, db => db.history.insert((1, "1"), misdated)) == true_entries
+  expect broken_by("finn", :fitter, db => db.history.insert((2, "0"), remark)) == true_entries
 }
 
 test "people sign in turn, in their own name and role" {
