@@ -118,6 +118,13 @@ pub fn can_sign(member: Member, saved: Request) -> Bool {
 
 // Returns the request if `user` may do `action` to it, and it's still as they saw it.
 pub fn request_to(action: Action, db: State, user: User, seen: Seen<Version>) -> Request {
+  claim succeeds
+    == (db.requests.row(seen.value.number) is some(found)
+      and found.revision == seen.value.revision
+      and found.stage() == seen.value.stage
+      and refusal(user.id, roles.with_rank(user.role), found, action) is none)
+  claim if succeeds { db.requests.row(seen.value.number) == result }
+
   number = seen.value.number
   saved = find_request(db, user, number)
   if refusal(user.id, roles.with_rank(user.role), saved, action) is some(reason) {

@@ -97,13 +97,25 @@ fn has_independent_signers(saved: Request) -> Bool {
 pub fn altering_clears_signatures(before: State, after: State) -> Bool {
   after.requests.all_changes(before.requests, (_, old_request, new_request) => {
     (some(was), some(now)) = (old_request, new_request) else return true
-    if now.proposal != was.proposal or now.drawn != was.drawn or now.cost != was.cost {
+    if is_altered(was, now) {
       now.designer is none and now.coordinator is none
     } else {
       (was.designer is none or now.designer == was.designer)
         and (was.coordinator is none or now.coordinator == was.coordinator)
     }
   })
+}
+
+// A decision names the revision that was on the screen, so no revision may ever mean two things.
+pub fn altering_raises_revision(before: State, after: State) -> Bool {
+  after.requests.all_changes(before.requests, (_, old_request, new_request) => {
+    (some(was), some(now)) = (old_request, new_request) else return true
+    if is_altered(was, now) { now.revision > was.revision } else { now.revision == was.revision }
+  })
+}
+
+fn is_altered(was: Request, now: Request) -> Bool {
+  now.proposal != was.proposal or now.drawn != was.drawn or now.cost != was.cost
 }
 
 pub fn outcomes_are_in_order(before: State, after: State, tx: Tx) -> Bool {

@@ -9,6 +9,16 @@ import ./state { State }
 // Mutations take effect one at a time. So if two final approvals arrive together, the second is
 // measured against what the first has left.
 export mutation approve(user: User, edit db: State, edit tx: Tx, seen: Seen<Version>) {
+  // Nobody signs for dimensions that they haven't seen, or for a change that doesn't fit. Nothing
+  // else stops the approver whose turn it is.
+  claim succeeds
+    == ((old db).requests.row(seen.value.number) is some(was)
+      and was.revision == seen.value.revision
+      and was.stage() == seen.value.stage
+      and access.refusal(user.id, roles.with_rank(user.role), was, :decide) is none
+      and (old db).runs.row(was.run_id) is some(run)
+      and run.used + was.cost <= run.design.allowance)
+
   saved = access.request_to(:decide, db, user, seen)
   db.run_of(saved).check_has_room(saved.cost)
   signed = saved.signed(Signature { signer_id: user.id, at: tx.now })

@@ -126,11 +126,11 @@ pub State is saved_state.Stored {
     )
     proved require kept_drawings
 
-    kept_revisions = tx.keeps_rule(
+    kept_on_record = tx.keeps_rule(
       "each change of allowance goes on its run's record, which is never rewritten",
       rules.allowances_are_recorded(before, after, tx),
     )
-    proved require kept_revisions
+    proved require kept_on_record
 
     kept_estimates = tx.keeps_rule(
       "a request's pressure is the estimate for its dimensions",
@@ -155,6 +155,12 @@ pub State is saved_state.Stored {
       rules.altering_clears_signatures(before, after),
     )
     proved require kept_cleared
+
+    kept_raised = tx.keeps_rule(
+      "altering a request raises its revision, and nothing else moves that",
+      rules.altering_raises_revision(before, after),
+    )
+    proved require kept_raised
 
     kept_outcomes = tx.keeps_rule(
       "only the right person ends a request, and a built or withdrawn one is final",

@@ -244,6 +244,14 @@ test "altering a request clears its signatures, and nothing else does" {
   expect broken_by_step("bo", :admin, half_signed, waiting()).contains("nothing else does")
 }
 
+test "altering a request raises its revision, and nothing else moves that" {
+  second = waiting().altered(flatter)
+  reused = Request { ..second.altered(bends(1)), revision: each(1, 2) }
+  expect broken_by_step("finn", :fitter, second, reused).contains("raises its revision")
+  wound_back = Request { ..second.signed(by("dana")), revision: 1 }
+  expect broken_by_step("dana", :designer, second, wound_back).contains("raises its revision")
+}
+
 test "only the right person ends a request, and a built or withdrawn one is final" {
   approved = fully_signed()
   (built, withdrawn) = (ended(approved, :built), ended(approved, :withdrawn))
