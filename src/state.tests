@@ -127,6 +127,11 @@ test "a request's pressure is the estimate for its dimensions" {
   expect broken_by_step("finn", :fitter, waiting(), cheaper).contains("is the estimate")
 }
 
+test "a request that an earlier release estimated keeps its figure, and can still be signed" {
+  earlier = Request { ..waiting(), cost: 9.1 }
+  expect broken_by_step("dana", :designer, earlier, earlier.signed(by("dana"))) == ""
+}
+
 test "only its requester says what a request asks for, and it's never deleted" {
   (altered, taken_over) = (waiting().altered(flatter), Request { ..waiting(), requester_id: "bo" })
   expect broken_by_step("finn", :fitter, waiting(), altered) == ""
