@@ -76,6 +76,16 @@ fn board_for(db: State, everyone: [Member], user: User) -> Board {
 }
 
 fn summarize(db: State, everyone: [Member], user: User, number: Int) -> Summary {
+  // With this request, the gauge comes to its run's total. So it shows a waiting one as fitting
+  // just when an approval would find room.
+  claim if succeeds {
+    db.requests.row(number) is some(row)
+      and db.runs.row(row.run_id) is some(run)
+      and result.cost == row.cost
+      and result.others.allowance == run.design.allowance
+      and result.others.used + row.pressure_used() == run.used
+  }
+
   saved = access.find_request(db, user, number)
   design = db.run_of(saved).design
   holders = everyone.filter(member => access.can_sign(member, saved))

@@ -11,7 +11,7 @@ pub view Gauge(budget: Budget, cost: Pascals) {
     <h2>"Spare fan pressure: {budget.allowance} Pa"</h2>
     <Bar budget={budget} cost={cost}/>
     <dl class="figures">
-      <div><dt><i class="key taken"></i>"Already taken"</dt><dd>"{budget.used()} Pa"</dd></div>
+      <div><dt><i class="key taken"></i>"Already taken"</dt><dd>"{budget.used} Pa"</dd></div>
       <div><dt><i class="key this"></i>"This change"</dt><dd>"{cost} Pa"</dd></div>
       if @over > 0 {
         <div class="too-much"><dt><i class="key over"></i>"Over by"</dt><dd>"{@over} Pa"</dd></div>

@@ -40,7 +40,7 @@ view RunScreen(id: Text) at "/runs/{id}" in Shell {
     <Bar budget={@shown.budget}/>
     <dl class="figures">
       <div><dt>"Allowance"</dt><dd>"{@design.allowance} Pa"</dd></div>
-      <div><dt>"Approved"</dt><dd>"{@shown.budget.used()} Pa"</dd></div>
+      <div><dt>"Approved"</dt><dd>"{@shown.budget.used} Pa"</dd></div>
       <div><dt>"Left"</dt><dd>"{@shown.budget.left()} Pa"</dd></div>
     </dl>
     if @shown.budget.waiting > 0 {
