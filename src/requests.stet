@@ -76,6 +76,20 @@ fn board_for(db: State, everyone: [Member], user: User) -> Board {
 }
 
 fn summarize(db: State, everyone: [Member], user: User, number: Int) -> Summary {
+  // The page is sent the saved dimensions, and is told that they're approved just when they have
+  // every signature that they need and nobody has stopped the change.
+  claim if succeeds {
+    db.requests.row(number) is some(row)
+      and result.proposal == row.proposal
+      and result.drawn == row.drawn
+      and result.version == Version { number, revision: row.revision, stage: result.stage }
+      and (result.stage is :approved)
+        == (row.outcome is :open
+          and row.designer is not none
+          and (row.coordinator is not none
+            or not row.proposal.change.takes_new_space(row.drawn.section)))
+  }
+
   // With this request, the gauge comes to its run's total. So it shows a waiting one as fitting
   // just when an approval would find room.
   claim if succeeds {

@@ -2,8 +2,8 @@
 import extra/data_table { FilterOption, column }
 import ../../share/stage { Stage }
 import ../../src/register { Line }
+import ./banner { Banner }
 import ./layout { Shell }
-import ./verdict
 
 view RegisterScreen() at "/register" in Shell {
   live lines = await Server.register.all()
@@ -42,7 +42,7 @@ pub view RequestTable(lines: List<Line>, is_one_run: Bool) {
             "{line.number}"
           </a>
           "change" => <div><p>{line.change}</p><p class="muted">{line.reason}</p></div>
-          "stage" => <span class="badge {verdict.tone(line.stage)}">{line.stage.title}</span>
+          "stage" => <span class="badge {Banner.at(line.stage).tone}">{line.stage.title}</span>
           "cost" => <span class="cost">"{line.cost} Pa"</span>
           "used" => <b class="used">"{line.used} Pa"</b>
           else => "{@table.cell_text(line, field)}"

@@ -2,21 +2,21 @@
 // who has his request.
 import icons { Icon }
 import locale
-import ../../share/stage { Stage }
 import ../../src/requests { Summary }
+import ./banner { Banner }
 
 pub view Verdict(request: Summary, is_on_tile: Bool = false, ...div) {
-  <div class="verdict {tone(request.stage)}" class.on-tile={is_on_tile} ...>
-    match request.stage {
-      :approved => <Icon name={icons.circle_check}/>
+  live shown = Banner.at(request.stage, is_my_turn: request.my_actions.has(:decide))
+
+  <div class="verdict {@shown.tone}" class.on-tile={is_on_tile} ...>
+    match @shown {
+      :go_ahead => <Icon name={icons.circle_check}/>
       :built => <Icon name={icons.hammer}/>
-      :with_designer | :with_coordinator => <Icon name={icons.hand}/>
+      :your_turn | :waiting => <Icon name={icons.hand}/>
       :refused | :withdrawn => <Icon name={icons.ban}/>
     }
     <div>
-      <strong>
-        if request.my_actions.has(:decide) { "Your turn" } else { {headline(request.stage)} }
-      </strong>
+      <strong>{@shown.headline}</strong>
       <p>{whereabouts(request)}</p>
       over = request.others.shortfall(request.cost)
       if request.stage.is_waiting() and over > 0 {
@@ -24,20 +24,6 @@ pub view Verdict(request: Summary, is_on_tile: Bool = false, ...div) {
       }
     </div>
   </div>
-}
-
-table headline(stage: Stage) -> Str {
-  :approved                           => "OK to build"
-  :built                              => "Built"
-  :with_designer or :with_coordinator => "Don't build yet"
-  :refused or :withdrawn              => "Don't build"
-}
-
-pub table tone(stage: Stage) -> Literal {
-  :approved                           => "tone-go"
-  :with_designer or :with_coordinator => "tone-wait"
-  :refused                            => "tone-stop"
-  :built or :withdrawn                => "tone-closed"
 }
 
 fn whereabouts(request: Summary) -> Text {

@@ -1,0 +1,28 @@
+// What the banner over a request says, and in which color.
+import ../../share/stage { Stage }
+
+pub table Banner | headline: Str     | tone: Literal {
+  go_ahead       | "OK to build"     | "tone-go"
+  your_turn      | "Your turn"       | "tone-wait"
+  waiting        | "Don't build yet" | "tone-wait"
+  refused        | "Don't build"     | "tone-stop"
+  withdrawn      | "Don't build"     | "tone-closed"
+  built          | "Built"           | "tone-closed"
+}
+
+// In the glare, a fitter may go by the green alone.
+claim every banner: Banner {
+  (banner.tone == "tone-go") == (banner.headline == "OK to build")
+}
+
+pub fn Banner.at(stage: Stage, is_my_turn: Bool = false) -> Banner {
+  claim (result.headline == "OK to build") == (stage is :approved)
+
+  match stage {
+    :approved => :go_ahead
+    :with_designer | :with_coordinator => if is_my_turn { :your_turn } else { :waiting }
+    :refused => :refused
+    :withdrawn => :withdrawn
+    :built => :built
+  }
+}
