@@ -6,6 +6,7 @@ The brief doesn't settle these. Each says what the app does for now.
 - **When does a duct "take up new space"?** When it's wider or taller than drawn, or has any added bend or length. The app works that out from the dimensions, so nobody can skip the coordinator by leaving a box unticked.
 - **Can an approved change be withdrawn or altered?** Yes, until it's marked as built, and its pressure goes back to the run. The app can't tell if it was built and never marked, so it asks first.
 - **Does a waiting request hold pressure?** No. Pressure is taken at the final approval, so the first to get that has it. Approvers are warned when the waiting requests won't all fit.
+- **May a fitter build on an approval that his phone can't confirm?** The app says no, since it may have been withdrawn. After 10 seconds with no word from the server, "OK to build" becomes "Check before you build" until the signal is back.
 - **Are the estimate's factors right for this site?** They're the builder's own, in share/estimate.stet. A ventilation designer should check them before real use.
 
 ## Rules that always hold

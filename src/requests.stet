@@ -1,5 +1,5 @@
 // What the page shows of requests.
-import server/backend { User }
+import server/backend { Now, User }
 import server/members { Member }
 import ../share/budget { Budget }
 import ../share/duct { Duct, Pascals }
@@ -34,9 +34,13 @@ pub data Summary {
   updated_at: Moment,
 }
 
+// `as_of` is when the server read it, by which a screen can tell that it has lost its signal.
+pub data Dated { as_of: Moment, request: Summary }
+
 // The requests that matter to one person. Those to sign have the oldest first, and their own have
 // the newest first.
 pub data Board {
+  as_of: Moment,
   has_runs: Bool,
   is_approver: Bool,
   to_sign: List<Summary> = [],
@@ -51,13 +55,17 @@ export query one(call: backend.Request, user: User, number: Int) -> Summary {
   database.read(call, db => summarize(db, everyone, user, number))
 }
 
-export query board(call: backend.Request, user: User) -> Board {
-  everyone = database.members().list().items
-  database.read(call, db => board_for(db, everyone, user))
+export query dated(call: backend.Request, user: User, now: Now, number: Int) -> Dated {
+  Dated { as_of: now, request: one(call, user, number) }
 }
 
-fn board_for(db: State, everyone: [Member], user: User) -> Board {
-  var found = Board { has_runs: db.runs.size() > 0, is_approver: access.is_approver(user) }
+export query board(call: backend.Request, user: User, now: Now) -> Board {
+  everyone = database.members().list().items
+  database.read(call, db => board_for(db, everyone, user, now))
+}
+
+fn board_for(db: State, everyone: [Member], user: User, as_of: Moment) -> Board {
+  var found = Board { as_of, has_runs: db.runs.size() > 0, is_approver: access.is_approver(user) }
   for row in db.requests.all_with_key(it => it.unfinished_by, user.id).reversed() {
     found.mine.push(summarize(db, everyone, user, row.key()))
   }

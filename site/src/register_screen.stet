@@ -42,7 +42,9 @@ pub view RequestTable(lines: List<Line>, is_one_run: Bool) {
             "{line.number}"
           </a>
           "change" => <div><p>{line.change}</p><p class="muted">{line.reason}</p></div>
-          "stage" => <span class="badge {Banner.at(line.stage).tone}">{line.stage.title}</span>
+          "stage" => <span class="badge {Banner.at(line.stage, is_current: true).tone}">
+            {line.stage.title}
+          </span>
           "cost" => <span class="cost">"{line.cost} Pa"</span>
           "used" => <b class="used">"{line.used} Pa"</b>
           else => "{@table.cell_text(line, field)}"

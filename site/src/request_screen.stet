@@ -7,19 +7,22 @@ import ./gauge { Gauge }
 import ./layout { Shell }
 import ./request_buttons { RequestButtons }
 import ./request_history { History }
+import ./signal
 import ./signatures { Signatures }
 import ./verdict { Verdict }
 
 view RequestScreen(number: Int) at "/requests/{number}" in Shell {
-  live request = await Server.requests.one(number)
+  live dated = await Server.requests.dated(number)
   live history = await Server.timeline.list(number)
+  live request = @dated.request
+  live contact = signal.watch(@dated.as_of)
 
   <title>"Request {number}"</title>
   <hgroup>
     <h1>"Request {number} on " <a href="/runs/{@request.run_id}">{@request.tag}</a></h1>
     <p>"{@request.serves} · asked by {@request.requester}"</p>
   </hgroup>
-  <Verdict request={@request} role="status"/>
+  <Verdict request={@request} silent_since={@contact.silent_since} role="status"/>
   <div class="two-columns">
     <section class="card stack">
       <h2>{@request.proposal.reason()}</h2>

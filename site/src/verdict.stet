@@ -5,12 +5,18 @@ import locale
 import ../../src/requests { Summary }
 import ./banner { Banner }
 
-pub view Verdict(request: Summary, is_on_tile: Bool = false, ...div) {
-  live shown = Banner.at(request.stage, is_my_turn: request.my_actions.has(:decide))
+// `silent_since` is when the server was last heard from, if that was too long ago.
+pub view Verdict(request: Summary, silent_since: Moment?, is_on_tile: Bool = false, ...div) {
+  live shown = Banner.at(
+    request.stage,
+    is_current: silent_since is none,
+    is_my_turn: request.my_actions.has(:decide),
+  )
 
   <div class="verdict {@shown.tone}" class.on-tile={is_on_tile} ...>
     match @shown {
       :go_ahead => <Icon name={icons.circle_check}/>
+      :unconfirmed => <Icon name={icons.wifi_off}/>
       :built => <Icon name={icons.hammer}/>
       :your_turn | :waiting => <Icon name={icons.hand}/>
       :refused | :withdrawn => <Icon name={icons.ban}/>
@@ -21,6 +27,9 @@ pub view Verdict(request: Summary, is_on_tile: Bool = false, ...div) {
       over = request.others.shortfall(request.cost)
       if request.stage.is_waiting() and over > 0 {
         <p>"It's {over} Pa over, so it needs altering or a larger allowance."</p>
+      }
+      if silent_since is some(since) and not request.stage.is_final() {
+        <p>"No signal since {locale.date_time(since)}, so this may have changed."</p>
       }
     </div>
   </div>

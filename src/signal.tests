@@ -1,0 +1,120 @@
+// What the banner says when a screen loses its signal.
+import test_tabs { BrowserTab, css }
+import server/scenarios { becomes_true, kill, wait }
+import ./account { signed_in }
+import ./crew { Crew }
+import ./main { play }
+import ./request { bends, flatter }
+import ./requesting
+import ./requests { says }
+
+with scenarios, test_tabs
+
+fn headlines(tab: BrowserTab) -> List<Text> { tab.texts(css(".verdict strong")) }
+
+fn is_unconfirmed(tab: BrowserTab) -> Bool {
+  headlines(tab) == ["Check before you build"] and tab.count(css(".tone-go")) == 0
+}
+
+test "a screen with no signal stops saying OK to build, and then catches up" {
+  play(() => {
+    (site, admin) = (Crew(), signed_in("admin"))
+    _ = site.get_approved(flatter)
+    tab = site.finn.open_tab(each("/requests/1", "/"))
+    expect headlines(tab) == ["OK to build"]
+    tab.set_network(:offline)
+    admin.send(Server.requesting.withdraw(site.seen(1)))
+    wait(11s)
+    expect is_unconfirmed(tab)
+
+    wait(10m)
+    tab.click("Dismiss")
+    expect says(tab, [
+      "Check before you build",
+      "Signed by Dana.",
+      "No signal since Mar 1, 2027, 9:00 AM, so this may have changed.",
+    ])
+
+    // A withdrawn request leaves the first screen.
+    tab.set_network(:ok)
+    expect says(
+      tab,
+      if tab.address() == "/" { [] } else { ["Don't build", "This request was withdrawn."] },
+    )
+  })
+}
+
+test "OK to build holds steady while there's a signal, and comes back with it" {
+  play(() => {
+    site = Crew()
+    _ = site.get_approved(flatter)
+    tab = site.finn.open_tab(each("/requests/1", "/"))
+    expect not becomes_true(1m, () => headlines(tab) != ["OK to build"])
+    tab.set_network(:offline)
+    wait(1m)
+    expect is_unconfirmed(tab)
+    tab.set_network(:ok)
+    expect says(tab, ["OK to build", "Signed by Dana."])
+  })
+}
+
+test "a line that dies with no sign doesn't keep a withdrawal from the fitter" {
+  play(() => {
+    (site, admin) = (Crew(), signed_in("admin"))
+    tab = site.finn.open_tab("/requests/{site.get_approved(flatter)}")
+    tab.set_network(:late_reply(10m), only: "/_calls/live")
+    wait(5s)
+    admin.send(Server.requesting.withdraw(site.seen(1)))
+    wait(8s)
+    expect says(tab, ["Don't build", "This request was withdrawn."])
+  })
+}
+
+test "a screen stops saying OK to build if the server is down" {
+  play(() => {
+    site = Crew()
+    tab = site.finn.open_tab("/requests/{site.get_approved(flatter)}")
+    kill()
+    wait(11s)
+    expect is_unconfirmed(tab)
+  })
+}
+
+test "a phone that comes out of a pocket with no signal doesn't say OK to build" {
+  play(() => {
+    site = Crew()
+    tab = site.finn.open_tab("/requests/{site.get_approved(flatter)}")
+    tab.hide()
+    tab.set_network(:offline)
+    wait(10m)
+    tab.show()
+    expect is_unconfirmed(tab)
+  })
+}
+
+test "Back doesn't bring an old OK to build with it" {
+  play(() => {
+    (site, admin) = (Crew(), signed_in("admin"))
+    tab = site.finn.open_tab("/requests/{site.get_approved(flatter)}")
+    tab.click(each("Requests", "Runs"))
+    admin.send(Server.requesting.withdraw(site.seen(1)))
+    wait(1m)
+    tab.set_network(:offline)
+    tab.back()
+    expect tab.address() == "/requests/1" and is_unconfirmed(tab)
+  })
+}
+
+test "with no signal, a waiting request still says not to build, and a final one needs no warning" {
+  play(() => {
+    site = Crew()
+    site.finn.send(Server.requesting.withdraw(site.seen(site.ask(flatter))))
+    withdrawn = site.finn.open_tab("/requests/1")
+    waiting = site.finn.open_tab("/requests/{site.ask(bends(2))}")
+    waiting.set_network(:offline)
+    wait(1m)
+    expect headlines(waiting) == ["Don't build yet"]
+      and waiting.has_text(css(".verdict"), "No signal")
+    expect says(withdrawn, ["Don't build", "This request was withdrawn."])
+  })
+}
