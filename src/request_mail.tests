@@ -1,7 +1,10 @@
-import server/scenarios { Checkpoint, checkpoint, last_as_reply, wait }
+import server/scenarios { Checkpoint, checkpoint, kill, last_as_reply, set_peer, start, wait }
+import ./account { signed_in }
 import ./crew { Crew }
 import ./main { play }
+import ./people { id_of, invited }
 import ./request { bends, flatter }
+import ./requesting
 
 with scenarios
 
@@ -14,6 +17,15 @@ fn counts(since: Checkpoint) -> List<Int> {
 fn latest_for(name: Str, since: Checkpoint) -> Text {
   last_as_reply(since.outgoing_calls("MAIL {name}@example.com")).header("subject")
 }
+
+// The subjects of all of someone's mails, with the oldest first.
+fn subjects(name: Str, since: Checkpoint) -> List<Text> {
+  wait(10s)
+  mails = since.outgoing_calls("MAIL {name}@example.com")
+  mails.map(sent => last_as_reply([sent]).header("subject"))
+}
+
+const waiting = "Duct request 1 is waiting for you"
 
 test "each approver is mailed in turn, and then the fitter" {
   play(() => {
@@ -36,5 +48,85 @@ test "the fitter is mailed a refusal, with a link to it" {
     expect counts(since)[0] == 1 and latest_for("finn", since) == "Duct request 1 was refused"
     expect last_as_reply(since.outgoing_calls("MAIL finn@example.com"))
       .contains("https://app.example/requests/1")
+  })
+}
+
+test "the fitter is mailed when an admin withdraws his change, and not when he does" {
+  play(() => {
+    (site, admin) = (Crew(), signed_in("admin"))
+    (approved, unsigned, own) = (site.get_approved(bends(2)), site.ask(flatter), site.ask(flatter))
+    wait(10s)
+    since = checkpoint()
+    admin.send(Server.requesting.withdraw(site.seen(approved)))
+    expect subjects("finn", since) == ["Duct request 1 was withdrawn"]
+    admin.send(Server.requesting.withdraw(site.seen(unsigned)))
+    site.finn.send(Server.requesting.withdraw(site.seen(own)))
+    expect counts(since) == [2, 0, 0]
+      and latest_for("finn", since) == "Duct request 2 was withdrawn"
+    expect subjects("admin", since).is_empty()
+  })
+}
+
+test "an alteration is mailed to the designer with its new dimensions, and goes round again" {
+  play(() => {
+    site = Crew()
+    _ = site.get_approved(bends(2))
+    wait(10s)
+    since = checkpoint()
+    site.finn.send(Server.requesting.alter(site.seen(1), bends(4)))
+    expect counts(since) == [0, 1, 0] and latest_for("dana", since) == waiting
+    sent = last_as_reply(since.outgoing_calls("MAIL dana@example.com"))
+    expect sent.contains("Finn asked to change SA-01 (Open office).")
+    expect sent.contains("Pipework: 4 bends of 90°.") and sent.contains("It uses 18.0 Pa")
+    site.dana.send(site.approving(1))
+    expect counts(since) == [0, 1, 1]
+  })
+}
+
+test "everyone in an approver's role is mailed once, apart from someone who has left" {
+  play(() => {
+    site = Crew()
+    (_, _) = (invited("Dev", :designer), invited("Cara", :coordinator))
+    signed_in("admin").send(Server.people.set_disabled(invited("Lee", :designer).1, true))
+    since = checkpoint()
+    _ = site.ask(bends(2))
+    expect subjects("dev", since) == [waiting] and subjects("cara", since).is_empty()
+    site.dana.send(site.approving(1))
+    for name in ["dana", "dev", "cole", "cara"] { expect subjects(name, since) == [waiting] }
+    expect subjects("lee", since).is_empty()
+  })
+}
+
+test "nobody is asked by mail to sign their own request, even in a new role" {
+  play(() => {
+    (site, admin) = (Crew(), signed_in("admin"))
+    (dev, _) = invited("Dev", :designer)
+    since = checkpoint()
+    _ = site.dana.send(site.asking(bends(2)))
+    expect subjects("dev", since) == [waiting]
+    admin.send(Server.people.set_role(id_of(admin, "dana"), :coordinator))
+    dev.send(site.approving(1))
+    expect counts(since) == [0, 0, 1] and subjects("dev", since) == [waiting]
+  })
+}
+
+test "mail that's held up outlasts a crash, and doesn't bring an approval that has since ended" {
+  play(() => {
+    (site, admin) = (Crew(), signed_in("admin"))
+    wait(10s)
+    set_peer("smtp", :down)
+    (withdrawn, altered) = (site.get_approved(flatter), site.get_approved(flatter))
+    admin.send(Server.requesting.withdraw(site.seen(withdrawn)))
+    site.finn.send(Server.requesting.alter(site.seen(altered), bends(2)))
+    wait(10s)
+    kill()
+    since = checkpoint()
+    set_peer("smtp", :ok)
+    start([])
+    wait(15m)
+
+    // Each person had two mails waiting about that request, and both say how it stands now.
+    expect subjects("finn", since) == ["Duct request 1 was withdrawn"; 2]
+    expect subjects("dana", since) == ["Duct request 2 is waiting for you"; 2]
   })
 }
