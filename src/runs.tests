@@ -47,8 +47,12 @@ test "only a designer changes a run, and a fitter or a coordinator can't add or 
 
 test "no two runs have tags that look alike" with scenarios {
   play(() => {
-    expect Crew().dana.send(Server.runs.add(Design { ..office, tag: " sa-01" })) fails e
+    site = Crew()
+    expect site.dana.send(Server.runs.add(Design { ..office, tag: " sa-01" })) fails e
       and e.message == "SA-01 is already the tag for Open office."
+    _ = site.dana.send(Server.runs.add(Design { ..office, tag: "SA-02", serves: "Studio" }))
+    expect site.revise(Design { ..office, tag: "sa-02" }) fails e
+      and e.message == "SA-02 is already the tag for Studio."
   })
 }
 

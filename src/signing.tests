@@ -1,3 +1,4 @@
+import calls { Edit }
 import tasks
 import server/scenarios { kill, start }
 import ./account { signed_in }
@@ -6,6 +7,7 @@ import ./main { play }
 import ./people { id_of, invited }
 import ./request { bends, flatter }
 import ./run { Design }
+import ./runs
 
 with scenarios
 
@@ -99,6 +101,27 @@ test "of two final approvals that arrive together, only the one that fits is sav
 
     expect [1, 2].count(number => site.look_at(number).stage is :approved) == 1
     expect site.left() == 13
+  })
+}
+
+test "if a final approval and a lower allowance arrive together, only one is saved" {
+  play(() => {
+    site = Crew()
+    site.dana.send(site.approving(site.ask(bends(6))))  // This uses 27 Pa.
+    lowering = Server.runs.revise(site.run_id, Edit.of(office, Design { ..office, allowance: 20 }))
+    (approval, first) = (site.approving(1), each(0, 1))
+    simulate(only: [], () => {
+      replies = tasks.map_index(2, i => {
+        if i == first { site.cole.post_call(approval) } else { site.dana.post_call(lowering) }
+      })
+
+      expect replies.count(reply => reply.status() == 200) == 1
+      expect replies.count(
+        reply => reply.contains("only 20.0 Pa left") or reply.contains("already use 27.0 Pa")
+      ) == 1
+    })
+
+    expect site.left() == (if site.look_at(1).stage is :approved { 13 } else { 20 })
   })
 }
 

@@ -1,5 +1,6 @@
 import test_tabs { css }
 import server/scenarios
+import ./account { signed_in }
 import ./crew { Crew }
 import ./main { play }
 import ./request { bends, flatter }
@@ -27,6 +28,23 @@ test "the history says who did what, and keeps the dimensions that were first as
       "Steel beam: 600 × 250 for 2000 mm (14.8 Pa)",
     ]
   })
+}
+
+test "the history tells a withdrawal from a build, and doesn't clear signatures that weren't given" {
+  play(() => {
+    site = Crew()
+    (dropped, built) = (site.ask(bends(2)), site.get_approved(bends(2)))
+    site.finn.send(Server.requesting.alter(site.seen(dropped), flatter))
+    site.finn.send(Server.requesting.withdraw(site.seen(dropped)))
+    signed_in("admin").send(Server.requesting.mark_built(site.seen(built)))
+    expect story(site, dropped) == ["Finn asked", "Finn altered it", "Finn withdrew it"]
+    expect story(site, built)[2..]
+      == ["Cole approved it as site coordinator", "Admin marked it as built"]
+  })
+}
+
+fn story(site: Crew, number: Int) -> List<Text> {
+  site.finn.send(Server.timeline.list(number)).map(item => "{item.name} {item.did}")
 }
 
 test "a remark goes on its own request, and leaves the signatures alone" with test_tabs {
