@@ -38,6 +38,7 @@ People join by invitation, and a visitor sees nothing. Everyone who is signed in
 - A request that's over what's left can be sent, since the designer may find more allowance. Nobody can sign it until it fits.
 - A refusal needs a reason. Altering a refused request sends it to the designer again.
 - People sign for the obstacle and the place too, so altering those also clears the signatures. A request can't be sent again unaltered.
+- A request keeps the pressure that it was sent with until it's altered, even if a later release would estimate it differently. Its screen then says so.
 - No change gives pressure back, even one that makes the duct larger.
 - Anyone can add a remark or a photo to any request, at any stage. These leave its signatures alone, and can't be removed. A photo may be 15 MB, and each person has room for 2 GB.
 - Everyone who can sign a request is mailed when it reaches them. Its requester is mailed when someone else approves, refuses or withdraws it.

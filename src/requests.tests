@@ -90,6 +90,7 @@ test "a request's dimensions, drawings and estimate are those that were asked fo
     expect tab.texts(css(".breakdown dd")) == ["6.5 Pa", "1.1 Pa", "19.5 Pa", "1.8 Pa"]
     expect tab.texts(css(".figures dd"))[1] == "28.9 Pa"
     expect tab.is_visible("Estimated by this project's own rule")
+    expect not tab.has_text(css("main"), "today's estimate")
 
     expect size_of(tab, "rect.wanted") == "800 250" and size_of(tab, "rect.drawn") == "600 400"
     expect size_of(tab, "rect.same-space") == "600 250" and tab.count(css(".leg")) == 6

@@ -1,4 +1,5 @@
 // One request, as everyone on the site sees it.
+import ../../share/estimate
 import ../../src/requests { Summary }
 import ../../src/timeline
 import ./change_details { Breakdown, Dimensions }
@@ -51,6 +52,11 @@ view Pressure(request: Summary) {
     }
     if request.stage.is_waiting() {
       <gauge.Competition budget={request.others} cost={request.cost}/>
+    }
+    if request.cost != estimate.cost(request.drawn, request.proposal.change) {
+      <p>
+        "It keeps the {request.cost} Pa that it was sent with. These parts are today's estimate."
+      </p>
     }
     <Breakdown drawn={request.drawn} change={request.proposal.change}/>
   </section>
