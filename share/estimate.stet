@@ -41,7 +41,13 @@ pub fn estimate(drawn: Duct, change: Change) -> Estimate {
   }
 }
 
-pub fn cost(drawn: Duct, change: Change) -> Pascals { estimate(drawn, change).total() }
+pub fn cost(drawn: Duct, change: Change) -> Pascals {
+  // The server's rule about a request's pressure calls this too, so it wouldn't notice a slip here.
+  spec parts = estimate(drawn, change)
+  claim result == parts.resizing + parts.friction + parts.bends + parts.added_length
+
+  estimate(drawn, change).total()
+}
 
 // In meters a second. This is only for showing.
 pub fn air_speed(duct: Duct) -> F64 { F64(duct.airflow) * 1_000.0 / F64(duct.section.area()) }
