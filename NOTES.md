@@ -15,12 +15,15 @@ The brief doesn't settle these. Each says what the app does for now.
 3. The designer signs first. The coordinator signs after that if the duct takes up new space, and nothing is approved without the signatures that it needs.
 4. Nobody approves their own request, and nobody gives both signatures, even if their role has changed.
 5. People sign only in their own name, and only for the role that they have.
-6. Altering a dimension clears the signatures already given.
+6. Altering a dimension clears the signatures already given, and nobody signs for dimensions that they haven't seen.
 7. A request's pressure is the project's estimate for its dimensions. Nobody types it in.
 8. Only the person who asked can alter a request. Only they or an admin can withdraw it or mark it as built, and only an approver whose turn it is can refuse it.
 9. A built or withdrawn change is final, and no request is ever deleted.
-10. Everything that happens to a request goes in its history, which is never rewritten.
+10. Everything that happens to a request goes in its history as it happened, and that's never rewritten.
 11. Only a designer changes a run. Once it has a request, its drawn size and airflow are fixed, and it can't be removed.
+12. Each change of a run's allowance goes on that run's record, with who made it and when, and that's never rewritten.
+13. A gauge shows the same total that an approval is measured against.
+14. A screen says "OK to build" only for an approved request, and only while it's hearing from the server.
 
 ### Who may see and do what
 People join by invitation, and a visitor sees nothing. Everyone who is signed in sees every run and request, since they all draw on the same fans. Only an admin sees email addresses.
@@ -42,5 +45,5 @@ People join by invitation, and a visitor sees nothing. Everyone who is signed in
 - No change gives pressure back, even one that makes the duct larger.
 - Anyone can add a remark or a photo to any request, at any stage. These leave its signatures alone, and can't be removed. A photo may be 15 MB, and each person has room for 2 GB.
 - Everyone who can sign a request is mailed when it reaches them. Its requester is mailed when someone else approves, refuses or withdraws it.
-- Each change of a run's allowance is shown on that run, with who made it and when. No two runs share a tag, whatever its case.
+- A run's screen shows its record of allowances, which goes with it if it's removed. No two runs share a tag, whatever its case.
 - Ducts are rectangular, from 100 to 3,000 mm a side. One request has at most 8 bends of each kind, 30 m at its new size and 30 m of added length.

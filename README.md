@@ -16,28 +16,43 @@ Open http://127.0.0.1:8080, sign in, and press **Load the sample runs**. Under *
     stet accept                        # records the saved types, after they change
 
 ## What's proved
-These hold for every mutation, including any that's added later.
-- A run's total is the sum of its approved and built changes, and no approval takes that over its allowance. A waiting, refused or withdrawn change counts for nothing.
-- A change is approved just when it has the designer's signature, has the coordinator's if it takes new space, and hasn't been refused, withdrawn or built.
-- People sign only in their own name and role.
-- Altering a request clears its signatures, and only its requester can alter it.
-- Only the approver whose turn it is can refuse a request, and only its requester or an admin can withdraw it or mark it as built. Only an approved change is marked as built, and a built or withdrawn one is final.
-- A request's pressure is the estimate for its dimensions, which is above zero for any real change.
-- Each change to a request adds to its history, and no entry is edited or removed.
-- Only a designer edits a run, and one that has requests keeps its size and airflow.
+**These hold for every mutation,** including any that's added later.
+- A run's total is the sum of its approved and built changes. Neither an approval nor a lowered allowance leaves it over the allowance. A waiting, refused or withdrawn change counts for nothing.
+- Nobody signs their own request or gives both signatures, even after a change of role. The designer signs first, and people sign only in their own name and role.
+- Only its requester can alter a request, and that clears its signatures and raises its revision.
+- Only the approver whose turn it is can refuse a request, and that's never its requester or whoever signed first. Only its requester or an admin can withdraw it or mark it as built. Only an approved change is marked as built, a built or withdrawn one is final, and none is deleted.
+- A request's pressure is the estimate for its dimensions, as of when it was sent or altered.
+- Each change to a request adds one entry to its history, which records just what was done, by whom and when. No entry is edited or removed.
+- Only a designer edits a run. One that has requests keeps its size and airflow, and isn't removed.
+- Each change of allowance goes on its run's record, with both figures, who made it and when. That record isn't rewritten while the run exists.
 
-It's also proved that the check which Approve and Refuse make lets through exactly the approver whose turn it is, and never the requester or someone who has already signed. As a backstop, the saved types are checked on every call: a request can't hold its requester's signature, and a run's allowance can't be lowered below its total.
+**These are proved of the code that's there now.**
+- The check of who may approve, refuse, alter, withdraw or mark as built lets through exactly those people, and only if they saw the request's current revision and stage. Approve is accepted just when that check passes and the change fits. A new mutation would have to make that check itself to stop a signature for unseen dimensions.
+- The summary that the server makes of a request calls it approved just when it has the designer's signature, has the coordinator's if it takes new space, and hasn't been refused, withdrawn or built. The page chooses "OK to build", and the green banner, just for an approved request on a screen that it takes to be current. Telling whether it's current, and getting from that summary to the drawn banner, are only tested.
+- The figures that a gauge is given are its run's allowance and proved total, less the request that's shown beside them. It's given one block for each other approved or built change. Its sum says that a change fits just when Approve would find room. Drawing it is only tested.
+- Each part of the estimate is exactly the rule in share/estimate_rule.stet, rounded up to 0.1 Pa. The pressure is their sum, which is above zero for any real change. That the rule and its factors are the ones that the page describes is only tested.
+
+The proofs are about calls that end without a panic. They trust Stet's store to keep its rows and save changes one at a time, and its sign-in to say who is calling.
+
+## What's checked as it runs
+- The rules for every mutation are also checked before each save.
+- Rows that an earlier release saved aren't covered by the proofs. When a new release starts, it checks their totals and allowances, that nobody has signed their own request or signed twice, and that the designer signed first.
+- That only an admin sets someone else's name is checked before each save, and isn't proved.
 
 ## What's only tested
-- The estimate's figures, against sums done by hand and the same rule in floating point.
-- That nobody signs for dimensions that have changed since they saw them.
-- Everything that the screens and mails show, including the gauge, the history's words and who is named as having a request.
+- The estimate's rule, against sums done by hand and the page's wording in floating point.
+- What the screens draw, including the history's words and order, the pressure that's waiting, the register and who is named as having a request.
+- That the banner stops saying "OK to build" with no signal or no server, also after Back or a spell in a pocket.
+- Who is mailed, and what the mail says.
+- That no two runs share a tag, and that a request has to change something.
 - That visitors and people who have left are refused, and that only an admin sees email addresses.
-- Approvals that arrive together, lost replies, no signal, crashes and restarts. The proofs trust Stet's store to save changes one at a time.
+- An approval that arrives together with another, an alteration or a lower allowance. Lost replies, crashes and restarts.
 
 ## Limits
 - The rules go by account. An admin can't sign, but could invite a second address of their own as an approver. Admins can also demote or disable each other.
 - Sending needs a signal. Without one, the form keeps its sizes and says that it wasn't sent. An open screen follows other people's decisions within about two seconds.
+- A screen that loses its signal can go on saying "OK to build" for about 10 seconds after its last reply, and then says "Check before you build". Only the banners do that. Gauges and the register keep what they last showed, under a notice that can be dismissed.
+- Mail that's held up says how its request stands when it's sent, so after an outage the same news can come twice.
 - Photos are kept as they came, with any location that's in them, and everyone who is signed in can see them. No table is private, since the whole site shares them all.
 
 ## Finding your way
