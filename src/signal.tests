@@ -1,6 +1,7 @@
 // What the banner says when a screen loses its signal.
+import test_server
 import test_tabs { BrowserTab, css }
-import server/scenarios { becomes_true, kill, wait }
+import server/scenarios { becomes_true, kill, move_clock, wait }
 import ./account { signed_in }
 import ./crew { Crew }
 import ./main { play }
@@ -116,5 +117,32 @@ test "with no signal, a waiting request still says not to build, and a final one
     expect headlines(waiting) == ["Don't build yet"]
       and waiting.has_text(css(".verdict"), "No signal")
     expect says(withdrawn, ["Don't build", "This request was withdrawn."])
+  })
+}
+
+test "an approval that's held up on its way doesn't say OK to build after a withdrawal" {
+  play(() => {
+    (site, admin) = (Crew(), signed_in("admin"))
+    _ = site.get_approved(flatter)
+    tab = site.finn.open_tab("/register")
+    tab.set_network(:late_reply(20s), only: "requests/dated")
+    tab.click(css("a[href='/requests/1']"))
+    tab.set_network(:lost_request(test_server.every_time), only: "/_calls/")
+    admin.send(Server.requesting.withdraw(site.seen(1)))
+    expect not becomes_true(40s, () => headlines(tab) == ["OK to build"])
+    expect is_unconfirmed(tab)
+  })
+}
+
+test "the banner goes by the signal after the server's clock has been put right" {
+  play(() => {
+    site = Crew()
+    tab = site.finn.open_tab("/requests/{site.get_approved(flatter)}")
+    move_clock(-1h)
+    wait(15s)
+    expect not becomes_true(30s, () => headlines(tab) != ["OK to build"])
+    tab.set_network(:offline)
+    wait(11s)
+    expect is_unconfirmed(tab)
   })
 }

@@ -1,0 +1,75 @@
+// Starts the built server with a fitter, a designer and one run, for the scripts in test/.
+import assert from "node:assert/strict";
+import { spawn } from "node:child_process";
+import { randomUUID } from "node:crypto";
+import { once } from "node:events";
+import { setTimeout as sleep } from "node:timers/promises";
+
+const { PROGRAM, URL: origin } = process.env;
+const password = "a-password";
+const duct = { section: { width: 600, height: 400 }, airflow: 1200 };
+const design = { tag: "SA-01", serves: "Open office", fan: "AHU-1", duct, allowance: "1000.0" };
+
+// This needs only the designer's signature.
+const proposal = { change: { section: { width: 600, height: 350 } } };
+
+export async function withSite(scene) {
+  const settings = { ADMIN_EMAIL: "admin@example.com", ADMIN_PASSWORD: password, SMTP: "log" };
+  const server = spawn(PROGRAM, { env: { ...process.env, ...settings }, timeout: 300_000 });
+  const exit = once(server, "exit");
+  let log = "";
+  for (const stream of [server.stdout, server.stderr]) stream.on("data", (text) => (log += text));
+
+  try {
+    await until(() => fetch(`${origin}/healthz`).catch(() => null));
+    const admin = await signIn("admin");
+    const invite = async (name, role) => {
+      log = "";
+      await admin.call("people/invite", { name, email: `${name}@example.com`, role });
+      const [, code] = await until(() => log.match(/reset#([\w.-]+)[^\w.-]/));
+      await post("reset/set_password", { code, password });
+      return signIn(name);
+    };
+
+    const [finn, dana] = [await invite("finn", "fitter"), await invite("dana", "designer")];
+    const runId = await dana.call("runs/add", { design });
+    const ask = () => finn.call("requesting/send", { run_id: runId, seen: duct, proposal });
+    await scene({ finn, dana, runId, ask });
+  } finally {
+    server.kill();
+    await exit;
+  }
+}
+
+// The arguments for a decision on a request that has just been sent.
+export const asSent = (number) => ({ seen: { number, revision: 1, stage: "with_designer" } });
+
+async function signIn(name) {
+  const reply = await post("account/sign_in", { email: `${name}@example.com`, password });
+  const cookie = reply.headers.getSetCookie().map((line) => line.split(";")[0]).join("; ");
+  return {
+    call: async (path, args = {}) => (await post(path, args, cookie)).json(),
+    open: async (path) => (await fetch(origin + path, { headers: { cookie, accept: "text/html" } })).text(),
+  };
+}
+
+async function post(path, args, cookie = "") {
+  const reply = await fetch(`${origin}/_calls/${path}`, {
+    method: "POST",
+    headers: { origin, cookie, "content-type": "application/json", "idempotency-key": randomUUID() },
+    body: JSON.stringify(args),
+  });
+
+  if (!reply.ok) assert.fail(`${path} got ${reply.status}: ${await reply.text()}`);
+  return reply;
+}
+
+async function until(attempt) {
+  for (let tries = 0; tries < 300; tries++) {
+    const result = await attempt();
+    if (result) return result;
+    await sleep(100);
+  }
+
+  assert.fail("the server took over 30 seconds");
+}
