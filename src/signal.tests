@@ -124,8 +124,11 @@ test "an approval that's held up on its way doesn't say OK to build after a with
   play(() => {
     (site, admin) = (Crew(), signed_in("admin"))
     _ = site.get_approved(flatter)
-    tab = site.finn.open_tab("/register")
-    tab.set_network(:late_reply(20s), only: "requests/dated")
+
+    // He may or may not have seen a banner since the page was loaded.
+    tab = site.finn.open_tab(each("/", "/runs"))
+    tab.click("Register")
+    tab.set_network(:late_reply(each(12s, 20s, 28s)), only: "requests/dated")
     tab.click(css("a[href='/requests/1']"))
     tab.set_network(:lost_request(test_server.every_time), only: "/_calls/")
     admin.send(Server.requesting.withdraw(site.seen(1)))
@@ -138,7 +141,7 @@ test "the banner goes by the signal after the server's clock has been put right"
   play(() => {
     site = Crew()
     tab = site.finn.open_tab("/requests/{site.get_approved(flatter)}")
-    move_clock(-1h)
+    move_clock(each(-1h, -1m, -5s, 5s, 1m, 1h))
     wait(15s)
     expect not becomes_true(30s, () => headlines(tab) != ["OK to build"])
     tab.set_network(:offline)

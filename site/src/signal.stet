@@ -46,6 +46,12 @@ pub helper watch(as_of: Moment) {
 }
 
 fn is_current(as_of: Moment, last_heard: Heard?, phone_time: Moment) -> Bool {
+  // Nothing is current unless the phone can tell its age, however lately it arrived.
+  claim if result {
+    last_heard is some(known)
+      and (known.by_server.ms() - as_of.ms()) + (phone_time.ms() - known.by_phone.ms()) < 10_000
+  }
+
   heard = last_heard else return true
   if as_of > heard.by_server { return true }  // It has only just come.
   silence = phone_time - heard.by_phone
