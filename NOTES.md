@@ -6,7 +6,7 @@ The brief doesn't settle these. Each says what the app does for now.
 - **When does a duct "take up new space"?** When it's wider or taller than drawn, or has any added bend or length. The app works that out from the dimensions, so nobody can skip the coordinator by leaving a box unticked.
 - **Can an approved change be withdrawn or altered?** Yes, until it's marked as built, and its pressure goes back to the run. The app can't tell if it was built and never marked, so it asks first.
 - **Does a waiting request hold pressure?** No. Pressure is taken at the final approval, so the first to get that has it. Approvers are warned when the waiting requests won't all fit.
-- **May a fitter build on an approval that his phone can't confirm?** The app says no, since it may have been withdrawn. After 10 seconds with no word from the server, "OK to build" becomes "Check before you build" until the signal is back.
+- **May a fitter build on an approval that his phone can't confirm?** The app says no, since it may have been withdrawn. Once what it shows is 10 seconds old, "OK to build" becomes "Check before you build" until the signal is back. A page that has just been loaded says that too, until it has reached the server.
 - **Are the estimate's factors right for this site?** They're the builder's own, in share/estimate.stet. A ventilation designer should check them before real use.
 
 ## Rules that always hold
@@ -23,7 +23,7 @@ The brief doesn't settle these. Each says what the app does for now.
 11. Only a designer changes a run. Once it has a request, its drawn size and airflow are fixed, and it can't be removed.
 12. Each change of a run's allowance goes on that run's record, with who made it and when, and that's never rewritten.
 13. A gauge shows the same total that an approval is measured against.
-14. A screen says "OK to build" only for an approved request, and only while it's hearing from the server.
+14. A screen says "OK to build" only for an approved request, and only on what the server read in the last 10 seconds.
 
 ### Who may see and do what
 People join by invitation, and a visitor sees nothing. Everyone who is signed in sees every run and request, since they all draw on the same fans. Only an admin sees email addresses.

@@ -64,6 +64,9 @@ export query board(call: backend.Request, user: User, now: Now) -> Board {
   database.read(call, db => board_for(db, everyone, user, now))
 }
 
+// A phone needs this to tell how old an `as_of` is.
+export query server_time(_: User, now: Now) -> Moment { now }
+
 fn board_for(db: State, everyone: [Member], user: User, as_of: Moment) -> Board {
   var found = Board { as_of, has_runs: db.runs.size() > 0, is_approver: access.is_approver(user) }
   for row in db.requests.all_with_key(it => it.unfinished_by, user.id).reversed() {

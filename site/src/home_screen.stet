@@ -5,13 +5,13 @@ import ../../src/requests { Summary }
 import ./gauge { Bar }
 import ./layout { Shell }
 import ./runs_screen { NoRuns }
-import ./signal
+import ./signal { Contact }
 import ./verdict { Verdict }
 
 view Home() at "/" in Shell {
   live board = await Server.requests.board()
   live count = @board.to_sign.size
-  live contact = signal.watch(@board.as_of)
+  live line = signal.watch(@board.as_of)
 
   <title>
     if @count > 0 { "({@count}) Requests" } else { "Requests" }
@@ -33,7 +33,7 @@ view Home() at "/" in Shell {
       id="to-sign"
       title="For you to sign"
       shown={@board.to_sign}
-      silent_since={@contact.silent_since}
+      contact={@line.contact}
       empty="Nobody is waiting for you."
     />
   }
@@ -42,21 +42,16 @@ view Home() at "/" in Shell {
       id="mine"
       title="Yours"
       shown={@board.mine}
-      silent_since={@contact.silent_since}
+      contact={@line.contact}
       empty="You have no open requests. If something's in the way, ask before you build."
     />
   }
   if not @board.others.is_empty() {
-    <Group
-      id="others"
-      title="Waiting for others"
-      shown={@board.others}
-      silent_since={@contact.silent_since}
-    />
+    <Group id="others" title="Waiting for others" shown={@board.others} contact={@line.contact}/>
   }
 }
 
-view Group(title: Str, shown: [Summary], silent_since: Moment?, empty: Str = "", ...div) {
+view Group(title: Str, shown: [Summary], contact: Contact, empty: Str = "", ...div) {
   <div class="stack" ...>
     <h2>{title}</h2>
     if shown.is_empty() {
@@ -64,16 +59,16 @@ view Group(title: Str, shown: [Summary], silent_since: Moment?, empty: Str = "",
     } else {
       <div class="tiles">
         for request in shown {
-          <RequestTile request={request} silent_since={silent_since}/>
+          <RequestTile request={request} contact={contact}/>
         }
       </div>
     }
   </div>
 }
 
-view RequestTile(request: Summary, silent_since: Moment?) {
+view RequestTile(request: Summary, contact: Contact) {
   <a class="tile" href="/requests/{request.number}">
-    <Verdict request={request} silent_since={silent_since} is_on_tile={true}/>
+    <Verdict request={request} contact={contact} is_on_tile={true}/>
     <div class="tile-top">
       <h3>{request.tag}</h3><span class="muted">"Request {request.number}"</span>
     </div>

@@ -16,14 +16,14 @@ view RequestScreen(number: Int) at "/requests/{number}" in Shell {
   live dated = await Server.requests.dated(number)
   live history = await Server.timeline.list(number)
   live request = @dated.request
-  live contact = signal.watch(@dated.as_of)
+  live line = signal.watch(@dated.as_of)
 
   <title>"Request {number}"</title>
   <hgroup>
     <h1>"Request {number} on " <a href="/runs/{@request.run_id}">{@request.tag}</a></h1>
     <p>"{@request.serves} · asked by {@request.requester}"</p>
   </hgroup>
-  <Verdict request={@request} silent_since={@contact.silent_since} role="status"/>
+  <Verdict request={@request} contact={@line.contact} role="status"/>
   <div class="two-columns">
     <section class="card stack">
       <h2>{@request.proposal.reason()}</h2>

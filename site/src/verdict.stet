@@ -4,12 +4,12 @@ import icons { Icon }
 import locale
 import ../../src/requests { Summary }
 import ./banner { Banner }
+import ./signal { Contact }
 
-// `silent_since` is when the server was last heard from, if that was too long ago.
-pub view Verdict(request: Summary, silent_since: Moment?, is_on_tile: Bool = false, ...div) {
+pub view Verdict(request: Summary, contact: Contact, is_on_tile: Bool = false, ...div) {
   live shown = Banner.at(
     request.stage,
-    is_current: silent_since is none,
+    is_current: contact is :current,
     is_my_turn: request.my_actions.has(:decide),
   )
 
@@ -28,8 +28,10 @@ pub view Verdict(request: Summary, silent_since: Moment?, is_on_tile: Bool = fal
       if request.stage.is_waiting() and over > 0 {
         <p>"It's {over} Pa over, so it needs altering or a larger allowance."</p>
       }
-      if silent_since is some(since) and not request.stage.is_final() {
+      if contact is :silent_since(since) and not request.stage.is_final() {
         <p>"No signal since {locale.date_time(since)}, so this may have changed."</p>
+      } else if @shown is :unconfirmed {
+        <p>"Checking that this still stands…"</p>
       }
     </div>
   </div>
