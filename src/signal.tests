@@ -149,3 +149,15 @@ test "the banner goes by the signal after the server's clock has been put right"
     expect is_unconfirmed(tab)
   })
 }
+
+test "the register doesn't stay green with no signal" {
+  play(() => {
+    (site, admin) = (Crew(), signed_in("admin"))
+    _ = site.get_approved(flatter)
+    tab = site.finn.open_tab("/register")
+    tab.set_network(:offline)
+    admin.send(Server.requesting.withdraw(site.seen(1)))
+    wait(11s)
+    expect tab.count(css(".tone-go")) == 0
+  })
+}
