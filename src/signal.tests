@@ -150,11 +150,22 @@ test "the banner goes by the signal after the server's clock has been put right"
   })
 }
 
-test "the register doesn't stay green with no signal" {
+test "no screen stays green with no signal" {
   play(() => {
     (site, admin) = (Crew(), signed_in("admin"))
     _ = site.get_approved(flatter)
-    tab = site.finn.open_tab("/register")
+    tab = site.finn.open_tab(
+      each(
+        "/",
+        "/register",
+        "/requests/1",
+        "/requests/1/alter",
+        "/runs",
+        "/runs/{site.run_id}",
+        "/ask",
+        "/ask/{site.run_id}",
+      )
+    )
     tab.set_network(:offline)
     admin.send(Server.requesting.withdraw(site.seen(1)))
     wait(11s)
