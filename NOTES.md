@@ -39,6 +39,7 @@ People join by invitation, and a visitor sees nothing. Everyone who is signed in
 
 ## Other rules
 - A request that's over what's left can be sent, since the designer may find more allowance. Nobody can sign it until it fits.
+- Only a banner is green. The register shows "Approved" in blue, since it keeps what it last showed when there's no signal.
 - A refusal needs a reason. Altering a refused request sends it to the designer again.
 - People sign for the obstacle and the place too, so altering those also clears the signatures. A request can't be sent again unaltered.
 - A request keeps the pressure that it was sent with until it's altered, even if a later release would estimate it differently. Its screen then says so.

@@ -68,6 +68,7 @@ h2 { font-size: 1.2rem; font-weight: 700 }
 
 /* These go with a request's stage. Its words always say the same thing. */
 .tone-go { background: var(--go); color: white }
+.tone-signed { background: var(--blue); color: white }
 .tone-wait { background: var(--wait); color: var(--ink) }
 .tone-stop { background: var(--stop); color: white }
 .tone-closed { background: #d9e0e9; color: var(--ink) }

@@ -2,7 +2,6 @@
 import extra/data_table { FilterOption, column }
 import ../../share/stage { Stage }
 import ../../src/register { Line }
-import ./banner { Banner }
 import ./layout { Shell }
 
 view RegisterScreen() at "/register" in Shell {
@@ -42,7 +41,7 @@ pub view RequestTable(lines: List<Line>, is_one_run: Bool) {
             "{line.number}"
           </a>
           "change" => <div><p>{line.change}</p><p class="muted">{line.reason}</p></div>
-          "stage" => <span class="badge {Banner.at(line.stage, is_current: true).tone}">
+          "stage" => <span class="badge {badge_tone(line.stage)}">
             {line.stage.title}
           </span>
           "cost" => <span class="cost">"{line.cost} Pa"</span>
@@ -52,4 +51,12 @@ pub view RequestTable(lines: List<Line>, is_one_run: Bool) {
       }
     </data_table.DataTable>
   </div>
+}
+
+// The register can't tell whether it's up to date, so it leaves green to the banner.
+table badge_tone(stage: Stage) -> Literal {
+  :with_designer or :with_coordinator => "tone-wait"
+  :approved => "tone-signed"
+  :refused => "tone-stop"
+  :built or :withdrawn => "tone-closed"
 }
