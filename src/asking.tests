@@ -64,6 +64,23 @@ test "the form warns of a change that's over, and stops at a size that can't be 
   })
 }
 
+test "the buttons and the gauge go on working while another field is blank" {
+  play(() => {
+    site = Crew()
+    tab = site.finn.open_tab("/ask/{site.run_id}")
+    tab.type("Added length", "")
+    tab.type("Height", "250")
+    tab.click("Height: more")
+    press(tab, "90° bends: more", 3)
+    expect (tab.value("Height"), tab.value("90° bends")) == ("300", "3")
+
+    // That's 8 for the change of size, 0.8 for friction, and 8 for each bend.
+    expect tab.texts(css(".figures dd"))[1] == "32.8 Pa"
+    tab.click("Send to the designer")
+    expect tab.is_focused("Added length") and site.ask(flatter) == 1
+  })
+}
+
 test "a half-made request survives a reload, and is sent once whatever the network does" {
   play(() => {
     site = Crew()
