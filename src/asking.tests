@@ -81,6 +81,30 @@ test "the buttons and the gauge go on working while another field is blank" {
   })
 }
 
+const dimensions: List<Text> = [
+  "Height", "Width", "Length at new size", "45° bends", "90° bends", "Added length",
+]
+
+test "a field that's blank or wrong makes no difference to the others" {
+  play(() => {
+    site = Crew()
+    address = "/requests/{site.ask(flatter)}/alter"
+    (clean, spoiled) = (site.finn.open_tab(address), site.finn.open_tab(address))
+    bad_field = dimensions[each(0..dimensions.size)]
+    spoiled.type(bad_field, each("", "99999"))
+    for field in dimensions.filter(label => label != bad_field) {
+      for button in ["more", "more", "more", "less"] {
+        for tab in [clean, spoiled] { tab.click("{field}: {button}") }
+        expect spoiled.value(field) == clean.value(field)
+        expect spoiled.texts(css(".figures dd")) == clean.texts(css(".figures dd"))
+
+        // It stops the form, so it has to stay where he can mend it.
+        expect spoiled.is_visible("{bad_field}: more")
+      }
+    }
+  })
+}
+
 test "a half-made request survives a reload, and is sent once whatever the network does" {
   play(() => {
     site = Crew()
