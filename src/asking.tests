@@ -81,6 +81,15 @@ test "the buttons and the gauge go on working while another field is blank" {
   })
 }
 
+test "a size that's typed past its limit leaves the drawing at the last one that fitted" {
+  play(() => {
+    site = Crew()
+    tab = site.finn.open_tab("/ask/{site.run_id}")
+    tab.type("Height", "99999")
+    expect tab.attribute(css("rect.wanted"), "height") == "999"
+  })
+}
+
 const dimensions: List<Text> = [
   "Height", "Width", "Length at new size", "45° bends", "90° bends", "Added length",
 ]
@@ -91,7 +100,7 @@ test "a field that's blank or wrong makes no difference to the others" {
     address = "/requests/{site.ask(flatter)}/alter"
     (clean, spoiled) = (site.finn.open_tab(address), site.finn.open_tab(address))
     bad_field = dimensions[each(0..dimensions.size)]
-    spoiled.type(bad_field, each("", "99999"))
+    spoiled.type(bad_field, each("", "-1"))
     for field in dimensions.filter(label => label != bad_field) {
       for button in ["more", "more", "more", "less"] {
         for tab in [clean, spoiled] { tab.click("{field}: {button}") }

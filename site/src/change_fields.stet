@@ -1,5 +1,5 @@
-// The groups of controls in the fitter's form. In each, `change` is the last valid value of the
-// draft.
+// The groups of controls in the fitter's form. In each, `change` has the last valid value of each
+// of the draft's fields.
 import editing { Draft }
 import ../../share/duct { Change, Section }
 import ../../share/proposal { Obstacle, Proposal }
@@ -32,7 +32,8 @@ pub view SizeFields(drawn: Section, change: Change, edit draft: Draft<Change>) {
       value={edit @draft.section.width}
       on.step={@draft.section.width.set(value)}
     />
-    if change.section != drawn {
+    // A bad length stops the form, so it stays until it's mended.
+    if change.section != drawn or @draft.length.value() is none {
       <Stepper
         label="Length at new size"
         hint="mm"

@@ -22,9 +22,8 @@ pub view ChangeForm(
   // allow(unchecked-edit): An alteration is sent with a Seen of the request, which catches any change.
   var draft = Draft.of(start)
 
-  // The gauge holds still while a number is half typed.
-  live valid = calls.keep_previous(@draft.change.value())
-  live change = @valid.value else start.change
+  live valid = last_valid(@draft.change, start.change)
+  live change = @valid.change
   live cost = estimate.cost(drawn, @change)
 
   <form
@@ -69,6 +68,27 @@ pub view ChangeForm(
       </div>
     </div>
   </form>
+}
+
+// A number that's half typed keeps its last value, so the gauge holds still. The others don't wait
+// for it.
+helper last_valid(draft: Draft<Change>, start: Change) {
+  live width = calls.keep_previous(draft.section.width.value())
+  live height = calls.keep_previous(draft.section.height.value())
+  live length = calls.keep_previous(draft.length.value())
+  live bends_45 = calls.keep_previous(draft.bends_45.value())
+  live bends_90 = calls.keep_previous(draft.bends_90.value())
+  live added_length = calls.keep_previous(draft.added_length.value())
+  pub live change = Change {
+    section: Section {
+      width: @width.value else start.section.width,
+      height: @height.value else start.section.height,
+    },
+    length: @length.value else start.length,
+    bends_45: @bends_45.value else start.bends_45,
+    bends_90: @bends_90.value else start.bends_90,
+    added_length: @added_length.value else start.added_length,
+  }
 }
 
 fn who_signs(drawn: Section, change: Change) -> Literal {
