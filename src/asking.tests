@@ -162,3 +162,15 @@ test "a fitter is stopped once if his request is approved while he's altering it
     expect site.look_at(1).proposal.change.section.height == 300
   })
 }
+
+test "trying a size and putting it back isn't an alteration" {
+  play(() => {
+    site = Crew()
+    site.dana.send(site.approving(site.ask(bends(2))))
+    tab = site.finn.open_tab("/requests/1/alter")
+    for button in ["Height: less", "Length at new size: more", "Height: more"] { tab.click(button) }
+    tab.click("Send to the designer")
+    expect site.look_at(1).stage is :with_coordinator
+    expect tab.is_visible("You haven't altered anything yet.")
+  })
+}
