@@ -1,12 +1,14 @@
 import calls { Edit, Seen }
 import tasks
 import server/scenarios { anonymous, kill, start }
+import ../share/duct { Change, Section }
 import ./account { signed_in }
 import ./crew { Crew, office }
 import ./main { play }
 import ./request { bends, flatter, main_duct }
 import ./run { Design }
 import ./runs
+import ./timeline
 
 test "a request is estimated by the server, and goes to the designer" with scenarios {
   play(() => {
@@ -73,6 +75,41 @@ test "altering an approved change clears its signatures, and gives its pressure 
     site.finn.send(Server.requesting.alter(site.seen(number), bends(4)))
     expect site.look_at(number).stage is :with_designer and site.left() == 40
   })
+}
+
+test "an alteration is accepted just when it would read differently to an approver" with scenarios {
+  play(() => {
+    site = Crew()
+    for first in [flatter, bends(2), Proposal { ..bends(2), place: "C4" }] {
+      for second in near(first) {
+        (number, other) = (site.ask(first), site.ask(second))
+        reads_differently = wording(site, number) != wording(site, other)
+        reply = site.finn.post_call(Server.requesting.alter(site.seen(number), second))
+        expect (reply.status() == 200) == reads_differently
+      }
+    }
+  })
+}
+
+// Each differs from `proposal` in at most one field.
+fn near(proposal: Proposal) -> List<Proposal> {
+  change = proposal.change
+  changes = [
+    Change { ..change, section: Section { ..change.section, width: 601 } },
+    Change { ..change, section: Section { ..change.section, height: 251 } },
+    Change { ..change, length: 1_500 },
+    Change { ..change, bends_45: 1 },
+    Change { ..change, bends_90: 1 },
+    Change { ..change, added_length: 1 },
+  ]
+
+  changes.map(other => Proposal { ..proposal, change: other })
+    + ["", " ", "\u{a0}", "C4", " C4 ", "C5"].map(place => Proposal { ..proposal, place })
+    + [Proposal { ..proposal, obstacle: :other }]
+}
+
+fn wording(site: Crew, number: Int) -> Text {
+  site.dana.send(Server.timeline.list(number))[0].detail
 }
 
 test "nobody signs for dimensions that they haven't seen, even if they're altered back"
