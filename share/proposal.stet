@@ -1,5 +1,5 @@
 // What a fitter asks for, and why. A signature covers all of it.
-import ./duct { Change }
+import ./duct { Change, Section }
 
 pub table Obstacle | title: Str {
   beam             | "Steel beam"
@@ -17,4 +17,10 @@ pub data Proposal { change: Change, obstacle: Obstacle = :beam, place: Place = "
 
 pub fn Proposal.reason(self) -> Text {
   if @place.is_blank() { @obstacle.title } else { "{@obstacle.title}, {@place.trim()}" }
+}
+
+// Nobody is shown the spaces around a place, or a length at the new size if there's no new size.
+pub fn Proposal.differs_from(self, other: Proposal, drawn: Section) -> Bool {
+  length = if @change.section == drawn { other.change.length } else { @change.length }
+  Change { ..@change, length } != other.change or @reason() != other.reason()
 }

@@ -36,7 +36,10 @@ export mutation alter(
   proposal: Proposal,
 ) {
   saved = access.request_to(:alter, db, user, seen)
-  if proposal == saved.proposal { fail calls.invalid("You haven't altered anything yet.") }
+  if not proposal.differs_from(saved.proposal, saved.drawn.section) {
+    fail calls.invalid("You haven't altered anything yet.")
+  }
+
   check_is_a_change(saved.drawn, proposal)
   altered = saved.altered(proposal)
   was_signed = saved.designer is not none
