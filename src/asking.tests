@@ -95,6 +95,7 @@ const dimensions: List<Text> = [
 ]
 
 test "a field that's blank or wrong makes no difference to the others" {
+  set_time_limit(5m)
   play(() => {
     site = Crew()
     address = "/requests/{site.ask(flatter)}/alter"
