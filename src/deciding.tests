@@ -68,6 +68,21 @@ test "withdrawing an approved change asks first, and gives its pressure back" {
   })
 }
 
+test "altering an approved change asks first, and keeps the new sizes if he says no" {
+  play(() => {
+    site = Crew()
+    tab = site.finn.open_tab("/requests/{site.get_approved(flatter)}/alter")
+    tab.click("Height: more")
+    tab.click("Send to the designer")
+    expect site.left() == 25.2
+    tab.click("Keep it")
+    expect site.left() == 25.2 and tab.value("Height") == "300"
+    tab.click("Send to the designer")
+    tab.click("Alter it")
+    expect tab.is_visible("Don't build yet") and site.left() == 40
+  })
+}
+
 test "Approve is stopped once if the dimensions have changed on the designer's open screen" {
   play(() => {
     site = Crew()
