@@ -83,6 +83,27 @@ test "altering an approved change asks first, and keeps the new sizes if he says
   })
 }
 
+// This finds the buttons by itself, so it covers one that's added later.
+test "whatever can end an approval first asks whether the change is built" {
+  play(() => {
+    site = Crew()
+    address = "/requests/{site.get_approved(each(flatter, bends(2)))}"
+    for person in [copy site.finn, copy site.dana, copy site.cole, signed_in("admin")] {
+      tab = person.open_tab(address)
+      for button in buttons(tab) {
+        tab.visit(address)
+        tab.click(button)
+        if tab.is_visible("Send to the designer") {
+          tab.click("45° bends: more")
+          tab.click("Send to the designer")
+        }
+
+        expect site.look_at(1).stage is :approved and tab.has_text(css("dialog"), "built")
+      }
+    }
+  })
+}
+
 test "Approve is stopped once if the dimensions have changed on the designer's open screen" {
   play(() => {
     site = Crew()
