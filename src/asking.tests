@@ -157,8 +157,10 @@ test "a fitter is stopped once if his request is approved while he's altering it
     expect tab.has_text(css(".notice"), "clears the signatures")
     expect tab.texts(css(".figures dd"))[0] == "0.0 Pa"  // It isn't counted against itself.
     tab.click("Send to the designer")
+    tab.click("Alter it")
     expect tab.has_text(css("body"), "has changed since") and site.look_at(1).stage is :approved
     tab.click("Send to the designer")
+    tab.click("Alter it")
     expect tab.is_visible("Don't build yet")
     expect site.look_at(1).proposal.change.section.height == 300
   })

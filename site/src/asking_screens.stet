@@ -52,6 +52,7 @@ view Alter(number: Int) at "/requests/{number}/alter" in Shell {
       drawn={@request.drawn}
       budget={@request.others}
       start={@request.proposal}
+      replaces_approved={@request.stage is :approved}
       on.send={
         await Server.requesting.alter(@decision.seen, value)
         router.return_to("/requests/{number}")

@@ -2,6 +2,7 @@
 import calls
 import drafts
 import editing { Draft }
+import widgets/dialog
 import ../../share/budget { Budget }
 import ../../share/duct { Change, Duct, Section }
 import ../../share/estimate
@@ -16,6 +17,7 @@ pub view ChangeForm(
   budget: Budget,
   start: Proposal,
   children: view(),
+  replaces_approved: Bool = false,
   on.send: Proposal,
   on.cancel,
 ) {
@@ -26,14 +28,18 @@ pub view ChangeForm(
   live change = @valid.change
   live cost = estimate.cost(drawn, @change)
 
+  // Returns whether it was sent.
+  fn send(proposal: Proposal) -> Bool {
+    if replaces_approved and not await confirm_unbuilt() { return false }
+    await on.send(proposal)
+    true
+  }
+
   <form
     class="change-form"
     edits={edit @draft}
     key={1}
-    on.submit={
-      await on.send(form)
-      form.reset()
-    }
+    on.submit={if await send(form) { form.reset() }}
   >
     <div class="stack">
       // A phone may drop the tab while its owner is busy with the tape measure.
@@ -68,6 +74,16 @@ pub view ChangeForm(
       </div>
     </div>
   </form>
+}
+
+fn confirm_unbuilt() -> Bool {
+  await dialog.confirm(
+    "Alter an approved change?",
+    "Its pressure goes back to the run. So if it's been built, keep it and ask for another change.",
+    accept: "Alter it",
+    decline: "Keep it",
+    is_destructive: true,
+  )
 }
 
 // A number that's half typed keeps its last value, so the gauge holds still. The others don't wait
