@@ -117,6 +117,21 @@ test "Approve is stopped once if the dimensions have changed on the designer's o
   })
 }
 
+test "Approve is stopped once if new dimensions came with the answer to the approver's remark" {
+  play(() => {
+    site = Crew()
+    tab = site.dana.open_tab("/requests/{site.ask(bends(1))}")
+    tab.type("Remark", "One bend is fine.")
+    site.finn.send(Server.requesting.alter(site.seen(1), flatter))
+    tab.click("Post")
+    wait(2s)
+    tab.click("Approve")
+    expect site.left() == 40 and tab.has_text(css("body"), "has changed since")
+    tab.click("Approve")
+    expect tab.is_visible("OK to build")
+  })
+}
+
 test "an approver who is overtaken for the last of the pressure is told so" {
   play(() => {
     site = Crew()
