@@ -4,6 +4,7 @@ import server/scenarios { becomes_true, wait }
 import ./account { signed_in }
 import ./crew { Crew }
 import ./main { play }
+import ./photos { tiny_png }
 import ./request { bends, flatter }
 import ./requesting
 import ./requests { says }
@@ -130,6 +131,53 @@ test "Approve is stopped once if new dimensions came with the answer to the appr
     tab.click("Approve")
     expect tab.is_visible("OK to build")
   })
+}
+
+test "however new dimensions reach an approver's open screen, just their next decision is stopped" {
+  play(() => {
+    site = Crew()
+    (number, is_coordinator) = (site.ask(bends(1)), each(false, true))
+    if is_coordinator { site.dana.send(site.approving(number)) }
+    tab = (if is_coordinator { site.cole } else { site.dana }).open_tab("/requests/{number}")
+    site.finn.send(Server.requesting.alter(site.seen(number), bends(8)))
+    if is_coordinator { site.dana.send(site.approving(number)) }
+    catch_up(tab, each(:waiting, :remark, :photo, :pocket))
+
+    (before, approves) = (site.look_at(number).stage, each(true, false))
+    if not approves {
+      tab.click("Refuse")
+      tab.type("Tell Finn why, or what would work", "Not there.")
+    }
+
+    for is_stopped in [true, false] {
+      wait(1s)
+      tab.click(if approves { "Approve" } else { "Refuse it" })
+      expect (site.look_at(number).stage == before) == is_stopped
+    }
+  })
+}
+
+type Occasion = waiting | remark | photo | pocket
+
+fn catch_up(tab: BrowserTab, occasion: Occasion) {
+  match occasion {
+    :waiting => {}
+    :remark => {
+      tab.type("Remark", "Looking now.")
+      tab.click("Post")
+    }
+    :photo => {
+      tab.add_file("beam.png", "image/png", tiny_png())
+      tab.type(css("input[type=file]"), "beam.png")
+    }
+    :pocket => {
+      tab.hide()
+      wait(20m)
+      tab.show()
+    }
+  }
+
+  wait(3s)
 }
 
 test "an approver who is overtaken for the last of the pressure is told so" {
