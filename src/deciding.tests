@@ -110,7 +110,7 @@ test "Approve is stopped once if the dimensions have changed on the designer's o
     site = Crew()
     tab = site.dana.open_tab("/requests/{site.ask(bends(1))}")
     site.finn.send(Server.requesting.alter(site.seen(1), flatter))
-    wait(5s)
+    wait(each(0s, 5s))  // The page may or may not have had the news.
     tab.click("Approve")
     expect tab.has_text(css("body"), "has changed since") and site.left() == 40
     tab.click("Approve")

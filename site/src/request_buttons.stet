@@ -1,9 +1,9 @@
 // What this person can do with a request. Each button sends the version that they were looking at.
 // If it has changed since, they're told, and can press again.
-import calls
+import calls { Seen }
 import icons { Icon }
 import widgets/dialog
-import ../../src/request { Remark }
+import ../../src/request { Remark, Version }
 import ../../src/requesting
 import ../../src/requests { Summary }
 import ../../src/signing
@@ -12,6 +12,29 @@ pub view RequestButtons(shown: Summary) {
   live decision = calls.deciding_on(shown.version)
   live fits = shown.others.shortfall(shown.cost) == 0
   var is_refusing = false
+
+  // `decision` would take an alteration that came with the answer to an approver's remark for their
+  // own doing. So they decide on the revision that they opened, until they're told of another.
+  var known_revision = shown.version.revision
+
+  // With no reason to refuse, this approves.
+  fn decide(refusal: Remark?) {
+    seen = Seen.of(Version { ..shown.version, revision: @known_revision })
+    {
+      match refusal {
+        none => await Server.signing.approve(seen)
+        some(reason) => await Server.signing.refuse(seen, reason)
+      }
+    } catch error {
+      // They've now been told of the newer revision that's shown, or else of one that's on its way.
+      if error.code == "changed_elsewhere" {
+        on_screen = shown.version.revision
+        @known_revision = if on_screen == seen.value.revision { on_screen + 1 } else { on_screen }
+      }
+
+      fail error
+    }
+  }
 
   action withdraw() {
     skip if running
@@ -52,7 +75,7 @@ pub view RequestButtons(shown: Summary) {
       <button
         class="primary large"
         disabled={not @fits}
-        on.click={await Server.signing.approve(@decision.seen)}
+        on.click={await decide(refusal: none)}
       >
         <Icon name={icons.signature}/>"Approve"
       </button>
@@ -74,7 +97,7 @@ pub view RequestButtons(shown: Summary) {
     <RefusalDialog
       requester={shown.requester}
       on.refuse={
-        await Server.signing.refuse(@decision.seen, value)
+        await decide(refusal: value)
         @is_refusing = false
       }
       on.close={@is_refusing = false}

@@ -35,7 +35,7 @@ view RequestScreen(number: Int) at "/requests/{number}" in Shell {
       <section class="card stack">
         <h2>"Signatures"</h2>
         <Signatures request={@request}/>
-        <RequestButtons shown={@request}/>
+        <RequestButtons key={number} shown={@request}/>
       </section>
     </div>
     <History number={number} items={@history}/>
