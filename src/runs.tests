@@ -1,5 +1,5 @@
 import test_tabs { css, open_tab }
-import server/scenarios
+import server/scenarios { wait }
 import ./account { join_by_form, signed_in }
 import ./crew { Crew, office }
 import ./main { play }
@@ -99,5 +99,21 @@ test "a designer adds a run, raises its allowance on the record, and removes it"
     tab.click("Remove run")
     tab.click("Remove it")
     expect tab.texts(css(".tile h2")) == ["SA-01"]
+  })
+}
+
+test "a first request doesn't leave a size that can't be saved locked in the designer's form"
+    with scenarios, test_tabs {
+  play(() => {
+    site = Crew()
+    tab = site.dana.open_tab("/runs/{site.run_id}/edit")
+    (field, drawn) = each(("Width (mm)", "600"), ("Height (mm)", "400"), ("Airflow (L/s)", "1200"))
+    tab.type(field, "700")
+    tab.type("Spare fan pressure (Pa)", "50")
+    _ = site.ask(flatter)
+    wait(3s)
+    expect tab.is_disabled(field) and tab.value(field) == drawn
+    tab.click("Save")
+    expect site.left() == 50
   })
 }
