@@ -31,6 +31,13 @@ view EditRun(id: Text) at "/runs/{id}/edit" in Shell {
   live shown = await Server.runs.one(id)
   var draft = Draft.of(@shown.design)
 
+  // Locking the duct's fields doesn't take back what was typed in them.
+  task restore_duct {
+    run while @shown.has_requests
+
+    @draft.duct.set(@shown.design.duct)
+  }
+
   <title>"Edit {@shown.design.tag}"</title>
   <h1>"Edit {@shown.design.tag}"</h1>
   <form
