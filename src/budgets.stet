@@ -1,41 +1,23 @@
 // What a run's requests take from it, for the gauge.
 import ../share/budget { Budget, Share }
+import ./request { Request }
 import ./state { State }
 
-// `apart_from` is the number of a request that's to be shown beside the rest, and not among them.
-pub fn of_run(db: State, run_id: Str, apart_from: Int? = none) -> Budget {
-  // The gauge's figures are the run's own.
-  spec apart = if apart_from is some(number) { db.requests.row(number) } else { none }
-  claim db.runs.row(run_id) is some(saved)
-    and result.allowance == saved.design.allowance
-    and result.used + (apart?.pressure_used() else 0) == saved.used
-
-  // Each block is one of its approved or built changes, and each of those has just one.
-  claim every share in result.approved {
-    is_block(db, run_id, share) and share.number != apart_from
-  }
-
-  claim every share: Share {
-    if is_block(db, run_id, share) and share.number != apart_from { result.approved.has(share) }
-  }
-
-  claim every i in 1..result.approved.size {
-    result.approved[i - 1].number < result.approved[i].number
-  }
+// This reads all of the run's requests.
+pub fn of_run(db: State, run_id: Str) -> Budget {
+  claim is_budget_of(db, run_id, result)
 
   run = db.runs.get(run_id) else panic("the caller has found this run")
   var budget = Budget { allowance: run.design.allowance, used: run.used }
-  if apart_from is some(number) {
-    budget.used -= db.requests.get(number)?.pressure_used() else 0
-  }
-
   for row in db.requests.all_with_key(it => it.run, run_id) {
+    invariant every share in budget.approved { is_block(db, run_id, share) }
     invariant every share: Share {
-      if is_block(db, run_id, share) and share.number != apart_from {
+      if is_block(db, run_id, share) {
         budget.approved.has(share) or _rest.rows_left().has(share.number)
       }
     }
 
+    invariant is_in_order(budget.approved)
     invariant every share in budget.approved {
       every later: Int {
         if _rest.rows_left().has(later) { share.number < later }
@@ -43,7 +25,6 @@ pub fn of_run(db: State, run_id: Str, apart_from: Int? = none) -> Budget {
     }
 
     (number, request) = (row.key(), row.value())
-    if number == apart_from { continue }
     if request.stage().uses_allowance { budget.approved.push(Share { number, cost: request.cost }) }
     if request.stage().is_waiting() { budget.waiting += request.cost }
   }
@@ -51,7 +32,31 @@ pub fn of_run(db: State, run_id: Str, apart_from: Int? = none) -> Budget {
   budget
 }
 
-spec fn is_block(db: State, run_id: Str, share: Share) -> Bool {
+// A run's budget without one of its requests, which is to be shown beside the rest.
+pub fn apart_from(whole: Budget, number: Int, saved: Request) -> Budget {
+  Budget {
+    allowance: whole.allowance,
+    used: whole.used - saved.pressure_used(),
+    approved: whole.approved.filter(share => share.number != number),
+    waiting: if saved.stage().is_waiting() { whole.waiting - saved.cost } else { whole.waiting },
+  }
+}
+
+// The figures are the run's own. Each block is one of its approved or built changes, and each of
+// those has just one.
+pub spec fn is_budget_of(db: State, run_id: Str, shown: Budget) -> Bool {
+  db.runs.row(run_id) is some(saved)
+    and shown.allowance == saved.design.allowance
+    and shown.used == saved.used
+    and is_in_order(shown.approved)
+    and every share: Share { shown.approved.has(share) == is_block(db, run_id, share) }
+}
+
+pub spec fn is_in_order(blocks: [Share]) -> Bool {
+  every j in 0..blocks.size { every i in 0..j { blocks[i].number < blocks[j].number } }
+}
+
+pub spec fn is_block(db: State, run_id: Str, share: Share) -> Bool {
   db.requests.row(share.number) is some(request)
     and request.run_id == run_id
     and request.cost == share.cost

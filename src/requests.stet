@@ -1,7 +1,7 @@
 // What the page shows of requests.
 import server/backend { Now, User }
 import server/members { Member }
-import ../share/budget { Budget }
+import ../share/budget { Budget, Share }
 import ../share/duct { Duct, Pascals }
 import ../share/proposal { Proposal }
 import ../share/stage { Stage }
@@ -52,7 +52,10 @@ pub data Board {
 // page runs these every two seconds, and not after each save.
 export query one(call: backend.Request, user: User, number: Int) -> Summary {
   everyone = database.members().list().items
-  database.read(call, db => summarize(db, everyone, user, number))
+  database.read(call, db => {
+    var by_run = Map<Text, Budget>()
+    summarize(db, everyone, user, number, edit by_run)
+  })
 }
 
 export query dated(call: backend.Request, user: User, now: Now, number: Int) -> Dated {
@@ -69,13 +72,14 @@ export query server_time(_: User, now: Now) -> Moment { now }
 
 fn board_for(db: State, everyone: [Member], user: User, as_of: Moment) -> Board {
   var found = Board { as_of, has_runs: db.runs.size() > 0, is_approver: access.is_approver(user) }
+  var by_run = Map<Text, Budget>()
   for row in db.requests.all_with_key(it => it.unfinished_by, user.id).reversed() {
-    found.mine.push(summarize(db, everyone, user, row.key()))
+    found.mine.push(summarize(db, everyone, user, row.key(), edit by_run))
   }
 
   for row in db.requests.all_by(it => it.waiting) {
     if row.value().requester_id == user.id { continue }
-    summary = summarize(db, everyone, user, row.key())
+    summary = summarize(db, everyone, user, row.key(), edit by_run)
     if summary.my_actions.has(:decide) {
       found.to_sign.push(summary)
     } else {
@@ -86,7 +90,17 @@ fn board_for(db: State, everyone: [Member], user: User, as_of: Moment) -> Board 
   found
 }
 
-fn summarize(db: State, everyone: [Member], user: User, number: Int) -> Summary {
+// `by_run` has the budgets that have been worked out so far, so that a board reads each run once.
+fn summarize(
+  db: State,
+  everyone: [Member],
+  user: User,
+  number: Int,
+  edit by_run: Map<Text, Budget>,
+) -> Summary {
+  proved require are_true(db, by_run)
+  claim are_true(db, by_run)
+
   // The page is sent the saved dimensions, and is told that they're approved just when they have
   // every signature that they need and nobody has stopped the change.
   claim if succeeds {
@@ -111,8 +125,18 @@ fn summarize(db: State, everyone: [Member], user: User, number: Int) -> Summary 
       and result.others.used + row.pressure_used() == run.used
   }
 
+  // It has one block for each of the run's other approved or built changes.
+  claim if succeeds {
+    budgets.is_in_order(result.others.approved) and every share: Share {
+      result.others.approved.has(share)
+        == (budgets.is_block(db, result.run_id, share) and share.number != number)
+    }
+  }
+
   saved = access.find_request(db, user, number)
   design = db.run_of(saved).design
+  if not by_run.has(saved.run_id) { by_run[saved.run_id] = budgets.of_run(db, saved.run_id) }
+  whole = by_run.get(saved.run_id) else never
   holders = everyone.filter(member => access.can_sign(member, saved))
   Summary {
     number,
@@ -125,7 +149,7 @@ fn summarize(db: State, everyone: [Member], user: User, number: Int) -> Summary 
     drawn: saved.drawn,
     proposal: saved.proposal,
     cost: saved.cost,
-    others: budgets.of_run(db, saved.run_id, apart_from: number),
+    others: budgets.apart_from(whole, number, saved),
     designer: saved.designer.map(signature => signed(db, signature)),
     coordinator: saved.coordinator.map(signature => signed(db, signature)),
     refused: refused(db, saved),
@@ -133,6 +157,10 @@ fn summarize(db: State, everyone: [Member], user: User, number: Int) -> Summary 
     my_actions: access.request_actions(user, saved),
     updated_at: db.updated_at(number),
   }
+}
+
+spec fn are_true(db: State, by_run: Map<Text, Budget>) -> Bool {
+  every run_id, whole in by_run { budgets.is_budget_of(db, run_id, whole) }
 }
 
 fn signed(db: State, signature: Signature) -> Signed {

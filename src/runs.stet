@@ -27,7 +27,7 @@ export query my_actions(user: User, _db: State) -> List<access.RunAction> {
 }
 
 export query list(_: User, db: State) -> List<ListedRun> {
-  claim succeeds and every listed in result { shows_total(db, listed.id, listed.budget) }
+  claim succeeds and every listed in result { budgets.is_budget_of(db, listed.id, listed.budget) }
 
   runs = db.runs.all().map(row => {
     ListedRun { id: row.key(), design: row.value().design, budget: budgets.of_run(db, row.key()) }
@@ -37,7 +37,7 @@ export query list(_: User, db: State) -> List<ListedRun> {
 }
 
 export query one(user: User, db: State, id: Text) -> ShownRun {
-  claim if succeeds { shows_total(db, id, result.budget) }
+  claim if succeeds { budgets.is_budget_of(db, id, result.budget) }
 
   saved = access.find_run(db, user, id)
   ShownRun {
@@ -48,12 +48,6 @@ export query one(user: User, db: State, id: Text) -> ShownRun {
       ShownRevision { designer: account.name_of(db, designer_id), at, from, to }
     }),
   }
-}
-
-spec fn shows_total(db: State, id: Str, shown: Budget) -> Bool {
-  db.runs.row(id) is some(saved)
-    and shown.used == saved.used
-    and shown.allowance == saved.design.allowance
 }
 
 export mutation add(user: User, edit db: State, edit tx: Tx, design: Design) -> Text {
