@@ -53,7 +53,9 @@ pub spec fn is_budget_of(db: State, run_id: Str, shown: Budget) -> Bool {
 }
 
 pub spec fn is_in_order(blocks: [Share]) -> Bool {
-  every j in 0..blocks.size { every i in 0..j { blocks[i].number < blocks[j].number } }
+  every j in 0..blocks.size {
+    every i in 0..j { blocks[i].number < blocks[j].number }
+  }
 }
 
 pub spec fn is_block(db: State, run_id: Str, share: Share) -> Bool {

@@ -41,9 +41,7 @@ pub view RequestTable(lines: List<Line>, is_one_run: Bool) {
             "{line.number}"
           </a>
           "change" => <div><p>{line.change}</p><p class="muted">{line.reason}</p></div>
-          "stage" => <span class="badge {badge_tone(line.stage)}">
-            {line.stage.title}
-          </span>
+          "stage" => <span class="badge {badge_tone(line.stage)}">{line.stage.title}</span>
           "cost" => <span class="cost">"{line.cost} Pa"</span>
           "used" => <b class="used">"{line.used} Pa"</b>
           else => "{@table.cell_text(line, field)}"
@@ -56,7 +54,7 @@ pub view RequestTable(lines: List<Line>, is_one_run: Bool) {
 // The register can't tell whether it's up to date, so it leaves green to the banner.
 table badge_tone(stage: Stage) -> Literal {
   :with_designer or :with_coordinator => "tone-wait"
-  :approved => "tone-signed"
-  :refused => "tone-stop"
-  :built or :withdrawn => "tone-closed"
+  :approved                           => "tone-signed"
+  :refused                            => "tone-stop"
+  :built or :withdrawn                => "tone-closed"
 }

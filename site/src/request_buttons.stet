@@ -19,6 +19,7 @@ pub view RequestButtons(shown: Summary) {
 
   // With no reason to refuse, this approves.
   fn decide(refusal: Remark?) {
+    // allow(unchecked-edit): A refresh doesn't move `known_revision`.
     seen = Seen.of(Version { ..shown.version, revision: @known_revision })
     {
       match refusal {
@@ -72,11 +73,7 @@ pub view RequestButtons(shown: Summary) {
 
   <div class="buttons">
     if shown.my_actions.has(:decide) {
-      <button
-        class="primary large"
-        disabled={not @fits}
-        on.click={await decide(refusal: none)}
-      >
+      <button class="primary large" disabled={not @fits} on.click={await decide(refusal: none)}>
         <Icon name={icons.signature}/>"Approve"
       </button>
       <button class="large" on.click={@is_refusing = true}>"Refuse"</button>
