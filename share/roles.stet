@@ -11,6 +11,9 @@ pub table Role | rank: Int | title: Str             | noun: Str {
 
 pub fn with_rank(rank: Int) -> Role {
   claim result is :fitter or result.rank == rank
+  claim every role: Role {
+    if role.rank == rank { result == role }
+  }
 
   Role.all.first_where(role => role.rank == rank) else :fitter
 }

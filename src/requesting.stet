@@ -16,6 +16,11 @@ export mutation send(
   seen: Seen<Duct>,
   proposal: Proposal,
 ) -> Int {
+  // What goes to the designer is what the fitter asked for, on the run that he picked.
+  claim if succeeds {
+    db.requests.row(result) is some(row) and row.run_id == run_id and row.proposal == proposal
+  }
+
   drawn = access.find_run(db, user, run_id).design.duct
   seen.check_unchanged(drawn, message: "The designer has just redrawn this run. Check your sizes.")
   check_is_a_change(drawn, proposal)
@@ -35,6 +40,8 @@ export mutation alter(
   seen: Seen<Version>,
   proposal: Proposal,
 ) {
+  claim if succeeds { db.requests.row(seen.value.number)?.proposal == proposal }
+
   saved = access.request_to(:alter, db, user, seen)
   if not proposal.differs_from(saved.proposal, saved.drawn.section) {
     fail calls.invalid("You haven't altered anything yet.")
@@ -47,12 +54,18 @@ export mutation alter(
 }
 
 export mutation withdraw(user: User, edit db: State, edit tx: Tx, seen: Seen<Version>) {
+  claim if succeeds {
+    db.requests.row(seen.value.number)?.outcome is some(:withdrawn)
+  }
+
   withdrawn = Request { ..access.request_to(:withdraw, db, user, seen), outcome: :withdrawn }
   db.save_request(edit tx, seen.value.number, withdrawn, :withdrawn)
 }
 
 // Once a change is in the ductwork, nothing can give its pressure back.
 export mutation mark_built(user: User, edit db: State, edit tx: Tx, seen: Seen<Version>) {
+  claim if succeeds { db.requests.row(seen.value.number)?.outcome is some(:built) }
+
   built = Request { ..access.request_to(:mark_built, db, user, seen), outcome: :built }
   db.save_request(edit tx, seen.value.number, built, :built)
 }

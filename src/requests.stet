@@ -115,6 +115,14 @@ fn summarize(
             or not row.proposal.change.takes_new_space(row.drawn.section)))
   }
 
+  // Every request can be shown, and under its own number and its own run's tag.
+  claim succeeds == (db.requests.row(number) is not none)
+  claim if succeeds {
+    result.number == number
+      and result.run_id == db.requests.row(number)?.run_id
+      and result.tag == db.runs.row(result.run_id)?.design.tag
+  }
+
   // With this request, the gauge comes to its run's total. So it shows a waiting one as fitting
   // just when an approval would find room.
   claim if succeeds {

@@ -28,6 +28,7 @@ export query my_actions(user: User, _db: State) -> List<access.RunAction> {
 
 export query list(_: User, db: State) -> List<ListedRun> {
   claim succeeds and every listed in result { budgets.is_budget_of(db, listed.id, listed.budget) }
+  claim succeeds and result.size == db.runs.size()
 
   runs = db.runs.all().map(row => {
     ListedRun { id: row.key(), design: row.value().design, budget: budgets.of_run(db, row.key()) }

@@ -18,6 +18,10 @@ export mutation approve(user: User, edit db: State, edit tx: Tx, seen: Seen<Vers
       and access.refusal(user.id, roles.with_rank(user.role), was, :decide) is none
       and (old db).runs.row(was.run_id) is some(run)
       and run.used + was.cost <= run.design.allowance)
+  claim if succeeds {
+    db.requests.row(seen.value.number) is some(row)
+      and (row.designer?.signer_id == user.id or row.coordinator?.signer_id == user.id)
+  }
 
   saved = access.request_to(:decide, db, user, seen)
   db.run_of(saved).check_has_room(saved.cost)
@@ -32,6 +36,11 @@ export mutation refuse(
   seen: Seen<Version>,
   reason: Remark,
 ) {
+  // The rules on saved rows would be just as happy if this signed it.
+  claim if succeeds {
+    db.requests.row(seen.value.number)?.outcome is some(:refused(_))
+  }
+
   saved = access.request_to(:decide, db, user, seen)
   refused = Request { ..saved, outcome: :refused(Refusal { refuser_id: user.id, reason }) }
   db.save_request(edit tx, seen.value.number, refused, :refused(reason))
