@@ -3,18 +3,9 @@
 ## Open questions
 The brief doesn't settle these. Each says what the app does for now.
 
-- **When does a duct "take up new space"?** When it's wider or taller than drawn, or has any added bend or length. The app works that out from the dimensions, so nobody can skip the coordinator by leaving a box unticked. The answer isn't saved, so changing this rule would change which saved requests count as approved. Settle it before real use.
-- **Can an approved change be withdrawn or altered?** Yes, until it's marked as built, and its pressure goes back to the run. The app can't tell if it was built and never marked, so it asks first. If the answer is wrong, that pressure can be approved a second time. The designer could be made to release it instead.
-- **Does a waiting request hold pressure?** No. Pressure is taken at the final approval, so the first to get that has it. Approvers are warned when the waiting requests won't all fit.
-- **May a fitter build on an approval that his phone can't confirm?** The app says no, since it may have been withdrawn. Once what it shows is 10 seconds old, "OK to build" becomes "Check before you build" until the signal is back. A page that has just been loaded says that too, until it has reached the server.
-- **Are the estimate's factors right for this site?** They're the builder's own, in share/estimate.stet. A ventilation designer should check them before real use.
 - **May a run with approved changes be renamed?** A designer can change its tag, its fan and what it serves, with no record. Its approvals stand, and say "OK to build" under the new tag. Those could be fixed at the first request, as its size is, but then a typo would stay.
-- **How far is an admin trusted?** One can invite a second address of their own as a designer, and approve their own request with it. They can also remove a run that has no requests, and add it again with any allowance and no record. A second admin could be made to confirm approvers, and runs left to designers.
 - **Are tags that only look alike the same?** No, apart from case and the spaces around them. So "SA -01", or SA-01 pasted with another kind of hyphen, is a second run with its own allowance. Comparing just letters and digits would stop that, but would take SA-1.1 for SA-11.
 - **Should a fitter's first screen tell him of a withdrawal?** If an admin withdraws his change, he's mailed, and it just leaves that screen. It could stay there until he dismisses it.
-- **Should a new approver be mailed about what's already waiting?** They aren't, and find it on their first screen.
-- **Should one person's requests and remarks be limited?** They aren't. One account could bury everyone's first screen, and an admin would have to disable it and withdraw each request.
-- **Should photos keep their location?** They do, and everyone who is signed in can read it.
 
 ## Rules that always hold
 1. The approved changes on a run never use more than its allowance, even when two final approvals arrive together, or the allowance is lowered.
@@ -56,3 +47,14 @@ People join by invitation, and a visitor sees nothing. Everyone who is signed in
 - Everyone who can sign a request is mailed when it reaches them. Its requester is mailed when someone else approves, refuses or withdraws it.
 - A run's screen shows its record of allowances, which goes with it if it's removed. No two runs share a tag, whatever its case.
 - Ducts are rectangular, from 100 to 3,000 mm a side. One request has at most 8 bends of each kind, 30 m at its new size and 30 m of added length.
+
+### Decided by the owner
+- A duct takes up new space when it's wider or taller than drawn, or has any added bend or length. That's worked out from the dimensions and isn't saved, so changing this rule would change which saved requests count as approved.
+- An approved change can be altered or withdrawn until it's marked as built, and its pressure goes back to the run. The app can't tell if it was built and never marked, so it warns first.
+- A waiting request holds no pressure. The first to get its final approval has it, and approvers are warned when the waiting requests won't all fit.
+- A phone that can't confirm an approval says "Check before you build" in place of "OK to build". So does a page that has just been loaded, until it has reached the server.
+- The estimate's factors, in share/estimate.stet, stay as they are, labeled as the project's own rule.
+- An admin is trusted with invitations and roles.
+- A new approver isn't mailed about what's already waiting, and finds it on their first screen.
+- There's no limit on how many requests or remarks one person sends.
+- Photos keep their location, which everyone who is signed in can read.
