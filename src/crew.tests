@@ -3,6 +3,7 @@ import calls { Edit, ExportCall, Seen }
 import server/scenarios { TestClient }
 import ../share/duct { Pascals }
 import ../share/proposal { Proposal }
+import ./account { signed_in }
 import ./people { invited }
 import ./request { Version, main_duct }
 import ./requesting
@@ -23,11 +24,29 @@ pub const office: Design = Design {
 pub data Crew { finn: TestClient, dana: TestClient, cole: TestClient, run_id: Text }
 
 pub fn Crew.new() -> Crew {
-  (finn, dana) = (invited("Finn").0, invited("Dana", :designer).0)
-  cole = invited("Cole", :coordinator).0
-  run_id = dana.send(Server.runs.add(office))
-  Crew { finn, dana, cole, run_id }
+  crew = without_run()
+  Crew { ..crew, run_id: crew.dana.send(Server.runs.add(office)) }
 }
+
+// The admin has loaded the sample runs, and the crew's is SA-01.
+pub fn Crew.on_samples() -> Crew {
+  crew = without_run()
+  signed_in("admin").send(Server.runs.load_samples())
+  crew.at("SA-01")
+}
+
+fn without_run() -> Crew {
+  (finn, dana) = (invited("Finn").0, invited("Dana", :designer).0)
+  Crew { finn, dana, cole: invited("Cole", :coordinator).0, run_id: "" }
+}
+
+// The same people, working on another run.
+pub fn Crew.at(self, tag: Str) -> Crew {
+  found = @finn.send(Server.runs.list()).filter(listed => listed.design.tag == tag)
+  Crew { ..self, run_id: found[0].id }
+}
+
+pub fn Crew.design(self) -> Design { @finn.send(Server.runs.one(@run_id)).design }
 
 pub fn Crew.asking(self, proposal: Proposal) -> ExportCall<Int> {
   Server.requesting.send(@run_id, Seen.of(main_duct), proposal)
@@ -38,11 +57,12 @@ pub fn Crew.ask(self, proposal: Proposal) -> Int { @finn.send(@asking(proposal))
 
 pub fn Crew.look_at(self, number: Int) -> Summary { @finn.send(Server.requests.one(number)) }
 
-pub fn Crew.left(self) -> Pascals { @finn.send(Server.runs.list())[0].budget.left() }
+pub fn Crew.left(self) -> Pascals {
+  @finn.send(Server.runs.list()).filter(listed => listed.id == @run_id)[0].budget.left()
+}
 
 pub fn Crew.revise(self, design: Design) -> Design {
-  saved = @dana.send(Server.runs.list())[0].design
-  @dana.send(Server.runs.revise(@run_id, Edit.of(saved, design)))
+  @dana.send(Server.runs.revise(@run_id, Edit.of(@design(), design)))
 }
 
 // The request as it is now, as a page that's up to date would have it.

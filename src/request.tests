@@ -8,6 +8,11 @@ pub const flatter: Proposal = Proposal {
   change: Change { section: Section { width: 600, height: 250 }, length: 2_000 },
 }
 
+// This uses 6.2 Pa, and stays inside it too.
+pub const flattening: Proposal = Proposal {
+  change: Change { section: Section { width: 600, height: 350 }, length: 1_000 },
+}
+
 // Each bend uses 4.5 Pa, and takes up new space.
 pub fn bends(count: Int) -> Proposal {
   Proposal { change: Change { section: main_duct.section, bends_90: count }, obstacle: :pipe }

@@ -3,7 +3,8 @@ import server/scenarios { wait }
 import ./account { join_by_form, signed_in }
 import ./crew { Crew, office }
 import ./main { play }
-import ./request { bends, flatter }
+import ./request { bends, flattening, flatter }
+import ./requesting
 
 test "a new site has no runs, and a sign-out clears every tab" with scenarios, test_tabs {
   play(() => {
@@ -53,6 +54,26 @@ test "no two runs have tags that look alike" with scenarios {
     _ = site.dana.send(Server.runs.add(Design { ..office, tag: "SA-02", serves: "Studio" }))
     expect site.revise(Design { ..office, tag: "sa-02" }) fails e
       and e.message == "SA-02 is already the tag for Studio."
+  })
+}
+
+test "a run's tag and fan are fixed by its first request, even once that's withdrawn"
+    with scenarios {
+  play(() => {
+    site = Crew.on_samples()
+    (saved, number) = (site.design(), site.get_approved(flattening))
+    moved = each(
+      Design { ..saved, tag: "SA-09" },
+      Design { ..saved, tag: "sa-01" },
+      Design { ..saved, fan: "AHU-2" },
+    )
+    expect site.revise(moved) fails e and e.message.contains("are fixed")
+    site.finn.send(Server.requesting.withdraw(site.seen(number)))
+    expect site.revise(moved) fails e and e.message.contains("are fixed")
+    expect site.design() == saved
+
+    unused = site.at("SA-02")
+    expect unused.revise(Design { ..unused.design(), tag: "SA-09", fan: "AHU-2" }).tag == "SA-09"
   })
 }
 
@@ -115,5 +136,21 @@ test "a first request doesn't leave a size that can't be saved locked in the des
     expect tab.is_disabled(field) and tab.value(field) == drawn
     tab.click("Save")
     expect site.left() == 50
+  })
+}
+
+test "a fitter is stopped once if his run gets another tag or fan while he's asking"
+    with scenarios, test_tabs {
+  play(() => {
+    site = Crew()
+    tab = site.finn.open_tab("/ask/{site.run_id}")
+    tab.click("Height: less")
+    moved = site.revise(each(Design { ..office, tag: "SA-02" }, Design { ..office, fan: "AHU-2" }))
+    wait(each(0s, 3s))  // His screen may or may not have caught up.
+    tab.click("Send to the designer")
+    expect site.look_at(1) fails e and e.kind is :not_found
+    expect tab.screen().contains("It's now {moved.tag}, from {moved.fan}.")
+    tab.click("Send to the designer")
+    expect site.look_at(1).tag == moved.tag
   })
 }
