@@ -20,7 +20,10 @@ pub fn only_designers_keep_runs(before: State, after: State, tx: Tx) -> Bool {
 
 pub fn drawings_stay(before: State, after: State) -> Bool {
   after.runs.all_changes(before.runs, (id, old_run, new_run) => {
-    old_run is none or old_run?.design.duct == new_run?.design.duct or not after.has_requests(id)
+    was = old_run?.design else return true
+    if not after.has_requests(id) { return true }
+    now = new_run?.design else return false
+    now.tag == was.tag and now.fan == was.fan and now.duct == was.duct
   })
 }
 

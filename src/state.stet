@@ -121,7 +121,7 @@ pub State is saved_state.Stored {
     proved require kept_runs
 
     kept_drawings = tx.keeps_rule(
-      "a run that has requests stays as it was drawn",
+      "a run that has requests stays as it was drawn, with its tag and its fan",
       rules.drawings_stay(before, after),
     )
     proved require kept_drawings

@@ -114,10 +114,28 @@ fn broken_by_revising(from: Run, to: Run) -> Text {
   broken_in(before, "dana", :designer, db => db.runs.put("run", to))
 }
 
-test "a run that has requests stays as it was drawn" {
-  expect broken_by("dana", :designer, db => db.runs.remove("run")).contains("as it was drawn")
-  expect broken_by("dana", :designer, db => {
-    _ = db.runs.update("run", saved => { saved.design.duct.airflow = 2_000 })
+test "a run that has requests stays as it was drawn, with its tag and its fan" {
+  refusal = Refusal { refuser_id: "dana", reason: "No." }
+  request = each(
+    waiting(),
+    waiting().signed(by("dana")),
+    fully_signed(),
+    ended(fully_signed(), :built),
+    ended(waiting(), :refused(refusal)),
+    ended(waiting(), :withdrawn),
+  )
+
+  expect broken_by("dana", :designer, request, db => db.runs.remove("run"))
+    .contains("as it was drawn")
+  design = each(
+    Design { ..office, duct: Duct { ..main_duct, airflow: 2_000 } },
+    Design { ..office, tag: "SA-02" },
+    Design { ..office, tag: "sa-01" },
+    Design { ..office, fan: "AHU-2" },
+  )
+
+  expect broken_by("dana", :designer, request, db => {
+    _ = db.runs.update("run", saved => { saved.design = design })
   }).contains("as it was drawn")
 }
 
