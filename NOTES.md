@@ -3,7 +3,6 @@
 ## Open questions
 The brief doesn't settle these. Each says what the app does for now.
 
-- **May a run with approved changes be renamed?** A designer can change its tag, its fan and what it serves, with no record. Its approvals stand, and say "OK to build" under the new tag. Those could be fixed at the first request, as its size is, but then a typo would stay.
 - **Are tags that only look alike the same?** No, apart from case and the spaces around them. So "SA -01", or SA-01 pasted with another kind of hyphen, is a second run with its own allowance. Comparing just letters and digits would stop that, but would take SA-1.1 for SA-11.
 - **Should a fitter's first screen tell him of a withdrawal?** If an admin withdraws his change, he's mailed, and it just leaves that screen. It could stay there until he dismisses it.
 
@@ -18,7 +17,7 @@ The brief doesn't settle these. Each says what the app does for now.
 8. Only the person who asked can alter a request. Only they or an admin can withdraw it or mark it as built, and only an approver whose turn it is can refuse it.
 9. A built or withdrawn change is final, and no request is ever deleted.
 10. Everything that happens to a request goes in its history as it happened, and that's never rewritten.
-11. Only a designer changes a run. Once it has a request, its drawn size and airflow are fixed, and it can't be removed.
+11. Only a designer changes a run. A request stays under the tag and fan that it was sent for: once a run has one, at any stage, its tag, fan, drawn size and airflow are fixed, and it can't be removed.
 12. Each change of a run's allowance goes on that run's record, with who made it and when, and that's never rewritten.
 13. A gauge shows the same total that an approval is measured against.
 14. A screen says "OK to build" only for an approved request, and only on what the server read in the last 10 seconds.
@@ -41,6 +40,7 @@ People join by invitation, and a visitor sees nothing. Everyone who is signed in
 - A refusal needs a reason. Altering a refused request sends it to the designer again.
 - People sign for the obstacle and the place too, so altering those also clears the signatures. A request can't be sent again unless it reads differently.
 - If a request is altered while an approver has it open, their next Approve or Refuse is stopped, and they can press again.
+- If a run's tag, fan, size or airflow changes while a fitter is asking on it, his next Send is stopped, and he can press again.
 - A request keeps the pressure that it was sent with until it's altered, even if a later release would estimate it differently. Its screen then says so.
 - No change gives pressure back, even one that makes the duct larger.
 - Anyone can add a remark or a photo to any request, at any stage. These leave its signatures alone, and can't be removed. A photo may be 15 MB, and each person has room for 2 GB.

@@ -23,12 +23,12 @@ Open http://127.0.0.1:8080, sign in, and press **Load the sample runs**. Under *
 - Only the approver whose turn it is can refuse a request, and that's never its requester or whoever signed first. Only its requester or an admin can withdraw it or mark it as built. Only an approved change is marked as built, a built or withdrawn one is final, and none is deleted.
 - A request's pressure is the estimate for its dimensions, as of when it was sent or altered.
 - Each change to a request adds one entry to its history, which records just what was done, by whom and when. No entry is edited or removed.
-- Only a designer edits a run. One that has requests keeps its size and airflow, and isn't removed.
+- Only a designer edits a run. One that has requests keeps its tag, fan, size and airflow, and isn't removed.
 - Each change of allowance goes on its run's record, with both figures, who made it and when. That record isn't rewritten while the run exists.
 
 **These are proved of the code that's there now.**
 - The check of who may approve, refuse, alter, withdraw or mark as built lets through exactly those people, and only if their page sends the request's current revision and stage. Approve is accepted just when that check passes and the change fits. A new mutation would have to make that check itself to stop a signature for unseen dimensions.
-- Send and Alter save the dimensions that they're given, on the run that was picked. Approve leaves the caller's signature on the request, and Refuse, Withdraw and Mark as built each save that outcome.
+- Send and Alter save the dimensions that they're given, on the run that was picked. Send is refused unless that run has the tag and fan that the page sent. Approve leaves the caller's signature on the request, and Refuse, Withdraw and Mark as built each save that outcome.
 - The summary that the server makes of a request has its own number, dimensions and run's tag. It calls it approved just when it has the designer's signature, has the coordinator's if it takes new space, and hasn't been refused, withdrawn or built. The page chooses "OK to build", and the green banner, just for an approved request on a screen that it takes to be current. It takes a result to be current only if it has compared its clock with the server's, and by that the result is under 10 seconds old. Comparing the clocks, taking a fresh result to be current, and getting from that summary to the drawn banner, are only tested.
 - The figures that a gauge is given are its run's allowance and proved total, less the request that's shown beside them. It's given one block for each other approved or built change. Its sum says that a change fits just when Approve would find room. Drawing it is only tested.
 - Each part of the estimate is exactly the rule in share/estimate_rule.stet, rounded up to 0.1 Pa. The pressure is their sum, which is above zero for any real change. That the rule and its factors are the ones that the page describes is only tested.
@@ -53,6 +53,7 @@ The proofs are about calls that end without a panic. They trust Stet's store to 
 
 ## Limits
 - The rules go by account. An admin can't sign, but could invite a second address of their own as an approver. Admins can also demote or disable each other.
+- A mistyped tag or fan stays once its run has a request, even if that's refused or withdrawn.
 - Sending needs a signal. Without one, the form keeps its sizes and says that it wasn't sent. An open screen follows other people's decisions within about two seconds.
 - A screen that loses its signal can go on saying "OK to build" for about 10 seconds after the server last confirmed it, and then says "Check before you build". Only the banners do that. Gauges and the register keep what they last showed, under a notice that can be dismissed.
 - Mail that's held up says how its request stands when it's sent, so after an outage the same news can come twice.

@@ -39,7 +39,7 @@ test "only an admin can tell what someone's email address is" with scenarios {
     )
 
     run_id = admin.send(Server.runs.add(office))
-    number = bo.send(Server.requesting.send(run_id, Seen.of(main_duct), flatter))
+    number = bo.send(Server.requesting.send(run_id, Seen.of(office.drawing()), flatter))
     seen = Seen.of(Version { number, revision: 1, stage: :with_designer })
 
     // The test can't find arguments for these by itself.
@@ -68,8 +68,9 @@ fn set_up_users(name: Str) -> Customer {
   expect signed_out.post("/_calls/sign_out", "").status() == 204
   admin.send(Server.people.set_disabled(leaver_id, true))
 
-  run_id = designer.send(Server.runs.add(run.Design { ..office, tag: name }))
-  number = fitter.send(Server.requesting.send(run_id, Seen.of(main_duct), flatter))
+  design = run.Design { ..office, tag: name }
+  run_id = designer.send(Server.runs.add(design))
+  number = fitter.send(Server.requesting.send(run_id, Seen.of(design.drawing()), flatter))
   fitter.send(adding_photo(number, tiny_png()))
   Customer {
     people: [copy designer, copy fitter],

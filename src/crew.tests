@@ -49,7 +49,7 @@ pub fn Crew.at(self, tag: Str) -> Crew {
 pub fn Crew.design(self) -> Design { @finn.send(Server.runs.one(@run_id)).design }
 
 pub fn Crew.asking(self, proposal: Proposal) -> ExportCall<Int> {
-  Server.requesting.send(@run_id, Seen.of(main_duct), proposal)
+  Server.requesting.send(@run_id, Seen.of(office.drawing()), proposal)
 }
 
 // Has Finn send a request, and returns its number.

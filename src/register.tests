@@ -17,8 +17,9 @@ test "the register has every request, and a run's screen has only its own"
 
     _ = site.get_approved(flatter)
     site.finn.send(Server.requesting.withdraw(site.seen(site.get_approved(bends(2)))))
-    other_run = site.dana.send(Server.runs.add(Design { ..office, tag: "SA-02" }))
-    _ = site.finn.send(Server.requesting.send(other_run, Seen.of(main_duct), bends(1)))
+    other = Design { ..office, tag: "SA-02" }
+    other_run = site.dana.send(Server.runs.add(other))
+    _ = site.finn.send(Server.requesting.send(other_run, Seen.of(other.drawing()), bends(1)))
     wait(1s)
     expect tab.texts(css("td .badge")) == ["With the designer", "Withdrawn", "Approved"]
     expect tab.texts(css(".cost")) == ["4.5 Pa", "9.0 Pa", "14.8 Pa"]

@@ -5,15 +5,16 @@ import ../share/duct { Duct }
 import ../share/proposal { Proposal }
 import ./access
 import ./request { Request, Version }
+import ./run { Drawing }
 import ./state { State }
 
-// Returns the request's number. `seen` is the duct that the page's estimate began from.
+// Returns the request's number. `seen` is the run as it was when the fitter picked it.
 export mutation send(
   user: User,
   edit db: State,
   edit tx: Tx,
   run_id: Text,
-  seen: Seen<Duct>,
+  seen: Seen<Drawing>,
   proposal: Proposal,
 ) -> Int {
   // What goes to the designer is what the fitter asked for, on the run that he picked.
@@ -21,8 +22,19 @@ export mutation send(
     db.requests.row(result) is some(row) and row.run_id == run_id and row.proposal == proposal
   }
 
-  drawn = access.find_run(db, user, run_id).design.duct
-  seen.check_unchanged(drawn, message: "The designer has just redrawn this run. Check your sizes.")
+  claim if succeeds {
+    db.runs.row(run_id)?.design is some(design)
+      and design.tag == seen.value.tag
+      and design.fan == seen.value.fan
+  }
+
+  drawing = access.find_run(db, user, run_id).design.drawing()
+  seen.check_unchanged(
+    drawing,
+    message: "The designer has just redrawn this run. It's now {drawing.tag}, from {drawing.fan}. Check that it's yours, and check your sizes.",
+  )
+
+  drawn = drawing.duct
   check_is_a_change(drawn, proposal)
   number = db.requests.size() + 1
   if db.requests.has(number) { panic("requests are numbered in order") }

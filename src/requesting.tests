@@ -26,7 +26,7 @@ test "a request has to change something, on a run that exists" with scenarios {
     expect site.ask(bends(0)) fails e and e.message.contains("as it's drawn")
     undoing = Server.requesting.alter(site.seen(site.ask(flatter)), bends(0))
     expect site.finn.send(undoing) fails e and e.message.contains("as it's drawn")
-    elsewhere = Server.requesting.send("nowhere", Seen.of(main_duct), flatter)
+    elsewhere = Server.requesting.send("nowhere", Seen.of(office.drawing()), flatter)
     expect site.finn.send(elsewhere) fails e and e.kind is :not_found
     expect anonymous().send(site.asking(flatter)) fails e and e.kind is :signed_out
   })

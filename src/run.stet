@@ -13,6 +13,11 @@ pub type Allowance = Pascals where 0 <= it <= 1_000, "Enter an allowance from 0 
 // What the designer says about a run. `allowance` is the fan's spare pressure.
 pub data Design { tag: Tag, serves: Label, fan: Label, duct: Duct, allowance: Allowance }
 
+// Which duct a request is for. A run's first request fixes all of it.
+pub data Drawing { tag: Tag, fan: Label, duct: Duct }
+
+pub fn Design.drawing(self) -> Drawing { Drawing { tag: @tag, fan: @fan, duct: @duct } }
+
 // A change of allowance. These are kept, so that a run can't quietly be given more.
 pub data Revision { designer_id: Text, at: Moment, from: Pascals, to: Pascals }
 

@@ -7,7 +7,7 @@ import ../share/duct { Pascals }
 import ./access
 import ./account
 import ./budgets
-import ./run { Design, Revision, Run }
+import ./run { Design, Drawing, Revision, Run }
 import ./samples { sample_runs }
 import ./state { State }
 
@@ -16,6 +16,7 @@ pub data ShownRevision { designer: Text, at: Moment, from: Pascals, to: Pascals 
 
 pub data ShownRun {
   design: Design,
+  drawing: Drawing,
   budget: Budget,
   has_requests: Bool,
   revisions: List<ShownRevision>,
@@ -43,6 +44,7 @@ export query one(user: User, db: State, id: Text) -> ShownRun {
   saved = access.find_run(db, user, id)
   ShownRun {
     design: saved.design,
+    drawing: saved.design.drawing(),
     budget: budgets.of_run(db, id),
     has_requests: db.has_requests(id),
     revisions: saved.revisions.map((Revision { designer_id, at, from, to }) => {
@@ -76,8 +78,8 @@ export mutation revise(
   saved = access.find_run(db, user, id)
   design = typed.over(saved.design)
   check_tag_is_free(db, id, design.tag)
-  if design.duct != saved.design.duct and db.has_requests(id) {
-    fail calls.invalid("This run has requests, so its size and airflow are fixed.")
+  if design.drawing() != saved.design.drawing() and db.has_requests(id) {
+    fail calls.invalid("This run has requests, so its tag, fan, size and airflow are fixed.")
   }
 
   if design.allowance < saved.used {

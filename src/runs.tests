@@ -123,17 +123,24 @@ test "a designer adds a run, raises its allowance on the record, and removes it"
   })
 }
 
-test "a first request doesn't leave a size that can't be saved locked in the designer's form"
+test "a first request doesn't leave anything that can't be saved locked in the designer's form"
     with scenarios, test_tabs {
   play(() => {
     site = Crew()
     tab = site.dana.open_tab("/runs/{site.run_id}/edit")
-    (field, drawn) = each(("Width (mm)", "600"), ("Height (mm)", "400"), ("Airflow (L/s)", "1200"))
+    (field, drawn) = each(
+      ("Tag", "SA-01"),
+      ("Fan", "AHU-1"),
+      ("Width (mm)", "600"),
+      ("Height (mm)", "400"),
+      ("Airflow (L/s)", "1200"),
+    )
     tab.type(field, "700")
     tab.type("Spare fan pressure (Pa)", "50")
     _ = site.ask(flatter)
     wait(3s)
     expect tab.is_disabled(field) and tab.value(field) == drawn
+    expect tab.is_visible("The tag, fan, size and airflow are fixed, since this run has requests.")
     tab.click("Save")
     expect site.left() == 50
   })
@@ -146,10 +153,16 @@ test "a fitter is stopped once if his run gets another tag or fan while he's ask
     tab = site.finn.open_tab("/ask/{site.run_id}")
     tab.click("Height: less")
     moved = site.revise(each(Design { ..office, tag: "SA-02" }, Design { ..office, fan: "AHU-2" }))
-    wait(each(0s, 3s))  // His screen may or may not have caught up.
+
+    // The server stops him if his screen hasn't caught up, and otherwise the page does.
+    (delay, reason) = each(
+      (0s, Text("It's now {moved.tag}, from {moved.fan}.")),
+      (3s, Text("this has changed since you opened it")),
+    )
+    wait(delay)
     tab.click("Send to the designer")
     expect site.look_at(1) fails e and e.kind is :not_found
-    expect tab.screen().contains("It's now {moved.tag}, from {moved.fan}.")
+    expect tab.screen().contains(reason)
     tab.click("Send to the designer")
     expect site.look_at(1).tag == moved.tag
   })

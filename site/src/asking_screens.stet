@@ -25,7 +25,7 @@ view PickRun() at "/ask" in Shell {
 view Ask(run_id: Text) at "/ask/{run_id}" in Shell {
   live run = await Server.runs.one(run_id)
   live drawn = @run.design.duct
-  live decision = calls.deciding_on(@drawn)
+  live decision = calls.deciding_on(@run.drawing)
 
   <title>"Change {@run.design.tag}"</title>
   <hgroup><h1>"Change {@run.design.tag}"</h1><p>{@run.design.serves}</p></hgroup>

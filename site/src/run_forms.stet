@@ -19,7 +19,7 @@ view NewRun() at "/runs/new" in Shell {
       router.push("/runs/{id}")
     }
   >
-    <DesignFields design={edit @draft} is_duct_fixed={false}/>
+    <DesignFields design={edit @draft} is_drawing_fixed={false}/>
     <footer>
       <button type="button" on.click={router.push("/runs")}>"Cancel"</button>
       <button class="primary">"Add run"</button>
@@ -31,10 +31,12 @@ view EditRun(id: Text) at "/runs/{id}/edit" in Shell {
   live shown = await Server.runs.one(id)
   var draft = Draft.of(@shown.design)
 
-  // Locking the duct's fields doesn't take back what was typed in them.
-  task restore_duct {
+  // Locking the drawing's fields doesn't take back what was typed in them.
+  task restore_drawing {
     run while @shown.has_requests
 
+    @draft.tag.set(@shown.design.tag)
+    @draft.fan.set(@shown.design.fan)
     @draft.duct.set(@shown.design.duct)
   }
 
@@ -49,7 +51,7 @@ view EditRun(id: Text) at "/runs/{id}/edit" in Shell {
       router.push("/runs/{id}")
     }
   >
-    <DesignFields design={edit @draft} is_duct_fixed={@shown.has_requests}/>
+    <DesignFields design={edit @draft} is_drawing_fixed={@shown.has_requests}/>
     <p class="muted">
       "Approved changes use {@shown.budget.used} Pa. A new allowance is recorded in your name."
     </p>
@@ -60,13 +62,13 @@ view EditRun(id: Text) at "/runs/{id}/edit" in Shell {
   </form>
 }
 
-view DesignFields(edit design: Draft<Design>, is_duct_fixed: Bool) {
-  <div class="field-row">
+view DesignFields(edit design: Draft<Design>, is_drawing_fixed: Bool) {
+  <fieldset class="field-row" disabled={is_drawing_fixed}>
     <Field label="Tag" placeholder="SA-04" value={edit @design.tag} required/>
     <Field label="Fan" placeholder="AHU-1" value={edit @design.fan} required/>
-  </div>
+  </fieldset>
   <Field label="What it serves" value={edit @design.serves} required/>
-  <fieldset class="field-row" disabled={is_duct_fixed}>
+  <fieldset class="field-row" disabled={is_drawing_fixed}>
     <Field label="Width (mm)" inputmode="numeric" value={edit @design.duct.section.width} required/>
     <Field
       label="Height (mm)"
@@ -76,10 +78,8 @@ view DesignFields(edit design: Draft<Design>, is_duct_fixed: Bool) {
     />
     <Field label="Airflow (L/s)" inputmode="numeric" value={edit @design.duct.airflow} required/>
   </fieldset>
-  if is_duct_fixed {
-    <p class="muted">
-      "The size and airflow are fixed, since requests have been estimated from them."
-    </p>
+  if is_drawing_fixed {
+    <p class="muted">"The tag, fan, size and airflow are fixed, since this run has requests."</p>
   }
   <Field
     label="Spare fan pressure (Pa)"

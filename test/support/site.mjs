@@ -8,7 +8,8 @@ import { setTimeout as sleep } from "node:timers/promises";
 const { PROGRAM, URL: origin } = process.env;
 const password = "a-password";
 const duct = { section: { width: 600, height: 400 }, airflow: 1200 };
-const design = { tag: "SA-01", serves: "Open office", fan: "AHU-1", duct, allowance: "1000.0" };
+const drawing = { tag: "SA-01", fan: "AHU-1", duct };
+const design = { ...drawing, serves: "Open office", allowance: "1000.0" };
 
 // This needs only the designer's signature.
 const proposal = { change: { section: { width: 600, height: 350 } } };
@@ -33,7 +34,7 @@ export async function withSite(scene) {
 
     const [finn, dana] = [await invite("finn", "fitter"), await invite("dana", "designer")];
     const runId = await dana.call("runs/add", { design });
-    const ask = () => finn.call("requesting/send", { run_id: runId, seen: duct, proposal });
+    const ask = () => finn.call("requesting/send", { run_id: runId, seen: drawing, proposal });
     await scene({ finn, dana, runId, ask });
   } finally {
     server.kill();
