@@ -18,7 +18,7 @@ The brief doesn't settle these. Each says what the app does for now.
 9. A built or withdrawn change is final, and no request is ever deleted.
 10. Everything that happens to a request goes in its history as it happened, and that's never rewritten.
 11. Only a designer changes a run. A request stays under the tag and fan that it was sent for: once a run has one, at any stage, its tag, fan, drawn size and airflow are fixed, and it can't be removed.
-12. Each change of a run's allowance goes on that run's record, with who made it and when, and that's never rewritten.
+12. Each change of a run's allowance, or of what it serves, goes on that run's record, with the old and the new, who made it and when. That's never rewritten.
 13. A gauge shows the same total that an approval is measured against.
 14. A screen says "OK to build" only for an approved request, and only on what the server read in the last 10 seconds.
 
@@ -45,7 +45,7 @@ People join by invitation, and a visitor sees nothing. Everyone who is signed in
 - No change gives pressure back, even one that makes the duct larger.
 - Anyone can add a remark or a photo to any request, at any stage. These leave its signatures alone, and can't be removed. A photo may be 15 MB, and each person has room for 2 GB.
 - Everyone who can sign a request is mailed when it reaches them. Its requester is mailed when someone else approves, refuses or withdraws it.
-- A run's screen shows its record of allowances, which goes with it if it's removed. No two runs share a tag, whatever its case.
+- A run's screen shows its record, oldest first, which goes with it if it's removed. A change of what it serves is recorded even before it has requests. A change of tag, fan or size isn't. No two runs share a tag, whatever its case.
 - Ducts are rectangular, from 100 to 3,000 mm a side. One request has at most 8 bends of each kind, 30 m at its new size and 30 m of added length.
 
 ### Decided by the owner

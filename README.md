@@ -24,7 +24,7 @@ Open http://127.0.0.1:8080, sign in, and press **Load the sample runs**. Under *
 - A request's pressure is the estimate for its dimensions, as of when it was sent or altered.
 - Each change to a request adds one entry to its history, which records just what was done, by whom and when. No entry is edited or removed.
 - Only a designer edits a run. One that has requests keeps its tag, fan, size and airflow, and isn't removed.
-- Each change of allowance goes on its run's record, with both figures, who made it and when. That record isn't rewritten while the run exists.
+- Each change of allowance, or of what a run serves, goes on the run's record, with both figures or wordings, who made it and when. That record isn't rewritten while the run exists.
 
 **These are proved of the code that's there now.**
 - The check of who may approve, refuse, alter, withdraw or mark as built lets through exactly those people, and only if their page sends the request's current revision and stage. Approve is accepted just when that check passes and the change fits. A new mutation would have to make that check itself to stop a signature for unseen dimensions.
@@ -46,6 +46,7 @@ The proofs are about calls that end without a panic. They trust Stet's store to 
 - That the banner stops saying "OK to build" with no signal or no server, also after Back, a spell in a pocket, a late reply or a change to the server's clock. That it doesn't say so before the page's script has come.
 - That the page stops a decision on dimensions that changed while it was open, and asks before it ends an approval.
 - That the server answers each screen within two seconds with 6,000 requests on one run.
+- That an earlier release's runs open with their records.
 - Who is mailed, and what the mail says.
 - That no two runs share a tag, and that a request has to change something.
 - That visitors and people who have left are refused, and that only an admin sees email addresses.

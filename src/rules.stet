@@ -4,7 +4,7 @@ import ../share/estimate
 import ../share/roles { Role }
 import ./history { Entry }
 import ./request { Refusal, Request, Signature }
-import ./run { Revision }
+import ./run { RunEntry, RunEvent }
 import ./state { State }
 
 // ## Runs
@@ -27,14 +27,23 @@ pub fn drawings_stay(before: State, after: State) -> Bool {
   })
 }
 
-pub fn allowances_are_recorded(before: State, after: State, tx: Tx) -> Bool {
+pub fn runs_are_on_record(before: State, after: State, tx: Tx) -> Bool {
   after.runs.all_changes(before.runs, (_, old_run, new_run) => {
     now = new_run else return true
-    was = old_run else return now.revisions.is_empty()
-    (from, to) = (was.design.allowance, now.design.allowance)
-    if from == to { return now.revisions == was.revisions }
-    now.revisions == was.revisions + [Revision { designer_id: tx.user_id, at: tx.now, from, to }]
+    was = old_run else return now.record.is_empty()
+    (from, to) = (was.design, now.design)
+    var due = copy was.record
+    if from.serves != to.serves { due.push(by_caller(:changed_serves(from.serves, to.serves), tx)) }
+    if from.allowance != to.allowance {
+      due.push(by_caller(:changed_allowance(from.allowance, to.allowance), tx))
+    }
+
+    now.record == due
   })
+}
+
+fn by_caller(take event: RunEvent, tx: Tx) -> RunEntry {
+  RunEntry { actor_id: tx.user_id, at: tx.now, event }
 }
 
 pub fn totals_add_up(before: State, after: State) -> Bool {

@@ -1,5 +1,6 @@
 // A run of duct from a fan to the rooms that it serves.
 import calls
+import server/store
 import ../share/duct { Duct, Pascals }
 
 pub type Tag = Text
@@ -18,12 +19,16 @@ pub data Drawing { tag: Tag, fan: Label, duct: Duct }
 
 pub fn Design.drawing(self) -> Drawing { Drawing { tag: @tag, fan: @fan, duct: @duct } }
 
-// A change of allowance. These are kept, so that a run can't quietly be given more.
-pub data Revision { designer_id: Text, at: Moment, from: Pascals, to: Pascals }
+pub type RunEvent =
+  | changed_allowance(from: Pascals, to: Pascals)
+  | changed_serves(from: Label, to: Label)
+
+// These are kept, so that a run can't quietly be given more pressure, or other rooms.
+pub data RunEntry { actor_id: Text, at: Moment, event: RunEvent }
 
 // `used` is the pressure that the run's approved changes take. `State.invariants` keeps it true,
 // and within the allowance.
-pub data Run { design: Design, used: Pascals = 0, revisions: List<Revision> = [] }
+pub data Run { design: Design, used: Pascals = 0, record: List<RunEntry> = [] }
 
 pub fn Run.left(self) -> Pascals { @design.allowance - @used }
 
@@ -37,10 +42,34 @@ pub fn Run.check_has_room(self, cost: Pascals) {
 }
 
 pub fn Run.revised(self, design: Design, designer_id: Str, at: Moment) -> Run {
-  var revisions = copy @revisions
-  if design.allowance != @design.allowance {
-    revisions.push(Revision { designer_id, at, from: @design.allowance, to: design.allowance })
+  var record = copy @record
+  if design.serves != @design.serves {
+    event = RunEvent.changed_serves(@design.serves, design.serves)
+    record.push(RunEntry { actor_id: designer_id, at, event })
   }
 
-  Run { design, used: @used, revisions }
+  if design.allowance != @design.allowance {
+    event = RunEvent.changed_allowance(@design.allowance, design.allowance)
+    record.push(RunEntry { actor_id: designer_id, at, event })
+  }
+
+  Run { design, used: @used, record }
 }
+
+pub Run is store.Row {
+  version = 2
+
+  fn upgrade(take old: RunV1) -> Run {
+    record = old.revisions.map((Revision { designer_id, at, from, to }) => {
+      RunEntry { actor_id: designer_id, at, event: :changed_allowance(from, to) }
+    })
+
+    Run { design: old.design, used: old.used, record }
+  }
+}
+
+// A run as it was saved when only changes of allowance were recorded.
+pub data RunV1 { design: Design, used: Pascals = 0, revisions: List<Revision> = [] }
+pub data Revision { designer_id: Text, at: Moment, from: Pascals, to: Pascals }
+
+pub RunV1 is store.Row

@@ -3,23 +3,22 @@ import calls { Edit, Seen }
 import unicode
 import server/backend { Tx, User }
 import ../share/budget { Budget }
-import ../share/duct { Pascals }
 import ./access
 import ./account
 import ./budgets
-import ./run { Design, Drawing, Revision, Run }
+import ./run { Design, Drawing, Run, RunEntry, RunEvent }
 import ./samples { sample_runs }
 import ./state { State }
 
 pub data ListedRun { key id: Text, design: Design, budget: Budget }
-pub data ShownRevision { designer: Text, at: Moment, from: Pascals, to: Pascals }
+pub data ShownEntry { name: Text, at: Moment, event: RunEvent }
 
 pub data ShownRun {
   design: Design,
   drawing: Drawing,
   budget: Budget,
   has_requests: Bool,
-  revisions: List<ShownRevision>,
+  record: List<ShownEntry>,
 }
 
 // Taking the store has this run again after each save, and not every two seconds.
@@ -47,8 +46,8 @@ export query one(user: User, db: State, id: Text) -> ShownRun {
     drawing: saved.design.drawing(),
     budget: budgets.of_run(db, id),
     has_requests: db.has_requests(id),
-    revisions: saved.revisions.map((Revision { designer_id, at, from, to }) => {
-      ShownRevision { designer: account.name_of(db, designer_id), at, from, to }
+    record: saved.record.map((RunEntry { actor_id, at, event }) => {
+      ShownEntry { name: account.name_of(db, actor_id), at, event }
     }),
   }
 }

@@ -79,6 +79,11 @@ test "a run's tag and fan are fixed by its first request, even once that's withd
 
 // ## Through the page
 
+// The run's record, as Finn reads it.
+pub fn record_of(site: Crew) -> List<Text> {
+  site.finn.open_tab("/runs/{site.run_id}").texts(css(".revision"))
+}
+
 test "a run shows what its approved changes have taken, and what's waiting"
     with scenarios, test_tabs {
   play(() => {
@@ -165,5 +170,22 @@ test "a fitter is stopped once if his run gets another tag or fan while he's ask
     expect tab.screen().contains(reason)
     tab.click("Send to the designer")
     expect site.look_at(1).tag == moved.tag
+  })
+}
+
+test "one save that corrects what a run serves and raises its allowance puts both on its record"
+    with scenarios, test_tabs {
+  play(() => {
+    site = Crew.on_samples()
+    number = site.get_approved(flattening)
+    tab = site.dana.open_tab("/runs/{site.run_id}/edit")
+    tab.type("What it serves", "Level 4 east office")
+    tab.type("Spare fan pressure (Pa)", "45")
+    tab.click("Save")
+    expect record_of(site) == [
+      "Dana changed what it serves from “Level 4 open office” to “Level 4 east office” on Mar 1, 2027.",
+      "Dana changed the allowance from 40.0 to 45.0 Pa on Mar 1, 2027.",
+    ]
+    expect site.look_at(number).stage is :approved and site.left() == 38.8
   })
 }

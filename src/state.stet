@@ -127,8 +127,8 @@ pub State is saved_state.Stored {
     proved require kept_drawings
 
     kept_on_record = tx.keeps_rule(
-      "each change of allowance goes on its run's record, which is never rewritten",
-      rules.allowances_are_recorded(before, after, tx),
+      "a run's record has each change of allowance or of what it serves, and is never rewritten",
+      rules.runs_are_on_record(before, after, tx),
     )
     proved require kept_on_record
 

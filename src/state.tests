@@ -85,7 +85,7 @@ fn given(
   saved.revised(Design { ..office, allowance }, designer_id, at)
 }
 
-test "each change of allowance goes on its run's record, which is never rewritten" {
+test "a run's record has each change of allowance or of what it serves, and is never rewritten" {
   raised = given(Run { design: office }, 50)
   expect broken_by_revising(raised, given(raised, 90)) == ""
   expect broken_by_revising(raised, Run {
@@ -97,8 +97,8 @@ test "each change of allowance goes on its run's record, which is never rewritte
 
   forged = each(
     Run { ..raised, design: Design { ..office, allowance: 90 } },  // with no entry
-    Run { ..raised, revisions: [] },
-    given(Run { ..raised, revisions: [] }, 90),  // with only the new entry
+    Run { ..raised, record: [] },
+    given(Run { ..raised, record: [] }, 90),  // with only the new entry
     given(Run { ..raised, design: Design { ..office, allowance: 89 } }, 90),
     Run { ..given(raised, 51), design: Design { ..office, allowance: 90 } },
     given(raised, 90, designer_id: "dev"),
@@ -106,6 +106,25 @@ test "each change of allowance goes on its run's record, which is never rewritte
   )
 
   expect broken_by_revising(raised, forged).contains("run's record")
+}
+
+test "a correction of what a run serves is recorded with both wordings, who made it and when" {
+  (saved, studio) = (Run { design: office }, Design { ..office, serves: "Studio" })
+  corrected = saved.revised(studio, "dana", Moment.epoch())
+  expect broken_by_revising(saved, corrected) == ""
+
+  hall = Design { ..office, serves: "Hall" }
+  forged = each(
+    Run { design: studio },
+    Run { design: hall }.revised(studio, "dana", Moment.epoch()),
+    Run { ..corrected, design: hall },
+    Run { ..corrected, design: Design { ..studio, allowance: 90 } },
+    Run { ..given(saved, 90), design: Design { ..studio, allowance: 90 } },
+    saved.revised(studio, "dev", Moment.epoch()),
+    saved.revised(studio, "dana", Moment.epoch() + 1h),
+  )
+
+  expect broken_by_revising(saved, forged).contains("run's record")
 }
 
 fn broken_by_revising(from: Run, to: Run) -> Text {

@@ -53,7 +53,8 @@ view EditRun(id: Text) at "/runs/{id}/edit" in Shell {
   >
     <DesignFields design={edit @draft} is_drawing_fixed={@shown.has_requests}/>
     <p class="muted">
-      "Approved changes use {@shown.budget.used} Pa. A new allowance is recorded in your name."
+      "Approved changes use {@shown.budget.used} Pa. "
+      "A change to the allowance, or to what it serves, is recorded in your name."
     </p>
     <footer>
       <button type="button" on.click={router.push("/runs/{id}")}>"Cancel"</button>

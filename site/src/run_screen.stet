@@ -6,7 +6,7 @@ import router
 import widgets/dialog
 import ../../share/estimate
 import ../../src/register
-import ../../src/run { Design }
+import ../../src/run { Design, RunEvent }
 import ../../src/runs
 import ./gauge { Bar }
 import ./layout { Shell }
@@ -48,14 +48,20 @@ view RunScreen(id: Text) at "/runs/{id}" in Shell {
         "Requests that are waiting would take another {@shown.budget.waiting} Pa."
       </p>
     }
-    for i, revision in @shown.revisions key i {
+    for i, entry in @shown.record key i {
       <p class="muted revision">
-        "{revision.designer} changed the allowance from {revision.from} to {revision.to} Pa "
-        "on {locale.moment_date(revision.at)}."
+        "{entry.name} {describe(entry.event)} on {locale.moment_date(entry.at)}."
       </p>
     }
   </div>
   <RequestTable lines={@lines} is_one_run={true}/>
+}
+
+fn describe(event: RunEvent) -> Text {
+  match event {
+    :changed_allowance(from, to) => "changed the allowance from {from} to {to} Pa"
+    :changed_serves(from, to) => "changed what it serves from “{from}” to “{to}”"
+  }
 }
 
 view RemoveButton(id: Text, design: Design) {

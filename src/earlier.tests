@@ -1,0 +1,103 @@
+// Scenes on data that an earlier release saved.
+import test_tabs
+import server/members
+import server/rules
+import server/saved_state
+import server/scenarios
+import server/store
+import ../share/roles { Role }
+import ./account { signed_in }
+import ./crew { Crew, office }
+import ./history { Entry }
+import ./main { scene_settings }
+import ./request { Request }
+import ./run { Design, Revision, RunV1 }
+import ./runs { record_of }
+import ./state { RequestIndexes, UserName }
+
+with scenarios, test_tabs
+
+// That release's tables, without the rules that would refuse its rows today.
+data Earlier {
+  names: store.Table<Text, UserName> = store.Table(),
+  runs: store.Table<Text, RunV1> = store.Table(),
+  requests: store.Table<Int, Request, store.InMemory, RequestIndexes> = store.Table(),
+  history: store.Table<(Int, Text), Entry> = store.Table(),
+}
+
+Earlier is store.Tables
+
+Earlier is saved_state.Stored {
+  keeps_members = true
+  keeps_jobs = true
+  keeps_files = true
+
+  fn rules(_before: Earlier, _after: Earlier, edit _tx: saved_state.Tx) {}
+}
+
+const earlier = saved_state.Database<Earlier>.new()
+
+fn save_as_earlier_release() {
+  with saved_state.Store = earlier.open(state.store_options) {
+    password = members.hash_password("a-password", earlier)
+    earlier.change(rules.no_caller(), (db, tx) => {
+      _ = add_person(edit db, edit tx, "Finn", :fitter, password)
+      dana = add_person(edit db, edit tx, "Dana", :designer, password)
+      _ = add_person(edit db, edit tx, "Cole", :coordinator, password)
+      revisions: List<Revision> = [
+        Revision { designer_id: dana, at: tx.now - 48h, from: 30, to: 50 },
+        Revision { designer_id: dana, at: tx.now - 24h, from: 50, to: 40 },
+      ]
+
+      db.runs.insert("first", RunV1 { design: office, revisions })
+    })
+  }
+}
+
+fn run_earlier_release(_program: Str) -> u8 {
+  save_as_earlier_release() catch e { panic("{e}") }
+  0
+}
+
+fn add_person(
+  edit db: Earlier,
+  edit tx: saved_state.Tx,
+  name: Str,
+  role: Role,
+  password: members.PasswordHash,
+) -> Text {
+  id = members.add_account(edit tx, "{name.lower_ascii()}@example.com", password, earlier).id
+  members.set_role(edit tx, id, role.rank, members.allowed_by_app(), earlier)
+  db.names.insert(id, name)
+  id
+}
+
+fn play_after_upgrade(scene: fn(Crew)) {
+  scenarios.run(
+    main.main,
+    autostart: false,
+    settings: scene_settings(),
+    other_programs: run_earlier_release,
+    () => {
+      expect scenarios.run_command("", program: "earlier").exit_code == 0
+      scenarios.start([])
+      scene(Crew {
+        finn: signed_in("finn"),
+        dana: signed_in("dana"),
+        cole: signed_in("cole"),
+        run_id: "first",
+      })
+    },
+  )
+}
+
+test "an earlier run keeps its changes of allowance, and its record goes on from them" {
+  play_after_upgrade(site => {
+    _ = site.revise(Design { ..office, serves: "Studio" })
+    expect record_of(site) == [
+      "Dana changed the allowance from 30.0 to 50.0 Pa on Feb 27, 2027.",
+      "Dana changed the allowance from 50.0 to 40.0 Pa on Feb 28, 2027.",
+      "Dana changed what it serves from “Open office” to “Studio” on Mar 1, 2027.",
+    ]
+  })
+}
