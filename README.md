@@ -46,7 +46,7 @@ The proofs are about calls that end without a panic. They trust Stet's store to 
 - That the banner stops saying "OK to build" with no signal or no server, also after Back, a spell in a pocket, a late reply or a change to the server's clock. That it doesn't say so before the page's script has come.
 - That the page stops a decision on dimensions that changed while it was open, and asks before it ends an approval.
 - That the server answers each screen within two seconds with 6,000 requests on one run.
-- That an earlier release's runs open with their records.
+- That an earlier release's runs open with their records, and that a request's screen says when it keeps a figure that differs from today's estimate.
 - Who is mailed, and what the mail says.
 - That no two runs share a tag, and that a request has to change something.
 - That visitors and people who have left are refused, and that only an admin sees email addresses.

@@ -1,5 +1,5 @@
 // Scenes on data that an earlier release saved.
-import test_tabs
+import test_tabs { css }
 import server/members
 import server/rules
 import server/saved_state
@@ -10,7 +10,7 @@ import ./account { signed_in }
 import ./crew { Crew, office }
 import ./history { Entry }
 import ./main { scene_settings }
-import ./request { Request }
+import ./request { Request, flattening, main_duct }
 import ./run { Design, Revision, RunV1 }
 import ./runs { record_of }
 import ./state { RequestIndexes, UserName }
@@ -41,7 +41,7 @@ fn save_as_earlier_release() {
   with saved_state.Store = earlier.open(state.store_options) {
     password = members.hash_password("a-password", earlier)
     earlier.change(rules.no_caller(), (db, tx) => {
-      _ = add_person(edit db, edit tx, "Finn", :fitter, password)
+      finn = add_person(edit db, edit tx, "Finn", :fitter, password)
       dana = add_person(edit db, edit tx, "Dana", :designer, password)
       _ = add_person(edit db, edit tx, "Cole", :coordinator, password)
       revisions: List<Revision> = [
@@ -50,6 +50,9 @@ fn save_as_earlier_release() {
       ]
 
       db.runs.insert("first", RunV1 { design: office, revisions })
+      sent = Request("first", finn, main_duct, flattening)
+      add_request(edit db, edit tx, 1, Request { ..sent, cost: 6.0 })
+      add_request(edit db, edit tx, 2, sent)
     })
   }
 }
@@ -70,6 +73,17 @@ fn add_person(
   members.set_role(edit tx, id, role.rank, members.allowed_by_app(), earlier)
   db.names.insert(id, name)
   id
+}
+
+fn add_request(edit db: Earlier, edit tx: saved_state.Tx, number: Int, saved: Request) {
+  sent = Entry {
+    actor_id: saved.requester_id,
+    at: tx.now,
+    event: :sent(saved.proposal, saved.cost),
+  }
+
+  db.requests.insert(number, saved)
+  db.history.insert((number, tx.new_id()), sent)
 }
 
 fn play_after_upgrade(scene: fn(Crew)) {
@@ -99,5 +113,18 @@ test "an earlier run keeps its changes of allowance, and its record goes on from
       "Dana changed the allowance from 50.0 to 40.0 Pa on Feb 28, 2027.",
       "Dana changed what it serves from “Open office” to “Studio” on Mar 1, 2027.",
     ]
+  })
+}
+
+test "a request's screen says that it keeps its pressure, just when today's estimate differs" {
+  play_after_upgrade(site => {
+    tab = site.finn.open_tab("/requests/1")
+    expect tab.texts(css(".figures dd")) == ["0.0 Pa", "6.0 Pa", "34.0 Pa"]
+    expect tab.is_visible(
+      "It keeps the 6.0 Pa that it was sent with. These parts are today's estimate."
+    )
+    tab.visit("/requests/2")
+    expect tab.texts(css(".figures dd")) == ["0.0 Pa", "6.2 Pa", "33.8 Pa"]
+    expect not tab.has_text(css("main"), "that it was sent with")
   })
 }
