@@ -189,3 +189,44 @@ test "one save that corrects what a run serves and raises its allowance puts bot
     expect site.look_at(number).stage is :approved and site.left() == 38.8
   })
 }
+
+test "an admin can't remove a run and add it again with another allowance" with scenarios {
+  play(() => {
+    (site, admin) = (Crew.on_samples().at("EA-01"), signed_in("admin"))
+    kitchen = site.design()
+    expect admin.send(Server.runs.remove(site.run_id, Seen.of(kitchen))) fails e
+      and e.kind is :forbidden
+    expect admin.send(Server.runs.add(Design { ..kitchen, tag: "EA-03", allowance: 900 })) fails e
+      and e.kind is :forbidden
+  })
+}
+
+test "only a designer is offered a way to add or remove a run" with scenarios, test_tabs {
+  play(() => {
+    site = Crew()
+    for (person, is_offered) in [
+      (site.dana, true),
+      (signed_in("admin"), false),
+      (site.finn, false),
+      (site.cole, false),
+    ] {
+      tab = person.open_tab("/runs")
+      expect tab.is_visible("Add a run") == is_offered
+      tab.visit("/runs/{site.run_id}")
+      expect tab.is_visible("Remove run") == is_offered
+      tab.visit("/runs/new")
+      expect tab.is_visible("Add run") == is_offered
+    }
+  })
+}
+
+test "a run's record begins with who added it, when, and its first allowance"
+    with scenarios, test_tabs {
+  play(() => {
+    site = Crew.on_samples()
+    wait(24h)
+    _ = site.dana.send(Server.runs.add(Design { ..office, tag: "EA-03", allowance: 30 }))
+    expect record_of(site.at("EA-03")) == ["Dana added it with 30.0 Pa on Mar 2, 2027."]
+    expect record_of(site.at("EA-01")) == ["Admin added it with 55.0 Pa on Mar 1, 2027."]
+  })
+}
