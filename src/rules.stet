@@ -5,16 +5,16 @@ import ../share/roles { Role }
 import ./history { Entry }
 import ./request { Refusal, Request, Signature }
 import ./run { RunEntry, RunEvent }
+import ./samples { sample_runs }
 import ./state { State }
 
 // ## Runs
 
 pub fn only_designers_keep_runs(before: State, after: State, tx: Tx) -> Bool {
   after.runs.all_changes(before.runs, (_, old_run, new_run) => {
-    is_added_or_removed = old_run is none or new_run is none
-    old_run?.design == new_run?.design
-      or tx.role == Role.designer.rank
-      or (tx.role == Role.admin.rank and is_added_or_removed)
+    if old_run?.design == new_run?.design or tx.role == Role.designer.rank { return true }
+    design = new_run?.design else return false
+    tx.role == Role.admin.rank and before.runs.size() == 0 and sample_runs.has(design)
   })
 }
 
@@ -30,7 +30,7 @@ pub fn drawings_stay(before: State, after: State) -> Bool {
 pub fn runs_are_on_record(before: State, after: State, tx: Tx) -> Bool {
   after.runs.all_changes(before.runs, (_, old_run, new_run) => {
     now = new_run else return true
-    was = old_run else return now.record.is_empty()
+    was = old_run else return now.record == [by_caller(:added(now.design.allowance), tx)]
     (from, to) = (was.design, now.design)
     var due = copy was.record
     if from.serves != to.serves { due.push(by_caller(:changed_serves(from.serves, to.serves), tx)) }

@@ -20,6 +20,7 @@ pub data Drawing { tag: Tag, fan: Label, duct: Duct }
 pub fn Design.drawing(self) -> Drawing { Drawing { tag: @tag, fan: @fan, duct: @duct } }
 
 pub type RunEvent =
+  | added(allowance: Pascals)
   | changed_allowance(from: Pascals, to: Pascals)
   | changed_serves(from: Label, to: Label)
 

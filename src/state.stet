@@ -115,7 +115,7 @@ pub State is saved_state.Stored {
     )
 
     kept_runs = tx.keeps_rule(
-      "only a designer changes a run, though an admin may add or remove one",
+      "only a designer adds, changes or removes a run, apart from an admin's samples",
       rules.only_designers_keep_runs(before, after, tx),
     )
     proved require kept_runs
@@ -127,7 +127,7 @@ pub State is saved_state.Stored {
     proved require kept_drawings
 
     kept_on_record = tx.keeps_rule(
-      "a run's record has each change of allowance or of what it serves, and is never rewritten",
+      "a run's record has each allowance and each change of what it serves, and is never rewritten",
       rules.runs_are_on_record(before, after, tx),
     )
     proved require kept_on_record

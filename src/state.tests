@@ -4,7 +4,8 @@ import ../share/duct { Change, Duct, Section }
 import ../share/proposal { Proposal }
 import ./crew { office }
 import ./request { Outcome, Refusal, bends, by, flatter, main_duct }
-import ./run { Allowance, Design }
+import ./run { Allowance, Design, RunEntry }
+import ./samples { sample_runs }
 
 // Finn's two bends use 9 Pa, and need both signatures.
 fn waiting() -> Request { Request("run", "finn", main_duct, bends(2)) }
@@ -68,12 +69,54 @@ test "only an admin can set someone else's name" {
   expect broken_by("bo", :designer, db => db.names.put("ann", "Ann")).contains("else's name")
 }
 
-test "only a designer changes a run, though an admin may add or remove one" {
-  (new, raised) = (Run { design: office }, given(Run { design: office }, 90))
-  expect broken_by("dana", :designer, db => db.runs.put("run", raised)) == ""
-  expect broken_by("ada", :admin, db => db.runs.put("another", new)) == ""
-  expect broken_by("ada", :admin, db => db.runs.put("run", raised)).contains("only a designer")
-  expect broken_by("finn", :fitter, db => db.runs.put("another", new)).contains("only a designer")
+test "only a designer adds, changes or removes a run, apart from an admin's samples" {
+  role = each(Role.fitter, :designer, :coordinator, :admin)
+  var before = State {}
+  before.runs.insert("run", Run { design: office })
+  broken = [
+    broken_in(
+      before,
+      "bo",
+      role,
+      db => db.runs.put("run", given(Run { design: office }, 90, designer_id: "bo")),
+    ),
+    broken_in(before, "bo", role, db => db.runs.remove("run")),
+    broken_in(before, "bo", role, db => db.runs.put("another", added_by("bo", sample_runs[4]))),
+    broken_by_first_run("bo", role, added_by("bo", Design { ..sample_runs[4], allowance: 900 })),
+  ]
+
+  expect broken.all(rule => if role is :designer {
+    rule == ""
+  } else {
+    rule.contains("only a designer")
+  })
+
+  expect (broken_by_first_run("bo", role, added_by("bo", sample_runs[4])) == "")
+    == (role is :designer | :admin)
+}
+
+fn added_by(actor_id: Str, design: Design, at: Moment = Moment.epoch()) -> Run {
+  Run { design, record: [RunEntry { actor_id, at, event: :added(design.allowance) }] }
+}
+
+fn broken_by_first_run(user_id: Str, role: Role, first: Run) -> Text {
+  broken_in(State {}, user_id, role, db => db.runs.put("run", first))
+}
+
+test "a new run's record has who added it, when and with what allowance, and nothing else" {
+  added = added_by("dana", office)
+  expect broken_by_first_run("dana", :designer, added) == ""
+  expect broken_by_revising(Run { design: office }, added).contains("run's record")
+
+  forged = each(
+    Run { design: office },
+    Run { ..added, design: Design { ..office, allowance: 900 } },
+    added_by("dev", office),
+    added_by("dana", office, at: Moment.epoch() + 1h),
+    given(added, 50),
+  )
+
+  expect broken_by_first_run("dana", :designer, forged).contains("run's record")
 }
 
 fn given(
@@ -85,7 +128,7 @@ fn given(
   saved.revised(Design { ..office, allowance }, designer_id, at)
 }
 
-test "a run's record has each change of allowance or of what it serves, and is never rewritten" {
+test "a run's record has each allowance and each change of what it serves, and is never rewritten" {
   raised = given(Run { design: office }, 50)
   expect broken_by_revising(raised, given(raised, 90)) == ""
   expect broken_by_revising(raised, Run {

@@ -59,6 +59,7 @@ view RunScreen(id: Text) at "/runs/{id}" in Shell {
 
 fn describe(event: RunEvent) -> Text {
   match event {
+    :added(allowance) => "added it with {allowance} Pa"
     :changed_allowance(from, to) => "changed the allowance from {from} to {to} Pa"
     :changed_serves(from, to) => "changed what it serves from “{from}” to “{to}”"
   }
