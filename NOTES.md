@@ -17,8 +17,8 @@ The brief doesn't settle these. Each says what the app does for now.
 8. Only the person who asked can alter a request. Only they or an admin can withdraw it or mark it as built, and only an approver whose turn it is can refuse it.
 9. A built or withdrawn change is final, and no request is ever deleted.
 10. Everything that happens to a request goes in its history as it happened, and that's never rewritten.
-11. Only a designer changes a run. A request stays under the tag and fan that it was sent for: once a run has one, at any stage, its tag, fan, drawn size and airflow are fixed, and it can't be removed.
-12. Each change of a run's allowance, or of what it serves, goes on that run's record, with the old and the new, who made it and when. That's never rewritten.
+11. Only a designer adds, changes or removes a run, though an admin may load the samples on a site that has none. A request stays under the tag and fan that it was sent for: once a run has one, at any stage, its tag, fan, drawn size and airflow are fixed, and it can't be removed.
+12. Apart from the samples, every new allowance is a designer's. A new run's record begins with who added it, when, and its first allowance, and one that was saved without that entry never gets it. Each change of its allowance, or of what it serves, goes on that record, with the old and the new, who made it and when. That's never rewritten.
 13. A gauge shows the same total that an approval is measured against.
 14. A screen says "OK to build" only for an approved request, and only on what the server read in the last 10 seconds.
 
@@ -30,7 +30,7 @@ People join by invitation, and a visitor sees nothing. Everyone who is signed in
 | Ask for a change, and alter, withdraw or finish their own | yes | yes | yes | yes |
 | Approve or refuse someone else's | | first | second | |
 | Withdraw someone else's, or mark it as built | | | | yes |
-| Add or remove a run | | yes | | yes |
+| Add or remove a run | | yes | | |
 | Edit a run or its allowance | | yes | | |
 | Load the sample runs, invite people and give roles | | | | yes |
 

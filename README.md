@@ -23,8 +23,8 @@ Open http://127.0.0.1:8080, sign in, and press **Load the sample runs**. Under *
 - Only the approver whose turn it is can refuse a request, and that's never its requester or whoever signed first. Only its requester or an admin can withdraw it or mark it as built. Only an approved change is marked as built, a built or withdrawn one is final, and none is deleted.
 - A request's pressure is the estimate for its dimensions, as of when it was sent or altered.
 - Each change to a request adds one entry to its history, which records just what was done, by whom and when. No entry is edited or removed.
-- Only a designer edits a run. One that has requests keeps its tag, fan, size and airflow, and isn't removed.
-- Each change of allowance, or of what a run serves, goes on the run's record, with both figures or wordings, who made it and when. That record isn't rewritten while the run exists.
+- Only a designer adds, edits or removes a run, except that an admin can add sample runs, just as src/samples.stet has them, to a site with no runs. A run that has requests keeps its tag, fan, size and airflow, and isn't removed.
+- A new run's record begins with who added it, when, and its first allowance. Each change of allowance, or of what a run serves, goes on the run's record, with both figures or wordings, who made it and when. That record isn't rewritten while the run exists.
 
 **These are proved of the code that's there now.**
 - The check of who may approve, refuse, alter, withdraw or mark as built lets through exactly those people, and only if their page sends the request's current revision and stage. Approve is accepted just when that check passes and the change fits. A new mutation would have to make that check itself to stop a signature for unseen dimensions.
@@ -54,6 +54,7 @@ The proofs are about calls that end without a panic. They trust Stet's store to 
 
 ## Limits
 - The rules go by account. An admin can't sign, but could invite a second address of their own as an approver. Admins can also demote or disable each other.
+- A run that was saved before its record said who added it has no such entry.
 - A mistyped tag or fan stays once its run has a request, even if that's refused or withdrawn.
 - Sending needs a signal. Without one, the form keeps its sizes and says that it wasn't sent. An open screen follows other people's decisions within about two seconds.
 - A screen that loses its signal can go on saying "OK to build" for about 10 seconds after the server last confirmed it, and then says "Check before you build". Only the banners do that. Gauges and the register keep what they last showed, under a notice that can be dismissed.

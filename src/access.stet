@@ -15,12 +15,12 @@ pub type RunAction = add | revise | remove | load_samples
 
 // Returns why someone in this role may not do `action`, or none if they may.
 table run_refusal(action: RunAction, role: Role) -> Str? {
-  :add or :remove | :designer or :admin => none
-  :add or :remove | _                   => "Only a designer or an admin can add or remove a run."
-  :revise         | :designer           => none
-  :revise         | _                   => "Only a ventilation designer can change a run."
-  :load_samples   | :admin              => none
-  :load_samples   | _                   => "Only an admin can load the sample runs."
+  :add or :remove | :designer => none
+  :add or :remove | _         => "Only a ventilation designer can add or remove a run."
+  :revise         | :designer => none
+  :revise         | _         => "Only a ventilation designer can change a run."
+  :load_samples   | :admin    => none
+  :load_samples   | _         => "Only an admin can load the sample runs."
 }
 
 pub fn run_actions(user: User) -> List<RunAction> {

@@ -38,7 +38,7 @@ test "only an admin can tell what someone's email address is" with scenarios {
       () => admin.post_call(Server.people.invite("Ann", "amy@example.com", :designer)),
     )
 
-    run_id = admin.send(Server.runs.add(office))
+    run_id = invited("dana", :designer).0.send(Server.runs.add(office))
     number = bo.send(Server.requesting.send(run_id, Seen.of(office.drawing()), flatter))
     seen = Seen.of(Version { number, revision: 1, stage: :with_designer })
 

@@ -33,7 +33,10 @@ pub fn runs_are_on_record(before: State, after: State, tx: Tx) -> Bool {
     was = old_run else return now.record == [by_caller(:added(now.design.allowance), tx)]
     (from, to) = (was.design, now.design)
     var due = copy was.record
-    if from.serves != to.serves { due.push(by_caller(:changed_serves(from.serves, to.serves), tx)) }
+    if from.serves != to.serves {
+      due.push(by_caller(:changed_serves(from.serves, to.serves), tx))
+    }
+
     if from.allowance != to.allowance {
       due.push(by_caller(:changed_allowance(from.allowance, to.allowance), tx))
     }

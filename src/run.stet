@@ -31,6 +31,10 @@ pub data RunEntry { actor_id: Text, at: Moment, event: RunEvent }
 // and within the allowance.
 pub data Run { design: Design, used: Pascals = 0, record: List<RunEntry> = [] }
 
+pub fn Run.new(design: Design, actor_id: Str, at: Moment) -> Run {
+  Run { design, record: [RunEntry { actor_id, at, event: :added(design.allowance) }] }
+}
+
 pub fn Run.left(self) -> Pascals { @design.allowance - @used }
 
 pub fn Run.check_has_room(self, cost: Pascals) {

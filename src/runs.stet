@@ -56,14 +56,14 @@ export mutation add(user: User, edit db: State, edit tx: Tx, design: Design) -> 
   access.permit(user, :add)
   id = tx.new_id()
   check_tag_is_free(db, id, design.tag)
-  db.runs.insert(id, Run { design })
+  db.runs.insert(id, Run(design, user.id, tx.now))
   id
 }
 
 export mutation load_samples(user: User, edit db: State, edit tx: Tx) {
   access.permit(user, :load_samples)
   if db.runs.size() > 0 { fail calls.invalid("This site already has runs.") }
-  for design in sample_runs { db.runs.insert(tx.new_id(), Run { design }) }
+  for design in sample_runs { db.runs.insert(tx.new_id(), Run(design, user.id, tx.now)) }
 }
 
 export mutation revise(

@@ -20,7 +20,7 @@ test "only an admin loads the sample runs, and only on a site that has none" wit
   play(() => {
     (site, admin) = (Crew(), signed_in("admin"))
     expect admin.send(Server.runs.load_samples()) fails e and e.message.contains("already has runs")
-    admin.send(Server.runs.remove(site.run_id, Seen.of(office)))
+    site.dana.send(Server.runs.remove(site.run_id, Seen.of(office)))
     expect site.dana.send(Server.runs.load_samples()) fails e and e.kind is :forbidden
     admin.send(Server.runs.load_samples())
     expect site.finn.send(Server.runs.list()).map(listed => listed.design.tag).join(" ")
@@ -120,8 +120,10 @@ test "a designer adds a run, raises its allowance on the record, and removes it"
     tab.click("Edit run")
     tab.type("Spare fan pressure (Pa)", "20")
     tab.click("Save")
-    expect tab.texts(css(".revision"))
-      == ["Dana changed the allowance from 12.5 to 20.0 Pa on Mar 1, 2027."]
+    expect tab.texts(css(".revision")) == [
+      "Dana added it with 12.5 Pa on Mar 1, 2027.",
+      "Dana changed the allowance from 12.5 to 20.0 Pa on Mar 1, 2027.",
+    ]
     tab.click("Remove run")
     tab.click("Remove it")
     expect tab.texts(css(".tile h2")) == ["SA-01"]
@@ -183,6 +185,7 @@ test "one save that corrects what a run serves and raises its allowance puts bot
     tab.type("Spare fan pressure (Pa)", "45")
     tab.click("Save")
     expect record_of(site) == [
+      "Admin added it with 40.0 Pa on Mar 1, 2027.",
       "Dana changed what it serves from “Level 4 open office” to “Level 4 east office” on Mar 1, 2027.",
       "Dana changed the allowance from 40.0 to 45.0 Pa on Mar 1, 2027.",
     ]

@@ -6,10 +6,15 @@ import ../../src/runs
 import ./layout { Field, Shell }
 
 view NewRun() at "/runs/new" in Shell {
+  live actions = await Server.runs.my_actions()
   var draft = Draft<Design>.blank()
 
   <title>"Add a run"</title>
   <h1>"Add a run"</h1>
+  if not @actions.has(:add) {
+    <p>"Only a ventilation designer can add a run."</p>
+    return
+  }
   <form
     class="card short-form"
     edits={edit @draft}
