@@ -57,6 +57,24 @@ test "no two runs have tags that look alike" with scenarios {
   })
 }
 
+test "a space, a dash or an invisible character doesn't make a new tag" with scenarios {
+  play(() => {
+    site = Crew.on_samples().at("SA-02")
+    refusal = "SA-01 is already the tag for Level 4 open office."
+    for tag in ["SA -01", "sa\u{2013}01", "SA\u{2212}01", "SA-\u{200b}01"] {
+      twin = Design { ..site.design(), tag }
+      expect site.dana.send(Server.runs.add(twin)) fails e and e.message == refusal
+      expect site.revise(twin) fails e and e.message == refusal
+    }
+
+    for tag in ["SA-1.1", "SA-11"] {
+      _ = site.dana.send(Server.runs.add(Design { ..office, tag }))
+    }
+
+    expect site.revise(Design { ..site.design(), tag: "sa -02" }).tag == "sa -02"
+  })
+}
+
 test "a run's tag and fan are fixed by its first request, even once that's withdrawn"
     with scenarios {
   play(() => {
