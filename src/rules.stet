@@ -4,7 +4,7 @@ import ../share/estimate
 import ../share/roles { Role }
 import ./history { Entry }
 import ./request { Refusal, Request, Signature }
-import ./run { RunEntry, RunEvent }
+import ./run { RunEntry, RunEvent, tag_key }
 import ./samples { sample_runs }
 import ./state { State }
 
@@ -15,6 +15,12 @@ pub fn only_designers_keep_runs(before: State, after: State, tx: Tx) -> Bool {
     if old_run?.design == new_run?.design or tx.role == Role.designer.rank { return true }
     design = new_run?.design else return false
     tx.role == Role.admin.rank and before.runs.size() == 0 and sample_runs.has(design)
+  })
+}
+
+pub fn new_tags_are_free(before: State, after: State) -> Bool {
+  after.runs.all_new_values(before.runs, saved => saved.design.tag, tag => {
+    after.runs.count_by(it => it.tag, tag_key(tag)) == 1
   })
 }
 

@@ -1,10 +1,14 @@
 // A run of duct from a fan to the rooms that it serves.
 import calls
+import unicode
 import server/store
 import ../share/duct { Duct, Pascals }
 
 pub type Tag = Text
   where not it.is_blank() and it.char_count() <= 16, "Enter a tag of up to 16 characters."
+
+// Two tags are the same if they have the same key.
+pub fn tag_key(tag: Str) -> Text { unicode.name_key(tag) }
 
 pub type Label = Text
   where not it.is_blank() and it.char_count() <= 60, "Enter up to 60 characters."

@@ -1,6 +1,5 @@
 // The site's runs, which the designer keeps.
 import calls { Edit, Seen }
-import unicode
 import server/backend { Tx, User }
 import ../share/budget { Budget }
 import ./access
@@ -102,9 +101,9 @@ export mutation remove(user: User, edit db: State, id: Text, seen: Seen<Design>)
 
 // A fitter picks a run by its tag, so no two may look alike.
 fn check_tag_is_free(db: State, id: Str, tag: Str) {
-  for row in db.runs.all() {
+  for row in db.runs.all_with_key(it => it.tag, run.tag_key(tag)) {
     other = row.value().design
-    if row.key() != id and unicode.name_key(other.tag) == unicode.name_key(tag) {
+    if row.key() != id {
       fail calls.invalid("{other.tag} is already the tag for {other.serves}.", field: "tag")
     }
   }

@@ -15,6 +15,13 @@ import ./run { Run }
 pub type UserName = Text
   where not it.is_blank() and it.char_count() <= 100, "Enter a name of up to 100 characters."
 
+// This isn't unique, since an earlier release let two runs have tags with one key.
+pub data RunIndexes { tag: store.Index<Text> }
+
+pub RunIndexes is store.Indexes<Text, Run> {
+  fn add_keys(edit self, _id: Text, saved: Run) { @tag.add(run.tag_key(saved.design.tag)) }
+}
+
 pub data RequestIndexes {
   run: store.Index<Text>,
   unfinished_by: store.Index<Text>,  // by requester
@@ -33,7 +40,7 @@ pub RequestIndexes is store.Indexes<Int, Request> {
 pub type State {
   // By user id. Show these to others, and not email addresses.
   pub names: store.Table<Text, UserName> = store.Table(),
-  pub runs: store.Table<Text, Run> = store.Table(),  // by id
+  pub runs: store.Table<Text, Run, store.InMemory, RunIndexes> = store.Table(),  // by id
 
   // By number, counting from 1.
   pub requests: store.Table<Int, Request, store.InMemory, RequestIndexes> = store.Table(),
@@ -131,6 +138,8 @@ pub State is saved_state.Stored {
       rules.runs_are_on_record(before, after, tx),
     )
     proved require kept_on_record
+
+    tx.guard_rule("no run is given a tag that another has", rules.new_tags_are_free(before, after))
 
     kept_estimates = tx.keeps_rule(
       "a request's pressure is the estimate for its dimensions",

@@ -176,6 +176,17 @@ fn broken_by_revising(from: Run, to: Run) -> Text {
   broken_in(before, "dana", :designer, db => db.runs.put("run", to))
 }
 
+test "no run is given a tag that another has" {
+  twin = added_by("dana", Design { ..office, tag: each("SA-01", "sa-01", "SA -01") })
+  expect broken_by("dana", :designer, db => db.runs.put("another", twin))
+    .contains("a tag that another has")
+
+  var before = sample_state(waiting())
+  before.runs.insert("another", Run { ..twin, design: Design { ..office, tag: "SA-02" } })
+  expect broken_in(before, "dana", :designer, db => db.runs.put("another", twin))
+    .contains("a tag that another has")
+}
+
 test "a run that has requests stays as it was drawn, with its tag and its fan" {
   refusal = Refusal { refuser_id: "dana", reason: "No." }
   request = each(
