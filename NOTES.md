@@ -3,7 +3,6 @@
 ## Open questions
 The brief doesn't settle these. Each says what the app does for now.
 
-- **Are tags that only look alike the same?** No, apart from case and the spaces around them. So "SA -01", or SA-01 pasted with another kind of hyphen, is a second run with its own allowance. Comparing just letters and digits would stop that, but would take SA-1.1 for SA-11.
 - **Should a fitter's first screen tell him of a withdrawal?** If an admin withdraws his change, he's mailed, and it just leaves that screen. It could stay there until he dismisses it.
 
 ## Rules that always hold
@@ -45,7 +44,8 @@ People join by invitation, and a visitor sees nothing. Everyone who is signed in
 - No change gives pressure back, even one that makes the duct larger.
 - Anyone can add a remark or a photo to any request, at any stage. These leave its signatures alone, and can't be removed. A photo may be 15 MB, and each person has room for 2 GB.
 - Everyone who can sign a request is mailed when it reaches them. Its requester is mailed when someone else approves, refuses or withdraws it.
-- A run's screen shows its record, oldest first, which goes with it if it's removed. A change of what it serves is recorded even before it has requests. A change of tag, fan or size isn't. No two runs share a tag, whatever its case.
+- A run's screen shows its record, oldest first, which goes with it if it's removed. A change of what it serves is recorded even before it has requests. A change of tag, fan or size isn't.
+- A run can't be given a tag that another has, and the refusal names that run. Tags are the same if they differ only in case, spaces, invisible characters, or the kind of hyphen, dash or minus sign. A soft hyphen counts as invisible. Runs that were saved with the same tag keep it, and take requests and edits that leave it alone.
 - Ducts are rectangular, from 100 to 3,000 mm a side. One request has at most 8 bends of each kind, 30 m at its new size and 30 m of added length.
 
 ### Decided by the owner

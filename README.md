@@ -38,7 +38,7 @@ The proofs are about calls that end without a panic. They trust Stet's store to 
 ## What's checked as it runs
 - The rules for every mutation are also checked before each save.
 - Rows that an earlier release saved aren't covered by the proofs. When a new release starts, it checks their totals and allowances, that nobody has signed their own request or signed twice, and that the designer signed first.
-- That only an admin sets someone else's name is checked before each save, and isn't proved.
+- That only an admin sets someone else's name, and that no run is given a tag that another has, are checked before each save, and aren't proved.
 
 ## What's only tested
 - The estimate's rule, against sums done by hand and the page's wording in floating point.
@@ -48,13 +48,13 @@ The proofs are about calls that end without a panic. They trust Stet's store to 
 - That the server answers each screen within two seconds with 6,000 requests on one run.
 - That an earlier release's runs open with their records, and that a request's screen says when it keeps a figure that differs from today's estimate.
 - Who is mailed, and what the mail says.
-- That no two runs share a tag, and that a request has to change something.
+- Which tags count as the same, and that a request has to change something.
 - That visitors and people who have left are refused, and that only an admin sees email addresses.
 - An approval that arrives together with another, an alteration or a lower allowance. Lost replies, crashes and restarts.
 
 ## Limits
 - The rules go by account. An admin can't sign, but could invite a second address of their own as an approver. Admins can also demote or disable each other.
-- A run that was saved before its record said who added it has no such entry.
+- A run that was saved before its record said who added it has no such entry. Two that were saved with tags such as SA-01 and "SA -01" each keep their allowance.
 - A mistyped tag or fan stays once its run has a request, even if that's refused or withdrawn.
 - Sending needs a signal. Without one, the form keeps its sizes and says that it wasn't sent. An open screen follows other people's decisions within about two seconds.
 - A screen that loses its signal can go on saying "OK to build" for about 10 seconds after the server last confirmed it, and then says "Check before you build". Only the banners do that. Gauges and the register keep what they last showed, under a notice that can be dismissed.

@@ -1,4 +1,5 @@
 // Scenes on data that an earlier release saved.
+import calls { Seen }
 import test_tabs { css }
 import server/members
 import server/rules
@@ -11,6 +12,7 @@ import ./crew { Crew, office }
 import ./history { Entry }
 import ./main { scene_settings }
 import ./request { Request, flattening, main_duct }
+import ./requesting
 import ./run { Design, Revision, RunV1 }
 import ./runs { record_of }
 import ./state { RequestIndexes, UserName }
@@ -37,6 +39,8 @@ Earlier is saved_state.Stored {
 
 const earlier = saved_state.Database<Earlier>.new()
 
+const twin: Design = Design { ..office, tag: "SA -01" }
+
 fn save_as_earlier_release() {
   with saved_state.Store = earlier.open(state.store_options) {
     password = members.hash_password("a-password", earlier)
@@ -53,6 +57,9 @@ fn save_as_earlier_release() {
       sent = Request("first", finn, main_duct, flattening)
       add_request(edit db, edit tx, 1, Request { ..sent, cost: 6.0 })
       add_request(edit db, edit tx, 2, sent)
+
+      db.runs.insert("twin", RunV1 { design: twin })
+      add_request(edit db, edit tx, 3, Request { ..sent, run_id: "twin" })
     })
   }
 }
@@ -126,5 +133,23 @@ test "a request's screen says that it keeps its pressure, just when today's esti
     tab.visit("/requests/2")
     expect tab.texts(css(".figures dd")) == ["0.0 Pa", "6.2 Pa", "33.8 Pa"]
     expect not tab.has_text(css("main"), "that it was sent with")
+  })
+}
+
+test "earlier runs that share a tag take requests and edits, and don't say who added them" {
+  play_after_upgrade(crew => {
+    design = each(office, twin)
+    site = crew.at(design.tag)
+    expect site.revise(Design { ..design, allowance: 45 }).allowance == 45
+    record = record_of(site)
+    expect record.last() == "Dana changed the allowance from 40.0 to 45.0 Pa on Mar 1, 2027."
+    expect not record.any(entry => entry.contains("added"))
+
+    number =
+      site.finn.send(Server.requesting.send(site.run_id, Seen.of(design.drawing()), flattening))
+    site.dana.send(site.approving(number))
+    expect site.look_at(number).tag == design.tag and site.left() == 38.8
+    expect site.dana.send(Server.runs.add(Design { ..office, tag: "SA- 01" })) fails e
+      and e.message.contains("already the tag")
   })
 }

@@ -19,9 +19,11 @@ pub fn only_designers_keep_runs(before: State, after: State, tx: Tx) -> Bool {
 }
 
 pub fn new_tags_are_free(before: State, after: State) -> Bool {
-  after.runs.all_new_values(before.runs, saved => saved.design.tag, tag => {
-    after.runs.count_by(it => it.tag, tag_key(tag)) == 1
-  })
+  after.runs.all_new_values(
+    before.runs,
+    saved => saved.design.tag,
+    tag => { after.runs.count_by(it => it.tag, tag_key(tag)) == 1 },
+  )
 }
 
 pub fn drawings_stay(before: State, after: State) -> Bool {

@@ -7,8 +7,32 @@ import ../share/duct { Duct, Pascals }
 pub type Tag = Text
   where not it.is_blank() and it.char_count() <= 16, "Enter a tag of up to 16 characters."
 
-// Two tags are the same if they have the same key.
-pub fn tag_key(tag: Str) -> Text { unicode.name_key(tag) }
+// Two tags are the same if they have the same key. It leaves out case, spaces, invisible characters
+// and the kind of dash, and nothing else.
+pub fn tag_key(tag: Str) -> Text {
+  var plain = ""
+  for c in tag.chars {
+    if not leaves_no_mark(c) {
+      plain.push_char(if is_dash(c) { '-' } else { c })
+    }
+  }
+
+  unicode.name_key(plain)
+}
+
+// Unicode's lists miss a blank in Braille, and the controls for annotations and hieroglyphs.
+fn leaves_no_mark(c: Char) -> Bool {
+  c.is_space()
+    or unicode.is_default_ignorable(c)
+    or unicode.category(c) is :control
+    or c is '\u{2800}' | '\u{fff9}'..='\u{fffb}' | '\u{13430}'..='\u{1343f}'
+}
+
+// Unicode puts the minus signs, the hyphen bullet and the swung dash in other categories.
+fn is_dash(c: Char) -> Bool {
+  is_minus = c is '\u{2212}' | '\u{2d7}' | '\u{2052}' | '\u{207b}' | '\u{208b}' | '\u{2796}'
+  unicode.category(c) is :dash_punctuation or is_minus or c is '\u{2043}' | '\u{2053}'
+}
 
 pub type Label = Text
   where not it.is_blank() and it.char_count() <= 60, "Enter up to 60 characters."

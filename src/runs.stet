@@ -75,11 +75,12 @@ export mutation revise(
   access.permit(user, :revise)
   saved = access.find_run(db, user, id)
   design = typed.over(saved.design)
-  check_tag_is_free(db, id, design.tag)
   if design.drawing() != saved.design.drawing() and db.has_requests(id) {
     fail calls.invalid("This run has requests, so its tag, fan, size and airflow are fixed.")
   }
 
+  // A run may keep a tag that it already shares.
+  if design.tag != saved.design.tag { check_tag_is_free(db, id, design.tag) }
   if design.allowance < saved.used {
     fail calls.invalid("Approved changes already use {saved.used} Pa.", field: "allowance")
   }
