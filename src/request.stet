@@ -9,6 +9,7 @@ pub type Remark = Text
 
 pub data Signature { signer_id: Text, at: Moment }
 pub data Refusal { refuser_id: Text, reason: Remark }
+pub data Withdrawal { withdrawer_id: Text, at: Moment }
 pub type Outcome = open | refused(Refusal) | withdrawn | built
 
 // There's no field that says "approved". That's worked out from the signatures, so it can't outlast

@@ -3,7 +3,7 @@ import server/saved_state { Tx }
 import ../share/estimate
 import ../share/roles { Role }
 import ./history { Entry }
-import ./request { Refusal, Request, Signature }
+import ./request { Refusal, Request, Signature, Withdrawal }
 import ./run { RunEntry, RunEvent, tag_key }
 import ./samples { sample_runs }
 import ./state { State }
@@ -208,4 +208,34 @@ fn tells(entry: Entry, old_request: Request?, now: Request) -> Bool {
     :built => is_changed and now == Request { ..was, outcome: :built }
     :remarked(_) | :photographed(_) => not is_changed
   }
+}
+
+// ## Withdrawals
+
+pub fn withdrawals_are_kept(before: State, after: State, tx: Tx) -> Bool {
+  none_is_missed = after.requests.all_changes(before.requests, (number, was, now) => {
+    requester_id = requester_to_tell(was, now, tx) else return true
+    after.undismissed.get((requester_id, number)) == Withdrawal { withdrawer_id: tx.user_id, at: tx.now }
+  })
+
+  none_is_made_up = after.undismissed.all_changes(before.undismissed, (key, _, kept) => {
+    kept is none or requester_to_tell(before.requests.get(key.1), after.requests.get(key.1), tx) == key.0
+  })
+
+  none_is_missed and none_is_made_up
+}
+
+// The request's requester, if someone else is withdrawing it in this change.
+fn requester_to_tell(old_request: Request?, new_request: Request?, tx: Tx) -> Text? {
+  (was, now) = (try old_request, try new_request)
+  is_withdrawing = was.outcome is not :withdrawn and now.outcome is :withdrawn
+  if is_withdrawing and now.requester_id != tx.user_id { now.requester_id } else { none }
+}
+
+pub fn only_requesters_dismiss(before: State, after: State, tx: Tx) -> Bool {
+  changes_nothing_else = after.requests.all_changes(before.requests, (_, _, _) => false)
+    and after.history.all_changes(before.history, (_, _, _) => false)
+  after.undismissed.all_changes(before.undismissed, (key, _, kept) => {
+    kept is not none or (key.0 == tx.user_id and changes_nothing_else)
+  })
 }

@@ -6,7 +6,7 @@ import server/saved_state
 import server/store
 import ../share/roles { Role }
 import ./history { Entry, Event }
-import ./request { Request }
+import ./request { Request, Withdrawal }
 import ./request_mail
 import ./rules
 import ./run { Run }
@@ -47,6 +47,9 @@ pub type State {
 
   // By the request's number, and then in the order that things happened.
   pub history: store.Table<(Int, Text), Entry> = store.Table(),
+
+  // Withdrawals by someone else that the requester hasn't dismissed, by his id and the number.
+  pub undismissed: store.Table<(Text, Int), Withdrawal> = store.Table(),
 }
 
 pub State is store.Tables
@@ -113,7 +116,7 @@ pub State is saved_state.Stored {
   // nothing is saved. To add a rule, copy one of these, and test it in state.tests.
   fn rules(before: State, after: State, edit tx: saved_state.Tx) {
     // A new table won't compile until it's listed here. Give it a rule, or write `name: _`.
-    State { names, runs: _, requests: _, history } = after
+    State { names, runs: _, requests: _, history, undismissed: _ } = after
 
     only_own_name = names.all_changes(before.names, (member_id, _, _) => member_id == tx.user_id)
     tx.guard_rule(
@@ -189,6 +192,18 @@ pub State is saved_state.Stored {
       rules.entries_are_true(before, after, tx),
     )
     proved require kept_entries
+
+    kept_told = tx.keeps_rule(
+      "a withdrawal by someone else is kept for its requester, with who made it and when",
+      rules.withdrawals_are_kept(before, after, tx),
+    )
+    proved require kept_told
+
+    kept_undismissed = tx.keeps_rule(
+      "only its requester dismisses a withdrawal, and that changes no request or history",
+      rules.only_requesters_dismiss(before, after, tx),
+    )
+    proved require kept_undismissed
   }
 
   // These are tested on every row when a new release starts, and no change can then make one false.

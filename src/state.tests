@@ -49,6 +49,9 @@ fn broken_by_telling(user_id: Str, role: Role, from: Request, to: Request, event
     db.requests.put(1, to)
     db.runs.put("run", Run { design: office, used: to.pressure_used() })
     db.history.insert((1, "1"), entry_by(user_id, event))
+    if to.outcome is :withdrawn and user_id != "finn" {
+      db.undismissed.put(("finn", 1), withdrawal_by(user_id))
+    }
   })
 }
 
@@ -385,3 +388,47 @@ fn broken_by_refusal(user_id: Str, role: Role, from: Request) -> Text {
 }
 
 fn ended(request: Request, outcome: Outcome) -> Request { Request { ..request, outcome } }
+
+fn withdrawal_by(withdrawer_id: Str, at: Moment = Moment.epoch()) -> Withdrawal {
+  Withdrawal { withdrawer_id, at }
+}
+
+test "a withdrawal by someone else is kept for its requester, with who made it and when" {
+  rule = "is kept for its requester"
+  expect broken_by_withdrawing("ada", "finn", withdrawal_by("ada")) == ""
+  expect broken_by_withdrawing("finn", "finn", none) == ""
+  expect broken_by_withdrawing("ada", "finn", none).contains(rule)
+  expect broken_by_withdrawing("ada", "ada", withdrawal_by("ada")).contains(rule)
+  expect broken_by_withdrawing("ada", "finn", withdrawal_by("bo")).contains(rule)
+  expect broken_by_withdrawing("ada", "finn", withdrawal_by("ada", at: Moment.epoch() + 1h))
+    .contains(rule)
+  expect broken_by_withdrawing("finn", "finn", withdrawal_by("finn")).contains(rule)
+
+  before = each(sample_state(waiting()), withdrawn_by_ada())
+  expect broken_in(before, "bo", :admin, db => db.undismissed.put(("finn", 1), withdrawal_by("bo")))
+    .contains(rule)
+}
+
+fn broken_by_withdrawing(user_id: Str, kept_for: Str, kept: Withdrawal?) -> Text {
+  broken_by(user_id, :admin, db => {
+    db.requests.put(1, ended(waiting(), :withdrawn))
+    db.history.insert((1, "1"), entry_by(user_id, :withdrawn))
+    if kept is some(withdrawal) { db.undismissed.put((kept_for, 1), withdrawal) }
+  })
+}
+
+fn withdrawn_by_ada() -> State {
+  var sample = sample_state(ended(waiting(), :withdrawn))
+  sample.undismissed.insert(("finn", 1), withdrawal_by("ada"))
+  sample
+}
+
+test "only its requester dismisses a withdrawal, and that changes no request or history" {
+  (before, rule) = (withdrawn_by_ada(), "only its requester dismisses")
+  expect broken_in(before, "finn", :fitter, db => db.undismissed.remove(("finn", 1))) == ""
+  expect broken_in(before, "ada", :admin, db => db.undismissed.remove(("finn", 1))).contains(rule)
+  expect broken_in(before, "finn", :fitter, db => {
+    db.undismissed.remove(("finn", 1))
+    db.history.insert((1, "1"), entry_by("finn", :remarked("Got it.")))
+  }).contains(rule)
+}
