@@ -1,9 +1,7 @@
 # Notes
 
 ## Open questions
-The brief doesn't settle these. Each says what the app does for now.
-
-- **Should a fitter's first screen tell him of a withdrawal?** If an admin withdraws his change, he's mailed, and it just leaves that screen. It could stay there until he dismisses it.
+- **What should happen to two saved runs that are really one duct,** such as SA-01 and "SA -01"? If both have requests, neither can be renamed or removed, so each keeps its allowance, and nothing points them out. A designer can lower one's allowance to what it has used.
 
 ## Rules that always hold
 1. The approved changes on a run never use more than its allowance, even when two final approvals arrive together, or the allowance is lowered.
@@ -20,6 +18,7 @@ The brief doesn't settle these. Each says what the app does for now.
 12. Apart from the samples, every new allowance is a designer's. A new run's record begins with who added it, when, and its first allowance, and one that was saved without that entry never gets it. Each change of its allowance, or of what it serves, goes on that record, with the old and the new, who made it and when. That's never rewritten.
 13. A gauge shows the same total that an approval is measured against.
 14. A screen says "OK to build" only for an approved request, and only on what the server read in the last 10 seconds.
+15. A request that someone else withdraws, at any stage, stays at the top of its requester's first screen until he presses "Got it". Nobody else can dismiss it. Dismissing it changes neither the request nor its history, and sends no mail.
 
 ### Who may see and do what
 People join by invitation, and a visitor sees nothing. Everyone who is signed in sees every run and request, since they all draw on the same fans. Only an admin sees email addresses.
@@ -36,6 +35,7 @@ People join by invitation, and a visitor sees nothing. Everyone who is signed in
 ## Other rules
 - A request that's over what's left can be sent, since the designer may find more allowance. Nobody can sign it until it fits.
 - Only a banner is green. The register shows "Approved" in blue, since it keeps what it last showed when there's no signal.
+- A withdrawal on the first screen is red, and says not to build, who withdrew it and when. If there are several, the newest request is first, and each has its own "Got it". That clears it on all his devices, and a second press does nothing. His own withdrawals need no press, and nor do those from before the app kept them.
 - A refusal needs a reason. Altering a refused request sends it to the designer again.
 - People sign for the obstacle and the place too, so altering those also clears the signatures. A request can't be sent again unless it reads differently.
 - If a request is altered while an approver has it open, their next Approve or Refuse is stopped, and they can press again.

@@ -135,6 +135,13 @@ pub fn request_to(action: Action, db: State, user: User, seen: Seen<Version>) ->
   saved
 }
 
+// Not even an admin may say that someone else has read of a withdrawal.
+pub fn permit_dismissal(db: State, user: User, number: Int) {
+  if find_request(db, user, number).requester_id != user.id {
+    fail calls.forbidden("That isn't your request.")
+  }
+}
+
 pub fn find_request(db: State, _: User, number: Int) -> Request {
   db.requests.get(number) else fail calls.not_found("There's no such request.")
 }

@@ -60,6 +60,10 @@ fn save_as_earlier_release() {
 
       db.runs.insert("twin", RunV1 { design: twin })
       add_request(edit db, edit tx, 3, Request { ..sent, run_id: "twin" })
+
+      ada = add_person(edit db, edit tx, "Ada", :admin, password)
+      add_request(edit db, edit tx, 4, Request { ..sent, outcome: :withdrawn })
+      db.history.insert((4, tx.new_id()), Entry { actor_id: ada, at: tx.now, event: :withdrawn })
     })
   }
 }
@@ -151,5 +155,13 @@ test "earlier runs that share a tag take requests and edits, and don't say who a
     expect site.look_at(number).tag == design.tag and site.left() == 38.8
     expect site.dana.send(Server.runs.add(Design { ..office, tag: "SA- 01" })) fails e
       and e.message.contains("already the tag")
+  })
+}
+
+test "an earlier withdrawal by an admin needs no Got it" {
+  play_after_upgrade(site => {
+    tab = site.finn.open_tab("/")
+    expect site.look_at(4).stage is :withdrawn and not tab.is_visible("Got it")
+    expect tab.texts(css(".tile-top span")) == ["Request 3", "Request 2", "Request 1"]
   })
 }

@@ -74,6 +74,16 @@ export mutation withdraw(user: User, edit db: State, edit tx: Tx, seen: Seen<Ver
   db.save_request(edit tx, seen.value.number, withdrawn, :withdrawn)
 }
 
+// Takes a withdrawal off its requester's first screen. He may already have, on another device.
+export mutation dismiss(user: User, edit db: State, number: Int) {
+  claim succeeds == ((old db).requests.row(number)?.requester_id == user.id)
+  claim if succeeds { db.undismissed.row((user.id, number)) is none }
+  claim db.undismissed.differs_only_at((old db).undismissed, (user.id, number))
+
+  access.permit_dismissal(db, user, number)
+  db.undismissed.remove((user.id, number))
+}
+
 // Once a change is in the ductwork, nothing can give its pressure back.
 export mutation mark_built(user: User, edit db: State, edit tx: Tx, seen: Seen<Version>) {
   claim if succeeds { db.requests.row(seen.value.number)?.outcome is some(:built) }

@@ -8,7 +8,7 @@ import ../share/stage { Stage }
 import ./access { Action }
 import ./account { name_of }
 import ./budgets
-import ./request { Request, Signature, Version }
+import ./request { Request, Signature, Version, Withdrawal }
 import ./state { database, State }
 
 pub data Signed { name: Text, at: Moment }
@@ -37,12 +37,23 @@ pub data Summary {
 // `as_of` is when the server read it, by which a screen can tell that it has lost its signal.
 pub data Dated { as_of: Moment, request: Summary }
 
+// A request that someone else has withdrawn, which its requester has yet to dismiss.
+pub data Withdrawn {
+  key number: Int,
+  tag: Text,
+  drawn: Duct,
+  proposal: Proposal,
+  withdrawer: Text,
+  at: Moment,
+}
+
 // The requests that matter to one person. Those to sign have the oldest first, and their own have
 // the newest first.
 pub data Board {
   as_of: Moment,
   has_runs: Bool,
   is_approver: Bool,
+  withdrawn: List<Withdrawn>,
   to_sign: List<Summary> = [],
   mine: List<Summary> = [],
   others: List<Summary> = [],
@@ -71,7 +82,26 @@ export query board(call: backend.Request, user: User, now: Now) -> Board {
 export query server_time(_: User, now: Now) -> Moment { now }
 
 fn board_for(db: State, everyone: [Member], user: User, as_of: Moment) -> Board {
-  var found = Board { as_of, has_runs: db.runs.size() > 0, is_approver: access.is_approver(user) }
+  // Each withdrawal that he hasn't dismissed is on it.
+  claim if succeeds {
+    every number: Int {
+      if db.undismissed.row((user.id, number)) is not none {
+        any shown in result.withdrawn { shown.number == number }
+      }
+    }
+  }
+
+  withdrawn = db.undismissed.all()
+    .under(user.id)
+    .reversed()
+    .map(row => show_withdrawn(db, row.key().1, row.value()))
+  var found = Board {
+    as_of,
+    has_runs: db.runs.size() > 0,
+    is_approver: access.is_approver(user),
+    withdrawn,
+  }
+
   var by_run = Map<Text, Budget>()
   for row in db.requests.all_with_key(it => it.unfinished_by, user.id).reversed() {
     found.mine.push(summarize(db, everyone, user, row.key(), edit by_run))
@@ -88,6 +118,18 @@ fn board_for(db: State, everyone: [Member], user: User, as_of: Moment) -> Board 
   }
 
   found
+}
+
+fn show_withdrawn(db: State, number: Int, withdrawal: Withdrawal) -> Withdrawn {
+  saved = db.requests.get(number) else panic("a request is never deleted")
+  Withdrawn {
+    number,
+    tag: db.run_of(saved).design.tag,
+    drawn: saved.drawn,
+    proposal: saved.proposal,
+    withdrawer: name_of(db, withdrawal.withdrawer_id),
+    at: withdrawal.at,
+  }
 }
 
 // `by_run` has the budgets that have been worked out so far, so that a board reads each run once.

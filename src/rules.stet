@@ -215,11 +215,13 @@ fn tells(entry: Entry, old_request: Request?, now: Request) -> Bool {
 pub fn withdrawals_are_kept(before: State, after: State, tx: Tx) -> Bool {
   none_is_missed = after.requests.all_changes(before.requests, (number, was, now) => {
     requester_id = requester_to_tell(was, now, tx) else return true
-    after.undismissed.get((requester_id, number)) == Withdrawal { withdrawer_id: tx.user_id, at: tx.now }
+    after.undismissed.get((requester_id, number))
+      == Withdrawal { withdrawer_id: tx.user_id, at: tx.now }
   })
 
   none_is_made_up = after.undismissed.all_changes(before.undismissed, (key, _, kept) => {
-    kept is none or requester_to_tell(before.requests.get(key.1), after.requests.get(key.1), tx) == key.0
+    kept is none
+      or requester_to_tell(before.requests.get(key.1), after.requests.get(key.1), tx) == key.0
   })
 
   none_is_missed and none_is_made_up

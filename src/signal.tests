@@ -36,12 +36,14 @@ test "a screen with no signal stops saying OK to build, and then catches up" {
       "No signal since Mar 1, 2027, 9:00 AM, so this may have changed.",
     ])
 
-    // A withdrawn request leaves the first screen.
     tab.set_network(:ok)
-    expect says(
-      tab,
-      if tab.address() == "/" { [] } else { ["Don't build", "This request was withdrawn."] },
-    )
+    detail = if tab.address() == "/" {
+      "Admin withdrew it on Mar 1, 2027, 9:00 AM."
+    } else {
+      "This request was withdrawn."
+    }
+
+    expect says(tab, ["Don't build", detail])
   })
 }
 

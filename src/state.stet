@@ -88,6 +88,11 @@ pub fn State.save_request(
   its_run = @run_of(request)
   used = its_run.used - used_before + request.pressure_used()
   @runs.put(request.run_id, Run { ..its_run, used })
+  if request.outcome is :withdrawn and request.requester_id != tx.user_id {
+    withdrawal = Withdrawal { withdrawer_id: tx.user_id, at: tx.now }
+    @undismissed.put((request.requester_id, number), withdrawal)
+  }
+
   request_mail.queue(edit tx, number, request)
   @requests.put(number, request)
   @record(edit tx, number, event)

@@ -8,9 +8,9 @@ async function repeat(times, step) {
   for (let done = 0; done < times; done += 20) await Promise.all(Array.from({ length: 20 }, step));
 }
 
-await withSite(async ({ finn, dana, runId, ask }) => {
+await withSite(async ({ admin, finn, dana, runId, ask }) => {
   await repeat(20, async () => dana.call("signing/approve", asSent(await ask())));
-  await repeat(1_000, async () => finn.call("requesting/withdraw", asSent(await ask())));
+  await repeat(1_000, async () => admin.call("requesting/withdraw", asSent(await ask())));
   await repeat(5_000, ask);
   await repeat(2_000, () => finn.call("timeline/remark", { number: 1, text: "é".repeat(500) }));
 

@@ -1,12 +1,15 @@
 // The first screen has the requests that need this person, and those that they're waiting on.
 import icons { Icon }
 import widgets/relative_time { RelativeTime }
-import ../../src/requests { Summary }
+import ../../share/duct { Duct }
+import ../../share/proposal { Proposal }
+import ../../src/requesting
+import ../../src/requests { Summary, Withdrawn }
 import ./gauge { Bar }
 import ./layout { Shell }
 import ./runs_screen { NoRuns }
 import ./signal { Contact }
-import ./verdict { Verdict }
+import ./verdict { Verdict, WithdrawnVerdict }
 
 view Home() at "/" in Shell {
   live board = await Server.requests.board()
@@ -27,6 +30,14 @@ view Home() at "/" in Shell {
   if not @board.has_runs {
     <NoRuns/>
     return
+  }
+  if not @board.withdrawn.is_empty() {
+    <div class="stack" id="withdrawn">
+      <h2>"Withdrawn"</h2>
+      <div class="tiles">
+        for request in @board.withdrawn { <WithdrawnTile request={request}/> }
+      </div>
+    </div>
   }
   if @board.is_approver {
     <Group
@@ -69,13 +80,12 @@ view Group(title: Str, shown: [Summary], contact: Contact, empty: Str = "", ...d
 view RequestTile(request: Summary, contact: Contact) {
   <a class="tile" href="/requests/{request.number}">
     <Verdict request={request} contact={contact} is_on_tile={true}/>
-    <div class="tile-top">
-      <h3>{request.tag}</h3><span class="muted">"Request {request.number}"</span>
-    </div>
-    <div>
-      <p class="what">{request.proposal.change.summary(request.drawn.section)}</p>
-      <p>{request.proposal.reason()}</p>
-    </div>
+    <Asked
+      number={request.number}
+      tag={request.tag}
+      drawn={request.drawn}
+      proposal={request.proposal}
+    />
     <Bar budget={request.others} cost={if request.stage is :refused { 0 } else { request.cost }}/>
     <p class="muted">
       <b class="cost">"{request.cost} Pa"</b>
@@ -83,4 +93,29 @@ view RequestTile(request: Summary, contact: Contact) {
       <RelativeTime at={request.updated_at} is_past={true}/>
     </p>
   </a>
+}
+
+// This tile isn't all one link, since it has a button.
+view WithdrawnTile(request: Withdrawn) {
+  <div class="tile">
+    <WithdrawnVerdict request={request}/>
+    <Asked
+      number={request.number}
+      tag={request.tag}
+      drawn={request.drawn}
+      proposal={request.proposal}
+    />
+    <a class="button large" href="/requests/{request.number}">"See the request"</a>
+    <button class="primary large" on.click={await Server.requesting.dismiss(request.number)}>
+      "Got it"
+    </button>
+  </div>
+}
+
+view Asked(number: Int, tag: Str, drawn: Duct, proposal: Proposal) {
+  <div class="tile-top"><h3>{tag}</h3><span class="muted">"Request {number}"</span></div>
+  <div>
+    <p class="what">{proposal.change.summary(drawn.section)}</p>
+    <p>{proposal.reason()}</p>
+  </div>
 }

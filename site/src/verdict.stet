@@ -2,7 +2,7 @@
 // who has his request.
 import icons { Icon }
 import locale
-import ../../src/requests { Summary }
+import ../../src/requests { Summary, Withdrawn }
 import ./banner { Banner }
 import ./signal { Contact }
 
@@ -33,6 +33,17 @@ pub view Verdict(request: Summary, contact: Contact, is_on_tile: Bool = false, .
       } else if @shown is :unconfirmed {
         <p>"Checking that this still stands…"</p>
       }
+    </div>
+  </div>
+}
+
+// This is red, since the last thing that he read may have been "OK to build".
+pub view WithdrawnVerdict(request: Withdrawn) {
+  <div class="verdict tone-stop on-tile">
+    <Icon name={icons.ban}/>
+    <div>
+      <strong>{Banner.withdrawn.headline}</strong>
+      <p>"{request.withdrawer} withdrew it on {locale.date_time(request.at)}."</p>
     </div>
   </div>
 }

@@ -35,7 +35,7 @@ export async function withSite(scene) {
     const [finn, dana] = [await invite("finn", "fitter"), await invite("dana", "designer")];
     const runId = await dana.call("runs/add", { design });
     const ask = () => finn.call("requesting/send", { run_id: runId, seen: drawing, proposal });
-    await scene({ finn, dana, runId, ask });
+    await scene({ admin, finn, dana, runId, ask });
   } finally {
     server.kill();
     await exit;
