@@ -101,6 +101,26 @@ fn size_of(tab: BrowserTab, shape: Str) -> Text {
   ["width", "height"].map(name => tab.attribute(css(shape), name) else "").join(" ")
 }
 
+test "the sketches' captions mention yellow and bends only when there are some" {
+  play(() => {
+    (site, drawn) = (Crew(), bends(0).change)
+    (plain, sketch) = ("Dashed is as drawn.", "The bends are only a sketch.")
+    cases: List<(Change, List<Text>)> = [
+      (flatter.change, [plain]),
+      (Change { ..drawn, added_length: 500 }, [plain]),
+      (Change { ..drawn, bends_45: 1 }, [plain, sketch]),
+      (Change { ..drawn, bends_90: 1 }, [plain, sketch]),
+      (Change { section: Section { width: 650, height: 350 } }, ["{plain} Yellow is new space."]),
+      (Change { section: Section { width: 500, height: 450 } }, ["{plain} Yellow is new space."]),
+    ]
+
+    for (change, captions) in cases {
+      tab = site.finn.open_tab("/requests/{site.ask(Proposal { change })}")
+      expect tab.texts(css("figcaption")) == captions
+    }
+  })
+}
+
 test "each signature is on its own line, and the coordinator's says when it isn't needed" {
   play(() => {
     site = Crew()

@@ -3,14 +3,22 @@ import ../../share/duct { Change, Section }
 import ./route_sketch
 
 pub view Drawings(drawn: Section, change: Change) {
+  // A bend takes new space too, but isn't drawn in yellow.
+  live has_yellow = change.section.width > drawn.width or change.section.height > drawn.height
+
   <div class="drawings">
     <figure>
       <CrossSection drawn={drawn} wanted={change.section}/>
-      <figcaption>"Dashed is as drawn. Yellow is new space."</figcaption>
+      <figcaption>
+        "Dashed is as drawn."
+        if @has_yellow { " Yellow is new space." }
+      </figcaption>
     </figure>
     <figure>
       <Route change={change}/>
-      <figcaption>"The bends are only a sketch."</figcaption>
+      if change.bends_45 + change.bends_90 > 0 {
+        <figcaption>"The bends are only a sketch."</figcaption>
+      }
     </figure>
   </div>
 }
