@@ -39,6 +39,12 @@ pub fn Change.reroutes(self) -> Bool { @bends_45 > 0 or @bends_90 > 0 or @added_
 
 pub fn Change.departs_from(self, drawn: Section) -> Bool { @section != drawn or @reroutes() }
 
+// A length at the new size means nothing if there's no new size.
+pub fn Change.differs_from(self, other: Change, drawn: Section) -> Bool {
+  length = if @section == drawn { other.length } else { @length }
+  Change { ..self, length } != other
+}
+
 // This decides whether the site coordinator has to sign.
 pub fn Change.takes_new_space(self, drawn: Section) -> Bool {
   // Only a straight duct that fits inside the drawn one takes none.

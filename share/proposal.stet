@@ -21,6 +21,5 @@ pub fn Proposal.reason(self) -> Text {
 
 // Nobody is shown the spaces around a place, or a length at the new size if there's no new size.
 pub fn Proposal.differs_from(self, other: Proposal, drawn: Section) -> Bool {
-  length = if @change.section == drawn { other.change.length } else { @change.length }
-  Change { ..@change, length } != other.change or @reason() != other.reason()
+  @change.differs_from(other.change, drawn) or @reason() != other.reason()
 }

@@ -1,14 +1,17 @@
 // How far a request has got.
 import ./roles { Role }
 
-pub table Stage    | title: Str             | approver: Role? | uses_allowance: Bool {
-  with_designer    | "With the designer"    | :designer       | false
-  with_coordinator | "With the coordinator" | :coordinator    | false
-  approved         | "Approved"             | none            | true
-  built            | "Built"                | none            | true
-  refused          | "Refused"              | none            | false
-  withdrawn        | "Withdrawn"            | none            | false
+pub table Stage        | title: Str                 | approver: Role? | is_reported: Bool {
+  with_designer        | "With the designer"        | :designer       | false
+  with_coordinator     | "With the coordinator"     | :coordinator    | false
+  approved             | "Approved"                 | none            | false
+  built                | "Built"                    | none            | false
+  refused              | "Refused"                  | none            | false
+  withdrawn            | "Withdrawn"                | none            | false
+  report_with_designer | "Report with the designer" | :designer       | true
 }
 
 pub fn Stage.is_waiting(self) -> Bool { @approver is not none }
+
+// There's nothing left to do, though a built change can still be reported on.
 pub fn Stage.is_final(self) -> Bool { self is :built | :withdrawn }

@@ -40,7 +40,7 @@ pub fn find_run(db: State, _: User, id: Str) -> Run {
 // ## Requests
 
 // To decide is to approve or refuse.
-pub type Action = decide | alter | withdraw | mark_built
+pub type Action = decide | alter | withdraw | mark_built | report
 
 // Returns why this person may not do `action` to the request, or none if they may. The page is told
 // the answers, so it offers only what the server would allow.
@@ -71,7 +71,15 @@ pub fn refusal(user_id: Str, role: Role, saved: Request, action: Action) -> Str?
     (result is none) == (saved.stage() is :approved and may_close)
   }
 
-  if stage_refusal(action, saved.stage()) is some(reason) { return reason }
+  spec may_be_built = saved.stage() is :approved or saved.outcome is :built | :reported(_)
+  claim if action is :report { (result is none) == (may_be_built and may_close) }
+
+  if saved.outcome is :reported(_) {
+    if report_refusal(action) is some(reason) { return reason }
+  } else if stage_refusal(action, saved.stage()) is some(reason) {
+    return reason
+  }
+
   is_own = saved.requester_id == user_id
   if action is not :decide { return owner_refusal(action, role, is_own) }
   decision_refusal(saved.stage(), role, is_own, has_signed: saved.designer?.signer_id == user_id)
@@ -79,13 +87,21 @@ pub fn refusal(user_id: Str, role: Role, saved: Request, action: Action) -> Str?
 
 // In each table, the first row that matches wins.
 table stage_refusal(action: Action, stage: Stage) -> Str? {
-  _           | :built     => "That change has been built, so it stays as it is."
-  _           | :withdrawn => "That request has been withdrawn."
-  :decide     | :approved  => "That change is already approved."
-  :decide     | :refused   => "That request has already been refused."
-  :mark_built | :approved  => none
-  :mark_built | _          => "That change isn't approved, so it mustn't be built."
-  _           | _          => none
+  :report     | :approved or :built => none
+  _           | :built              => "That change has been built, so it stays as it is."
+  _           | :withdrawn          => "That request has been withdrawn."
+  :decide     | :approved           => "That change is already approved."
+  :decide     | :refused            => "That request has already been refused."
+  :report     | _                   => "Only an approved or built change can be reported as built differently."
+  :mark_built | :approved           => none
+  :mark_built | _                   => "That change isn't approved, so it mustn't be built."
+  _           | _                   => none
+}
+
+// This takes the place of `stage_refusal` while a report is open.
+table report_refusal(action: Action) -> Str? {
+  :report => none
+  _       => "That request has an open report, which has to be signed or put right."
 }
 
 // An admin can close the requests of someone who has left the site.

@@ -7,9 +7,11 @@ import ./crew { office }
 import ./main { play }
 import ./people { invited }
 import ./photos { adding_photo, tiny_png }
+import ./reporting
 import ./request { Version, bends, flatter, main_duct }
 import ./requesting
 import ./runs
+import ./signing
 
 // Everyone on the site shares its data, so this is about roles, visitors and people who have left.
 // It finds each export by itself, including any that's added later.
@@ -38,14 +40,19 @@ test "only an admin can tell what someone's email address is" with scenarios {
       () => admin.post_call(Server.people.invite("Ann", "amy@example.com", :designer)),
     )
 
-    run_id = invited("dana", :designer).0.send(Server.runs.add(office))
-    number = bo.send(Server.requesting.send(run_id, Seen.of(office.drawing()), flatter))
+    (dana, _) = invited("dana", :designer)
+    run_id = dana.send(Server.runs.add(office))
+    asking = Server.requesting.send(run_id, Seen.of(office.drawing()), flatter)
+    (number, other) = (bo.send(asking), bo.send(asking))
     seen = Seen.of(Version { number, revision: 1, stage: :with_designer })
+    dana.send(Server.signing.approve(Seen.of(Version { ..seen.value, number: other })))
+    approved = Seen.of(Version { number: other, revision: 1, stage: :approved })
 
     // The test can't find arguments for these by itself.
     for outsider in [bo, anonymous()] {
       _ = outsider.post_call(Server.runs.load_samples())
       _ = outsider.post_call(Server.requesting.alter(seen, bends(2)))
+      _ = outsider.post_call(Server.reporting.report(approved, bends(2).change))
       _ = outsider.post_call(adding_photo(number, tiny_png()))
     }
   })

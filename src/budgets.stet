@@ -1,5 +1,6 @@
 // What a run's requests take from it, for the gauge.
 import ../share/budget { Budget, Share }
+import ../share/duct { Pascals }
 import ./request { Request }
 import ./state { State }
 
@@ -25,8 +26,8 @@ pub fn of_run(db: State, run_id: Str) -> Budget {
     }
 
     (number, request) = (row.key(), row.value())
-    if request.stage().uses_allowance { budget.approved.push(Share { number, cost: request.cost }) }
-    if request.stage().is_waiting() { budget.waiting += request.cost }
+    if request.has_approval() { budget.approved.push(Share { number, cost: request.cost }) }
+    budget.waiting += pressure_wanted(request)
   }
 
   budget
@@ -38,8 +39,13 @@ pub fn apart_from(whole: Budget, number: Int, saved: Request) -> Budget {
     allowance: whole.allowance,
     used: whole.used - saved.pressure_used(),
     approved: whole.approved.filter(share => share.number != number),
-    waiting: if saved.stage().is_waiting() { whole.waiting - saved.cost } else { whole.waiting },
+    waiting: whole.waiting - pressure_wanted(saved),
   }
+}
+
+// A report isn't waiting for pressure, since what it needs is already held.
+fn pressure_wanted(saved: Request) -> Pascals {
+  if saved.stage() is :with_designer | :with_coordinator { saved.cost } else { 0 }
 }
 
 // The figures are the run's own. Each block is one of its approved or built changes, and each of
@@ -62,5 +68,5 @@ pub spec fn is_block(db: State, run_id: Str, share: Share) -> Bool {
   db.requests.row(share.number) is some(request)
     and request.run_id == run_id
     and request.cost == share.cost
-    and (request.stage() is :approved or request.outcome is :built)
+    and request.has_approval()
 }

@@ -1,10 +1,11 @@
 // The people and the run that most scenes start with.
 import calls { Edit, ExportCall, Seen }
 import server/scenarios { TestClient }
-import ../share/duct { Pascals }
+import ../share/duct { Change, Pascals }
 import ../share/proposal { Proposal }
 import ./account { signed_in }
 import ./people { invited }
+import ./reporting
 import ./request { Version, main_duct }
 import ./requesting
 import ./requests { Summary }
@@ -73,6 +74,13 @@ pub fn Crew.approving(self, number: Int) -> ExportCall<()> { Server.signing.appr
 pub fn Crew.refusing(self, number: Int) -> ExportCall<()> {
   Server.signing.refuse(@seen(number), "It blocks the walkway.")
 }
+
+pub fn Crew.reporting(self, number: Int, change: Change) -> ExportCall<()> {
+  Server.reporting.report(@seen(number), change)
+}
+
+// Has Finn report what he built.
+pub fn Crew.report(self, number: Int, change: Change) { @finn.send(@reporting(number, change)) }
 
 // Has Finn ask for a change, and everyone sign it. Returns its number.
 pub fn Crew.get_approved(self, proposal: Proposal) -> Int {

@@ -1,6 +1,6 @@
 // What has happened to a request.
 import server/backend_uploads { SavedFile }
-import ../share/duct { Pascals }
+import ../share/duct { Change, Pascals }
 import ../share/proposal { Proposal }
 import ../share/roles { Role }
 import ./request { Remark }
@@ -14,5 +14,6 @@ pub type Event =
   | built
   | remarked(Remark)
   | photographed(SavedFile)
+  | reported(change: Change, cost: Pascals, was_reported: Bool)
 
 pub data Entry { actor_id: Text, at: Moment, event: Event }

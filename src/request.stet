@@ -1,5 +1,5 @@
 // A request to change a run, and the signatures that it collects.
-import ../share/duct { Duct, Pascals }
+import ../share/duct { Change, Duct, Pascals }
 import ../share/estimate
 import ../share/proposal { Proposal }
 import ../share/stage { Stage }
@@ -10,7 +10,11 @@ pub type Remark = Text
 pub data Signature { signer_id: Text, at: Moment }
 pub data Refusal { refuser_id: Text, reason: Remark }
 pub data Withdrawal { withdrawer_id: Text, at: Moment }
-pub type Outcome = open | refused(Refusal) | withdrawn | built
+
+// What was really built. Until it's fully signed, the request's own fields keep what was approved.
+pub data Report { reporter_id: Text, change: Change, cost: Pascals } where cost >= 0
+
+pub type Outcome = open | refused(Refusal) | withdrawn | built | reported(Report)
 
 // There's no field that says "approved". That's worked out from the signatures, so it can't outlast
 // them. `cost` is saved, so that a later change to the estimate doesn't alter what people signed.
@@ -36,6 +40,10 @@ pub fn Request.new(run_id: Str, requester_id: Str, drawn: Duct, proposal: Propos
 
 pub fn Request.takes_new_space(self) -> Bool { @proposal.change.takes_new_space(@drawn.section) }
 
+pub fn Request.report(self) -> Report? {
+  if @outcome is :reported(report) { report } else { none }
+}
+
 pub fn Request.stage(self) -> Stage {
   // A fitter is told to build just when he has every signature that he needs, and nobody has
   // stopped the change.
@@ -46,27 +54,58 @@ pub fn Request.stage(self) -> Stage {
     :refused(_) => :refused
     :withdrawn => :withdrawn
     :built => :built
-    :open if @designer is none => :with_designer
-    :open if @coordinator is none and @takes_new_space() => :with_coordinator
-    :open => :approved
+    :reported(_) => :report_with_designer
+    :open => @stage_by_signatures()
   }
+}
+
+fn Request.stage_by_signatures(self) -> Stage {
+  if @designer is none { return :with_designer }
+  if @coordinator is none and @takes_new_space() { :with_coordinator } else { :approved }
 }
 
 pub fn Request.version(self, number: Int) -> Version {
   Version { number, revision: @revision, stage: @stage() }
 }
 
+// Whether its own dimensions stand approved, as they still do while a report is open.
+pub fn Request.has_approval(self) -> Bool {
+  unreported = if @outcome is :reported(_) { @stage_by_signatures() } else { @stage() }
+  unreported is :approved | :built
+}
+
 // How much of its run's allowance this takes now.
 pub fn Request.pressure_used(self) -> Pascals {
-  claim if @stage() is :approved or @outcome is :built { result == @cost } else { result == 0 }
+  spec is_signed = @designer is not none and (@coordinator is not none or not @takes_new_space())
+  spec counts = @outcome is :built or (is_signed and @outcome is :open | :reported(_))
+  claim if counts { result == @cost } else { result == 0 }
 
-  if @stage().uses_allowance { @cost } else { 0 }
+  if @has_approval() { @cost } else { 0 }
+}
+
+// The extra that its open report needs.
+pub fn Request.pressure_held(self) -> Pascals {
+  // What's in the ductwork is never undercounted, and an unsigned report frees nothing.
+  claim if @outcome is :reported(open) {
+    @pressure_used() + result == max(@pressure_used(), open.cost)
+  } else {
+    result == 0
+  }
+
+  :reported(report) = @outcome else return 0
+  max(report.cost - @pressure_used(), 0)
 }
 
 pub fn Request.altered(self, proposal: Proposal) -> Request {
   claim result.proposal == proposal and result.stage() is :with_designer
 
   Request { ..Request(@run_id, @requester_id, @drawn, proposal), revision: @revision + 1 }
+}
+
+// This replaces any report that's open.
+pub fn Request.reported(self, reporter_id: Str, change: Change) -> Request {
+  report = Report { reporter_id, change, cost: estimate.cost(@drawn, change) }
+  Request { ..self, revision: @revision + 1, outcome: :reported(report) }
 }
 
 // Adds whichever signature comes next. access.stet says who may give it.

@@ -18,6 +18,9 @@ pub fn bends(count: Int) -> Proposal {
   Proposal { change: Change { section: main_duct.section, bends_90: count }, obstacle: :pipe }
 }
 
+// A meter of straight duct. 600 × 250 uses 13.2 Pa, 600 × 200 uses 21.4, and 650 × 350 uses 5.3.
+pub fn sized(width: Int, height: Int) -> Change { Change { section: Section { width, height } } }
+
 pub fn by(signer_id: Str) -> Signature { Signature { signer_id, at: Moment.epoch() } }
 
 fn asking_for(proposal: Proposal) -> Request { Request("run", "finn", main_duct, proposal) }

@@ -1,7 +1,7 @@
 // What the person who wants a change does with their request.
 import calls { Seen }
 import server/backend { Tx, User }
-import ../share/duct { Duct }
+import ../share/duct { Change, Duct }
 import ../share/proposal { Proposal }
 import ./access
 import ./request { Request, Version }
@@ -35,7 +35,7 @@ export mutation send(
   )
 
   drawn = drawing.duct
-  check_is_a_change(drawn, proposal)
+  check_is_a_change(drawn, proposal.change)
   number = db.requests.size() + 1
   if db.requests.has(number) { panic("requests are numbered in order") }
   sent = Request(run_id, user.id, drawn, proposal)
@@ -59,7 +59,7 @@ export mutation alter(
     fail calls.invalid("You haven't altered anything yet.")
   }
 
-  check_is_a_change(saved.drawn, proposal)
+  check_is_a_change(saved.drawn, proposal.change)
   altered = saved.altered(proposal)
   was_signed = saved.designer is not none
   db.save_request(edit tx, seen.value.number, altered, :altered(proposal, altered.cost, was_signed))
@@ -92,8 +92,8 @@ export mutation mark_built(user: User, edit db: State, edit tx: Tx, seen: Seen<V
   db.save_request(edit tx, seen.value.number, built, :built)
 }
 
-fn check_is_a_change(drawn: Duct, proposal: Proposal) {
-  if not proposal.change.departs_from(drawn.section) {
+pub fn check_is_a_change(drawn: Duct, change: Change) {
+  if not change.departs_from(drawn.section) {
     fail calls.invalid("That's the duct as it's drawn. Change a size or add a bend.")
   }
 }

@@ -7,6 +7,7 @@ import ./account_mail
 import ./people
 import ./photos
 import ./register
+import ./reporting
 import ./request_mail
 import ./requesting
 import ./requests
@@ -29,6 +30,7 @@ pub fn add(edit router: backend.Router) {
   people.add_routes(edit router)
   photos.add_routes(edit router)
   register.add_routes(edit router)
+  reporting.add_routes(edit router)
   requesting.add_routes(edit router)
   requests.add_routes(edit router)
   reset.add_routes(edit router)

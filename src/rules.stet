@@ -1,9 +1,10 @@
 // The tests behind `State.rules`. Each compares the State before a change with the State after it.
 import server/saved_state { Tx }
+import ../share/duct { Duct }
 import ../share/estimate
 import ../share/roles { Role }
 import ./history { Entry }
-import ./request { Refusal, Request, Signature, Withdrawal }
+import ./request { Refusal, Report, Request, Signature, Withdrawal }
 import ./run { RunEntry, RunEvent, tag_key }
 import ./samples { sample_runs }
 import ./state { State }
@@ -133,7 +134,11 @@ pub fn altering_clears_signatures(before: State, after: State) -> Bool {
 pub fn altering_raises_revision(before: State, after: State) -> Bool {
   after.requests.all_changes(before.requests, (_, old_request, new_request) => {
     (some(was), some(now)) = (old_request, new_request) else return true
-    if is_altered(was, now) { now.revision > was.revision } else { now.revision == was.revision }
+    if is_altered(was, now) or has_new_report(was, now) {
+      now.revision > was.revision
+    } else {
+      now.revision == was.revision
+    }
   })
 }
 
@@ -145,18 +150,24 @@ pub fn outcomes_are_in_order(before: State, after: State, tx: Tx) -> Bool {
   after.requests.all_changes(before.requests, (_, old_request, new_request) => {
     now = new_request else return true
     was = old_request else return now.outcome is :open
+    if was.outcome is :reported(_) or now.outcome is :reported(_) { return true }  // See Reports.
     now == was or (was.outcome is :open | :refused(_) and may_reach_outcome(was, now, tx))
   })
 }
 
 fn may_reach_outcome(was: Request, now: Request, tx: Tx) -> Bool {
-  may_close = was.requester_id == tx.user_id or tx.role == Role.admin.rank
+  may_close = is_requester_or_admin(was, tx)
   match now.outcome {
     :open => was.outcome is :open or now.proposal != was.proposal
     :withdrawn => may_close
     :built => may_close and was.stage() is :approved and now == Request { ..was, outcome: :built }
     :refused(refusal) => refusal.refuser_id == tx.user_id and is_callers_turn(was, tx)
+    :reported(_) => false
   }
+}
+
+fn is_requester_or_admin(saved: Request, tx: Tx) -> Bool {
+  saved.requester_id == tx.user_id or tx.role == Role.admin.rank
 }
 
 fn is_callers_turn(saved: Request, tx: Tx) -> Bool {
@@ -164,6 +175,40 @@ fn is_callers_turn(saved: Request, tx: Tx) -> Bool {
   first = saved.designer else return tx.role == Role.designer.rank
   needs_second = saved.coordinator is none and saved.takes_new_space()
   needs_second and tx.role == Role.coordinator.rank and first.signer_id != tx.user_id
+}
+
+// ## Reports
+
+pub fn reports_start_fresh(before: State, after: State, tx: Tx) -> Bool {
+  after.requests.all_changes(before.requests, (_, old_request, new_request) => {
+    (some(was), some(now)) = (old_request, new_request) else return true
+    :reported(report) = now.outcome else return true
+    if not has_new_report(was, now) { return true }
+    is_fresh_report(report, now.drawn, tx)
+      and is_requester_or_admin(was, tx)
+      and (was.stage() is :approved or was.outcome is :built | :reported(_))
+      and (report.change.differs_from(was.proposal.change, was.drawn.section)
+        or not was.has_approval())
+      and now == Request { ..was, revision: now.revision, outcome: now.outcome }
+  })
+}
+
+// One that's made again may be just like the last, apart from its revision.
+fn has_new_report(was: Request, now: Request) -> Bool {
+  now.outcome is :reported(_) and (was.outcome is not :reported(_) or now.revision != was.revision)
+}
+
+fn is_fresh_report(report: Report, drawn: Duct, tx: Tx) -> Bool {
+  change = report.change
+  change.departs_from(drawn.section)
+    and report == Report { reporter_id: tx.user_id, change, cost: estimate.cost(drawn, change) }
+}
+
+pub fn reports_stay_open(before: State, after: State) -> Bool {
+  after.requests.all_changes(before.requests, (_, old_request, new_request) => {
+    (some(was), some(now)) = (old_request, new_request) else return true
+    was.outcome is not :reported(_) or now == was or has_new_report(was, now)
+  })
 }
 
 // ## History
@@ -207,6 +252,10 @@ fn tells(entry: Entry, old_request: Request?, now: Request) -> Bool {
     :withdrawn => is_changed and now == Request { ..was, outcome: :withdrawn }
     :built => is_changed and now == Request { ..was, outcome: :built }
     :remarked(_) | :photographed(_) => not is_changed
+    :reported(change, cost, was_reported) => has_new_report(was, now)
+      and now.report()?.change == change
+      and now.report()?.cost == cost
+      and was_reported == (was.outcome is :reported(_))
   }
 }
 

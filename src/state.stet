@@ -174,16 +174,28 @@ pub State is saved_state.Stored {
     proved require kept_cleared
 
     kept_raised = tx.keeps_rule(
-      "altering a request raises its revision, and nothing else moves that",
+      "altering or reporting on a request raises its revision, and nothing else moves that",
       rules.altering_raises_revision(before, after),
     )
     proved require kept_raised
 
     kept_outcomes = tx.keeps_rule(
-      "only the right person ends a request, and a built or withdrawn one is final",
+      "only the right person ends a request, and a built or withdrawn one is final but for reports",
       rules.outcomes_are_in_order(before, after, tx),
     )
     proved require kept_outcomes
+
+    kept_fresh = tx.keeps_rule(
+      "a report is its requester's or an admin's, starts unsigned, and leaves the approval alone",
+      rules.reports_start_fresh(before, after, tx),
+    )
+    proved require kept_fresh
+
+    kept_open = tx.keeps_rule(
+      "an open report is only replaced, decided in turn or put right",
+      rules.reports_stay_open(before, after),
+    )
+    proved require kept_open
 
     kept_history = tx.keeps_rule(
       "everything goes in the history, which is never rewritten",

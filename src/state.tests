@@ -3,7 +3,7 @@
 import ../share/duct { Change, Duct, Section }
 import ../share/proposal { Proposal }
 import ./crew { office }
-import ./request { Outcome, Refusal, bends, by, flatter, main_duct }
+import ./request { Outcome, Refusal, Report, bends, by, flatter, main_duct, sized }
 import ./run { Allowance, Design, RunEntry }
 import ./samples { sample_runs }
 
@@ -60,6 +60,7 @@ fn event_for(from: Request, to: Request) -> Event {
     :refused(refusal) => :refused(refusal.reason)
     :withdrawn => :withdrawn
     :built => :built
+    :reported(report) => :reported(report.change, report.cost, from.stage().is_reported)
     :open if to.proposal != from.proposal =>
       :altered(to.proposal, to.cost, from.designer is not none)
     :open => :signed(if to.coordinator is none { :designer } else { :coordinator })
@@ -431,4 +432,40 @@ test "only its requester dismisses a withdrawal, and that changes no request or 
     db.undismissed.remove(("finn", 1))
     db.history.insert((1, "1"), entry_by("finn", :remarked("Got it.")))
   }).contains(rule)
+}
+
+// Finn built three bends, which use 13.5 Pa, in place of his two.
+fn reported() -> Request { fully_signed().reported("finn", bends(3).change) }
+
+test "a report is its requester's or an admin's, starts unsigned, and leaves the approval alone" {
+  (rule, three) = ("a report is its requester's", bends(3).change)
+  for from in [fully_signed(), ended(fully_signed(), :built), reported()] {
+    expect broken_by_step("finn", :fitter, from, from.reported("finn", three)) == ""
+    expect broken_by_step("ada", :admin, from, from.reported("ada", three)) == ""
+    expect broken_by_step("dana", :designer, from, from.reported("dana", three)).contains(rule)
+  }
+
+  for from in [waiting(), ended(fully_signed(), :withdrawn)] {
+    expect broken_by_step("finn", :fitter, from, from.reported("finn", three)).contains(rule)
+  }
+
+  report = Report { reporter_id: "finn", change: three, cost: 13.5 }
+  for forged in [
+    fully_signed().reported("ada", three),
+    fully_signed().reported("finn", bends(2).change),
+    fully_signed().reported("finn", sized(600, 400)),
+    ended(reported(), :reported(Report { ..report, cost: 9 })),
+  ] {
+    expect broken_by_step("finn", :fitter, fully_signed(), forged).contains(rule)
+  }
+
+  expect broken_by_step("finn", :fitter, fully_signed(), Request { ..reported(), revision: 1 })
+    .contains("raises its revision")
+}
+
+test "an open report isn't dropped, and its request isn't altered, withdrawn or refused" {
+  refused = ended(reported(), :refused(Refusal { refuser_id: "dana", reason: "No." }))
+  expect broken_by_step("dana", :designer, reported(), refused).contains("an open report")
+  to = each(ended(reported(), :open), ended(reported(), :withdrawn), reported().altered(flatter))
+  expect broken_by_step("finn", :fitter, reported(), to).contains("an open report")
 }

@@ -1,6 +1,6 @@
 // A request's history as the page shows it, and the remarks that anyone on the site can add.
 import server/backend { Tx, User }
-import ../share/duct { Pascals }
+import ../share/duct { Change, Pascals }
 import ../share/proposal { Proposal }
 import ./access
 import ./account
@@ -44,9 +44,16 @@ fn describe(event: Event, saved: Request) -> (Text, Text) {
     :built => ("marked it as built", "")
     :remarked(text) => ("wrote", text)
     :photographed(_) => ("added a photo", "")
+    :reported(change, cost, false) => ("reported it built differently", sizes(saved, change, cost))
+    :reported(change, cost, true) =>
+      ("reported it again, which cleared any signature or rework order", sizes(saved, change, cost))
   }
 }
 
 fn terms(saved: Request, proposal: Proposal, cost: Pascals) -> Text {
-  "{proposal.reason()}: {proposal.change.summary(saved.drawn.section)} ({cost} Pa)"
+  "{proposal.reason()}: {sizes(saved, proposal.change, cost)}"
+}
+
+fn sizes(saved: Request, change: Change, cost: Pascals) -> Text {
+  "{change.summary(saved.drawn.section)} ({cost} Pa)"
 }

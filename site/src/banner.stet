@@ -9,6 +9,7 @@ pub table Banner | headline: Str            | tone: Literal {
   refused        | "Don't build"            | "tone-stop"
   withdrawn      | "Don't build"            | "tone-closed"
   built          | "Built"                  | "tone-closed"
+  reported       | "Built, not signed off"  | "tone-wait"
 }
 
 // In the glare, a fitter may go by the green alone.
@@ -25,5 +26,6 @@ pub fn Banner.at(stage: Stage, is_current: Bool, is_my_turn: Bool = false) -> Ba
     :refused => :refused
     :withdrawn => :withdrawn
     :built => :built
+    :report_with_designer => if is_my_turn { :your_turn } else { :reported }
   }
 }

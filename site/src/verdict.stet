@@ -18,7 +18,7 @@ pub view Verdict(request: Summary, contact: Contact, is_on_tile: Bool = false, .
       :go_ahead => <Icon name={icons.circle_check}/>
       :unconfirmed => <Icon name={icons.wifi_off}/>
       :built => <Icon name={icons.hammer}/>
-      :your_turn | :waiting => <Icon name={icons.hand}/>
+      :your_turn | :waiting | :reported => <Icon name={icons.hand}/>
       :refused | :withdrawn => <Icon name={icons.ban}/>
     }
     <div>
