@@ -9,7 +9,13 @@ pub fn of_run(db: State, run_id: Str) -> Budget {
   claim is_budget_of(db, run_id, result)
 
   run = db.runs.get(run_id) else panic("the caller has found this run")
-  var budget = Budget { allowance: run.design.allowance, used: run.used }
+  var budget = Budget {
+    allowance: run.design.allowance,
+    used: run.used,
+    held: run.held,
+    overrun: max(-run.left(), 0),
+  }
+
   for row in db.requests.all_with_key(it => it.run, run_id) {
     invariant every share in budget.approved { is_block(db, run_id, share) }
     invariant every share: Share {
@@ -38,6 +44,8 @@ pub fn apart_from(whole: Budget, number: Int, saved: Request) -> Budget {
   Budget {
     allowance: whole.allowance,
     used: whole.used - saved.pressure_used(),
+    held: whole.held - saved.pressure_held(),
+    overrun: whole.overrun,
     approved: whole.approved.filter(share => share.number != number),
     waiting: whole.waiting - pressure_wanted(saved),
   }
@@ -54,6 +62,8 @@ pub spec fn is_budget_of(db: State, run_id: Str, shown: Budget) -> Bool {
   db.runs.row(run_id) is some(saved)
     and shown.allowance == saved.design.allowance
     and shown.used == saved.used
+    and shown.held == saved.held
+    and shown.overrun == max(saved.used + saved.held - saved.design.allowance, 0)
     and is_in_order(shown.approved)
     and every share: Share { shown.approved.has(share) == is_block(db, run_id, share) }
 }

@@ -6,10 +6,10 @@ import ../share/proposal { Proposal }
 import ./account { signed_in }
 import ./people { invited }
 import ./reporting
-import ./request { Version, main_duct }
+import ./request { Version, bends, flattening, main_duct, sized }
 import ./requesting
 import ./requests { Summary }
-import ./run { Design }
+import ./run { Allowance, Design }
 import ./runs
 import ./signing
 
@@ -62,6 +62,14 @@ pub fn Crew.left(self) -> Pascals {
   @finn.send(Server.runs.list()).filter(listed => listed.id == @run_id)[0].budget.left()
 }
 
+// The run's approved and held pressure, and what's left, which is below zero if it's over.
+pub fn Crew.totals(self) -> (Pascals, Pascals, Pascals) {
+  budget = @finn.send(Server.runs.one(@run_id)).budget
+  (budget.used, budget.held, budget.left())
+}
+
+pub fn Crew.allow(self, allowance: Allowance) { _ = @revise(Design { ..@design(), allowance }) }
+
 pub fn Crew.revise(self, design: Design) -> Design {
   @dana.send(Server.runs.revise(@run_id, Edit.of(@design(), design)))
 }
@@ -88,4 +96,16 @@ pub fn Crew.get_approved(self, proposal: Proposal) -> Int {
   @dana.send(@approving(number))
   if @look_at(number).stage is :with_coordinator { @cole.send(@approving(number)) }
   number
+}
+
+// The same crew, with a second fitter, Fay, in Finn's place.
+pub fn Crew.with_fay(self) -> Crew { Crew { ..self, finn: invited("Fay").0 } }
+
+// Puts the run 8.4 Pa over, and returns Fay's crew. Request 1 is Finn's flattening, reported as
+// 600 × 200. Request 2 is Fay's six approved bends, and 3 is her one more, which is with Dana.
+pub fn Crew.go_over(self) -> Crew {
+  (number, fays) = (@get_approved(flattening), @with_fay())
+  (_, _) = (fays.get_approved(bends(6)), fays.ask(bends(1)))
+  @report(number, sized(600, 200))
+  fays
 }

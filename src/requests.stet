@@ -165,7 +165,7 @@ fn summarize(
       and result.tag == db.runs.row(result.run_id)?.design.tag
   }
 
-  // With this request, the gauge comes to its run's total. So it shows a waiting one as fitting
+  // With this request, the gauge comes to its run's totals. So it shows a waiting one as fitting
   // just when an approval would find room.
   claim if succeeds {
     db.requests.row(number) is some(row)
@@ -173,6 +173,8 @@ fn summarize(
       and result.cost == row.cost
       and result.others.allowance == run.design.allowance
       and result.others.used + row.pressure_used() == run.used
+      and result.others.held + row.pressure_held() == run.held
+      and result.others.overrun == max(run.used + run.held - run.design.allowance, 0)
   }
 
   // It has one block for each of the run's other approved or built changes.

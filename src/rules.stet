@@ -73,6 +73,25 @@ pub fn totals_are_within_allowances(before: State, after: State) -> Bool {
   after.runs.all_new_values(before.runs, run => run.used <= run.design.allowance, fits => fits)
 }
 
+pub fn held_pressure_adds_up(before: State, after: State) -> Bool {
+  after.requests.totals_match(
+    before.requests,
+    key: request => request.run_id,
+    amount: request => request.pressure_held().units,
+    totals: after.runs,
+    totals_before: before.runs,
+    total: run => run.held.units,
+  )
+}
+
+pub fn held_pressure_stays(before: State, after: State) -> Bool {
+  after.runs.all_changes(before.runs, (_, old_run, new_run) => {
+    (some(was), some(now)) = (old_run, new_run) else return true
+    takes_some = now.used > was.used or now.design.allowance < was.design.allowance
+    now.held == 0 or not takes_some or now.used + now.held <= now.design.allowance
+  })
+}
+
 // ## Requests
 
 pub fn costs_are_estimates(before: State, after: State) -> Bool {

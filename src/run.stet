@@ -55,22 +55,35 @@ pub type RunEvent =
 // These are kept, so that a run can't quietly be given more pressure, or other rooms.
 pub data RunEntry { actor_id: Text, at: Moment, event: RunEvent }
 
-// `used` is the pressure that the run's approved changes take. `State.invariants` keeps it true,
-// and within the allowance.
-pub data Run { design: Design, used: Pascals = 0, record: List<RunEntry> = [] }
+// `used` is the pressure that the run's approved changes take, and `held` is the extra that its
+// open reports need. `State.invariants` keeps both true, and `used` within the allowance.
+pub data Run { design: Design, used: Pascals = 0, held: Pascals = 0, record: List<RunEntry> = [] }
 
 pub fn Run.new(design: Design, actor_id: Str, at: Moment) -> Run {
   Run { design, record: [RunEntry { actor_id, at, event: :added(design.allowance) }] }
 }
 
-pub fn Run.left(self) -> Pascals { @design.allowance - @used }
+pub fn Run.left(self) -> Pascals { @design.allowance - @used - @held }
 
 pub fn Run.check_has_room(self, cost: Pascals) {
   // The allowance would be safe if everything were refused, so this says just when a change fits.
-  claim succeeds == (@used + cost <= @design.allowance)
+  claim succeeds == (@used + @held + cost <= @design.allowance)
 
   if cost > @left() {
-    fail calls.invalid("This change needs {cost} Pa, but {@design.tag} has only {@left()} Pa left.")
+    lack = if @left() < 0 { "is already {-@left()} Pa over" } else { "has only {@left()} Pa left" }
+    fail calls.invalid("This change needs {cost} Pa, but {@design.tag} {lack}.")
+  }
+}
+
+pub fn Run.check_allowance(self, allowance: Pascals) {
+  // A run that's over can keep its allowance or be given more, even if that isn't enough.
+  claim if @used <= @design.allowance and @held >= 0 {
+    succeeds == (allowance >= @design.allowance or allowance >= @used + @held)
+  }
+
+  if allowance < @used or allowance < min(@design.allowance, @used + @held) {
+    also = if @held > 0 { ", and reports hold another {@held} Pa" } else { "" }
+    fail calls.invalid("Approved changes already use {@used} Pa{also}.", field: "allowance")
   }
 }
 
@@ -86,7 +99,7 @@ pub fn Run.revised(self, design: Design, designer_id: Str, at: Moment) -> Run {
     record.push(RunEntry { actor_id: designer_id, at, event })
   }
 
-  Run { design, used: @used, record }
+  Run { ..self, design, record }
 }
 
 pub Run is store.Row {

@@ -81,10 +81,7 @@ export mutation revise(
 
   // A run may keep a tag that it already shares.
   if design.tag != saved.design.tag { check_tag_is_free(db, id, design.tag) }
-  if design.allowance < saved.used {
-    fail calls.invalid("Approved changes already use {saved.used} Pa.", field: "allowance")
-  }
-
+  saved.check_allowance(design.allowance)
   db.runs.put(id, saved.revised(design, user.id, tx.now))
   design
 }
@@ -93,7 +90,7 @@ export mutation remove(user: User, edit db: State, id: Text, seen: Seen<Design>)
   access.permit(user, :remove)
   saved = access.find_run(db, user, id)
   seen.check_unchanged(saved.design)
-  if db.has_requests(id) or saved.used != 0 {
+  if db.has_requests(id) or saved.used != 0 or saved.held != 0 {
     fail calls.invalid("This run has requests, so it stays on record.")
   }
 

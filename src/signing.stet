@@ -17,7 +17,7 @@ export mutation approve(user: User, edit db: State, edit tx: Tx, seen: Seen<Vers
       and was.stage() == seen.value.stage
       and access.refusal(user.id, roles.with_rank(user.role), was, :decide) is none
       and (old db).runs.row(was.run_id) is some(run)
-      and run.used + was.cost <= run.design.allowance)
+      and run.used + run.held + was.cost <= run.design.allowance)
   claim if succeeds {
     db.requests.row(seen.value.number) is some(row)
       and (row.designer?.signer_id == user.id or row.coordinator?.signer_id == user.id)

@@ -75,8 +75,8 @@ pub fn State.record(edit self, edit tx: saved_state.Tx, number: Int, take event:
   @history.insert((number, tx.new_id()), Entry { actor_id: tx.user_id, at: tx.now, event })
 }
 
-// Every change to a request goes through here, which keeps its run's total and its history in step,
-// and tells whoever needs to know.
+// Every change to a request goes through here, which keeps its run's totals and its history in
+// step, and tells whoever needs to know.
 pub fn State.save_request(
   edit self,
   edit tx: saved_state.Tx,
@@ -84,10 +84,10 @@ pub fn State.save_request(
   take request: Request,
   take event: Event,
 ) {
-  used_before = @requests.get(number)?.pressure_used() else 0
-  its_run = @run_of(request)
-  used = its_run.used - used_before + request.pressure_used()
-  @runs.put(request.run_id, Run { ..its_run, used })
+  (was, its_run) = (@requests.get(number), @run_of(request))
+  used = its_run.used - (was?.pressure_used() else 0) + request.pressure_used()
+  held = its_run.held - (was?.pressure_held() else 0) + request.pressure_held()
+  @runs.put(request.run_id, Run { ..its_run, used, held })
   if request.outcome is :withdrawn and request.requester_id != tx.user_id {
     withdrawal = Withdrawal { withdrawer_id: tx.user_id, at: tx.now }
     @undismissed.put((request.requester_id, number), withdrawal)
@@ -148,6 +148,12 @@ pub State is saved_state.Stored {
     proved require kept_on_record
 
     tx.guard_rule("no run is given a tag that another has", rules.new_tags_are_free(before, after))
+
+    kept_held = tx.keeps_rule(
+      "neither an approval nor a lower allowance takes pressure that's held",
+      rules.held_pressure_stays(before, after),
+    )
+    proved require kept_held
 
     kept_estimates = tx.keeps_rule(
       "a request's pressure is the estimate for its dimensions",
@@ -232,6 +238,12 @@ pub State is saved_state.Stored {
       rules.totals_add_up(before, after),
     )
     proved require kept_totals
+
+    kept_extras = checks.keeps_rule(
+      "a run's held pressure is the extra that its open reports need",
+      rules.held_pressure_adds_up(before, after),
+    )
+    proved require kept_extras
 
     kept_allowances = checks.keeps_rule(
       "a run's total is within its allowance",

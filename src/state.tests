@@ -1,6 +1,6 @@
 // These tests break each rule in `State.rules` on purpose. The mutations never do, so nothing else
 // would notice if a rule were weakened or removed.
-import ../share/duct { Change, Duct, Section }
+import ../share/duct { Change, Duct, Pascals, Section }
 import ../share/proposal { Proposal }
 import ./crew { office }
 import ./request { Outcome, Refusal, Report, bends, by, flatter, main_duct, sized }
@@ -14,10 +14,14 @@ fn fully_signed() -> Request { waiting().signed(by("dana")).signed(by("cole")) }
 
 fn sample_state(request: Request) -> State {
   var sample = State {}
-  sample.runs.insert("run", Run { design: office, used: request.pressure_used() })
+  sample.runs.insert("run", run_with(request))
   sample.requests.insert(1, request)
   sample.history.insert((1, "0"), entry_by("finn", :sent(request.proposal, request.cost)))
   sample
+}
+
+fn run_with(only: Request) -> Run {
+  Run { design: office, used: only.pressure_used(), held: only.pressure_held() }
 }
 
 fn entry_by(actor_id: Str, event: Event) -> Entry { Entry { actor_id, at: Moment.epoch(), event } }
@@ -47,7 +51,7 @@ fn broken_by_step(user_id: Str, role: Role, from: Request, to: Request) -> Text 
 fn broken_by_telling(user_id: Str, role: Role, from: Request, to: Request, event: Event) -> Text {
   broken_by(user_id, role, from, db => {
     db.requests.put(1, to)
-    db.runs.put("run", Run { design: office, used: to.pressure_used() })
+    db.runs.put("run", run_with(to))
     db.history.insert((1, "1"), entry_by(user_id, event))
     if to.outcome is :withdrawn and user_id != "finn" {
       db.undismissed.put(("finn", 1), withdrawal_by(user_id))
@@ -468,4 +472,28 @@ test "an open report isn't dropped, and its request isn't altered, withdrawn or 
   expect broken_by_step("dana", :designer, reported(), refused).contains("an open report")
   to = each(ended(reported(), :open), ended(reported(), :withdrawn), reported().altered(flatter))
   expect broken_by_step("finn", :fitter, reported(), to).contains("an open report")
+}
+
+test "a run's held pressure is the extra that its open reports need" {
+  miscounted = Run { ..run_with(reported()), held: each(Pascals(0), 4.4, 13.5) }
+  expect broken_by("dana", :designer, reported(), db => db.runs.put("run", miscounted))
+    .contains("held pressure is the extra")
+}
+
+test "neither an approval nor a lower allowance takes pressure that's held" {
+  rule = "neither an approval nor a lower allowance takes pressure that's held"
+  fits = each(true, false)
+  lowered = given(run_with(reported()), if fits { 13.5 } else { 13.4 })
+  expect broken_by("dana", :designer, reported(), db => db.runs.put("run", lowered))
+    == if fits { "" } else { rule }
+
+  // Six bends would fit in the 31 Pa that isn't approved, but 4.5 of that is held.
+  other = Request("run", "fay", main_duct, bends(if fits { 5 } else { 6 })).signed(by("dana"))
+  var before = sample_state(reported())
+  before.requests.insert(2, other)
+  expect broken_in(before, "cole", :coordinator, db => {
+    db.requests.put(2, other.signed(by("cole")))
+    _ = db.runs.update("run", saved => { saved.used += other.cost })
+    db.history.insert((2, "1"), entry_by("cole", :signed(:coordinator)))
+  }) == if fits { "" } else { rule }
 }

@@ -1,0 +1,90 @@
+// The pressure that's held for open reports.
+import tasks
+import server/scenarios { kill, start }
+import ./crew { Crew }
+import ./main { play }
+import ./request { bends, flattening, sized }
+import ./run { Design }
+
+with scenarios
+
+test "a request keeps its approved pressure, and just the extra that its report needs is held" {
+  play(() => {
+    site = Crew.on_samples()
+    number = site.get_approved(flattening)
+    site.report(number, sized(600, 250))
+    expect site.totals() == (6.2, 7.0, 26.8)
+    site.report(number, sized(650, 350))
+    expect site.totals() == (6.2, 0, 33.8)
+
+    // One report's saving doesn't pay for another's extra.
+    site.report(site.get_approved(bends(1)), bends(2).change)
+    expect site.totals() == (10.7, 4.5, 24.8) and site.at("SA-02").totals() == (0, 0, 25)
+  })
+}
+
+test "a report can put a run over, and then approvals stand but no request is signed" {
+  play(() => {
+    site = Crew.on_samples()
+    _ = site.go_over()
+    kill()
+    start([])
+    expect site.totals() == (33.2, 15.2, -8.4) and site.look_at(2).stage is :approved
+    expect site.dana.send(site.approving(3)) fails e
+      and e.message == "This change needs 4.5 Pa, but SA-01 is already 8.4 Pa over."
+    site.allow(52.8)
+    expect site.dana.send(site.approving(3)) fails e and e.message.contains("only 4.4 Pa left")
+    site.allow(52.9)
+    site.dana.send(site.approving(3))
+  })
+}
+
+test "a run that's over can be edited or given more, but not less than approved plus held" {
+  play(() => {
+    site = Crew.on_samples()
+    _ = site.go_over()
+    refusal = "Approved changes already use 33.2 Pa, and reports hold another 15.2 Pa."
+    expect site.allow(39) fails e and e.message == refusal
+    _ = site.revise(Design { ..site.design(), serves: "Studio" })
+    site.allow(45)
+    expect site.totals() == (33.2, 15.2, -3.4)
+    site.allow(60)
+    expect site.allow(48.3) fails e and e.message == refusal
+    site.allow(48.4)
+    expect site.left() == 0
+  })
+}
+
+test "if a report and a final approval arrive together, the report is taken either way" {
+  play(() => {
+    site = Crew.on_samples()
+    (flat, bent) = (site.get_approved(flattening), site.with_fay().ask(bends(7)))
+    site.dana.send(site.approving(bent))
+    (report, approval) = (site.reporting(flat, sized(600, 250)), site.approving(bent))
+    finns_place = each(0, 1)
+    simulate(only: [], () => {
+      replies = tasks.map_index(2, i => {
+        if i == finns_place { site.finn.post_call(report) } else { site.cole.post_call(approval) }
+      })
+
+      coles = replies[1 - finns_place]
+      expect replies[finns_place].status() == 200
+      if coles.status() == 200 {
+        expect site.totals() == (37.7, 7.0, -4.7)
+      } else {
+        expect coles.contains("has only 26.8 Pa left") and site.totals() == (6.2, 7.0, 26.8)
+      }
+    })
+  })
+}
+
+test "a report is held once, even if the server crashes or its disk fails" {
+  play(() => {
+    site = Crew.on_samples()
+    report = site.reporting(site.get_approved(flattening), sized(600, 250))
+    same_call = site.finn.with_header("idempotency-key", "k1")
+    _ = simulate(() => same_call.post_call(report))
+    same_call.send(report)
+    expect site.totals() == (6.2, 7.0, 26.8) and site.seen(1).value.revision == 2
+  })
+}
