@@ -1,14 +1,16 @@
 // How far a request has got.
 import ./roles { Role }
 
-pub table Stage        | title: Str                 | approver: Role? | is_reported: Bool {
-  with_designer        | "With the designer"        | :designer       | false
-  with_coordinator     | "With the coordinator"     | :coordinator    | false
-  approved             | "Approved"                 | none            | false
-  built                | "Built"                    | none            | false
-  refused              | "Refused"                  | none            | false
-  withdrawn            | "Withdrawn"                | none            | false
-  report_with_designer | "Report with the designer" | :designer       | true
+pub table Stage           | title: Str                    | approver: Role? | is_reported: Bool {
+  with_designer           | "With the designer"           | :designer       | false
+  with_coordinator        | "With the coordinator"        | :coordinator    | false
+  approved                | "Approved"                    | none            | false
+  built                   | "Built"                       | none            | false
+  refused                 | "Refused"                     | none            | false
+  withdrawn               | "Withdrawn"                   | none            | false
+  report_with_designer    | "Report with the designer"    | :designer       | true
+  report_with_coordinator | "Report with the coordinator" | :coordinator    | true
+  rework                  | "Rework ordered"              | none            | true
 }
 
 pub fn Stage.is_waiting(self) -> Bool { @approver is not none }

@@ -5,7 +5,7 @@ import server/backend { User }
 import server/members { Member }
 import ../share/roles { Role }
 import ../share/stage { Stage }
-import ./request { Request, Version }
+import ./request { Request, Signature, Version }
 import ./run { Run }
 import ./state { State }
 
@@ -39,25 +39,25 @@ pub fn find_run(db: State, _: User, id: Str) -> Run {
 
 // ## Requests
 
-// To decide is to approve or refuse.
-pub type Action = decide | alter | withdraw | mark_built | report
+pub type Action = sign | refuse | order_rework | alter | withdraw | mark_built | report
 
 // Returns why this person may not do `action` to the request, or none if they may. The page is told
 // the answers, so it offers only what the server would allow.
 pub fn refusal(user_id: Str, role: Role, saved: Request, action: Action) -> Str? {
   // This says just who may decide, so the right approver is never turned away either.
-  spec is_designers_turn = role is :designer and saved.designer is none
-  spec is_coordinators_turn = role is :coordinator
-    and saved.takes_new_space()
-    and saved.coordinator is none
-    and saved.designer is some(first)
-    and first.signer_id != user_id
-  claim if action is :decide {
-    (result is none)
-      == (saved.outcome is :open
-        and saved.requester_id != user_id
-        and (is_designers_turn or is_coordinators_turn))
+  spec may_decide_request = saved.outcome is :open
+    and is_turn_of(user_id, role, saved, saved.designer)
+    and (saved.designer is none or (saved.takes_new_space() and saved.coordinator is none))
+  spec may_decide_report = saved.outcome is :reported(open)
+    and is_turn_of(user_id, role, saved, open.designer)
+    and open.reporter_id != user_id
+    and open.rework is none
+  claim if action is :sign {
+    (result is none) == (may_decide_request or may_decide_report)
   }
+
+  claim if action is :refuse { (result is none) == may_decide_request }
+  claim if action is :order_rework { (result is none) == may_decide_report }
 
   // The same goes for the requester, and for an admin.
   spec is_unfinished = saved.outcome is :open | :refused(_)
@@ -74,34 +74,51 @@ pub fn refusal(user_id: Str, role: Role, saved: Request, action: Action) -> Str?
   spec may_be_built = saved.stage() is :approved or saved.outcome is :built | :reported(_)
   claim if action is :report { (result is none) == (may_be_built and may_close) }
 
-  if saved.outcome is :reported(_) {
-    if report_refusal(action) is some(reason) { return reason }
-  } else if stage_refusal(action, saved.stage()) is some(reason) {
-    return reason
+  stage = saved.stage()
+  untimely = if stage.is_reported {
+    report_refusal(action, stage)
+  } else {
+    stage_refusal(action, stage)
   }
 
+  if untimely is some(reason) { return reason }
   is_own = saved.requester_id == user_id
-  if action is not :decide { return owner_refusal(action, role, is_own) }
-  decision_refusal(saved.stage(), role, is_own, has_signed: saved.designer?.signer_id == user_id)
+  if action is not :sign | :refuse | :order_rework { return owner_refusal(action, role, is_own) }
+  if saved.report()?.reporter_id == user_id { return "You can't decide a report that you made." }
+
+  // Earlier signatures don't count for a report.
+  first = if saved.outcome is :reported(report) { report.designer } else { saved.designer }
+  decision_refusal(first is none, role, is_own, has_signed: first?.signer_id == user_id)
+}
+
+// `first` is the designer's signature on whatever is being decided.
+spec fn is_turn_of(user_id: Str, role: Role, saved: Request, first: Signature?) -> Bool {
+  saved.requester_id != user_id
+    and first?.signer_id != user_id
+    and role == if first is none { Role.designer } else { Role.coordinator }
 }
 
 // In each table, the first row that matches wins.
 table stage_refusal(action: Action, stage: Stage) -> Str? {
-  :report     | :approved or :built => none
-  _           | :built              => "That change has been built, so it stays as it is."
-  _           | :withdrawn          => "That request has been withdrawn."
-  :decide     | :approved           => "That change is already approved."
-  :decide     | :refused            => "That request has already been refused."
-  :report     | _                   => "Only an approved or built change can be reported as built differently."
-  :mark_built | :approved           => none
-  :mark_built | _                   => "That change isn't approved, so it mustn't be built."
-  _           | _                   => none
+  :report          | :approved or :built => none
+  _                | :built              => "That change has been built, so it stays as it is."
+  _                | :withdrawn          => "That request has been withdrawn."
+  :sign or :refuse | :approved           => "That change is already approved."
+  :sign or :refuse | :refused            => "That request has already been refused."
+  :report          | _                   => "Only an approved or built change takes a report."
+  :order_rework    | _                   => "That request has no open report."
+  :mark_built      | :approved           => none
+  :mark_built      | _                   => "That change isn't approved, so it mustn't be built."
+  _                | _                   => none
 }
 
 // This takes the place of `stage_refusal` while a report is open.
-table report_refusal(action: Action) -> Str? {
-  :report => none
-  _       => "That request has an open report, which has to be signed or put right."
+table report_refusal(action: Action, stage: Stage) -> Str? {
+  :sign or :order_rework | :rework => "Rework has been ordered on that report."
+  :sign or :order_rework | _       => none
+  :report                | _       => none
+  :refuse                | _       => "A report can't be refused, but rework can be ordered."
+  _                      | _       => "That request has an open report, to be signed or put right."
 }
 
 // An admin can close the requests of someone who has left the site.
@@ -112,13 +129,13 @@ table owner_refusal(action: Action, role: Role, is_own: Bool) -> Str? {
   _      | _      | _    => "That isn't your request."
 }
 
-table decision_refusal(stage: Stage, role: Role, is_own: Bool, has_signed: Bool) -> Str? {
-  _                 | _            | true | _    => "You can't sign off your own request."
-  _                 | _            | _    | true => "You signed first, so someone else signs next."
-  :with_designer    | :designer    | _    | _    => none
-  :with_designer    | _            | _    | _    => "This goes to a ventilation designer first."
-  :with_coordinator | :coordinator | _    | _    => none
-  _                 | _            | _    | _    => "This is waiting for a site coordinator."
+table decision_refusal(is_first: Bool, role: Role, is_own: Bool, has_signed: Bool) -> Str? {
+  _     | _            | true | _    => "You can't sign off your own request."
+  _     | _            | _    | true => "You signed first, so someone else signs next."
+  true  | :designer    | _    | _    => none
+  true  | _            | _    | _    => "This goes to a ventilation designer first."
+  false | :coordinator | _    | _    => none
+  false | _            | _    | _    => "This is waiting for a site coordinator."
 }
 
 pub fn request_actions(user: User, saved: Request) -> List<Action> {
@@ -129,7 +146,7 @@ pub fn is_approver(user: User) -> Bool { roles.with_rank(user.role) is :designer
 
 pub fn can_sign(member: Member, saved: Request) -> Bool {
   can_sign_in = not member.disabled and not member.invited
-  can_sign_in and refusal(member.id, roles.with_rank(member.role), saved, :decide) is none
+  can_sign_in and refusal(member.id, roles.with_rank(member.role), saved, :sign) is none
 }
 
 // Returns the request if `user` may do `action` to it, and it's still as they saw it.

@@ -83,6 +83,10 @@ pub fn Crew.refusing(self, number: Int) -> ExportCall<()> {
   Server.signing.refuse(@seen(number), "It blocks the walkway.")
 }
 
+pub fn Crew.ordering_rework(self, number: Int) -> ExportCall<()> {
+  Server.signing.order_rework(@seen(number), "It starves the office.")
+}
+
 pub fn Crew.reporting(self, number: Int, change: Change) -> ExportCall<()> {
   Server.reporting.report(@seen(number), change)
 }

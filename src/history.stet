@@ -15,5 +15,7 @@ pub type Event =
   | remarked(Remark)
   | photographed(SavedFile)
   | reported(change: Change, cost: Pascals, was_reported: Bool)
+  | signed_report(Role)
+  | ordered_rework(Remark)
 
 pub data Entry { actor_id: Text, at: Moment, event: Event }

@@ -9,10 +9,18 @@ pub type Remark = Text
 
 pub data Signature { signer_id: Text, at: Moment }
 pub data Refusal { refuser_id: Text, reason: Remark }
+pub data Rework { orderer_id: Text, reason: Remark }
 pub data Withdrawal { withdrawer_id: Text, at: Moment }
 
 // What was really built. Until it's fully signed, the request's own fields keep what was approved.
-pub data Report { reporter_id: Text, change: Change, cost: Pascals } where cost >= 0
+// Its last signature closes it, so it only ever holds the first of two.
+pub data Report {
+  reporter_id: Text,
+  change: Change,
+  cost: Pascals,
+  designer: Signature? = none,
+  rework: Rework? = none,
+} where cost >= 0
 
 pub type Outcome = open | refused(Refusal) | withdrawn | built | reported(Report)
 
@@ -54,7 +62,9 @@ pub fn Request.stage(self) -> Stage {
     :refused(_) => :refused
     :withdrawn => :withdrawn
     :built => :built
-    :reported(_) => :report_with_designer
+    :reported(report) if report.rework is not none => :rework
+    :reported(report) if report.designer is none => :report_with_designer
+    :reported(_) => :report_with_coordinator
     :open => @stage_by_signatures()
   }
 }
@@ -110,9 +120,25 @@ pub fn Request.reported(self, reporter_id: Str, change: Change) -> Request {
 
 // Adds whichever signature comes next. access.stet says who may give it.
 pub fn Request.signed(self, signature: Signature) -> Request {
+  if @outcome is :reported(report) { return @with_report_signed(report, signature) }
   if @designer is none {
     Request { ..self, designer: signature }
   } else {
     Request { ..self, coordinator: signature }
+  }
+}
+
+fn Request.with_report_signed(self, report: Report, signature: Signature) -> Request {
+  if report.designer is none and report.change.takes_new_space(@drawn.section) {
+    return Request { ..self, outcome: :reported(Report { ..report, designer: signature }) }
+  }
+
+  Request {
+    ..self,
+    proposal: Proposal { ..@proposal, change: report.change },
+    cost: report.cost,
+    designer: report.designer else signature,
+    coordinator: if report.designer is none { none } else { signature },
+    outcome: :built,
   }
 }

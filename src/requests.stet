@@ -110,7 +110,7 @@ fn board_for(db: State, everyone: [Member], user: User, as_of: Moment) -> Board 
   for row in db.requests.all_by(it => it.waiting) {
     if row.value().requester_id == user.id { continue }
     summary = summarize(db, everyone, user, row.key(), edit by_run)
-    if summary.my_actions.has(:decide) {
+    if summary.my_actions.has(:sign) {
       found.to_sign.push(summary)
     } else {
       found.others.push(summary)

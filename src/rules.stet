@@ -2,9 +2,10 @@
 import server/saved_state { Tx }
 import ../share/duct { Duct }
 import ../share/estimate
+import ../share/proposal { Proposal }
 import ../share/roles { Role }
 import ./history { Entry }
-import ./request { Refusal, Report, Request, Signature, Withdrawal }
+import ./request { Refusal, Report, Request, Rework, Signature, Withdrawal }
 import ./run { RunEntry, RunEvent, tag_key }
 import ./samples { sample_runs }
 import ./state { State }
@@ -94,14 +95,22 @@ pub fn held_pressure_stays(before: State, after: State) -> Bool {
 
 // ## Requests
 
-pub fn costs_are_estimates(before: State, after: State) -> Bool {
-  after.requests.all_new_values(
-    before.requests,
-    request => (request.run_id, request.drawn, request.proposal.change, request.cost),
-    ((run_id, drawn, change, cost)) => {
-      after.runs.get(run_id)?.design.duct == drawn and cost == estimate.cost(drawn, change)
-    },
-  )
+// A report was estimated when it was made, and keeps that figure when it's signed.
+pub fn costs_are_estimates(before: State, after: State, tx: Tx) -> Bool {
+  after.requests.all_changes(before.requests, (_, old_request, new_request) => {
+    now = new_request else return true
+    if old_request is some(was) and (is_costed_alike(was, now) or accepts_report(was, now, tx)) {
+      return true
+    }
+
+    after.runs.get(now.run_id)?.design.duct == now.drawn
+      and now.cost == estimate.cost(now.drawn, now.proposal.change)
+  })
+}
+
+fn is_costed_alike(was: Request, now: Request) -> Bool {
+  (now.run_id, now.drawn, now.proposal.change, now.cost)
+    == (was.run_id, was.drawn, was.proposal.change, was.cost)
 }
 
 pub fn only_requesters_propose(before: State, after: State, tx: Tx) -> Bool {
@@ -110,12 +119,15 @@ pub fn only_requesters_propose(before: State, after: State, tx: Tx) -> Bool {
     was = old_request else return now.requester_id == tx.user_id
     now.requester_id == was.requester_id
       and now.run_id == was.run_id
-      and (now.proposal == was.proposal or now.requester_id == tx.user_id)
+      and (now.proposal == was.proposal
+        or now.requester_id == tx.user_id
+        or accepts_report(was, now, tx))
   })
 }
 
 pub fn signatures_are_genuine(before: State, after: State, tx: Tx) -> Bool {
   after.requests.all_changes(before.requests, (_, was, now) => {
+    if (was, now) is (some(from), some(to)) and accepts_report(from, to, tx) { return true }
     may_sign(was?.designer, now?.designer, :designer, tx)
       and may_sign(was?.coordinator, now?.coordinator, :coordinator, tx)
   })
@@ -132,14 +144,19 @@ pub fn signers_are_independent(before: State, after: State) -> Bool {
 }
 
 fn has_independent_signers(saved: Request) -> Bool {
+  if saved.outcome is :reported(report) and report.designer?.signer_id is some(signer_id) {
+    if signer_id == saved.requester_id or signer_id == report.reporter_id { return false }
+  }
+
   first = saved.designer?.signer_id else return saved.coordinator is none
   second = saved.coordinator?.signer_id
   first != saved.requester_id and second != saved.requester_id and second != first
 }
 
-pub fn altering_clears_signatures(before: State, after: State) -> Bool {
+pub fn altering_clears_signatures(before: State, after: State, tx: Tx) -> Bool {
   after.requests.all_changes(before.requests, (_, old_request, new_request) => {
     (some(was), some(now)) = (old_request, new_request) else return true
+    if accepts_report(was, now, tx) { return true }
     if is_altered(was, now) {
       now.designer is none and now.coordinator is none
     } else {
@@ -150,10 +167,10 @@ pub fn altering_clears_signatures(before: State, after: State) -> Bool {
 }
 
 // A decision names the revision that was on the screen, so no revision may ever mean two things.
-pub fn altering_raises_revision(before: State, after: State) -> Bool {
+pub fn altering_raises_revision(before: State, after: State, tx: Tx) -> Bool {
   after.requests.all_changes(before.requests, (_, old_request, new_request) => {
     (some(was), some(now)) = (old_request, new_request) else return true
-    if is_altered(was, now) or has_new_report(was, now) {
+    if (is_altered(was, now) and not accepts_report(was, now, tx)) or has_new_report(was, now) {
       now.revision > was.revision
     } else {
       now.revision == was.revision
@@ -223,11 +240,61 @@ fn is_fresh_report(report: Report, drawn: Duct, tx: Tx) -> Bool {
     and report == Report { reporter_id: tx.user_id, change, cost: estimate.cost(drawn, change) }
 }
 
-pub fn reports_stay_open(before: State, after: State) -> Bool {
+pub fn reports_stay_open(before: State, after: State, tx: Tx) -> Bool {
   after.requests.all_changes(before.requests, (_, old_request, new_request) => {
     (some(was), some(now)) = (old_request, new_request) else return true
-    was.outcome is not :reported(_) or now == was or has_new_report(was, now)
+    was.outcome is not :reported(_)
+      or now == was
+      or has_new_report(was, now)
+      or signs_report_first(was, now, tx)
+      or accepts_report(was, now, tx)
+      or orders_rework(was, now, tx)
   })
+}
+
+// The open report, if it's the caller's turn to decide it.
+fn report_to_decide(saved: Request, tx: Tx) -> Report? {
+  :reported(report) = saved.outcome else return none
+  is_involved = saved.requester_id == tx.user_id
+    or report.reporter_id == tx.user_id
+    or report.designer?.signer_id == tx.user_id
+  role: Role = if report.designer is none { :designer } else { :coordinator }
+  if report.rework is none and tx.role == role.rank and not is_involved { report } else { none }
+}
+
+fn needs_two_more(report: Report, drawn: Duct) -> Bool {
+  report.designer is none and report.change.takes_new_space(drawn.section)
+}
+
+fn signs_report_first(was: Request, now: Request, tx: Tx) -> Bool {
+  report = report_to_decide(was, tx) else return false
+  signed = Report { ..report, designer: Signature { signer_id: tx.user_id, at: tx.now } }
+  needs_two_more(report, was.drawn) and now == Request { ..was, outcome: :reported(signed) }
+}
+
+// The caller gives a report its last signature, and the request takes over the report's dimensions,
+// pressure and signatures. This is the one exception that the rules about altering make.
+fn accepts_report(was: Request, now: Request, tx: Tx) -> Bool {
+  report = report_to_decide(was, tx) else return false
+  built = Request {
+    ..was,
+    proposal: Proposal { ..was.proposal, change: report.change },
+    cost: report.cost,
+    designer: report.designer,
+    coordinator: none,
+    outcome: :built,
+  }
+
+  last = Signature { signer_id: tx.user_id, at: tx.now }
+  if report.designer is not none { return now == Request { ..built, coordinator: last } }
+  not needs_two_more(report, was.drawn) and now == Request { ..built, designer: last }
+}
+
+fn orders_rework(was: Request, now: Request, tx: Tx) -> Bool {
+  report = report_to_decide(was, tx) else return false
+  reason = now.report()?.rework?.reason else return false
+  ordered = Report { ..report, rework: Rework { orderer_id: tx.user_id, reason } }
+  now == Request { ..was, outcome: :reported(ordered) }
 }
 
 // ## History
@@ -244,12 +311,12 @@ pub fn entries_are_true(before: State, after: State, tx: Tx) -> Bool {
     now = after.requests.get(key.0) else return false
     entry.actor_id == tx.user_id
       and entry.at == tx.now
-      and tells(entry, before.requests.get(key.0), now)
+      and tells(entry, before.requests.get(key.0), now, tx)
   })
 }
 
 // Whether the entry says all that happened to the request, and nothing that didn't.
-fn tells(entry: Entry, old_request: Request?, now: Request) -> Bool {
+fn tells(entry: Entry, old_request: Request?, now: Request, tx: Tx) -> Bool {
   is_fresh = now.designer is none and now.coordinator is none and now.outcome is :open
   was = old_request else return is_fresh and entry.event == :sent(now.proposal, now.cost)
   signature = Signature { signer_id: entry.actor_id, at: entry.at }
@@ -275,6 +342,10 @@ fn tells(entry: Entry, old_request: Request?, now: Request) -> Bool {
       and now.report()?.change == change
       and now.report()?.cost == cost
       and was_reported == (was.outcome is :reported(_))
+    :signed_report(role) =>
+      role.rank == tx.role and (signs_report_first(was, now, tx) or accepts_report(was, now, tx))
+    :ordered_rework(reason) =>
+      orders_rework(was, now, tx) and now.report()?.rework?.reason == reason
   }
 }
 

@@ -75,6 +75,15 @@ pub fn Run.check_has_room(self, cost: Pascals) {
   }
 }
 
+// A report's `extra` is already held, so it isn't counted again.
+pub fn Run.check_has_room_for_report(self, extra: Pascals) {
+  claim succeeds == (extra == 0 or @used + @held <= @design.allowance)
+
+  if extra != 0 and @left() < 0 {
+    fail calls.invalid("With this report, {@design.tag} is {-@left()} Pa over its allowance.")
+  }
+}
+
 pub fn Run.check_allowance(self, allowance: Pascals) {
   // A run that's over can keep its allowance or be given more, even if that isn't enough.
   claim if @used <= @design.allowance and @held >= 0 {

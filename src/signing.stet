@@ -1,9 +1,11 @@
-// What the designer and the coordinator do with a request.
+// What the designer and the coordinator do with a request or its report.
 import calls { Seen }
 import server/backend { Tx, User }
 import ../share/roles
 import ./access
-import ./request { Refusal, Remark, Request, Signature, Version }
+import ./history { Event }
+import ./request { Refusal, Remark, Report, Request, Rework, Signature, Version }
+import ./run { Run }
 import ./state { State }
 
 // Mutations take effect one at a time. So if two final approvals arrive together, the second is
@@ -15,18 +17,43 @@ export mutation approve(user: User, edit db: State, edit tx: Tx, seen: Seen<Vers
     == ((old db).requests.row(seen.value.number) is some(was)
       and was.revision == seen.value.revision
       and was.stage() == seen.value.stage
-      and access.refusal(user.id, roles.with_rank(user.role), was, :decide) is none
+      and access.refusal(user.id, roles.with_rank(user.role), was, :sign) is none
       and (old db).runs.row(was.run_id) is some(run)
-      and run.used + run.held + was.cost <= run.design.allowance)
+      and fits(was, run))
   claim if succeeds {
     db.requests.row(seen.value.number) is some(row)
-      and (row.designer?.signer_id == user.id or row.coordinator?.signer_id == user.id)
+      and if row.outcome is :reported(open) {
+        open.designer?.signer_id == user.id
+      } else {
+        row.designer?.signer_id == user.id or row.coordinator?.signer_id == user.id
+      }
   }
 
-  saved = access.request_to(:decide, db, user, seen)
-  db.run_of(saved).check_has_room(saved.cost)
+  saved = access.request_to(:sign, db, user, seen)
+  check_fits(saved, db.run_of(saved))
+  role = roles.with_rank(user.role)
+  event: Event = if saved.stage().is_reported { :signed_report(role) } else { :signed(role) }
   signed = saved.signed(Signature { signer_id: user.id, at: tx.now })
-  db.save_request(edit tx, seen.value.number, signed, :signed(roles.with_rank(user.role)))
+  db.save_request(edit tx, seen.value.number, signed, event)
+}
+
+// The run would be within its allowance, counting everything held once. A report that needs no
+// extra always fits.
+spec fn fits(saved: Request, run: Run) -> Bool {
+  if saved.outcome is :reported(open) {
+    open.cost <= saved.pressure_used() or run.used + run.held <= run.design.allowance
+  } else {
+    run.used + run.held + saved.cost <= run.design.allowance
+  }
+}
+
+fn check_fits(saved: Request, run: Run) {
+  if run.held < saved.pressure_held() { panic("a run holds what each of its reports needs") }
+  if saved.stage().is_reported {
+    run.check_has_room_for_report(saved.pressure_held())
+  } else {
+    run.check_has_room(saved.cost)
+  }
 }
 
 export mutation refuse(
@@ -41,7 +68,27 @@ export mutation refuse(
     db.requests.row(seen.value.number)?.outcome is some(:refused(_))
   }
 
-  saved = access.request_to(:decide, db, user, seen)
+  saved = access.request_to(:refuse, db, user, seen)
   refused = Request { ..saved, outcome: :refused(Refusal { refuser_id: user.id, reason }) }
   db.save_request(edit tx, seen.value.number, refused, :refused(reason))
+}
+
+// The duct is still there, so the report stays open and its pressure stays held.
+export mutation order_rework(
+  user: User,
+  edit db: State,
+  edit tx: Tx,
+  seen: Seen<Version>,
+  reason: Remark,
+) {
+  claim if succeeds {
+    db.requests.row(seen.value.number)?.outcome is some(:reported(open))
+      and open.rework?.reason == reason
+  }
+
+  saved = access.request_to(:order_rework, db, user, seen)
+  report = saved.report() else panic("rework is only ordered on a report")
+  ordered = Report { ..report, rework: Rework { orderer_id: user.id, reason } }
+  stopped = Request { ..saved, outcome: :reported(ordered) }
+  db.save_request(edit tx, seen.value.number, stopped, :ordered_rework(reason))
 }

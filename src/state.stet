@@ -157,7 +157,7 @@ pub State is saved_state.Stored {
 
     kept_estimates = tx.keeps_rule(
       "a request's pressure is the estimate for its dimensions",
-      rules.costs_are_estimates(before, after),
+      rules.costs_are_estimates(before, after, tx),
     )
     proved require kept_estimates
 
@@ -175,13 +175,13 @@ pub State is saved_state.Stored {
 
     kept_cleared = tx.keeps_rule(
       "altering a request clears its signatures, and nothing else does",
-      rules.altering_clears_signatures(before, after),
+      rules.altering_clears_signatures(before, after, tx),
     )
     proved require kept_cleared
 
     kept_raised = tx.keeps_rule(
       "altering or reporting on a request raises its revision, and nothing else moves that",
-      rules.altering_raises_revision(before, after),
+      rules.altering_raises_revision(before, after, tx),
     )
     proved require kept_raised
 
@@ -199,7 +199,7 @@ pub State is saved_state.Stored {
 
     kept_open = tx.keeps_rule(
       "an open report is only replaced, decided in turn or put right",
-      rules.reports_stay_open(before, after),
+      rules.reports_stay_open(before, after, tx),
     )
     proved require kept_open
 

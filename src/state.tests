@@ -3,7 +3,7 @@
 import ../share/duct { Change, Duct, Pascals, Section }
 import ../share/proposal { Proposal }
 import ./crew { office }
-import ./request { Outcome, Refusal, Report, bends, by, flatter, main_duct, sized }
+import ./request { Outcome, Refusal, Report, Rework, bends, by, flatter, main_duct, sized }
 import ./run { Allowance, Design, RunEntry }
 import ./samples { sample_runs }
 
@@ -60,6 +60,11 @@ fn broken_by_telling(user_id: Str, role: Role, from: Request, to: Request, event
 }
 
 fn event_for(from: Request, to: Request) -> Event {
+  if from.outcome is :reported(open) and to.revision == from.revision {
+    if to.report()?.rework is some(order) { return :ordered_rework(order.reason) }
+    return :signed_report(if open.designer is none { :designer } else { :coordinator })
+  }
+
   match to.outcome {
     :refused(refusal) => :refused(refusal.reason)
     :withdrawn => :withdrawn
@@ -459,6 +464,7 @@ test "a report is its requester's or an admin's, starts unsigned, and leaves the
     fully_signed().reported("finn", bends(2).change),
     fully_signed().reported("finn", sized(600, 400)),
     ended(reported(), :reported(Report { ..report, cost: 9 })),
+    ended(reported(), :reported(Report { ..report, designer: by("dana") })),
   ] {
     expect broken_by_step("finn", :fitter, fully_signed(), forged).contains(rule)
   }
@@ -496,4 +502,49 @@ test "neither an approval nor a lower allowance takes pressure that's held" {
     _ = db.runs.update("run", saved => { saved.used += other.cost })
     db.history.insert((2, "1"), entry_by("cole", :signed(:coordinator)))
   }) == if fits { "" } else { rule }
+}
+
+fn with_rework(saved: Request, orderer_id: Str) -> Request {
+  report = saved.report() else panic("it has a report")
+  ended(saved, :reported(Report { ..report, rework: Rework { orderer_id, reason: "No." } }))
+}
+
+test "a report is decided in turn, by someone who has had no part in it" {
+  made = fully_signed().reported("ada", each(bends(3).change, sized(600, 250)))
+  for from in [made, made.signed(by("dana")), with_rework(made, "dev")] {
+    for (user_id, role) in ["finn", "ada", "dana", "cole"].flat_map(
+      id => Role.all.map(it => (id, it))
+    ) {
+      if from.stage() is :built { continue }
+      is_turn = match from.stage() {
+        :report_with_designer => role is :designer and user_id is "dana" | "cole"
+        :report_with_coordinator => role is :coordinator and user_id == "cole"
+        else => false
+      }
+
+      for to in [from.signed(by(user_id)), with_rework(from, user_id)] {
+        expect (broken_by_step(user_id, role, from, to) == "") == is_turn
+        expect broken_by_step("bo", role, from, to) != ""
+      }
+    }
+  }
+}
+
+test "reported dimensions become approved only by fresh signatures for those dimensions" {
+  half_signed = reported().signed(by("dev"))
+  built = half_signed.signed(by("cara"))
+  expect broken_by_step("cara", :coordinator, half_signed, built) == ""
+  for forged in [
+    Request { ..built, designer: by("dana") },
+    Request { ..built, coordinator: by("cole") },
+    Request { ..built, cost: 9 },
+    Request { ..built, proposal: bends(4), cost: 18 },
+    Request { ..built, proposal: Proposal { ..bends(3), place: "C4" } },
+    ended(built, :open),
+  ] {
+    expect broken_by_step("cara", :coordinator, half_signed, forged) != ""
+  }
+
+  expect broken_by_step("cara", :coordinator, reported(), built) != ""
+  expect broken_by_step("dev", :designer, reported(), Request { ..built, coordinator: none }) != ""
 }

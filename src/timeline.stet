@@ -47,6 +47,8 @@ fn describe(event: Event, saved: Request) -> (Text, Text) {
     :reported(change, cost, false) => ("reported it built differently", sizes(saved, change, cost))
     :reported(change, cost, true) =>
       ("reported it again, which cleared any signature or rework order", sizes(saved, change, cost))
+    :signed_report(role) => ("approved the report as {role.noun}", "")
+    :ordered_rework(reason) => ("ordered rework", reason)
   }
 }
 

@@ -10,6 +10,7 @@ pub table Banner | headline: Str            | tone: Literal {
   withdrawn      | "Don't build"            | "tone-closed"
   built          | "Built"                  | "tone-closed"
   reported       | "Built, not signed off"  | "tone-wait"
+  rework         | "Rework ordered"         | "tone-stop"
 }
 
 // In the glare, a fitter may go by the green alone.
@@ -26,6 +27,11 @@ pub fn Banner.at(stage: Stage, is_current: Bool, is_my_turn: Bool = false) -> Ba
     :refused => :refused
     :withdrawn => :withdrawn
     :built => :built
-    :report_with_designer => if is_my_turn { :your_turn } else { :reported }
+    :rework => :rework
+    :report_with_designer | :report_with_coordinator => if is_my_turn {
+      :your_turn
+    } else {
+      :reported
+    }
   }
 }

@@ -53,9 +53,9 @@ pub view RequestTable(lines: List<Line>, is_one_run: Bool) {
 
 // The register can't tell whether it's up to date, so it leaves green to the banner.
 table badge_tone(stage: Stage) -> Literal {
-  :with_designer or :with_coordinator => "tone-wait"
-  :report_with_designer               => "tone-wait"
-  :approved                           => "tone-signed"
-  :refused                            => "tone-stop"
-  :built or :withdrawn                => "tone-closed"
+  :with_designer or :with_coordinator               => "tone-wait"
+  :report_with_designer or :report_with_coordinator => "tone-wait"
+  :approved                                         => "tone-signed"
+  :refused or :rework                               => "tone-stop"
+  :built or :withdrawn                              => "tone-closed"
 }

@@ -72,7 +72,7 @@ pub view RequestButtons(shown: Summary) {
   }
 
   <div class="buttons">
-    if shown.my_actions.has(:decide) {
+    if shown.my_actions.has(:sign) {
       <button class="primary large" disabled={not @fits} on.click={await decide(refusal: none)}>
         <Icon name={icons.signature}/>"Approve"
       </button>

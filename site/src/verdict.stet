@@ -10,7 +10,7 @@ pub view Verdict(request: Summary, contact: Contact, is_on_tile: Bool = false, .
   live shown = Banner.at(
     request.stage,
     is_current: contact is :current,
-    is_my_turn: request.my_actions.has(:decide),
+    is_my_turn: request.my_actions.has(:sign),
   )
 
   <div class="verdict {@shown.tone}" class.on-tile={is_on_tile} ...>
@@ -19,7 +19,7 @@ pub view Verdict(request: Summary, contact: Contact, is_on_tile: Bool = false, .
       :unconfirmed => <Icon name={icons.wifi_off}/>
       :built => <Icon name={icons.hammer}/>
       :your_turn | :waiting | :reported => <Icon name={icons.hand}/>
-      :refused | :withdrawn => <Icon name={icons.ban}/>
+      :refused | :withdrawn | :rework => <Icon name={icons.ban}/>
     }
     <div>
       <strong>{@shown.headline}</strong>
@@ -56,7 +56,7 @@ fn whereabouts(request: Summary) -> Text {
     return "Signed by {locale.list(names)}."
   }
 
-  if request.my_actions.has(:decide) {
+  if request.my_actions.has(:sign) {
     return "{request.requester} is waiting for you, as {role.noun}."
   }
 
