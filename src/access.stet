@@ -39,7 +39,7 @@ pub fn find_run(db: State, _: User, id: Str) -> Run {
 
 // ## Requests
 
-pub type Action = sign | refuse | order_rework | alter | withdraw | mark_built | report
+pub type Action = sign | refuse | order_rework | alter | withdraw | mark_built | report | put_right
 
 // Returns why this person may not do `action` to the request, or none if they may. The page is told
 // the answers, so it offers only what the server would allow.
@@ -73,6 +73,9 @@ pub fn refusal(user_id: Str, role: Role, saved: Request, action: Action) -> Str?
 
   spec may_be_built = saved.stage() is :approved or saved.outcome is :built | :reported(_)
   claim if action is :report { (result is none) == (may_be_built and may_close) }
+  claim if action is :put_right {
+    (result is none) == (saved.outcome is :reported(_) and may_close)
+  }
 
   stage = saved.stage()
   untimely = if stage.is_reported {
@@ -100,23 +103,23 @@ spec fn is_turn_of(user_id: Str, role: Role, saved: Request, first: Signature?) 
 
 // In each table, the first row that matches wins.
 table stage_refusal(action: Action, stage: Stage) -> Str? {
-  :report          | :approved or :built => none
-  _                | :built              => "That change has been built, so it stays as it is."
-  _                | :withdrawn          => "That request has been withdrawn."
-  :sign or :refuse | :approved           => "That change is already approved."
-  :sign or :refuse | :refused            => "That request has already been refused."
-  :report          | _                   => "Only an approved or built change takes a report."
-  :order_rework    | _                   => "That request has no open report."
-  :mark_built      | :approved           => none
-  :mark_built      | _                   => "That change isn't approved, so it mustn't be built."
-  _                | _                   => none
+  :report                     | :approved or :built => none
+  _                           | :built              => "That change has been built, so it stays as it is."
+  _                           | :withdrawn          => "That request has been withdrawn."
+  :sign or :refuse            | :approved           => "That change is already approved."
+  :sign or :refuse            | :refused            => "That request has already been refused."
+  :report                     | _                   => "Only an approved or built change takes a report."
+  :order_rework or :put_right | _                   => "That request has no open report."
+  :mark_built                 | :approved           => none
+  :mark_built                 | _                   => "That change isn't approved, so it mustn't be built."
+  _                           | _                   => none
 }
 
 // This takes the place of `stage_refusal` while a report is open.
 table report_refusal(action: Action, stage: Stage) -> Str? {
   :sign or :order_rework | :rework => "Rework has been ordered on that report."
   :sign or :order_rework | _       => none
-  :report                | _       => none
+  :report or :put_right  | _       => none
   :refuse                | _       => "A report can't be refused, but rework can be ordered."
   _                      | _       => "That request has an open report, to be signed or put right."
 }

@@ -42,7 +42,8 @@ test "only an admin can tell what someone's email address is" with scenarios {
 
     (dana, _) = invited("dana", :designer)
     run_id = dana.send(Server.runs.add(office))
-    asking = Server.requesting.send(run_id, Seen.of(office.drawing()), flatter)
+    drawing = Seen.of(office.drawing())
+    asking = Server.requesting.send(run_id, drawing, flatter)
     (number, other) = (bo.send(asking), bo.send(asking))
     seen = Seen.of(Version { number, revision: 1, stage: :with_designer })
     dana.send(Server.signing.approve(Seen.of(Version { ..seen.value, number: other })))
@@ -53,6 +54,7 @@ test "only an admin can tell what someone's email address is" with scenarios {
       _ = outsider.post_call(Server.runs.load_samples())
       _ = outsider.post_call(Server.requesting.alter(seen, bends(2)))
       _ = outsider.post_call(Server.reporting.report(approved, bends(2).change))
+      _ = outsider.post_call(Server.reporting.send_as_built(run_id, drawing, flatter))
       _ = outsider.post_call(adding_photo(number, tiny_png()))
     }
   })

@@ -94,6 +94,15 @@ pub fn Crew.reporting(self, number: Int, change: Change) -> ExportCall<()> {
 // Has Finn report what he built.
 pub fn Crew.report(self, number: Int, change: Change) { @finn.send(@reporting(number, change)) }
 
+// Has Finn send a request as already built, and returns its number.
+pub fn Crew.send_as_built(self, proposal: Proposal) -> Int {
+  @finn.send(Server.reporting.send_as_built(@run_id, Seen.of(office.drawing()), proposal))
+}
+
+pub fn Crew.putting_right(self, number: Int) -> ExportCall<()> {
+  Server.reporting.put_right(@seen(number))
+}
+
 // Has Finn ask for a change, and everyone sign it. Returns its number.
 pub fn Crew.get_approved(self, proposal: Proposal) -> Int {
   number = @ask(proposal)

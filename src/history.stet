@@ -17,5 +17,7 @@ pub type Event =
   | reported(change: Change, cost: Pascals, was_reported: Bool)
   | signed_report(Role)
   | ordered_rework(Remark)
+  | put_right(was_approved: Bool)
+  | sent_as_built(proposal: Proposal, cost: Pascals)
 
 pub data Entry { actor_id: Text, at: Moment, event: Event }

@@ -1,9 +1,13 @@
-import server/scenarios
+import tasks
+import server/scenarios { kill, start }
+import ../share/duct { Pascals }
 import ./account { signed_in }
 import ./crew { Crew }
 import ./main { play }
 import ./people { invited }
 import ./request { bends, flattening, sized }
+import ./requests
+import ./timeline { story }
 
 with scenarios
 
@@ -68,5 +72,81 @@ test "a waiting, refused or withdrawn request takes no report" {
     for number in 1..=4 {
       expect site.report(number, sized(600, 250)) fails e and e.kind is :forbidden
     }
+  })
+}
+
+test "a run that's over comes back by a report that needs no extra, and by rework that's done" {
+  play(() => {
+    site = Crew.on_samples()
+    fays = site.go_over()
+    site.dana.send(site.ordering_rework(1))
+    kill()
+    start([])
+    expect site.left() == -8.4
+
+    fays.report(2, bends(5).change)
+    site.dana.send(site.approving(2))
+    site.cole.send(site.approving(2))
+    expect site.totals() == (28.7, 15.2, -3.9)
+
+    for person in [fays.finn, site.dana, site.cole] {
+      expect person.send(site.putting_right(1)) fails e and e.kind is :forbidden
+    }
+
+    site.finn.send(site.putting_right(1))
+    expect site.look_at(1).stage is :built and site.look_at(1).proposal == flattening
+    expect site.totals() == (28.7, 0, 11.3)
+    expect story(site, 1)[3..]
+      == ["Dana ordered rework", "Finn said it's been put right, so it's built as approved"]
+    expect site.finn.send(site.putting_right(1)) fails e and e.kind is :forbidden
+    expect fays.finn.send(site.putting_right(3)) fails e and e.message.contains("no open report")
+  })
+}
+
+test "a request that's already built has nothing approved until its report is signed" {
+  play(() => {
+    site = Crew.on_samples()
+    expect site.send_as_built(bends(0)) fails e and e.message.contains("as it's drawn")
+    number = site.send_as_built(bends(2))
+    expect site.finn.send(Server.requesting.withdraw(site.seen(number))) fails e
+      and e.message.contains("has an open report")
+
+    // There's no approved duct for this to differ from.
+    site.report(number, bends(2).change)
+    site.dana.send(site.approving(number))
+    expect site.totals() == (0, 9, 31)
+    site.cole.send(site.approving(number))
+    expect site.look_at(number).stage is :built and site.totals() == (9, 0, 31)
+    expect story(site, number) == [
+      "Finn reported it already built",
+      "Finn reported it again, which cleared any signature or rework order",
+      "Dana approved the report as ventilation designer",
+      "Cole approved the report as site coordinator",
+    ]
+  })
+}
+
+test "whoever puts right a request that has nothing approved has withdrawn it" {
+  play(() => {
+    (site, name) = (Crew.on_samples(), each("admin", "finn"))
+    signed_in(name).send(site.putting_right(site.send_as_built(bends(2))))
+    expect site.look_at(1).stage is :withdrawn and site.totals() == (0, 0, 40)
+    expect story(site, 1)[1].ends_with("said it's been put back as drawn, which withdrew it")
+    withdrawers = site.finn.send(Server.requests.board()).withdrawn.map(shown => shown.withdrawer)
+    expect withdrawers.join("") == if name == "admin" { "Admin" } else { "" }
+  })
+}
+
+test "if a report is signed, made again and put right at the same time, only one is saved" {
+  play(() => {
+    site = Crew.on_samples()
+    site.report(site.get_approved(flattening), sized(600, 250))
+    people = [copy site.dana, copy site.finn, signed_in("admin")]
+    sent = [site.approving(1), site.reporting(1, sized(600, 200)), site.putting_right(1)]
+    left: List<Pascals> = [26.8, 18.6, 33.8]
+    simulate(only: [], () => {
+      taken = tasks.map_index(3, i => people[i].post_call(sent[i]).status() == 200)
+      expect taken == left.map(figure => site.left() == figure) and taken.has(true)
+    })
   })
 }

@@ -28,6 +28,19 @@ export mutation send(
       and design.fan == seen.value.fan
   }
 
+  (number, sent) = new_request(db, user, run_id, seen, proposal)
+  db.save_request(edit tx, number, sent, :sent(proposal, sent.cost))
+  number
+}
+
+// Returns the request that's to be saved, and its number.
+pub fn new_request(
+  db: State,
+  user: User,
+  run_id: Str,
+  seen: Seen<Drawing>,
+  proposal: Proposal,
+) -> (Int, Request) {
   drawing = access.find_run(db, user, run_id).design.drawing()
   seen.check_unchanged(
     drawing,
@@ -38,9 +51,7 @@ export mutation send(
   check_is_a_change(drawn, proposal.change)
   number = db.requests.size() + 1
   if db.requests.has(number) { panic("requests are numbered in order") }
-  sent = Request(run_id, user.id, drawn, proposal)
-  db.save_request(edit tx, number, sent, :sent(proposal, sent.cost))
-  number
+  (number, Request(run_id, user.id, drawn, proposal))
 }
 
 // This sends the request back to the designer. If it was approved, its pressure goes back to the
@@ -84,7 +95,7 @@ export mutation dismiss(user: User, edit db: State, number: Int) {
   db.undismissed.remove((user.id, number))
 }
 
-// Once a change is in the ductwork, nothing can give its pressure back.
+// Once a change is in the ductwork, only a signed report can change its pressure.
 export mutation mark_built(user: User, edit db: State, edit tx: Tx, seen: Seen<Version>) {
   claim if succeeds { db.requests.row(seen.value.number)?.outcome is some(:built) }
 

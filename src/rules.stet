@@ -5,7 +5,7 @@ import ../share/estimate
 import ../share/proposal { Proposal }
 import ../share/roles { Role }
 import ./history { Entry }
-import ./request { Refusal, Report, Request, Rework, Signature, Withdrawal }
+import ./request { Outcome, Refusal, Report, Request, Rework, Signature, Withdrawal }
 import ./run { RunEntry, RunEvent, tag_key }
 import ./samples { sample_runs }
 import ./state { State }
@@ -185,7 +185,7 @@ fn is_altered(was: Request, now: Request) -> Bool {
 pub fn outcomes_are_in_order(before: State, after: State, tx: Tx) -> Bool {
   after.requests.all_changes(before.requests, (_, old_request, new_request) => {
     now = new_request else return true
-    was = old_request else return now.outcome is :open
+    was = old_request else return now.outcome is :open | :reported(_)
     if was.outcome is :reported(_) or now.outcome is :reported(_) { return true }  // See Reports.
     now == was or (was.outcome is :open | :refused(_) and may_reach_outcome(was, now, tx))
   })
@@ -217,8 +217,9 @@ fn is_callers_turn(saved: Request, tx: Tx) -> Bool {
 
 pub fn reports_start_fresh(before: State, after: State, tx: Tx) -> Bool {
   after.requests.all_changes(before.requests, (_, old_request, new_request) => {
-    (some(was), some(now)) = (old_request, new_request) else return true
+    now = new_request else return true
     :reported(report) = now.outcome else return true
+    was = old_request else return is_fresh_report(report, now.drawn, tx) and now.designer is none
     if not has_new_report(was, now) { return true }
     is_fresh_report(report, now.drawn, tx)
       and is_requester_or_admin(was, tx)
@@ -249,6 +250,7 @@ pub fn reports_stay_open(before: State, after: State, tx: Tx) -> Bool {
       or signs_report_first(was, now, tx)
       or accepts_report(was, now, tx)
       or orders_rework(was, now, tx)
+      or puts_right(was, now, tx)
   })
 }
 
@@ -297,6 +299,15 @@ fn orders_rework(was: Request, now: Request, tx: Tx) -> Bool {
   now == Request { ..was, outcome: :reported(ordered) }
 }
 
+fn puts_right(was: Request, now: Request, tx: Tx) -> Bool {
+  is_signed =
+    was.designer is not none and (was.coordinator is not none or not was.takes_new_space())
+  outcome: Outcome = if is_signed { :built } else { :withdrawn }
+  was.outcome is :reported(_)
+    and is_requester_or_admin(was, tx)
+    and now == Request { ..was, outcome }
+}
+
 // ## History
 
 pub fn changes_are_recorded(before: State, after: State) -> Bool {
@@ -318,11 +329,18 @@ pub fn entries_are_true(before: State, after: State, tx: Tx) -> Bool {
 // Whether the entry says all that happened to the request, and nothing that didn't.
 fn tells(entry: Entry, old_request: Request?, now: Request, tx: Tx) -> Bool {
   is_fresh = now.designer is none and now.coordinator is none and now.outcome is :open
-  was = old_request else return is_fresh and entry.event == :sent(now.proposal, now.cost)
+  was = old_request else {
+    if now.report()?.change == now.proposal.change {
+      return entry.event == :sent_as_built(now.proposal, now.cost)
+    }
+
+    return is_fresh and entry.event == :sent(now.proposal, now.cost)
+  }
+
   signature = Signature { signer_id: entry.actor_id, at: entry.at }
   is_changed = now != was
   match entry.event {
-    :sent(_, _) => false
+    :sent(_, _) | :sent_as_built(_, _) => false
     :altered(proposal, cost, was_signed) => is_fresh
       and proposal != was.proposal
       and proposal == now.proposal
@@ -335,6 +353,7 @@ fn tells(entry: Entry, old_request: Request?, now: Request, tx: Tx) -> Bool {
       refusal = Refusal { refuser_id: entry.actor_id, reason }
       is_changed and now == Request { ..was, outcome: :refused(refusal) }
     }
+    :withdrawn | :built if was.outcome is :reported(_) => false
     :withdrawn => is_changed and now == Request { ..was, outcome: :withdrawn }
     :built => is_changed and now == Request { ..was, outcome: :built }
     :remarked(_) | :photographed(_) => not is_changed
@@ -346,6 +365,7 @@ fn tells(entry: Entry, old_request: Request?, now: Request, tx: Tx) -> Bool {
       role.rank == tx.role and (signs_report_first(was, now, tx) or accepts_report(was, now, tx))
     :ordered_rework(reason) =>
       orders_rework(was, now, tx) and now.report()?.rework?.reason == reason
+    :put_right(was_approved) => puts_right(was, now, tx) and was_approved == (now.outcome is :built)
   }
 }
 

@@ -548,3 +548,42 @@ test "reported dimensions become approved only by fresh signatures for those dim
   expect broken_by_step("cara", :coordinator, reported(), built) != ""
   expect broken_by_step("dev", :designer, reported(), Request { ..built, coordinator: none }) != ""
 }
+
+fn already_built() -> Request { waiting().reported("finn", bends(2).change) }
+
+test "its requester or an admin puts a report right, to what was approved or else to nothing" {
+  (from, right, wrong) = each(
+    (reported(), Outcome.built, Outcome.withdrawn),
+    (already_built(), Outcome.withdrawn, Outcome.built),
+  )
+  (to, event) = (ended(from, right), Event.put_right(right is :built))
+  expect broken_by_telling("finn", :fitter, from, to, event) == ""
+  expect broken_by_telling("ada", :admin, from, to, event) == ""
+  expect broken_by_telling("dana", :designer, from, to, event).contains("an open report")
+  expect broken_by_telling("finn", :fitter, from, ended(from, wrong), :put_right(wrong is :built))
+    .contains("an open report")
+  for untrue in [Event.built, :withdrawn, :put_right(wrong is :built), :signed_report(:fitter)] {
+    expect broken_by_telling("finn", :fitter, from, to, untrue) == true_entries
+  }
+}
+
+test "a request that's already built starts with an unsigned report, and its entry says so" {
+  truth = Event.sent_as_built(bends(2), 9)
+  cases: List<(Request, Event, Bool)> = [
+    (already_built(), truth, true),
+    (already_built(), :sent(bends(2), 9), false),
+    (already_built().signed(by("dana")), truth, false),
+    (waiting().reported("finn", bends(1).change), truth, false),
+    (waiting(), truth, false),
+  ]
+
+  for (sent, event, is_allowed) in cases {
+    broken = broken_by("finn", :fitter, db => {
+      db.requests.insert(2, sent)
+      db.runs.put("run", run_with(sent))
+      db.history.insert((2, "0"), entry_by("finn", event))
+    })
+
+    expect (broken == "") == is_allowed
+  }
+}

@@ -49,6 +49,9 @@ fn describe(event: Event, saved: Request) -> (Text, Text) {
       ("reported it again, which cleared any signature or rework order", sizes(saved, change, cost))
     :signed_report(role) => ("approved the report as {role.noun}", "")
     :ordered_rework(reason) => ("ordered rework", reason)
+    :put_right(true) => ("said it's been put right, so it's built as approved", "")
+    :put_right(false) => ("said it's been put back as drawn, which withdrew it", "")
+    :sent_as_built(proposal, cost) => ("reported it already built", terms(saved, proposal, cost))
   }
 }
 

@@ -43,7 +43,7 @@ test "the history tells a withdrawal from a build, and doesn't clear signatures 
   })
 }
 
-fn story(site: Crew, number: Int) -> List<Text> {
+pub fn story(site: Crew, number: Int) -> List<Text> {
   site.finn.send(Server.timeline.list(number)).map(item => "{item.name} {item.did}")
 }
 
