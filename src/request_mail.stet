@@ -10,6 +10,7 @@ import server/members { Member }
 import server/saved_state { Tx }
 import ./access
 import ./account
+import ./history { Event }
 import ./mail_settings
 import ./request { Request }
 import ./state { database, State }
@@ -26,10 +27,10 @@ Notices is jobs.Queue {
 }
 
 // The mail is queued in the change that causes it, so a crash can't lose it.
-pub fn queue(edit tx: Tx, number: Int, changed: Request) {
+pub fn queue(edit tx: Tx, number: Int, changed: Request, step: Event) {
   everyone = tx.members.list().items
   for member in everyone {
-    if member.id != tx.user_id and news_for(member, changed) is not none {
+    if member.id != tx.user_id and news_for(member, changed, step) is not none {
       Notices {}.add(edit tx, member.id, Notice { member_id: member.id, number })
     }
   }
@@ -39,14 +40,24 @@ pub fn add_sender(edit router: backend.Router) {
   router.background(() => Notices {}.run_calls(database, :one_peer, job => send(job.value)))
 }
 
-fn news_for(member: Member, saved: Request) -> Text? {
+// `step` is the last thing that changed the request.
+fn news_for(member: Member, saved: Request, step: Event) -> Text? {
   if access.can_sign(member, saved) { return "is waiting for you" }
-  is_decided = saved.stage() is :approved | :refused | :withdrawn
-  if is_decided and member.id == saved.requester_id and not member.disabled {
-    return "was {saved.stage().name}"
+  if member.id != saved.requester_id or member.disabled { return none }
+  match saved.stage() {
+    :approved | :refused | :withdrawn => "was {saved.stage().name}"
+    :built if step is :signed_report(_) => "was approved as built"
+    :rework => "needs rework"
+    else => none
+  }
+}
+
+fn last_step(db: State, number: Int) -> Event {
+  for row in db.history.all().under(number).reversed() {
+    if row.value().event is not :remarked(_) | :photographed(_) { return row.value().event }
   }
 
-  none
+  panic("sending a request starts its history")
 }
 
 // This reads the request again, so a mail that was held up doesn't bring news that's out of date.
@@ -54,7 +65,7 @@ fn send(notice: Notice) {
   db = database.state()
   member = database.members().get(notice.member_id) else return
   saved = db.requests.get(notice.number) else panic("a request is never deleted")
-  news = news_for(member, saved) else return
+  news = news_for(member, saved, last_step(db, notice.number)) else return
   address =
     smtp.Address.parse_international(member.name) else fail jobs.give_up(error.other("bad address"))
 
@@ -72,9 +83,24 @@ fn send(notice: Notice) {
 fn describe(db: State, number: Int, saved: Request) -> Text {
   link: Href = "{mail_settings.site_url()}/requests/{number}"
   design = db.run_of(saved).design
+  asked = saved.proposal.change.summary(saved.drawn.section)
+  if saved.outcome is :reported(report) {
+    approved: Text = if saved.has_approval() { "{asked} ({saved.cost} Pa)" } else { "nothing" }
+    return """
+      {account.name_of(db, report.reporter_id)} reported what was built on {design.tag} ({design.serves}).
+      {saved.proposal.reason()}: {report.change.summary(saved.drawn.section)}.
+      It uses {report.cost} Pa, by the project's own rule.
+      Approved: {approved}.
+
+      See how it stands now:
+      {link}
+
+      """
+  }
+
   """
     {account.name_of(db, saved.requester_id)} asked to change {design.tag} ({design.serves}).
-    {saved.proposal.reason()}: {saved.proposal.change.summary(saved.drawn.section)}.
+    {saved.proposal.reason()}: {asked}.
     It uses {saved.cost} Pa, by the project's own rule.
 
     See how it stands now before anything is built:

@@ -3,8 +3,9 @@ import ./account { signed_in }
 import ./crew { Crew }
 import ./main { play }
 import ./people { id_of, invited }
-import ./request { bends, flatter }
+import ./request { bends, flattening, flatter, sized }
 import ./requesting
+import ./timeline
 
 with scenarios
 
@@ -128,5 +129,58 @@ test "mail that's held up outlasts a crash, and doesn't bring an approval that h
     // Each person had two mails waiting about that request, and both say how it stands now.
     expect subjects("finn", since) == ["Duct request 1 was withdrawn"; 2]
     expect subjects("dana", since) == ["Duct request 2 is waiting for you"; 2]
+  })
+}
+
+test "a report is mailed to each approver in turn, and each decision on it to the fitter" {
+  play(() => {
+    site = Crew()
+    _ = site.get_approved(flattening)
+    wait(10s)
+    since = checkpoint()
+    site.report(1, sized(650, 350))
+    expect counts(since) == [0, 1, 0] and latest_for("dana", since) == waiting
+    sent = last_as_reply(since.outgoing_calls("MAIL dana@example.com"))
+    expect sent.contains("Finn reported what was built on SA-01 (Open office).")
+    expect sent.contains("Steel beam: 650 × 350 for 1000 mm.") and sent.contains("It uses 5.3 Pa")
+    expect sent.contains("Approved: 600 × 350 for 1000 mm (6.2 Pa).")
+
+    site.dana.send(site.approving(1))
+    expect counts(since) == [0, 1, 1]
+    site.cole.send(site.ordering_rework(1))
+    expect counts(since) == [1, 1, 1] and latest_for("finn", since) == "Duct request 1 needs rework"
+    site.report(1, sized(600, 250))
+    expect counts(since) == [1, 2, 1]
+    site.dana.send(site.approving(1))
+    expect counts(since) == [2, 2, 1]
+    expect latest_for("finn", since) == "Duct request 1 was approved as built"
+  })
+}
+
+test "an admin's putting it right is mailed if that withdraws it, and building it never is" {
+  play(() => {
+    (site, admin) = (Crew(), signed_in("admin"))
+    (approved, unapproved) = (site.get_approved(flattening), site.send_as_built(bends(2)))
+    wait(10s)
+    since = checkpoint()
+    admin.send(Server.requesting.mark_built(site.seen(approved)))
+    site.report(approved, sized(600, 250))
+    for number in [approved, unapproved] { admin.send(site.putting_right(number)) }
+    expect subjects("finn", since) == ["Duct request 2 was withdrawn"]
+  })
+}
+
+test "the mail about a signed report isn't lost if a remark comes while it's held up" {
+  play(() => {
+    site = Crew()
+    wait(10s)
+    set_peer("smtp", :down)
+    site.dana.send(site.approving(site.send_as_built(flattening)))
+    site.cole.send(Server.timeline.remark(1, "Ask first next time."))
+    wait(10s)
+    since = checkpoint()
+    set_peer("smtp", :ok)
+    wait(15m)
+    expect subjects("finn", since) == ["Duct request 1 was approved as built"]
   })
 }

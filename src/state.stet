@@ -93,7 +93,7 @@ pub fn State.save_request(
     @undismissed.put((request.requester_id, number), withdrawal)
   }
 
-  request_mail.queue(edit tx, number, request)
+  request_mail.queue(edit tx, number, request, event)
   @requests.put(number, request)
   @record(edit tx, number, event)
 }
