@@ -65,6 +65,10 @@ h2 { font-size: 1.2rem; font-weight: 700 }
 .figures { display: flex; justify-content: space-between; gap: 0.5rem }
 .figures dt { display: flex; align-items: center; gap: 0.35rem; color: var(--muted-foreground); font-size: min(0.95rem, 3.9vw) }
 .figures dd { font-size: clamp(1.25rem, 5.5vw, 1.7rem); font-weight: 750; font-variant-numeric: tabular-nums; line-height: 1.2 }
+.figures:has(> :nth-child(4)) { flex-wrap: wrap; gap: 0.25rem 0.4rem }
+.figures:has(> :nth-child(4)) dt { gap: 0.2rem; font-size: min(0.9rem, 3.3vw) }
+.figures:has(> :nth-child(4)) dd { font-size: clamp(1rem, 4.6vw, 1.45rem) }
+.too-much, .too-much dt { color: var(--stop) }
 
 /* These go with a request's stage. Its words always say the same thing. */
 .tone-go { background: var(--go); color: white }

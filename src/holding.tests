@@ -1,9 +1,11 @@
 // The pressure that's held for open reports.
 import tasks
+import test_tabs { css }
 import server/scenarios { kill, start }
 import ./crew { Crew }
 import ./main { play }
 import ./request { bends, flattening, sized }
+import ./requests { has_width }
 import ./run { Design }
 
 with scenarios
@@ -86,5 +88,55 @@ test "a report is held once, even if the server crashes or its disk fails" {
     _ = simulate(() => same_call.post_call(report))
     same_call.send(report)
     expect site.totals() == (6.2, 7.0, 26.8) and site.seen(1).value.revision == 2
+  })
+}
+
+test "the gauges and the register show what's held, and take it off what's left" with test_tabs {
+  play(() => {
+    site = Crew()
+    site.report(site.get_approved(flattening), sized(600, 250))
+    tab = site.finn.open_tab("/runs")
+    expect tab.texts(css(".holding, .spare")) == ["7.0 Pa held on this run", "26.8 Pa left of 40.0"]
+    tab.click("SA-01, Open office")
+    expect tab.texts(css(".figures dt")) == ["Allowance", "Approved", "Held", "Left"]
+    expect tab.texts(css(".figures dd")) == ["40.0 Pa", "6.2 Pa", "7.0 Pa", "26.8 Pa"]
+    expect has_width(tab, ".on-hold", "17.5%") and tab.count(css(".waiting")) == 0
+
+    tab.visit("/register")
+    expect tab.texts(css("td .badge, .cost, .used, .held"))
+      == ["Report with the designer", "13.2 Pa", "6.2 Pa", "7.0 Pa"]
+    expect tab.texts(css("td p"))
+      == ["600 × 250 for 1000 mm", "Approved: 600 × 350 for 1000 mm", "Steel beam"]
+
+    tab.visit("/requests/1")
+    expect tab.texts(css(".figures dd")) == ["0.0 Pa", "6.2 Pa", "7.0 Pa", "26.8 Pa"]
+    tab.visit("/requests/{site.ask(bends(2))}")
+    expect tab.texts(css(".figures dd")) == ["6.2 Pa", "9.0 Pa", "7.0 Pa", "17.8 Pa"]
+  })
+}
+
+test "each gauge of a run that's over says how far, and an approval is still OK to build"
+    with test_tabs {
+  play(() => {
+    site = Crew()
+    tab = site.go_over().finn.open_tab("/requests/2")
+    expect tab.is_visible("OK to build")
+    expect tab.texts(css(".figures dd")) == ["6.2 Pa", "27.0 Pa", "15.2 Pa", "8.4 Pa"]
+
+    // Of 48.4 Pa, her 27.0 all fits, and so does 6.8 of what's held.
+    expect has_width(tab, ".this", "55.78") and has_width(tab, ".on-hold", "14.04")
+    expect has_width(tab, ".over", "17.35")
+
+    addresses: List<Text> = [
+      "/", "/requests/1", "/requests/2", "/requests/2/alter", "/requests/3", "/runs", "/ask",
+      "/runs/{site.run_id}", "/ask/{site.run_id}",
+    ]
+
+    for address in addresses {
+      tab.visit(address)
+      warnings = tab.texts(css("p.too-much"))
+      expect warnings.size == tab.count(css(".bar")) and not warnings.is_empty()
+      expect warnings.all(warning => warning == "This run is 8.4 Pa over its allowance.")
+    }
   })
 }

@@ -7,16 +7,20 @@ import ./account
 import ./request { Request }
 import ./state { State }
 
-// `used` is what it takes from its run now, which is nothing unless it's approved or built.
+// `used` is what it takes from its run now, which is nothing unless it's approved or built. While
+// it has an open report, `change` and `cost` are the report's, and `approved` is what it departs
+// from.
 pub data Line {
   number: Int,
   tag: Text,
   change: Text,
+  approved: Text?,
   reason: Text,
   requester: Text,
   stage: Stage,
   cost: Pascals,
   used: Pascals,
+  held: Pascals,
 }
 
 pub Line is fields.Fields
@@ -30,14 +34,17 @@ export query on_run(_: User, db: State, run_id: Text) -> List<Line> {
 }
 
 fn line(db: State, number: Int, saved: Request) -> Line {
+  (report, asked, drawn) = (saved.report(), saved.proposal.change, saved.drawn.section)
   Line {
     number,
     tag: db.run_of(saved).design.tag,
-    change: saved.proposal.change.summary(saved.drawn.section),
+    change: (report?.change else asked).summary(drawn),
+    approved: if report is not none and saved.has_approval() { asked.summary(drawn) } else { none },
     reason: saved.proposal.reason(),
     requester: account.name_of(db, saved.requester_id),
     stage: saved.stage(),
-    cost: saved.cost,
+    cost: report?.cost else saved.cost,
     used: saved.pressure_used(),
+    held: saved.pressure_held(),
   }
 }

@@ -2,17 +2,28 @@
 import server/backend { Now, User }
 import server/members { Member }
 import ../share/budget { Budget, Share }
-import ../share/duct { Duct, Pascals }
+import ../share/duct { Change, Duct, Pascals }
 import ../share/proposal { Proposal }
 import ../share/stage { Stage }
 import ./access { Action }
 import ./account { name_of }
 import ./budgets
 import ./request { Request, Signature, Version, Withdrawal }
+import ./signing
 import ./state { database, State }
 
 pub data Signed { name: Text, at: Moment }
 pub data Refused { name: Text, reason: Text }
+
+// An open report. `held` is the extra that it needs.
+pub data Reported {
+  reporter: Text,
+  change: Change,
+  cost: Pascals,
+  held: Pascals,
+  designer: Signed?,
+  rework: Refused?,
+}
 
 pub data Summary {
   key number: Int,
@@ -25,7 +36,10 @@ pub data Summary {
   drawn: Duct,
   proposal: Proposal,
   cost: Pascals,
-  others: Budget,  // the run's budget, apart from this request
+  has_approval: Bool,
+  report: Reported?,
+  shortfall: Pascals,  // the pressure that's lacking for a signature, if it's waiting for one
+  others: Budget,      // the run's budget, apart from this request
   designer: Signed?,
   coordinator: Signed?,
   refused: Refused?,
@@ -157,6 +171,14 @@ fn summarize(
             or not row.proposal.change.takes_new_space(row.drawn.section)))
   }
 
+  // The same goes for what's reported.
+  claim if succeeds {
+    db.requests.row(number) is some(row)
+      and result.report?.change == row.report()?.change
+      and result.report?.cost == row.report()?.cost
+      and (result.report?.held else 0) == row.pressure_held()
+  }
+
   // Every request can be shown, and under its own number and its own run's tag.
   claim succeeds == (db.requests.row(number) is not none)
   claim if succeeds {
@@ -177,6 +199,12 @@ fn summarize(
       and result.others.overrun == max(run.used + run.held - run.design.allowance, 0)
   }
 
+  claim if succeeds and result.stage.is_waiting() {
+    db.requests.row(number) is some(row)
+      and db.runs.row(row.run_id) is some(run)
+      and (result.shortfall == 0) == signing.fits(row, run)
+  }
+
   // It has one block for each of the run's other approved or built changes.
   claim if succeeds {
     budgets.is_in_order(result.others.approved) and every share: Share {
@@ -190,6 +218,7 @@ fn summarize(
   if not by_run.has(saved.run_id) { by_run[saved.run_id] = budgets.of_run(db, saved.run_id) }
   whole = by_run.get(saved.run_id) else never
   holders = everyone.filter(member => access.can_sign(member, saved))
+  others = budgets.apart_from(whole, number, saved)
   Summary {
     number,
     version: saved.version(number),
@@ -201,7 +230,10 @@ fn summarize(
     drawn: saved.drawn,
     proposal: saved.proposal,
     cost: saved.cost,
-    others: budgets.apart_from(whole, number, saved),
+    has_approval: saved.has_approval(),
+    report: reported(db, saved),
+    shortfall: shortfall(saved, others),
+    others,
     designer: saved.designer.map(signature => signed(db, signature)),
     coordinator: saved.coordinator.map(signature => signed(db, signature)),
     refused: refused(db, saved),
@@ -222,4 +254,25 @@ fn signed(db: State, signature: Signature) -> Signed {
 fn refused(db: State, saved: Request) -> Refused? {
   :refused(refusal) = saved.outcome else return none
   Refused { name: name_of(db, refusal.refuser_id), reason: refusal.reason }
+}
+
+fn reported(db: State, saved: Request) -> Reported? {
+  :reported(report) = saved.outcome else return none
+  Reported {
+    reporter: name_of(db, report.reporter_id),
+    change: report.change,
+    cost: report.cost,
+    held: saved.pressure_held(),
+    designer: report.designer.map(signature => signed(db, signature)),
+    rework: report.rework.map(order => Refused {
+      name: name_of(db, order.orderer_id),
+      reason: order.reason,
+    }),
+  }
+}
+
+fn shortfall(saved: Request, others: Budget) -> Pascals {
+  if not saved.stage().is_waiting() { return 0 }
+  :reported(report) = saved.outcome else return others.shortfall(saved.cost)
+  if saved.pressure_held() == 0 { 0 } else { others.shortfall(report.cost) }
 }

@@ -62,7 +62,7 @@ test "the gauge puts a change beside the approved ones, and shows when it stops 
   })
 }
 
-fn has_width(tab: BrowserTab, block: Str, width: Str) -> Bool {
+pub fn has_width(tab: BrowserTab, block: Str, width: Str) -> Bool {
   (tab.attribute(css(".bar {block}"), "style") else "").contains("width: {width}")
 }
 

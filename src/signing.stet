@@ -39,7 +39,7 @@ export mutation approve(user: User, edit db: State, edit tx: Tx, seen: Seen<Vers
 
 // The run would be within its allowance, counting everything held once. A report that needs no
 // extra always fits.
-spec fn fits(saved: Request, run: Run) -> Bool {
+pub spec fn fits(saved: Request, run: Run) -> Bool {
   if saved.outcome is :reported(open) {
     open.cost <= saved.pressure_used() or run.used + run.held <= run.design.allowance
   } else {

@@ -9,7 +9,7 @@ import ../../share/estimate
 import ../../share/proposal { Proposal }
 import ./change_details { Breakdown }
 import ./change_fields { ObstacleFields, RouteFields, SizeFields }
-import ./gauge { Competition, Gauge }
+import ./gauge { Competition, Gauge, Reading }
 
 // `children` is drawn just above the button that sends it.
 pub view ChangeForm(
@@ -49,7 +49,7 @@ pub view ChangeForm(
       <ObstacleFields draft={edit @draft}/>
     </div>
     <div class="outcome">
-      <div class="card pinned"><Gauge budget={budget} cost={@cost}/></div>
+      <div class="card pinned"><Gauge reading={Reading { budget, asked: @cost }}/></div>
       <div class="card stack">
         <Breakdown drawn={drawn} change={@change}/>
         <Competition budget={budget} cost={@cost}/>

@@ -2,21 +2,46 @@
 // when many small ones have added up.
 import ../../share/budget { Budget }
 import ../../share/duct { Pascals }
+import ../../src/requests { Summary }
 
-// One change beside the rest of its run's budget, as a bar and in figures.
-pub view Gauge(budget: Budget, cost: Pascals) {
-  live over = budget.shortfall(cost)
+// The rest of a run's budget, and what one request takes beside it: what's `approved`, the `extra`
+// that its report needs, and what's only `asked` for.
+pub data Reading { budget: Budget, approved: Pascals = 0, extra: Pascals = 0, asked: Pascals = 0 }
+
+pub fn Reading.of(request: Summary) -> Reading {
+  Reading {
+    budget: request.others,
+    approved: if request.has_approval { request.cost } else { 0 },
+    extra: request.report?.held else 0,
+    asked: if request.stage is :with_designer | :with_coordinator { request.cost } else { 0 },
+  }
+}
+
+fn Reading.held(self) -> Pascals { @budget.held + @extra }
+fn Reading.own(self) -> Pascals { @approved + @extra + @asked }
+pub fn Reading.over(self) -> Pascals { @budget.shortfall(@own()) }
+
+// A reading as a bar and in figures. `label` is for the request's own, which leaves out its extra.
+pub view Gauge(reading: Reading, label: Str = "This change") {
+  live budget = reading.budget
+  live over = reading.over()
 
   <div class="gauge">
-    <h2>"Spare fan pressure: {budget.allowance} Pa"</h2>
-    <Bar budget={budget} cost={cost}/>
+    <h2>"Spare fan pressure: {@budget.allowance} Pa"</h2>
+    <Bar reading={reading}/>
     <dl class="figures">
-      <div><dt><i class="key taken"></i>"Already taken"</dt><dd>"{budget.used} Pa"</dd></div>
-      <div><dt><i class="key this"></i>"This change"</dt><dd>"{cost} Pa"</dd></div>
+      <div><dt><i class="key taken"></i>"Already taken"</dt><dd>"{@budget.used} Pa"</dd></div>
+      <div>
+        <dt><i class="key this"></i>{label}</dt>
+        <dd>"{reading.approved + reading.asked} Pa"</dd>
+      </div>
+      if reading.held() > 0 {
+        <div><dt><i class="key on-hold"></i>"Held"</dt><dd>"{reading.held()} Pa"</dd></div>
+      }
       if @over > 0 {
         <div class="too-much"><dt><i class="key over"></i>"Over by"</dt><dd>"{@over} Pa"</dd></div>
       } else {
-        <div><dt><i class="key"></i>"Left"</dt><dd>"{budget.left() - cost} Pa"</dd></div>
+        <div><dt><i class="key"></i>"Left"</dt><dd>"{@budget.left() - reading.own()} Pa"</dd></div>
       }
     </dl>
   </div>
@@ -34,25 +59,51 @@ pub view Competition(budget: Budget, cost: Pascals) {
   }
 }
 
-// `cost` is that of a change to draw after the approved ones. If it doesn't fit, the bar is scaled
-// down to show how far over it goes.
-pub view Bar(budget: Budget, cost: Pascals = 0) {
-  live over = budget.shortfall(cost)
-  live whole = budget.allowance + @over
+// If it doesn't all fit, the bar is scaled down to show how far over it goes.
+pub view Bar(reading: Reading) {
+  live budget = reading.budget
+  live over = reading.over()
+  live whole = @budget.allowance + @over
+  live held_within = min(reading.held(), @budget.allowance - @budget.used - reading.approved)
 
-  <div class="bar" aria-hidden="true">
-    for share in budget.approved {
-      <span
-        class="taken"
-        style.width="{percent(share.cost, @whole)}%"
-        title="Request {share.number}: {share.cost} Pa"
-      ></span>
+  <div>
+    <div class="bar" aria-hidden="true">
+      for share in @budget.approved {
+        <span
+          class="taken"
+          style.width="{percent(share.cost, @whole)}%"
+          title="Request {share.number}: {share.cost} Pa"
+        ></span>
+      }
+      if reading.approved > 0 {
+        <span class="this" style.width="{percent(reading.approved, @whole)}%"></span>
+      }
+      if @held_within > 0 {
+        <span
+          class="on-hold"
+          style.width="{percent(@held_within, @whole)}%"
+          title="Held for reports: {reading.held()} Pa"
+        ></span>
+      }
+      if reading.asked > @over {
+        <span class="this" style.width="{percent(reading.asked - @over, @whole)}%"></span>
+      }
+      if @over > 0 {
+        <span class="over" style.width="{percent(@over, @whole)}%"></span>
+      }
+    </div>
+    if @budget.overrun > 0 {
+      <p class="overrun too-much">"This run is {@budget.overrun} Pa over its allowance."</p>
     }
-    if cost > @over {
-      <span class="this" style.width="{percent(cost - @over, @whole)}%"></span>
-    }
-    if @over > 0 {
-      <span class="over" style.width="{percent(@over, @whole)}%"></span>
+  </div>
+}
+
+// A bar for a tile, which has no figures to say what's held.
+pub view SmallGauge(reading: Reading) {
+  <div>
+    <Bar reading={reading}/>
+    if reading.held() > 0 {
+      <p class="holding"><i class="key on-hold"></i>"{reading.held()} Pa held on this run"</p>
     }
   </div>
 }

@@ -5,7 +5,7 @@ import ../../share/duct { Duct }
 import ../../share/proposal { Proposal }
 import ../../src/requesting
 import ../../src/requests { Summary, Withdrawn }
-import ./gauge { Bar }
+import ./gauge { Reading, SmallGauge }
 import ./layout { Shell }
 import ./runs_screen { NoRuns }
 import ./signal { Contact }
@@ -86,7 +86,7 @@ view RequestTile(request: Summary, contact: Contact) {
       drawn={request.drawn}
       proposal={request.proposal}
     />
-    <Bar budget={request.others} cost={if request.stage is :refused { 0 } else { request.cost }}/>
+    <SmallGauge reading={Reading.of(request)}/>
     <p class="muted">
       <b class="cost">"{request.cost} Pa"</b>
       " · {request.requester} · "

@@ -17,11 +17,14 @@ pub view RequestTable(lines: List<Line>, is_one_run: Bool) {
   live columns = [
     column("number", "Request"),
     column("tag", "Run", filter: not is_one_run, hidden: is_one_run),
-    column("change", "Change", sortable: false, cell_class: "wrap", also_shows: ["reason"]),
+    column("change", "Change", sortable: false, cell_class: "wrap", also_shows: [
+      "approved", "reason",
+    ]),
     column("requester", "Asked by"),
     column("stage", "Status", options: @stages, cell_class: "card-top"),
     column("cost", "Estimate"),
     column("used", "Taken"),
+    column("held", "Held"),
   ]
   live table = data_table.table(lines, line => "{line.number}", @columns, default_sort: "-number")
 
@@ -40,10 +43,15 @@ pub view RequestTable(lines: List<Line>, is_one_run: Bool) {
           >
             "{line.number}"
           </a>
-          "change" => <div><p>{line.change}</p><p class="muted">{line.reason}</p></div>
+          "change" => <div>
+            <p>{line.change}</p>
+            if line.approved is some(approved) { <p class="muted">"Approved: {approved}"</p> }
+            <p class="muted">{line.reason}</p>
+          </div>
           "stage" => <span class="badge {badge_tone(line.stage)}">{line.stage.title}</span>
           "cost" => <span class="cost">"{line.cost} Pa"</span>
           "used" => <b class="used">"{line.used} Pa"</b>
+          "held" => <b class="held">"{line.held} Pa"</b>
           else => "{@table.cell_text(line, field)}"
         }
       }

@@ -4,7 +4,7 @@ import ../../src/requests { Summary }
 import ../../src/timeline
 import ./change_details { Breakdown, Dimensions }
 import ./drawings { Drawings }
-import ./gauge { Gauge }
+import ./gauge { Gauge, Reading }
 import ./layout { Shell }
 import ./request_buttons { RequestButtons }
 import ./request_history { History }
@@ -46,7 +46,7 @@ view Pressure(request: Summary) {
   live is_dropped = request.stage is :refused | :withdrawn
 
   <section class="card stack">
-    <Gauge budget={request.others} cost={if @is_dropped { 0 } else { request.cost }}/>
+    <Gauge reading={Reading.of(request)}/>
     if @is_dropped {
       <p>"It would have used {request.cost} Pa, but a {request.stage.name} change uses none."</p>
     }

@@ -59,6 +59,7 @@ view EditRun(id: Text) at "/runs/{id}/edit" in Shell {
     <DesignFields design={edit @draft} is_drawing_fixed={@shown.has_requests}/>
     <p class="muted">
       "Approved changes use {@shown.budget.used} Pa. "
+      if @shown.budget.held > 0 { "Reports hold another {@shown.budget.held} Pa. " }
       "A change to the allowance, or to what it serves, is recorded in your name."
     </p>
     <footer>

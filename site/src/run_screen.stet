@@ -8,7 +8,7 @@ import ../../share/estimate
 import ../../src/register
 import ../../src/run { Design, RunEvent }
 import ../../src/runs
-import ./gauge { Bar }
+import ./gauge { Bar, Reading }
 import ./layout { Shell }
 import ./register_screen { RequestTable }
 
@@ -37,11 +37,16 @@ view RunScreen(id: Text) at "/runs/{id}" in Shell {
   </header>
 
   <div class="card stack">
-    <Bar budget={@shown.budget}/>
+    <Bar reading={Reading { budget: @shown.budget }}/>
     <dl class="figures">
       <div><dt>"Allowance"</dt><dd>"{@design.allowance} Pa"</dd></div>
       <div><dt>"Approved"</dt><dd>"{@shown.budget.used} Pa"</dd></div>
-      <div><dt>"Left"</dt><dd>"{@shown.budget.left()} Pa"</dd></div>
+      if @shown.budget.held > 0 { <div><dt>"Held"</dt><dd>"{@shown.budget.held} Pa"</dd></div> }
+      if @shown.budget.overrun > 0 {
+        <div class="too-much"><dt>"Over by"</dt><dd>"{@shown.budget.overrun} Pa"</dd></div>
+      } else {
+        <div><dt>"Left"</dt><dd>"{@shown.budget.left()} Pa"</dd></div>
+      }
     </dl>
     if @shown.budget.waiting > 0 {
       <p class="waiting">

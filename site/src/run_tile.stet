@@ -1,5 +1,5 @@
 import ../../src/runs { ListedRun }
-import ./gauge { Bar }
+import ./gauge { Reading, SmallGauge }
 
 // A run as one large link, which is easy to hit in gloves.
 pub view RunTile(run: ListedRun, ...a) {
@@ -11,7 +11,12 @@ pub view RunTile(run: ListedRun, ...a) {
       <span class="muted">"{@design.duct.section.label()} · {@design.fan}"</span>
     </div>
     <p>{@design.serves}</p>
-    <Bar budget={run.budget}/>
-    <p class="spare"><strong>"{run.budget.left()} Pa left"</strong> " of {@design.allowance}"</p>
+    <SmallGauge reading={Reading { budget: run.budget }}/>
+    <p class="spare">
+      <strong>
+        if run.budget.overrun > 0 { "Nothing left" } else { "{run.budget.left()} Pa left" }
+      </strong>
+      " of {@design.allowance}"
+    </p>
   </a>
 }
