@@ -47,6 +47,15 @@ pub view Gauge(reading: Reading, label: Str = "This change") {
   </div>
 }
 
+// `cost` is that of the reported duct.
+pub view ReportGauge(reading: Reading, cost: Pascals) {
+  <Gauge reading={reading} label="Approved"/>
+  <p class="extra">
+    "As built, it uses {cost} Pa, "
+    if reading.extra > 0 { "which is {reading.extra} Pa extra." } else { "so it needs no extra." }
+  </p>
+}
+
 // Warns that other requests want the same pressure.
 pub view Competition(budget: Budget, cost: Pascals) {
   if budget.waiting > 0 {

@@ -1,7 +1,7 @@
 // The first screen has the requests that need this person, and those that they're waiting on.
 import icons { Icon }
 import widgets/relative_time { RelativeTime }
-import ../../share/duct { Duct }
+import ../../share/duct { Change, Duct }
 import ../../share/proposal { Proposal }
 import ../../src/requesting
 import ../../src/requests { Summary, Withdrawn }
@@ -85,10 +85,11 @@ view RequestTile(request: Summary, contact: Contact) {
       tag={request.tag}
       drawn={request.drawn}
       proposal={request.proposal}
+      reported={request.report?.change}
     />
     <SmallGauge reading={Reading.of(request)}/>
     <p class="muted">
-      <b class="cost">"{request.cost} Pa"</b>
+      <b class="cost">"{request.report?.cost else request.cost} Pa"</b>
       " · {request.requester} · "
       <RelativeTime at={request.updated_at} is_past={true}/>
     </p>
@@ -112,10 +113,13 @@ view WithdrawnTile(request: Withdrawn) {
   </div>
 }
 
-view Asked(number: Int, tag: Str, drawn: Duct, proposal: Proposal) {
+view Asked(number: Int, tag: Str, drawn: Duct, proposal: Proposal, reported: Change? = none) {
   <div class="tile-top"><h3>{tag}</h3><span class="muted">"Request {number}"</span></div>
   <div>
-    <p class="what">{proposal.change.summary(drawn.section)}</p>
+    <p class="what">
+      if reported is not none { "Built as " }
+      {(reported else proposal.change).summary(drawn.section)}
+    </p>
     <p>{proposal.reason()}</p>
   </div>
 }

@@ -1,16 +1,17 @@
 // One request, as everyone on the site sees it.
+import ../../share/duct { Change, Duct }
 import ../../share/estimate
-import ../../src/requests { Summary }
+import ../../src/requests { Reported, Summary }
 import ../../src/timeline
 import ./change_details { Breakdown, Dimensions }
 import ./drawings { Drawings }
-import ./gauge { Gauge, Reading }
+import ./gauge { Gauge, Reading, ReportGauge }
 import ./layout { Shell }
 import ./request_buttons { RequestButtons }
 import ./request_history { History }
 import ./signal
 import ./signatures { Signatures }
-import ./verdict { Verdict }
+import ./verdict { Verdict, signed_by }
 
 view RequestScreen(number: Int) at "/requests/{number}" in Shell {
   live dated = await Server.requests.dated(number)
@@ -27,8 +28,11 @@ view RequestScreen(number: Int) at "/requests/{number}" in Shell {
   <div class="two-columns">
     <section class="card stack">
       <h2>{@request.proposal.reason()}</h2>
-      <Drawings drawn={@request.drawn.section} change={@request.proposal.change}/>
-      <Dimensions drawn={@request.drawn} change={@request.proposal.change}/>
+      if @request.report is some(report) {
+        <Comparison request={@request} report={report}/>
+      } else {
+        <Shape drawn={@request.drawn} change={@request.proposal.change}/>
+      }
     </section>
     <div class="stack sign-off">
       <Pressure request={@request}/>
@@ -42,22 +46,45 @@ view RequestScreen(number: Int) at "/requests/{number}" in Shell {
   </div>
 }
 
+view Shape(drawn: Duct, change: Change) {
+  <Drawings drawn={drawn.section} change={change}/>
+  <Dimensions drawn={drawn} change={change}/>
+}
+
+view Comparison(request: Summary, report: Reported) {
+  <div class="stack" id="reported">
+    <hgroup><h3>"As built: {report.cost} Pa"</h3><p>"Reported by {report.reporter}."</p></hgroup>
+    <Shape drawn={request.drawn} change={report.change}/>
+  </div>
+  <div class="stack" id="approved">
+    if request.has_approval {
+      <hgroup><h3>"As approved: {request.cost} Pa"</h3><p>{signed_by(request)}</p></hgroup>
+      <Shape drawn={request.drawn} change={request.proposal.change}/>
+    } else {
+      <h3>"Nothing was approved"</h3>
+    }
+  </div>
+}
+
 view Pressure(request: Summary) {
-  live is_dropped = request.stage is :refused | :withdrawn
+  live change = request.report?.change else request.proposal.change
+  live cost = request.report?.cost else request.cost
 
   <section class="card stack">
-    <Gauge reading={Reading.of(request)}/>
-    if @is_dropped {
-      <p>"It would have used {request.cost} Pa, but a {request.stage.name} change uses none."</p>
+    if request.stage.is_reported {
+      <ReportGauge reading={Reading.of(request)} cost={@cost}/>
+    } else {
+      <Gauge reading={Reading.of(request)}/>
     }
-    if request.stage.is_waiting() {
-      <gauge.Competition budget={request.others} cost={request.cost}/>
+    if request.stage is :refused | :withdrawn {
+      <p>"It would have used {@cost} Pa, but a {request.stage.name} change uses none."</p>
     }
-    if request.cost != estimate.cost(request.drawn, request.proposal.change) {
-      <p>
-        "It keeps the {request.cost} Pa that it was sent with. These parts are today's estimate."
-      </p>
+    if request.stage is :with_designer | :with_coordinator {
+      <gauge.Competition budget={request.others} cost={@cost}/>
     }
-    <Breakdown drawn={request.drawn} change={request.proposal.change}/>
+    if @cost != estimate.cost(request.drawn, @change) {
+      <p>"It keeps the {@cost} Pa that it was sent with. These parts are today's estimate."</p>
+    }
+    <Breakdown drawn={request.drawn} change={@change}/>
   </section>
 }

@@ -4,14 +4,17 @@ import locale
 import ../../share/roles { Role }
 import ../../src/requests { Signed, Summary }
 
+// While a report is open, these are the report's.
 pub view Signatures(request: Summary) {
-  live needs_coordinator = request.proposal.change.takes_new_space(request.drawn.section)
+  live change = request.report?.change else request.proposal.change
+  live needs_coordinator = @change.takes_new_space(request.drawn.section)
+  live designer = if request.report is some(report) { report.designer } else { request.designer }
 
   <ol class="signatures">
-    <Line role={:designer} signed={request.designer} note={unsigned_note(request, :designer)}/>
+    <Line role={:designer} signed={@designer} note={unsigned_note(request, :designer)}/>
     <Line
       role={:coordinator}
-      signed={request.coordinator}
+      signed={if request.report is none { request.coordinator } else { none }}
       note={
         if @needs_coordinator {
           unsigned_note(request, :coordinator)

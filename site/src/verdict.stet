@@ -24,10 +24,7 @@ pub view Verdict(request: Summary, contact: Contact, is_on_tile: Bool = false, .
     <div>
       <strong>{@shown.headline}</strong>
       <p>{whereabouts(request)}</p>
-      over = request.others.shortfall(request.cost)
-      if request.stage.is_waiting() and over > 0 {
-        <p>"It's {over} Pa over, so it needs altering or a larger allowance."</p>
-      }
+      if request.shortfall > 0 { <p>{why_unsigned(request)}</p> }
       if contact is :silent_since(since) and not request.stage.is_final() {
         <p>"No signal since {locale.date_time(since)}, so this may have changed."</p>
       } else if @shown is :unconfirmed {
@@ -48,16 +45,33 @@ pub view WithdrawnVerdict(request: Withdrawn) {
   </div>
 }
 
-fn whereabouts(request: Summary) -> Text {
-  if request.refused is some(refusal) { return "{refusal.name} refused it: {refusal.reason}" }
-  if request.stage is :withdrawn { return "This request was withdrawn." }
-  role = request.stage.approver else {
-    names = [request.designer, request.coordinator].filter_map(signed => signed?.name)
-    return "Signed by {locale.list(names)}."
+fn why_unsigned(request: Summary) -> Text {
+  overrun = request.others.overrun
+  if overrun > 0 {
+    return "The run is {overrun} Pa over, so nobody can sign it yet."
   }
 
+  "It's {request.shortfall} Pa over, so it needs altering or a larger allowance."
+}
+
+pub fn signed_by(request: Summary) -> Text {
+  names = [request.designer, request.coordinator].filter_map(signed => signed?.name)
+  "Signed by {locale.list(names)}."
+}
+
+fn whereabouts(request: Summary) -> Text {
+  if request.refused is some(refusal) { return "{refusal.name} refused it: {refusal.reason}" }
+  if request.report?.rework is some(order) { return "{order.name} ordered rework: {order.reason}" }
+  if request.stage is :withdrawn { return "This request was withdrawn." }
+  role = request.stage.approver else return signed_by(request)
   if request.my_actions.has(:sign) {
-    return "{request.requester} is waiting for you, as {role.noun}."
+    who: Text = if request.report is some(report) {
+      "{report.reporter}'s report"
+    } else {
+      request.requester
+    }
+
+    return "{who} is waiting for you, as {role.noun}."
   }
 
   if request.holders.is_empty() {

@@ -1,0 +1,83 @@
+// What the screens show of a report.
+import test_tabs { css }
+import server/scenarios
+import ./account { signed_in }
+import ./crew { Crew }
+import ./main { play }
+import ./request { bends, flattening, sized }
+import ./requesting
+import ./requests { says }
+
+with scenarios, test_tabs
+
+pub const with_dana: List<Text> = [
+  "Built, not signed off",
+  "It's with Dana, as ventilation designer.",
+]
+
+test "an open report stays on its requester's first screen, and says who has it" {
+  play(() => {
+    site = Crew.on_samples()
+    number = site.get_approved(flattening)
+    if each(false, true) {
+      site.finn.send(Server.requesting.mark_built(site.seen(number)))
+    }
+
+    (roof, office) = (site.finn.open_tab("/"), site.dana.open_tab("/"))
+    signed_in("admin").send(site.reporting(number, sized(600, 250)))
+    expect says(roof, with_dana) and roof.count(css(".tone-go")) == 0
+    expect roof.texts(css("#mine .what, #mine .cost"))
+      == ["Built as 600 × 250 for 1000 mm", "13.2 Pa"]
+    expect says(office, [
+      "Your turn",
+      "Admin's report is waiting for you, as ventilation designer.",
+    ])
+    expect office.count(css("#to-sign .tile")) == 1
+    expect site.cole.open_tab("/").count(css("#others .tile")) == 1
+
+    site.dana.send(site.approving(number))
+    expect says(roof, []) and says(office, [])
+  })
+}
+
+test "a rework order is on the fitter's first screen in red, with who gave it and why" {
+  play(() => {
+    site = Crew.on_samples()
+    _ = site.go_over()
+    tab = site.finn.open_tab("/")
+    stuck = "The run is 8.4 Pa over, so nobody can sign it yet."
+    expect says(tab, with_dana + [stuck, "Don't build yet", with_dana[1], stuck])
+    site.dana.send(site.ordering_rework(1))
+    tab.reload()
+    expect tab.texts(css("#mine .tone-stop :is(strong, p)"))
+      == ["Rework ordered", "Dana ordered rework: It starves the office."]
+    expect site.dana.open_tab("/").texts(css(".tile-top span")) == ["Request 3"]
+  })
+}
+
+test "a request's screen has both sets of dimensions, and the report's own signatures" {
+  play(() => {
+    site = Crew.on_samples()
+    site.report(site.get_approved(flattening), sized(650, 350))
+    tab = site.finn.open_tab("/requests/1")
+    expect tab.texts(css("#reported :is(hgroup > *, dd)"))[..3]
+      == ["As built: 5.3 Pa", "Reported by Finn.", "650 wide × 350 high"]
+    expect tab.texts(css("#approved :is(hgroup > *, dd)"))[..3]
+      == ["As approved: 6.2 Pa", "Signed by Dana.", "600 wide × 350 high"]
+    expect tab.texts(css(".figures dd")) == ["0.0 Pa", "6.2 Pa", "33.8 Pa"]
+    expect tab.is_visible("As built, it uses 5.3 Pa, so it needs no extra.")
+    expect tab.texts(css(".breakdown dd")) == ["5.1 Pa", "0.2 Pa"]
+    expect tab.texts(css(".signatures p")) == ["Has it now", "Signs next, as it takes new space"]
+
+    site.report(site.get_approved(bends(2)), sized(600, 250))
+    tab.visit("/requests/2")
+    expect tab.is_visible("As built, it uses 13.2 Pa, which is 4.2 Pa extra.")
+    expect tab.texts(css(".signatures p")) == ["Has it now", "Not needed, as it takes no new space"]
+
+    site.dana.send(site.approving(site.send_as_built(bends(1))))
+    tab.visit("/requests/3")
+    expect tab.texts(css("#approved")) == ["Nothing was approved"]
+    expect tab.texts(css(".figures dd")) == ["15.2 Pa", "0.0 Pa", "8.7 Pa", "16.1 Pa"]
+    expect tab.texts(css(".signatures p")) == ["Dana, Mar 1, 2027, 9:00 AM", "Has it now"]
+  })
+}
