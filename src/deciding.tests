@@ -11,7 +11,7 @@ import ./requests { says }
 
 with scenarios, test_tabs
 
-fn buttons(tab: BrowserTab) -> List<Text> { tab.texts(css(".buttons > *")) }
+pub fn buttons(tab: BrowserTab) -> List<Text> { tab.texts(css(".buttons > *")) }
 
 test "a change is approved twice and built, and each person gets just their own buttons" {
   play(() => {
@@ -31,7 +31,8 @@ test "a change is approved twice and built, and each person gets just their own 
     wait(1s)
     roof.click("Mark as built")
     roof.click("Yes, it's built")
-    expect says(roof, ["Built", "Signed by Dana and Cole."]) and buttons(roof).is_empty()
+    expect says(roof, ["Built", "Signed by Dana and Cole."])
+    expect buttons(roof) == ["Built differently"]
   })
 }
 

@@ -128,8 +128,16 @@ test "each gauge of a run that's over says how far, and an approval is still OK 
     expect has_width(tab, ".over", "17.35")
 
     addresses: List<Text> = [
-      "/", "/requests/1", "/requests/2", "/requests/2/alter", "/requests/3", "/runs", "/ask",
-      "/runs/{site.run_id}", "/ask/{site.run_id}",
+      "/",
+      "/requests/1",
+      "/requests/2",
+      "/requests/2/alter",
+      "/requests/2/report",
+      "/requests/3",
+      "/runs",
+      "/ask",
+      "/runs/{site.run_id}",
+      "/ask/{site.run_id}",
     ]
 
     for address in addresses {

@@ -162,6 +162,7 @@ test "no screen stays green with no signal" {
         "/register",
         "/requests/1",
         "/requests/1/alter",
+        "/requests/1/report",
         "/runs",
         "/runs/{site.run_id}",
         "/ask",

@@ -1,12 +1,14 @@
-// Picking a run, asking for a change to it, and altering that request later.
+// Picking a run, asking for a change to it, and later altering it or reporting what was built.
 import calls
 import router
 import ../../share/duct { Change }
 import ../../share/proposal { Proposal }
+import ../../src/reporting
 import ../../src/requesting
 import ../../src/requests
 import ../../src/runs
 import ./change_form { ChangeForm }
+import ./gauge { Reading }
 import ./layout { Shell }
 import ./run_tile { RunTile }
 import ./runs_screen { NoRuns }
@@ -33,8 +35,13 @@ view Ask(run_id: Text) at "/ask/{run_id}" in Shell {
     drawn={@drawn}
     budget={@run.budget}
     start={Proposal { change: Change { section: @drawn.section } }}
+    purpose={:asking}
     on.send={
       number = await Server.requesting.send(run_id, @decision.seen, value)
+      router.replace("/requests/{number}")
+    }
+    on.report={
+      number = await Server.reporting.send_as_built(run_id, @decision.seen, value)
       router.replace("/requests/{number}")
     }
     on.cancel={router.push("/ask")}
@@ -52,7 +59,7 @@ view Alter(number: Int) at "/requests/{number}/alter" in Shell {
       drawn={@request.drawn}
       budget={@request.others}
       start={@request.proposal}
-      replaces_approved={@request.stage is :approved}
+      purpose={:altering(is_approved: @request.stage is :approved)}
       on.send={
         await Server.requesting.alter(@decision.seen, value)
         router.return_to("/requests/{number}")
@@ -66,7 +73,45 @@ view Alter(number: Int) at "/requests/{number}/alter" in Shell {
       }
     </ChangeForm>
   } else {
-    <p>"Only the person who asked can alter a request, and only until it's built or withdrawn."</p>
+    <p>
+      "Only the person who asked can alter a request, and only until it's built, reported on or withdrawn."
+    </p>
+    <a href="/requests/{number}">"Back to the request"</a>
+  }
+}
+
+view ReportBuilt(number: Int) at "/requests/{number}/report" in Shell {
+  live request = await Server.requests.one(number)
+  live decision = calls.deciding_on(@request.version)
+  live latest = @request.report?.change else @request.proposal.change
+
+  <title>"Report on request {number}"</title>
+  <hgroup>
+    <h1>"What was really built?"</h1>
+    <p>"Request {number} · {@request.tag} · {@request.serves}"</p>
+  </hgroup>
+  if @request.my_actions.has(:report) {
+    <ChangeForm
+      drawn={@request.drawn}
+      budget={@request.others}
+      start={Proposal { ..@request.proposal, change: @latest }}
+      purpose={:reporting(approved: Reading.of(@request).approved)}
+      on.report={
+        await Server.reporting.report(@decision.seen, value.change)
+        router.return_to("/requests/{number}")
+      }
+      on.cancel={router.return_to("/requests/{number}")}
+    >
+      if @request.stage.is_reported {
+        <p class="notice tone-wait">
+          "Sending this replaces the open report, and clears any signature or rework order on it."
+        </p>
+      }
+    </ChangeForm>
+  } else {
+    <p>
+      "Only the person who asked or an admin can report on a request, once it's approved or built."
+    </p>
     <a href="/requests/{number}">"Back to the request"</a>
   }
 }

@@ -4,34 +4,50 @@ import drafts
 import editing { Draft }
 import widgets/dialog
 import ../../share/budget { Budget }
-import ../../share/duct { Change, Duct, Section }
+import ../../share/duct { Change, Duct, Pascals, Section }
 import ../../share/estimate
 import ../../share/proposal { Proposal }
 import ./change_details { Breakdown }
 import ./change_fields { ObstacleFields, RouteFields, SizeFields }
-import ./gauge { Competition, Gauge, Reading }
+import ./gauge { Competition, Gauge, Reading, ReportGauge }
 
-// `children` is drawn just above the button that sends it.
+pub type Purpose = asking | altering(is_approved: Bool) | reporting(approved: Pascals)
+
+// `children` is drawn just above the button that sends it. A duct that's already built goes to
+// `on.report`, in place of `on.send`.
 pub view ChangeForm(
   drawn: Duct,
   budget: Budget,
   start: Proposal,
   children: view(),
-  replaces_approved: Bool = false,
+  purpose: Purpose,
   on.send: Proposal,
+  on.report: Proposal,
   on.cancel,
 ) {
   // allow(unchecked-edit): An alteration is sent with a Seen of the request, which catches any change.
   var draft = Draft.of(start)
+  var pressed_already_built = false
 
   live valid = last_valid(@draft.change, start.change)
   live change = @valid.change
   live cost = estimate.cost(drawn, @change)
+  live reading = if purpose is :reporting(approved) {
+    Reading { budget, approved, extra: max(@cost - approved, 0) }
+  } else {
+    Reading { budget, asked: @cost }
+  }
 
   // Returns whether it was sent.
   fn send(proposal: Proposal) -> Bool {
-    if replaces_approved and not await confirm_unbuilt() { return false }
-    await on.send(proposal)
+    if purpose is :reporting(_) or @pressed_already_built {
+      if not await confirm_built(proposal.change.summary(drawn.section)) { return false }
+      await on.report(proposal)
+    } else {
+      if purpose is :altering(true) and not await confirm_unbuilt() { return false }
+      await on.send(proposal)
+    }
+
     true
   }
 
@@ -46,21 +62,38 @@ pub view ChangeForm(
       <drafts.Autosave name="change"/>
       <SizeFields drawn={drawn.section} change={@change} draft={edit @draft.change}/>
       <RouteFields change={@change} draft={edit @draft.change}/>
-      <ObstacleFields draft={edit @draft}/>
+      if purpose is not :reporting(_) { <ObstacleFields draft={edit @draft}/> }
     </div>
     <div class="outcome">
-      <div class="card pinned"><Gauge reading={Reading { budget, asked: @cost }}/></div>
+      <div class="card pinned">
+        if purpose is :reporting(_) {
+          <ReportGauge reading={@reading} cost={@cost}/>
+        } else {
+          <Gauge reading={@reading}/>
+        }
+      </div>
       <div class="card stack">
         <Breakdown drawn={drawn} change={@change}/>
-        <Competition budget={budget} cost={@cost}/>
+        if purpose is not :reporting(_) { <Competition budget={budget} cost={@cost}/> }
         <p class="route">{who_signs(drawn.section, @change)}</p>
-        if budget.shortfall(@cost) > 0 {
+        if @reading.over() > 0 and @reading.asked + @reading.extra > 0 {
           <p class="notice tone-stop">
             "That's more than this run has left. You can send it, but nobody can sign it unless the designer raises the allowance."
           </p>
         }
         children()
-        <button class="primary large" disabled={@cost == 0}>"Send to the designer"</button>
+        <button
+          class="primary large"
+          disabled={@cost == 0}
+          on.click={@pressed_already_built = false}
+        >
+          "Send to the designer"
+        </button>
+        if purpose is :asking {
+          <button class="large" disabled={@cost == 0} on.click={@pressed_already_built = true}>
+            "Already built"
+          </button>
+        }
         <button
           type="button"
           class="large"
@@ -79,10 +112,19 @@ pub view ChangeForm(
 fn confirm_unbuilt() -> Bool {
   await dialog.confirm(
     "Alter an approved change?",
-    "Its pressure goes back to the run. So if it's been built, keep it and ask for another change.",
+    "Its pressure goes back to the run. So if it's been built, keep it and press “Built differently”.",
     accept: "Alter it",
     decline: "Keep it",
     is_destructive: true,
+  )
+}
+
+fn confirm_built(sizes: Str) -> Bool {
+  await dialog.confirm(
+    "Is it built like this?",
+    "You're reporting {sizes}. The report stays open until it's signed, or the duct is put right.",
+    accept: "Report it",
+    decline: "Go back",
   )
 }
 

@@ -1,4 +1,4 @@
 .buttons { display: flex; flex-wrap: wrap; gap: 0.75rem }
 .buttons:not(:has(*)) { display: none }
 .buttons > * { flex: 1 1 8rem }
-.buttons > .primary { flex-basis: 100% }
+.buttons > :is(.primary, .own-row) { flex-basis: 100% }

@@ -7,23 +7,25 @@ import ../../src/request { Remark, Version }
 import ../../src/requesting
 import ../../src/requests { Summary }
 import ../../src/signing
+import ../../src/reporting
 
 pub view RequestButtons(shown: Summary) {
   live decision = calls.deciding_on(shown.version)
-  live fits = shown.others.shortfall(shown.cost) == 0
+  live fits = shown.shortfall == 0
   var is_refusing = false
 
   // `decision` would take an alteration that came with the answer to an approver's remark for their
   // own doing. So they decide on the revision that they opened, until they're told of another.
   var known_revision = shown.version.revision
 
-  // With no reason to refuse, this approves.
+  // With no reason to refuse, this approves. A report isn't refused, but gets a rework order.
   fn decide(refusal: Remark?) {
     // allow(unchecked-edit): A refresh doesn't move `known_revision`.
     seen = Seen.of(Version { ..shown.version, revision: @known_revision })
     {
       match refusal {
         none => await Server.signing.approve(seen)
+        some(reason) if shown.stage.is_reported => await Server.signing.order_rework(seen, reason)
         some(reason) => await Server.signing.refuse(seen, reason)
       }
     } catch error {
@@ -71,17 +73,44 @@ pub view RequestButtons(shown: Summary) {
     }
   }
 
+  action put_right() {
+    skip if running
+
+    detail: Text = if shown.has_approval {
+      "Only say so if it's now built as approved: {shown.proposal.change.summary(shown.drawn.section)}."
+    } else {
+      "Only say so if the duct is back as it's drawn. That withdraws this request."
+    }
+
+    if await dialog.confirm(
+      "Has it been put right?",
+      detail,
+      accept: "Yes, it has",
+      decline: "Not yet",
+    ) {
+      await Server.reporting.put_right(@decision.seen)
+    }
+  }
+
   <div class="buttons">
     if shown.my_actions.has(:sign) {
       <button class="primary large" disabled={not @fits} on.click={await decide(refusal: none)}>
         <Icon name={icons.signature}/>"Approve"
       </button>
-      <button class="large" on.click={@is_refusing = true}>"Refuse"</button>
+      <button class="large" on.click={@is_refusing = true}>
+        if shown.stage.is_reported { "Order rework" } else { "Refuse" }
+      </button>
     }
     if shown.my_actions.has(:mark_built) {
       <button class="primary large" on.click={mark_built()}>
         <Icon name={icons.hammer}/>"Mark as built"
       </button>
+    }
+    if shown.my_actions.has(:put_right) {
+      <button class="large own-row" on.click={put_right()}>"It's been put right"</button>
+    }
+    if shown.my_actions.has(:report) {
+      <a class="button large own-row" href="/requests/{shown.number}/report">"Built differently"</a>
     }
     if shown.my_actions.has(:alter) {
       <a class="button large" href="/requests/{shown.number}/alter">"Alter"</a>
@@ -93,6 +122,7 @@ pub view RequestButtons(shown: Summary) {
   if @is_refusing {
     <RefusalDialog
       requester={shown.requester}
+      is_rework={shown.stage.is_reported}
       on.refuse={
         await decide(refusal: value)
         @is_refusing = false
@@ -102,19 +132,23 @@ pub view RequestButtons(shown: Summary) {
   }
 }
 
-view RefusalDialog(requester: Str, on.refuse: Remark, on.close) {
+view RefusalDialog(requester: Str, is_rework: Bool, on.refuse: Remark, on.close) {
+  live title: Literal = if is_rework { "Order rework on this duct" } else { "Refuse this request" }
+
   fn send(reason: Remark) { await on.refuse(reason) }
 
-  <dialog.AlertDialog aria-label="Refuse this request" on.close={on.close()}>
+  <dialog.AlertDialog aria-label={@title} on.close={on.close()}>
     <form on.submit={await send(form)}>
-      <h2>"Refuse this request"</h2>
+      <h2>{@title}</h2>
       <label>
         "Tell {requester} why, or what would work"
         <textarea name="reason" required autofocus></textarea>
       </label>
       <footer>
         <button type="button" class="large" on.click={on.close()}>"Cancel"</button>
-        <button class="danger large">"Refuse it"</button>
+        <button class="danger large">
+          if is_rework { "Order it" } else { "Refuse it" }
+        </button>
       </footer>
     </form>
   </dialog.AlertDialog>
