@@ -24,6 +24,7 @@ test "a fitter reports a flatter duct with the large controls, and the designer 
     expect roof.has_text(css("form"), "as it was approved") and not roof.is_visible("Steel beam")
     press(roof, ["Height: less", "Height: less"])
     expect roof.texts(css(".figures dd")) == ["0.0 Pa", "6.2 Pa", "7.0 Pa", "26.8 Pa"]
+    expect roof.count(css(".suggestion")) == 0
     press(roof, ["Send to the designer", "Report it"])
     expect says(roof, with_dana) and buttons(roof) == ["It's been put right", "Built differently"]
 

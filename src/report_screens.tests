@@ -10,10 +10,7 @@ import ./requests { says }
 
 with scenarios, test_tabs
 
-pub const with_dana: List<Text> = [
-  "Built, not signed off",
-  "It's with Dana, as ventilation designer.",
-]
+pub const with_dana: List<Text> = ["Built, not signed", "It's with Dana, as ventilation designer."]
 
 test "an open report stays on its requester's first screen, and says who has it" {
   play(() => {
@@ -27,7 +24,7 @@ test "an open report stays on its requester's first screen, and says who has it"
     signed_in("admin").send(site.reporting(number, sized(600, 250)))
     expect says(roof, with_dana) and roof.count(css(".tone-go")) == 0
     expect roof.texts(css("#mine .what, #mine .cost"))
-      == ["Built as 600 × 250 for 1000 mm", "13.2 Pa"]
+      == ["As built: 600 × 250 for 1000 mm", "13.2 Pa"]
     expect says(office, [
       "Your turn",
       "Admin's report is waiting for you, as ventilation designer.",
@@ -64,14 +61,14 @@ test "a request's screen has both sets of dimensions, and the report's own signa
       == ["As built: 5.3 Pa", "Reported by Finn.", "650 wide × 350 high"]
     expect tab.texts(css("#approved :is(hgroup > *, dd)"))[..3]
       == ["As approved: 6.2 Pa", "Signed by Dana.", "600 wide × 350 high"]
-    expect tab.texts(css(".figures dd")) == ["0.0 Pa", "6.2 Pa", "33.8 Pa"]
-    expect tab.is_visible("As built, it uses 5.3 Pa, so it needs no extra.")
+    expect tab.texts(css(".figures dd")) == ["0.0 Pa", "6.2 Pa", "0.0 Pa", "33.8 Pa"]
+    expect tab.is_visible("As built: 5.3 Pa, no extra")
     expect tab.texts(css(".breakdown dd")) == ["5.1 Pa", "0.2 Pa"]
     expect tab.texts(css(".signatures p")) == ["Has it now", "Signs next, as it takes new space"]
 
     site.report(site.get_approved(bends(2)), sized(600, 250))
     tab.visit("/requests/2")
-    expect tab.is_visible("As built, it uses 13.2 Pa, which is 4.2 Pa extra.")
+    expect tab.is_visible("As built: 13.2 Pa, 4.2 extra")
     expect tab.texts(css(".signatures p")) == ["Has it now", "Not needed, as it takes no new space"]
 
     site.dana.send(site.approving(site.send_as_built(bends(1))))

@@ -9,7 +9,7 @@ pub table Banner | headline: Str            | tone: Literal {
   refused        | "Don't build"            | "tone-stop"
   withdrawn      | "Don't build"            | "tone-closed"
   built          | "Built"                  | "tone-closed"
-  reported       | "Built, not signed off"  | "tone-wait"
+  reported       | "Built, not signed"      | "tone-wait"
   rework         | "Rework ordered"         | "tone-stop"
 }
 

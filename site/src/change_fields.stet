@@ -12,7 +12,8 @@ const lengths = Scale { low: 500, high: duct.max_length, step: 500 }
 const added_lengths = Scale { low: 0, high: duct.max_length, step: 500 }
 const bends = Scale { low: 0, high: duct.max_bends, step: 1 }
 
-pub view SizeFields(drawn: Section, change: Change, edit draft: Draft<Change>) {
+// It's too late to suggest a better size for a duct that `is_built`.
+pub view SizeFields(drawn: Section, change: Change, is_built: Bool, edit draft: Draft<Change>) {
   <section class="card stack">
     <h2>"Change the size"</h2>
     <CrossSection drawn={drawn} wanted={change.section}/>
@@ -43,7 +44,7 @@ pub view SizeFields(drawn: Section, change: Change, edit draft: Draft<Change>) {
         on.step={@draft.length.set(value)}
       />
     }
-    if width_for_same_area(drawn, change.section) is some(width) {
+    if not is_built and width_for_same_area(drawn, change.section) is some(width) {
       <button type="button" class="large suggestion" on.click={@draft.section.width.set(width)}>
         "Widen to {width} to use less pressure"
       </button>

@@ -29,6 +29,7 @@ pub view ChangeForm(
   var draft = Draft.of(start)
   var pressed_already_built = false
 
+  live is_report = purpose is :reporting(_)
   live valid = last_valid(@draft.change, start.change)
   live change = @valid.change
   live cost = estimate.cost(drawn, @change)
@@ -40,7 +41,7 @@ pub view ChangeForm(
 
   // Returns whether it was sent.
   fn send(proposal: Proposal) -> Bool {
-    if purpose is :reporting(_) or @pressed_already_built {
+    if @is_report or @pressed_already_built {
       if not await confirm_built(proposal.change.summary(drawn.section)) { return false }
       await on.report(proposal)
     } else {
@@ -60,13 +61,18 @@ pub view ChangeForm(
     <div class="stack">
       // A phone may drop the tab while its owner is busy with the tape measure.
       <drafts.Autosave name="change"/>
-      <SizeFields drawn={drawn.section} change={@change} draft={edit @draft.change}/>
+      <SizeFields
+        drawn={drawn.section}
+        change={@change}
+        is_built={@is_report}
+        draft={edit @draft.change}
+      />
       <RouteFields change={@change} draft={edit @draft.change}/>
-      if purpose is not :reporting(_) { <ObstacleFields draft={edit @draft}/> }
+      if not @is_report { <ObstacleFields draft={edit @draft}/> }
     </div>
     <div class="outcome">
       <div class="card pinned">
-        if purpose is :reporting(_) {
+        if @is_report {
           <ReportGauge reading={@reading} cost={@cost}/>
         } else {
           <Gauge reading={@reading}/>
@@ -74,7 +80,7 @@ pub view ChangeForm(
       </div>
       <div class="card stack">
         <Breakdown drawn={drawn} change={@change}/>
-        if purpose is not :reporting(_) { <Competition budget={budget} cost={@cost}/> }
+        if not @is_report { <Competition budget={budget} cost={@cost}/> }
         <p class="route">{who_signs(drawn.section, @change)}</p>
         if @reading.over() > 0 and @reading.asked + @reading.extra > 0 {
           <p class="notice tone-stop">

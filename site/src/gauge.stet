@@ -21,8 +21,9 @@ fn Reading.held(self) -> Pascals { @budget.held + @extra }
 fn Reading.own(self) -> Pascals { @approved + @extra + @asked }
 pub fn Reading.over(self) -> Pascals { @budget.shortfall(@own()) }
 
-// A reading as a bar and in figures. `label` is for the request's own, which leaves out its extra.
-pub view Gauge(reading: Reading, label: Str = "This change") {
+// A reading as a bar and in figures. A report's always has a figure for what's held, so that the
+// form under it doesn't move between two presses.
+pub view Gauge(reading: Reading, is_report: Bool = false) {
   live budget = reading.budget
   live over = reading.over()
 
@@ -32,10 +33,12 @@ pub view Gauge(reading: Reading, label: Str = "This change") {
     <dl class="figures">
       <div><dt><i class="key taken"></i>"Already taken"</dt><dd>"{@budget.used} Pa"</dd></div>
       <div>
-        <dt><i class="key this"></i>{label}</dt>
+        <dt>
+          <i class="key this"></i>if is_report { "Approved" } else { "This change" }
+        </dt>
         <dd>"{reading.approved + reading.asked} Pa"</dd>
       </div>
-      if reading.held() > 0 {
+      if reading.held() > 0 or is_report {
         <div><dt><i class="key on-hold"></i>"Held"</dt><dd>"{reading.held()} Pa"</dd></div>
       }
       if @over > 0 {
@@ -49,10 +52,10 @@ pub view Gauge(reading: Reading, label: Str = "This change") {
 
 // `cost` is that of the reported duct.
 pub view ReportGauge(reading: Reading, cost: Pascals) {
-  <Gauge reading={reading} label="Approved"/>
+  <Gauge reading={reading} is_report={true}/>
   <p class="extra">
-    "As built, it uses {cost} Pa, "
-    if reading.extra > 0 { "which is {reading.extra} Pa extra." } else { "so it needs no extra." }
+    "As built: {cost} Pa, "
+    if reading.extra > 0 { "{reading.extra} extra" } else { "no extra" }
   </p>
 }
 

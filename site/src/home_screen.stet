@@ -117,7 +117,7 @@ view Asked(number: Int, tag: Str, drawn: Duct, proposal: Proposal, reported: Cha
   <div class="tile-top"><h3>{tag}</h3><span class="muted">"Request {number}"</span></div>
   <div>
     <p class="what">
-      if reported is not none { "Built as " }
+      if reported is not none { "As built: " }
       {(reported else proposal.change).summary(drawn.section)}
     </p>
     <p>{proposal.reason()}</p>
