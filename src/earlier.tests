@@ -11,7 +11,7 @@ import ./account { signed_in }
 import ./crew { Crew, office }
 import ./history { Entry }
 import ./main { scene_settings }
-import ./request { Request, flattening, main_duct }
+import ./request { Request, by, flattening, main_duct, sized }
 import ./requesting
 import ./run { Design, Revision, RunV1 }
 import ./runs { record_of }
@@ -64,6 +64,10 @@ fn save_as_earlier_release() {
       ada = add_person(edit db, edit tx, "Ada", :admin, password)
       add_request(edit db, edit tx, 4, Request { ..sent, outcome: :withdrawn })
       db.history.insert((4, tx.new_id()), Entry { actor_id: ada, at: tx.now, event: :withdrawn })
+
+      db.runs.insert("built", RunV1 { design: Design { ..office, tag: "SA-03" }, used: 6.2 })
+      built = Request { ..sent, run_id: "built", designer: by(dana), outcome: :built }
+      add_request(edit db, edit tx, 5, built)
     })
   }
 }
@@ -163,5 +167,19 @@ test "an earlier withdrawal by an admin needs no Got it" {
     tab = site.finn.open_tab("/")
     expect site.look_at(4).stage is :withdrawn and not tab.is_visible("Got it")
     expect tab.texts(css(".tile-top span")) == ["Request 3", "Request 2", "Request 1"]
+  })
+}
+
+test "an earlier built change has nothing held, and a smaller report frees pressure once it's signed" {
+  play_after_upgrade(crew => {
+    site = crew.at("SA-03")
+    expect site.totals() == (6.2, 0, 33.8)
+    site.report(5, sized(650, 350))
+    expect site.totals() == (6.2, 0, 33.8)
+    expect site.cole.send(site.approving(5)) fails e and e.message.contains("designer first")
+    site.dana.send(site.approving(5))
+    expect site.totals() == (6.2, 0, 33.8)
+    site.cole.send(site.approving(5))
+    expect site.totals() == (5.3, 0, 34.7)
   })
 }

@@ -1,9 +1,13 @@
 // The pressure that's held for open reports.
+import calls { Seen }
 import tasks
 import test_tabs { css }
 import server/scenarios { kill, start }
-import ./crew { Crew }
+import ../share/duct { Change, Duct }
+import ../share/proposal { Proposal }
+import ./crew { Crew, office }
 import ./main { play }
+import ./reporting
 import ./request { bends, flattening, sized }
 import ./requests { has_width }
 import ./run { Design }
@@ -146,5 +150,26 @@ test "each gauge of a run that's over says how far, and an approval is still OK 
       expect warnings.size == tab.count(css(".bar")) and not warnings.is_empty()
       expect warnings.all(warning => warning == "This run is 8.4 Pa over its allowance.")
     }
+  })
+}
+
+test "the largest report is taken and shown, on a run that has no allowance at all" with test_tabs {
+  play(() => {
+    site = Crew()
+    design =
+      site.revise(Design { ..office, duct: Duct { ..office.duct, airflow: 20_000 }, allowance: 0 })
+    change = Change {
+      ..sized(100, 100),
+      length: 30_000,
+      bends_45: 8,
+      bends_90: 8,
+      added_length: 30_000,
+    }
+
+    seen = Seen.of(design.drawing())
+    number = site.finn.send(Server.reporting.send_as_built(site.run_id, seen, Proposal { change }))
+    expect site.left() < -38_000_000
+    expect site.dana.open_tab("/requests/{number}")
+      .is_visible("This run is {-site.left()} Pa over its allowance.")
   })
 }

@@ -587,3 +587,10 @@ test "a request that's already built starts with an unsigned report, and its ent
     expect (broken == "") == is_allowed
   }
 }
+
+test "a report that an earlier release estimated keeps its figure when it's signed" {
+  report = Report { reporter_id: "finn", change: sized(600, 250), cost: 13.1 }
+  earlier = ended(reported(), :reported(report))
+  expect broken_by_step("dana", :designer, earlier, earlier.signed(by("dana"))) == ""
+  expect earlier.signed(by("dana")).pressure_used() == 13.1
+}

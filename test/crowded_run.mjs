@@ -8,10 +8,11 @@ async function repeat(times, step) {
   for (let done = 0; done < times; done += 20) await Promise.all(Array.from({ length: 20 }, step));
 }
 
-await withSite(async ({ admin, finn, dana, runId, ask }) => {
+await withSite(async ({ admin, finn, dana, runId, ask, sendAsBuilt }) => {
   await repeat(20, async () => dana.call("signing/approve", asSent(await ask())));
   await repeat(1_000, async () => admin.call("requesting/withdraw", asSent(await ask())));
   await repeat(5_000, ask);
+  await repeat(2_000, sendAsBuilt);
   await repeat(2_000, () => finn.call("timeline/remark", { number: 1, text: "é".repeat(500) }));
 
   const queries = [

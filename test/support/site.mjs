@@ -34,8 +34,10 @@ export async function withSite(scene) {
 
     const [finn, dana] = [await invite("finn", "fitter"), await invite("dana", "designer")];
     const runId = await dana.call("runs/add", { design });
-    const ask = () => finn.call("requesting/send", { run_id: runId, seen: drawing, proposal });
-    await scene({ admin, finn, dana, runId, ask });
+    const request = { run_id: runId, seen: drawing, proposal };
+    const ask = () => finn.call("requesting/send", request);
+    const sendAsBuilt = () => finn.call("reporting/send_as_built", request);
+    await scene({ admin, finn, dana, runId, ask, sendAsBuilt });
   } finally {
     server.kill();
     await exit;
