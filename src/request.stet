@@ -80,15 +80,16 @@ pub fn Request.version(self, number: Int) -> Version {
 
 // Whether its own dimensions stand approved, as they still do while a report is open.
 pub fn Request.has_approval(self) -> Bool {
+  spec is_signed = @designer is not none and (@coordinator is not none or not @takes_new_space())
+  claim result == (@outcome is :built or (is_signed and @outcome is :open | :reported(_)))
+
   unreported = if @outcome is :reported(_) { @stage_by_signatures() } else { @stage() }
   unreported is :approved | :built
 }
 
 // How much of its run's allowance this takes now.
 pub fn Request.pressure_used(self) -> Pascals {
-  spec is_signed = @designer is not none and (@coordinator is not none or not @takes_new_space())
-  spec counts = @outcome is :built or (is_signed and @outcome is :open | :reported(_))
-  claim if counts { result == @cost } else { result == 0 }
+  claim if @has_approval() { result == @cost } else { result == 0 }
 
   if @has_approval() { @cost } else { 0 }
 }

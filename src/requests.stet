@@ -177,6 +177,7 @@ fn summarize(
       and result.report?.change == row.report()?.change
       and result.report?.cost == row.report()?.cost
       and (result.report?.held else 0) == row.pressure_held()
+      and result.has_approval == row.has_approval()
   }
 
   // Every request can be shown, and under its own number and its own run's tag.

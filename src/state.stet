@@ -155,6 +155,7 @@ pub State is saved_state.Stored {
     )
     proved require kept_held
 
+    // The next five make one exception, for a report's last signature (`rules.accepts_report`).
     kept_estimates = tx.keeps_rule(
       "a request's pressure is the estimate for its dimensions",
       rules.costs_are_estimates(before, after, tx),
