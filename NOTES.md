@@ -46,7 +46,7 @@ People join by invitation, and a visitor sees nothing. Everyone who is signed in
 - A report gives only dimensions, so the obstacle and the place stay as they were. The page asks before it sends one, since it can't be taken back. A length at the new size doesn't count as a difference if the size is as drawn.
 - A report belongs to whoever made it last. An "Already built" request that's put right shows the dimensions that it was first sent with, and its history has the rest.
 - A report under a rework order is nobody's turn, so it leaves the approvers' lists, as a refused request does. It's still in the register, and its pressure is still held.
-- A gauge shows a figure for held pressure only while there is some. On a run that's over, it says in red how far, and the allowance can still be raised and the run edited.
+- A gauge shows a figure for held pressure only while there is some, or if it's a report's. On a run that's over, it says in red how far, and the allowance can still be raised and the run edited.
 - A refusal or a rework order needs a reason. Altering a refused request sends it to the designer again.
 - People sign for the obstacle and the place too, so altering those also clears the signatures. A request can't be sent again unless it reads differently.
 - If a request is altered or reported on while an approver has it open, their next decision is stopped, and they can press again.

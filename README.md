@@ -2,6 +2,8 @@
 
 A fitter who finds a beam in the way picks the run on his phone, and uses glove-sized buttons to ask for another section or more bends. Everyone sees how much of the run's spare fan pressure that would use, beside what earlier changes have taken. The ventilation designer signs first, and then the site coordinator if the duct takes up new space. His screen says who has the request, and whether he may build. If someone else withdraws it, his first screen says so until he presses "Got it". Each request keeps its history, remarks and photos, and approvers are mailed when it's their turn.
 
+If a duct doesn't go in as approved, he presses "Built differently" and gives its real dimensions, or sends a new request as "Already built". Any extra pressure that this report needs is held at once, even if that puts the run over. It stays open until the approvers have signed it afresh, or the duct has been put right. They can't refuse it, but can order rework.
+
 The pressure is estimated by **this project's own rule** (share/estimate.stet), which isn't a standard or a measurement. NOTES.md says who may do what, and has the open questions.
 
 ## Trying it
@@ -17,22 +19,27 @@ Open http://127.0.0.1:8080, sign in, and press **Load the sample runs**. Under *
 
 ## What's proved
 **These hold for every mutation,** including any that's added later.
-- A run's total is the sum of its approved and built changes. Neither an approval nor a lowered allowance leaves it over the allowance. A waiting, refused or withdrawn change counts for nothing.
+- A run's total is the sum of its approved and built changes. Neither an approval nor a lowered allowance leaves it over the allowance. A change keeps its approved pressure while a report on it is open. A waiting, refused or withdrawn change counts for nothing.
+- A run's held pressure is exactly the extra that its open reports need. No save that raises its total or lowers its allowance leaves approved plus held over the allowance.
 - Nobody signs their own request or gives both signatures, even after a change of role. The designer signs first, and people sign only in their own name and role.
 - Only its requester can alter a request, and that clears its signatures and raises its revision.
-- Only the approver whose turn it is can refuse a request, and that's never its requester or whoever signed first. Only its requester or an admin can withdraw it or mark it as built. Only an approved change is marked as built, a built or withdrawn one is final, and none is deleted.
-- A request's pressure is the estimate for its dimensions, as of when it was sent or altered.
+- Only the approver whose turn it is can refuse a request, and that's never its requester or whoever signed first. Only its requester or an admin can withdraw it or mark it as built. Only an approved change is marked as built, a withdrawn one is final, a built one changes only by a report, and none is deleted.
+- Only its requester or an admin reports on a request, and only on one that's approved, built, reported already or being sent. Each report starts with no signature or rework order, raises the revision and leaves what was approved alone.
+- A report is signed, or rework ordered, only by the approver whose turn it is. That's never its requester, whoever made it or whoever signed it first, and after a rework order it's nobody.
+- An open report closes in only two ways. With the designer's fresh signature, and then the coordinator's if it takes new space, its dimensions, pressure and signatures become the built request's. Or its requester or an admin puts it right, and the request is built as approved, or withdrawn if nothing was.
+- A request's or a report's pressure is the estimate for its dimensions, as of when they were sent, altered or reported.
 - Each change to a request adds one entry to its history, which records just what was done, by whom and when. No entry is edited or removed.
 - Only a designer adds, edits or removes a run, except that an admin can add sample runs, just as src/samples.stet has them, to a site with no runs. A run that has requests keeps its tag, fan, size and airflow, and isn't removed.
 - A new run's record begins with who added it, when, and its first allowance. Each change of allowance, or of what a run serves, goes on the run's record, with both figures or wordings, who made it and when. That record isn't rewritten while the run exists.
 - When someone else withdraws a request, who did it and when is kept for its requester. Only he can dismiss that, and only in a save that changes no request or history.
 
 **These are proved of the code that's there now.**
-- The check of who may approve, refuse, alter, withdraw or mark as built lets through exactly those people, and only if their page sends the request's current revision and stage. Approve is accepted just when that check passes and the change fits. A new mutation would have to make that check itself to stop a signature for unseen dimensions.
+- The check of who may approve, refuse, order rework, alter, withdraw, mark as built, report or put right lets through exactly those people, and only if their page sends the request's current revision and stage. Approve is accepted just when that check passes and the change fits, counting everything held once, or it's a report that needs no extra. A new mutation would have to make that check itself to stop a signature for unseen dimensions, or the first of two on a change that doesn't fit.
 - Send and Alter save the dimensions that they're given, on the run that was picked. Send is refused unless that run has the tag and fan that the page sent. Approve leaves the caller's signature on the request, and Refuse, Withdraw and Mark as built each save that outcome.
-- The summary that the server makes of a request has its own number, dimensions and run's tag. It calls it approved just when it has the designer's signature, has the coordinator's if it takes new space, and hasn't been refused, withdrawn or built. The page chooses "OK to build", and the green banner, just for an approved request on a screen that it takes to be current. It takes a result to be current only if it has compared its clock with the server's, and by that the result is under 10 seconds old. Comparing the clocks, taking a fresh result to be current, and getting from that summary to the drawn banner, are only tested.
+- A report is taken, with the dimensions that it's given, just when that check passes and they differ from the drawn duct and any approved one. "Already built" is taken just when its run is as the page saw it and the duct isn't as drawn. Pressure plays no part in either. Which dimensions count as differing from the approved ones is only tested.
+- The summary that the server makes of a request has its own number, dimensions, reported dimensions and run's tag. It calls it approved just when it has the designer's signature, has the coordinator's if it takes new space, and hasn't been refused, withdrawn, built or reported on. The page chooses "OK to build", and the green banner, just for an approved request on a screen that it takes to be current. It takes a result to be current only if it has compared its clock with the server's, and by that the result is under 10 seconds old. Comparing the clocks, taking a fresh result to be current, and getting from that summary to the drawn banner, are only tested.
 - What the server makes for someone's first screen has the number of each withdrawal that they haven't dismissed. "Got it" is accepted just from the requester, and dismisses that withdrawal and no other. What the screen says of it, and that it's on top, are only tested.
-- The figures that a gauge is given are its run's allowance and proved total, less the request that's shown beside them. It's given one block for each other approved or built change. Its sum says that a change fits just when Approve would find room. Drawing it is only tested.
+- The figures that a gauge is given are its run's allowance, how far over it is, and its proved approved and held totals, less the request that's shown beside them. It's given one block for each other approved or built change. The page is told that a waiting request or report fits just when Approve would find room. Adding that request back in, and drawing the gauge, are only tested.
 - Each part of the estimate is exactly the rule in share/estimate_rule.stet, rounded up to 0.1 Pa. The pressure is their sum, which is above zero for any real change. That the rule and its factors are the ones that the page describes is only tested.
 
 The proofs are about calls that end without a panic. They trust Stet's store to keep its rows and save changes one at a time, and its sign-in to say who is calling.
@@ -47,17 +54,19 @@ The proofs are about calls that end without a panic. They trust Stet's store to 
 - What the screens draw, including the history's words and order, the pressure that's waiting, the register and who is named as having a request.
 - That the banner stops saying "OK to build" with no signal or no server, also after Back, a spell in a pocket, a late reply or a change to the server's clock. That it doesn't say so before the page's script has come.
 - That the page stops a decision on dimensions that changed while it was open, stops a request on a run that was renamed meanwhile, and asks before it ends an approval.
-- That the server answers each screen within two seconds with 6,000 requests on one run.
-- That an earlier release's runs open with their records, and that a request's screen says when it keeps a figure that differs from today's estimate.
+- That the server answers each screen within two seconds with 8,000 requests on one run, 2,000 of them with open reports.
+- That an earlier release's runs open with their records and nothing held, and that a request's screen says when it keeps a figure that differs from today's estimate.
 - Who is mailed, and what the mail says. That "Got it" sends none.
+- That a run that's over can still be edited, or given a larger allowance.
 - That only a designer is offered a way to add or remove a run.
 - Which tags count as the same, and that a request has to change something.
 - That visitors and people who have left are refused, and that only an admin sees email addresses.
-- An approval that arrives together with another, an alteration or a lower allowance. Lost replies, crashes and restarts.
+- An approval that arrives together with another, an alteration, a report or a lower allowance. A report that's signed, made again and put right at once. Lost replies, crashes and restarts.
 
 ## Limits
 - The rules go by account. An admin can't sign, but could invite a second address of their own as an approver, and as a designer choose allowances too. Admins can also demote or disable each other.
 - A run that was saved before its record said who added it has no such entry. Two that were saved with tags such as SA-01 and "SA -01" each keep their allowance.
+- The app only knows what it's told. Altering or withdrawing an approved change frees its pressure even if it's been built, so the page asks first. "It's been put right" is taken on trust, and needs no signature.
 - A mistyped tag or fan stays once its run has a request, even if that's refused or withdrawn.
 - Sending needs a signal. Without one, the form keeps its sizes and says that it wasn't sent. An open screen follows other people's decisions within about two seconds.
 - A screen that loses its signal can go on saying "OK to build" for about 10 seconds after the server last confirmed it, and then says "Check before you build". Only the banners do that. Gauges and the register keep what they last showed, under a notice that can be dismissed.
