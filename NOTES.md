@@ -44,6 +44,7 @@ People join by invitation, and a visitor sees nothing. Everyone who is signed in
 - Only a banner is green. The register shows "Approved" in blue, since it keeps what it last showed when there's no signal.
 - A withdrawal on the first screen is red, and says not to build, who withdrew it and when. If there are several, the newest request is first, and each has its own "Got it". That clears it on all his devices, and a second press does nothing. His own withdrawals need no press, and nor do those from before the app kept them.
 - A report gives only dimensions, so the obstacle and the place stay as they were. The page asks before it sends one, since it can't be taken back. A length at the new size doesn't count as a difference if the size is as drawn.
+- If someone else reports while a report's form is open, its next Send is stopped, and it keeps its own sizes.
 - A report belongs to whoever made it last. An "Already built" request that's put right shows the dimensions that it was first sent with, and its history has the rest.
 - A report under a rework order is nobody's turn, so it leaves the approvers' lists, as a refused request does. It's still in the register, and its pressure is still held.
 - A gauge shows a figure for held pressure only while there is some, or if it's a report's. On a run that's over, it says in red how far, and the allowance can still be raised and the run edited.

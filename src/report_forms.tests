@@ -140,3 +140,17 @@ test "a fitter is stopped once if rework is ordered while he's reporting again" 
     }
   })
 }
+
+test "a fitter is stopped once if an admin reports first, and his own sizes are then sent" {
+  play(() => {
+    site = Crew.on_samples()
+    tab = site.finn.open_tab("/requests/{site.get_approved(flattening)}/report")
+    tab.click("Height: less")
+    signed_in("admin").send(site.reporting(1, sized(650, 200)))
+    wait(each(0s, 5s))
+    for saved in [sized(650, 200), sized(600, 300)] {
+      press(tab, ["Send to the designer", "Report it"])
+      expect site.look_at(1).report?.change == saved
+    }
+  })
+}

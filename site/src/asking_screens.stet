@@ -83,7 +83,9 @@ view Alter(number: Int) at "/requests/{number}/alter" in Shell {
 view ReportBuilt(number: Int) at "/requests/{number}/report" in Shell {
   live request = await Server.requests.one(number)
   live decision = calls.deciding_on(@request.version)
-  live latest = @request.report?.change else @request.proposal.change
+
+  // If this followed someone else's report, the form would mix their sizes with his.
+  var opened_with = @request.report?.change else @request.proposal.change
 
   <title>"Report on request {number}"</title>
   <hgroup>
@@ -94,7 +96,7 @@ view ReportBuilt(number: Int) at "/requests/{number}/report" in Shell {
     <ChangeForm
       drawn={@request.drawn}
       budget={@request.others}
-      start={Proposal { ..@request.proposal, change: @latest }}
+      start={Proposal { ..@request.proposal, change: @opened_with }}
       purpose={:reporting(approved: Reading.of(@request).approved)}
       on.report={
         await Server.reporting.report(@decision.seen, value.change)
