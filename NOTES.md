@@ -1,8 +1,7 @@
 # Notes
 
 ## Open questions
-- **What if a change that's marked as built really went in as drawn?** A report has to differ from the drawing, and a built change can't be withdrawn, so it keeps its pressure. The same goes for an approved one once it has been reported.
-- **Should a fitter be mailed when an admin reports on his request?** He isn't, since nothing has been decided. It's on his first screen at once, and no longer says "OK to build".
+- **Should a coordinator be able to "Raise the allowance and approve"?** It was asked for "the approver whose turn it is", but by rules 11 and 12 only a designer sets an allowance, and those stand. So a coordinator's screen gives the figure that's needed, and says to ask a designer, who raises it on the run's screen. That can happen even after a designer has raised it for the first signature, if something else takes the pressure before the second.
 
 ## Rules that always hold
 1. The approved changes on a run never use more than its allowance, even when two final approvals arrive together, the allowance is lowered, or something larger is reported.
@@ -24,6 +23,8 @@
 17. A report is never turned away for lack of pressure. It's made on an approved or built request, or as a new one that's "Already built", and differs from both the drawn duct and any approved one. Reporting again replaces it, and clears its signature or rework order.
 18. Reported dimensions become approved only by fresh signatures for those dimensions, and the history keeps what was approved before.
 19. An open report closes only when it's fully signed or put right. It can't be refused, or signed after a rework order, and its request can't be altered, withdrawn or marked as built. Putting it right leaves the request built as approved, or withdrawn if nothing was approved.
+20. "Raise the allowance and approve" saves the raise and that one signature together, or neither.
+21. That button sets an allowance only to the figure that was confirmed, which is the least at which the signature fits: approved plus held for a report, and its own pressure as well for a request. It saves nothing if the request or either figure has changed since the question was shown.
 
 ### Who may see and do what
 People join by invitation, and a visitor sees nothing. Everyone who is signed in sees every run and request, since they all draw on the same fans. Only an admin sees email addresses.
@@ -37,10 +38,13 @@ People join by invitation, and a visitor sees nothing. Everyone who is signed in
 | Withdraw someone else's, mark it as built, report on it or say that it's been put right | | | | yes |
 | Add or remove a run | | yes | | |
 | Edit a run or its allowance | | yes | | |
+| Raise the allowance and approve in one step | | on their turn | | |
 | Load the sample runs, invite people and give roles | | | | yes |
 
 ## Other rules
 - A request that's over what's left can be sent, since the designer may find more allowance. Nobody can sign it until it fits.
+- "Raise the allowance and approve" is offered only when nothing but lack of pressure stops that person's signature. It asks first, with the run, its fan and both figures. If the allowance would be above 1,000 Pa, or it's a coordinator's turn, the screen says so in its place, and gives the limit if both apply.
+- The run's record shows that raise like any other, and the request's history and mail are as for Approve. The raise stays if the request is then refused, altered or withdrawn. A report that waits for its second signature still has its extra held.
 - Only a banner is green. The register shows "Approved" in blue, since it keeps what it last showed when there's no signal.
 - A withdrawal on the first screen is red, and says not to build, who withdrew it and when. If there are several, the newest request is first, and each has its own "Got it". That clears it on all his devices, and a second press does nothing. His own withdrawals need no press, and nor do those from before the app kept them.
 - A report gives only dimensions, so the obstacle and the place stay as they were. The page asks before it sends one, since it can't be taken back. A length at the new size doesn't count as a difference if the size is as drawn.
@@ -55,7 +59,7 @@ People join by invitation, and a visitor sees nothing. Everyone who is signed in
 - A request keeps the pressure that it was sent with until it's altered, even if a later release would estimate it differently, and so does a report. Its screen then says so.
 - No change gives pressure back, even one that makes the duct larger.
 - Anyone can add a remark or a photo to any request, at any stage. These leave its signatures alone, and can't be removed. A photo may be 15 MB, and each person has room for 2 GB.
-- Everyone who can sign a request or a report is mailed when it reaches them. Its requester is mailed when someone else approves, refuses or withdraws it, or orders rework. As with marking it as built, he isn't mailed when an admin says that it's been put right as approved.
+- Everyone who can sign a request or a report is mailed when it reaches them. Its requester is mailed when someone else approves, refuses, withdraws or reports on it, or orders rework. A report's mail says who made it, and gives the reported and the approved sizes. As with marking it as built, he isn't mailed when an admin says that it's been put right as approved.
 - A sketch's caption mentions yellow only if the section is wider or taller than drawn, and bends only if there are some.
 - A run's screen shows its record, oldest first, which goes with it if it's removed. A change of what it serves is recorded even before it has requests. A change of tag, fan or size isn't.
 - A run can't be given a tag that another has, and the refusal names that run. Tags are the same if they differ only in case, spaces, invisible characters, or the kind of hyphen, dash or minus sign. A soft hyphen counts as invisible. Runs that were saved with the same tag keep it, and take requests and edits that leave it alone.
@@ -67,6 +71,7 @@ People join by invitation, and a visitor sees nothing. Everyone who is signed in
 - A waiting request holds no pressure. The first to get its final approval has it, and approvers are warned when the waiting requests won't all fit.
 - A phone that can't confirm an approval says "Check before you build" in place of "OK to build". So does a page that has just been loaded, until it has reached the server.
 - The estimate's factors, in share/estimate.stet, stay as they are, labeled as the project's own rule.
+- A built or reported change that really went in as drawn keeps its approved pressure, as README.md's limits say.
 - Saved runs with lookalike tags stay as they are, as README.md's limits say.
 - An admin is trusted with invitations and roles.
 - A new approver isn't mailed about what's already waiting, and finds it on their first screen.

@@ -67,6 +67,7 @@ The proofs are about calls that end without a panic. They trust Stet's store to 
 - The rules go by account. An admin can't sign, but could invite a second address of their own as an approver, and as a designer choose allowances too. Admins can also demote or disable each other.
 - A run that was saved before its record said who added it has no such entry. Two that were saved with tags such as SA-01 and "SA -01" each keep their allowance.
 - The app only knows what it's told. Altering or withdrawing an approved change frees its pressure even if it's been built, so the page asks first. "It's been put right" is taken on trust, and needs no signature.
+- A built or reported change that really went in as drawn keeps its approved pressure, since it can't be withdrawn and a report has to differ from the drawing. That errs on the safe side.
 - A mistyped tag or fan stays once its run has a request, even if that's refused or withdrawn.
 - Sending needs a signal. Without one, the form keeps its sizes and says that it wasn't sent. An open screen follows other people's decisions within about two seconds.
 - A screen that loses its signal can go on saying "OK to build" for about 10 seconds after the server last confirmed it, and then says "Check before you build". Only the banners do that. Gauges and the register keep what they last showed, under a notice that can be dismissed.
