@@ -1,5 +1,5 @@
-// Mails an approver when a request reaches them, and its requester when it has been decided, so
-// that nobody waits on a roof for someone who isn't looking at the page.
+// Mails an approver when a request reaches them, and its requester when it has been decided or
+// reported on, so that nobody waits on a roof for someone who isn't looking at the page.
 import error
 import json { Json }
 import smtp
@@ -30,6 +30,11 @@ Notices is jobs.Queue {
 pub fn queue(edit tx: Tx, number: Int, changed: Request, step: Event) {
   everyone = tx.members.list().items
   for member in everyone {
+    // The first of a report's two signatures is no reason to tell him of the report again.
+    if member.id == changed.requester_id and changed.stage() is :report_with_coordinator {
+      continue
+    }
+
     if member.id != tx.user_id and news_for(member, changed, step) is not none {
       Notices {}.add(edit tx, member.id, Notice { member_id: member.id, number })
     }
@@ -47,6 +52,8 @@ fn news_for(member: Member, saved: Request, step: Event) -> Text? {
   match saved.stage() {
     :approved | :refused | :withdrawn => "was {saved.stage().name}"
     :built if step is :signed_report(_) => "was approved as built"
+    :report_with_designer | :report_with_coordinator if saved.report()?.reporter_id != member.id =>
+      "was reported as built differently"
     :rework => "needs rework"
     else => none
   }

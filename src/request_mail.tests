@@ -184,3 +184,57 @@ test "the mail about a signed report isn't lost if a remark comes while it's hel
     expect subjects("finn", since) == ["Duct request 1 was approved as built"]
   })
 }
+
+const reported = "Duct request 1 was reported as built differently"
+
+test "the fitter is mailed someone else's report, with who made it and both sizes, but not his own" {
+  play(() => {
+    site = Crew.on_samples()
+    report = site.reporting(site.get_approved(flattening), sized(600, 250))
+    wait(10s)
+    (since, is_own) = (checkpoint(), each(false, true))
+    (if is_own { site.finn } else { signed_in("admin") }).send(report)
+    expect subjects("dana", since) == [waiting]
+    if is_own {
+      expect counts(since) == [0, 1, 0]
+      return
+    }
+
+    expect counts(since) == [1, 1, 0] and latest_for("finn", since) == reported
+    sent = last_as_reply(since.outgoing_calls("MAIL finn@example.com"))
+    expect sent.contains("Admin reported what was built on SA-01 (Level 4 open office).")
+    expect sent.contains("Steel beam: 600 × 250 for 1000 mm.")
+    expect sent.contains("Approved: 600 × 350 for 1000 mm (6.2 Pa).")
+  })
+}
+
+test "the fitter is mailed once for each of an admin's reports, and not for a first signature" {
+  play(() => {
+    (site, admin) = (Crew(), signed_in("admin"))
+    (number, since) = (site.send_as_built(bends(1)), checkpoint())
+    admin.send(site.reporting(number, bends(2).change))
+    site.dana.send(site.approving(number))
+    expect subjects("finn", since) == [reported]
+    admin.send(site.reporting(number, bends(3).change))
+    expect subjects("finn", since) == [reported; 2]
+  })
+}
+
+test "held-up mail about an admin's report outlasts a first signature, but not his own report" {
+  play(() => {
+    site = Crew()
+    number = site.get_approved(flattening)
+    wait(10s)
+    set_peer("smtp", :down)
+    signed_in("admin").send(site.reporting(number, sized(650, 350)))
+    is_replaced = each(false, true)
+    if is_replaced { site.report(number, sized(650, 300)) }
+    site.dana.send(site.approving(number))
+    wait(10s)
+    since = checkpoint()
+    set_peer("smtp", :ok)
+    wait(15m)
+    due: List<Text> = if is_replaced { [] } else { [reported] }
+    expect subjects("finn", since) == due
+  })
+}
