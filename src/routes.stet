@@ -6,6 +6,7 @@ import ./account
 import ./account_mail
 import ./people
 import ./photos
+import ./raising
 import ./register
 import ./reporting
 import ./request_mail
@@ -29,6 +30,7 @@ pub fn add(edit router: backend.Router) {
   account.add_routes(edit router)
   people.add_routes(edit router)
   photos.add_routes(edit router)
+  raising.add_routes(edit router)
   register.add_routes(edit router)
   reporting.add_routes(edit router)
   requesting.add_routes(edit router)
