@@ -23,8 +23,12 @@ table run_refusal(action: RunAction, role: Role) -> Str? {
   :load_samples   | _         => "Only an admin can load the sample runs."
 }
 
+pub fn may(user: User, action: RunAction) -> Bool {
+  run_refusal(action, roles.with_rank(user.role)) is none
+}
+
 pub fn run_actions(user: User) -> List<RunAction> {
-  RunAction.all.filter(action => run_refusal(action, roles.with_rank(user.role)) is none)
+  RunAction.all.filter(action => may(user, action))
 }
 
 pub fn permit(user: User, action: RunAction) {

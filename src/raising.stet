@@ -2,6 +2,7 @@
 import calls { Seen }
 import server/backend { Tx, User }
 import ../share/duct { Pascals }
+import ../share/roles
 import ./access
 import ./request { Request, Version }
 import ./run { Allowance, Design, Run }
@@ -10,6 +11,17 @@ import ./state { State }
 
 // A run's allowance as it is, and as it would be.
 pub data Raise { from: Pascals, to: Pascals }
+
+pub type Offer = available(Raise) | unavailable(reason: Text)
+
+// Returns none unless lack of pressure is all that stops this person's signature.
+pub fn offer(user: User, saved: Request, its_run: Run) -> Offer? {
+  if access.refusal(user.id, roles.with_rank(user.role), saved, :sign) is not none { return none }
+  raise = try least_raise(saved, its_run)
+  if Allowance.of(raise.to) is none { return :unavailable(over_the_limit(raise)) }
+  if not access.may(user, :revise) { return :unavailable(needs_a_designer(raise)) }
+  :available(raise)
+}
 
 // `confirmed` has the figures that were in the question.
 export mutation raise_and_approve(
@@ -54,4 +66,8 @@ fn figures_changed(advice: Str) -> calls.CallError {
 
 fn over_the_limit(raise: Raise) -> Text {
   "This needs an allowance of {raise.to} Pa, which is above the limit of 1,000 Pa."
+}
+
+fn needs_a_designer(raise: Raise) -> Text {
+  "Only a ventilation designer can raise the allowance. Ask one to make it {raise.to} Pa."
 }

@@ -10,12 +10,12 @@ import ./timeline
 with scenarios
 
 // How many mails Finn, Dana and Cole have each had.
-fn counts(since: Checkpoint) -> List<Int> {
+pub fn counts(since: Checkpoint) -> List<Int> {
   wait(10s)
   ["finn", "dana", "cole"].map(name => Int(since.outgoing_calls("MAIL {name}@example.com").size))
 }
 
-fn latest_for(name: Str, since: Checkpoint) -> Text {
+pub fn latest_for(name: Str, since: Checkpoint) -> Text {
   last_as_reply(since.outgoing_calls("MAIL {name}@example.com")).header("subject")
 }
 

@@ -8,6 +8,7 @@ import ../share/stage { Stage }
 import ./access { Action }
 import ./account { name_of }
 import ./budgets
+import ./raising { Offer }
 import ./request { Request, Signature, Version, Withdrawal }
 import ./signing
 import ./state { database, State }
@@ -32,6 +33,7 @@ pub data Summary {
   run_id: Text,
   tag: Text,
   serves: Text,
+  fan: Text,
   requester: Text,
   drawn: Duct,
   proposal: Proposal,
@@ -45,6 +47,7 @@ pub data Summary {
   refused: Refused?,
   holders: List<Text>,  // the names of the people who can sign it now
   my_actions: List<Action>,
+  my_raise: Offer?,
   updated_at: Moment,
 }
 
@@ -215,7 +218,8 @@ fn summarize(
   }
 
   saved = access.find_request(db, user, number)
-  design = db.run_of(saved).design
+  its_run = db.run_of(saved)
+  design = its_run.design
   if not by_run.has(saved.run_id) { by_run[saved.run_id] = budgets.of_run(db, saved.run_id) }
   whole = by_run.get(saved.run_id) else never
   holders = everyone.filter(member => access.can_sign(member, saved))
@@ -227,6 +231,7 @@ fn summarize(
     run_id: saved.run_id,
     tag: design.tag,
     serves: design.serves,
+    fan: design.fan,
     requester: name_of(db, saved.requester_id),
     drawn: saved.drawn,
     proposal: saved.proposal,
@@ -240,6 +245,7 @@ fn summarize(
     refused: refused(db, saved),
     holders: holders.map(member => name_of(db, member.id)),
     my_actions: access.request_actions(user, saved),
+    my_raise: raising.offer(user, saved, its_run),
     updated_at: db.updated_at(number),
   }
 }

@@ -1,8 +1,9 @@
 // What this person can do with a request. Each button sends the version that they were looking at.
 // If it has changed since, they're told, and can press again.
-import calls { Seen }
+import calls { CallError, Seen }
 import icons { Icon }
 import widgets/dialog
+import ../../src/raising { Raise }
 import ../../src/request { Remark, Version }
 import ../../src/requesting
 import ../../src/requests { Summary }
@@ -29,13 +30,34 @@ pub view RequestButtons(shown: Summary) {
         some(reason) => await Server.signing.refuse(seen, reason)
       }
     } catch error {
-      // They've now been told of the newer revision that's shown, or else of one that's on its way.
-      if error.code == "changed_elsewhere" {
-        on_screen = shown.version.revision
-        @known_revision = if on_screen == seen.value.revision { on_screen + 1 } else { on_screen }
-      }
-
+      catch_up(error, seen.value)
       fail error
+    }
+  }
+
+  // They've now been told of the newer revision that's shown, or else of one that's on its way.
+  fn catch_up(error: CallError, sent: Version) {
+    if error.code != "changed_elsewhere" { return }
+    on_screen = shown.version.revision
+    @known_revision = if on_screen == sent.revision { on_screen + 1 } else { on_screen }
+  }
+
+  // This sends just what the question was about, whatever has reached the screen behind it since.
+  action raise_and_approve(raise: Raise) {
+    skip if running
+
+    asked = Version { ..shown.version, revision: min(@known_revision, shown.version.revision) }
+    if await dialog.confirm(
+      "Raise the allowance on {shown.tag}?",
+      "It would go from {raise.from} to {raise.to} Pa. Only do this if {shown.fan} can spare that much.",
+      accept: "Raise and approve",
+      decline: "Cancel",
+    ) {
+      // allow(unchecked-edit): A refresh doesn't move `asked`.
+      await Server.raising.raise_and_approve(Seen.of(asked), raise) catch error {
+        catch_up(error, asked)
+        fail error
+      }
     }
   }
 
@@ -97,6 +119,13 @@ pub view RequestButtons(shown: Summary) {
       <button class="primary large" disabled={not @fits} on.click={await decide(refusal: none)}>
         <Icon name={icons.signature}/>"Approve"
       </button>
+      if shown.my_raise is some(:available(raise)) {
+        <button class="large own-row" on.click={raise_and_approve(raise)}>
+          "Raise the allowance and approve"
+        </button>
+      } else if shown.my_raise is some(:unavailable(reason)) {
+        <p class="notice tone-wait own-row">{reason}</p>
+      }
       <button class="large" on.click={@is_refusing = true}>
         if shown.stage.is_reported { "Order rework" } else { "Refuse" }
       </button>

@@ -1,0 +1,133 @@
+// "Raise the allowance and approve", through the page.
+import test_tabs { BrowserTab, css }
+import server/scenarios { checkpoint, kill, start, wait }
+import ../share/duct { Pascals }
+import ../share/proposal { Proposal }
+import ./account { signed_in }
+import ./crew { Crew }
+import ./deciding { buttons }
+import ./main { play }
+import ./raising { nearly_full }
+import ./request { bends, flattening, sized }
+import ./request_mail { counts, latest_for }
+import ./requests { says }
+import ./runs { record_of }
+
+with scenarios, test_tabs
+
+const raise = "Raise the allowance and approve"
+const confirm = "Raise and approve"
+
+// Presses the button, and reads the question.
+fn ask_to_raise(tab: BrowserTab, to: Pascals, from: Pascals = 40) {
+  tab.click(raise)
+  expect tab.texts(css("dialog :is(h2, p)")) == [
+    "Raise the allowance on SA-01?",
+    "It would go from {from} to {to} Pa. Only do this if AHU-1 can spare that much.",
+  ]
+}
+
+// Finn's report on request 1 puts the run 8.4 Pa over. Returns his crew and Fay's.
+fn over_by_report() -> (Crew, Crew) {
+  site = Crew.on_samples()
+  (number, fays) = (site.get_approved(flattening), site.with_fay())
+  _ = fays.get_approved(bends(6))
+  site.report(number, sized(600, 200))
+  (site, fays)
+}
+
+test "canceling changes nothing, and confirming raises the allowance and approves" {
+  play(() => {
+    (site, _) = nearly_full()
+    address = "/requests/{site.ask(flattening)}"
+    (roof, office) = (site.finn.open_tab(address), site.dana.open_tab(address))
+    wait(10s)
+    since = checkpoint()
+    expect buttons(office) == ["Approve", raise, "Refuse"] and office.is_disabled("Approve")
+    ask_to_raise(office, 42.2)
+    office.click("Cancel")
+    expect counts(since) == [0, 0, 0] and site.totals() == (36, 0, 4)
+    expect site.look_at(2).stage is :with_designer
+
+    ask_to_raise(office, 42.2)
+    office.click(confirm)
+    expect says(roof, ["OK to build", "Signed by Dana."])
+    expect counts(since) == [1, 0, 0] and latest_for("finn", since) == "Duct request 2 was approved"
+    if each(false, true) {
+      kill()
+      start([])
+    }
+
+    expect site.totals() == (42.2, 0, 0)
+    expect record_of(site)[1..]
+      == ["Dana changed the allowance from 40.0 to 42.2 Pa on Mar 1, 2027."]
+  })
+}
+
+test "a request that takes new space goes on to the coordinator, and holds nothing meanwhile" {
+  play(() => {
+    (site, _) = nearly_full()
+    office = site.dana.open_tab("/requests/{site.ask(bends(2))}")
+    wait(10s)
+    since = checkpoint()
+    ask_to_raise(office, 45)
+    office.click(confirm)
+    expect says(office, ["Don't build yet", "It's with Cole, as site coordinator."])
+    expect site.totals() == (36, 0, 9) and counts(since) == [0, 0, 1]
+    cabin = site.cole.open_tab("/requests/2")
+    expect buttons(cabin) == ["Approve", "Refuse"]
+    cabin.click("Approve")
+    expect site.totals() == (45, 0, 0)
+  })
+}
+
+test "a report needs just approved plus held" {
+  play(() => {
+    (site, _) = over_by_report()
+    tab = site.dana.open_tab("/requests/1")
+    expect buttons(tab) == ["Approve", raise, "Order rework"]
+    ask_to_raise(tab, 48.4)
+    tab.click(confirm)
+    expect says(tab, ["Built", "Signed by Dana."]) and tab.is_visible("600 wide × 200 high")
+    expect site.totals() == (48.4, 0, 0)
+  })
+}
+
+test "a raise for a request covers what's held, so the report then needs only Approve" {
+  play(() => {
+    (site, fays) = over_by_report()
+    tab = site.dana.open_tab("/requests/{fays.ask(Proposal { change: sized(600, 380) })}")
+    ask_to_raise(tab, 53.5)
+    tab.click(confirm)
+    expect site.design().allowance == 53.5 and site.totals() == (38.3, 15.2, 0)
+    tab.visit("/requests/1")
+    expect buttons(tab) == ["Approve", "Order rework"]
+    tab.click("Approve")
+    expect site.totals() == (53.5, 0, 0)
+  })
+}
+
+test "it isn't offered out of turn or on her own request, and above the limit she's told why" {
+  play(() => {
+    (site, _) = nearly_full()
+    tab = site.dana.open_tab("/requests/{site.dana.send(site.asking(flattening))}")
+    expect buttons(tab) == ["Alter", "Withdraw"]
+    expect buttons(site.finn.open_tab("/requests/2")).is_empty()
+    expect buttons(site.cole.open_tab("/requests/2")).is_empty()
+    expect buttons(signed_in("admin").open_tab("/requests/2")) == ["Withdraw"]
+
+    tab.visit("/requests/{site.ask(Proposal { change: sized(100, 100) })}")
+    why = "This needs an allowance of 4355.4 Pa, which is above the limit of 1,000 Pa."
+    expect buttons(tab) == ["Approve", why, "Refuse"]
+  })
+}
+
+test "a coordinator who lacks pressure is told what to ask a designer for" {
+  play(() => {
+    site = Crew.on_samples()
+    site.dana.send(site.approving(site.ask(bends(8))))
+    _ = site.get_approved(flattening)
+    why = "Only a ventilation designer can raise the allowance. Ask one to make it 42.2 Pa."
+    expect buttons(site.cole.open_tab("/requests/1")) == ["Approve", why, "Refuse"]
+  })
+}
