@@ -10,6 +10,7 @@ import ./main { play }
 import ./raising { nearly_full }
 import ./request { bends, flattening, sized }
 import ./request_mail { counts, latest_for }
+import ./requesting
 import ./requests { says }
 import ./runs { record_of }
 
@@ -129,5 +130,107 @@ test "a coordinator who lacks pressure is told what to ask a designer for" {
     _ = site.get_approved(flattening)
     why = "Only a ventilation designer can raise the allowance. Ask one to make it 42.2 Pa."
     expect buttons(site.cole.open_tab("/requests/1")) == ["Approve", why, "Refuse"]
+  })
+}
+
+// Leaves Dana's question open, about 42.2 Pa for Finn's request 2. Returns both crews and her tab.
+fn mid_question() -> (Crew, Crew, BrowserTab) {
+  (site, fays) = nearly_full()
+  tab = site.dana.open_tab("/requests/{site.ask(flattening)}")
+  ask_to_raise(tab, 42.2)
+  (site, fays, tab)
+}
+
+fn confirm_and_be_stopped(site: Crew, tab: BrowserTab, allowance: Pascals = 40) {
+  wait(each(0s, 5s))  // The page may or may not have had the news.
+  tab.click(confirm)
+  expect tab.has_text(css("body"), "changed since")
+  expect site.design().allowance == allowance and site.look_at(2).stage is :with_designer
+}
+
+test "she's stopped if more is held while she's being asked, and is then asked about that" {
+  play(() => {
+    (site, fays, tab) = mid_question()
+    _ = fays.send_as_built(bends(1))
+    confirm_and_be_stopped(site, tab)
+    ask_to_raise(tab, 46.7)
+    tab.click(confirm)
+    expect site.totals() == (42.2, 4.5, 0)
+  })
+}
+
+test "she's stopped if the request is altered while she's being asked, even at the same pressure" {
+  play(() => {
+    (site, _, tab) = mid_question()
+    is_flatter = each(true, false)
+    altered = if is_flatter {
+      Proposal { change: sized(600, 300) }
+    } else {
+      Proposal { ..flattening, obstacle: :pipe }
+    }
+
+    site.finn.send(Server.requesting.alter(site.seen(2), altered))
+    confirm_and_be_stopped(site, tab)
+    needed: Pascals = if is_flatter { 44.8 } else { 42.2 }
+    ask_to_raise(tab, needed)
+    tab.click(confirm)
+    expect site.totals() == (needed, 0, 0)
+  })
+}
+
+test "she's stopped if the allowance changes while she's being asked" {
+  play(() => {
+    (site, _, tab) = mid_question()
+    site.allow(41)
+    confirm_and_be_stopped(site, tab, allowance: 41)
+    ask_to_raise(tab, 42.2, from: 41)
+    tab.click(confirm)
+    expect site.totals() == (42.2, 0, 0)
+  })
+}
+
+test "she's stopped if pressure is freed while she's being asked, and Approve then works" {
+  play(() => {
+    (site, fays, tab) = mid_question()
+    fays.finn.send(Server.requesting.withdraw(site.seen(1)))
+    confirm_and_be_stopped(site, tab)
+    expect buttons(tab) == ["Approve", "Refuse"]
+    tab.click("Approve")
+    expect site.totals() == (6.2, 0, 33.8)
+  })
+}
+
+test "she's told if the request is withdrawn while she's being asked, and nothing is raised" {
+  play(() => {
+    (site, _, tab) = mid_question()
+    site.finn.send(Server.requesting.withdraw(site.seen(2)))
+    wait(5s)
+    tab.click(confirm)
+    expect tab.is_visible("That request has been withdrawn.") and site.design().allowance == 40
+  })
+}
+
+test "as with Approve, she's stopped once if the request was altered before she pressed" {
+  play(() => {
+    (site, _) = nearly_full()
+    tab = site.dana.open_tab("/requests/{site.ask(flattening)}")
+    site.finn.send(Server.requesting.alter(site.seen(2), Proposal { change: sized(600, 300) }))
+    wait(5s)
+    ask_to_raise(tab, 44.8)
+    confirm_and_be_stopped(site, tab)
+    ask_to_raise(tab, 44.8)
+    tab.click(confirm)
+    expect site.totals() == (44.8, 0, 0)
+  })
+}
+
+test "a lost reply neither raises the allowance twice nor says that she was stopped" {
+  play(() => {
+    (site, _, tab) = mid_question()
+    tab.set_network(:lost_reply(1))
+    tab.click(confirm)
+    wait(5s)
+    expect says(tab, ["OK to build", "Signed by Dana."]) and record_of(site).size == 2
+    expect tab.texts(css("[role=alert]")).all(said => said.is_blank())
   })
 }

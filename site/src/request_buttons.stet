@@ -10,10 +10,14 @@ import ../../src/requests { Summary }
 import ../../src/signing
 import ../../src/reporting
 
+// What an approver is being asked about, whatever has since reached the screen behind the question.
+data RaiseQuestion { version: Version, raise: Raise }
+
 pub view RequestButtons(shown: Summary) {
   live decision = calls.deciding_on(shown.version)
   live fits = shown.shortfall == 0
   var is_refusing = false
+  var question: RaiseQuestion? = none
 
   // `decision` would take an alteration that came with the answer to an approver's remark for their
   // own doing. So they decide on the revision that they opened, until they're told of another.
@@ -42,22 +46,21 @@ pub view RequestButtons(shown: Summary) {
     @known_revision = if on_screen == sent.revision { on_screen + 1 } else { on_screen }
   }
 
-  // This sends just what the question was about, whatever has reached the screen behind it since.
-  action raise_and_approve(raise: Raise) {
+  fn ask_about(raise: Raise) {
+    // `known_revision` may be ahead of the screen, and the question is about what's on it.
+    revision = min(@known_revision, shown.version.revision)
+    @question = RaiseQuestion { version: Version { ..shown.version, revision }, raise }
+  }
+
+  action raise_and_approve() {
     skip if running
 
-    asked = Version { ..shown.version, revision: min(@known_revision, shown.version.revision) }
-    if await dialog.confirm(
-      "Raise the allowance on {shown.tag}?",
-      "It would go from {raise.from} to {raise.to} Pa. Only do this if {shown.fan} can spare that much.",
-      accept: "Raise and approve",
-      decline: "Cancel",
-    ) {
-      // allow(unchecked-edit): A refresh doesn't move `asked`.
-      await Server.raising.raise_and_approve(Seen.of(asked), raise) catch error {
-        catch_up(error, asked)
-        fail error
-      }
+    asked = @question else return
+    @question = none
+    // allow(unchecked-edit): A refresh doesn't move `question`.
+    await Server.raising.raise_and_approve(Seen.of(asked.version), asked.raise) catch error {
+      catch_up(error, asked.version)
+      fail error
     }
   }
 
@@ -120,7 +123,7 @@ pub view RequestButtons(shown: Summary) {
         <Icon name={icons.signature}/>"Approve"
       </button>
       if shown.my_raise is some(:available(raise)) {
-        <button class="large own-row" on.click={raise_and_approve(raise)}>
+        <button class="large own-row" disabled={raise_and_approve.running} on.click={ask_about(raise)}>
           "Raise the allowance and approve"
         </button>
       } else if shown.my_raise is some(:unavailable(reason)) {
@@ -148,6 +151,15 @@ pub view RequestButtons(shown: Summary) {
       <button class="large" on.click={withdraw()}>"Withdraw"</button>
     }
   </div>
+  if @question is some(question) {
+    <RaiseDialog
+      tag={shown.tag}
+      fan={shown.fan}
+      raise={question.raise}
+      on.confirm={raise_and_approve()}
+      on.close={@question = none}
+    />
+  }
   if @is_refusing {
     <RefusalDialog
       requester={shown.requester}
@@ -159,6 +171,22 @@ pub view RequestButtons(shown: Summary) {
       on.close={@is_refusing = false}
     />
   }
+}
+
+// This isn't a `dialog.confirm`, which would go unanswered if a change took its button away.
+view RaiseDialog(tag: Str, fan: Str, raise: Raise, on.confirm, on.close) {
+  <dialog.AlertDialog aria-label="Raise the allowance" on.close={on.close()}>
+    <form on.submit={on.confirm()}>
+      <h2>"Raise the allowance on {tag}?"</h2>
+      <p>
+        "It would go from {raise.from} to {raise.to} Pa. Only do this if {fan} can spare that much."
+      </p>
+      <footer>
+        <button type="button" class="large" on.click={on.close()}>"Cancel"</button>
+        <button class="primary large">"Raise and approve"</button>
+      </footer>
+    </form>
+  </dialog.AlertDialog>
 }
 
 view RefusalDialog(requester: Str, is_rework: Bool, on.refuse: Remark, on.close) {
