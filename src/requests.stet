@@ -209,6 +209,12 @@ fn summarize(
       and (result.shortfall == 0) == signing.fits(row, run)
   }
 
+  claim if succeeds {
+    db.requests.row(number) is some(row)
+      and db.runs.row(row.run_id) is some(run)
+      and raising.is_offer_for(user, row, run, result.my_raise)
+  }
+
   // It has one block for each of the run's other approved or built changes.
   claim if succeeds {
     budgets.is_in_order(result.others.approved) and every share: Share {

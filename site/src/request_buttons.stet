@@ -57,6 +57,7 @@ pub view RequestButtons(shown: Summary) {
 
     asked = @question else return
     @question = none
+
     // allow(unchecked-edit): A refresh doesn't move `question`.
     await Server.raising.raise_and_approve(Seen.of(asked.version), asked.raise) catch error {
       catch_up(error, asked.version)
@@ -123,7 +124,11 @@ pub view RequestButtons(shown: Summary) {
         <Icon name={icons.signature}/>"Approve"
       </button>
       if shown.my_raise is some(:available(raise)) {
-        <button class="large own-row" disabled={raise_and_approve.running} on.click={ask_about(raise)}>
+        <button
+          class="large own-row"
+          disabled={raise_and_approve.running}
+          on.click={ask_about(raise)}
+        >
           "Raise the allowance and approve"
         </button>
       } else if shown.my_raise is some(:unavailable(reason)) {
