@@ -2,7 +2,9 @@
 
 A fitter who finds a beam in the way picks the run on his phone, and uses glove-sized buttons to ask for another section or more bends. Everyone sees how much of the run's spare fan pressure that would use, beside what earlier changes have taken. The ventilation designer signs first, and then the site coordinator if the duct takes up new space. His screen says who has the request, and whether he may build. If someone else withdraws it, his first screen says so until he presses "Got it". Each request keeps its history, remarks and photos, and approvers are mailed when it's their turn.
 
-If a duct doesn't go in as approved, he presses "Built differently" and gives its real dimensions, or sends a new request as "Already built". Any extra pressure that this report needs is held at once, even if that puts the run over. It stays open until the approvers have signed it afresh, or the duct has been put right. They can't refuse it, but can order rework.
+If a duct doesn't go in as approved, he presses "Built differently" and gives its real dimensions, or sends a new request as "Already built". Any extra pressure that this report needs is held at once, even if that puts the run over. It stays open until the approvers have signed it afresh, or the duct has been put right. They can't refuse it, but can order rework. He's mailed if someone else reports on his request.
+
+When only lack of pressure stops the designer's signature, she can press "Raise the allowance and approve". It asks first, and then raises the run's allowance just far enough and signs. A coordinator can't change an allowance, so his screen gives the figure to ask her for.
 
 The pressure is estimated by **this project's own rule** (share/estimate.stet), which isn't a standard or a measurement. NOTES.md says who may do what, and has the open questions.
 
@@ -35,6 +37,7 @@ Open http://127.0.0.1:8080, sign in, and press **Load the sample runs**. Under *
 
 **These are proved of the code that's there now.**
 - The check of who may approve, refuse, order rework, alter, withdraw, mark as built, report or put right lets through exactly those people, and only if their page sends the request's current revision and stage. Approve is accepted just when that check passes and the change fits, counting everything held once, or it's a report that needs no extra. A new mutation would have to make that check itself to stop a signature for unseen dimensions, or the first of two on a change that doesn't fit.
+- "Raise the allowance and approve" is accepted just when that check passes for a designer, the signature doesn't fit yet, and the page sends the run's current allowance and the least at which it would fit, up to 1,000 Pa. It then saves that figure and that one signature, and changes no other run or request. It leaves nothing to spare, apart from the pressure of a request that still needs its second signature. If it's refused, it changes nothing. The page is offered just the raise that would be accepted, and anyone else who lacks only pressure is given a reason. That the page sends the figures that were in its question, and what the reason says, are only tested.
 - Send and Alter save the dimensions that they're given, on the run that was picked. Send is refused unless that run has the tag and fan that the page sent. Approve leaves the caller's signature on the request, and Refuse, Withdraw and Mark as built each save that outcome.
 - A report is taken, with the dimensions that it's given, just when that check passes and they differ from the drawn duct and any approved one. "Already built" is taken just when its run is as the page saw it and the duct isn't as drawn. Pressure plays no part in either. Which dimensions count as differing from the approved ones is only tested.
 - The summary that the server makes of a request has its own number, dimensions, reported dimensions and run's tag. It calls it approved just when it has the designer's signature, has the coordinator's if it takes new space, and hasn't been refused, withdrawn, built or reported on. The page chooses "OK to build", and the green banner, just for an approved request on a screen that it takes to be current. It takes a result to be current only if it has compared its clock with the server's, and by that the result is under 10 seconds old. Comparing the clocks, taking a fresh result to be current, and getting from that summary to the drawn banner, are only tested.
@@ -54,6 +57,7 @@ The proofs are about calls that end without a panic. They trust Stet's store to 
 - What the screens draw, including the history's words and order, the pressure that's waiting, the register and who is named as having a request.
 - That the banner stops saying "OK to build" with no signal or no server, also after Back, a spell in a pocket, a late reply or a change to the server's clock. That it doesn't say so before the page's script has come.
 - That the page stops a decision on dimensions that changed while it was open, stops a request on a run that was renamed meanwhile, and asks before it ends an approval.
+- That the page asks before a raise, that canceling changes nothing, and that it says so if the request or a figure changed meanwhile.
 - That the server answers each screen within two seconds with 8,000 requests on one run, 2,000 of them with open reports.
 - That an earlier release's runs open with their records and nothing held, and that a request's screen says when it keeps a figure that differs from today's estimate.
 - Who is mailed, and what the mail says. That "Got it" sends none.
@@ -61,13 +65,14 @@ The proofs are about calls that end without a panic. They trust Stet's store to 
 - That only a designer is offered a way to add or remove a run.
 - Which tags count as the same, and that a request has to change something.
 - That visitors and people who have left are refused, and that only an admin sees email addresses.
-- An approval that arrives together with another, an alteration, a report or a lower allowance. A report that's signed, made again and put right at once. Lost replies, crashes and restarts.
+- An approval that arrives together with another, an alteration, a report or a lower allowance. A raise that arrives with another, an alteration, a report or a withdrawal. A report that's signed, made again and put right at once. Lost replies, crashes and restarts.
 
 ## Limits
 - The rules go by account. An admin can't sign, but could invite a second address of their own as an approver, and as a designer choose allowances too. Admins can also demote or disable each other.
 - A run that was saved before its record said who added it has no such entry. Two that were saved with tags such as SA-01 and "SA -01" each keep their allowance.
 - The app only knows what it's told. Altering or withdrawing an approved change frees its pressure even if it's been built, so the page asks first. "It's been put right" is taken on trust, and needs no signature.
 - A built or reported change that really went in as drawn keeps its approved pressure, since it can't be withdrawn and a report has to differ from the drawing. That errs on the safe side.
+- A raise for a request's first signature isn't held for it, so another change can take that pressure before the coordinator signs. The raise also stays if the request is then refused, altered or withdrawn.
 - A mistyped tag or fan stays once its run has a request, even if that's refused or withdrawn.
 - Sending needs a signal. Without one, the form keeps its sizes and says that it wasn't sent. An open screen follows other people's decisions within about two seconds.
 - A screen that loses its signal can go on saying "OK to build" for about 10 seconds after the server last confirmed it, and then says "Check before you build". Only the banners do that. Gauges and the register keep what they last showed, under a notice that can be dismissed.
