@@ -20,45 +20,54 @@ Open http://127.0.0.1:8080, sign in, and press **Load the sample runs**. Under *
     stet accept                        # records the saved types, after they change
 
 ## What's proved
-**These hold for every mutation,** including any that's added later.
-- A run's total is the sum of its approved and built changes. Neither an approval nor a lowered allowance leaves it over the allowance. A change keeps its approved pressure while a report on it is open. A waiting, refused or withdrawn change counts for nothing.
-- A run's held pressure is exactly the extra that its open reports need. No save that raises its total or lowers its allowance leaves approved plus held over the allowance.
+The proofs are mostly about the server. **That the page sends what's on the screen, and draws what it's sent, is only tested,** and REVIEWS.md has cases where it goes wrong.
+
+**These hold for every change that the server saves,** even by code that's added later.
+- A run's approved total is the sum of its approved and built changes, and is never over its allowance. A change still counts while a report on it is open. A waiting, refused or withdrawn one counts for nothing.
+- A run's held pressure is exactly the extra that its open reports need. Nothing raises the approved total or lowers the allowance if approved plus held would then be over.
 - Nobody signs their own request or gives both signatures, even after a change of role. The designer signs first, and people sign only in their own name and role.
-- Only its requester can alter a request, and that clears its signatures and raises its revision.
-- Only the approver whose turn it is can refuse a request, and that's never its requester or whoever signed first. Only its requester or an admin can withdraw it or mark it as built. Only an approved change is marked as built, a withdrawn one is final, a built one changes only by a report, and none is deleted.
-- Only its requester or an admin reports on a request, and only on one that's approved, built, reported already or being sent. Each report starts with no signature or rework order, raises the revision and leaves what was approved alone.
-- A report is signed, or rework ordered, only by the approver whose turn it is. That's never its requester, whoever made it or whoever signed it first, and after a rework order it's nobody.
-- An open report closes in only two ways. With the designer's fresh signature, and then the coordinator's if it takes new space, its dimensions, pressure and signatures become the built request's. Or its requester or an admin puts it right, and the request is built as approved, or withdrawn if nothing was.
+- Only its requester can alter a request, and that clears its signatures. Each alteration or report makes a new version of the request.
+- Only the approver whose turn it is can refuse a request, and that's never its requester or whoever signed first.
+- Only its requester or an admin can withdraw a request, or mark an approved one as built. A withdrawn one is final, a built one changes only by a report, and none is deleted.
+- Only its requester or an admin reports on a request, and only if it's approved, built, reported already or being sent as "Already built". Each report starts with no signature or rework order, and leaves what was approved alone.
+- Only the approver whose turn it is signs a report or orders rework. That's never its requester, whoever made it or whoever signed it first. After a rework order, it's nobody's turn.
+- An open report closes in only two ways. The designer signs it, and then the coordinator if it takes new space, and the request is built as reported. Or its requester or an admin puts it right, and the request is built as approved, or withdrawn if nothing was approved.
 - A request's or a report's pressure is the estimate for its dimensions, as of when they were sent, altered or reported.
 - Each change to a request adds one entry to its history, which records just what was done, by whom and when. No entry is edited or removed.
-- Only a designer adds, edits or removes a run, except that an admin can add sample runs, just as src/samples.stet has them, to a site with no runs. A run that has requests keeps its tag, fan, size and airflow, and isn't removed.
-- A new run's record begins with who added it, when, and its first allowance. Each change of allowance, or of what a run serves, goes on the run's record, with both figures or wordings, who made it and when. That record isn't rewritten while the run exists.
-- When someone else withdraws a request, who did it and when is kept for its requester. Only he can dismiss that, and only in a save that changes no request or history.
+- Only a designer adds, edits or removes a run, except that an admin can load the samples on a site with no runs. A run that has requests keeps its tag, fan, size and airflow, and isn't removed.
+- A new run's record begins with who added it, when, and its first allowance. Each change of allowance, or of what it serves, is added with the old and the new, who made it and when. That record isn't rewritten while the run exists.
+- When someone else withdraws a request, who did it and when is kept for its requester. Only he can dismiss that, and dismissing it changes no request or history.
 
-**These are proved of the code that's there now.**
-- The check of who may approve, refuse, order rework, alter, withdraw, mark as built, report or put right lets through exactly those people, and only if their page sends the request's current revision and stage. Approve is accepted just when that check passes and the change fits, counting everything held once, or it's a report that needs no extra. A new mutation would have to make that check itself to stop a signature for unseen dimensions, or the first of two on a change that doesn't fit.
-- "Raise the allowance and approve" is accepted just when that check passes for a designer, the signature doesn't fit yet, and the page sends the run's current allowance and the least at which it would fit, up to 1,000 Pa. It then saves that figure and that one signature, and changes no other run or request. It leaves nothing to spare, apart from the pressure of a request that still needs its second signature. If it's refused, it changes nothing. The page is offered just the raise that would be accepted, and anyone else who lacks only pressure is given a reason. That the page sends the figures that were in its question, and what the reason says, are only tested.
-- Send and Alter save the dimensions that they're given, on the run that was picked. Send is refused unless that run has the tag and fan that the page sent. Approve leaves the caller's signature on the request, and Refuse, Withdraw and Mark as built each save that outcome.
-- A report is taken, with the dimensions that it's given, just when that check passes and they differ from the drawn duct and any approved one. "Already built" is taken just when its run is as the page saw it and the duct isn't as drawn. Pressure plays no part in either. Which dimensions count as differing from the approved ones is only tested.
-- The summary that the server makes of a request has its own number, dimensions, reported dimensions and run's tag. It calls it approved just when it has the designer's signature, has the coordinator's if it takes new space, and hasn't been refused, withdrawn, built or reported on. The page chooses "OK to build", and the green banner, just for an approved request on a screen that it takes to be current. It takes a result to be current only if it has compared its clock with the server's, and by that the result is under 10 seconds old. Comparing the clocks, taking a fresh result to be current, and getting from that summary to the drawn banner, are only tested.
-- What the server makes for someone's first screen has the number of each withdrawal that they haven't dismissed. "Got it" is accepted just from the requester, and dismisses that withdrawal and no other. What the screen says of it, and that it's on top, are only tested.
-- The figures that a gauge is given are its run's allowance, how far over it is, and its proved approved and held totals, less the request that's shown beside them. It's given one block for each other approved or built change. The page is told that a waiting request or report fits just when Approve would find room. Adding that request back in, and drawing the gauge, are only tested.
+**These are proved of the buttons that there are now.**
+- **Approve** is accepted just when it's that person's turn, the page names the request's current version and stage, and the change fits beside what's approved and held. A report that needs no extra always fits. The signature is then saved. The rule is that nobody signs for dimensions that they haven't seen, but it isn't proved that the page names the version that it shows.
+- **Raise the allowance and approve** is accepted just when only lack of pressure stops a designer's Approve, and the page sends the current allowance and the least at which it would fit, up to 1,000 Pa. That figure and that one signature are saved together or not at all, and no other run or request changes. Nothing is left to spare, apart from the pressure of a request that still needs its second signature.
+- **Built differently** is accepted just when that person may report, the page names the current version and stage, and the dimensions differ from the drawn duct and any approved one. Which ones count as differing from the approved duct is only tested.
+- **Already built** is accepted just when the page names the run's current tag, fan, size and airflow, and the duct isn't as drawn. Both kinds of report save the dimensions that they're given, however little pressure is left.
+- **Got it** is accepted just from the requester, and dismisses that withdrawal and no other.
+- **The other buttons,** if they're accepted, save what they say. Send and Alter save the dimensions that they're given, and Send only on the run, tag and fan that the page named. Refuse, Order rework, Withdraw, Mark as built and "It's been put right" each save that outcome. It's only tested that these are accepted when they should be, that Send is stopped by a new size or airflow, and that the rest are stopped if the request has changed.
+
+**These are proved of what a screen is told.**
+- A request comes with its own number, dimensions, reported dimensions and run's tag. It's called approved just when it has every signature that it needs, and hasn't been refused, withdrawn, built or reported on. Its other stages, such as refused or built, are only tested.
+- The page chooses the green "OK to build" just for an approved request whose news it takes to be current. It never takes news to be current unless it reckons it under 10 seconds old. That reckoning trusts the phone's clock, and comparing that with the server's is only tested.
+- Someone's first screen is given each withdrawal that they haven't dismissed.
+- A gauge is given its run's allowance, how far over it is, its approved and held totals, and one block for each approved or built change. A request that's shown beside those is left out of the totals and blocks, for the page to add back.
+- A waiting request or report is said to fit just when Approve would find room. A raise is offered just when it would be accepted, and anyone else who lacks only pressure is given a reason, whose words are only tested.
 - Each part of the estimate is exactly the rule in share/estimate_rule.stet, rounded up to 0.1 Pa. The pressure is their sum, which is above zero for any real change. That the rule and its factors are the ones that the page describes is only tested.
 
 The proofs are about calls that end without a panic. They trust Stet's store to keep its rows and save changes one at a time, and its sign-in to say who is calling.
 
 ## What's checked as it runs
-- The rules for every mutation are also checked before each save.
+- The rules that hold for every change are also checked before each save.
 - Rows that an earlier release saved aren't covered by the proofs. When a new release starts, it checks their totals and allowances, that nobody has signed their own request or signed twice, and that the designer signed first.
 - That only an admin sets someone else's name, and that no run is given a tag that another has, are checked before each save, and aren't proved.
 
 ## What's only tested
 - The estimate's rule, against sums done by hand and the page's wording in floating point.
-- What the screens draw, including the history's words and order, the pressure that's waiting, the register and who is named as having a request.
+- What the screens draw, including the history's words and order, the pressure that's waiting, the register, who is named as having a request, and which requests are on the first screen.
 - That the banner stops saying "OK to build" with no signal or no server, also after Back, a spell in a pocket, a late reply or a change to the server's clock. That it doesn't say so before the page's script has come.
-- That the page stops a decision on dimensions that changed while it was open, stops a request on a run that was renamed meanwhile, and asks before it ends an approval.
+- That the page stops a decision on dimensions that changed while it was open, stops a request on a run that was renamed meanwhile, and asks before it ends an approval. On a poor signal, a second press of Approve can still sign for dimensions that haven't reached the screen (REVIEWS.md).
 - That the page asks before a raise, that canceling changes nothing, and that it says so if the request or a figure changed meanwhile.
-- That the server answers each screen within two seconds with 8,000 requests on one run, 2,000 of them with open reports.
+- That the server answers each screen within two seconds with 8,000 requests on one run, of which 20 are approved and 2,000 have open reports.
 - That an earlier release's runs open with their records and nothing held, and that a request's screen says when it keeps a figure that differs from today's estimate.
 - Who is mailed, and what the mail says. That "Got it" sends none.
 - That a run that's over can still be edited, or given a larger allowance.
