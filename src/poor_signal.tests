@@ -2,6 +2,7 @@
 import test_server
 import test_tabs { BrowserTab, css }
 import server/scenarios { becomes_true, wait }
+import ../share/duct { Change }
 import ../share/proposal { Proposal }
 import ./crew { Crew }
 import ./main { play }
@@ -102,5 +103,43 @@ test "Approve and Order rework are stopped until a newer report is on the screen
       expect site.look_at(1).stage is :report_with_designer and site.totals() == (6.2, 15.2, 18.6)
       expect tab.is_visible("600 wide × 300 high")
     }
+  })
+}
+
+fn change_to(site: Crew, change: Change) {
+  if site.look_at(1).stage.is_reported {
+    site.report(1, change)
+  } else {
+    site.finn.send(Server.requesting.alter(site.seen(1), Proposal { change }))
+  }
+}
+
+test "whatever the signal does, a decision is saved only on dimensions that were on the screen" {
+  set_time_limit(5m)
+  play(() => {
+    site = Crew()
+    site.allow(each(40, 0))
+    _ = if each(false, true) { site.send_as_built(flattening) } else { site.ask(flattening) }
+    tab = open_and_go_silent(site)
+    change_to(site, sized(600, 200))
+    tab.set_network(each(:ok, :lost_reply(1), :late_request(4s), :late_reply(4s)))
+    decision: Decision = each(:approve, :refuse)
+    press(tab, decision)
+    if each(false, true) {
+      tab.set_network(:offline)
+      wait(40s)
+    }
+
+    lose_news(tab)
+    await_answer(tab)
+
+    for next in [decision, :approve, :refuse] {
+      if tab.is_visible("600 wide × 200 high") { break }
+      decide(tab, next)
+      expect site.look_at(1).stage.is_waiting()
+    }
+
+    expect site.look_at(1).stage.is_waiting()
+    recover_and_approve(site, tab)
   })
 }

@@ -25,6 +25,12 @@ pub view RequestButtons(shown: Summary) {
 
   // With no reason to refuse, this approves. A report isn't refused, but gets a rework order.
   fn decide(refusal: Remark?) {
+    // The server only takes a decision on the current revision. So if none is ahead of the screen,
+    // nobody decides on dimensions that they haven't been shown.
+    claim before Server.signing.approve(sent) { has_been_shown(sent, shown) }
+    claim before Server.signing.refuse(sent, _) { has_been_shown(sent, shown) }
+    claim before Server.signing.order_rework(sent, _) { has_been_shown(sent, shown) }
+
     // allow(unchecked-edit): A refresh doesn't move `known_revision`.
     seen = Seen.of(Version { ..shown.version, revision: @known_revision })
     {
@@ -176,6 +182,10 @@ pub view RequestButtons(shown: Summary) {
       on.close={@is_refusing = false}
     />
   }
+}
+
+spec fn has_been_shown(sent: Seen<Version>, shown: Summary) -> Bool {
+  sent.value.number == shown.version.number and sent.value.revision <= shown.version.revision
 }
 
 // This isn't a `dialog.confirm`, which would go unanswered if a change took its button away.
