@@ -9,7 +9,7 @@
 3. The designer signs first. The coordinator signs after that if the duct takes up new space, and nothing is approved without the signatures that it needs.
 4. Nobody decides their own request, a report on it or a report that they made, and nobody gives both signatures, even if their role has changed.
 5. People sign only in their own name, and only for the role that they have.
-6. Altering a dimension clears the signatures already given, and nobody signs for dimensions that they haven't seen.
+6. Altering a dimension clears the signatures already given, and nobody approves, refuses, orders rework or raises an allowance on dimensions that their screen hasn't shown, whatever the signal does.
 7. A request's or a report's pressure is the project's estimate for its dimensions. Nobody types it in.
 8. Only the person who asked can alter a request. Only they or an admin can withdraw it, mark it as built, report on it or say that it's been put right. Only an approver whose turn it is can refuse a request, or order rework on a report.
 9. A withdrawn change is final, and so is a built one, unless a report on it is fully signed. No request is ever deleted.
@@ -54,7 +54,7 @@ People join by invitation, and a visitor sees nothing. Everyone who is signed in
 - A gauge shows a figure for held pressure only while there is some, or if it's a report's. On a run that's over, it says in red how far, and the allowance can still be raised and the run edited.
 - A refusal or a rework order needs a reason. Altering a refused request sends it to the designer again.
 - People sign for the obstacle and the place too, so altering those also clears the signatures. A request can't be sent again unless it reads differently.
-- If a request is altered or reported on while an approver has it open, their next decision is stopped, and they can press again.
+- If a request is altered or reported on while an approver has it open, their next decision is stopped, and so is every other until the change has reached their screen. After that they're stopped once more at most.
 - If a run's tag, fan, size or airflow changes while a fitter is asking on it, his next Send is stopped, and he can press again.
 - A request keeps the pressure that it was sent with until it's altered, even if a later release would estimate it differently, and so does a report. Its screen then says so.
 - No change gives pressure back, even one that makes the duct larger.

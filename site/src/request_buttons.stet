@@ -22,6 +22,16 @@ pub view RequestButtons(shown: Summary) {
   // `decision` would take an alteration that came with the answer to an approver's remark for their
   // own doing. So they decide on the revision that they opened, until they're told of another.
   var known_revision = shown.version.revision
+  var outdated: Version? = none  // the last one that the server turned away
+  var stops = 0
+
+  // A stop only tells them of what's on the screen, whether or not it brought the news. This is a
+  // task, since a handler keeps the `shown` that it began with.
+  task catch_up {
+    restart on @stops
+
+    @known_revision = shown.version.revision
+  }
 
   // With no reason to refuse, this approves. A report isn't refused, but gets a rework order.
   fn decide(refusal: Remark?) {
@@ -31,8 +41,10 @@ pub view RequestButtons(shown: Summary) {
     claim before Server.signing.refuse(sent, _) { has_been_shown(sent, shown) }
     claim before Server.signing.order_rework(sent, _) { has_been_shown(sent, shown) }
 
+    check_has_news()
+
     // allow(unchecked-edit): A refresh doesn't move `known_revision`.
-    seen = Seen.of(Version { ..shown.version, revision: @known_revision })
+    seen = Seen.of(known_version())
     {
       match refusal {
         none => await Server.signing.approve(seen)
@@ -40,22 +52,32 @@ pub view RequestButtons(shown: Summary) {
         some(reason) => await Server.signing.refuse(seen, reason)
       }
     } catch error {
-      catch_up(error, seen.value)
+      note_stop(error, seen.value)
       fail error
     }
   }
 
-  // They've now been told of the newer revision that's shown, or else of one that's on its way.
-  fn catch_up(error: CallError, sent: Version) {
+  fn known_version() -> Version {
+    Version { ..shown.version, revision: min(@known_revision, shown.version.revision) }
+  }
+
+  fn note_stop(error: CallError, sent: Version) {
     if error.code != "changed_elsewhere" { return }
-    on_screen = shown.version.revision
-    @known_revision = if on_screen == sent.revision { on_screen + 1 } else { on_screen }
+    @outdated = sent
+    @stops += 1
+  }
+
+  // They'd only be stopped again, and told to check a screen that hasn't changed.
+  fn check_has_news() {
+    if @outdated == shown.version {
+      fail calls.invalid(
+        "That didn't go through, because this has changed since you saw it. The change hasn't reached your screen yet, so check your signal."
+      )
+    }
   }
 
   fn ask_about(raise: Raise) {
-    // `known_revision` may be ahead of the screen, and the question is about what's on it.
-    revision = min(@known_revision, shown.version.revision)
-    @question = RaiseQuestion { version: Version { ..shown.version, revision }, raise }
+    @question = RaiseQuestion { version: known_version(), raise }
   }
 
   action raise_and_approve() {
@@ -63,10 +85,11 @@ pub view RequestButtons(shown: Summary) {
 
     asked = @question else return
     @question = none
+    check_has_news()
 
     // allow(unchecked-edit): A refresh doesn't move `question`.
     await Server.raising.raise_and_approve(Seen.of(asked.version), asked.raise) catch error {
-      catch_up(error, asked.version)
+      note_stop(error, asked.version)
       fail error
     }
   }
