@@ -5,6 +5,7 @@ import ../share/duct { Change, Duct, Section }
 import ./account { signed_in }
 import ./crew { Crew }
 import ./main { play }
+import ./register
 import ./request { flattening, main_duct, sized }
 import ./run { Design }
 
@@ -85,5 +86,159 @@ test "a new request's form isn't stopped if nothing has changed, or only the all
     expect sizes(tab) == ["600", "350", "0"]
     send(tab)
     expect site.look_at(1).proposal == flattening
+  })
+}
+
+type Form = ask | already_built | alter | report
+type Way = staying | reload | back | link | closed_tab | other_tab
+
+// Opens the form by its link.
+fn open_form(tab: BrowserTab, form: Form) {
+  if form is :ask | :already_built {
+    for link in ["Requests", "Ask for a change", "SA-01, Open office"] { tab.click(link) }
+  } else {
+    tab.click("Requests")
+    tab.click(css("a[href='/requests/1']"))
+    tab.click(if form is :alter { "Alter" } else { "Built differently" })
+  }
+}
+
+fn begin(site: Crew, form: Form) -> BrowserTab {
+  if form is :alter { _ = site.ask(flattening) }
+  if form is :report { _ = site.get_approved(flattening) }
+  tab = site.finn.open_tab("/runs")
+  open_form(tab, form)
+  tab
+}
+
+// Someone else changes what the form is about.
+fn overtake(site: Crew, form: Form) {
+  match form {
+    :ask | :already_built => _ = site.revise(Design { ..site.design(), duct: wider })
+    :alter => site.dana.send(site.approving(1))
+    :report => signed_in("admin").send(site.reporting(1, admins_report))
+  }
+
+  wait(3s)
+}
+
+// Returns the tab that has the form afterward.
+fn leave_and_return(
+  site: Crew,
+  tab: BrowserTab,
+  form: Form,
+  way: Way,
+  meanwhile: fn(),
+) -> BrowserTab {
+  wait(3s)
+  address = tab.address()
+  if way is :back | :link { tab.click("Runs") }
+  if way is :closed_tab { tab.close() }
+  meanwhile()
+  match way {
+    :staying => {}
+    :reload => tab.reload()
+    :back => tab.back()
+    :link => open_form(tab, form)
+    :closed_tab | :other_tab => {
+      another = site.finn.open_tab(address)
+      if another.is_visible("Continue here") { another.click("Continue here") }
+      return another
+    }
+  }
+
+  tab
+}
+
+// Returns whether it was saved, in which case it's with the sizes that the form showed.
+fn is_sent(site: Crew, tab: BrowserTab, form: Form) -> Bool {
+  wait(1s)
+  shown = sizes(tab)
+  before = site.finn.send(Server.register.all())
+  send(tab, if form is :already_built { "Already built" } else { "Send to the designer" })
+  if site.finn.send(Server.register.all()) == before {
+    expect was_stopped(tab) and sizes(tab) == shown
+    return false
+  }
+
+  saved = site.look_at(1).report?.change else site.look_at(1).proposal.change
+  expect ["{saved.section.width}", "{saved.section.height}", "{saved.bends_90}"] == shown
+  true
+}
+
+type Occasion = not_at_all | before_his_edit | before_leaving | while_away
+
+test "however he comes back to any form, his first Send is stopped just if it's been overtaken" {
+  set_time_limit(5m)
+  play(() => {
+    (site, form, way) = (Crew(), Form.all[each(0..4)], Way.all[each(0..6)])
+    (tab, occasion) = (begin(site, form), Occasion.all[each(0..4)])
+    if occasion is :before_his_edit { overtake(site, form) }
+    tab.type("Height", "300")
+    if occasion is :before_leaving { overtake(site, form) }
+    back = leave_and_return(site, tab, form, way, () => {
+      if occasion is :while_away { overtake(site, form) }
+    })
+
+    if form is :report { expect sizes(back) == ["600", "300", "0"] }
+    if occasion is not :not_at_all { expect not is_sent(site, back, form) }
+    expect back.value("Height") == "300" and is_sent(site, back, form)
+  })
+}
+
+test "once he's been stopped, leaving and coming back doesn't stop him again" {
+  play(() => {
+    (site, form) = (Crew(), each(Form.ask, Form.alter, Form.report))
+    tab = begin(site, form)
+    tab.type("Height", "300")
+    overtake(site, form)
+    expect not is_sent(site, tab, form)
+    back = leave_and_return(site, tab, form, each(:reload, :back, :link, :closed_tab), () => {})
+    if form is :report { expect sizes(back) == ["600", "300", "0"] }
+    expect is_sent(site, back, form)
+  })
+}
+
+test "a form that he hadn't touched is the same one after a reload or Back, and new by a link" {
+  play(() => {
+    (site, form) = (Crew(), each(Form.ask, Form.alter, Form.report))
+    (tab, way) = (begin(site, form), each(Way.reload, Way.back, Way.link))
+    _ = leave_and_return(site, tab, form, way, () => overtake(site, form))
+    expect not tab.is_visible("Discard")
+    tab.type("Height", "300")
+    if form is :report {
+      expect sizes(tab) == if way is :link { ["650", "300", "2"] } else { ["600", "300", "0"] }
+    }
+
+    if way is not :link { expect not is_sent(site, tab, form) }
+    expect is_sent(site, tab, form)
+  })
+}
+
+test "a form that's been sent or canceled leaves nothing behind to stop the next" {
+  play(() => {
+    (site, form) = (Crew(), each(Form.alter, Form.report))
+    tab = begin(site, form)
+    address = tab.address()
+    tab.type("Height", "300")
+    if each(true, false) { expect is_sent(site, tab, form) } else { tab.click("Cancel") }
+    overtake(site, form)
+    tab.visit(address)
+    expect not tab.is_visible("Discard")
+    tab.type("Height", "250")
+    if form is :report { expect sizes(tab) == ["650", "250", "2"] }
+    expect is_sent(site, tab, form)
+  })
+}
+
+test "a change that comes while he's being asked to confirm stops him too" {
+  play(() => {
+    (site, form) = (Crew(), each(Form.already_built, Form.report))
+    tab = begin(site, form)
+    tab.type("Height", "300")
+    tab.click(if form is :report { "Send to the designer" } else { "Already built" })
+    overtake(site, form)
+    tab.click("Report it")
+    expect tab.address() != "/requests/1" and is_sent(site, tab, form)
   })
 }
