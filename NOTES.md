@@ -25,6 +25,7 @@
 19. An open report closes only when it's fully signed or put right. It can't be refused, or signed after a rework order, and its request can't be altered, withdrawn or marked as built. Putting it right leaves the request built as approved, or withdrawn if nothing was approved.
 20. "Raise the allowance and approve" saves the raise and that one signature together, or neither.
 21. That button sets an allowance only to the figure that was confirmed, which is the least at which the signature fits: approved plus held for a report, and its own pressure as well for a request. It saves nothing if the request or either figure has changed since the question was shown.
+22. Leaving a form and coming back never gets round a stop that staying would have met.
 
 ### Who may see and do what
 People join by invitation, and a visitor sees nothing. Everyone who is signed in sees every run and request, since they all draw on the same fans. Only an admin sees email addresses.
@@ -48,14 +49,14 @@ People join by invitation, and a visitor sees nothing. Everyone who is signed in
 - Only a banner is green. The register shows "Approved" in blue, since it keeps what it last showed when there's no signal.
 - A withdrawal on the first screen is red, and says not to build, who withdrew it and when. If there are several, the newest request is first, and each has its own "Got it". That clears it on all his devices, and a second press does nothing. His own withdrawals need no press, and nor do those from before the app kept them.
 - A report gives only dimensions, so the obstacle and the place stay as they were. The page asks before it sends one, since it can't be taken back. A length at the new size doesn't count as a difference if the size is as drawn.
-- If someone else reports while a report's form is open, its next Send is stopped, and it keeps its own sizes.
 - A report belongs to whoever made it last. An "Already built" request that's put right shows the dimensions that it was first sent with, and its history has the rest.
 - A report under a rework order is nobody's turn, so it leaves the approvers' lists, as a refused request does. It's still in the register, and its pressure is still held.
 - A gauge shows a figure for held pressure only while there is some, or if it's a report's. On a run that's over, it says in red how far, and the allowance can still be raised and the run edited.
 - A refusal or a rework order needs a reason. Altering a refused request sends it to the designer again.
 - People sign for the obstacle and the place too, so altering those also clears the signatures. A request can't be sent again unless it reads differently.
 - If a request is altered or reported on while an approver has it open, their next decision is stopped, and so is every other until the change has reached their screen. After that they're stopped once more at most.
-- If a run's tag, fan, size or airflow changes while a fitter is asking on it, his next Send is stopped, and he can press again.
+- If a request, or a run's tag, fan, size or airflow, has changed since a fitter opened his form, his next Send or "Already built" is stopped, and he can press again. A report's form keeps just his own sizes. In the others, a size that he hasn't touched follows the change.
+- A form that he's edited is the same form until he sends or cancels it, however he comes back. One that he hasn't touched is the same after a reload or Back, and begins afresh from a link or in a new tab.
 - A request keeps the pressure that it was sent with until it's altered, even if a later release would estimate it differently, and so does a report. Its screen then says so.
 - No change gives pressure back, even one that makes the duct larger.
 - Anyone can add a remark or a photo to any request, at any stage. These leave its signatures alone, and can't be removed. A photo may be 15 MB, and each person has room for 2 GB.

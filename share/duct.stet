@@ -1,4 +1,5 @@
 // Ducts and their measurements. Lengths are in millimeters, and airflow is in liters a second.
+import json { Json }
 
 pub type Pascals = Decimal(1)
 
@@ -9,13 +10,13 @@ pub const max_side = 3_000
 pub type Side = Int where min_side <= it <= max_side, "Enter a size from 100 to 3,000 mm."
 pub type Airflow = Int where 10 <= it <= 20_000, "Enter an airflow from 10 to 20,000 L/s."
 
-pub data Section { width: Side, height: Side }
+pub data Section is Json { width: Side, height: Side }
 
 pub fn Section.area(self) -> Int { @width * @height }
 pub fn Section.label(self) -> Text { "{@width} × {@height}" }
 
 // A run's duct, as the drawing has it.
-pub data Duct { section: Section, airflow: Airflow }
+pub data Duct is Json { section: Section, airflow: Airflow }
 
 pub const min_length = 100
 pub const max_length = 30_000
@@ -27,7 +28,7 @@ pub type Bends = Int where 0 <= it <= max_bends, "Enter up to 8 bends."
 
 // What a fitter wants to build instead. The duct has `section` for `length` of its drawn route, and
 // the bends and the added length are made in that size too.
-pub data Change {
+pub data Change is Json {
   section: Section,
   length: Length = 1_000,
   bends_45: Bends = 0,

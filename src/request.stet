@@ -1,4 +1,5 @@
 // A request to change a run, and the signatures that it collects.
+import json { Json }
 import ../share/duct { Change, Duct, Pascals }
 import ../share/estimate
 import ../share/proposal { Proposal }
@@ -40,7 +41,7 @@ pub data Request {
 
 // Which request someone was looking at, and how it stood. Each decision comes with one, so nobody
 // signs for dimensions that they haven't seen.
-pub data Version { number: Int, revision: Int, stage: Stage }
+pub data Version is Json { number: Int, revision: Int, stage: Stage }
 
 pub fn Request.new(run_id: Str, requester_id: Str, drawn: Duct, proposal: Proposal) -> Request {
   Request { run_id, requester_id, drawn, proposal, cost: estimate.cost(drawn, proposal.change) }

@@ -44,7 +44,7 @@ pub fn new_request(
   drawing = access.find_run(db, user, run_id).design.drawing()
   seen.check_unchanged(
     drawing,
-    message: "The designer has just redrawn this run. It's now {drawing.tag}, from {drawing.fan}. Check that it's yours, and check your sizes.",
+    message: "That didn't go through, because this has changed since you opened it. The designer has just redrawn this run. It's now {drawing.tag}, from {drawing.fan}. Check that it's yours, and check your sizes.",
   )
 
   drawn = drawing.duct

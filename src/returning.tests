@@ -242,3 +242,21 @@ test "a change that comes while he's being asked to confirm stops him too" {
     expect tab.address() != "/requests/1" and is_sent(site, tab, form)
   })
 }
+
+test "a form whose Send was held up is stopped too, when he comes back to it" {
+  play(() => {
+    (site, form) = (Crew(), each(Form.ask, Form.alter, Form.report))
+    tab = begin(site, form)
+    tab.type("Height", "300")
+    tab.set_network(:late_request(20s))
+    send(tab)
+    address = tab.address()
+    tab.close()
+    overtake(site, form)
+    back = site.finn.open_tab(address)
+    if form is :report { expect sizes(back) == ["600", "300", "0"] }
+    expect not is_sent(site, back, form)
+    wait(20s)
+    expect is_sent(site, back, form)
+  })
+}

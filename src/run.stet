@@ -1,5 +1,6 @@
 // A run of duct from a fan to the rooms that it serves.
 import calls
+import json { Json }
 import unicode
 import server/store
 import ../share/duct { Duct, Pascals }
@@ -43,7 +44,7 @@ pub type Allowance = Pascals where 0 <= it <= 1_000, "Enter an allowance from 0 
 pub data Design { tag: Tag, serves: Label, fan: Label, duct: Duct, allowance: Allowance }
 
 // Which duct a request is for. A run's first request fixes all of it.
-pub data Drawing { tag: Tag, fan: Label, duct: Duct }
+pub data Drawing is Json { tag: Tag, fan: Label, duct: Duct }
 
 pub fn Design.drawing(self) -> Drawing { Drawing { tag: @tag, fan: @fan, duct: @duct } }
 

@@ -1,5 +1,4 @@
 // Picking a run, asking for a change to it, and later altering it or reporting what was built.
-import calls
 import router
 import ../../share/duct { Change }
 import ../../share/proposal { Proposal }
@@ -27,21 +26,21 @@ view PickRun() at "/ask" in Shell {
 view Ask(run_id: Text) at "/ask/{run_id}" in Shell {
   live run = await Server.runs.one(run_id)
   live drawn = @run.design.duct
-  live decision = calls.deciding_on(@run.drawing)
 
   <title>"Change {@run.design.tag}"</title>
   <hgroup><h1>"Change {@run.design.tag}"</h1><p>{@run.design.serves}</p></hgroup>
   <ChangeForm
+    basis={@run.drawing}
     drawn={@drawn}
     budget={@run.budget}
     start={Proposal { change: Change { section: @drawn.section } }}
     purpose={:asking}
     on.send={
-      number = await Server.requesting.send(run_id, @decision.seen, value)
+      number = await Server.requesting.send(run_id, value.seen, value.proposal)
       router.replace("/requests/{number}")
     }
     on.report={
-      number = await Server.reporting.send_as_built(run_id, @decision.seen, value)
+      number = await Server.reporting.send_as_built(run_id, value.seen, value.proposal)
       router.replace("/requests/{number}")
     }
     on.cancel={router.push("/ask")}
@@ -50,18 +49,18 @@ view Ask(run_id: Text) at "/ask/{run_id}" in Shell {
 
 view Alter(number: Int) at "/requests/{number}/alter" in Shell {
   live request = await Server.requests.one(number)
-  live decision = calls.deciding_on(@request.version)
 
   <title>"Alter request {number}"</title>
   <hgroup><h1>"Alter request {number}"</h1><p>"{@request.tag} · {@request.serves}"</p></hgroup>
   if @request.my_actions.has(:alter) {
     <ChangeForm
+      basis={@request.version}
       drawn={@request.drawn}
       budget={@request.others}
       start={@request.proposal}
       purpose={:altering(is_approved: @request.stage is :approved)}
       on.send={
-        await Server.requesting.alter(@decision.seen, value)
+        await Server.requesting.alter(value.seen, value.proposal)
         router.return_to("/requests/{number}")
       }
       on.cancel={router.return_to("/requests/{number}")}
@@ -82,10 +81,6 @@ view Alter(number: Int) at "/requests/{number}/alter" in Shell {
 
 view ReportBuilt(number: Int) at "/requests/{number}/report" in Shell {
   live request = await Server.requests.one(number)
-  live decision = calls.deciding_on(@request.version)
-
-  // If this followed someone else's report, the form would mix their sizes with his.
-  var opened_with = @request.report?.change else @request.proposal.change
 
   <title>"Report on request {number}"</title>
   <hgroup>
@@ -94,12 +89,16 @@ view ReportBuilt(number: Int) at "/requests/{number}/report" in Shell {
   </hgroup>
   if @request.my_actions.has(:report) {
     <ChangeForm
+      basis={@request.version}
       drawn={@request.drawn}
       budget={@request.others}
-      start={Proposal { ..@request.proposal, change: @opened_with }}
+      start={Proposal {
+        ..@request.proposal,
+        change: @request.report?.change else @request.proposal.change,
+      }}
       purpose={:reporting(approved: Reading.of(@request).approved)}
       on.report={
-        await Server.reporting.report(@decision.seen, value.change)
+        await Server.reporting.report(value.seen, value.proposal.change)
         router.return_to("/requests/{number}")
       }
       on.cancel={router.return_to("/requests/{number}")}

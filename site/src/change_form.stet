@@ -1,7 +1,8 @@
 // The form in which a fitter describes a change, and watches what it would use.
-import calls
+import calls { Seen }
 import drafts
 import editing { Draft }
+import json { Json }
 import widgets/dialog
 import ../../share/budget { Budget }
 import ../../share/duct { Change, Duct, Pascals, Section }
@@ -9,28 +10,42 @@ import ../../share/estimate
 import ../../share/proposal { Proposal }
 import ./change_details { Breakdown }
 import ./change_fields { ObstacleFields, RouteFields, SizeFields }
+import ./form_basis { begun_on }
 import ./gauge { Competition, Gauge, Reading, ReportGauge }
 
 pub type Purpose = asking | altering(is_approved: Bool) | reporting(approved: Pascals)
 
-// `children` is drawn just above the button that sends it. A duct that's already built goes to
-// `on.report`, in place of `on.send`.
-pub view ChangeForm(
+pub data Filled<T> { seen: Seen<T>, proposal: Proposal }
+
+// `note` has no field, and says what the form was begun on.
+data Sheet { proposal: Proposal, note: Text = "" }
+
+// `basis` is the run's drawing or the request's version, as it is now. `children` is drawn just
+// above the button that sends it. A duct that's already built goes to `on.report`, in place of
+// `on.send`.
+pub view ChangeForm<T: Json + Copy + Owned + Equal>(
+  basis: T,
   drawn: Duct,
   budget: Budget,
   start: Proposal,
   children: view(),
   purpose: Purpose,
-  on.send: Proposal,
-  on.report: Proposal,
+  on.send: Filled<T>,
+  on.report: Filled<T>,
   on.cancel,
 ) {
+  live is_report = purpose is :reporting(_)
+  live begun = begun_on(basis, start.change)
+
+  // If a report's form followed someone else's report, it would mix their sizes with his.
+  live unedited = if @is_report { Proposal { ..start, change: @begun.opened_with } } else { start }
+
   // allow(unchecked-edit): An alteration is sent with a Seen of the request, which catches any change.
-  var draft = Draft.of(start)
+  var draft = Draft.of(Sheet { proposal: @unedited })
+  var last_note = ""
   var pressed_already_built = false
 
-  live is_report = purpose is :reporting(_)
-  live valid = last_valid(@draft.change, start.change)
+  live valid = last_valid(@draft.proposal.change, @unedited.change)
   live change = @valid.change
   live cost = estimate.cost(drawn, @change)
   live reading = if purpose is :reporting(approved) {
@@ -39,14 +54,29 @@ pub view ChangeForm(
     Reading { budget, asked: @cost }
   }
 
+  // A note that this didn't write has come back with a draft.
+  task keep_note {
+    restart on @draft, @change, @begun.seen.value
+
+    if @draft.note.text() != @last_note {
+      @last_note = @draft.note.text()
+      if @begun.resume(@last_note) is some(own) and @is_report { @draft.proposal.change.set(own) }
+    } else if not @last_note.is_empty() or @draft.proposal.value() != @unedited {
+      @last_note = @begun.note(@change)
+      @draft.note.set(@last_note)
+    }
+  }
+
   // Returns whether it was sent.
-  fn send(proposal: Proposal) -> Bool {
+  fn send(sheet: Sheet) -> Bool {
+    proposal = sheet.proposal
+    filled = Filled { seen: @begun.seen, proposal }
     if @is_report or @pressed_already_built {
       if not await confirm_built(proposal.change.summary(drawn.section)) { return false }
-      await on.report(proposal)
+      await on.report(filled)
     } else {
       if purpose is :altering(true) and not await confirm_unbuilt() { return false }
-      await on.send(proposal)
+      await on.send(filled)
     }
 
     true
@@ -56,7 +86,17 @@ pub view ChangeForm(
     class="change-form"
     edits={edit @draft}
     key={1}
-    on.submit={if await send(form) { form.reset() }}
+    on.submit={
+      is_sent = await send(form) catch error {
+        @begun.count_stop(error)
+        fail error
+      }
+
+      if is_sent {
+        form.reset()
+        @begun.forget()
+      }
+    }
   >
     <div class="stack">
       // A phone may drop the tab while its owner is busy with the tape measure.
@@ -65,10 +105,10 @@ pub view ChangeForm(
         drawn={drawn.section}
         change={@change}
         is_built={@is_report}
-        draft={edit @draft.change}
+        draft={edit @draft.proposal.change}
       />
-      <RouteFields change={@change} draft={edit @draft.change}/>
-      if not @is_report { <ObstacleFields draft={edit @draft}/> }
+      <RouteFields change={@change} draft={edit @draft.proposal.change}/>
+      if not @is_report { <ObstacleFields draft={edit @draft.proposal}/> }
     </div>
     <div class="outcome">
       <div class="card pinned">
@@ -105,6 +145,7 @@ pub view ChangeForm(
           class="large"
           on.click={
             form.reset()
+            @begun.forget()
             on.cancel()
           }
         >
