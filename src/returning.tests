@@ -260,3 +260,30 @@ test "a form whose Send was held up is stopped too, when he comes back to it" {
     expect is_sent(site, back, form)
   })
 }
+
+test "a run's form isn't saved unstopped over someone else's edit, however she comes back to it" {
+  play(() => {
+    site = Crew()
+    tab = site.dana.open_tab("/runs/{site.run_id}/edit")
+    tab.type("Spare fan pressure (Pa)", "50")
+    is_overtaken = each(true, false)
+    if is_overtaken { overtake(site, :ask) }
+    reload_or_go_back(tab)
+    wait(1s)
+    tab.click("Save")
+    expect site.design().allowance == if is_overtaken { 40 } else { 50 }
+  })
+}
+
+test "a run's form quotes her typing if someone else edited the run while she was away" {
+  play(() => {
+    site = Crew()
+    tab = site.dana.open_tab("/runs/{site.run_id}/edit")
+    tab.type("Spare fan pressure (Pa)", "50")
+    tab.click("Runs")
+    overtake(site, :ask)
+    tab.back()
+    wait(1s)
+    expect tab.value("Spare fan pressure (Pa)") == "40.0" and tab.screen().contains("“50”")
+  })
+}
