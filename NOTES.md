@@ -57,6 +57,7 @@ People join by invitation, and a visitor sees nothing. Everyone who is signed in
 - If a request is altered or reported on while an approver has it open, their next decision is stopped, and so is every other until the change has reached their screen. After that they're stopped once more at most.
 - If a request, or a run's tag, fan, size or airflow, has changed since a fitter opened his form, his next Send or "Already built" is stopped, and he can press again. A report's form keeps just his own sizes. In the others, a size that he hasn't touched follows the change.
 - A form that he's edited is the same form until he sends or cancels it, however he comes back. One that he hasn't touched is the same after a reload or Back, and begins afresh from a link or in a new tab.
+- If a run has been edited since a designer opened its form, her typing isn't put back after a reload or Back, but is quoted for her to enter again.
 - A request keeps the pressure that it was sent with until it's altered, even if a later release would estimate it differently, and so does a report. Its screen then says so.
 - No change gives pressure back, even one that makes the duct larger.
 - Anyone can add a remark or a photo to any request, at any stage. These leave its signatures alone, and can't be removed. A photo may be 15 MB, and each person has room for 2 GB.

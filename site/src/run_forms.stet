@@ -36,6 +36,10 @@ view EditRun(id: Text) at "/runs/{id}/edit" in Shell {
   live shown = await Server.runs.one(id)
   var draft = Draft.of(@shown.design)
 
+  // After a reload or Back, typing only goes back in a form with the same key. If the run has been
+  // edited since, it's quoted, where it would otherwise be saved with no stop.
+  var opened_on = @shown.design
+
   // Locking the drawing's fields doesn't take back what was typed in them.
   task restore_drawing {
     run while @shown.has_requests
@@ -50,7 +54,7 @@ view EditRun(id: Text) at "/runs/{id}/edit" in Shell {
   <form
     class="card short-form"
     edits={edit @draft}
-    key={id}
+    key={@opened_on}
     on.submit={
       await Server.runs.revise(id, form)
       router.push("/runs/{id}")
