@@ -4,6 +4,7 @@ import { spawn } from "node:child_process";
 import { randomUUID } from "node:crypto";
 import { once } from "node:events";
 import { setTimeout as sleep } from "node:timers/promises";
+import { startRelay } from "./relay.mjs";
 
 const { PROGRAM, URL: origin } = process.env;
 const password = "a-password";
@@ -15,19 +16,25 @@ const design = { ...drawing, serves: "Open office", allowance: "1000.0" };
 const proposal = { change: { section: { width: 600, height: 350 } } };
 
 export async function withSite(scene) {
-  const settings = { ADMIN_EMAIL: "admin@example.com", ADMIN_PASSWORD: password, SMTP: "log" };
-  const server = spawn(PROGRAM, { env: { ...process.env, ...settings }, timeout: 300_000 });
+  const mails = [];
+  const relay = await startRelay((mail) => mails.push(mail));
+  const settings = {
+    ADMIN_EMAIL: "admin@example.com",
+    ADMIN_PASSWORD: password,
+    SMTP: relay.address,
+    MAIL_FROM: "app@example.com",
+    SITE_URL: origin,
+  };
+
+  const server = spawn(PROGRAM, { env: { ...process.env, ...settings }, stdio: "ignore", timeout: 300_000 });
   const exit = once(server, "exit");
-  let log = "";
-  for (const stream of [server.stdout, server.stderr]) stream.on("data", (text) => (log += text));
 
   try {
     await until(() => fetch(`${origin}/healthz`).catch(() => null));
     const admin = await signIn("admin");
     const invite = async (name, role) => {
-      log = "";
       await admin.call("people/invite", { name, email: `${name}@example.com`, role });
-      const [, code] = await until(() => log.match(/reset#([\w.-]+)[^\w.-]/));
+      const [, code] = await until(() => mails.find((mail) => mail.to.includes(name))?.text.match(/reset#([\w.-]+)[^\w.-]/));
       await post("reset/set_password", { code, password });
       return signIn(name);
     };
@@ -37,7 +44,7 @@ export async function withSite(scene) {
     const request = { run_id: runId, seen: drawing, proposal };
     const ask = () => finn.call("requesting/send", request);
     const sendAsBuilt = () => finn.call("reporting/send_as_built", request);
-    await scene({ admin, finn, dana, runId, ask, sendAsBuilt });
+    await scene({ admin, finn, dana, runId, ask, sendAsBuilt, relay, mails });
   } finally {
     server.kill();
     await exit;
@@ -67,7 +74,7 @@ async function post(path, args, cookie = "") {
   return reply;
 }
 
-async function until(attempt) {
+export async function until(attempt) {
   for (let tries = 0; tries < 300; tries++) {
     const result = await attempt();
     if (result) return result;
