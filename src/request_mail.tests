@@ -1,4 +1,6 @@
-import server/scenarios { Checkpoint, checkpoint, kill, last_as_reply, set_peer, start, wait }
+import server/scenarios {
+  Checkpoint, TestClient, checkpoint, kill, last_as_reply, set_peer, start, wait,
+}
 import ./account { signed_in }
 import ./crew { Crew }
 import ./main { play }
@@ -236,5 +238,61 @@ test "held-up mail about an admin's report outlasts a first signature, but not h
     wait(15m)
     due: List<Text> = if is_replaced { [] } else { [reported] }
     expect subjects("finn", since) == due
+  })
+}
+
+// What can happen to request 1, starting from a report that's with Dana.
+type Step = approve | order_rework | admins_report | own_report | put_right
+
+fn take_step(site: Crew, admin: TestClient, step: Step) {
+  flatter_still = sized(600, 340 - 10 * site.look_at(1).version.revision)
+  _ = match step {
+    :approve => site.dana.post_call(site.approving(1))
+    :order_rework => site.dana.post_call(site.ordering_rework(1))
+    :admins_report => admin.post_call(site.reporting(1, flatter_still))
+    :own_report => site.finn.post_call(site.reporting(1, flatter_still))
+    :put_right => admin.post_call(site.putting_right(1))
+  }
+}
+
+// A mail says how its request stands as it sets out, so it's only older news if it's overtaken.
+test "nobody's mail about a request sets out until the relay has taken their last" {
+  play(() => {
+    (site, admin) = (Crew(), signed_in("admin"))
+    _ = site.send_as_built(flattening)
+    wait(10s)
+    since = checkpoint()
+    set_peer("smtp", :slow(12s))
+    for _ in 0..2 {
+      take_step(site, admin, Step.all[each(0..Step.all.size)])
+      wait(2s)
+    }
+
+    take_step(site, admin, :admins_report)
+    wait(1m)
+    for name in ["finn", "dana"] {
+      mails = since.outgoing_calls("MAIL {name}@example.com")
+      for i in 1..mails.size { expect mails[i].at - mails[i - 1].at >= 12_000 }
+    }
+  })
+}
+
+test "mail goes at once, however much of other people's is slow or has failed" {
+  play(() => {
+    site = Crew()
+    (designers, requests) = each((1, 10), (10, 1))
+    for i in 1..designers { _ = invited("Dev{i}", :designer) }
+    wait(10s)
+    if each(false, true) { set_peer("smtp", :drop) } else { set_peer("smtp", :slow(50s)) }
+    for _ in 0..requests { _ = site.ask(flattening) }
+    wait(2s)
+    set_peer("smtp", :slow(50s), optional: true)
+    wait(20s)
+
+    since = checkpoint()
+    set_peer("smtp", :ok)
+    site.dana.send(site.refusing(1))
+    wait(1s)
+    expect since.outgoing_calls("MAIL finn@example.com").size == 1
   })
 }
