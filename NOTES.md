@@ -26,6 +26,7 @@
 20. "Raise the allowance and approve" saves the raise and that one signature together, or neither.
 21. That button sets an allowance only to the figure that was confirmed, which is the least at which the signature fits: approved plus held for a report, and its own pressure as well for a request. It saves nothing if the request or either figure has changed since the question was shown.
 22. Leaving a form and coming back never gets round a stop that staying would have met.
+23. Nobody is mailed older news of a request after newer, and one person's slow mail holds up nobody else's.
 
 ### Who may see and do what
 People join by invitation, and a visitor sees nothing. Everyone who is signed in sees every run and request, since they all draw on the same fans. Only an admin sees email addresses.

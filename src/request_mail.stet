@@ -41,8 +41,14 @@ pub fn queue(edit tx: Tx, number: Int, changed: Request, step: Event) {
   }
 }
 
+// Each person's mail goes one at a time, so that a slow one isn't overtaken by newer news. There's
+// only one relay, but `:one_peer` would share eight tries among everyone, and fewer after a
+// failure.
 pub fn add_sender(edit router: backend.Router) {
-  router.background(() => Notices {}.run_calls(database, :one_peer, job => send(job.value)))
+  router.background(() => {
+    options = jobs.Options { max_concurrent_per_owner: 1 }
+    Notices {}.run_calls(database, :peer_per_owner, job => send(job.value), options: options)
+  })
 }
 
 // `step` is the last thing that changed the request.
@@ -67,7 +73,7 @@ fn last_step(db: State, number: Int) -> Event {
   panic("sending a request starts its history")
 }
 
-// This reads the request again, so a mail that was held up doesn't bring news that's out of date.
+// This reads the request again at each try, so no mail has older news than the one before it.
 fn send(notice: Notice) {
   db = database.state()
   member = database.members().get(notice.member_id) else return
