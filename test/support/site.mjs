@@ -58,6 +58,7 @@ async function signIn(name) {
   const reply = await post("account/sign_in", { email: `${name}@example.com`, password });
   const cookie = reply.headers.getSetCookie().map((line) => line.split(";")[0]).join("; ");
   return {
+    cookie,
     call: async (path, args = {}) => (await post(path, args, cookie)).json(),
     open: async (path) => (await fetch(origin + path, { headers: { cookie, accept: "text/html" } })).text(),
   };
@@ -81,5 +82,5 @@ export async function until(attempt) {
     await sleep(100);
   }
 
-  assert.fail("the server took over 30 seconds");
+  assert.fail(`this took over 30 seconds: ${attempt}`);
 }
