@@ -1,6 +1,6 @@
 import codec
 import test_tabs { css }
-import server/scenarios { anonymous, becomes_true, kill, start }
+import server/scenarios { anonymous, becomes_true, kill, start, wait }
 import ./crew { Crew }
 import ./main { play }
 import ./request { flatter }
@@ -40,5 +40,25 @@ test "a photo has to be a picture, on a request that exists" with scenarios {
     expect site.finn.send(adding_photo(1, tiny_png())) fails e and e.kind is :not_found
     expect site.finn.send(adding_photo(site.ask(flatter), [1, 2, 3])) fails e
       and e.message.contains("picture")
+  })
+}
+
+// A picture that's loaded by its address holds a connection for as long as the browser likes.
+test "no screen has the browser load a picture by itself, even while a photo is enlarged"
+    with scenarios, test_tabs {
+  play(() => {
+    site = Crew()
+    number = site.ask(flatter)
+    for _ in 0..2 { site.finn.send(adding_photo(number, tiny_png())) }
+    tab = site.finn.open_tab("/")
+    by_address = css("img[src]:not([src^='blob:']), img[srcset]")
+    for address in ["/", "/register", "/runs/{site.run_id}", "/requests/1/alter", "/requests/1"] {
+      tab.visit(address)
+      expect tab.count(by_address) == 0
+    }
+
+    tab.click(css(".history li:last-child button"))
+    wait(1s)
+    expect tab.count(css("dialog img")) == 1 and tab.count(by_address) == 0
   })
 }

@@ -48,6 +48,14 @@ async function browseSlowly(tab) {
   await tab.limitTo(slowSignal);
   await open(tab);
   await tab.scrollThrough();
+
+  // A browser goes on loading a picture that has left the page, unless it's stopped.
+  for (let index = 0; index < photoCount; index++) {
+    await tab.press("Enlarge: Photo by finn", index);
+    await sleep(200);
+    await tab.press("Close");
+    await sleep(100);
+  }
 }
 
 skipWithoutChromium();
