@@ -62,6 +62,7 @@ People join by invitation, and a visitor sees nothing. Everyone who is signed in
 - A request keeps the pressure that it was sent with until it's altered, even if a later release would estimate it differently, and so does a report. Its screen then says so.
 - No change gives pressure back, even one that makes the duct larger.
 - Anyone can add a remark or a photo to any request, at any stage. These leave its signatures alone, and can't be removed. A photo may be 15 MB, and each person has room for 2 GB.
+- The history has a button for each photo, and no thumbnail. A photo is fetched, as it was sent, only while it's enlarged, so photos never hold up the buttons or the banner.
 - Everyone who can sign a request or a report is mailed when it reaches them. Its requester is mailed when someone else approves, refuses, withdraws or reports on it, or orders rework. A report's mail says who made it, and gives the reported and the approved sizes. As with marking it as built, he isn't mailed when an admin says that it's been put right as approved.
 - A sketch's caption mentions yellow only if the section is wider or taller than drawn, and bends only if there are some.
 - A run's screen shows its record, oldest first, which goes with it if it's removed. A change of what it serves is recorded even before it has requests. A change of tag, fan or size isn't.

@@ -4,6 +4,7 @@ import server/scenarios { anonymous, becomes_true, kill, start, wait }
 import ./crew { Crew }
 import ./main { play }
 import ./request { flatter }
+import ./timeline
 
 // A PNG of one pixel.
 pub fn tiny_png() -> List<u8> {
@@ -27,9 +28,10 @@ test "the fitter's photo lasts through a restart, and only people who are signed
     tab.add_file("beam.png", "image/png", tiny_png())
     tab.type(css("input[type=file]"), "beam.png")
     expect becomes_true(5s, () => tab.is_visible("Finn added a photo"))
-    address = tab.attribute(css(".thumbnail img"), "src") else panic("it has one")
+    address = "/photos/1/{site.finn.send(Server.timeline.list(1))[1].id}"
     kill()
     start([])
+    expect site.dana.get(address).bytes() == tiny_png()
     expect site.dana.get(address).status() == 200 and anonymous().get(address).status() == 401
   })
 }
@@ -60,5 +62,21 @@ test "no screen has the browser load a picture by itself, even while a photo is 
     tab.click(css(".history li:last-child button"))
     wait(1s)
     expect tab.count(css("dialog img")) == 1 and tab.count(by_address) == 0
+  })
+}
+
+test "a photo that doesn't load says so, and is shown when it's opened again"
+    with scenarios, test_tabs {
+  play(() => {
+    site = Crew()
+    site.finn.send(adding_photo(site.ask(flatter), tiny_png()))
+    tab = site.dana.open_tab("/requests/1")
+    tab.set_network(:offline)
+    tab.click("Enlarge: Photo by Finn")
+    expect becomes_true(5s, () => tab.has_text(css("dialog"), "The photo didn't load."))
+    tab.click("Close")
+    tab.set_network(:ok)
+    tab.click("Enlarge: Photo by Finn")
+    expect becomes_true(5s, () => tab.count(css("dialog img")) == 1)
   })
 }

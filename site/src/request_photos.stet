@@ -1,6 +1,8 @@
 // Adding a photo to a request, and looking at one closely.
+import browser
 import icons { Icon }
 import uploads
+import web
 import extra/zoomable { Zoomable }
 import widgets/dialog
 import ../../src/photos
@@ -23,16 +25,39 @@ pub view AddPhoto(number: Int) {
   <uploads.UploadList class="queue" group="{number}"/>
 }
 
+// With no proxy, a browser has only six connections to the server, and the buttons and the banner
+// need them. So a photo is only fetched while it's enlarged.
 pub view Photo(number: Int, id: Text, description: Text) {
   var is_open = false
 
-  <button class="plain thumbnail" aria-label="Enlarge: {description}" on.click={@is_open = true}>
-    <img src="/photos/{number}/{id}" alt={description} loading="lazy"/>
+  <button class="large see-photo" aria-label="Enlarge: {description}" on.click={@is_open = true}>
+    <Icon name={icons.image}/>"Enlarge the photo"
   </button>
   if @is_open {
     <dialog.Dialog class="enlarged" aria-label={description} on.close={@is_open = false}>
-      <Zoomable label={description}><img src="/photos/{number}/{id}" alt={description}/></Zoomable>
+      <Picture number={number} id={id} description={description}/>
       <button class="large close" on.click={@is_open = false}>"Close"</button>
     </dialog.Dialog>
+  }
+}
+
+type Download = loading | loaded(File) | failed
+
+view Picture(number: Int, id: Text, description: Text) {
+  var download = Download.loading
+
+  // This stops when the dialog closes, where an <img> would go on loading. The browser's cache asks
+  // the server before it reuses a photo.
+  task fetch {
+    @download = match await web.send("/photos/{number}/{id}", web.Request { stale_ok: true }) {
+      :response(reply) if reply.ok() => :loaded(File([Uint8Array(reply.body)], "photo"))
+      else => :failed
+    }
+  }
+
+  match @download {
+    :loading => <p role="status">"Loading the photo…"</p>
+    :loaded(file) => <Zoomable label={description}><img file={file} alt={description}/></Zoomable>
+    :failed => <p role="alert">"The photo didn't load. Check your signal, and open it again."</p>
   }
 }
