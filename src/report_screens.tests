@@ -42,7 +42,7 @@ test "a rework order is on the fitter's first screen in red, with who gave it an
     site = Crew.on_samples()
     _ = site.go_over()
     tab = site.finn.open_tab("/")
-    stuck = "The run is 8.4 Pa over, so nobody can sign it yet."
+    stuck = "The run is 8.4 Pa over, so it needs a larger allowance before this can be signed."
     expect says(tab, with_dana + [stuck, "Don't build yet", with_dana[1], stuck])
     site.dana.send(site.ordering_rework(1))
     tab.reload()
@@ -76,5 +76,32 @@ test "a request's screen has both sets of dimensions, and the report's own signa
     expect tab.texts(css("#approved")) == ["Nothing was approved"]
     expect tab.texts(css(".figures dd")) == ["15.2 Pa", "0.0 Pa", "8.7 Pa", "16.1 Pa"]
     expect tab.texts(css(".signatures p")) == ["Dana, Mar 1, 2027, 9:00 AM", "Has it now"]
+  })
+}
+
+test "a request on a run that's over tells everyone that it needs a larger allowance" {
+  play(() => {
+    site = Crew.on_samples()
+    _ = site.go_over()
+    over = "The run is 8.4 Pa over, so it needs a larger allowance before this can be signed."
+    for person in [copy site.dana, copy site.finn, copy site.cole, signed_in("admin")] {
+      for number in [1, 3] {
+        expect person.open_tab("/requests/{number}").is_visible(over)
+      }
+    }
+  })
+}
+
+test "a form says that the waiting requests won't all fit only once it has a change" {
+  play(() => {
+    site = Crew.on_samples()
+    _ = site.go_over()
+    tab = site.finn.open_tab("/ask/{site.run_id}")
+    waiting = "Other requests on this run are waiting for 4.5 Pa."
+    expect tab.texts(css(".waiting")) == [waiting]
+    tab.click("90° bends: more")
+    expect tab.texts(css(".waiting")) == ["{waiting} They won't all fit with this one."]
+    tab.click("90° bends: less")
+    expect tab.texts(css(".waiting")) == [waiting]
   })
 }
