@@ -44,7 +44,8 @@ People join by invitation, and a visitor sees nothing. Everyone who is signed in
 | Load the sample runs, invite people and give roles | | | | yes |
 
 ## Other rules
-- A request that's over what's left can be sent, since the designer may find more allowance. Nobody can sign it until it fits.
+- A request that's over what's left can be sent, since the designer may find more allowance. Nobody can sign it until it fits. If the run itself is over, its banner tells everyone that it needs a larger allowance.
+- A form says what other requests are waiting for, and only says that they won't all fit once it has a change.
 - "Raise the allowance and approve" is offered only when nothing but lack of pressure stops that person's signature. It asks first, with the run, its fan and both figures. If the allowance would be above 1,000 Pa, or it's a coordinator's turn, the screen says so in its place, and gives the limit if both apply.
 - The run's record shows that raise like any other, and the request's history and mail are as for Approve. The raise stays if the request is then refused, altered or withdrawn. A report that waits for its second signature still has its extra held.
 - Only a banner is green. The register shows "Approved" in blue, since it keeps what it last showed when there's no signal.

@@ -59,12 +59,12 @@ pub view ReportGauge(reading: Reading, cost: Pascals) {
   </p>
 }
 
-// Warns that other requests want the same pressure.
+// Warns that other requests want the same pressure. `cost` is 0 in a form that has no change.
 pub view Competition(budget: Budget, cost: Pascals) {
   if budget.waiting > 0 {
     <p class="waiting">
       "Other requests on this run are waiting for {budget.waiting} Pa."
-      if budget.shortfall(cost + budget.waiting) > 0 {
+      if cost > 0 and budget.shortfall(cost + budget.waiting) > 0 {
         <strong>" They won't all fit with this one."</strong>
       }
     </p>

@@ -48,7 +48,7 @@ pub view WithdrawnVerdict(request: Withdrawn) {
 fn why_unsigned(request: Summary) -> Text {
   overrun = request.others.overrun
   if overrun > 0 {
-    return "The run is {overrun} Pa over, so nobody can sign it yet."
+    return "The run is {overrun} Pa over, so it needs a larger allowance before this can be signed."
   }
 
   "It's {request.shortfall} Pa over, so it needs altering or a larger allowance."
