@@ -76,6 +76,7 @@ h2 { font-size: 1.2rem; font-weight: 700 }
 .tone-wait { background: var(--wait); color: var(--ink) }
 .tone-stop { background: var(--stop); color: white }
 .tone-closed { background: #d9e0e9; color: var(--ink) }
+.form-error { scroll-margin-bottom: 5rem } /* so that it stops clear of a phone's navigation */
 .notice { padding: 0.75rem 1rem; border-radius: var(--radius); font-weight: 600 }
 .verdict, .badge { print-color-adjust: exact }
 

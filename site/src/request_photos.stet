@@ -31,7 +31,7 @@ pub view Photo(number: Int, id: Text, description: Text) {
   var is_open = false
 
   <button class="large see-photo" aria-label="Enlarge: {description}" on.click={@is_open = true}>
-    <Icon name={icons.image}/>"Enlarge the photo"
+    <Icon name={icons.image}/>"Enlarge"
   </button>
   if @is_open {
     <dialog.Dialog class="enlarged" aria-label={description} on.close={@is_open = false}>
