@@ -1,7 +1,7 @@
 # Notes
 
 ## Open questions
-- **Should a coordinator be able to "Raise the allowance and approve"?** It was asked for "the approver whose turn it is", but by rules 11 and 12 only a designer sets an allowance, and those stand. So a coordinator's screen gives the figure that's needed, and says to ask a designer, who raises it on the run's screen. That can happen even after a designer has raised it for the first signature, if something else takes the pressure before the second.
+None.
 
 ## Rules that always hold
 1. The approved changes on a run never use more than its allowance, even when two final approvals arrive together, the allowance is lowered, or something larger is reported.
@@ -13,11 +13,11 @@
 7. A request's or a report's pressure is the project's estimate for its dimensions. Nobody types it in.
 8. Only the person who asked can alter a request. Only they or an admin can withdraw it, mark it as built, report on it or say that it's been put right. Only an approver whose turn it is can refuse a request, or order rework on a report.
 9. A withdrawn change is final, and so is a built one, unless a report on it is fully signed. No request is ever deleted.
-10. Everything that happens to a request goes in its history as it happened, and that's never rewritten.
+10. Everything that happens to a request goes in its history as it happened, and that's never rewritten. A place that's written from right to left can make the history show a size the wrong way round.
 11. Only a designer adds, changes or removes a run, though an admin may load the samples on a site that has none. A request stays under the tag and fan that it was sent for: once a run has one, at any stage, its tag, fan, drawn size and airflow are fixed, and it can't be removed.
 12. Apart from the samples, every new allowance is a designer's. A new run's record begins with who added it, when, and its first allowance, and one that was saved without that entry never gets it. Each change of its allowance, or of what it serves, goes on that record, with the old and the new, who made it and when. That's never rewritten.
 13. A gauge shows the same totals that an approval is measured against.
-14. A screen says "OK to build" only for an approved request with no open report, and only on what the server read in the last 10 seconds.
+14. A screen says "OK to build" only for an approved request with no open report, and only on what the server read in the last 10 seconds, going by the phone's clock. If that's set back, it can say so for longer.
 15. A request that someone else withdraws, at any stage, stays at the top of its requester's first screen until he presses "Got it". Nobody else can dismiss it. Dismissing it changes neither the request nor its history, and sends no mail.
 16. A run's held pressure is exactly the extra that its open reports need, and no signature gives it to another change. Nothing is signed unless the run would be within its allowance with it, counting everything held once, apart from a report that needs no extra. An allowance isn't lowered below approved plus held.
 17. A report is never turned away for lack of pressure. It's made on an approved or built request, or as a new one that's "Already built", and differs from both the drawn duct and any approved one. Reporting again replaces it, and clears its signature or rework order.
@@ -48,7 +48,7 @@ People join by invitation, and a visitor sees nothing. Everyone who is signed in
 - A form says what other requests are waiting for, and only says that they won't all fit once it has a change.
 - "Raise the allowance and approve" is offered only when nothing but lack of pressure stops that person's signature. It asks first, with the run, its fan and both figures. If the allowance would be above 1,000 Pa, or it's a coordinator's turn, the screen says so in its place, and gives the limit if both apply.
 - The run's record shows that raise like any other, and the request's history and mail are as for Approve. The raise stays if the request is then refused, altered or withdrawn. A report that waits for its second signature still has its extra held.
-- Only a banner is green. The register shows "Approved" in blue, since it keeps what it last showed when there's no signal.
+- Only a banner and a signature's tick are green, and the ticks stay on a withdrawn request. The register shows "Approved" in blue, since it keeps what it last showed when there's no signal.
 - A withdrawal on the first screen is red, and says not to build, who withdrew it and when. If there are several, the newest request is first, and each has its own "Got it". That clears it on all his devices, and a second press does nothing. His own withdrawals need no press, and nor do those from before the app kept them.
 - A report gives only dimensions, so the obstacle and the place stay as they were. The page asks before it sends one, since it can't be taken back. A length at the new size doesn't count as a difference if the size is as drawn.
 - A report belongs to whoever made it last. An "Already built" request that's put right shows the dimensions that it was first sent with, and its history has the rest.
@@ -78,6 +78,11 @@ People join by invitation, and a visitor sees nothing. Everyone who is signed in
 - The estimate's factors, in share/estimate.stet, stay as they are, labeled as the project's own rule.
 - A built or reported change that really went in as drawn keeps its approved pressure, as README.md's limits say.
 - Saved runs with lookalike tags stay as they are, as README.md's limits say.
+- Only a designer may "Raise the allowance and approve". Rules 11 and 12 stand.
+- A raise covers a duct that's under a rework order, and stays once that's put right.
+- "It's been put right" mails no approver.
+- A run won't have hundreds of approved changes, so the first screen and the bar stay as they are. So does the register's search.
+- The faults with a clock that's set back, a place written from right to left, a phone 320 pixels wide and the green ticks stay, as README.md's limits say.
 - An admin is trusted with invitations and roles.
 - A new approver isn't mailed about what's already waiting, and finds it on their first screen.
 - There's no limit on how many requests or remarks one person sends.

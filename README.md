@@ -6,7 +6,7 @@ If a duct doesn't go in as approved, he presses "Built differently" and gives it
 
 When only lack of pressure stops the designer's signature, she can press "Raise the allowance and approve". It asks first, and then raises the run's allowance just far enough and signs. A coordinator can't change an allowance, so his screen gives the figure to ask her for.
 
-The pressure is estimated by **this project's own rule** (share/estimate.stet), which isn't a standard or a measurement. NOTES.md says who may do what, and has the open questions.
+The pressure is estimated by **this project's own rule** (share/estimate.stet), which isn't a standard or a measurement. NOTES.md says who may do what, and what the owner has decided.
 
 ## Trying it
 It's written in Stet, and needs Node 22.15 or later.
@@ -20,7 +20,7 @@ Open http://127.0.0.1:8080, sign in, and press **Load the sample runs**. Under *
     stet accept                        # records the saved types, after they change
 
 ## What's proved
-The proofs are mostly about the server. **That the page sends what's on the screen, and draws what it's sent, is only tested,** and REVIEWS.md has cases where it goes wrong.
+The proofs are mostly about the server. **That the page sends what's on the screen, and draws what it's sent, is only tested,** apart from what's said of it below. The limits have the cases where it's known to go wrong.
 
 **These hold for every change that the server saves,** even by code that's added later.
 - A run's approved total is the sum of its approved and built changes, and is never over its allowance. A change still counts while a report on it is open. A waiting, refused or withdrawn one counts for nothing.
@@ -39,7 +39,8 @@ The proofs are mostly about the server. **That the page sends what's on the scre
 - When someone else withdraws a request, who did it and when is kept for its requester. Only he can dismiss that, and dismissing it changes no request or history.
 
 **These are proved of the buttons that there are now.**
-- **Approve** is accepted just when it's that person's turn, the page names the request's current version and stage, and the change fits beside what's approved and held. A report that needs no extra always fits. The signature is then saved. The rule is that nobody signs for dimensions that they haven't seen, but it isn't proved that the page names the version that it shows.
+- **Approve** is accepted just when it's that person's turn, the page names the request's current version and stage, and the change fits beside what's approved and held. A report that needs no extra always fits. The signature is then saved.
+- **Approve, Refuse and Order rework** never name a later revision than the page had when they were pressed. So an Approve that's accepted was pressed on the current dimensions. That the page draws those is only tested, and so is the same rule for the raise.
 - **Raise the allowance and approve** is accepted just when only lack of pressure stops a designer's Approve, and the page sends the current allowance and the least at which it would fit, up to 1,000 Pa. That figure and that one signature are saved together or not at all, and no other run or request changes. Nothing is left to spare, apart from the pressure of a request that still needs its second signature.
 - **Built differently** is accepted just when that person may report, the page names the current version and stage, and the dimensions differ from the drawn duct and any approved one. Which ones count as differing from the approved duct is only tested.
 - **Already built** is accepted just when the page names the run's current tag, fan, size and airflow, and the duct isn't as drawn. Both kinds of report save the dimensions that they're given, however little pressure is left.
@@ -65,11 +66,13 @@ The proofs are about calls that end without a panic. They trust Stet's store to 
 - The estimate's rule, against sums done by hand and the page's wording in floating point.
 - What the screens draw, including the history's words and order, the pressure that's waiting, the register, who is named as having a request, and which requests are on the first screen.
 - That the banner stops saying "OK to build" with no signal or no server, also after Back, a spell in a pocket, a late reply or a change to the server's clock. That it doesn't say so before the page's script has come.
-- That the page stops a decision on dimensions that changed while it was open, stops a request on a run that was renamed meanwhile, and asks before it ends an approval. On a poor signal, a second press of Approve can still sign for dimensions that haven't reached the screen (REVIEWS.md).
+- That the page stops a decision on dimensions that changed while it was open, however often it's pressed on a poor signal, and lets it through once they're shown. That it asks before it ends an approval.
+- That a form's first Send is stopped if its request or its run's drawing has changed, also after a reload, Back, a link, a closed tab or a move to another tab. That a report's form keeps its own sizes, and that a run's form doesn't bring typing back over someone else's edit.
+- That Approve and the banner work in Chromium at 1 Mbit/s, with twelve photos of 4 MB on the request.
 - That the page asks before a raise, that canceling changes nothing, and that it says so if the request or a figure changed meanwhile.
 - That the server answers each screen within two seconds with 8,000 requests on one run, of which 20 are approved and 2,000 have open reports.
 - That an earlier release's runs open with their records and nothing held, and that a request's screen says when it keeps a figure that differs from today's estimate.
-- Who is mailed, and what the mail says. That "Got it" sends none.
+- Who is mailed, and what the mail says. That "Got it" sends none. That each person's mail stays in order with a slow relay, and holds up nobody else's.
 - That a run that's over can still be edited, or given a larger allowance.
 - That only a designer is offered a way to add or remove a run.
 - Which tags count as the same, and that a request has to change something.
@@ -79,14 +82,24 @@ The proofs are about calls that end without a panic. They trust Stet's store to 
 ## Limits
 - The rules go by account. An admin can't sign, but could invite a second address of their own as an approver, and as a designer choose allowances too. Admins can also demote or disable each other.
 - A run that was saved before its record said who added it has no such entry. Two that were saved with tags such as SA-01 and "SA -01" each keep their allowance.
-- The app only knows what it's told. Altering or withdrawing an approved change frees its pressure even if it's been built, so the page asks first. "It's been put right" is taken on trust, and needs no signature.
+- The app only knows what it's told. Altering or withdrawing an approved change frees its pressure even if it's been built, so the page asks first. "It's been put right" is taken on trust, needs no signature and mails no approver, even one who ordered rework.
 - A built or reported change that really went in as drawn keeps its approved pressure, since it can't be withdrawn and a report has to differ from the drawing. That errs on the safe side.
 - A raise for a request's first signature isn't held for it, so another change can take that pressure before the coordinator signs. The raise also stays if the request is then refused, altered or withdrawn.
+- A raise covers all that's held, even for a duct under a rework order. It stays once that's put right, so other changes can then take that pressure.
 - A mistyped tag or fan stays once its run has a request, even if that's refused or withdrawn.
 - Sending needs a signal. Without one, the form keeps its sizes and says that it wasn't sent. An open screen follows other people's decisions within about two seconds.
 - A screen that loses its signal can go on saying "OK to build" for about 10 seconds after the server last confirmed it, and then says "Check before you build". Only the banners do that. Gauges and the register keep what they last showed, under a notice that can be dismissed.
-- Mail that's held up says how its request stands when it's sent, so after an outage the same news can come twice.
+- A mail says how its request stands as it sets out for the relay. So a slow one can be out of date when it comes, though it doesn't come after a newer one, and after an outage the same news can come twice. Each person's mail goes one at a time, so the relay may get a connection for each person at once.
+- A photo has no thumbnail, and loads only while it's enlarged. It's shown once it has all come, which takes about half a minute for 4 MB at 1 Mbit/s.
 - Photos are kept as they came, with any location that's in them, and everyone who is signed in can see them. No table is private, since the whole site shares them all.
+- A run isn't expected to have hundreds of approved changes. With those a fitter's first screen is slow, and on a phone the bar overstates dozens of small ones, though its figures are right.
+- The register finds a size only if it's typed with "×", as in "600 × 250".
+
+These faults are known, and REVIEWS.md has more on each.
+- If a phone with no signal has its clock set back, "OK to build" can briefly come back, even for a change that has since been withdrawn.
+- A place that's written from right to left, as in Arabic or Hebrew, can make the history show 600 × 250 as 250 × 600. The saved sizes and the table above the history are right.
+- On a phone 320 pixels wide, the form's sizes are cut off, as in "5…". They fit at 360.
+- A withdrawn request keeps the green ticks beside its signatures. Go by the banner.
 
 ## Finding your way
 Start with src/request.stet and src/run.stet, which are the data. src/state.stet names the rules, src/rules.stet spells them out, and src/access.stet says who may do what. share/ has what both sides use, and the page starts in site/src/app.stet.

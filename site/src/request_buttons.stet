@@ -57,6 +57,7 @@ pub view RequestButtons(shown: Summary) {
     }
   }
 
+  // This is never ahead of the screen, even if that were to go back to an older result.
   fn known_version() -> Version {
     Version { ..shown.version, revision: min(@known_revision, shown.version.revision) }
   }
