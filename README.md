@@ -6,7 +6,7 @@ If a duct doesn't go in as approved, he presses "Built differently" and gives it
 
 When only lack of pressure stops the designer's signature, she can press "Raise the allowance and approve". It asks first, and then raises the run's allowance just far enough and signs. A coordinator can't change an allowance, so his screen gives the figure to ask her for.
 
-The pressure is estimated by **this project's own rule** (share/estimate.stet), which isn't a standard or a measurement. NOTES.md says who may do what, and what the owner has decided.
+The pressure is estimated by **this project's own rule** (share/estimate.stet), which isn't a standard or a measurement. NOTES.md has the rules, and says who may do what.
 
 ## Trying it
 It's written in Stet, and needs Node 22.15 or later.
@@ -95,7 +95,7 @@ The proofs are about calls that end without a panic. They trust Stet's store to 
 - A run isn't expected to have hundreds of approved changes. With those a fitter's first screen is slow, and on a phone the bar overstates dozens of small ones, though its figures are right.
 - The register finds a size only if it's typed with "×", as in "600 × 250".
 
-These faults are known, and REVIEWS.md has more on each.
+These faults are known.
 - If a phone with no signal has its clock set back, "OK to build" can briefly come back, even for a change that has since been withdrawn.
 - A place that's written from right to left, as in Arabic or Hebrew, can make the history show 600 × 250 as 250 × 600. The saved sizes and the table above the history are right.
 - On a phone 320 pixels wide, the form's sizes are cut off, as in "5…". They fit at 360.
