@@ -3,12 +3,12 @@ import server/access_test { Customer }
 import server/scenarios { anonymous }
 import server/two_worlds
 import ./account { joined, signed_in }
-import ./crew { office }
+import ./crew { office_run }
 import ./main { play }
 import ./people { invited }
 import ./photos { adding_photo, tiny_png }
 import ./reporting
-import ./request { Version, bends, flatter, main_duct }
+import ./request { Version, bends, flat_250_for_2m, main_duct }
 import ./requesting
 import ./runs
 import ./signing
@@ -41,9 +41,9 @@ test "only an admin can tell what someone's email address is" with scenarios {
     )
 
     (dana, _) = invited("dana", :designer)
-    run_id = dana.send(Server.runs.add(office))
-    drawing = Seen.of(office.drawing())
-    asking = Server.requesting.send(run_id, drawing, flatter)
+    run_id = dana.send(Server.runs.add(office_run))
+    drawing = Seen.of(office_run.drawing())
+    asking = Server.requesting.send(run_id, drawing, flat_250_for_2m)
     (number, other) = (bo.send(asking), bo.send(asking))
     seen = Seen.of(Version { number, revision: 1, stage: :with_designer })
     dana.send(Server.signing.approve(Seen.of(Version { ..seen.value, number: other })))
@@ -54,7 +54,7 @@ test "only an admin can tell what someone's email address is" with scenarios {
       _ = outsider.post_call(Server.runs.load_samples())
       _ = outsider.post_call(Server.requesting.alter(seen, bends(2)))
       _ = outsider.post_call(Server.reporting.report(approved, bends(2).change))
-      _ = outsider.post_call(Server.reporting.send_as_built(run_id, drawing, flatter))
+      _ = outsider.post_call(Server.reporting.send_as_built(run_id, drawing, flat_250_for_2m))
       _ = outsider.post_call(adding_photo(number, tiny_png()))
     }
   })
@@ -77,9 +77,9 @@ fn set_up_users(name: Str) -> Customer {
   expect signed_out.post("/_calls/sign_out", "").status() == 204
   admin.send(Server.people.set_disabled(leaver_id, true))
 
-  design = run.Design { ..office, tag: name }
+  design = run.Design { ..office_run, tag: name }
   run_id = designer.send(Server.runs.add(design))
-  number = fitter.send(Server.requesting.send(run_id, Seen.of(design.drawing()), flatter))
+  number = fitter.send(Server.requesting.send(run_id, Seen.of(design.drawing()), flat_250_for_2m))
   fitter.send(adding_photo(number, tiny_png()))
   Customer {
     people: [copy designer, copy fitter],

@@ -3,12 +3,12 @@ import test_tabs { BrowserTab, css }
 import server/scenarios { wait }
 import ./crew { Crew }
 import ./main { play }
-import ./request { bends, flatter }
+import ./request { bends, flat_250_for_2m }
 import ./requests { says }
 
 with scenarios, test_tabs
 
-fn press(tab: BrowserTab, button: Str, times: Int) {
+fn press_times(tab: BrowserTab, button: Str, times: Int) {
   for _ in 0..times { tab.click(button) }
 }
 
@@ -19,13 +19,13 @@ test "a fitter asks for a flatter section without typing, and sees it beside ear
     tab = site.finn.open_tab("/ask")
     tab.click("SA-01, Open office")
     expect tab.is_disabled("Send to the designer")
-    press(tab, "Height: less", 3)
-    press(tab, "Length at new size: more", 2)
+    press_times(tab, "Height: less", 3)
+    press_times(tab, "Length at new size: more", 2)
     expect tab.texts(css(".figures dd")) == ["9.0 Pa", "14.8 Pa", "16.2 Pa"]
     expect tab.has_text(css(".route"), "only the designer signs")
     tab.click("Send to the designer")
     expect says(tab, ["Don't build yet", "It's with Dana, as ventilation designer."])
-    expect site.look_at(2).proposal == flatter
+    expect site.look_at(2).proposal == flat_250_for_2m
   })
 }
 
@@ -33,13 +33,13 @@ test "each control sets its own dimension" {
   play(() => {
     site = Crew()
     tab = site.finn.open_tab("/ask/{site.run_id}")
-    press(tab, "Height: less", 3)
+    press_times(tab, "Height: less", 3)
     tab.click("Widen to 1000 to use less pressure")
     expect tab.has_text(css(".route"), "then the site coordinator")
     tab.click("Width: less")
-    press(tab, "45° bends: more", 2)
+    press_times(tab, "45° bends: more", 2)
     tab.click("90° bends: more")
-    press(tab, "Added length: more", 3)
+    press_times(tab, "Added length: more", 3)
     tab.click("Cable tray")
     tab.type("Where is it? (optional)", "by the stairs")
     tab.click("Send to the designer")
@@ -52,9 +52,9 @@ test "each control sets its own dimension" {
 test "the form warns of a change that's over, and stops at a size that can't be made" {
   play(() => {
     site = Crew()
-    _ = site.get_approved(flatter)
+    _ = site.get_approved(flat_250_for_2m)
     tab = site.finn.open_tab("/ask/{site.run_id}")
-    press(tab, "90° bends: more", 8)
+    press_times(tab, "90° bends: more", 8)
     expect tab.is_disabled("90° bends: more") and tab.is_visible("Over by")
     expect tab.texts(css(".figures dd")) == ["14.8 Pa", "36.0 Pa", "10.8 Pa"]
     expect tab.has_text(css(".notice"), "more than this run has left")
@@ -71,13 +71,13 @@ test "the buttons and the gauge go on working while another field is blank" {
     tab.type("Added length", "")
     tab.type("Height", "250")
     tab.click("Height: more")
-    press(tab, "90° bends: more", 3)
+    press_times(tab, "90° bends: more", 3)
     expect (tab.value("Height"), tab.value("90° bends")) == ("300", "3")
 
     // That's 8 for the change of size, 0.8 for friction, and 8 for each bend.
     expect tab.texts(css(".figures dd"))[1] == "32.8 Pa"
     tab.click("Send to the designer")
-    expect tab.is_focused("Added length") and site.ask(flatter) == 1
+    expect tab.is_focused("Added length") and site.ask(flat_250_for_2m) == 1
   })
 }
 
@@ -98,7 +98,7 @@ test "a field that's blank or wrong makes no difference to the others" {
   set_time_limit(5m)
   play(() => {
     site = Crew()
-    address = "/requests/{site.ask(flatter)}/alter"
+    address = "/requests/{site.ask(flat_250_for_2m)}/alter"
     (clean, spoiled) = (site.finn.open_tab(address), site.finn.open_tab(address))
     bad_field = dimensions[each(0..dimensions.size)]
     spoiled.type(bad_field, each("", "-1"))
@@ -119,14 +119,14 @@ test "a half-made request survives a reload, and is sent once whatever the netwo
   play(() => {
     site = Crew()
     tab = site.finn.open_tab("/ask/{site.run_id}")
-    press(tab, "90° bends: more", 2)
+    press_times(tab, "90° bends: more", 2)
     wait(2s)
     tab.reload()
     expect tab.value("90° bends") == "2"
     tab.set_network(each(:lost_request(1), :lost_reply(1), :repeat(5s)))
     tab.click("Send to the designer")
     wait(45s)
-    expect tab.address() == "/requests/1" and site.ask(flatter) == 2
+    expect tab.address() == "/requests/1" and site.ask(flat_250_for_2m) == 2
     tab.visit("/ask/{site.run_id}")
     expect tab.value("90° bends") == "0"
   })
@@ -137,7 +137,7 @@ test "with no signal, the fitter is told that it wasn't sent, and keeps his size
     site = Crew()
     tab = site.finn.open_tab("/ask/{site.run_id}")
     tab.set_network(:offline)
-    press(tab, "90° bends: more", 2)
+    press_times(tab, "90° bends: more", 2)
     tab.click("Send to the designer")
     wait(1m)
     expect tab.has_text(css("body"), "can't be reached") and tab.value("90° bends") == "2"
@@ -150,7 +150,7 @@ test "with no signal, the fitter is told that it wasn't sent, and keeps his size
 test "a fitter is stopped once if his request is approved while he's altering it" {
   play(() => {
     site = Crew()
-    tab = site.finn.open_tab("/requests/{site.ask(flatter)}/alter")
+    tab = site.finn.open_tab("/requests/{site.ask(flat_250_for_2m)}/alter")
     tab.click("Height: more")
     site.dana.send(site.approving(1))
     wait(5s)

@@ -6,14 +6,14 @@ import ../share/proposal { Proposal }
 import ./account { signed_in }
 import ./people { invited }
 import ./reporting
-import ./request { Version, bends, flattening, main_duct, sized }
+import ./request { Version, bends, flat_350, main_duct, sized }
 import ./requesting
 import ./requests { Summary }
 import ./run { Allowance, Design }
 import ./runs
 import ./signing
 
-pub const office: Design = Design {
+pub const office_run: Design = Design {
   tag: "SA-01",
   serves: "Open office",
   fan: "AHU-1",
@@ -26,7 +26,7 @@ pub data Crew { finn: TestClient, dana: TestClient, cole: TestClient, run_id: Te
 
 pub fn Crew.new() -> Crew {
   crew = without_run()
-  Crew { ..crew, run_id: crew.dana.send(Server.runs.add(office)) }
+  Crew { ..crew, run_id: crew.dana.send(Server.runs.add(office_run)) }
 }
 
 // The admin has loaded the sample runs, and the crew's is SA-01.
@@ -50,7 +50,7 @@ pub fn Crew.at(self, tag: Str) -> Crew {
 pub fn Crew.design(self) -> Design { @finn.send(Server.runs.one(@run_id)).design }
 
 pub fn Crew.asking(self, proposal: Proposal) -> ExportCall<Int> {
-  Server.requesting.send(@run_id, Seen.of(office.drawing()), proposal)
+  Server.requesting.send(@run_id, Seen.of(office_run.drawing()), proposal)
 }
 
 // Has Finn send a request, and returns its number.
@@ -96,7 +96,7 @@ pub fn Crew.report(self, number: Int, change: Change) { @finn.send(@reporting(nu
 
 // Has Finn send a request as already built, and returns its number.
 pub fn Crew.send_as_built(self, proposal: Proposal) -> Int {
-  @finn.send(Server.reporting.send_as_built(@run_id, Seen.of(office.drawing()), proposal))
+  @finn.send(Server.reporting.send_as_built(@run_id, Seen.of(office_run.drawing()), proposal))
 }
 
 pub fn Crew.putting_right(self, number: Int) -> ExportCall<()> {
@@ -114,10 +114,10 @@ pub fn Crew.get_approved(self, proposal: Proposal) -> Int {
 // The same crew, with a second fitter, Fay, in Finn's place.
 pub fn Crew.with_fay(self) -> Crew { Crew { ..self, finn: invited("Fay").0 } }
 
-// Puts the run 8.4 Pa over, and returns Fay's crew. Request 1 is Finn's flattening, reported as
+// Puts the run 8.4 Pa over, and returns Fay's crew. Request 1 is Finn's 600 × 350, reported as
 // 600 × 200. Request 2 is Fay's six approved bends, and 3 is her one more, which is with Dana.
 pub fn Crew.go_over(self) -> Crew {
-  (number, fays) = (@get_approved(flattening), @with_fay())
+  (number, fays) = (@get_approved(flat_350), @with_fay())
   (_, _) = (fays.get_approved(bends(6)), fays.ask(bends(1)))
   @report(number, sized(600, 200))
   fays

@@ -5,7 +5,7 @@ import ./account { signed_in }
 import ./crew { Crew }
 import ./main { play }
 import ./photos { tiny_png }
-import ./request { bends, flatter }
+import ./request { bends, flat_250_for_2m }
 import ./requesting
 import ./requests { says }
 
@@ -17,49 +17,50 @@ test "a change is approved twice and built, and each person gets just their own 
   play(() => {
     site = Crew()
     address = "/requests/{site.ask(bends(2))}"
-    (roof, office, cabin) =
+    (finns_tab, danas_tab, coles_tab) =
       (site.finn.open_tab(address), site.dana.open_tab(address), site.cole.open_tab(address))
-    expect buttons(roof) == ["Alter", "Withdraw"] and buttons(office) == ["Approve", "Refuse"]
-    expect buttons(cabin).is_empty()
+    expect buttons(finns_tab) == ["Alter", "Withdraw"]
+      and buttons(danas_tab) == ["Approve", "Refuse"]
+    expect buttons(coles_tab).is_empty()
       and buttons(signed_in("admin").open_tab(address)) == ["Withdraw"]
 
-    office.click("Approve")
-    expect says(cabin, ["Your turn", "Finn is waiting for you, as site coordinator."])
+    danas_tab.click("Approve")
+    expect says(coles_tab, ["Your turn", "Finn is waiting for you, as site coordinator."])
     wait(1s)
-    cabin.click("Approve")
-    expect says(roof, ["OK to build", "Signed by Dana and Cole."])
+    coles_tab.click("Approve")
+    expect says(finns_tab, ["OK to build", "Signed by Dana and Cole."])
     wait(1s)
-    roof.click("Mark as built")
-    roof.click("Yes, it's built")
-    expect says(roof, ["Built", "Signed by Dana and Cole."])
-    expect buttons(roof) == ["Built differently"]
+    finns_tab.click("Mark as built")
+    finns_tab.click("Yes, it's built")
+    expect says(finns_tab, ["Built", "Signed by Dana and Cole."])
+    expect buttons(finns_tab) == ["Built differently"]
   })
 }
 
 test "a refusal needs a reason, and the fitter can alter the request and send it again" {
   play(() => {
     site = Crew()
-    office = site.dana.open_tab("/requests/{site.ask(flatter)}")
-    office.click("Refuse")
-    office.type("Tell Finn why, or what would work", " ")
-    office.click("Refuse it")
-    expect office.is_visible("Write something, in up to 500 characters.")
-    office.type("Tell Finn why, or what would work", "Too noisy. Try 300.")
-    office.click("Refuse it")
+    danas_tab = site.dana.open_tab("/requests/{site.ask(flat_250_for_2m)}")
+    danas_tab.click("Refuse")
+    danas_tab.type("Tell Finn why, or what would work", " ")
+    danas_tab.click("Refuse it")
+    expect danas_tab.is_visible("Write something, in up to 500 characters.")
+    danas_tab.type("Tell Finn why, or what would work", "Too noisy. Try 300.")
+    danas_tab.click("Refuse it")
 
-    roof = site.finn.open_tab("/requests/1")
-    expect says(roof, ["Don't build", "Dana refused it: Too noisy. Try 300."])
-    roof.click("Alter")
-    roof.click("Height: more")
-    roof.click("Send to the designer")
-    expect says(office, ["Your turn", "Finn is waiting for you, as ventilation designer."])
+    finns_tab = site.finn.open_tab("/requests/1")
+    expect says(finns_tab, ["Don't build", "Dana refused it: Too noisy. Try 300."])
+    finns_tab.click("Alter")
+    finns_tab.click("Height: more")
+    finns_tab.click("Send to the designer")
+    expect says(danas_tab, ["Your turn", "Finn is waiting for you, as ventilation designer."])
   })
 }
 
 test "withdrawing an approved change asks first, and gives its pressure back" {
   play(() => {
     site = Crew()
-    tab = site.finn.open_tab("/requests/{site.get_approved(flatter)}")
+    tab = site.finn.open_tab("/requests/{site.get_approved(flat_250_for_2m)}")
     tab.click("Withdraw")
     tab.click("Keep it")
     expect tab.texts(css(".figures dd")) == ["0.0 Pa", "14.8 Pa", "25.2 Pa"]
@@ -73,7 +74,7 @@ test "withdrawing an approved change asks first, and gives its pressure back" {
 test "altering an approved change asks first, and keeps the new sizes if he says no" {
   play(() => {
     site = Crew()
-    tab = site.finn.open_tab("/requests/{site.get_approved(flatter)}/alter")
+    tab = site.finn.open_tab("/requests/{site.get_approved(flat_250_for_2m)}/alter")
     tab.click("Height: more")
     tab.click("Send to the designer")
     expect site.left() == 25.2
@@ -89,7 +90,7 @@ test "altering an approved change asks first, and keeps the new sizes if he says
 test "whatever can end an approval first asks whether the change is built" {
   play(() => {
     site = Crew()
-    address = "/requests/{site.get_approved(each(flatter, bends(2)))}"
+    address = "/requests/{site.get_approved(each(flat_250_for_2m, bends(2)))}"
     for person in [copy site.finn, copy site.dana, copy site.cole, signed_in("admin")] {
       tab = person.open_tab(address)
       for button in buttons(tab) {
@@ -110,7 +111,7 @@ test "Approve is stopped once if the dimensions have changed on the designer's o
   play(() => {
     site = Crew()
     tab = site.dana.open_tab("/requests/{site.ask(bends(1))}")
-    site.finn.send(Server.requesting.alter(site.seen(1), flatter))
+    site.finn.send(Server.requesting.alter(site.seen(1), flat_250_for_2m))
     wait(each(0s, 5s))  // The page may or may not have had the news.
     tab.click("Approve")
     expect tab.has_text(css("body"), "has changed since") and site.left() == 40
@@ -124,7 +125,7 @@ test "Approve is stopped once if new dimensions came with the answer to the appr
     site = Crew()
     tab = site.dana.open_tab("/requests/{site.ask(bends(1))}")
     tab.type("Remark", "One bend is fine.")
-    site.finn.send(Server.requesting.alter(site.seen(1), flatter))
+    site.finn.send(Server.requesting.alter(site.seen(1), flat_250_for_2m))
     tab.click("Post")
     wait(2s)
     tab.click("Approve")
@@ -185,12 +186,17 @@ test "an approver who is overtaken for the last of the pressure is told so" {
   play(() => {
     site = Crew()
     site.dana.send(site.approving(site.ask(bends(6))))
-    (cabin, office) =
-      (site.cole.open_tab("/requests/1"), site.dana.open_tab("/requests/{site.ask(flatter)}"))
-    cabin.set_network(:late_request(1s))
-    cabin.click("Approve")
-    office.click("Approve")
+    (coles_tab, danas_tab) = (
+      site.cole.open_tab("/requests/1"),
+      site.dana.open_tab("/requests/{site.ask(flat_250_for_2m)}"),
+    )
+    coles_tab.set_network(:late_request(1s))
+    coles_tab.click("Approve")
+    danas_tab.click("Approve")
     refusal = "This change needs 27.0 Pa, but SA-01 has only 25.2 Pa left."
-    expect becomes_true(5s, () => cabin.is_visible(refusal) and cabin.is_disabled("Approve"))
+    expect becomes_true(
+      5s,
+      () => coles_tab.is_visible(refusal) and coles_tab.is_disabled("Approve"),
+    )
   })
 }

@@ -8,10 +8,10 @@ import server/scenarios
 import server/store
 import ../share/roles { Role }
 import ./account { signed_in }
-import ./crew { Crew, office }
+import ./crew { Crew, office_run }
 import ./history { Entry }
 import ./main { scene_settings }
-import ./request { Request, by, flattening, main_duct, sized }
+import ./request { Request, by, flat_350, main_duct, sized }
 import ./requesting
 import ./run { Design, Revision, RunV1 }
 import ./runs { record_of }
@@ -39,7 +39,7 @@ Earlier is saved_state.Stored {
 
 const earlier = saved_state.Database<Earlier>.new()
 
-const twin: Design = Design { ..office, tag: "SA -01" }
+const twin: Design = Design { ..office_run, tag: "SA -01" }
 
 fn save_as_earlier_release() {
   with saved_state.Store = earlier.open(state.store_options) {
@@ -53,8 +53,8 @@ fn save_as_earlier_release() {
         Revision { designer_id: dana, at: tx.now - 24h, from: 50, to: 40 },
       ]
 
-      db.runs.insert("first", RunV1 { design: office, revisions })
-      sent = Request("first", finn, main_duct, flattening)
+      db.runs.insert("first", RunV1 { design: office_run, revisions })
+      sent = Request("first", finn, main_duct, flat_350)
       add_request(edit db, edit tx, 1, Request { ..sent, cost: 6.0 })
       add_request(edit db, edit tx, 2, sent)
 
@@ -65,7 +65,7 @@ fn save_as_earlier_release() {
       add_request(edit db, edit tx, 4, Request { ..sent, outcome: :withdrawn })
       db.history.insert((4, tx.new_id()), Entry { actor_id: ada, at: tx.now, event: :withdrawn })
 
-      db.runs.insert("built", RunV1 { design: Design { ..office, tag: "SA-03" }, used: 6.2 })
+      db.runs.insert("built", RunV1 { design: Design { ..office_run, tag: "SA-03" }, used: 6.2 })
       built = Request { ..sent, run_id: "built", designer: by(dana), outcome: :built }
       add_request(edit db, edit tx, 5, built)
     })
@@ -122,7 +122,7 @@ fn play_after_upgrade(scene: fn(Crew)) {
 
 test "an earlier run keeps its changes of allowance, and its record goes on from them" {
   play_after_upgrade(site => {
-    _ = site.revise(Design { ..office, serves: "Studio" })
+    _ = site.revise(Design { ..office_run, serves: "Studio" })
     expect record_of(site) == [
       "Dana changed the allowance from 30.0 to 50.0 Pa on Feb 27, 2027.",
       "Dana changed the allowance from 50.0 to 40.0 Pa on Feb 28, 2027.",
@@ -146,7 +146,7 @@ test "a request's screen says that it keeps its pressure, just when today's esti
 
 test "earlier runs that share a tag take requests and edits, and don't say who added them" {
   play_after_upgrade(crew => {
-    design = each(office, twin)
+    design = each(office_run, twin)
     site = crew.at(design.tag)
     expect site.revise(Design { ..design, allowance: 45 }).allowance == 45
     record = record_of(site)
@@ -154,10 +154,10 @@ test "earlier runs that share a tag take requests and edits, and don't say who a
     expect not record.any(entry => entry.contains("added"))
 
     number =
-      site.finn.send(Server.requesting.send(site.run_id, Seen.of(design.drawing()), flattening))
+      site.finn.send(Server.requesting.send(site.run_id, Seen.of(design.drawing()), flat_350))
     site.dana.send(site.approving(number))
     expect site.look_at(number).tag == design.tag and site.left() == 38.8
-    expect site.dana.send(Server.runs.add(Design { ..office, tag: "SA- 01" })) fails e
+    expect site.dana.send(Server.runs.add(Design { ..office_run, tag: "SA- 01" })) fails e
       and e.message.contains("already the tag")
   })
 }

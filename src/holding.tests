@@ -5,10 +5,10 @@ import test_tabs { css }
 import server/scenarios { kill, start }
 import ../share/duct { Change, Duct }
 import ../share/proposal { Proposal }
-import ./crew { Crew, office }
+import ./crew { Crew, office_run }
 import ./main { play }
 import ./reporting
-import ./request { bends, flattening, sized }
+import ./request { bends, flat_350, sized }
 import ./requests { has_width }
 import ./run { Design }
 
@@ -17,7 +17,7 @@ with scenarios
 test "a request keeps its approved pressure, and just the extra that its report needs is held" {
   play(() => {
     site = Crew.on_samples()
-    number = site.get_approved(flattening)
+    number = site.get_approved(flat_350)
     site.report(number, sized(600, 250))
     expect site.totals() == (6.2, 7.0, 26.8)
     site.report(number, sized(650, 350))
@@ -64,7 +64,7 @@ test "a run that's over can be edited or given more, but not less than approved 
 test "if a report and a final approval arrive together, the report is taken either way" {
   play(() => {
     site = Crew.on_samples()
-    (flat, bent) = (site.get_approved(flattening), site.with_fay().ask(bends(7)))
+    (flat, bent) = (site.get_approved(flat_350), site.with_fay().ask(bends(7)))
     site.dana.send(site.approving(bent))
     (report, approval) = (site.reporting(flat, sized(600, 250)), site.approving(bent))
     finns_place = each(0, 1)
@@ -87,7 +87,7 @@ test "if a report and a final approval arrive together, the report is taken eith
 test "a report is held once, even if the server crashes or its disk fails" {
   play(() => {
     site = Crew.on_samples()
-    report = site.reporting(site.get_approved(flattening), sized(600, 250))
+    report = site.reporting(site.get_approved(flat_350), sized(600, 250))
     same_call = site.finn.with_header("idempotency-key", "k1")
     _ = simulate(() => same_call.post_call(report))
     same_call.send(report)
@@ -98,7 +98,7 @@ test "a report is held once, even if the server crashes or its disk fails" {
 test "the gauges and the register show what's held, and take it off what's left" with test_tabs {
   play(() => {
     site = Crew()
-    site.report(site.get_approved(flattening), sized(600, 250))
+    site.report(site.get_approved(flat_350), sized(600, 250))
     tab = site.finn.open_tab("/runs")
     expect tab.texts(css(".holding, .spare")) == ["7.0 Pa held on this run", "26.8 Pa left of 40.0"]
     tab.click("SA-01, Open office")
@@ -156,8 +156,12 @@ test "each gauge of a run that's over says how far, and an approval is still OK 
 test "the largest report is taken and shown, on a run that has no allowance at all" with test_tabs {
   play(() => {
     site = Crew()
-    design =
-      site.revise(Design { ..office, duct: Duct { ..office.duct, airflow: 20_000 }, allowance: 0 })
+    design = site.revise(Design {
+      ..office_run,
+      duct: Duct { ..office_run.duct, airflow: 20_000 },
+      allowance: 0,
+    })
+
     change = Change {
       ..sized(100, 100),
       length: 30_000,

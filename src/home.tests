@@ -4,7 +4,7 @@ import server/scenarios { becomes_true }
 import ./account { signed_in }
 import ./crew { Crew }
 import ./main { play }
-import ./request { bends, flatter }
+import ./request { bends, flat_250_for_2m }
 import ./requesting
 
 with scenarios, test_tabs
@@ -25,7 +25,7 @@ test "an admin loads the sample runs on a new site" {
 test "each person's first screen has what they should sign, and their own open requests" {
   play(() => {
     site = Crew()
-    (_, _, _) = (site.get_approved(flatter), site.ask(bends(1)), site.ask(bends(2)))
+    (_, _, _) = (site.get_approved(flat_250_for_2m), site.ask(bends(1)), site.ask(bends(2)))
     site.dana.send(site.approving(site.ask(bends(3))))
     site.dana.send(site.refusing(site.ask(bends(4))))
     site.finn.send(Server.requesting.withdraw(site.seen(site.ask(bends(5)))))

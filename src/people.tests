@@ -23,21 +23,21 @@ pub fn id_of(staff: TestClient, name: Str) -> Text {
 test "an admin invites a designer, makes them a fitter, and disables them"
     with scenarios, test_tabs {
   play(() => {
-    (office, since) = (signed_in("admin").open_tab("/"), checkpoint())
-    office.click("People")
-    office.type("Their name", "ann")
-    office.type("Their email", "ann@example.com")
-    office.type("Their role", "Ventilation designer")
-    office.click("Invite")
+    (admins_tab, since) = (signed_in("admin").open_tab("/"), checkpoint())
+    admins_tab.click("People")
+    admins_tab.type("Their name", "ann")
+    admins_tab.type("Their email", "ann@example.com")
+    admins_tab.type("Their role", "Ventilation designer")
+    admins_tab.click("Invite")
     anonymous().send(Server.reset.set_password(mailed_code("ann", since), "a-password"))
 
     ann = signed_in("ann")
     expect ann.send(Server.account.me()).role is :designer
-    office.click("Change ann@example.com")
-    office.click("Make fitter")
+    admins_tab.click("Change ann@example.com")
+    admins_tab.click("Make fitter")
     expect ann.send(Server.account.me()).role is :fitter
-    office.click("Change ann@example.com")
-    office.click("Disable")
+    admins_tab.click("Change ann@example.com")
+    admins_tab.click("Disable")
     expect ann.send(Server.account.me()) fails e and e.kind is :signed_out
   })
 }

@@ -3,7 +3,7 @@ import test_tabs { css }
 import server/scenarios { anonymous, becomes_true, kill, start, wait }
 import ./crew { Crew }
 import ./main { play }
-import ./request { flatter }
+import ./request { flat_250_for_2m }
 import ./timeline
 
 // A PNG of one pixel.
@@ -24,7 +24,7 @@ test "the fitter's photo lasts through a restart, and only people who are signed
     with scenarios, test_tabs {
   play(() => {
     site = Crew()
-    tab = site.finn.open_tab("/requests/{site.ask(flatter)}")
+    tab = site.finn.open_tab("/requests/{site.ask(flat_250_for_2m)}")
     tab.add_file("beam.png", "image/png", tiny_png())
     tab.type(css("input[type=file]"), "beam.png")
     expect becomes_true(5s, () => tab.is_visible("Finn added a photo"))
@@ -40,7 +40,7 @@ test "a photo has to be a picture, on a request that exists" with scenarios {
   play(() => {
     site = Crew()
     expect site.finn.send(adding_photo(1, tiny_png())) fails e and e.kind is :not_found
-    expect site.finn.send(adding_photo(site.ask(flatter), [1, 2, 3])) fails e
+    expect site.finn.send(adding_photo(site.ask(flat_250_for_2m), [1, 2, 3])) fails e
       and e.message.contains("picture")
   })
 }
@@ -50,7 +50,7 @@ test "no screen has the browser load a picture by itself, even while a photo is 
     with scenarios, test_tabs {
   play(() => {
     site = Crew()
-    number = site.ask(flatter)
+    number = site.ask(flat_250_for_2m)
     for _ in 0..2 { site.finn.send(adding_photo(number, tiny_png())) }
     tab = site.finn.open_tab("/")
     by_address = css("img[src]:not([src^='blob:']), img[srcset]")
@@ -69,7 +69,7 @@ test "a photo that doesn't load says so, and is shown when it's opened again"
     with scenarios, test_tabs {
   play(() => {
     site = Crew()
-    site.finn.send(adding_photo(site.ask(flatter), tiny_png()))
+    site.finn.send(adding_photo(site.ask(flat_250_for_2m), tiny_png()))
     tab = site.dana.open_tab("/requests/1")
     tab.set_network(:offline)
     tab.click("Enlarge: Photo by Finn")

@@ -6,7 +6,7 @@ import ../share/duct { Change }
 import ../share/proposal { Proposal }
 import ./crew { Crew }
 import ./main { play }
-import ./request { flattening, sized }
+import ./request { flat_350, sized }
 import ./requesting
 
 with scenarios, test_tabs
@@ -27,7 +27,7 @@ fn lose_news(tab: BrowserTab) {
 type Decision = approve | refuse
 
 // She raises the allowance if that's what approving takes, and a report gets a rework order.
-fn press(tab: BrowserTab, decision: Decision) {
+fn send_decision(tab: BrowserTab, decision: Decision) {
   if decision is :refuse {
     is_report = tab.is_visible("Order rework")
     tab.click(if is_report { "Order rework" } else { "Refuse" })
@@ -48,7 +48,7 @@ fn await_answer(tab: BrowserTab) {
 }
 
 fn decide(tab: BrowserTab, decision: Decision) {
-  press(tab, decision)
+  send_decision(tab, decision)
   await_answer(tab)
 }
 
@@ -76,7 +76,7 @@ fn recover_and_approve(site: Crew, tab: BrowserTab) {
 test "Approve and Refuse are stopped until an alteration is on the screen, however often she presses" {
   play(() => {
     site = Crew.on_samples()
-    _ = site.ask(flattening)
+    _ = site.ask(flat_350)
     tab = open_and_go_silent(site)
     site.finn.send(Server.requesting.alter(site.seen(1), Proposal { change: sized(600, 200) }))
     approve_as_signal_fails(tab)
@@ -94,7 +94,7 @@ test "Approve and Refuse are stopped until an alteration is on the screen, howev
 test "Approve and Order rework are stopped until a newer report is on the screen" {
   play(() => {
     site = Crew.on_samples()
-    site.report(site.get_approved(flattening), sized(600, 300))
+    site.report(site.get_approved(flat_350), sized(600, 300))
     tab = open_and_go_silent(site)
     site.report(1, sized(600, 200))
     approve_as_signal_fails(tab)
@@ -119,12 +119,12 @@ test "whatever the signal does, a decision is saved only on dimensions that were
   play(() => {
     site = Crew()
     site.allow(each(40, 0))
-    _ = if each(false, true) { site.send_as_built(flattening) } else { site.ask(flattening) }
+    _ = if each(false, true) { site.send_as_built(flat_350) } else { site.ask(flat_350) }
     tab = open_and_go_silent(site)
     change_to(site, sized(600, 200))
     tab.set_network(each(:ok, :lost_reply(1), :late_request(4s), :late_reply(4s)))
     decision: Decision = each(:approve, :refuse)
-    press(tab, decision)
+    send_decision(tab, decision)
     if each(false, true) {
       tab.set_network(:offline)
       wait(40s)

@@ -8,7 +8,7 @@ import ./crew { Crew }
 import ./deciding { buttons }
 import ./main { play }
 import ./raising { nearly_full }
-import ./request { bends, flattening, sized }
+import ./request { bends, flat_350, sized }
 import ./request_mail { counts, latest_for }
 import ./requesting
 import ./requests { says }
@@ -31,7 +31,7 @@ fn ask_to_raise(tab: BrowserTab, to: Pascals, from: Pascals = 40) {
 // Finn's report on request 1 puts the run 8.4 Pa over. Returns his crew and Fay's.
 fn over_by_report() -> (Crew, Crew) {
   site = Crew.on_samples()
-  (number, fays) = (site.get_approved(flattening), site.with_fay())
+  (number, fays) = (site.get_approved(flat_350), site.with_fay())
   _ = fays.get_approved(bends(6))
   site.report(number, sized(600, 200))
   (site, fays)
@@ -40,19 +40,19 @@ fn over_by_report() -> (Crew, Crew) {
 test "canceling changes nothing, and confirming raises the allowance and approves" {
   play(() => {
     (site, _) = nearly_full()
-    address = "/requests/{site.ask(flattening)}"
-    (roof, office) = (site.finn.open_tab(address), site.dana.open_tab(address))
+    address = "/requests/{site.ask(flat_350)}"
+    (finns_tab, danas_tab) = (site.finn.open_tab(address), site.dana.open_tab(address))
     wait(10s)
     since = checkpoint()
-    expect buttons(office) == ["Approve", raise, "Refuse"] and office.is_disabled("Approve")
-    ask_to_raise(office, 42.2)
-    office.click("Cancel")
+    expect buttons(danas_tab) == ["Approve", raise, "Refuse"] and danas_tab.is_disabled("Approve")
+    ask_to_raise(danas_tab, 42.2)
+    danas_tab.click("Cancel")
     expect counts(since) == [0, 0, 0] and site.totals() == (36, 0, 4)
     expect site.look_at(2).stage is :with_designer
 
-    ask_to_raise(office, 42.2)
-    office.click(confirm)
-    expect says(roof, ["OK to build", "Signed by Dana."])
+    ask_to_raise(danas_tab, 42.2)
+    danas_tab.click(confirm)
+    expect says(finns_tab, ["OK to build", "Signed by Dana."])
     expect counts(since) == [1, 0, 0] and latest_for("finn", since) == "Duct request 2 was approved"
     if each(false, true) {
       kill()
@@ -68,16 +68,16 @@ test "canceling changes nothing, and confirming raises the allowance and approve
 test "a request that takes new space goes on to the coordinator, and holds nothing meanwhile" {
   play(() => {
     (site, _) = nearly_full()
-    office = site.dana.open_tab("/requests/{site.ask(bends(2))}")
+    danas_tab = site.dana.open_tab("/requests/{site.ask(bends(2))}")
     wait(10s)
     since = checkpoint()
-    ask_to_raise(office, 45)
-    office.click(confirm)
-    expect says(office, ["Don't build yet", "It's with Cole, as site coordinator."])
+    ask_to_raise(danas_tab, 45)
+    danas_tab.click(confirm)
+    expect says(danas_tab, ["Don't build yet", "It's with Cole, as site coordinator."])
     expect site.totals() == (36, 0, 9) and counts(since) == [0, 0, 1]
-    cabin = site.cole.open_tab("/requests/2")
-    expect buttons(cabin) == ["Approve", "Refuse"]
-    cabin.click("Approve")
+    coles_tab = site.cole.open_tab("/requests/2")
+    expect buttons(coles_tab) == ["Approve", "Refuse"]
+    coles_tab.click("Approve")
     expect site.totals() == (45, 0, 0)
   })
 }
@@ -111,7 +111,7 @@ test "a raise for a request covers what's held, so the report then needs only Ap
 test "it isn't offered out of turn or on her own request, and above the limit she's told why" {
   play(() => {
     (site, _) = nearly_full()
-    tab = site.dana.open_tab("/requests/{site.dana.send(site.asking(flattening))}")
+    tab = site.dana.open_tab("/requests/{site.dana.send(site.asking(flat_350))}")
     expect buttons(tab) == ["Alter", "Withdraw"]
     expect buttons(site.finn.open_tab("/requests/2")).is_empty()
     expect buttons(site.cole.open_tab("/requests/2")).is_empty()
@@ -127,7 +127,7 @@ test "a coordinator who lacks pressure is told what to ask a designer for" {
   play(() => {
     site = Crew.on_samples()
     site.dana.send(site.approving(site.ask(bends(8))))
-    _ = site.get_approved(flattening)
+    _ = site.get_approved(flat_350)
     why = "Only a ventilation designer can raise the allowance. Ask one to make it 42.2 Pa."
     expect buttons(site.cole.open_tab("/requests/1")) == ["Approve", why, "Refuse"]
   })
@@ -136,7 +136,7 @@ test "a coordinator who lacks pressure is told what to ask a designer for" {
 // Leaves Dana's question open, about 42.2 Pa for Finn's request 2. Returns both crews and her tab.
 fn mid_question() -> (Crew, Crew, BrowserTab) {
   (site, fays) = nearly_full()
-  tab = site.dana.open_tab("/requests/{site.ask(flattening)}")
+  tab = site.dana.open_tab("/requests/{site.ask(flat_350)}")
   ask_to_raise(tab, 42.2)
   (site, fays, tab)
 }
@@ -166,7 +166,7 @@ test "she's stopped if the request is altered while she's being asked, even at t
     altered = if is_flatter {
       Proposal { change: sized(600, 300) }
     } else {
-      Proposal { ..flattening, obstacle: :pipe }
+      Proposal { ..flat_350, obstacle: :pipe }
     }
 
     site.finn.send(Server.requesting.alter(site.seen(2), altered))
@@ -213,7 +213,7 @@ test "she's told if the request is withdrawn while she's being asked, and nothin
 test "as with Approve, she's stopped once if the request was altered before she pressed" {
   play(() => {
     (site, _) = nearly_full()
-    tab = site.dana.open_tab("/requests/{site.ask(flattening)}")
+    tab = site.dana.open_tab("/requests/{site.ask(flat_350)}")
     site.finn.send(Server.requesting.alter(site.seen(2), Proposal { change: sized(600, 300) }))
     wait(5s)
     ask_to_raise(tab, 44.8)

@@ -6,7 +6,7 @@ import ./account { signed_in }
 import ./crew { Crew }
 import ./main { play }
 import ./people { invited }
-import ./request { bends, flattening, sized }
+import ./request { bends, flat_350, sized }
 import ./requesting
 import ./run { RunEvent }
 import ./runs
@@ -40,7 +40,7 @@ fn is_untouched(site: Crew, number: Int) -> Bool {
 test "a raise goes on its own run's record, and the request's history is as for Approve" {
   play(() => {
     (site, _) = nearly_full()
-    site.dana.send(raising(site, site.ask(flattening), 40, 42.2))
+    site.dana.send(raising(site, site.ask(flat_350), 40, 42.2))
     expect site.look_at(2).stage is :approved and site.totals() == (42.2, 0, 0)
     expect changes(site) == [:changed_allowance(40, 42.2)] and site.at("SA-02").left() == 25
     expect site.finn.send(Server.timeline.list(2)).map(item => "{item.name} {item.did}")
@@ -51,7 +51,7 @@ test "a raise goes on its own run's record, and the request's history is as for 
 test "any figures but the allowance and the least that fits are refused" {
   play(() => {
     (site, _) = nearly_full()
-    number = site.ask(flattening)
+    number = site.ask(flat_350)
     wrong: List<(Pascals, Pascals)> = [
       (40, 42.1), (40, 42.3), (40, 1_000), (40, 40), (40, -1), (39.9, 42.2), (42.2, 42.2),
     ]
@@ -78,7 +78,7 @@ test "nothing is raised for a request that just fits, or a report that needs no 
 test "only a designer raises an allowance, on her turn, and not for her own request" {
   play(() => {
     (site, _) = nearly_full()
-    (finns, danas) = (site.ask(bends(2)), site.dana.send(site.asking(flattening)))
+    (finns, danas) = (site.ask(bends(2)), site.dana.send(site.asking(flat_350)))
     for person in [copy site.finn, copy site.cole, signed_in("admin")] {
       expect person.send(raising(site, finns, 40, 45)) fails e and e.kind is :forbidden
     }
@@ -123,7 +123,7 @@ test "of two raises that arrive together, just one is saved, with its own signat
     (site, _) = nearly_full()
     designers = [copy site.dana, invited("Dev", :designer).0]
     raises = [
-      raising(site, site.ask(flattening), 40, 42.2),
+      raising(site, site.ask(flat_350), 40, 42.2),
       raising(site, site.ask(bends(2)), 40, 45),
     ]
     first = each(0, 1)
@@ -142,7 +142,7 @@ test "of two raises that arrive together, just one is saved, with its own signat
 test "a raise that arrives with a report, a withdrawal or an alteration is whole or not saved" {
   play(() => {
     (site, fays) = nearly_full()
-    raise = raising(site, site.ask(flattening), 40, 42.2)
+    raise = raising(site, site.ask(flat_350), 40, 42.2)
     (rival, call, is_alteration) = each(
       (copy fays.finn, site.reporting(1, sized(600, 100)), false),
       (copy fays.finn, Server.requesting.withdraw(site.seen(1)), false),
@@ -169,7 +169,7 @@ test "a raise that arrives with a report, a withdrawal or an alteration is whole
 test "the raise and the signature are saved together and once, even in a crash or on a bad disk" {
   play(() => {
     (site, _) = nearly_full()
-    raise = raising(site, site.ask(flattening), 40, 42.2)
+    raise = raising(site, site.ask(flat_350), 40, 42.2)
     same_call = site.dana.with_header("idempotency-key", "k1")
     _ = simulate(() => same_call.post_call(raise))
     expect is_untouched(site, 2) or site.totals() == (42.2, 0, 0)

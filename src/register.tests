@@ -1,9 +1,9 @@
 import calls { Seen }
 import test_tabs { css }
 import server/scenarios { wait }
-import ./crew { Crew, office }
+import ./crew { Crew, office_run }
 import ./main { play }
-import ./request { bends, flatter, main_duct }
+import ./request { bends, flat_250_for_2m, main_duct }
 import ./requesting
 import ./run { Design }
 import ./runs
@@ -15,9 +15,9 @@ test "the register has every request, and a run's screen has only its own"
     tab = site.cole.open_tab("/register")
     expect tab.is_visible("Nobody has asked for a change yet.")
 
-    _ = site.get_approved(flatter)
+    _ = site.get_approved(flat_250_for_2m)
     site.finn.send(Server.requesting.withdraw(site.seen(site.get_approved(bends(2)))))
-    other = Design { ..office, tag: "SA-02" }
+    other = Design { ..office_run, tag: "SA-02" }
     other_run = site.dana.send(Server.runs.add(other))
     _ = site.finn.send(Server.requesting.send(other_run, Seen.of(other.drawing()), bends(1)))
     wait(1s)

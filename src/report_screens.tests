@@ -4,7 +4,7 @@ import server/scenarios
 import ./account { signed_in }
 import ./crew { Crew }
 import ./main { play }
-import ./request { bends, flattening, sized }
+import ./request { bends, flat_350, sized }
 import ./requesting
 import ./requests { says }
 
@@ -15,25 +15,25 @@ pub const with_dana: List<Text> = ["Built, not signed", "It's with Dana, as vent
 test "an open report stays on its requester's first screen, and says who has it" {
   play(() => {
     site = Crew.on_samples()
-    number = site.get_approved(flattening)
+    number = site.get_approved(flat_350)
     if each(false, true) {
       site.finn.send(Server.requesting.mark_built(site.seen(number)))
     }
 
-    (roof, office) = (site.finn.open_tab("/"), site.dana.open_tab("/"))
+    (finns_tab, danas_tab) = (site.finn.open_tab("/"), site.dana.open_tab("/"))
     signed_in("admin").send(site.reporting(number, sized(600, 250)))
-    expect says(roof, with_dana) and roof.count(css(".tone-go")) == 0
-    expect roof.texts(css("#mine .what, #mine .cost"))
+    expect says(finns_tab, with_dana) and finns_tab.count(css(".tone-go")) == 0
+    expect finns_tab.texts(css("#mine .what, #mine .cost"))
       == ["As built: 600 × 250 for 1000 mm", "13.2 Pa"]
-    expect says(office, [
+    expect says(danas_tab, [
       "Your turn",
       "Admin's report is waiting for you, as ventilation designer.",
     ])
-    expect office.count(css("#to-sign .tile")) == 1
+    expect danas_tab.count(css("#to-sign .tile")) == 1
     expect site.cole.open_tab("/").count(css("#others .tile")) == 1
 
     site.dana.send(site.approving(number))
-    expect says(roof, []) and says(office, [])
+    expect says(finns_tab, []) and says(danas_tab, [])
   })
 }
 
@@ -55,7 +55,7 @@ test "a rework order is on the fitter's first screen in red, with who gave it an
 test "a request's screen has both sets of dimensions, and the report's own signatures" {
   play(() => {
     site = Crew.on_samples()
-    site.report(site.get_approved(flattening), sized(650, 350))
+    site.report(site.get_approved(flat_350), sized(650, 350))
     tab = site.finn.open_tab("/requests/1")
     expect tab.texts(css("#reported :is(hgroup > *, dd)"))[..3]
       == ["As built: 5.3 Pa", "Reported by Finn.", "650 wide × 350 high"]

@@ -6,7 +6,7 @@ import ./account { signed_in }
 import ./crew { Crew }
 import ./main { play }
 import ./people { id_of, invited }
-import ./request { bends, flattening, sized }
+import ./request { bends, flat_350, sized }
 import ./timeline
 
 with scenarios
@@ -14,7 +14,7 @@ with scenarios
 test "a signed report becomes what's approved and built, and the history has both sizes" {
   play(() => {
     site = Crew.on_samples()
-    site.report(site.get_approved(flattening), sized(600, 250))
+    site.report(site.get_approved(flat_350), sized(600, 250))
     site.dana.send(site.approving(1))
     built = site.look_at(1)
     expect built.stage is :built and built.proposal.change == sized(600, 250)
@@ -61,7 +61,7 @@ test "a report that needs extra is signed once the run is within its allowance" 
 test "a report can't be refused, and rework keeps it open and unsigned until it's made again" {
   play(() => {
     site = Crew.on_samples()
-    site.report(site.get_approved(flattening), sized(600, 250))
+    site.report(site.get_approved(flat_350), sized(600, 250))
     expect site.dana.send(site.refusing(1)) fails e and e.message.contains("can't be refused")
     expect site.cole.send(site.ordering_rework(1)) fails e and e.kind is :forbidden
     expect site.dana.send(site.ordering_rework(site.ask(bends(1)))) fails e
@@ -84,11 +84,11 @@ test "a report can't be refused, and rework keeps it open and unsigned until it'
 test "reporting again clears the report's signature, and a late one isn't taken" {
   play(() => {
     site = Crew.on_samples()
-    site.report(site.get_approved(flattening), Change { ..flattening.change, bends_90: 2 })
+    site.report(site.get_approved(flat_350), Change { ..flat_350.change, bends_90: 2 })
     site.dana.send(site.approving(1))
     late_approval = site.approving(1)
     expect site.totals().1 == 11.8
-    site.report(1, Change { ..flattening.change, bends_45: 2 })
+    site.report(1, Change { ..flat_350.change, bends_45: 2 })
     expect site.totals().1 == 5.9 and site.look_at(1).holders == ["Dana"]
     expect site.cole.send(late_approval) fails e and e.message.contains("designer first")
     site.dana.send(site.approving(1))
@@ -99,8 +99,8 @@ test "reporting again clears the report's signature, and a late one isn't taken"
 test "nobody decides a report that they made, on their own request or twice, even in a new role" {
   play(() => {
     (site, admin, (ada, _)) = (Crew.on_samples(), signed_in("admin"), invited("Ada", :admin))
-    ada.send(site.reporting(site.get_approved(flattening), sized(600, 250)))
-    ada.send(site.reporting(site.get_approved(flattening), sized(650, 350)))
+    ada.send(site.reporting(site.get_approved(flat_350), sized(600, 250)))
+    ada.send(site.reporting(site.get_approved(flat_350), sized(650, 350)))
     site.dana.send(site.approving(2))
     for (name, role, number, reason) in [
       ("ada", Role.designer, 1, "that you made"),

@@ -5,7 +5,7 @@ import ./account { signed_in }
 import ./crew { Crew }
 import ./main { play }
 import ./people { invited }
-import ./request { bends, flattening, sized }
+import ./request { bends, flat_350, sized }
 import ./requests
 import ./timeline { story }
 
@@ -14,14 +14,14 @@ with scenarios
 test "a reported request can't be altered, withdrawn or marked as built" {
   play(() => {
     site = Crew.on_samples()
-    number = site.get_approved(flattening)
+    number = site.get_approved(flat_350)
     if each(false, true) {
       site.finn.send(Server.requesting.mark_built(site.seen(number)))
     }
 
     site.report(number, sized(600, 250))
     seen = site.seen(number)
-    expect seen.value.stage is :report_with_designer and site.look_at(number).proposal == flattening
+    expect seen.value.stage is :report_with_designer and site.look_at(number).proposal == flat_350
     for person in [site.finn, signed_in("admin")] {
       for call in [
         Server.requesting.alter(seen, bends(2)),
@@ -37,7 +37,7 @@ test "a reported request can't be altered, withdrawn or marked as built" {
 test "only its requester or an admin reports on a request" {
   play(() => {
     site = Crew.on_samples()
-    call = site.reporting(site.get_approved(flattening), sized(600, 250))
+    call = site.reporting(site.get_approved(flat_350), sized(600, 250))
     for person in [invited("Fay").0, site.dana, site.cole] {
       expect person.send(call) fails e and e.message == "That isn't your request."
     }
@@ -50,7 +50,7 @@ test "only its requester or an admin reports on a request" {
 test "a report differs from both the approved and the drawn duct, even when it's made again" {
   play(() => {
     site = Crew.on_samples()
-    (flat, bent) = (site.get_approved(flattening), site.get_approved(bends(2)))
+    (flat, bent) = (site.get_approved(flat_350), site.get_approved(bends(2)))
     if each(false, true) { site.report(flat, sized(600, 250)) }
     expect site.report(flat, sized(600, 350)) fails e and e.message.contains("as it was approved")
     expect site.report(flat, sized(600, 400)) fails e and e.message.contains("as it's drawn")
@@ -58,17 +58,17 @@ test "a report differs from both the approved and the drawn duct, even when it's
     // A length only counts if there's a new size.
     expect site.report(bent, Change { ..bends(2).change, length: 2_000 }) fails e
       and e.message.contains("as it was approved")
-    site.report(flat, Change { ..flattening.change, length: 2_000 })
+    site.report(flat, Change { ..flat_350.change, length: 2_000 })
   })
 }
 
 test "a waiting, refused or withdrawn request takes no report" {
   play(() => {
     site = Crew.on_samples()
-    _ = site.ask(flattening)
+    _ = site.ask(flat_350)
     site.dana.send(site.approving(site.ask(bends(2))))
-    site.dana.send(site.refusing(site.ask(flattening)))
-    site.finn.send(Server.requesting.withdraw(site.seen(site.get_approved(flattening))))
+    site.dana.send(site.refusing(site.ask(flat_350)))
+    site.finn.send(Server.requesting.withdraw(site.seen(site.get_approved(flat_350))))
     for number in 1..=4 {
       expect site.report(number, sized(600, 250)) fails e and e.kind is :forbidden
     }
@@ -94,7 +94,7 @@ test "a run that's over comes back by a report that needs no extra, and by rewor
     }
 
     site.finn.send(site.putting_right(1))
-    expect site.look_at(1).stage is :built and site.look_at(1).proposal == flattening
+    expect site.look_at(1).stage is :built and site.look_at(1).proposal == flat_350
     expect site.totals() == (28.7, 0, 11.3)
     expect story(site, 1)[3..]
       == ["Dana ordered rework", "Finn said it's been put right, so it's built as approved"]
@@ -140,7 +140,7 @@ test "whoever puts right a request that has nothing approved has withdrawn it" {
 test "if a report is signed, made again and put right at the same time, only one is saved" {
   play(() => {
     site = Crew.on_samples()
-    site.report(site.get_approved(flattening), sized(600, 250))
+    site.report(site.get_approved(flat_350), sized(600, 250))
     people = [copy site.dana, copy site.finn, signed_in("admin")]
     sent = [site.approving(1), site.reporting(1, sized(600, 200)), site.putting_right(1)]
     left: List<Pascals> = [26.8, 18.6, 33.8]

@@ -4,12 +4,12 @@ import ../share/duct { Change, Section }
 pub const main_duct = Duct { section: Section { width: 600, height: 400 }, airflow: 1_200 }
 
 // This uses 14.8 Pa, and stays inside the drawn duct.
-pub const flatter: Proposal = Proposal {
+pub const flat_250_for_2m: Proposal = Proposal {
   change: Change { section: Section { width: 600, height: 250 }, length: 2_000 },
 }
 
 // This uses 6.2 Pa, and stays inside it too.
-pub const flattening: Proposal = Proposal {
+pub const flat_350: Proposal = Proposal {
   change: Change { section: Section { width: 600, height: 350 }, length: 1_000 },
 }
 
@@ -26,7 +26,7 @@ pub fn by(signer_id: Str) -> Signature { Signature { signer_id, at: Moment.epoch
 fn asking_for(proposal: Proposal) -> Request { Request("run", "finn", main_duct, proposal) }
 
 test "a change inside the drawn duct needs only the designer" {
-  request = asking_for(flatter)
+  request = asking_for(flat_250_for_2m)
   expect request.stage() is :with_designer and request.pressure_used() == 0
   approved = request.signed(by("dana"))
   expect approved.stage() is :approved and approved.pressure_used() == 14.8

@@ -5,7 +5,7 @@ import ./account { signed_in }
 import ./crew { Crew }
 import ./main { play }
 import ./people { id_of, invited }
-import ./request { bends, flattening, flatter, sized }
+import ./request { bends, flat_250_for_2m, flat_350, sized }
 import ./requesting
 import ./timeline
 
@@ -47,7 +47,7 @@ test "each approver is mailed in turn, and then the fitter" {
 test "the fitter is mailed a refusal, with a link to it" {
   play(() => {
     (site, since) = (Crew(), checkpoint())
-    site.dana.send(site.refusing(site.ask(flatter)))
+    site.dana.send(site.refusing(site.ask(flat_250_for_2m)))
     expect counts(since)[0] == 1 and latest_for("finn", since) == "Duct request 1 was refused"
     expect last_as_reply(since.outgoing_calls("MAIL finn@example.com"))
       .contains("https://app.example/requests/1")
@@ -57,7 +57,8 @@ test "the fitter is mailed a refusal, with a link to it" {
 test "the fitter is mailed when an admin withdraws his change, and not when he does" {
   play(() => {
     (site, admin) = (Crew(), signed_in("admin"))
-    (approved, unsigned, own) = (site.get_approved(bends(2)), site.ask(flatter), site.ask(flatter))
+    (approved, unsigned, own) =
+      (site.get_approved(bends(2)), site.ask(flat_250_for_2m), site.ask(flat_250_for_2m))
     wait(10s)
     since = checkpoint()
     admin.send(Server.requesting.withdraw(site.seen(approved)))
@@ -118,7 +119,7 @@ test "mail that's held up outlasts a crash, and doesn't bring an approval that h
     (site, admin) = (Crew(), signed_in("admin"))
     wait(10s)
     set_peer("smtp", :down)
-    (withdrawn, altered) = (site.get_approved(flatter), site.get_approved(flatter))
+    (withdrawn, altered) = (site.get_approved(flat_250_for_2m), site.get_approved(flat_250_for_2m))
     admin.send(Server.requesting.withdraw(site.seen(withdrawn)))
     site.finn.send(Server.requesting.alter(site.seen(altered), bends(2)))
     wait(10s)
@@ -137,7 +138,7 @@ test "mail that's held up outlasts a crash, and doesn't bring an approval that h
 test "a report is mailed to each approver in turn, and each decision on it to the fitter" {
   play(() => {
     site = Crew()
-    _ = site.get_approved(flattening)
+    _ = site.get_approved(flat_350)
     wait(10s)
     since = checkpoint()
     site.report(1, sized(650, 350))
@@ -162,7 +163,7 @@ test "a report is mailed to each approver in turn, and each decision on it to th
 test "an admin's putting it right is mailed if that withdraws it, and building it never is" {
   play(() => {
     (site, admin) = (Crew(), signed_in("admin"))
-    (approved, unapproved) = (site.get_approved(flattening), site.send_as_built(bends(2)))
+    (approved, unapproved) = (site.get_approved(flat_350), site.send_as_built(bends(2)))
     wait(10s)
     since = checkpoint()
     admin.send(Server.requesting.mark_built(site.seen(approved)))
@@ -177,7 +178,7 @@ test "the mail about a signed report isn't lost if a remark comes while it's hel
     site = Crew()
     wait(10s)
     set_peer("smtp", :down)
-    site.dana.send(site.approving(site.send_as_built(flattening)))
+    site.dana.send(site.approving(site.send_as_built(flat_350)))
     site.cole.send(Server.timeline.remark(1, "Ask first next time."))
     wait(10s)
     since = checkpoint()
@@ -192,7 +193,7 @@ const reported = "Duct request 1 was reported as built differently"
 test "the fitter is mailed someone else's report, with who made it and both sizes, but not his own" {
   play(() => {
     site = Crew.on_samples()
-    report = site.reporting(site.get_approved(flattening), sized(600, 250))
+    report = site.reporting(site.get_approved(flat_350), sized(600, 250))
     wait(10s)
     (since, is_own) = (checkpoint(), each(false, true))
     (if is_own { site.finn } else { signed_in("admin") }).send(report)
@@ -225,7 +226,7 @@ test "the fitter is mailed once for each of an admin's reports, and not for a fi
 test "held-up mail about an admin's report outlasts a first signature, but not his own report" {
   play(() => {
     site = Crew()
-    number = site.get_approved(flattening)
+    number = site.get_approved(flat_350)
     wait(10s)
     set_peer("smtp", :down)
     signed_in("admin").send(site.reporting(number, sized(650, 350)))
@@ -259,7 +260,7 @@ fn take_step(site: Crew, admin: TestClient, step: Step) {
 test "nobody's mail about a request sets out until the relay has taken their last" {
   play(() => {
     (site, admin) = (Crew(), signed_in("admin"))
-    _ = site.send_as_built(flattening)
+    _ = site.send_as_built(flat_350)
     wait(10s)
     since = checkpoint()
     set_peer("smtp", :slow(12s))
@@ -284,7 +285,7 @@ test "mail goes at once, however much of other people's is slow or has failed" {
     for i in 1..designers { _ = invited("Dev{i}", :designer) }
     wait(10s)
     if each(false, true) { set_peer("smtp", :drop) } else { set_peer("smtp", :slow(50s)) }
-    for _ in 0..requests { _ = site.ask(flattening) }
+    for _ in 0..requests { _ = site.ask(flat_350) }
     wait(2s)
     set_peer("smtp", :slow(50s), optional: true)
     wait(20s)

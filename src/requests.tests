@@ -7,7 +7,7 @@ import ./account { signed_in }
 import ./crew { Crew }
 import ./main { play }
 import ./people { invited }
-import ./request { bends, flatter }
+import ./request { bends, flat_250_for_2m }
 
 with scenarios, test_tabs
 
@@ -34,12 +34,12 @@ test "only people who could sign it now are named as having a request" {
   play(() => {
     (site, admin) = (Crew(), signed_in("admin"))
     admin.send(Server.people.invite("Newcomer", "new@example.com", :designer))
-    tab = site.dana.open_tab("/requests/{site.dana.send(site.asking(flatter))}")
+    tab = site.dana.open_tab("/requests/{site.dana.send(site.asking(flat_250_for_2m))}")
     nobody = "There's no ventilation designer who can sign it. Ask an admin."
     expect says(tab, ["Don't build yet", nobody])
     (_, dev_id) = invited("Dev", :designer)
     expect says(tab, ["Don't build yet", "It's with Dev, as ventilation designer."])
-    expect site.look_at(site.ask(flatter)).holders == ["Dana", "Dev"]
+    expect site.look_at(site.ask(flat_250_for_2m)).holders == ["Dana", "Dev"]
     admin.send(Server.people.set_disabled(dev_id, true))
     expect says(tab, ["Don't build yet", nobody])
   })
@@ -48,7 +48,7 @@ test "only people who could sign it now are named as having a request" {
 test "the gauge puts a change beside the approved ones, and shows when it stops fitting" {
   play(() => {
     site = Crew()
-    (_, mine, rival) = (site.get_approved(bends(2)), site.ask(bends(4)), site.ask(flatter))
+    (_, mine, rival) = (site.get_approved(bends(2)), site.ask(bends(4)), site.ask(flat_250_for_2m))
     tab = site.finn.open_tab("/requests/{mine}")
     expect tab.texts(css(".figures dd")) == ["9.0 Pa", "18.0 Pa", "13.0 Pa"]
     expect has_width(tab, ".taken", "22.5%") and has_width(tab, ".this", "45%")
@@ -69,7 +69,7 @@ pub fn has_width(tab: BrowserTab, block: Str, width: Str) -> Bool {
 test "a refused request says who refused it and why, and shows no pressure used" {
   play(() => {
     site = Crew()
-    site.dana.send(site.refusing(site.ask(flatter)))
+    site.dana.send(site.refusing(site.ask(flat_250_for_2m)))
     tab = site.finn.open_tab("/requests/1")
     expect says(tab, ["Don't build", "Dana refused it: It blocks the walkway."])
     expect tab.texts(css(".figures dd")) == ["0.0 Pa", "0.0 Pa", "40.0 Pa"]
@@ -106,7 +106,7 @@ test "the sketches' captions mention yellow and bends only when there are some" 
     (site, drawn) = (Crew(), bends(0).change)
     (plain, sketch) = ("Dashed is as drawn.", "The bends are only a sketch.")
     cases: List<(Change, List<Text>)> = [
-      (flatter.change, [plain]),
+      (flat_250_for_2m.change, [plain]),
       (Change { ..drawn, added_length: 500 }, [plain]),
       (Change { ..drawn, bends_45: 1 }, [plain, sketch]),
       (Change { ..drawn, bends_90: 1 }, [plain, sketch]),
@@ -126,7 +126,7 @@ test "each signature is on its own line, and the coordinator's says when it isn'
     site = Crew()
     tab = site.finn.open_tab("/requests/{site.get_approved(bends(2))}")
     expect first_words_of_signatures(tab) == ["Dana", "Cole"]
-    tab.visit("/requests/{site.get_approved(flatter)}")
+    tab.visit("/requests/{site.get_approved(flat_250_for_2m)}")
     expect first_words_of_signatures(tab) == ["Dana", "Not needed"]
   })
 }
@@ -138,7 +138,7 @@ fn first_words_of_signatures(tab: BrowserTab) -> List<Text> {
 test "there's no warning while all the waiting requests would fit" {
   play(() => {
     site = Crew()
-    (_, mine) = (site.ask(flatter), site.ask(bends(2)))
+    (_, mine) = (site.ask(flat_250_for_2m), site.ask(bends(2)))
     expect site.dana.open_tab("/requests/{mine}").texts(css(".waiting"))
       == ["Other requests on this run are waiting for 14.8 Pa."]
   })

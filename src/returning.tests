@@ -6,7 +6,7 @@ import ./account { signed_in }
 import ./crew { Crew }
 import ./main { play }
 import ./register
-import ./request { flattening, main_duct, sized }
+import ./request { flat_350, main_duct, sized }
 import ./run { Design }
 
 with scenarios, test_tabs
@@ -42,7 +42,7 @@ const wider = Duct { ..main_duct, section: Section { width: 900, height: 400 } }
 test "a report's form comes back with just his own sizes, and is stopped by the admin's report" {
   play(() => {
     site = Crew.on_samples()
-    tab = site.finn.open_tab("/requests/{site.get_approved(flattening)}")
+    tab = site.finn.open_tab("/requests/{site.get_approved(flat_350)}")
     tab.click("Built differently")
     tab.click("Height: less")
     signed_in("admin").send(site.reporting(1, admins_report))
@@ -85,7 +85,7 @@ test "a new request's form isn't stopped if nothing has changed, or only the all
     reload_or_go_back(tab)
     expect sizes(tab) == ["600", "350", "0"]
     send(tab)
-    expect site.look_at(1).proposal == flattening
+    expect site.look_at(1).proposal == flat_350
   })
 }
 
@@ -104,8 +104,8 @@ fn open_form(tab: BrowserTab, form: Form) {
 }
 
 fn begin(site: Crew, form: Form) -> BrowserTab {
-  if form is :alter { _ = site.ask(flattening) }
-  if form is :report { _ = site.get_approved(flattening) }
+  if form is :alter { _ = site.ask(flat_350) }
+  if form is :report { _ = site.get_approved(flat_350) }
   tab = site.finn.open_tab("/runs")
   open_form(tab, form)
   tab

@@ -1,9 +1,9 @@
 import test_tabs { css, open_tab }
 import server/scenarios { wait }
 import ./account { join_by_form, signed_in }
-import ./crew { Crew, office }
+import ./crew { Crew, office_run }
 import ./main { play }
-import ./request { bends, flattening, flatter }
+import ./request { bends, flat_250_for_2m, flat_350 }
 import ./requesting
 
 test "a new site has no runs, and a sign-out clears every tab" with scenarios, test_tabs {
@@ -20,7 +20,7 @@ test "only an admin loads the sample runs, and only on a site that has none" wit
   play(() => {
     (site, admin) = (Crew(), signed_in("admin"))
     expect admin.send(Server.runs.load_samples()) fails e and e.message.contains("already has runs")
-    site.dana.send(Server.runs.remove(site.run_id, Seen.of(office)))
+    site.dana.send(Server.runs.remove(site.run_id, Seen.of(office_run)))
     expect site.dana.send(Server.runs.load_samples()) fails e and e.kind is :forbidden
     admin.send(Server.runs.load_samples())
     expect site.finn.send(Server.runs.list()).map(listed => listed.design.tag).join(" ")
@@ -32,13 +32,14 @@ test "only a designer changes a run, and a fitter or a coordinator can't add or 
     with scenarios {
   play(() => {
     site = Crew()
-    raising = Server.runs.revise(site.run_id, Edit.of(office, Design { ..office, allowance: 90 }))
+    raising =
+      Server.runs.revise(site.run_id, Edit.of(office_run, Design { ..office_run, allowance: 90 }))
     expect signed_in("admin").send(raising) fails e and e.kind is :forbidden
     for person in [site.finn, site.cole] {
       expect person.send(raising) fails e and e.kind is :forbidden
-      expect person.send(Server.runs.add(Design { ..office, tag: "X" })) fails e
+      expect person.send(Server.runs.add(Design { ..office_run, tag: "X" })) fails e
         and e.kind is :forbidden
-      expect person.send(Server.runs.remove(site.run_id, Seen.of(office))) fails e
+      expect person.send(Server.runs.remove(site.run_id, Seen.of(office_run))) fails e
         and e.kind is :forbidden
     }
 
@@ -49,10 +50,10 @@ test "only a designer changes a run, and a fitter or a coordinator can't add or 
 test "no two runs have tags that look alike" with scenarios {
   play(() => {
     site = Crew()
-    expect site.dana.send(Server.runs.add(Design { ..office, tag: " sa-01" })) fails e
+    expect site.dana.send(Server.runs.add(Design { ..office_run, tag: " sa-01" })) fails e
       and e.message == "SA-01 is already the tag for Open office."
-    _ = site.dana.send(Server.runs.add(Design { ..office, tag: "SA-02", serves: "Studio" }))
-    expect site.revise(Design { ..office, tag: "sa-02" }) fails e
+    _ = site.dana.send(Server.runs.add(Design { ..office_run, tag: "SA-02", serves: "Studio" }))
+    expect site.revise(Design { ..office_run, tag: "sa-02" }) fails e
       and e.message == "SA-02 is already the tag for Studio."
   })
 }
@@ -68,7 +69,7 @@ test "a space, a dash or an invisible character doesn't make a new tag" with sce
     }
 
     for tag in ["SA-1.1", "SA-11"] {
-      _ = site.dana.send(Server.runs.add(Design { ..office, tag }))
+      _ = site.dana.send(Server.runs.add(Design { ..office_run, tag }))
     }
 
     expect site.revise(Design { ..site.design(), tag: "sa -02" }).tag == "sa -02"
@@ -79,7 +80,7 @@ test "a run's tag and fan are fixed by its first request, even once that's withd
     with scenarios {
   play(() => {
     site = Crew.on_samples()
-    (saved, number) = (site.design(), site.get_approved(flattening))
+    (saved, number) = (site.design(), site.get_approved(flat_350))
     moved = each(
       Design { ..saved, tag: "SA-09" },
       Design { ..saved, tag: "sa-01" },
@@ -106,7 +107,8 @@ test "a run shows what its approved changes have taken, and what's waiting"
     with scenarios, test_tabs {
   play(() => {
     site = Crew()
-    (_, _, _) = (site.get_approved(flatter), site.get_approved(bends(2)), site.ask(bends(1)))
+    (_, _, _) =
+      (site.get_approved(flat_250_for_2m), site.get_approved(bends(2)), site.ask(bends(1)))
     site.dana.send(site.refusing(site.ask(bends(3))))
     tab = site.finn.open_tab("/runs")
     expect tab.texts(css(".spare")) == ["16.2 Pa left of 40.0"] and tab.count(css(".taken")) == 2
@@ -162,7 +164,7 @@ test "a first request doesn't leave anything that can't be saved locked in the d
     )
     tab.type(field, "700")
     tab.type("Spare fan pressure (Pa)", "50")
-    _ = site.ask(flatter)
+    _ = site.ask(flat_250_for_2m)
     wait(3s)
     expect tab.is_disabled(field) and tab.value(field) == drawn
     expect tab.is_visible("The tag, fan, size and airflow are fixed, since this run has requests.")
@@ -177,7 +179,9 @@ test "a fitter is stopped once if his run gets another tag or fan while he's ask
     site = Crew()
     tab = site.finn.open_tab("/ask/{site.run_id}")
     tab.click("Height: less")
-    moved = site.revise(each(Design { ..office, tag: "SA-02" }, Design { ..office, fan: "AHU-2" }))
+    moved = site.revise(
+      each(Design { ..office_run, tag: "SA-02" }, Design { ..office_run, fan: "AHU-2" })
+    )
 
     // The server stops him if his screen hasn't caught up, and otherwise the page does.
     (delay, reason) = each(
@@ -197,7 +201,7 @@ test "one save that corrects what a run serves and raises its allowance puts bot
     with scenarios, test_tabs {
   play(() => {
     site = Crew.on_samples()
-    number = site.get_approved(flattening)
+    number = site.get_approved(flat_350)
     tab = site.dana.open_tab("/runs/{site.run_id}/edit")
     tab.type("What it serves", "Level 4 east office")
     tab.type("Spare fan pressure (Pa)", "45")
@@ -246,7 +250,7 @@ test "a run's record begins with who added it, when, and its first allowance"
   play(() => {
     site = Crew.on_samples()
     wait(24h)
-    _ = site.dana.send(Server.runs.add(Design { ..office, tag: "EA-03", allowance: 30 }))
+    _ = site.dana.send(Server.runs.add(Design { ..office_run, tag: "EA-03", allowance: 30 }))
     expect record_of(site.at("EA-03")) == ["Dana added it with 30.0 Pa on Mar 2, 2027."]
     expect record_of(site.at("EA-01")) == ["Admin added it with 55.0 Pa on Mar 1, 2027."]
   })

@@ -5,7 +5,7 @@ import server/scenarios { becomes_true, kill, move_clock, wait }
 import ./account { signed_in }
 import ./crew { Crew }
 import ./main { play }
-import ./request { bends, flatter }
+import ./request { bends, flat_250_for_2m }
 import ./requesting
 import ./requests { says }
 
@@ -20,7 +20,7 @@ fn is_unconfirmed(tab: BrowserTab) -> Bool {
 test "a screen with no signal stops saying OK to build, and then catches up" {
   play(() => {
     (site, admin) = (Crew(), signed_in("admin"))
-    _ = site.get_approved(flatter)
+    _ = site.get_approved(flat_250_for_2m)
     tab = site.finn.open_tab(each("/requests/1", "/"))
     expect headlines(tab) == ["OK to build"]
     tab.set_network(:offline)
@@ -50,7 +50,7 @@ test "a screen with no signal stops saying OK to build, and then catches up" {
 test "OK to build holds steady while there's a signal, and comes back with it" {
   play(() => {
     site = Crew()
-    _ = site.get_approved(flatter)
+    _ = site.get_approved(flat_250_for_2m)
     tab = site.finn.open_tab(each("/requests/1", "/"))
     expect not becomes_true(1m, () => headlines(tab) != ["OK to build"])
     tab.set_network(:offline)
@@ -64,7 +64,7 @@ test "OK to build holds steady while there's a signal, and comes back with it" {
 test "a line that dies with no sign doesn't keep a withdrawal from the fitter" {
   play(() => {
     (site, admin) = (Crew(), signed_in("admin"))
-    tab = site.finn.open_tab("/requests/{site.get_approved(flatter)}")
+    tab = site.finn.open_tab("/requests/{site.get_approved(flat_250_for_2m)}")
     tab.set_network(:late_reply(10m), only: "/_calls/live")
     wait(5s)
     admin.send(Server.requesting.withdraw(site.seen(1)))
@@ -76,7 +76,7 @@ test "a line that dies with no sign doesn't keep a withdrawal from the fitter" {
 test "a screen stops saying OK to build if the server is down" {
   play(() => {
     site = Crew()
-    tab = site.finn.open_tab("/requests/{site.get_approved(flatter)}")
+    tab = site.finn.open_tab("/requests/{site.get_approved(flat_250_for_2m)}")
     kill()
     wait(11s)
     expect is_unconfirmed(tab)
@@ -86,7 +86,7 @@ test "a screen stops saying OK to build if the server is down" {
 test "a phone that comes out of a pocket with no signal doesn't say OK to build" {
   play(() => {
     site = Crew()
-    tab = site.finn.open_tab("/requests/{site.get_approved(flatter)}")
+    tab = site.finn.open_tab("/requests/{site.get_approved(flat_250_for_2m)}")
     tab.hide()
     tab.set_network(:offline)
     wait(10m)
@@ -98,7 +98,7 @@ test "a phone that comes out of a pocket with no signal doesn't say OK to build"
 test "Back doesn't bring an old OK to build with it" {
   play(() => {
     (site, admin) = (Crew(), signed_in("admin"))
-    tab = site.finn.open_tab("/requests/{site.get_approved(flatter)}")
+    tab = site.finn.open_tab("/requests/{site.get_approved(flat_250_for_2m)}")
     tab.click(each("Requests", "Runs"))
     admin.send(Server.requesting.withdraw(site.seen(1)))
     wait(1m)
@@ -111,7 +111,7 @@ test "Back doesn't bring an old OK to build with it" {
 test "with no signal, a waiting request still says not to build, and a final one needs no warning" {
   play(() => {
     site = Crew()
-    site.finn.send(Server.requesting.withdraw(site.seen(site.ask(flatter))))
+    site.finn.send(Server.requesting.withdraw(site.seen(site.ask(flat_250_for_2m))))
     withdrawn = site.finn.open_tab("/requests/1")
     waiting = site.finn.open_tab("/requests/{site.ask(bends(2))}")
     waiting.set_network(:offline)
@@ -125,7 +125,7 @@ test "with no signal, a waiting request still says not to build, and a final one
 test "an approval that's held up on its way doesn't say OK to build after a withdrawal" {
   play(() => {
     (site, admin) = (Crew(), signed_in("admin"))
-    _ = site.get_approved(flatter)
+    _ = site.get_approved(flat_250_for_2m)
 
     // He may or may not have seen a banner since the page was loaded.
     tab = site.finn.open_tab(each("/", "/runs"))
@@ -142,7 +142,7 @@ test "an approval that's held up on its way doesn't say OK to build after a with
 test "the banner goes by the signal after the server's clock has been put right" {
   play(() => {
     site = Crew()
-    tab = site.finn.open_tab("/requests/{site.get_approved(flatter)}")
+    tab = site.finn.open_tab("/requests/{site.get_approved(flat_250_for_2m)}")
     move_clock(each(-1h, -1m, -5s, 5s, 1m, 1h))
     wait(15s)
     expect not becomes_true(30s, () => headlines(tab) != ["OK to build"])
@@ -155,7 +155,7 @@ test "the banner goes by the signal after the server's clock has been put right"
 test "no screen stays green with no signal" {
   play(() => {
     (site, admin) = (Crew(), signed_in("admin"))
-    _ = site.get_approved(flatter)
+    _ = site.get_approved(flat_250_for_2m)
     tab = site.finn.open_tab(
       each(
         "/",

@@ -2,10 +2,10 @@ import calls { Edit }
 import tasks
 import server/scenarios { kill, start }
 import ./account { signed_in }
-import ./crew { Crew, office }
+import ./crew { Crew, office_run }
 import ./main { play }
 import ./people { id_of, invited }
-import ./request { bends, flatter }
+import ./request { bends, flat_250_for_2m }
 import ./run { Design }
 import ./runs
 
@@ -14,7 +14,7 @@ with scenarios
 test "the designer's signature is enough for a duct that takes no new space" {
   play(() => {
     site = Crew()
-    site.dana.send(site.approving(site.ask(flatter)))
+    site.dana.send(site.approving(site.ask(flat_250_for_2m)))
     kill()
     start([])
     expect site.look_at(1).stage is :approved and site.left() == 25.2
@@ -38,7 +38,7 @@ test "a duct that takes new space needs the designer and then the coordinator" {
 test "a fitter or an admin can't approve or refuse" {
   play(() => {
     site = Crew()
-    number = site.ask(flatter)
+    number = site.ask(flat_250_for_2m)
     for person in [invited("Bo").0, signed_in("admin")] {
       expect person.send(site.approving(number)) fails e and e.kind is :forbidden
       expect person.send(site.refusing(number)) fails e and e.kind is :forbidden
@@ -49,7 +49,7 @@ test "a fitter or an admin can't approve or refuse" {
 test "nobody approves their own request or signs twice, even in a new role" {
   play(() => {
     (site, admin) = (Crew(), signed_in("admin"))
-    (finns, danas) = (site.ask(bends(2)), site.dana.send(site.asking(flatter)))
+    (finns, danas) = (site.ask(bends(2)), site.dana.send(site.asking(flat_250_for_2m)))
     expect site.dana.send(site.approving(danas)) fails e and e.message.contains("your own")
 
     site.dana.send(site.approving(finns))
@@ -75,14 +75,14 @@ test "a refused change uses nothing, and can't be approved afterward" {
 test "a change may use the last of the allowance, and not a tenth of a pascal more" {
   play(() => {
     site = Crew()
-    number = site.ask(flatter)
-    _ = site.revise(Design { ..office, allowance: 14.7 })
+    number = site.ask(flat_250_for_2m)
+    _ = site.revise(Design { ..office_run, allowance: 14.7 })
     expect site.dana.send(site.approving(number)) fails e
       and e.message == "This change needs 14.8 Pa, but SA-01 has only 14.7 Pa left."
-    _ = site.revise(Design { ..office, allowance: 14.8 })
+    _ = site.revise(Design { ..office_run, allowance: 14.8 })
     site.dana.send(site.approving(number))
     expect site.left() == 0
-    expect site.revise(Design { ..office, allowance: 14.7 }) fails e
+    expect site.revise(Design { ..office_run, allowance: 14.7 }) fails e
       and e.message == "Approved changes already use 14.8 Pa."
   })
 }
@@ -108,7 +108,8 @@ test "if a final approval and a lower allowance arrive together, only one is sav
   play(() => {
     site = Crew()
     site.dana.send(site.approving(site.ask(bends(6))))  // This uses 27 Pa.
-    lowering = Server.runs.revise(site.run_id, Edit.of(office, Design { ..office, allowance: 20 }))
+    lowering =
+      Server.runs.revise(site.run_id, Edit.of(office_run, Design { ..office_run, allowance: 20 }))
     (approval, first) = (site.approving(1), each(0, 1))
     simulate(only: [], () => {
       replies = tasks.map_index(2, i => {
@@ -128,7 +129,7 @@ test "if a final approval and a lower allowance arrive together, only one is sav
 test "an approval is counted once, even if the server crashes or its disk fails" {
   play(() => {
     site = Crew()
-    approval = site.approving(site.ask(flatter))
+    approval = site.approving(site.ask(flat_250_for_2m))
     same_call = site.dana.with_header("idempotency-key", "k1")
     _ = simulate(() => same_call.post_call(approval))
     same_call.send(approval)

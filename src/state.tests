@@ -2,8 +2,8 @@
 // would notice if a rule were weakened or removed.
 import ../share/duct { Change, Duct, Pascals, Section }
 import ../share/proposal { Proposal }
-import ./crew { office }
-import ./request { Outcome, Refusal, Report, Rework, bends, by, flatter, main_duct, sized }
+import ./crew { office_run }
+import ./request { Outcome, Refusal, Report, Rework, bends, by, flat_250_for_2m, main_duct, sized }
 import ./run { Allowance, Design, RunEntry }
 import ./samples { sample_runs }
 
@@ -21,7 +21,7 @@ fn sample_state(request: Request) -> State {
 }
 
 fn run_with(only: Request) -> Run {
-  Run { design: office, used: only.pressure_used(), held: only.pressure_held() }
+  Run { design: office_run, used: only.pressure_used(), held: only.pressure_held() }
 }
 
 fn entry_by(actor_id: Str, event: Event) -> Entry { Entry { actor_id, at: Moment.epoch(), event } }
@@ -85,13 +85,13 @@ test "only an admin can set someone else's name" {
 test "only a designer adds, changes or removes a run, apart from an admin's samples" {
   role = each(Role.fitter, :designer, :coordinator, :admin)
   var before = State {}
-  before.runs.insert("run", Run { design: office })
+  before.runs.insert("run", Run { design: office_run })
   broken = [
     broken_in(
       before,
       "bo",
       role,
-      db => db.runs.put("run", given(Run { design: office }, 90, designer_id: "bo")),
+      db => db.runs.put("run", given(Run { design: office_run }, 90, designer_id: "bo")),
     ),
     broken_in(before, "bo", role, db => db.runs.remove("run")),
     broken_in(before, "bo", role, db => db.runs.put("another", added_by("bo", sample_runs[4]))),
@@ -117,15 +117,15 @@ fn broken_by_first_run(user_id: Str, role: Role, first: Run) -> Text {
 }
 
 test "a new run's record has who added it, when and with what allowance, and nothing else" {
-  added = added_by("dana", office)
+  added = added_by("dana", office_run)
   expect broken_by_first_run("dana", :designer, added) == ""
-  expect broken_by_revising(Run { design: office }, added).contains("run's record")
+  expect broken_by_revising(Run { design: office_run }, added).contains("run's record")
 
   forged = each(
-    Run { design: office },
-    Run { ..added, design: Design { ..office, allowance: 900 } },
-    added_by("dev", office),
-    added_by("dana", office, at: Moment.epoch() + 1h),
+    Run { design: office_run },
+    Run { ..added, design: Design { ..office_run, allowance: 900 } },
+    added_by("dev", office_run),
+    added_by("dana", office_run, at: Moment.epoch() + 1h),
     given(added, 50),
   )
 
@@ -138,11 +138,11 @@ fn given(
   designer_id: Str = "dana",
   at: Moment = Moment.epoch(),
 ) -> Run {
-  saved.revised(Design { ..office, allowance }, designer_id, at)
+  saved.revised(Design { ..office_run, allowance }, designer_id, at)
 }
 
 test "a run's record has each allowance and each change of what it serves, and is never rewritten" {
-  raised = given(Run { design: office }, 50)
+  raised = given(Run { design: office_run }, 50)
   expect broken_by_revising(raised, given(raised, 90)) == ""
   expect broken_by_revising(raised, Run {
     ..raised,
@@ -152,11 +152,11 @@ test "a run's record has each allowance and each change of what it serves, and i
   expect broken_by("dana", :designer, db => db.runs.put("another", raised)).contains("run's record")
 
   forged = each(
-    Run { ..raised, design: Design { ..office, allowance: 90 } },  // with no entry
+    Run { ..raised, design: Design { ..office_run, allowance: 90 } },  // with no entry
     Run { ..raised, record: [] },
     given(Run { ..raised, record: [] }, 90),  // with only the new entry
-    given(Run { ..raised, design: Design { ..office, allowance: 89 } }, 90),
-    Run { ..given(raised, 51), design: Design { ..office, allowance: 90 } },
+    given(Run { ..raised, design: Design { ..office_run, allowance: 89 } }, 90),
+    Run { ..given(raised, 51), design: Design { ..office_run, allowance: 90 } },
     given(raised, 90, designer_id: "dev"),
     given(raised, 90, at: Moment.epoch() + 1h),
   )
@@ -165,11 +165,11 @@ test "a run's record has each allowance and each change of what it serves, and i
 }
 
 test "a correction of what a run serves is recorded with both wordings, who made it and when" {
-  (saved, studio) = (Run { design: office }, Design { ..office, serves: "Studio" })
+  (saved, studio) = (Run { design: office_run }, Design { ..office_run, serves: "Studio" })
   corrected = saved.revised(studio, "dana", Moment.epoch())
   expect broken_by_revising(saved, corrected) == ""
 
-  hall = Design { ..office, serves: "Hall" }
+  hall = Design { ..office_run, serves: "Hall" }
   forged = each(
     Run { design: studio },
     Run { design: hall }.revised(studio, "dana", Moment.epoch()),
@@ -190,12 +190,12 @@ fn broken_by_revising(from: Run, to: Run) -> Text {
 }
 
 test "no run is given a tag that another has" {
-  twin = added_by("dana", Design { ..office, tag: each("SA-01", "sa-01", "SA -01") })
+  twin = added_by("dana", Design { ..office_run, tag: each("SA-01", "sa-01", "SA -01") })
   expect broken_by("dana", :designer, db => db.runs.put("another", twin))
     .contains("a tag that another has")
 
   var before = sample_state(waiting())
-  before.runs.insert("another", Run { ..twin, design: Design { ..office, tag: "SA-02" } })
+  before.runs.insert("another", Run { ..twin, design: Design { ..office_run, tag: "SA-02" } })
   expect broken_in(before, "dana", :designer, db => db.runs.put("another", twin))
     .contains("a tag that another has")
 }
@@ -214,10 +214,10 @@ test "a run that has requests stays as it was drawn, with its tag and its fan" {
   expect broken_by("dana", :designer, request, db => db.runs.remove("run"))
     .contains("as it was drawn")
   design = each(
-    Design { ..office, duct: Duct { ..main_duct, airflow: 2_000 } },
-    Design { ..office, tag: "SA-02" },
-    Design { ..office, tag: "sa-01" },
-    Design { ..office, fan: "AHU-2" },
+    Design { ..office_run, duct: Duct { ..main_duct, airflow: 2_000 } },
+    Design { ..office_run, tag: "SA-02" },
+    Design { ..office_run, tag: "sa-01" },
+    Design { ..office_run, fan: "AHU-2" },
   )
 
   expect broken_by("dana", :designer, request, db => {
@@ -237,7 +237,8 @@ test "a request that an earlier release estimated keeps its figure, and can stil
 }
 
 test "only its requester says what a request asks for, and it's never deleted" {
-  (altered, taken_over) = (waiting().altered(flatter), Request { ..waiting(), requester_id: "bo" })
+  (altered, taken_over) =
+    (waiting().altered(flat_250_for_2m), Request { ..waiting(), requester_id: "bo" })
   expect broken_by_step("finn", :fitter, waiting(), altered) == ""
   expect broken_by_step("bo", :admin, waiting(), each(altered, taken_over))
     .contains("only its requester")
@@ -247,7 +248,7 @@ test "only its requester says what a request asks for, and it's never deleted" {
 }
 
 test "everything goes in the history, which is never rewritten" {
-  altered = waiting().altered(flatter)
+  altered = waiting().altered(flat_250_for_2m)
   expect broken_by("finn", :fitter, db => db.requests.put(1, altered)).contains("history")
   expect broken_by("finn", :fitter, db => db.history.remove((1, "0"))).contains("history")
   remark = entry_by("finn", :remarked("Mind the hatch."))
@@ -260,8 +261,20 @@ test "each step is saved with the entry that tells it, and with no other" {
   half_signed = waiting().signed(by("dana"))
   refused = ended(waiting(), :refused(Refusal { refuser_id: "dana", reason: "No." }))
   steps: List<(Str, Role, Request, Request, Event)> = [
-    ("finn", :fitter, waiting(), waiting().altered(flatter), :altered(flatter, 14.8, false)),
-    ("finn", :fitter, half_signed, half_signed.altered(flatter), :altered(flatter, 14.8, true)),
+    (
+      "finn",
+      :fitter,
+      waiting(),
+      waiting().altered(flat_250_for_2m),
+      :altered(flat_250_for_2m, 14.8, false),
+    ),
+    (
+      "finn",
+      :fitter,
+      half_signed,
+      half_signed.altered(flat_250_for_2m),
+      :altered(flat_250_for_2m, 14.8, true),
+    ),
     ("dana", :designer, waiting(), half_signed, :signed(:designer)),
     ("cole", :coordinator, half_signed, fully_signed(), :signed(:coordinator)),
     ("dana", :designer, waiting(), refused, :refused("No.")),
@@ -271,8 +284,11 @@ test "each step is saved with the entry that tells it, and with no other" {
   ]
 
   near_misses: List<Event> = [
-    :sent(flatter, 14.8), :altered(bends(1), 14.8, false), :altered(flatter, 9, false),
-    :signed(:admin), :refused("Yes."),
+    :sent(flat_250_for_2m, 14.8),
+    :altered(bends(1), 14.8, false),
+    :altered(flat_250_for_2m, 9, false),
+    :signed(:admin),
+    :refused("Yes."),
   ]
 
   for (user_id, role, from, to, truth) in steps {
@@ -286,8 +302,12 @@ test "each step is saved with the entry that tells it, and with no other" {
 const true_entries = "an entry in the history says who did what, and when"
 
 test "a new request's entry has what was asked for" {
-  event: Event =
-    each(Event.sent(bends(2), 9), :sent(bends(2), 1), :sent(flatter, 9), :remarked("Hello."))
+  event: Event = each(
+    Event.sent(bends(2), 9),
+    :sent(bends(2), 1),
+    :sent(flat_250_for_2m, 9),
+    :remarked("Hello."),
+  )
   expect broken_by("finn", :fitter, db => {
     db.requests.insert(2, waiting())
     db.history.insert((2, "0"), entry_by("finn", event))
@@ -314,8 +334,9 @@ test "people sign in turn, in their own name and role" {
 
 test "a run's total is the sum of its approved changes" {
   approved = fully_signed()
-  expect broken_by("dana", :designer, approved, db => db.runs.put("run", Run { design: office }))
-    .contains("total is the sum")
+  expect broken_by("dana", :designer, approved, db => db.runs.put("run", Run {
+    design: office_run,
+  })).contains("total is the sum")
 }
 
 test "a run's total is within its allowance, whether the total rises or the allowance falls" {
@@ -346,15 +367,15 @@ test "the designer signs first" {
 
 test "altering a request clears its signatures, and nothing else does" {
   half_signed = waiting().signed(by("dana"))
-  still_signed = Request { ..half_signed.altered(flatter), designer: half_signed.designer }
-  expect broken_by_step("finn", :fitter, half_signed, half_signed.altered(flatter)) == ""
+  still_signed = Request { ..half_signed.altered(flat_250_for_2m), designer: half_signed.designer }
+  expect broken_by_step("finn", :fitter, half_signed, half_signed.altered(flat_250_for_2m)) == ""
   expect broken_by_step("finn", :fitter, half_signed, still_signed)
     .contains("clears its signatures")
   expect broken_by_step("bo", :admin, half_signed, waiting()).contains("nothing else does")
 }
 
 test "altering a request raises its revision, and nothing else moves that" {
-  second = waiting().altered(flatter)
+  second = waiting().altered(flat_250_for_2m)
   reused = Request { ..second.altered(bends(1)), revision: each(1, 2) }
   expect broken_by_step("finn", :fitter, second, reused).contains("raises its revision")
   wound_back = Request { ..second.signed(by("dana")), revision: 1 }
@@ -388,7 +409,7 @@ test "only the approver whose turn it is refuses, whatever they did in an earlie
   expect broken_by_refusal("finn", :designer, waiting()).contains(rule)
   expect broken_by_refusal("dev", :designer, half_signed).contains(rule)
   expect broken_by_refusal("cara", :coordinator, fully_signed()).contains(rule)
-  needs_no_more = waiting().altered(flatter).signed(by("dana"))
+  needs_no_more = waiting().altered(flat_250_for_2m).signed(by("dana"))
   expect broken_by_refusal("cole", :coordinator, needs_no_more).contains(rule)
 }
 
@@ -476,7 +497,11 @@ test "a report is its requester's or an admin's, starts unsigned, and leaves the
 test "an open report isn't dropped, and its request isn't altered, withdrawn or refused" {
   refused = ended(reported(), :refused(Refusal { refuser_id: "dana", reason: "No." }))
   expect broken_by_step("dana", :designer, reported(), refused).contains("an open report")
-  to = each(ended(reported(), :open), ended(reported(), :withdrawn), reported().altered(flatter))
+  to = each(
+    ended(reported(), :open),
+    ended(reported(), :withdrawn),
+    reported().altered(flat_250_for_2m),
+  )
   expect broken_by_step("finn", :fitter, reported(), to).contains("an open report")
 }
 

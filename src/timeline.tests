@@ -3,7 +3,7 @@ import server/scenarios
 import ./account { signed_in }
 import ./crew { Crew }
 import ./main { play }
-import ./request { bends, flatter }
+import ./request { bends, flat_250_for_2m }
 import ./requesting
 
 with scenarios
@@ -14,7 +14,7 @@ test "the history says who did what, and keeps the dimensions that were first as
     site = Crew()
     site.dana.send(site.approving(site.ask(bends(2))))
     site.cole.send(site.refusing(1))
-    site.finn.send(Server.requesting.alter(site.seen(1), flatter))
+    site.finn.send(Server.requesting.alter(site.seen(1), flat_250_for_2m))
     tab = site.finn.open_tab("/requests/1")
     expect tab.texts(css(".did")) == [
       "Finn asked",
@@ -34,7 +34,7 @@ test "the history tells a withdrawal from a build, and doesn't clear signatures 
   play(() => {
     site = Crew()
     (dropped, built) = (site.ask(bends(2)), site.get_approved(bends(2)))
-    site.finn.send(Server.requesting.alter(site.seen(dropped), flatter))
+    site.finn.send(Server.requesting.alter(site.seen(dropped), flat_250_for_2m))
     site.finn.send(Server.requesting.withdraw(site.seen(dropped)))
     signed_in("admin").send(Server.requesting.mark_built(site.seen(built)))
     expect story(site, dropped) == ["Finn asked", "Finn altered it", "Finn withdrew it"]
@@ -50,7 +50,7 @@ pub fn story(site: Crew, number: Int) -> List<Text> {
 test "a remark goes on its own request, and leaves the signatures alone" with test_tabs {
   play(() => {
     site = Crew()
-    (_, number) = (site.ask(bends(2)), site.get_approved(flatter))
+    (_, number) = (site.ask(bends(2)), site.get_approved(flat_250_for_2m))
     tab = site.cole.open_tab("/requests/{number}")
     tab.type("Remark", "Mind the hatch.")
     tab.click("Post")

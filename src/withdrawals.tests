@@ -7,7 +7,7 @@ import ./crew { Crew }
 import ./main { play }
 import ./people { invited }
 import ./register
-import ./request { bends, flattening }
+import ./request { bends, flat_350 }
 import ./requesting
 import ./requests { says }
 import ./timeline
@@ -19,7 +19,7 @@ const withdrawn: List<Text> = ["Don't build", "Admin withdrew it on Mar 1, 2027,
 test "a withdrawn approval stays on top of the fitter's first screen until he presses Got it" {
   play(() => {
     site = Crew.on_samples()
-    number = site.get_approved(flattening)
+    number = site.get_approved(flat_350)
     phone = site.finn.open_tab("/")
     expect says(phone, ["OK to build", "Signed by Dana."])
     signed_in("admin").send(Server.requesting.withdraw(site.seen(number)))
@@ -32,7 +32,7 @@ test "a withdrawn approval stays on top of the fitter's first screen until he pr
 
     kill()
     start([])
-    _ = site.ask(flattening)
+    _ = site.ask(flat_350)
     waiting: List<Text> = ["Don't build yet", "It's with Dana, as ventilation designer."]
     phone.reload()
     tablet = signed_in("finn").open_tab("/", browser: "tablet")
@@ -56,7 +56,7 @@ fn undismissed(site: Crew) -> List<Int> {
 test "he's told of a withdrawal at any stage, and dismisses each by itself" {
   play(() => {
     (site, admin) = (Crew(), signed_in("admin"))
-    (_, _) = (site.ask(flattening), site.get_approved(bends(1)))
+    (_, _) = (site.ask(flat_350), site.get_approved(bends(1)))
     site.dana.send(site.approving(site.ask(bends(2))))
     site.dana.send(site.refusing(site.ask(bends(3))))
     site.finn.send(Server.requesting.dismiss(1))  // He can't dismiss one in advance.
@@ -84,7 +84,7 @@ test "he's told of a withdrawal at any stage, and dismisses each by itself" {
 test "an approver's own withdrawn request comes before what she has to sign" {
   play(() => {
     site = Crew()
-    (_, own) = (site.ask(flattening), site.dana.send(site.asking(flattening)))
+    (_, own) = (site.ask(flat_350), site.dana.send(site.asking(flat_350)))
     signed_in("admin").send(Server.requesting.withdraw(site.seen(own)))
     expect site.dana.open_tab("/").texts(css("main h2")) == ["Withdrawn", "For you to sign"]
   })
@@ -94,7 +94,7 @@ test "someone's own withdrawal leaves their first screen with no Got it, even an
   play(() => {
     site = Crew.on_samples()
     person = signed_in(each("finn", "admin"))
-    number = person.send(site.asking(flattening))
+    number = person.send(site.asking(flat_350))
     site.dana.send(site.approving(number))
     tab = person.open_tab("/")
     person.send(Server.requesting.withdraw(site.seen(number)))
@@ -105,7 +105,7 @@ test "someone's own withdrawal leaves their first screen with no Got it, even an
 test "two devices dismiss one withdrawal while another arrives, and the new one stays" {
   play(() => {
     (site, admin, tablet) = (Crew(), signed_in("admin"), signed_in("finn"))
-    (first, second) = (site.ask(flattening), site.ask(flattening))
+    (first, second) = (site.ask(flat_350), site.ask(flat_350))
     admin.send(Server.requesting.withdraw(site.seen(first)))
     (dismissing, withdrawing) =
       (Server.requesting.dismiss(first), Server.requesting.withdraw(site.seen(second)))
