@@ -3,12 +3,12 @@ import server/access_test { Customer }
 import server/scenarios { anonymous }
 import server/two_worlds
 import ./account { joined, signed_in }
-import ./crew { office_run }
+import ./crew { adding_photo }
+import ./fixtures { bends, flat_250_for_2m, main_duct, office_run, tiny_png }
 import ./main { play }
 import ./people { invited }
-import ./photos { adding_photo, tiny_png }
 import ./reporting
-import ./request { Version, bends, flat_250_for_2m, main_duct }
+import ./request { Version }
 import ./requesting
 import ./runs
 import ./signing

@@ -2,15 +2,11 @@
 import test_tabs { BrowserTab, css }
 import server/scenarios { wait }
 import ./crew { Crew }
+import ./fixtures { bends, flat_250_for_2m }
 import ./main { play }
-import ./request { bends, flat_250_for_2m }
-import ./requests { says }
+import ./tabs { press_times, says }
 
 with scenarios, test_tabs
-
-fn press_times(tab: BrowserTab, button: Str, times: Int) {
-  for _ in 0..times { tab.click(button) }
-}
 
 test "a fitter asks for a flatter section without typing, and sees it beside earlier changes" {
   play(() => {

@@ -1,25 +1,21 @@
 // The people and the run that most scenes start with.
 import calls { Edit, ExportCall, Seen }
+import test_tabs { css }
 import server/scenarios { TestClient }
 import ../share/duct { Change, Pascals }
 import ../share/proposal { Proposal }
 import ./account { signed_in }
+import ./fixtures { bends, flat_350, main_duct, office_run, sized }
 import ./people { invited }
+import ./photos
 import ./reporting
-import ./request { Version, bends, flat_350, main_duct, sized }
+import ./request { Version }
 import ./requesting
 import ./requests { Summary }
 import ./run { Allowance, Design }
 import ./runs
 import ./signing
-
-pub const office_run: Design = Design {
-  tag: "SA-01",
-  serves: "Open office",
-  fan: "AHU-1",
-  duct: main_duct,
-  allowance: 40,
-}
+import ./timeline
 
 // Finn is a fitter, Dana is the designer, and Cole is the coordinator.
 pub data Crew { finn: TestClient, dana: TestClient, cole: TestClient, run_id: Text }
@@ -68,6 +64,14 @@ pub fn Crew.totals(self) -> (Pascals, Pascals, Pascals) {
   (budget.used, budget.held, budget.left())
 }
 
+// The run's record, as Finn reads it on its screen.
+pub fn Crew.record(self) -> List<Text> { @finn.open_tab("/runs/{@run_id}").texts(css(".revision")) }
+
+// Who did what to a request, as its history has it.
+pub fn Crew.story(self, number: Int) -> List<Text> {
+  @finn.send(Server.timeline.list(number)).map(item => "{item.name} {item.did}")
+}
+
 pub fn Crew.allow(self, allowance: Allowance) { _ = @revise(Design { ..@design(), allowance }) }
 
 pub fn Crew.revise(self, design: Design) -> Design {
@@ -101,6 +105,14 @@ pub fn Crew.send_as_built(self, proposal: Proposal) -> Int {
 
 pub fn Crew.putting_right(self, number: Int) -> ExportCall<()> {
   Server.reporting.put_right(@seen(number))
+}
+
+pub fn adding_photo(number: Int, bytes: List<u8>) -> ExportCall<()> {
+  Server.photos.add(number, calls.Upload {
+    client_file_name: "beam.png",
+    client_content_type: "image/png",
+    bytes,
+  })
 }
 
 // Has Finn ask for a change, and everyone sign it. Returns its number.

@@ -3,15 +3,12 @@ import test_tabs { BrowserTab, css }
 import server/scenarios { becomes_true, wait }
 import ./account { signed_in }
 import ./crew { Crew }
+import ./fixtures { bends, flat_250_for_2m, tiny_png }
 import ./main { play }
-import ./photos { tiny_png }
-import ./request { bends, flat_250_for_2m }
 import ./requesting
-import ./requests { says }
+import ./tabs { buttons, says }
 
 with scenarios, test_tabs
-
-pub fn buttons(tab: BrowserTab) -> List<Text> { tab.texts(css(".buttons > *")) }
 
 test "a change is approved twice and built, and each person gets just their own buttons" {
   play(() => {

@@ -8,13 +8,14 @@ import server/scenarios
 import server/store
 import ../share/roles { Role }
 import ./account { signed_in }
-import ./crew { Crew, office_run }
+import ./crew { Crew }
+import ./fixtures { by, flat_350, main_duct, office_run, sized }
 import ./history { Entry }
 import ./main { scene_settings }
-import ./request { Request, by, flat_350, main_duct, sized }
+import ./request { Request }
 import ./requesting
 import ./run { Design, Revision, RunV1 }
-import ./runs { record_of }
+import ./runs
 import ./state { RequestIndexes, UserName }
 
 with scenarios, test_tabs
@@ -123,7 +124,7 @@ fn play_after_upgrade(scene: fn(Crew)) {
 test "an earlier run keeps its changes of allowance, and its record goes on from them" {
   play_after_upgrade(site => {
     _ = site.revise(Design { ..office_run, serves: "Studio" })
-    expect record_of(site) == [
+    expect site.record() == [
       "Dana changed the allowance from 30.0 to 50.0 Pa on Feb 27, 2027.",
       "Dana changed the allowance from 50.0 to 40.0 Pa on Feb 28, 2027.",
       "Dana changed what it serves from “Open office” to “Studio” on Mar 1, 2027.",
@@ -149,7 +150,7 @@ test "earlier runs that share a tag take requests and edits, and don't say who a
     design = each(office_run, twin)
     site = crew.at(design.tag)
     expect site.revise(Design { ..design, allowance: 45 }).allowance == 45
-    record = record_of(site)
+    record = site.record()
     expect record.last() == "Dana changed the allowance from 40.0 to 45.0 Pa on Mar 1, 2027."
     expect not record.any(entry => entry.contains("added"))
 

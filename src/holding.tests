@@ -5,12 +5,12 @@ import test_tabs { css }
 import server/scenarios { kill, start }
 import ../share/duct { Change, Duct }
 import ../share/proposal { Proposal }
-import ./crew { Crew, office_run }
+import ./crew { Crew }
+import ./fixtures { bends, flat_350, office_run, sized }
 import ./main { play }
 import ./reporting
-import ./request { bends, flat_350, sized }
-import ./requests { has_width }
 import ./run { Design }
+import ./tabs { has_width }
 
 with scenarios
 

@@ -3,8 +3,8 @@ import test_tabs { BrowserTab, css }
 import server/scenarios { becomes_true }
 import ./account { signed_in }
 import ./crew { Crew }
+import ./fixtures { bends, flat_250_for_2m }
 import ./main { play }
-import ./request { bends, flat_250_for_2m }
 import ./requesting
 
 with scenarios, test_tabs

@@ -1,24 +1,9 @@
-import codec
 import test_tabs { css }
 import server/scenarios { anonymous, becomes_true, kill, start, wait }
-import ./crew { Crew }
+import ./crew { Crew, adding_photo }
+import ./fixtures { flat_250_for_2m, tiny_png }
 import ./main { play }
-import ./request { flat_250_for_2m }
 import ./timeline
-
-// A PNG of one pixel.
-pub fn tiny_png() -> List<u8> {
-  encoded = "iVBORw0KGgoAAAANSUhEUgAAAAEAAAABCAYAAAAfFcSJAAAADUlEQVR42mNkYPhfDwAChwGA60e6kgAAAABJRU5ErkJggg=="
-  codec.from_base64(encoded) else panic("that's base 64")
-}
-
-pub fn adding_photo(number: Int, bytes: List<u8>) -> calls.ExportCall<()> {
-  Server.photos.add(number, calls.Upload {
-    client_file_name: "beam.png",
-    client_content_type: "image/png",
-    bytes,
-  })
-}
 
 test "the fitter's photo lasts through a restart, and only people who are signed in get it"
     with scenarios, test_tabs {

@@ -5,8 +5,8 @@ import server/scenarios { becomes_true, wait }
 import ../share/duct { Change }
 import ../share/proposal { Proposal }
 import ./crew { Crew }
+import ./fixtures { flat_350, sized }
 import ./main { play }
-import ./request { flat_350, sized }
 import ./requesting
 
 with scenarios, test_tabs

@@ -5,14 +5,12 @@ import ../share/duct { Pascals }
 import ../share/proposal { Proposal }
 import ./account { signed_in }
 import ./crew { Crew }
-import ./deciding { buttons }
+import ./fixtures { bends, flat_350, sized }
+import ./inbox { counts, latest_for }
 import ./main { play }
 import ./raising { nearly_full }
-import ./request { bends, flat_350, sized }
-import ./request_mail { counts, latest_for }
 import ./requesting
-import ./requests { says }
-import ./runs { record_of }
+import ./tabs { buttons, says }
 
 with scenarios, test_tabs
 
@@ -60,8 +58,7 @@ test "canceling changes nothing, and confirming raises the allowance and approve
     }
 
     expect site.totals() == (42.2, 0, 0)
-    expect record_of(site)[1..]
-      == ["Dana changed the allowance from 40.0 to 42.2 Pa on Mar 1, 2027."]
+    expect site.record()[1..] == ["Dana changed the allowance from 40.0 to 42.2 Pa on Mar 1, 2027."]
   })
 }
 
@@ -230,7 +227,7 @@ test "a lost reply neither raises the allowance twice nor says that she was stop
     tab.set_network(:lost_reply(1))
     tab.click(confirm)
     wait(5s)
-    expect says(tab, ["OK to build", "Signed by Dana."]) and record_of(site).size == 2
+    expect says(tab, ["OK to build", "Signed by Dana."]) and site.record().size == 2
     expect tab.texts(css("[role=alert]")).all(said => said.is_blank())
   })
 }

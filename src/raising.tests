@@ -4,9 +4,9 @@ import server/scenarios
 import ../share/proposal { Proposal }
 import ./account { signed_in }
 import ./crew { Crew }
+import ./fixtures { bends, flat_350, sized }
 import ./main { play }
 import ./people { invited }
-import ./request { bends, flat_350, sized }
 import ./requesting
 import ./run { RunEvent }
 import ./runs
@@ -43,8 +43,7 @@ test "a raise goes on its own run's record, and the request's history is as for 
     site.dana.send(raising(site, site.ask(flat_350), 40, 42.2))
     expect site.look_at(2).stage is :approved and site.totals() == (42.2, 0, 0)
     expect changes(site) == [:changed_allowance(40, 42.2)] and site.at("SA-02").left() == 25
-    expect site.finn.send(Server.timeline.list(2)).map(item => "{item.name} {item.did}")
-      == ["Finn asked", "Dana approved it as ventilation designer"]
+    expect site.story(2) == ["Finn asked", "Dana approved it as ventilation designer"]
   })
 }
 

@@ -1,9 +1,9 @@
 import calls { Seen }
 import test_tabs { css }
 import server/scenarios { wait }
-import ./crew { Crew, office_run }
+import ./crew { Crew }
+import ./fixtures { bends, flat_250_for_2m, main_duct, office_run }
 import ./main { play }
-import ./request { bends, flat_250_for_2m, main_duct }
 import ./requesting
 import ./run { Design }
 import ./runs

@@ -4,17 +4,11 @@ import server/scenarios { wait }
 import ../share/duct { Change }
 import ./account { signed_in }
 import ./crew { Crew }
-import ./deciding { buttons }
+import ./fixtures { bends, flat_350, sized }
 import ./main { play }
-import ./report_screens { with_dana }
-import ./request { bends, flat_350, sized }
-import ./requests { says }
+import ./tabs { buttons, press_each, report_with_dana, says }
 
 with scenarios, test_tabs
-
-fn press_each(tab: BrowserTab, labels: List<Text>) {
-  for label in labels { tab.click(label) }
-}
 
 test "a fitter reports a flatter duct with the large controls, and the designer signs it" {
   play(() => {
@@ -27,7 +21,7 @@ test "a fitter reports a flatter duct with the large controls, and the designer 
     expect finns_tab.texts(css(".figures dd")) == ["0.0 Pa", "6.2 Pa", "7.0 Pa", "26.8 Pa"]
     expect finns_tab.count(css(".suggestion")) == 0
     press_each(finns_tab, ["Send to the designer", "Report it"])
-    expect says(finns_tab, with_dana)
+    expect says(finns_tab, report_with_dana)
       and buttons(finns_tab) == ["It's been put right", "Built differently"]
 
     danas_tab = site.dana.open_tab("/requests/1")
@@ -52,7 +46,7 @@ test "rework is ordered with a reason, and the fitter reports again or puts it r
     expect buttons(danas_tab).is_empty()
 
     press_each(finns_tab, ["Built differently", "Send to the designer", "Report it"])
-    expect says(finns_tab, with_dana) and site.look_at(1).report?.change == sized(600, 250)
+    expect says(finns_tab, report_with_dana) and site.look_at(1).report?.change == sized(600, 250)
     press_each(finns_tab, ["It's been put right", "Not yet"])
     expect site.left() == 26.8
     press_each(finns_tab, ["It's been put right", "Yes, it has"])
@@ -79,7 +73,7 @@ test "a duct is sent as already built, and an admin's putting it right waits for
     finns_tab = site.finn.open_tab("/ask/{site.run_id}")
     expect finns_tab.is_disabled("Already built")
     press_each(finns_tab, ["90° bends: more", "90° bends: more", "Already built", "Report it"])
-    expect says(finns_tab, with_dana) and not finns_tab.is_visible("Withdraw")
+    expect says(finns_tab, report_with_dana) and not finns_tab.is_visible("Withdraw")
     expect finns_tab.texts(css(".figures dd")) == ["0.0 Pa", "0.0 Pa", "9.0 Pa", "31.0 Pa"]
 
     finns_tab.click("Requests")

@@ -3,14 +3,12 @@ import test_tabs { css }
 import server/scenarios
 import ./account { signed_in }
 import ./crew { Crew }
+import ./fixtures { bends, flat_350, sized }
 import ./main { play }
-import ./request { bends, flat_350, sized }
 import ./requesting
-import ./requests { says }
+import ./tabs { report_with_dana, says }
 
 with scenarios, test_tabs
-
-pub const with_dana: List<Text> = ["Built, not signed", "It's with Dana, as ventilation designer."]
 
 test "an open report stays on its requester's first screen, and says who has it" {
   play(() => {
@@ -22,7 +20,7 @@ test "an open report stays on its requester's first screen, and says who has it"
 
     (finns_tab, danas_tab) = (site.finn.open_tab("/"), site.dana.open_tab("/"))
     signed_in("admin").send(site.reporting(number, sized(600, 250)))
-    expect says(finns_tab, with_dana) and finns_tab.count(css(".tone-go")) == 0
+    expect says(finns_tab, report_with_dana) and finns_tab.count(css(".tone-go")) == 0
     expect finns_tab.texts(css("#mine .what, #mine .cost"))
       == ["As built: 600 × 250 for 1000 mm", "13.2 Pa"]
     expect says(danas_tab, [
@@ -43,7 +41,7 @@ test "a rework order is on the fitter's first screen in red, with who gave it an
     _ = site.go_over()
     tab = site.finn.open_tab("/")
     stuck = "The run is 8.4 Pa over, so it needs a larger allowance before this can be signed."
-    expect says(tab, with_dana + [stuck, "Don't build yet", with_dana[1], stuck])
+    expect says(tab, report_with_dana + [stuck, "Don't build yet", report_with_dana[1], stuck])
     site.dana.send(site.ordering_rework(1))
     tab.reload()
     expect tab.texts(css("#mine .tone-stop :is(strong, p)"))

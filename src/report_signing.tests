@@ -4,9 +4,9 @@ import ../share/duct { Change }
 import ../share/roles { Role }
 import ./account { signed_in }
 import ./crew { Crew }
+import ./fixtures { bends, flat_350, sized }
 import ./main { play }
 import ./people { id_of, invited }
-import ./request { bends, flat_350, sized }
 import ./timeline
 
 with scenarios

@@ -3,11 +3,10 @@ import server/scenarios { kill, start }
 import ../share/duct { Pascals }
 import ./account { signed_in }
 import ./crew { Crew }
+import ./fixtures { bends, flat_350, sized }
 import ./main { play }
 import ./people { invited }
-import ./request { bends, flat_350, sized }
 import ./requests
-import ./timeline { story }
 
 with scenarios
 
@@ -96,7 +95,7 @@ test "a run that's over comes back by a report that needs no extra, and by rewor
     site.finn.send(site.putting_right(1))
     expect site.look_at(1).stage is :built and site.look_at(1).proposal == flat_350
     expect site.totals() == (28.7, 0, 11.3)
-    expect story(site, 1)[3..]
+    expect site.story(1)[3..]
       == ["Dana ordered rework", "Finn said it's been put right, so it's built as approved"]
     expect site.finn.send(site.putting_right(1)) fails e and e.kind is :forbidden
     expect fays.finn.send(site.putting_right(3)) fails e and e.message.contains("no open report")
@@ -117,7 +116,7 @@ test "a request that's already built has nothing approved until its report is si
     expect site.totals() == (0, 9, 31)
     site.cole.send(site.approving(number))
     expect site.look_at(number).stage is :built and site.totals() == (9, 0, 31)
-    expect story(site, number) == [
+    expect site.story(number) == [
       "Finn reported it already built",
       "Finn reported it again, which cleared any signature or rework order",
       "Dana approved the report as ventilation designer",
@@ -131,7 +130,7 @@ test "whoever puts right a request that has nothing approved has withdrawn it" {
     (site, name) = (Crew.on_samples(), each("admin", "finn"))
     signed_in(name).send(site.putting_right(site.send_as_built(bends(2))))
     expect site.look_at(1).stage is :withdrawn and site.totals() == (0, 0, 40)
-    expect story(site, 1)[1].ends_with("said it's been put back as drawn, which withdrew it")
+    expect site.story(1)[1].ends_with("said it's been put back as drawn, which withdrew it")
     withdrawers = site.finn.send(Server.requests.board()).withdrawn.map(shown => shown.withdrawer)
     expect withdrawers.join("") == if name == "admin" { "Admin" } else { "" }
   })

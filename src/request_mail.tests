@@ -3,30 +3,14 @@ import server/scenarios {
 }
 import ./account { signed_in }
 import ./crew { Crew }
+import ./fixtures { bends, flat_250_for_2m, flat_350, sized }
+import ./inbox { counts, latest_for, subjects }
 import ./main { play }
 import ./people { id_of, invited }
-import ./request { bends, flat_250_for_2m, flat_350, sized }
 import ./requesting
 import ./timeline
 
 with scenarios
-
-// How many mails Finn, Dana and Cole have each had.
-pub fn counts(since: Checkpoint) -> List<Int> {
-  wait(10s)
-  ["finn", "dana", "cole"].map(name => Int(since.outgoing_calls("MAIL {name}@example.com").size))
-}
-
-pub fn latest_for(name: Str, since: Checkpoint) -> Text {
-  last_as_reply(since.outgoing_calls("MAIL {name}@example.com")).header("subject")
-}
-
-// The subjects of all of someone's mails, with the oldest first.
-fn subjects(name: Str, since: Checkpoint) -> List<Text> {
-  wait(10s)
-  mails = since.outgoing_calls("MAIL {name}@example.com")
-  mails.map(sent => last_as_reply([sent]).header("subject"))
-}
 
 const waiting = "Duct request 1 is waiting for you"
 

@@ -3,9 +3,9 @@ import tasks
 import server/scenarios { anonymous, kill, start }
 import ../share/duct { Change, Section }
 import ./account { signed_in }
-import ./crew { Crew, office_run }
+import ./crew { Crew }
+import ./fixtures { bends, flat_250_for_2m, main_duct, office_run }
 import ./main { play }
-import ./request { bends, flat_250_for_2m, main_duct }
 import ./run { Design }
 import ./runs
 import ./timeline

@@ -5,16 +5,12 @@ import ../share/duct { Change, Section }
 import ../share/proposal { Proposal }
 import ./account { signed_in }
 import ./crew { Crew }
+import ./fixtures { bends, flat_250_for_2m }
 import ./main { play }
 import ./people { invited }
-import ./request { bends, flat_250_for_2m }
+import ./tabs { has_width, says }
 
 with scenarios, test_tabs
-
-// Waits for the banner to have these lines, as it should soon after someone else has acted.
-pub fn says(tab: BrowserTab, lines: List<Text>) -> Bool {
-  becomes_true(3s, () => tab.texts(css(".verdict strong, .verdict p")) == lines)
-}
 
 test "the fitter's open screen says who has his request, and then that he may build" {
   play(() => {
@@ -60,10 +56,6 @@ test "the gauge puts a change beside the approved ones, and shows when it stops 
     expect has_width(tab, ".this", "38.75") and has_width(tab, ".over", "4.30")  // of 41.8 Pa
     expect tab.has_text(css(".verdict"), "It's 1.8 Pa over")
   })
-}
-
-pub fn has_width(tab: BrowserTab, block: Str, width: Str) -> Bool {
-  (tab.attribute(css(".bar {block}"), "style") else "").contains("width: {width}")
 }
 
 test "a refused request says who refused it and why, and shows no pressure used" {

@@ -4,9 +4,9 @@ import server/scenarios { wait }
 import ../share/duct { Change, Duct, Section }
 import ./account { signed_in }
 import ./crew { Crew }
+import ./fixtures { flat_350, main_duct, sized }
 import ./main { play }
 import ./register
-import ./request { flat_350, main_duct, sized }
 import ./run { Design }
 
 with scenarios, test_tabs

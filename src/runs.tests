@@ -1,9 +1,9 @@
 import test_tabs { css, open_tab }
 import server/scenarios { wait }
 import ./account { join_by_form, signed_in }
-import ./crew { Crew, office_run }
+import ./crew { Crew }
+import ./fixtures { bends, flat_250_for_2m, flat_350, office_run }
 import ./main { play }
-import ./request { bends, flat_250_for_2m, flat_350 }
 import ./requesting
 
 test "a new site has no runs, and a sign-out clears every tab" with scenarios, test_tabs {
@@ -97,11 +97,6 @@ test "a run's tag and fan are fixed by its first request, even once that's withd
 }
 
 // ## Through the page
-
-// The run's record, as Finn reads it.
-pub fn record_of(site: Crew) -> List<Text> {
-  site.finn.open_tab("/runs/{site.run_id}").texts(css(".revision"))
-}
 
 test "a run shows what its approved changes have taken, and what's waiting"
     with scenarios, test_tabs {
@@ -206,7 +201,7 @@ test "one save that corrects what a run serves and raises its allowance puts bot
     tab.type("What it serves", "Level 4 east office")
     tab.type("Spare fan pressure (Pa)", "45")
     tab.click("Save")
-    expect record_of(site) == [
+    expect site.record() == [
       "Admin added it with 40.0 Pa on Mar 1, 2027.",
       "Dana changed what it serves from “Level 4 open office” to “Level 4 east office” on Mar 1, 2027.",
       "Dana changed the allowance from 40.0 to 45.0 Pa on Mar 1, 2027.",
@@ -251,7 +246,7 @@ test "a run's record begins with who added it, when, and its first allowance"
     site = Crew.on_samples()
     wait(24h)
     _ = site.dana.send(Server.runs.add(Design { ..office_run, tag: "EA-03", allowance: 30 }))
-    expect record_of(site.at("EA-03")) == ["Dana added it with 30.0 Pa on Mar 2, 2027."]
-    expect record_of(site.at("EA-01")) == ["Admin added it with 55.0 Pa on Mar 1, 2027."]
+    expect site.at("EA-03").record() == ["Dana added it with 30.0 Pa on Mar 2, 2027."]
+    expect site.at("EA-01").record() == ["Admin added it with 55.0 Pa on Mar 1, 2027."]
   })
 }

@@ -4,10 +4,10 @@ import test_tabs { BrowserTab, css }
 import server/scenarios { becomes_true, kill, move_clock, wait }
 import ./account { signed_in }
 import ./crew { Crew }
+import ./fixtures { bends, flat_250_for_2m }
 import ./main { play }
-import ./request { bends, flat_250_for_2m }
 import ./requesting
-import ./requests { says }
+import ./tabs { says }
 
 with scenarios, test_tabs
 

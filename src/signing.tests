@@ -2,10 +2,10 @@ import calls { Edit }
 import tasks
 import server/scenarios { kill, start }
 import ./account { signed_in }
-import ./crew { Crew, office_run }
+import ./crew { Crew }
+import ./fixtures { bends, flat_250_for_2m, office_run }
 import ./main { play }
 import ./people { id_of, invited }
-import ./request { bends, flat_250_for_2m }
 import ./run { Design }
 import ./runs
 

@@ -2,8 +2,8 @@
 // would notice if a rule were weakened or removed.
 import ../share/duct { Change, Duct, Pascals, Section }
 import ../share/proposal { Proposal }
-import ./crew { office_run }
-import ./request { Outcome, Refusal, Report, Rework, bends, by, flat_250_for_2m, main_duct, sized }
+import ./fixtures { bends, by, flat_250_for_2m, main_duct, office_run, sized }
+import ./request { Outcome, Refusal, Report, Rework }
 import ./run { Allowance, Design, RunEntry }
 import ./samples { sample_runs }
 

@@ -2,8 +2,8 @@ import test_tabs { css }
 import server/scenarios
 import ./account { signed_in }
 import ./crew { Crew }
+import ./fixtures { bends, flat_250_for_2m }
 import ./main { play }
-import ./request { bends, flat_250_for_2m }
 import ./requesting
 
 with scenarios
@@ -37,14 +37,10 @@ test "the history tells a withdrawal from a build, and doesn't clear signatures 
     site.finn.send(Server.requesting.alter(site.seen(dropped), flat_250_for_2m))
     site.finn.send(Server.requesting.withdraw(site.seen(dropped)))
     signed_in("admin").send(Server.requesting.mark_built(site.seen(built)))
-    expect story(site, dropped) == ["Finn asked", "Finn altered it", "Finn withdrew it"]
-    expect story(site, built)[2..]
+    expect site.story(dropped) == ["Finn asked", "Finn altered it", "Finn withdrew it"]
+    expect site.story(built)[2..]
       == ["Cole approved it as site coordinator", "Admin marked it as built"]
   })
-}
-
-pub fn story(site: Crew, number: Int) -> List<Text> {
-  site.finn.send(Server.timeline.list(number)).map(item => "{item.name} {item.did}")
 }
 
 test "a remark goes on its own request, and leaves the signatures alone" with test_tabs {

@@ -4,12 +4,13 @@ import test_tabs { css }
 import server/scenarios { checkpoint, kill, start, wait }
 import ./account { signed_in }
 import ./crew { Crew }
+import ./fixtures { bends, flat_350 }
 import ./main { play }
 import ./people { invited }
 import ./register
-import ./request { bends, flat_350 }
 import ./requesting
-import ./requests { says }
+import ./requests
+import ./tabs { says }
 import ./timeline
 
 with scenarios, test_tabs
