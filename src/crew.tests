@@ -49,8 +49,10 @@ pub fn Crew.asking(self, proposal: Proposal) -> ExportCall<Int> {
   Server.requesting.send(@run_id, Seen.of(office_run.drawing()), proposal)
 }
 
-// Has Finn send a request, and returns its number.
-pub fn Crew.ask(self, proposal: Proposal) -> Int { @finn.send(@asking(proposal)) }
+// Has Finn or another `fitter` send a request, and returns its number.
+pub fn Crew.ask(self, proposal: Proposal, fitter: TestClient? = none) -> Int {
+  (fitter else @finn).send(@asking(proposal))
+}
 
 pub fn Crew.look_at(self, number: Int) -> Summary { @finn.send(Server.requests.one(number)) }
 
@@ -98,9 +100,9 @@ pub fn Crew.reporting(self, number: Int, change: Change) -> ExportCall<()> {
 // Has Finn report what he built.
 pub fn Crew.report(self, number: Int, change: Change) { @finn.send(@reporting(number, change)) }
 
-// Has Finn send a request as already built, and returns its number.
-pub fn Crew.send_as_built(self, proposal: Proposal) -> Int {
-  @finn.send(Server.reporting.send_as_built(@run_id, Seen.of(office_run.drawing()), proposal))
+// Has Finn or another `fitter` send a request as already built, and returns its number.
+pub fn Crew.send_as_built(self, proposal: Proposal, fitter: TestClient? = none) -> Int {
+  (fitter else @finn).send(Server.reporting.send_as_built(@run_id, Seen.of(office_run.drawing()), proposal))
 }
 
 pub fn Crew.putting_right(self, number: Int) -> ExportCall<()> {
@@ -115,22 +117,36 @@ pub fn adding_photo(number: Int, bytes: List<u8>) -> ExportCall<()> {
   })
 }
 
-// Has Finn ask for a change, and everyone sign it. Returns its number.
-pub fn Crew.get_approved(self, proposal: Proposal) -> Int {
-  number = @ask(proposal)
+// Has Finn or another `fitter` ask for a change, and everyone sign it. Returns its number.
+pub fn Crew.get_approved(self, proposal: Proposal, fitter: TestClient? = none) -> Int {
+  number = @ask(proposal, fitter: fitter)
   @dana.send(@approving(number))
   if @look_at(number).stage is :with_coordinator { @cole.send(@approving(number)) }
   number
 }
 
-// The same crew, with a second fitter, Fay, in Finn's place.
-pub fn Crew.with_fay(self) -> Crew { Crew { ..self, finn: invited("Fay").0 } }
+// ## Runs that are short of pressure
+// Each of these brings in a second fitter, Fay, and returns her.
 
-// Puts the run 8.4 Pa over, and returns Fay's crew. Request 1 is Finn's 600 × 350, reported as
-// 600 × 200. Request 2 is Fay's six approved bends, and 3 is her one more, which is with Dana.
-pub fn Crew.go_over(self) -> Crew {
-  (number, fays) = (@get_approved(flat_350), @with_fay())
-  (_, _) = (fays.get_approved(bends(6)), fays.ask(bends(1)))
+// Request 1 is Fay's eight approved bends, which use 36 of the 40 Pa.
+pub fn Crew.nearly_fill(self) -> TestClient {
+  fay = invited("Fay").0
+  _ = @get_approved(bends(8), fitter: fay)
+  fay
+}
+
+// Request 1 is Finn's approved 600 × 350, and 2 is Fay's six approved bends. He then reports his as
+// 600 × 200, which puts the run 8.4 Pa over.
+pub fn Crew.go_over(self) -> TestClient {
+  (number, fay) = (@get_approved(flat_350), invited("Fay").0)
+  _ = @get_approved(bends(6), fitter: fay)
   @report(number, sized(600, 200))
-  fays
+  fay
+}
+
+// The same, and request 3 is Fay's one more bend, which is with Dana.
+pub fn Crew.go_over_with_one_waiting(self) -> TestClient {
+  fay = @go_over()
+  _ = @ask(bends(1), fitter: fay)
+  fay
 }

@@ -8,6 +8,7 @@ import ../share/proposal { Proposal }
 import ./crew { Crew }
 import ./fixtures { bends, flat_350, office_run, sized }
 import ./main { play }
+import ./people { invited }
 import ./reporting
 import ./run { Design }
 import ./tabs { has_width }
@@ -32,7 +33,7 @@ test "a request keeps its approved pressure, and just the extra that its report 
 test "a report can put a run over, and then approvals stand but no request is signed" {
   play(() => {
     site = Crew.on_samples()
-    _ = site.go_over()
+    _ = site.go_over_with_one_waiting()
     kill()
     start([])
     expect site.totals() == (33.2, 15.2, -8.4) and site.look_at(2).stage is :approved
@@ -48,7 +49,7 @@ test "a report can put a run over, and then approvals stand but no request is si
 test "a run that's over can be edited or given more, but not less than approved plus held" {
   play(() => {
     site = Crew.on_samples()
-    _ = site.go_over()
+    _ = site.go_over_with_one_waiting()
     refusal = "Approved changes already use 33.2 Pa, and reports hold another 15.2 Pa."
     expect site.allow(39) fails e and e.message == refusal
     _ = site.revise(Design { ..site.design(), serves: "Studio" })
@@ -64,7 +65,7 @@ test "a run that's over can be edited or given more, but not less than approved 
 test "if a report and a final approval arrive together, the report is taken either way" {
   play(() => {
     site = Crew.on_samples()
-    (flat, bent) = (site.get_approved(flat_350), site.with_fay().ask(bends(7)))
+    (flat, bent) = (site.get_approved(flat_350), site.ask(bends(7), fitter: invited("Fay").0))
     site.dana.send(site.approving(bent))
     (report, approval) = (site.reporting(flat, sized(600, 250)), site.approving(bent))
     finns_place = each(0, 1)
@@ -123,7 +124,7 @@ test "each gauge of a run that's over says how far, and an approval is still OK 
     with test_tabs {
   play(() => {
     site = Crew()
-    tab = site.go_over().finn.open_tab("/requests/2")
+    tab = site.go_over_with_one_waiting().open_tab("/requests/2")
     expect tab.is_visible("OK to build")
     expect tab.texts(css(".figures dd")) == ["6.2 Pa", "27.0 Pa", "15.2 Pa", "8.4 Pa"]
 

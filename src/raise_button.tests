@@ -1,6 +1,6 @@
 // "Raise the allowance and approve", through the page.
 import test_tabs { BrowserTab, css }
-import server/scenarios { checkpoint, kill, start, wait }
+import server/scenarios { TestClient, checkpoint, kill, start, wait }
 import ../share/duct { Pascals }
 import ../share/proposal { Proposal }
 import ./account { signed_in }
@@ -8,7 +8,6 @@ import ./crew { Crew }
 import ./fixtures { bends, flat_350, sized }
 import ./inbox { counts, latest_for }
 import ./main { play }
-import ./raising { nearly_full }
 import ./requesting
 import ./tabs { buttons, says }
 
@@ -26,18 +25,10 @@ fn ask_to_raise(tab: BrowserTab, to: Pascals, from: Pascals = 40) {
   ]
 }
 
-// Finn's report on request 1 puts the run 8.4 Pa over. Returns his crew and Fay's.
-fn over_by_report() -> (Crew, Crew) {
-  site = Crew.on_samples()
-  (number, fays) = (site.get_approved(flat_350), site.with_fay())
-  _ = fays.get_approved(bends(6))
-  site.report(number, sized(600, 200))
-  (site, fays)
-}
-
 test "canceling changes nothing, and confirming raises the allowance and approves" {
   play(() => {
-    (site, _) = nearly_full()
+    site = Crew.on_samples()
+    _ = site.nearly_fill()
     address = "/requests/{site.ask(flat_350)}"
     (finns_tab, danas_tab) = (site.finn.open_tab(address), site.dana.open_tab(address))
     wait(10s)
@@ -64,7 +55,8 @@ test "canceling changes nothing, and confirming raises the allowance and approve
 
 test "a request that takes new space goes on to the coordinator, and holds nothing meanwhile" {
   play(() => {
-    (site, _) = nearly_full()
+    site = Crew.on_samples()
+    _ = site.nearly_fill()
     danas_tab = site.dana.open_tab("/requests/{site.ask(bends(2))}")
     wait(10s)
     since = checkpoint()
@@ -81,7 +73,8 @@ test "a request that takes new space goes on to the coordinator, and holds nothi
 
 test "a report needs just approved plus held" {
   play(() => {
-    (site, _) = over_by_report()
+    site = Crew.on_samples()
+    _ = site.go_over()
     tab = site.dana.open_tab("/requests/1")
     expect buttons(tab) == ["Approve", raise, "Order rework"]
     ask_to_raise(tab, 48.4)
@@ -93,8 +86,11 @@ test "a report needs just approved plus held" {
 
 test "a raise for a request covers what's held, so the report then needs only Approve" {
   play(() => {
-    (site, fays) = over_by_report()
-    tab = site.dana.open_tab("/requests/{fays.ask(Proposal { change: sized(600, 380) })}")
+    site = Crew.on_samples()
+    fay = site.go_over()
+    tab = site.dana.open_tab(
+      "/requests/{site.ask(Proposal { change: sized(600, 380) }, fitter: fay)}"
+    )
     ask_to_raise(tab, 53.5)
     tab.click(confirm)
     expect site.design().allowance == 53.5 and site.totals() == (38.3, 15.2, 0)
@@ -107,7 +103,8 @@ test "a raise for a request covers what's held, so the report then needs only Ap
 
 test "it isn't offered out of turn or on her own request, and above the limit she's told why" {
   play(() => {
-    (site, _) = nearly_full()
+    site = Crew.on_samples()
+    _ = site.nearly_fill()
     tab = site.dana.open_tab("/requests/{site.dana.send(site.asking(flat_350))}")
     expect buttons(tab) == ["Alter", "Withdraw"]
     expect buttons(site.finn.open_tab("/requests/2")).is_empty()
@@ -130,12 +127,14 @@ test "a coordinator who lacks pressure is told what to ask a designer for" {
   })
 }
 
-// Leaves Dana's question open, about 42.2 Pa for Finn's request 2. Returns both crews and her tab.
-fn mid_question() -> (Crew, Crew, BrowserTab) {
-  (site, fays) = nearly_full()
+// Leaves Dana's question open, about 42.2 Pa for Finn's request 2. Returns the crew, Fay and
+// Dana's tab.
+fn mid_question() -> (Crew, TestClient, BrowserTab) {
+  site = Crew.on_samples()
+  fay = site.nearly_fill()
   tab = site.dana.open_tab("/requests/{site.ask(flat_350)}")
   ask_to_raise(tab, 42.2)
-  (site, fays, tab)
+  (site, fay, tab)
 }
 
 fn confirm_and_be_stopped(site: Crew, tab: BrowserTab, allowance: Pascals = 40) {
@@ -147,8 +146,8 @@ fn confirm_and_be_stopped(site: Crew, tab: BrowserTab, allowance: Pascals = 40) 
 
 test "she's stopped if more is held while she's being asked, and is then asked about that" {
   play(() => {
-    (site, fays, tab) = mid_question()
-    _ = fays.send_as_built(bends(1))
+    (site, fay, tab) = mid_question()
+    _ = site.send_as_built(bends(1), fitter: fay)
     confirm_and_be_stopped(site, tab)
     ask_to_raise(tab, 46.7)
     tab.click(confirm)
@@ -188,8 +187,8 @@ test "she's stopped if the allowance changes while she's being asked" {
 
 test "she's stopped if pressure is freed while she's being asked, and Approve then works" {
   play(() => {
-    (site, fays, tab) = mid_question()
-    fays.finn.send(Server.requesting.withdraw(site.seen(1)))
+    (site, fay, tab) = mid_question()
+    fay.send(Server.requesting.withdraw(site.seen(1)))
     confirm_and_be_stopped(site, tab)
     expect buttons(tab) == ["Approve", "Refuse"]
     tab.click("Approve")
@@ -209,7 +208,8 @@ test "she's told if the request is withdrawn while she's being asked, and nothin
 
 test "as with Approve, she's stopped once if the request was altered before she pressed" {
   play(() => {
-    (site, _) = nearly_full()
+    site = Crew.on_samples()
+    _ = site.nearly_fill()
     tab = site.dana.open_tab("/requests/{site.ask(flat_350)}")
     site.finn.send(Server.requesting.alter(site.seen(2), Proposal { change: sized(600, 300) }))
     wait(5s)

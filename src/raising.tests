@@ -18,14 +18,6 @@ fn raising(site: Crew, number: Int, from: Pascals, to: Pascals) -> ExportCall<()
   Server.raising.raise_and_approve(site.seen(number), Raise { from, to })
 }
 
-// Request 1 is Fay's eight approved bends, which use 36 of 40 Pa. Returns Finn's crew and hers.
-pub fn nearly_full() -> (Crew, Crew) {
-  site = Crew.on_samples()
-  fays = site.with_fay()
-  _ = fays.get_approved(bends(8))
-  (site, fays)
-}
-
 // What has gone on the run's record since it was added.
 fn changes(site: Crew) -> List<RunEvent> {
   site.finn.send(Server.runs.one(site.run_id)).record[1..].map(entry => entry.event)
@@ -39,7 +31,8 @@ fn is_untouched(site: Crew, number: Int) -> Bool {
 
 test "a raise goes on its own run's record, and the request's history is as for Approve" {
   play(() => {
-    (site, _) = nearly_full()
+    site = Crew.on_samples()
+    _ = site.nearly_fill()
     site.dana.send(raising(site, site.ask(flat_350), 40, 42.2))
     expect site.look_at(2).stage is :approved and site.totals() == (42.2, 0, 0)
     expect changes(site) == [:changed_allowance(40, 42.2)] and site.at("SA-02").left() == 25
@@ -49,7 +42,8 @@ test "a raise goes on its own run's record, and the request's history is as for 
 
 test "any figures but the allowance and the least that fits are refused" {
   play(() => {
-    (site, _) = nearly_full()
+    site = Crew.on_samples()
+    _ = site.nearly_fill()
     number = site.ask(flat_350)
     wrong: List<(Pascals, Pascals)> = [
       (40, 42.1), (40, 42.3), (40, 1_000), (40, 40), (40, -1), (39.9, 42.2), (42.2, 42.2),
@@ -66,7 +60,8 @@ test "any figures but the allowance and the least that fits are refused" {
 test "nothing is raised for a request that just fits, or a report that needs no extra" {
   play(() => {
     site = Crew.on_samples()
-    site.go_over().report(2, bends(5).change)
+    fay = site.go_over_with_one_waiting()
+    fay.send(site.reporting(2, bends(5).change))
     expect site.dana.send(raising(site, 2, 40, 48.4)) fails e and e.message.contains("now fits")
     site.allow(52.9)
     expect site.dana.send(raising(site, 3, 52.9, 52.9)) fails e and e.message.contains("now fits")
@@ -76,7 +71,8 @@ test "nothing is raised for a request that just fits, or a report that needs no 
 
 test "only a designer raises an allowance, on her turn, and not for her own request" {
   play(() => {
-    (site, _) = nearly_full()
+    site = Crew.on_samples()
+    _ = site.nearly_fill()
     (finns, danas) = (site.ask(bends(2)), site.dana.send(site.asking(flat_350)))
     for person in [copy site.finn, copy site.cole, signed_in("admin")] {
       expect person.send(raising(site, finns, 40, 45)) fails e and e.kind is :forbidden
@@ -97,7 +93,8 @@ test "only a designer raises an allowance, on her turn, and not for her own requ
 
 test "a report that takes new space still waits for the coordinator, with its extra held" {
   play(() => {
-    (site, _) = nearly_full()
+    site = Crew.on_samples()
+    _ = site.nearly_fill()
     site.dana.send(raising(site, site.send_as_built(bends(2)), 40, 45))
     expect site.look_at(2).stage is :report_with_coordinator and site.totals() == (36, 9, 0)
     site.cole.send(site.approving(2))
@@ -107,7 +104,8 @@ test "a report that takes new space still waits for the coordinator, with its ex
 
 test "a raise above the limit is refused" {
   play(() => {
-    (site, _) = nearly_full()
+    site = Crew.on_samples()
+    _ = site.nearly_fill()
     number = site.ask(Proposal { change: sized(100, 100) })
     expect site.dana.send(raising(site, number, 40, site.look_at(number).cost + 36)) fails e
       and e.message.contains("above the limit of 1,000 Pa")
@@ -119,7 +117,8 @@ test "a raise above the limit is refused" {
 
 test "of two raises that arrive together, just one is saved, with its own signature" {
   play(() => {
-    (site, _) = nearly_full()
+    site = Crew.on_samples()
+    _ = site.nearly_fill()
     designers = [copy site.dana, invited("Dev", :designer).0]
     raises = [
       raising(site, site.ask(flat_350), 40, 42.2),
@@ -140,11 +139,12 @@ test "of two raises that arrive together, just one is saved, with its own signat
 
 test "a raise that arrives with a report, a withdrawal or an alteration is whole or not saved" {
   play(() => {
-    (site, fays) = nearly_full()
+    site = Crew.on_samples()
+    fay = site.nearly_fill()
     raise = raising(site, site.ask(flat_350), 40, 42.2)
     (rival, call, is_alteration) = each(
-      (copy fays.finn, site.reporting(1, sized(600, 100)), false),
-      (copy fays.finn, Server.requesting.withdraw(site.seen(1)), false),
+      (copy fay, site.reporting(1, sized(600, 100)), false),
+      (copy fay, Server.requesting.withdraw(site.seen(1)), false),
       (copy site.finn, Server.requesting.alter(site.seen(2), bends(2)), true),
     )
 
@@ -167,7 +167,8 @@ test "a raise that arrives with a report, a withdrawal or an alteration is whole
 
 test "the raise and the signature are saved together and once, even in a crash or on a bad disk" {
   play(() => {
-    (site, _) = nearly_full()
+    site = Crew.on_samples()
+    _ = site.nearly_fill()
     raise = raising(site, site.ask(flat_350), 40, 42.2)
     same_call = site.dana.with_header("idempotency-key", "k1")
     _ = simulate(() => same_call.post_call(raise))

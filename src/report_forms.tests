@@ -57,7 +57,7 @@ test "rework is ordered with a reason, and the fitter reports again or puts it r
 test "on a run that's over, the form takes a report, and just one with no extra can be approved" {
   play(() => {
     site = Crew.on_samples()
-    fays_tab = site.go_over().finn.open_tab("/requests/2/report")
+    fays_tab = site.go_over_with_one_waiting().open_tab("/requests/2/report")
     needs_extra = each(false, true)
     fays_tab.click(if needs_extra { "90° bends: more" } else { "90° bends: less" })
     expect fays_tab.has_text(css("form"), "more than this run has left") == needs_extra

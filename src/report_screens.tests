@@ -38,7 +38,7 @@ test "an open report stays on its requester's first screen, and says who has it"
 test "a rework order is on the fitter's first screen in red, with who gave it and why" {
   play(() => {
     site = Crew.on_samples()
-    _ = site.go_over()
+    _ = site.go_over_with_one_waiting()
     tab = site.finn.open_tab("/")
     stuck = "The run is 8.4 Pa over, so it needs a larger allowance before this can be signed."
     expect says(tab, report_with_dana + [stuck, "Don't build yet", report_with_dana[1], stuck])
@@ -80,7 +80,7 @@ test "a request's screen has both sets of dimensions, and the report's own signa
 test "a request on a run that's over tells everyone that it needs a larger allowance" {
   play(() => {
     site = Crew.on_samples()
-    _ = site.go_over()
+    _ = site.go_over_with_one_waiting()
     over = "The run is 8.4 Pa over, so it needs a larger allowance before this can be signed."
     for person in [copy site.dana, copy site.finn, copy site.cole, signed_in("admin")] {
       for number in [1, 3] {
@@ -93,7 +93,7 @@ test "a request on a run that's over tells everyone that it needs a larger allow
 test "a form says that the waiting requests won't all fit only once it has a change" {
   play(() => {
     site = Crew.on_samples()
-    _ = site.go_over()
+    _ = site.go_over_with_one_waiting()
     tab = site.finn.open_tab("/ask/{site.run_id}")
     waiting = "Other requests on this run are waiting for 4.5 Pa."
     expect tab.texts(css(".waiting")) == [waiting]

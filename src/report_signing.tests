@@ -47,7 +47,7 @@ test "earlier signatures don't count for a report, and don't outlast it" {
 test "a report that needs extra is signed once the run is within its allowance" {
   play(() => {
     site = Crew.on_samples()
-    _ = site.go_over()
+    _ = site.go_over_with_one_waiting()
     expect site.dana.send(site.approving(1)) fails e
       and e.message == "With this report, SA-01 is 8.4 Pa over its allowance."
     site.allow(48.3)

@@ -77,18 +77,18 @@ test "a waiting, refused or withdrawn request takes no report" {
 test "a run that's over comes back by a report that needs no extra, and by rework that's done" {
   play(() => {
     site = Crew.on_samples()
-    fays = site.go_over()
+    fay = site.go_over_with_one_waiting()
     site.dana.send(site.ordering_rework(1))
     kill()
     start([])
     expect site.left() == -8.4
 
-    fays.report(2, bends(5).change)
+    fay.send(site.reporting(2, bends(5).change))
     site.dana.send(site.approving(2))
     site.cole.send(site.approving(2))
     expect site.totals() == (28.7, 15.2, -3.9)
 
-    for person in [fays.finn, site.dana, site.cole] {
+    for person in [fay, site.dana, site.cole] {
       expect person.send(site.putting_right(1)) fails e and e.kind is :forbidden
     }
 
@@ -98,7 +98,7 @@ test "a run that's over comes back by a report that needs no extra, and by rewor
     expect site.story(1)[3..]
       == ["Dana ordered rework", "Finn said it's been put right, so it's built as approved"]
     expect site.finn.send(site.putting_right(1)) fails e and e.kind is :forbidden
-    expect fays.finn.send(site.putting_right(3)) fails e and e.message.contains("no open report")
+    expect fay.send(site.putting_right(3)) fails e and e.message.contains("no open report")
   })
 }
 
