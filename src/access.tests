@@ -4,7 +4,7 @@ import server/scenarios { anonymous }
 import server/two_worlds
 import ./account { joined, signed_in }
 import ./crew { adding_photo }
-import ./fixtures { bends, flat_250_for_2m, main_duct, office_run, tiny_png }
+import ./fixtures { bends, flat_250_for_2m, office_run, tiny_png }
 import ./main { play }
 import ./people { invited }
 import ./reporting

@@ -1,5 +1,5 @@
 // The fitter's form, through the page.
-import test_tabs { BrowserTab, css }
+import test_tabs { css }
 import server/scenarios { wait }
 import ./crew { Crew }
 import ./fixtures { bends, flat_250_for_2m }

@@ -5,7 +5,7 @@ import server/scenarios { TestClient }
 import ../share/duct { Change, Pascals }
 import ../share/proposal { Proposal }
 import ./account { signed_in }
-import ./fixtures { bends, flat_350, main_duct, office_run, sized }
+import ./fixtures { bends, flat_350, office_run, sized }
 import ./people { invited }
 import ./photos
 import ./reporting
@@ -102,7 +102,9 @@ pub fn Crew.report(self, number: Int, change: Change) { @finn.send(@reporting(nu
 
 // Has Finn or another `fitter` send a request as already built, and returns its number.
 pub fn Crew.send_as_built(self, proposal: Proposal, fitter: TestClient? = none) -> Int {
-  (fitter else @finn).send(Server.reporting.send_as_built(@run_id, Seen.of(office_run.drawing()), proposal))
+  (fitter else @finn).send(
+    Server.reporting.send_as_built(@run_id, Seen.of(office_run.drawing()), proposal)
+  )
 }
 
 pub fn Crew.putting_right(self, number: Int) -> ExportCall<()> {

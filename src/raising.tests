@@ -1,4 +1,4 @@
-import calls { Edit, ExportCall }
+import calls { ExportCall }
 import tasks
 import server/scenarios
 import ../share/proposal { Proposal }

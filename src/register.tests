@@ -2,7 +2,7 @@ import calls { Seen }
 import test_tabs { css }
 import server/scenarios { wait }
 import ./crew { Crew }
-import ./fixtures { bends, flat_250_for_2m, main_duct, office_run }
+import ./fixtures { bends, flat_250_for_2m, office_run }
 import ./main { play }
 import ./requesting
 import ./run { Design }

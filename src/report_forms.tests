@@ -1,5 +1,5 @@
 // Making, deciding and closing a report, through the page.
-import test_tabs { BrowserTab, css }
+import test_tabs { css }
 import server/scenarios { wait }
 import ../share/duct { Change }
 import ./account { signed_in }

@@ -1,6 +1,4 @@
-import server/scenarios {
-  Checkpoint, TestClient, checkpoint, kill, last_as_reply, set_peer, start, wait,
-}
+import server/scenarios { TestClient, checkpoint, kill, last_as_reply, set_peer, start, wait }
 import ./account { signed_in }
 import ./crew { Crew }
 import ./fixtures { bends, flat_250_for_2m, flat_350, sized }

@@ -1,4 +1,4 @@
-import calls { Edit, Seen }
+import calls { Seen }
 import tasks
 import server/scenarios { anonymous, kill, start }
 import ../share/duct { Change, Section }

@@ -1,86 +1,29 @@
 // These tests break each rule in `State.rules` on purpose. The mutations never do, so nothing else
-// would notice if a rule were weakened or removed.
+// would notice if a rule were weakened or removed. Their helpers are in breaking.tests.
 import ../share/duct { Change, Duct, Pascals, Section }
 import ../share/proposal { Proposal }
+import ./breaking {
+  added_by, already_built, broken_by, broken_by_first_run, broken_by_refusal, broken_by_revising,
+  broken_by_step, broken_by_telling, broken_by_withdrawing, broken_in, ended, entry_by,
+  fully_signed, given, reported, run_with, sample_state, waiting, with_rework, withdrawal_by,
+  withdrawn_by_ada,
+}
 import ./fixtures { bends, by, flat_250_for_2m, main_duct, office_run, sized }
-import ./request { Outcome, Refusal, Report, Rework }
-import ./run { Allowance, Design, RunEntry }
+import ./request { Outcome, Refusal, Report }
+import ./run { Allowance, Design }
 import ./samples { sample_runs }
 
-// Finn's two bends use 9 Pa, and need both signatures.
-fn waiting() -> Request { Request("run", "finn", main_duct, bends(2)) }
+const true_entries = "an entry in the history says who did what, and when"
 
-fn fully_signed() -> Request { waiting().signed(by("dana")).signed(by("cole")) }
-
-fn sample_state(request: Request) -> State {
-  var sample = State {}
-  sample.runs.insert("run", run_with(request))
-  sample.requests.insert(1, request)
-  sample.history.insert((1, "0"), entry_by("finn", :sent(request.proposal, request.cost)))
-  sample
-}
-
-fn run_with(only: Request) -> Run {
-  Run { design: office_run, used: only.pressure_used(), held: only.pressure_held() }
-}
-
-fn entry_by(actor_id: Str, event: Event) -> Entry { Entry { actor_id, at: Moment.epoch(), event } }
-
-// Returns the name of the rule that this edit of the sample breaks, or "" if it's allowed.
-fn broken_by(
-  user_id: Str,
-  role: Role,
-  from: Request = waiting(),
-  make_edit: fn(edit State),
-) -> Text {
-  broken_in(sample_state(from), user_id, role, make_edit)
-}
-
-fn broken_in(before: State, user_id: Str, role: Role, make_edit: fn(edit State)) -> Text {
-  var after = copy before, tx = saved_state.fake_tx(user_id, Moment.epoch(), role.rank)
-  make_edit(edit after)
-  saved_state.run_rules(before, after, edit tx)
-  if tx.broken_rule is some(rule) { "{rule.text()}" } else { "" }
-}
-
-// The same, for an edit that replaces the request and does its bookkeeping properly.
-fn broken_by_step(user_id: Str, role: Role, from: Request, to: Request) -> Text {
-  broken_by_telling(user_id, role, from, to, event_for(from, to))
-}
-
-fn broken_by_telling(user_id: Str, role: Role, from: Request, to: Request, event: Event) -> Text {
-  broken_by(user_id, role, from, db => {
-    db.requests.put(1, to)
-    db.runs.put("run", run_with(to))
-    db.history.insert((1, "1"), entry_by(user_id, event))
-    if to.outcome is :withdrawn and user_id != "finn" {
-      db.undismissed.put(("finn", 1), withdrawal_by(user_id))
-    }
-  })
-}
-
-fn event_for(from: Request, to: Request) -> Event {
-  if from.outcome is :reported(open) and to.revision == from.revision {
-    if to.report()?.rework is some(order) { return :ordered_rework(order.reason) }
-    return :signed_report(if open.designer is none { :designer } else { :coordinator })
-  }
-
-  match to.outcome {
-    :refused(refusal) => :refused(refusal.reason)
-    :withdrawn => :withdrawn
-    :built => :built
-    :reported(report) => :reported(report.change, report.cost, from.stage().is_reported)
-    :open if to.proposal != from.proposal =>
-      :altered(to.proposal, to.cost, from.designer is not none)
-    :open => :signed(if to.coordinator is none { :designer } else { :coordinator })
-  }
-}
+// ## Names
 
 test "only an admin can set someone else's name" {
   expect broken_by("ann", :fitter, db => db.names.put("ann", "Ann")) == ""
   expect broken_by("bo", :admin, db => db.names.put("ann", "Ann")) == ""
   expect broken_by("bo", :designer, db => db.names.put("ann", "Ann")).contains("else's name")
 }
+
+// ## Runs
 
 test "only a designer adds, changes or removes a run, apart from an admin's samples" {
   role = each(Role.fitter, :designer, :coordinator, :admin)
@@ -108,14 +51,6 @@ test "only a designer adds, changes or removes a run, apart from an admin's samp
     == (role is :designer | :admin)
 }
 
-fn added_by(actor_id: Str, design: Design, at: Moment = Moment.epoch()) -> Run {
-  Run { design, record: [RunEntry { actor_id, at, event: :added(design.allowance) }] }
-}
-
-fn broken_by_first_run(user_id: Str, role: Role, first: Run) -> Text {
-  broken_in(State {}, user_id, role, db => db.runs.put("run", first))
-}
-
 test "a new run's record has who added it, when and with what allowance, and nothing else" {
   added = added_by("dana", office_run)
   expect broken_by_first_run("dana", :designer, added) == ""
@@ -130,15 +65,6 @@ test "a new run's record has who added it, when and with what allowance, and not
   )
 
   expect broken_by_first_run("dana", :designer, forged).contains("run's record")
-}
-
-fn given(
-  saved: Run,
-  allowance: Allowance,
-  designer_id: Str = "dana",
-  at: Moment = Moment.epoch(),
-) -> Run {
-  saved.revised(Design { ..office_run, allowance }, designer_id, at)
 }
 
 test "a run's record has each allowance and each change of what it serves, and is never rewritten" {
@@ -183,12 +109,6 @@ test "a correction of what a run serves is recorded with both wordings, who made
   expect broken_by_revising(saved, forged).contains("run's record")
 }
 
-fn broken_by_revising(from: Run, to: Run) -> Text {
-  var before = State {}
-  before.runs.insert("run", from)
-  broken_in(before, "dana", :designer, db => db.runs.put("run", to))
-}
-
 test "no run is given a tag that another has" {
   twin = added_by("dana", Design { ..office_run, tag: each("SA-01", "sa-01", "SA -01") })
   expect broken_by("dana", :designer, db => db.runs.put("another", twin))
@@ -224,6 +144,8 @@ test "a run that has requests stays as it was drawn, with its tag and its fan" {
     _ = db.runs.update("run", saved => { saved.design = design })
   }).contains("as it was drawn")
 }
+
+// ## Requests
 
 test "a request's pressure is the estimate for its dimensions" {
   less_air = Request("run", "finn", Duct { ..main_duct, airflow: 10 }, bends(2))
@@ -298,8 +220,6 @@ test "each step is saved with the entry that tells it, and with no other" {
     }
   }
 }
-
-const true_entries = "an entry in the history says who did what, and when"
 
 test "a new request's entry has what was asked for" {
   event: Event = each(
@@ -413,16 +333,7 @@ test "only the approver whose turn it is refuses, whatever they did in an earlie
   expect broken_by_refusal("cole", :coordinator, needs_no_more).contains(rule)
 }
 
-fn broken_by_refusal(user_id: Str, role: Role, from: Request) -> Text {
-  refused = ended(from, :refused(Refusal { refuser_id: user_id, reason: "No." }))
-  broken_by_step(user_id, role, from, refused)
-}
-
-fn ended(request: Request, outcome: Outcome) -> Request { Request { ..request, outcome } }
-
-fn withdrawal_by(withdrawer_id: Str, at: Moment = Moment.epoch()) -> Withdrawal {
-  Withdrawal { withdrawer_id, at }
-}
+// ## Withdrawals
 
 test "a withdrawal by someone else is kept for its requester, with who made it and when" {
   rule = "is kept for its requester"
@@ -440,20 +351,6 @@ test "a withdrawal by someone else is kept for its requester, with who made it a
     .contains(rule)
 }
 
-fn broken_by_withdrawing(user_id: Str, kept_for: Str, kept: Withdrawal?) -> Text {
-  broken_by(user_id, :admin, db => {
-    db.requests.put(1, ended(waiting(), :withdrawn))
-    db.history.insert((1, "1"), entry_by(user_id, :withdrawn))
-    if kept is some(withdrawal) { db.undismissed.put((kept_for, 1), withdrawal) }
-  })
-}
-
-fn withdrawn_by_ada() -> State {
-  var sample = sample_state(ended(waiting(), :withdrawn))
-  sample.undismissed.insert(("finn", 1), withdrawal_by("ada"))
-  sample
-}
-
 test "only its requester dismisses a withdrawal, and that changes no request or history" {
   (before, rule) = (withdrawn_by_ada(), "only its requester dismisses")
   expect broken_in(before, "finn", :fitter, db => db.undismissed.remove(("finn", 1))) == ""
@@ -464,8 +361,7 @@ test "only its requester dismisses a withdrawal, and that changes no request or 
   }).contains(rule)
 }
 
-// Finn built three bends, which use 13.5 Pa, in place of his two.
-fn reported() -> Request { fully_signed().reported("finn", bends(3).change) }
+// ## Reports
 
 test "a report is its requester's or an admin's, starts unsigned, and leaves the approval alone" {
   (rule, three) = ("a report is its requester's", bends(3).change)
@@ -529,11 +425,6 @@ test "neither an approval nor a lower allowance takes pressure that's held" {
   }) == if fits { "" } else { rule }
 }
 
-fn with_rework(saved: Request, orderer_id: Str) -> Request {
-  report = saved.report() else panic("it has a report")
-  ended(saved, :reported(Report { ..report, rework: Rework { orderer_id, reason: "No." } }))
-}
-
 test "a report is decided in turn, by someone who has had no part in it" {
   made = fully_signed().reported("ada", each(bends(3).change, sized(600, 250)))
   for from in [made, made.signed(by("dana")), with_rework(made, "dev")] {
@@ -573,8 +464,6 @@ test "reported dimensions become approved only by fresh signatures for those dim
   expect broken_by_step("cara", :coordinator, reported(), built) != ""
   expect broken_by_step("dev", :designer, reported(), Request { ..built, coordinator: none }) != ""
 }
-
-fn already_built() -> Request { waiting().reported("finn", bends(2).change) }
 
 test "its requester or an admin puts a report right, to what was approved or else to nothing" {
   (from, right, wrong) = each(
