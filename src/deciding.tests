@@ -1,9 +1,10 @@
 // The buttons on a request's screen.
 import test_tabs { BrowserTab, css }
 import server/scenarios { becomes_true, wait }
+import ../share/proposal { Proposal }
 import ./account { signed_in }
 import ./crew { Crew }
-import ./fixtures { bends, flat_250_for_2m, tiny_png }
+import ./fixtures { bends, flat_250_for_2m, flat_350, sized, tiny_png }
 import ./main { play }
 import ./requesting
 import ./tabs { buttons, says }
@@ -68,6 +69,28 @@ test "withdrawing an approved change asks first, and gives its pressure back" {
   })
 }
 
+test "Withdraw is stopped by an approval that comes during its question, and then asks about that" {
+  play(() => {
+    site = Crew.on_samples()
+    tab = site.finn.open_tab("/requests/{site.ask(flat_350)}")
+    tab.click("Withdraw")
+    expect tab.is_visible("It can't be sent again afterward.")
+    site.dana.send(site.approving(1))
+    wait(each(0s, 5s))  // The page may or may not have had the news.
+    tab.click("Withdraw it")
+    expect tab.has_text(css("body"), "has changed since")
+    expect site.look_at(1).stage is :approved and site.left() == 33.8
+
+    wait(1s)
+    tab.click("Withdraw")
+    expect tab.is_visible(
+      "Only do this if it hasn't been built. Its pressure goes back to the run."
+    )
+    tab.click("Withdraw it")
+    expect site.look_at(1).stage is :withdrawn and site.left() == 40
+  })
+}
+
 test "altering an approved change asks first, and keeps the new sizes if he says no" {
   play(() => {
     site = Crew()
@@ -114,6 +137,25 @@ test "Approve is stopped once if the dimensions have changed on the designer's o
     expect tab.has_text(css("body"), "has changed since") and site.left() == 40
     tab.click("Approve")
     expect tab.is_visible("OK to build")
+  })
+}
+
+test "Approve is stopped again by a second alteration" {
+  play(() => {
+    site = Crew.on_samples()
+    tab = site.dana.open_tab("/requests/{site.ask(flat_350)}")
+    delay = each(0s, 5s)  // The page may or may not have had the news.
+    for height in [300, 250] {
+      site.finn.send(Server.requesting.alter(site.seen(1), Proposal { change: sized(600, height) }))
+      wait(delay)
+      tab.click("Approve")
+      expect tab.has_text(css("body"), "has changed since")
+      expect site.look_at(1).stage is :with_designer
+      wait(1s)
+    }
+
+    tab.click("Approve")
+    expect site.look_at(1).stage is :approved and site.left() == 26.8
   })
 }
 

@@ -91,6 +91,20 @@ test "Approve and Refuse are stopped until an alteration is on the screen, howev
   })
 }
 
+test "once she's been stopped, she's told that the change hasn't reached her screen" {
+  play(() => {
+    site = Crew.on_samples()
+    _ = site.ask(flat_350)
+    tab = open_and_go_silent(site)
+    site.finn.send(Server.requesting.alter(site.seen(1), Proposal { change: sized(600, 200) }))
+    approve_as_signal_fails(tab)
+    advice = "The change hasn't reached your screen yet, so check your signal."
+    expect not tab.has_text(css("body"), advice)
+    decide(tab, :approve)
+    expect tab.has_text(css("body"), advice) and site.look_at(1).holders == ["Dana"]
+  })
+}
+
 test "Approve and Order rework are stopped until a newer report is on the screen" {
   play(() => {
     site = Crew.on_samples()

@@ -6,6 +6,7 @@ import ./account { signed_in }
 import ./crew { Crew }
 import ./fixtures { bends, flat_350, sized }
 import ./main { play }
+import ./people { invited }
 import ./tabs { buttons, press_each, report_with_dana, says }
 
 with scenarios, test_tabs
@@ -149,5 +150,36 @@ test "a fitter is stopped once if an admin reports first, and his own sizes are 
       press_each(tab, ["Send to the designer", "Report it"])
       expect site.look_at(1).report?.change == saved
     }
+  })
+}
+
+test "putting it right is stopped once if an admin has reported again" {
+  play(() => {
+    site = Crew.on_samples()
+    tab = site.finn.open_tab("/requests/{site.get_approved(flat_350)}")
+    press_each(tab, ["Built differently", "Height: less", "Send to the designer", "Report it"])
+    signed_in("admin").send(site.reporting(1, sized(600, 200)))
+    wait(each(0s, 5s))  // The page may or may not have had the news.
+    tab.click("It's been put right")
+    expect tab.is_visible("Only say so if it's now built as approved: 600 × 350 for 1000 mm.")
+    tab.click("Yes, it has")
+    expect tab.has_text(css("body"), "has changed since") and site.totals() == (6.2, 15.2, 18.6)
+
+    wait(1s)
+    press_each(tab, ["It's been put right", "Yes, it has"])
+    expect site.look_at(1).stage is :built and site.totals() == (6.2, 0, 33.8)
+  })
+}
+
+test "another fitter gets no report form, and nor does a request that doesn't exist" {
+  play(() => {
+    site = Crew.on_samples()
+    tab = invited("Fay").0.open_tab("/requests/{site.get_approved(flat_350)}/report")
+    expect tab.is_visible(
+      "Only the person who asked or an admin can report on a request, once it's approved or built."
+    )
+    expect tab.count(css("form")) == 0
+    tab.visit("/requests/9/report")
+    expect tab.is_visible("There's no such request.") and tab.count(css("form")) == 0
   })
 }

@@ -1,6 +1,7 @@
 // What the screens show of a report.
 import test_tabs { css }
 import server/scenarios
+import ../share/duct { Change }
 import ./account { signed_in }
 import ./crew { Crew }
 import ./fixtures { bends, flat_350, sized }
@@ -74,6 +75,29 @@ test "a request's screen has both sets of dimensions, and the report's own signa
     expect tab.texts(css("#approved")) == ["Nothing was approved"]
     expect tab.texts(css(".figures dd")) == ["15.2 Pa", "0.0 Pa", "8.7 Pa", "16.1 Pa"]
     expect tab.texts(css(".signatures p")) == ["Dana, Mar 1, 2027, 9:00 AM", "Has it now"]
+  })
+}
+
+test "every screen goes by the reported dimensions and pressure while a report is open" {
+  play(() => {
+    site = Crew.on_samples()
+    site.report(site.get_approved(flat_350), Change { ..sized(650, 350), bends_90: 2 })
+    tab = site.finn.open_tab("/")
+    expect tab.texts(css(".what, .cost"))
+      == ["As built: 650 × 350 for 1000 mm, 2 bends of 90°", "15.4 Pa"]
+
+    tab.visit("/register")
+    expect tab.texts(css(".cost, .used, .held")) == ["15.4 Pa", "6.2 Pa", "9.2 Pa"]
+
+    tab.visit("/requests/1")
+    expect tab.texts(css(".breakdown dd")) == ["5.1 Pa", "0.2 Pa", "10.1 Pa"]
+    expect tab.texts(css(".signatures p")) == ["Has it now", "Signs next, as it takes new space"]
+
+    tab.click("Built differently")
+    expect ["Width", "Height", "90° bends"].map(field => tab.value(field)) == ["650", "350", "2"]
+    expect tab.is_visible(
+      "Sending this replaces the open report, and clears any signature or rework order on it."
+    )
   })
 }
 

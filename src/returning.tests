@@ -7,6 +7,7 @@ import ./crew { Crew }
 import ./fixtures { flat_350, main_duct, sized }
 import ./main { play }
 import ./register
+import ./requesting
 import ./run { Design }
 
 with scenarios, test_tabs
@@ -86,6 +87,41 @@ test "a new request's form isn't stopped if nothing has changed, or only the all
     expect sizes(tab) == ["600", "350", "0"]
     send(tab)
     expect site.look_at(1).proposal == flat_350
+  })
+}
+
+test "each run's form has its own draft, and one that's discarded stays discarded" {
+  play(() => {
+    site = Crew.on_samples()
+    tab = site.finn.open_tab("/ask/{site.run_id}")
+    tab.click("Height: less")
+    tab.visit("/ask/{site.at("SA-02").run_id}")
+    expect tab.value("Height") == "300" and not tab.is_visible("Discard")
+    if each(true, false) { tab.back() } else { tab.visit("/ask/{site.run_id}") }
+    expect tab.value("Height") == "350"
+
+    tab.reload()
+    tab.click("Discard")
+    expect tab.value("Height") == "400" and tab.is_disabled("Send to the designer")
+    expect tab.is_visible("Change a size or add a bend to begin.")
+    tab.reload()
+    expect tab.value("Height") == "400" and not tab.is_visible("Discard")
+  })
+}
+
+test "just his typing is quoted if his request is withdrawn while he's altering it" {
+  play(() => {
+    site = Crew.on_samples()
+    tab = site.finn.open_tab("/requests/{site.ask(flat_350)}/alter")
+    tab.click("Height: less")
+    signed_in("admin").send(Server.requesting.withdraw(site.seen(1)))
+    wait(3s)
+    if each(false, true) { tab.reload() }
+    expect tab.is_visible(
+      "Only the person who asked can alter a request, and only until it's built, reported on or withdrawn."
+    )
+    expect tab.count(css("form")) == 0
+    expect tab.screen().contains("hasn't been saved.\nHeight\n300\n[Discard]")
   })
 }
 
