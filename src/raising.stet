@@ -108,13 +108,8 @@ spec fn may_raise(user: User, saved: Request, its_run: Run, raise: Raise) -> Boo
 
 // Returns none if the next signature fits as it is.
 fn least_raise(saved: Request, its_run: Run) -> Raise? {
-  is_report = saved.stage().is_reported
-  if is_report and saved.pressure_held() == 0 { return none }
-
-  // A report's extra is already held.
-  own: Pascals = if is_report { 0 } else { saved.cost }
-  raise = Raise { from: its_run.design.allowance, to: its_run.used + its_run.held + own }
-  if raise.to > raise.from { raise } else { none }
+  (allowance, shortfall) = (its_run.design.allowance, signing.shortfall(saved, its_run))
+  if shortfall == 0 { none } else { Raise { from: allowance, to: allowance + shortfall } }
 }
 
 // This isn't a Seen's refusal, which the page would take for news of an alteration.

@@ -229,7 +229,6 @@ fn summarize(
   if not by_run.has(saved.run_id) { by_run[saved.run_id] = budgets.of_run(db, saved.run_id) }
   whole = by_run.get(saved.run_id) else never
   holders = everyone.filter(member => access.can_sign(member, saved))
-  others = budgets.apart_from(whole, number, saved)
   Summary {
     number,
     version: saved.version(number),
@@ -244,8 +243,8 @@ fn summarize(
     cost: saved.cost,
     has_approval: saved.has_approval(),
     report: reported(db, saved),
-    shortfall: shortfall(saved, others),
-    others,
+    shortfall: if saved.stage().is_waiting() { signing.shortfall(saved, its_run) } else { 0 },
+    others: budgets.apart_from(whole, number, saved),
     designer: saved.designer.map(signature => signed(db, signature)),
     coordinator: saved.coordinator.map(signature => signed(db, signature)),
     refused: refused(db, saved),
@@ -282,10 +281,4 @@ fn reported(db: State, saved: Request) -> Reported? {
       reason: order.reason,
     }),
   }
-}
-
-fn shortfall(saved: Request, others: Budget) -> Pascals {
-  if not saved.stage().is_waiting() { return 0 }
-  :reported(report) = saved.outcome else return others.shortfall(saved.cost)
-  if saved.pressure_held() == 0 { 0 } else { others.shortfall(report.cost) }
 }

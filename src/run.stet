@@ -66,25 +66,6 @@ pub fn Run.new(design: Design, actor_id: Str, at: Moment) -> Run {
 
 pub fn Run.left(self) -> Pascals { @design.allowance - @used - @held }
 
-pub fn Run.check_has_room(self, cost: Pascals) {
-  // The allowance would be safe if everything were refused, so this says just when a change fits.
-  claim succeeds == (@used + @held + cost <= @design.allowance)
-
-  if cost > @left() {
-    lack = if @left() < 0 { "is already {-@left()} Pa over" } else { "has only {@left()} Pa left" }
-    fail calls.invalid("This change needs {cost} Pa, but {@design.tag} {lack}.")
-  }
-}
-
-// A report's `extra` is already held, so it isn't counted again.
-pub fn Run.check_has_room_for_report(self, extra: Pascals) {
-  claim succeeds == (extra == 0 or @used + @held <= @design.allowance)
-
-  if extra != 0 and @left() < 0 {
-    fail calls.invalid("With this report, {@design.tag} is {-@left()} Pa over its allowance.")
-  }
-}
-
 pub fn Run.check_allowance(self, allowance: Pascals) {
   // A run that's over can keep its allowance or be given more, even if that isn't enough.
   claim if @used <= @design.allowance and @held >= 0 {

@@ -1,6 +1,7 @@
 // What the designer and the coordinator do with a request or its report.
 import calls { Seen }
 import server/backend { Tx, User }
+import ../share/duct { Pascals }
 import ../share/roles
 import ./access
 import ./history { Event }
@@ -38,7 +39,7 @@ export mutation approve(user: User, edit db: State, edit tx: Tx, seen: Seen<Vers
 }
 
 // The run would be within its allowance, counting everything held once. A report that needs no
-// extra always fits.
+// extra always fits. This checks `shortfall` by saying it again, so keep the two apart.
 pub spec fn fits(saved: Request, run: Run) -> Bool {
   if saved.outcome is :reported(open) {
     open.cost <= saved.pressure_used() or run.used + run.held <= run.design.allowance
@@ -47,13 +48,31 @@ pub spec fn fits(saved: Request, run: Run) -> Bool {
   }
 }
 
+// How much more allowance the next signature needs, or 0 if it fits. The banner, Approve and the
+// raise all go by this.
+pub fn shortfall(saved: Request, run: Run) -> Pascals {
+  // The allowance would be safe if everything were refused, so this says just when a change fits.
+  claim result >= 0 and (result == 0) == fits(saved, run)
+
+  if not saved.stage().is_reported { return max(saved.cost - run.left(), 0) }
+
+  // A report's extra is already held, so it isn't counted again.
+  if saved.pressure_held() == 0 { 0 } else { max(-run.left(), 0) }
+}
+
 fn check_fits(saved: Request, run: Run) {
   if run.held < saved.pressure_held() { panic("a run holds what each of its reports needs") }
+  if shortfall(saved, run) > 0 { fail calls.invalid(why_it_doesnt_fit(saved, run)) }
+}
+
+fn why_it_doesnt_fit(saved: Request, run: Run) -> Text {
+  (tag, left) = (run.design.tag, run.left())
   if saved.stage().is_reported {
-    run.check_has_room_for_report(saved.pressure_held())
-  } else {
-    run.check_has_room(saved.cost)
+    return "With this report, {tag} is {-left} Pa over its allowance."
   }
+
+  lack = if left < 0 { "is already {-left} Pa over" } else { "has only {left} Pa left" }
+  "This change needs {saved.cost} Pa, but {tag} {lack}."
 }
 
 export mutation refuse(
