@@ -36,6 +36,8 @@ pub data Change is Json {
   added_length: AddedLength = 0,
 }
 
+pub data CostedChange { change: Change, cost: Pascals }
+
 pub fn Change.reroutes(self) -> Bool { @bends_45 > 0 or @bends_90 > 0 or @added_length > 0 }
 
 pub fn Change.departs_from(self, drawn: Section) -> Bool { @section != drawn or @reroutes() }

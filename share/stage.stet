@@ -13,7 +13,12 @@ pub table Stage           | title: Str                    | approver: Role? | is
   rework                  | "Rework ordered"              | none            | true
 }
 
+// A request or its report is waiting for a signature.
 pub fn Stage.is_waiting(self) -> Bool { @approver is not none }
+
+// It would take more of the allowance if it were signed. A report that's waiting doesn't count,
+// since what it needs is already held.
+pub fn Stage.wants_pressure(self) -> Bool { @is_waiting() and not @is_reported }
 
 // There's nothing left to do, though a built change can still be reported on.
 pub fn Stage.is_final(self) -> Bool { self is :built | :withdrawn }

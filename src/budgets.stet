@@ -51,9 +51,8 @@ pub fn apart_from(whole: Budget, number: Int, saved: Request) -> Budget {
   }
 }
 
-// A report isn't waiting for pressure, since what it needs is already held.
 fn pressure_wanted(saved: Request) -> Pascals {
-  if saved.stage() is :with_designer | :with_coordinator { saved.cost } else { 0 }
+  if saved.stage().wants_pressure() { saved.cost } else { 0 }
 }
 
 // The figures are the run's own. Each block is one of its approved or built changes, and each of

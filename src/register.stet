@@ -34,16 +34,17 @@ export query on_run(_: User, db: State, run_id: Text) -> List<Line> {
 }
 
 fn line(db: State, number: Int, saved: Request) -> Line {
-  (report, asked, drawn) = (saved.report(), saved.proposal.change, saved.drawn.section)
+  (latest, stage, drawn) = (saved.latest(), saved.stage(), saved.drawn.section)
+  departs_from_approval = stage.is_reported and saved.has_approval()
   Line {
     number,
     tag: db.run_of(saved).design.tag,
-    change: (report?.change else asked).summary(drawn),
-    approved: if report is not none and saved.has_approval() { asked.summary(drawn) } else { none },
+    change: latest.change.summary(drawn),
+    approved: if departs_from_approval { saved.proposal.change.summary(drawn) } else { none },
     reason: saved.proposal.reason(),
     requester: account.name_of(db, saved.requester_id),
-    stage: saved.stage(),
-    cost: report?.cost else saved.cost,
+    stage,
+    cost: latest.cost,
     used: saved.pressure_used(),
     held: saved.pressure_held(),
   }

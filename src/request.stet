@@ -1,6 +1,6 @@
 // A request to change a run, and the signatures that it collects.
 import json { Json }
-import ../share/duct { Change, Duct, Pascals }
+import ../share/duct { Change, CostedChange, Duct, Pascals }
 import ../share/estimate
 import ../share/proposal { Proposal }
 import ../share/stage { Stage }
@@ -51,6 +51,14 @@ pub fn Request.takes_new_space(self) -> Bool { @proposal.change.takes_new_space(
 
 pub fn Request.report(self) -> Report? {
   if @outcome is :reported(report) { report } else { none }
+}
+
+// The dimensions and the pressure of its open report, or else its own.
+pub fn Request.latest(self) -> CostedChange {
+  match @outcome {
+    :reported(report) => CostedChange { change: report.change, cost: report.cost }
+    else => CostedChange { change: @proposal.change, cost: @cost }
+  }
 }
 
 pub fn Request.stage(self) -> Stage {

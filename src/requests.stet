@@ -15,6 +15,7 @@ import ./state { database, State }
 
 pub data Signed { name: Text, at: Moment }
 pub data Refused { name: Text, reason: Text }
+pub data ReworkOrder { name: Text, reason: Text }
 
 // An open report. `held` is the extra that it needs.
 pub data Reported {
@@ -23,7 +24,7 @@ pub data Reported {
   cost: Pascals,
   held: Pascals,
   designer: Signed?,
-  rework: Refused?,
+  rework: ReworkOrder?,
 }
 
 pub data Summary {
@@ -276,7 +277,7 @@ fn reported(db: State, saved: Request) -> Reported? {
     cost: report.cost,
     held: saved.pressure_held(),
     designer: report.designer.map(signature => signed(db, signature)),
-    rework: report.rework.map(order => Refused {
+    rework: report.rework.map(order => ReworkOrder {
       name: name_of(db, order.orderer_id),
       reason: order.reason,
     }),

@@ -8,6 +8,7 @@ import ../../src/requests
 import ../../src/runs
 import ./change_form { ChangeForm }
 import ./gauge { Reading }
+import ./latest
 import ./layout { Shell }
 import ./run_tile { RunTile }
 import ./runs_screen { NoRuns }
@@ -92,10 +93,7 @@ view ReportBuilt(number: Int) at "/requests/{number}/report" in Shell {
       basis={@request.version}
       drawn={@request.drawn}
       budget={@request.others}
-      start={Proposal {
-        ..@request.proposal,
-        change: @request.report?.change else @request.proposal.change,
-      }}
+      start={Proposal { ..@request.proposal, change: latest.of(@request).change }}
       purpose={:reporting(approved: Reading.of(@request).approved)}
       on.report={
         await Server.reporting.report(value.seen, value.proposal.change)

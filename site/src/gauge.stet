@@ -13,7 +13,7 @@ pub fn Reading.of(request: Summary) -> Reading {
     budget: request.others,
     approved: if request.has_approval { request.cost } else { 0 },
     extra: request.report?.held else 0,
-    asked: if request.stage is :with_designer | :with_coordinator { request.cost } else { 0 },
+    asked: if request.stage.wants_pressure() { request.cost } else { 0 },
   }
 }
 

@@ -2,10 +2,10 @@
 import icons { Icon }
 import widgets/relative_time { RelativeTime }
 import ../../share/duct { Change, Duct }
-import ../../share/proposal { Proposal }
 import ../../src/requesting
 import ../../src/requests { Summary, Withdrawn }
 import ./gauge { Reading, SmallGauge }
+import ./latest
 import ./layout { Shell }
 import ./runs_screen { NoRuns }
 import ./signal { Contact }
@@ -84,12 +84,13 @@ view RequestTile(request: Summary, contact: Contact) {
       number={request.number}
       tag={request.tag}
       drawn={request.drawn}
-      proposal={request.proposal}
-      reported={request.report?.change}
+      change={latest.of(request).change}
+      reason={request.proposal.reason()}
+      is_reported={request.stage.is_reported}
     />
     <SmallGauge reading={Reading.of(request)}/>
     <p class="muted">
-      <b class="cost">"{request.report?.cost else request.cost} Pa"</b>
+      <b class="cost">"{latest.of(request).cost} Pa"</b>
       " · {request.requester} · "
       <RelativeTime at={request.updated_at} is_past={true}/>
     </p>
@@ -104,7 +105,8 @@ view WithdrawnTile(request: Withdrawn) {
       number={request.number}
       tag={request.tag}
       drawn={request.drawn}
-      proposal={request.proposal}
+      change={request.proposal.change}
+      reason={request.proposal.reason()}
     />
     <a class="button large" href="/requests/{request.number}">"See the request"</a>
     <button class="primary large" on.click={await Server.requesting.dismiss(request.number)}>
@@ -113,13 +115,13 @@ view WithdrawnTile(request: Withdrawn) {
   </div>
 }
 
-view Asked(number: Int, tag: Str, drawn: Duct, proposal: Proposal, reported: Change? = none) {
+view Asked(number: Int, tag: Str, drawn: Duct, change: Change, reason: Str, is_reported: Bool = false) {
   <div class="tile-top"><h3>{tag}</h3><span class="muted">"Request {number}"</span></div>
   <div>
     <p class="what">
-      if reported is not none { "As built: " }
-      {(reported else proposal.change).summary(drawn.section)}
+      if is_reported { "As built: " }
+      {change.summary(drawn.section)}
     </p>
-    <p>{proposal.reason()}</p>
+    <p>{reason}</p>
   </div>
 }

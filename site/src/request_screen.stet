@@ -6,6 +6,7 @@ import ../../src/timeline
 import ./change_details { Breakdown, Dimensions }
 import ./drawings { Drawings }
 import ./gauge { Gauge, Reading, ReportGauge }
+import ./latest
 import ./layout { Shell }
 import ./request_buttons { RequestButtons }
 import ./request_history { History }
@@ -67,8 +68,8 @@ view Comparison(request: Summary, report: Reported) {
 }
 
 view Pressure(request: Summary) {
-  live change = request.report?.change else request.proposal.change
-  live cost = request.report?.cost else request.cost
+  live change = latest.of(request).change
+  live cost = latest.of(request).cost
 
   <section class="card stack">
     if request.stage.is_reported {
@@ -79,7 +80,7 @@ view Pressure(request: Summary) {
     if request.stage is :refused | :withdrawn {
       <p>"It would have used {@cost} Pa, but a {request.stage.name} change uses none."</p>
     }
-    if request.stage is :with_designer | :with_coordinator {
+    if request.stage.wants_pressure() {
       <gauge.Competition budget={request.others} cost={@cost}/>
     }
     if @cost != estimate.cost(request.drawn, @change) {

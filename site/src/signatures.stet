@@ -3,11 +3,11 @@ import icons { Icon }
 import locale
 import ../../share/roles { Role }
 import ../../src/requests { Signed, Summary }
+import ./latest
 
 // While a report is open, these are the report's.
 pub view Signatures(request: Summary) {
-  live change = request.report?.change else request.proposal.change
-  live needs_coordinator = @change.takes_new_space(request.drawn.section)
+  live needs_coordinator = latest.of(request).change.takes_new_space(request.drawn.section)
   live designer = if request.report is some(report) { report.designer } else { request.designer }
 
   <ol class="signatures">
