@@ -115,7 +115,14 @@ view WithdrawnTile(request: Withdrawn) {
   </div>
 }
 
-view Asked(number: Int, tag: Str, drawn: Duct, change: Change, reason: Str, is_reported: Bool = false) {
+view Asked(
+  number: Int,
+  tag: Str,
+  drawn: Duct,
+  change: Change,
+  reason: Str,
+  is_reported: Bool = false,
+) {
   <div class="tile-top"><h3>{tag}</h3><span class="muted">"Request {number}"</span></div>
   <div>
     <p class="what">

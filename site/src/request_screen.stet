@@ -3,13 +3,14 @@ import ../../share/duct { Change, Duct }
 import ../../share/estimate
 import ../../src/requests { Reported, Summary }
 import ../../src/timeline
+import ./approver_buttons { ApproverButtons }
 import ./change_details { Breakdown, Dimensions }
 import ./drawings { Drawings }
 import ./gauge { Gauge, Reading, ReportGauge }
 import ./latest
 import ./layout { Shell }
-import ./request_buttons { RequestButtons }
 import ./request_history { History }
+import ./requester_buttons { RequesterButtons }
 import ./signal
 import ./signatures { Signatures }
 import ./verdict { Verdict, signed_by }
@@ -40,7 +41,8 @@ view RequestScreen(number: Int) at "/requests/{number}" in Shell {
       <section class="card stack">
         <h2>"Signatures"</h2>
         <Signatures request={@request}/>
-        <RequestButtons key={number} shown={@request}/>
+        <ApproverButtons key={number} shown={@request}/>
+        <RequesterButtons key={number} shown={@request}/>
       </section>
     </div>
     <History number={number} items={@history}/>
