@@ -267,6 +267,27 @@ test "a form that's been sent or canceled leaves nothing behind to stop the next
   })
 }
 
+test "the tab forgets a form once it's canceled or sent, even if he left before the answer came" {
+  play(() => {
+    (site, form) = (Crew(), each(Form.ask, Form.report))
+    tab = begin(site, form)
+    kept: Text = "begun {tab.address()}"
+    tab.type("Height", "300")
+    expect tab.stored(:session, kept) is not none
+    if each(true, false) {
+      tab.click("Cancel")
+    } else {
+      tab.set_network(:late_reply(3s))
+      send(tab)
+      tab.click("Your account")
+      expect tab.address() == "/account"
+    }
+
+    wait(20s)
+    expect tab.stored(:session, kept) is none
+  })
+}
+
 test "a change that comes while he's being asked to confirm stops him too" {
   play(() => {
     (site, form) = (Crew(), each(Form.already_built, Form.report))

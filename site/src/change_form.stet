@@ -1,4 +1,5 @@
-// The form in which a fitter describes a change, and watches what it would use.
+// The form in which a fitter describes a change, and watches what it would use. form_basis.stet
+// follows one from its opening, through a reload, to Send.
 import calls { Seen }
 import drafts
 import editing { Draft }
@@ -10,15 +11,14 @@ import ../../share/estimate
 import ../../share/proposal { Proposal }
 import ./change_details { Breakdown }
 import ./change_fields { ObstacleFields, RouteFields, SizeFields }
-import ./form_basis { begun_on }
+import ./form_basis { Sheet, begun_on }
 import ./gauge { Competition, Gauge, Reading, ReportGauge }
 
 pub type Purpose = asking | altering(is_approved: Bool) | reporting(approved: Pascals)
 
-pub data Filled<T> { seen: Seen<T>, proposal: Proposal }
+fn Purpose.is_report(self) -> Bool { self is :reporting(_) }
 
-// `note` has no field, and says what the form was begun on.
-data Sheet { proposal: Proposal, note: Text = "" }
+pub data Filled<T> { seen: Seen<T>, proposal: Proposal }
 
 // `basis` is the run's drawing or the request's version, as it is now. `children` is drawn just
 // above the button that sends it. A duct that's already built goes to `on.report`, in place of
@@ -34,18 +34,12 @@ pub view ChangeForm<T: Json + Copy + Owned + Equal>(
   on.report: Filled<T>,
   on.cancel,
 ) {
-  live is_report = purpose is :reporting(_)
-  live begun = begun_on(basis, start.change)
-
-  // If a report's form followed someone else's report, it would mix their sizes with his.
-  live unedited = if @is_report { Proposal { ..start, change: @begun.opened_with } } else { start }
+  live begun = begun_on(basis, start, purpose.is_report())
 
   // allow(unchecked-edit): An alteration is sent with a Seen of the request, which catches any change.
-  var draft = Draft.of(Sheet { proposal: @unedited })
-  var last_note = ""
-  var pressed_already_built = false
+  var draft = Draft.of(Sheet { proposal: @begun.unedited })
 
-  live valid = last_valid(@draft.proposal.change, @unedited.change)
+  live valid = last_valid(@draft.proposal.change, @begun.unedited.change)
   live change = @valid.change
   live cost = estimate.cost(drawn, @change)
   live reading = if purpose is :reporting(approved) {
@@ -54,25 +48,17 @@ pub view ChangeForm<T: Json + Copy + Owned + Equal>(
     Reading { budget, asked: @cost }
   }
 
-  // A note that this didn't write has come back with a draft.
-  task keep_note {
+  task follow_draft {
     restart on @draft, @change, @begun.seen.value
 
-    if @draft.note.text() != @last_note {
-      @last_note = @draft.note.text()
-      if @begun.resume(@last_note) is some(own) and @is_report { @draft.proposal.change.set(own) }
-    } else if not @last_note.is_empty() or @draft.proposal.value() != @unedited {
-      @last_note = @begun.note(@change)
-      @draft.note.set(@last_note)
-    }
+    @begun.follow(edit @draft, @change)
   }
 
-  // Returns whether it was sent.
-  fn send(sheet: Sheet) -> Bool {
-    proposal = sheet.proposal
-    filled = Filled { seen: @begun.seen, proposal }
-    if @is_report or @pressed_already_built {
-      if not await confirm_built(proposal.change.summary(drawn.section)) { return false }
+  // Returns whether it was sent. `already_built` comes from the button of that name.
+  fn send(sheet: Sheet, already_built: Bool = false) -> Bool {
+    filled = Filled { seen: @begun.seen, proposal: sheet.proposal }
+    if purpose.is_report() or already_built {
+      if not await confirm_built(sheet.proposal.change.summary(drawn.section)) { return false }
       await on.report(filled)
     } else {
       if purpose is :altering(true) and not await confirm_unbuilt() { return false }
@@ -86,16 +72,14 @@ pub view ChangeForm<T: Json + Copy + Owned + Equal>(
     class="change-form"
     edits={edit @draft}
     key={1}
+    on.reset={@begun.forget()}
     on.submit={
       is_sent = await send(form) catch error {
-        @begun.count_stop(error)
+        @begun.count_if_stop(error)
         fail error
       }
 
-      if is_sent {
-        form.reset()
-        @begun.forget()
-      }
+      if is_sent { form.reset() }
     }
   >
     <div class="stack">
@@ -104,15 +88,15 @@ pub view ChangeForm<T: Json + Copy + Owned + Equal>(
       <SizeFields
         drawn={drawn.section}
         change={@change}
-        is_built={@is_report}
+        is_built={purpose.is_report()}
         draft={edit @draft.proposal.change}
       />
       <RouteFields change={@change} draft={edit @draft.proposal.change}/>
-      if not @is_report { <ObstacleFields draft={edit @draft.proposal}/> }
+      if not purpose.is_report() { <ObstacleFields draft={edit @draft.proposal}/> }
     </div>
     <div class="outcome">
       <div class="card pinned">
-        if @is_report {
+        if purpose.is_report() {
           <ReportGauge reading={@reading} cost={@cost}/>
         } else {
           <Gauge reading={@reading}/>
@@ -120,7 +104,7 @@ pub view ChangeForm<T: Json + Copy + Owned + Equal>(
       </div>
       <div class="card stack">
         <Breakdown drawn={drawn} change={@change}/>
-        if not @is_report { <Competition budget={budget} cost={@cost}/> }
+        if not purpose.is_report() { <Competition budget={budget} cost={@cost}/> }
         <p class="route">{who_signs(drawn.section, @change)}</p>
         if @reading.over() > 0 and @reading.asked + @reading.extra > 0 {
           <p class="notice tone-stop">
@@ -128,15 +112,9 @@ pub view ChangeForm<T: Json + Copy + Owned + Equal>(
           </p>
         }
         children()
-        <button
-          class="primary large"
-          disabled={@cost == 0}
-          on.click={@pressed_already_built = false}
-        >
-          "Send to the designer"
-        </button>
+        <button class="primary large" disabled={@cost == 0}>"Send to the designer"</button>
         if purpose is :asking {
-          <button class="large" disabled={@cost == 0} on.click={@pressed_already_built = true}>
+          <button class="large" disabled={@cost == 0} name="already_built" value="true">
             "Already built"
           </button>
         }
@@ -145,7 +123,6 @@ pub view ChangeForm<T: Json + Copy + Owned + Equal>(
           class="large"
           on.click={
             form.reset()
-            @begun.forget()
             on.cancel()
           }
         >

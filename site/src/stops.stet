@@ -20,4 +20,7 @@ pub helper last_told<T: Copy + Owned + Equal>(shown: T, first: T) {
   }
 
   pub fn count_stop() { @stops += 1 }
+
+  // They've come back to something that they began earlier.
+  pub fn go_back_to(earlier: T) { @value = earlier }
 }
